@@ -1,0 +1,15 @@
+# Notes
+
+## Open questions
+SPEC.md leaves these open. Each has the answer that the package gives today.
+- **What protects a joint that moves no marker,** such as an unmarked head, or a forearm's twist? Judged by markers alone, it would be frozen. So every joint also stays within `max_angle` of its true rotation. That's 2 degrees unless the caller sets it, and at pi only the markers judge.
+- **Do joints also slide or scale?** No. SPEC.md gives only rotations, so each joint has a fixed offset from its parent. Root motion is the caller's to keep, and adding it moves the true and the shrunk markers alike.
+- **Is a planted foot's limit for the whole clip, or for some frames?** Either. Each marker has a tolerance, and may have a tighter one for any ranges of frames.
+
+## Rules that must always hold
+1. At every original frame, each marker is within its own tolerance of where I animated it.
+2. While a foot is planted, it's held to the tighter limit that I gave it.
+3. A saving on a parent never pushes a marker below it out of bounds.
+4. The clip has exactly my joint tree and my number of frames, also after it's saved and loaded.
+5. I can sample any frame, in any order, without unpacking the others, and I always get the same pose.
+6. A damaged file is refused, and never crashes my game.
