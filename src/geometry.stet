@@ -1,0 +1,24 @@
+// Rotations are stored as F32s. Positions are worked out in F64s, so that the rounding in a
+// measurement is far smaller than any that storing a rotation can cause.
+
+import arrays
+import vectors
+import extra/space
+
+pub type Rotation = space.Quat<F32>
+pub type Offset = vectors.Vec3<F32>
+pub type Point = vectors.Vec3<F64>
+
+// Where a joint is, and which way it faces, in the character's space.
+pub type Placement = space.Pose<F64>
+
+// Returns the same rotation, with a length that's 1 to an F64's precision.
+pub inline fn widen(rotation: Rotation) -> space.Quat<F64> {
+  parts = arrays.map(rotation.parts, part => F64(part))
+  scale = 1.0 / length_squared(parts).sqrt()
+  space.Quat { parts: arrays.map(parts, part => part * scale) }
+}
+
+inline fn length_squared(parts: [F64; 4]) -> F64 {
+  parts[0] * parts[0] + parts[1] * parts[1] + parts[2] * parts[2] + parts[3] * parts[3]
+}
