@@ -2,13 +2,17 @@
 
 pub module
 
+import ./src/animation
 import ./src/geometry
 import ./src/problem
 import ./src/skeleton
+
+pub type JointAtFrame = problem.JointAtFrame
 
 pub type Rotation = geometry.Rotation
 pub type Offset = geometry.Offset
 pub type Placement = geometry.Placement
 pub type Joint = skeleton.Joint
 pub type Skeleton = skeleton.Skeleton
+pub type Animation = animation.Animation
 pub type Problem = problem.Problem

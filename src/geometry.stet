@@ -19,6 +19,14 @@ pub inline fn widen(rotation: Rotation) -> space.Quat<F64> {
   space.Quat { parts: arrays.map(parts, part => part * scale) }
 }
 
+// Scales a quaternion to a length of 1, or returns none if it's 0 or isn't finite. One that's only
+// off by rounding keeps its bits, so that a track can be stored without any loss.
+pub inline fn to_unit(rotation: Rotation) -> Rotation? {
+  squared = length_squared(arrays.map(rotation.parts, part => F64(part)))
+  if (squared - 1.0).abs() <= 1e-6 { return rotation }
+  if squared > 0.0 and squared.is_finite() { widen(rotation).to_f32() } else { none }
+}
+
 inline fn length_squared(parts: [F64; 4]) -> F64 {
   parts[0] * parts[0] + parts[1] * parts[1] + parts[2] * parts[2] + parts[3] * parts[3]
 }

@@ -1,6 +1,15 @@
-// The reasons that a caller's input is refused.
+// The reasons that a caller's input is refused. A number is the position of the joint or the marker
+// that's at fault.
 
-pub type Problem = no_joints | unknown_parent(Int) | no_root_above(Int) | bad_joint_offset(Int)
+pub data JointAtFrame { joint: Int, frame: Int }
+
+pub type Problem =
+  | no_joints
+  | unknown_parent(Int)
+  | no_root_above(Int)
+  | bad_joint_offset(Int)
+  | partial_frame
+  | not_a_rotation(JointAtFrame)
 
 pub Problem is Shown {
   fn text(self) -> Text {
@@ -9,6 +18,9 @@ pub Problem is Shown {
       :unknown_parent(joint) => "the parent of joint {joint} isn't in the skeleton"
       :no_root_above(joint) => "the parents of joint {joint} go round in a circle"
       :bad_joint_offset(joint) => "the offset of joint {joint} isn't finite"
+      :partial_frame => "the last frame doesn't have a rotation for every joint"
+      :not_a_rotation(at) =>
+        "the rotation of joint {at.joint} at frame {at.frame} is 0 or isn't finite"
     }
   }
 }

@@ -1,0 +1,34 @@
+import vectors { vec3 }
+import extra/space
+import ./skeleton { Joint }
+
+fn two_joints() -> Skeleton {
+  offset: geometry.Offset = vec3(0.0, 1.0, 0.0)
+  Skeleton.new([Joint { parent: none, offset }, Joint { parent: 0, offset }])
+}
+
+fn quat(x: F32, y: F32, z: F32, w: F32) -> Rotation { space.Quat { parts: [x, y, z, w] } }
+
+test "rotations are split into frames" {
+  turned = quat(0.6, 0.0, 0.0, 0.8)
+  straight = quat(0.0, 0.0, 0.0, 1.0)
+  nod = Animation.new(two_joints(), [straight, straight, straight, turned])
+  expect nod.frame_count == 2 and nod.pose(1) == [straight, turned]
+  expect Animation.new(two_joints(), []).frame_count == 0
+  expect Animation.new(two_joints(), [straight, straight, turned]) fails :partial_frame
+}
+
+test "a quaternion of any length is scaled to 1" {
+  length = each(F32(2.0), 1.001, 1e-40, 3e38)
+  animation = Animation.new(two_joints(), List.filled(2, quat(0.0, -length, 0.0, 0.0)))
+  expect animation.pose(0)[0] == quat(0.0, -1.0, 0.0, 0.0)
+}
+
+test "a quaternion that's no rotation is refused, and its place is given" {
+  var rotations = List.filled(6, quat(0.0, 0.0, 0.0, 1.0))
+  rotations[5] = quat(each(F32(0.0), F32.nan(), F32.infinity()), 0.0, 0.0, 0.0)
+  expect Animation.new(two_joints(), rotations) fails :not_a_rotation(JointAtFrame {
+    joint: 1,
+    frame: 2,
+  })
+}
