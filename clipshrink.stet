@@ -4,6 +4,7 @@ pub module
 
 import ./src/animation
 import ./src/geometry
+import ./src/marker
 import ./src/problem
 import ./src/skeleton
 
@@ -15,4 +16,6 @@ pub type Placement = geometry.Placement
 pub type Joint = skeleton.Joint
 pub type Skeleton = skeleton.Skeleton
 pub type Animation = animation.Animation
+pub type Marker = marker.Marker
+pub type Plant = marker.Plant
 pub type Problem = problem.Problem

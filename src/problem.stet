@@ -10,6 +10,10 @@ pub type Problem =
   | bad_joint_offset(Int)
   | partial_frame
   | not_a_rotation(JointAtFrame)
+  | unknown_marker_joint(Int)
+  | bad_marker_offset(Int)
+  | bad_tolerance(Int)
+  | plant_outside_clip(Int)
 
 pub Problem is Shown {
   fn text(self) -> Text {
@@ -21,6 +25,10 @@ pub Problem is Shown {
       :partial_frame => "the last frame doesn't have a rotation for every joint"
       :not_a_rotation(at) =>
         "the rotation of joint {at.joint} at frame {at.frame} is 0 or isn't finite"
+      :unknown_marker_joint(marker) => "the joint of marker {marker} isn't in the skeleton"
+      :bad_marker_offset(marker) => "the offset of marker {marker} isn't finite"
+      :bad_tolerance(marker) => "a tolerance of marker {marker} is negative or isn't a number"
+      :plant_outside_clip(marker) => "a plant of marker {marker} isn't a range of the clip's frames"
     }
   }
 }

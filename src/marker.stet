@@ -1,0 +1,59 @@
+// The points whose drift is measured, and how far each of them may drift.
+
+import ./animation { Animation }
+import ./geometry { Offset, Placement, Point }
+import ./problem { Problem }
+
+// A point that moves with a joint, such as a fingertip or a toe. `offset` is in that joint's space,
+// and `tolerance` is a distance in the skeleton's units.
+pub data Marker { joint: Int, offset: Offset, tolerance: F64, plants: List<Plant> = [] }
+
+// A tighter tolerance for the frames `start..end`, as while a foot is on the ground. Plants may
+// overlap and come in any order.
+pub data Plant { start: Int, end: Int, tolerance: F64 }
+
+// Refuses the first marker that makes no sense for this animation.
+pub fn check_all(markers: [Marker], animation: Animation) fails Problem {
+  for index, marker in markers {
+    if not (0 <= marker.joint < animation.skeleton.joints.size) {
+      fail :unknown_marker_joint(index)
+    }
+
+    if not marker.offset.is_finite() { fail :bad_marker_offset(index) }
+    if not (marker.tolerance >= 0.0) { fail :bad_tolerance(index) }
+    for plant in marker.plants {
+      if not (plant.tolerance >= 0.0) { fail :bad_tolerance(index) }
+      if not (0 <= plant.start <= plant.end <= animation.frame_count) {
+        fail :plant_outside_clip(index)
+      }
+    }
+  }
+}
+
+// Returns the tolerance at each of `count` frames from `start`, which is the tightest that applies.
+pub fn Marker.tolerances(self, start: Size, count: Size) -> List<F64> {
+  require @tolerance >= 0.0
+
+  claim result.size == count
+
+  // A plant never loosens a marker, and no plant is overruled by another.
+  claim every limit in result { limit <= @tolerance }
+  claim every plant in @plants {
+    every at in 0..count {
+      if plant.start <= start + at < plant.end { not (plant.tolerance < result[at]) }
+    }
+  }
+
+  var limits = List.filled(count, @tolerance)
+  for plant in @plants {
+    for frame in max(plant.start, start)..min(plant.end, start + count) {
+      if plant.tolerance < limits[frame - start] { limits[frame - start] = plant.tolerance }
+    }
+  }
+
+  limits
+}
+
+pub inline fn Marker.position(self, placements: [Placement]) -> Point {
+  placements[@joint].transform_point(@offset.to_f64())
+}
