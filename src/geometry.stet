@@ -27,6 +27,13 @@ pub inline fn to_unit(rotation: Rotation) -> Rotation? {
   if squared > 0.0 and squared.is_finite() { widen(rotation).to_f32() } else { none }
 }
 
+// The quick way, for a blend of rotations.
+pub inline fn scale_to_unit(parts: [F32; 4]) -> Rotation {
+  [x, y, z, w] = parts
+  scale = 1.0 / ((x * x + y * y) + (z * z + w * w)).sqrt()
+  space.Quat { parts: [x * scale, y * scale, z * scale, w * scale] }
+}
+
 inline fn length_squared(parts: [F64; 4]) -> F64 {
   parts[0] * parts[0] + parts[1] * parts[1] + parts[2] * parts[2] + parts[3] * parts[3]
 }

@@ -1,0 +1,171 @@
+// One joint's rotations over one segment of a clip, and the bytes that store them.
+//
+// The first byte says what kind of track it is. Numbers are little-endian.
+//
+//   held    254, and then one rotation as four F32s
+//   exact   255, and then such a rotation for each frame
+//   keyed   1 byte    the precision, from 0 to 42, which gives the size of a step
+//           3 bytes   four widths of 6 bits, each from 0 to 24, for x, y, z and w
+//           8 bytes   four i16 bases, in units of 2^-13
+//           8 bytes   a bit for each frame that has a key, which the first and the last always do
+//           the rest  each key's four codes, in those widths, lowest bit first, padded to a byte
+//
+// A part of a key is `base + code * step`. The frames between two keys are blended from them, and
+// then scaled to a length of 1. So a key can have any length, and the writer uses that to give one
+// of the four parts the same value in every key, which then takes no bits.
+
+import arrays
+import cursor/low_bits
+import extra/space
+import ./geometry { Rotation }
+
+// A segment has as many frames as a word has bits, so one word says which of them have keys.
+pub const segment_size = 64
+
+// `read` loads whole words, so a track has to be followed by this many bytes of any kind.
+pub const padding_size = 16
+
+pub const max_precision = 42
+pub const base_unit: F32 = 1.0 / 8192.0
+const max_width = 24
+
+const held_tag = 254
+const exact_tag = 255
+const rotation_size = 16
+const keyed_header_size = 20
+
+pub type Precision = Int where 0 <= it <= max_precision
+pub type Width = Int where 0 <= it <= max_width
+
+// The values that a track's keys can have.
+pub data Grid { precision: Precision, bases: [i16; 4], widths: [Width; 4] }
+
+// `key_frames` has a bit for each frame that has a key, and `codes` has those keys in order.
+pub data Keys { grid: Grid, key_frames: u64, codes: List<[i32; 4]> }
+
+pub type Track = held(Rotation) | exact(List<Rotation>) | keyed(Keys)
+
+// The steps are 1, 3/4, 1/2, 3/8 and so on, down to 2^-21. Two precisions make one bit.
+pub inline fn step_at(precision: Precision) -> F32 {
+  F32.from_bits(u32((127 << 23) - (precision << 22)))
+}
+
+pub inline fn key_part(base: i16, code: i32, step: F32) -> F32 {
+  F32(base) * base_unit + F32(code) * step
+}
+
+// Blends a part of two keys, for a frame that's `since` frames after one and `until` before the
+// other. There's no division, because the result is going to be scaled.
+pub inline fn blend(before: F32, after: F32, since: F32, until: F32) -> F32 {
+  before * until + after * since
+}
+
+pub fn Grid.key_bits(self) -> Int { @widths.sum() }
+
+pub fn keyed_size(key_count: Int, key_bits: Int) -> Int {
+  keyed_header_size + (key_count * key_bits + 7) / 8
+}
+
+pub fn exact_size(frame_count: Int) -> Int { 1 + frame_count * rotation_size }
+
+pub fn Track.write(self, edit out: List<u8>) {
+  match self {
+    :held(rotation) => {
+      out.push(held_tag)
+      write_rotation(rotation, edit out)
+    }
+    :exact(rotations) => {
+      out.push(exact_tag)
+      for rotation in rotations { write_rotation(rotation, edit out) }
+    }
+    :keyed(keys) => keys.write(edit out)
+  }
+}
+
+fn write_rotation(rotation: Rotation, edit out: List<u8>) {
+  for part in rotation.parts { out.put_le32(part.bits()) }
+}
+
+fn Keys.write(self, edit out: List<u8>) {
+  var writer = low_bits.Writer.new()
+  writer.put(@grid.precision, 8)
+  for width in @grid.widths { writer.put(width, 6) }
+  for base in @grid.bases { writer.put(base, 16) }
+  for byte in @key_frames.le_bytes() { writer.put(byte, 8) }
+  for key in @codes {
+    for part in 0..4 { writer.put(key[part], @grid.widths[part]) }
+  }
+
+  out.append(writer.finish())
+}
+
+// Returns the rotation at one frame of the track that starts at `at`, and moves `at` past that
+// track. It reads at most two keys, however many there are.
+pub inline fn read(bytes: [u8], edit at: Int, frame: Int, frame_count: Int) -> Rotation {
+  require 0 <= frame < frame_count <= segment_size
+
+  start = at
+  tag = bytes[start]
+  if tag == held_tag {
+    at += 1 + rotation_size
+    return read_rotation(bytes, start + 1)
+  }
+
+  if tag == exact_tag {
+    at += exact_size(frame_count)
+    return read_rotation(bytes, start + 1 + frame * rotation_size)
+  }
+
+  header = bytes[start..start + keyed_header_size]
+  widths = read_widths(header)
+  key_bits = widths[0] + widths[1] + widths[2] + widths[3]
+  key_frames = header.load_le64(12)
+  at += keyed_size(key_frames.count_ones(), key_bits)
+
+  // The last frame has no key after it. Whatever is read in its place has no weight in the blend.
+  up_to_frame = key_frames <<% (63 - frame)
+  since = F32(up_to_frame.leading_zeros())
+  until = F32((key_frames >> frame >> 1).trailing_zeros() + 1)
+  first_bit = (up_to_frame.count_ones() - 1) * key_bits
+  keys = bytes[start + keyed_header_size..]
+  before = read_codes(keys, first_bit, widths)
+  after = read_codes(keys, first_bit + key_bits, widths)
+
+  step = step_at(tag)
+  var parts = [F32(0); 4]
+  for part in 0..4 {
+    base = i16.wrap(header.load_le16(4 + 2 * part))
+    parts[part] =
+      blend(key_part(base, before[part], step), key_part(base, after[part], step), since, until)
+  }
+
+  geometry.scale_to_unit(parts)
+}
+
+inline fn read_rotation(bytes: [u8], at: Int) -> Rotation {
+  stored = bytes[at..at + rotation_size]
+  space.Quat { parts: arrays.map([0, 4, 8, 12], offset => F32.from_bits(stored.load_le32(offset))) }
+}
+
+inline fn read_widths(header: [u8]) -> [Int; 4] {
+  word = Int(header.load_le32(0))
+  [(word >> 8) & 63, (word >> 14) & 63, (word >> 20) & 63, word >> 26]
+}
+
+// One load gives at least 57 bits, which is enough for two codes.
+inline fn read_codes(keys: [u8], first_bit: Int, widths: [Int; 4]) -> [i32; 4] {
+  xy = bits_from(keys, first_bit)
+  zw = bits_from(keys, first_bit + widths[0] + widths[1])
+  [
+    lowest(xy, widths[0]),
+    lowest(xy >> widths[0], widths[1]),
+    lowest(zw, widths[2]),
+    lowest(zw >> widths[2], widths[3]),
+  ]
+}
+
+inline fn bits_from(bytes: [u8], first_bit: Int) -> u64 {
+  bytes.load_le64(first_bit >> 3) >> (first_bit & 7)
+}
+
+inline fn lowest(word: u64, width: Int) -> i32 { i32.wrap(word & ((u64(1) << width) - 1)) }
