@@ -3,6 +3,7 @@
 pub module
 
 import ./src/animation
+import ./src/clip
 import ./src/geometry
 import ./src/marker
 import ./src/problem
@@ -18,4 +19,5 @@ pub type Skeleton = skeleton.Skeleton
 pub type Animation = animation.Animation
 pub type Marker = marker.Marker
 pub type Plant = marker.Plant
+pub type Clip = clip.Clip
 pub type Problem = problem.Problem

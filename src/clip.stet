@@ -1,0 +1,85 @@
+// A shrunk animation, which is sampled where it lies.
+//
+// A joint that never moves has one rotation for the whole clip. The others have a track in each
+// segment of 64 frames. A segment's tracks lie together and need nothing from any other segment, so
+// a pose is read from a few neighboring cache lines.
+
+import extra/space
+import ./geometry { Rotation }
+import ./skeleton { Skeleton }
+import ./track { Track, segment_size }
+
+pub type Clip {
+  pub readonly skeleton: Skeleton,
+  pub readonly frame_count: Size,
+  // Each joint's rotation if it's constant. Sampling writes over the others.
+  constant_pose: List<Rotation>,
+  // The joints that have tracks, in the order that each segment stores them.
+  moving_joints: List<Int>,
+  // All the segments, and then the padding that `track.read` needs.
+  tracks: List<u8>,
+  // Where each segment begins in `tracks`. It's empty if no joint moves.
+  segment_starts: List<Int>,
+}
+
+// `constants` has none for each joint that moves, and each of `segments` has those joints' tracks.
+pub fn assemble(
+  take skeleton: Skeleton,
+  frame_count: Size,
+  constants: [Rotation?],
+  segments: [List<Track>],
+) -> Clip {
+  claim identical(result.skeleton, old skeleton) and result.frame_count == frame_count
+
+  var tracks = List<u8>(), segment_starts = List<Int>()
+  for segment in segments {
+    if not segment.is_empty() { segment_starts.push(tracks.size) }
+    for joint_track in segment { joint_track.write(edit tracks) }
+  }
+
+  from_parts(skeleton, frame_count, constants, tracks, segment_starts)
+}
+
+fn from_parts(
+  take skeleton: Skeleton,
+  frame_count: Size,
+  constants: [Rotation?],
+  take tracks: List<u8>,
+  take segment_starts: List<Int>,
+) -> Clip {
+  var moving_joints = List<Int>()
+  for joint, constant in constants {
+    if constant is none { moving_joints.push(joint) }
+  }
+
+  constant_pose = constants.map(constant => constant else space.Quat<F32>.identity())
+  tracks.grow_by(track.padding_size, 0)
+  Clip { skeleton, frame_count, constant_pose, moving_joints, tracks, segment_starts }
+}
+
+// Writes each joint's rotation at one frame into `pose`, which has a place for each joint. It takes
+// the same few steps for each joint, however long the clip is.
+pub simd fn Clip.sample(self, frame: Int, edit pose: [Rotation]) {
+  require 0 <= frame < @frame_count, pose.size == @skeleton.joints.size
+
+  claim never allocates
+
+  pose.copy_from(@constant_pose)
+  if @moving_joints.is_empty() { return }
+
+  within = frame % segment_size
+  frames_in_segment = min(@frame_count - (frame - within), segment_size)
+  var at = @segment_starts[frame / segment_size]
+  for joint in @moving_joints {
+    pose[joint] = track.read(@tracks, edit at, within, frames_in_segment)
+  }
+}
+
+// Like `sample`, but returns a new list.
+pub fn Clip.pose(self, frame: Int) -> List<Rotation> {
+  require 0 <= frame < @frame_count
+
+  var pose = List.filled(@skeleton.joints.size, space.Quat<F32>.identity())
+  @sample(frame, edit pose)
+  pose
+}
