@@ -4,6 +4,7 @@ pub module
 
 import ./src/animation
 import ./src/clip
+import ./src/drift
 import ./src/geometry
 import ./src/marker
 import ./src/problem
@@ -20,4 +21,16 @@ pub type Animation = animation.Animation
 pub type Marker = marker.Marker
 pub type Plant = marker.Plant
 pub type Clip = clip.Clip
+pub type Drift = drift.Drift
 pub type Problem = problem.Problem
+
+// Compares a clip with the animation that it was made from, at every frame.
+pub fn measure(clip: Clip, animation: Animation, markers: [Marker]) -> Drift fails Problem {
+  if clip.frame_count != animation.frame_count
+      or clip.skeleton.joints != animation.skeleton.joints {
+    fail :different_animation
+  }
+
+  marker.check_all(markers, animation)
+  drift.measure(clip, animation, markers)
+}

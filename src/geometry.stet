@@ -2,6 +2,7 @@
 // measurement is far smaller than any that storing a rotation can cause.
 
 import arrays
+import math { pi }
 import vectors
 import extra/space
 
@@ -33,6 +34,18 @@ pub inline fn scale_to_unit(parts: [F32; 4]) -> Rotation {
   scale = 1.0 / ((x * x + y * y) + (z * z + w * w)).sqrt()
   space.Quat { parts: [x * scale, y * scale, z * scale, w * scale] }
 }
+
+// A chord is the straight distance between two unit quaternions. Unlike a dot product, it keeps its
+// precision for tiny angles. q and -q are the same rotation, so this takes the nearer of the two.
+pub inline fn chord_squared(a: Rotation, b: Rotation) -> F64 {
+  (from, to) = (widen(a).parts, widen(b).parts)
+  differences = arrays.map([0, 1, 2, 3], part => from[part] - to[part])
+  sums = arrays.map([0, 1, 2, 3], part => from[part] + to[part])
+  min(length_squared(differences), length_squared(sums))
+}
+
+// Returns the angle between two rotations, from 0 to pi, given their chord.
+pub fn angle_of_chord(chord: F64) -> F64 { min(4.0 * (chord / 2.0).asin(), pi) }
 
 inline fn length_squared(parts: [F64; 4]) -> F64 {
   parts[0] * parts[0] + parts[1] * parts[1] + parts[2] * parts[2] + parts[3] * parts[3]

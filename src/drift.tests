@@ -1,0 +1,54 @@
+import vectors { vec3 }
+import ./geometry { Rotation }
+import ./marker { Plant }
+import ./skeleton { Joint, Skeleton }
+import ./track { Track }
+
+const frame_count = 320
+
+// It's 3 from the hip.
+const toe = Marker { joint: 1, offset: vec3(0.0, -1.0, 0.0), tolerance: 0.031 }
+
+fn still_leg() -> Animation {
+  hip = Joint { parent: none, offset: vec3(0.0, 3.0, 0.0) }
+  knee = Joint { parent: 0, offset: vec3(0.0, -2.0, 0.0) }
+  Animation.new(Skeleton.new([hip, knee]), List.filled(2 * frame_count, space.Quat<F32>.identity()))
+}
+
+// A clip of that leg in which the hip has the given rotation at just one frame.
+fn with_slip(frame: Int, slip: Rotation) -> Clip {
+  straight = space.Quat<F32>.identity()
+  var hip = List.filled(frame_count, straight)
+  hip[frame] = slip
+  segments: List<List<Track>> = hip.chunks(64).map(rotations => [Track.exact(copy rotations)])
+  clip.assemble(still_leg().skeleton, frame_count, [none, straight], segments)
+}
+
+fn turn(angle: F64) -> Rotation {
+  space.Quat.from_rotation_vector(vec3(angle, 0.0, 0.0)).to_f32()
+}
+
+test "a slip at the hip is measured at the toe, whichever frame it's in" {
+  frame = each(0, 255, 256, frame_count - 1)
+  slipped = with_slip(frame, turn(0.01))
+  drift = measure(slipped, still_leg(), [toe])
+  expect drift.distances[0].is_near(0.03, 1e-6) and drift.angle.is_near(0.01, 1e-8)
+
+  planted = Marker { ..toe, plants: [Plant { start: frame, end: frame + 1, tolerance: 0.029 }] }
+  planted_before = Marker { ..toe, plants: [Plant { start: 0, end: frame, tolerance: 0.0 }] }
+  expect is_faithful(slipped, still_leg(), [toe, planted_before], 0.011)
+  expect not is_faithful(slipped, still_leg(), [toe, planted], 0.011)
+  expect not is_faithful(slipped, still_leg(), [Marker { ..toe, tolerance: 0.029 }], 0.011)
+  expect not is_faithful(slipped, still_leg(), [toe], 0.009)
+}
+
+test "a quaternion and its negative are the same rotation" {
+  negated = with_slip(7, space.Quat { parts: [0.0, 0.0, 0.0, -1.0] })
+  expect is_faithful(negated, still_leg(), [Marker { ..toe, tolerance: 0.0 }], 0.0)
+}
+
+test "a pose that isn't a number is never faithful, even with no marker to see it" {
+  broken = with_slip(7, space.Quat { parts: [F32.nan(), 0.0, 0.0, 1.0] })
+  expect not is_faithful(broken, still_leg(), [], 4.0)
+  expect measure(broken, still_leg(), [toe]).breach_count == 1
+}
