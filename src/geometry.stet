@@ -35,8 +35,15 @@ pub inline fn scale_to_unit(parts: [F32; 4]) -> Rotation {
   space.Quat { parts: [x * scale, y * scale, z * scale, w * scale] }
 }
 
+// q and -q are the same rotation. This returns the one that's nearer to `reference`.
+pub inline fn aligned(rotation: Rotation, reference: Rotation) -> Rotation {
+  (a, b) = (rotation.parts, reference.parts)
+  sign = F32(1).copysign((a[0] * b[0] + a[1] * b[1]) + (a[2] * b[2] + a[3] * b[3]))
+  space.Quat { parts: arrays.map(a, part => part * sign) }
+}
+
 // A chord is the straight distance between two unit quaternions. Unlike a dot product, it keeps its
-// precision for tiny angles. q and -q are the same rotation, so this takes the nearer of the two.
+// precision for tiny angles. This takes the shorter of the chords to b and to -b.
 pub inline fn chord_squared(a: Rotation, b: Rotation) -> F64 {
   (from, to) = (widen(a).parts, widen(b).parts)
   differences = arrays.map([0, 1, 2, 3], part => from[part] - to[part])
@@ -45,7 +52,7 @@ pub inline fn chord_squared(a: Rotation, b: Rotation) -> F64 {
 }
 
 // Returns the angle between two rotations, from 0 to pi, given their chord.
-pub fn angle_of_chord(chord: F64) -> F64 { min(4.0 * (chord / 2.0).asin(), pi) }
+pub fn angle_of_chord(chord: F64) -> F64 { min(4.0 * min(chord / 2.0, 1.0).asin(), pi) }
 
 inline fn length_squared(parts: [F64; 4]) -> F64 {
   parts[0] * parts[0] + parts[1] * parts[1] + parts[2] * parts[2] + parts[3] * parts[3]

@@ -54,6 +54,13 @@ pub fn Marker.tolerances(self, start: Size, count: Size) -> List<F64> {
   limits
 }
 
+// No frame has a tighter tolerance than this.
+pub fn Marker.tightest_tolerance(self) -> F64 {
+  var tightest = @tolerance
+  for plant in @plants { tightest = min(tightest, plant.tolerance) }
+  tightest
+}
+
 pub inline fn Marker.position(self, placements: [Placement]) -> Point {
   placements[@joint].transform_point(@offset.to_f64())
 }

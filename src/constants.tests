@@ -1,0 +1,54 @@
+import vectors { vec3 }
+import ./marker { Plant }
+import ./skeleton { Joint, Skeleton }
+
+// A chain of bones of length 1, in which each joint shakes to either side by its angle.
+fn shaking_chain(angles: [F64]) -> Animation {
+  joints = List.filled_by(angles.size, index => {
+    Joint { parent: if index > 0 { index - 1 } else { none }, offset: vec3(0.0, 1.0, 0.0) }
+  })
+
+  rotations = [-1.0, 1.0, 0.5].flat_map(side => {
+    angles.map(angle => space.Quat.from_rotation_vector(vec3(side * angle, 0.0, 0.0)).to_f32())
+  })
+
+  Animation.new(Skeleton.new(joints), rotations)
+}
+
+fn frozen(animation: Animation, markers: [Marker], max_angle: F64 = 0.1) -> List<Bool> {
+  constants = find(animation, markers, Chains.new(animation.skeleton, markers), max_angle)
+  constants.rotations.map(rotation => rotation is not none)
+}
+
+fn tip(joint: Int, tolerance: F64) -> Marker {
+  Marker { joint, offset: vec3(0.0, 1.0, 0.0), tolerance }
+}
+
+test "a joint that never moves is constant, even with no tolerance at all" {
+  expect frozen(shaking_chain([0.0, 1e-9, 0.0]), [tip(2, 0.0)], 0.0) == [true, false, true]
+}
+
+test "the same tremble is frozen near the tip, but not at the root" {
+  expect frozen(shaking_chain([0.001, 0.5, 0.001]), [tip(2, 0.01)]) == [false, false, true]
+}
+
+test "trembles along a chain add up" {
+  expect frozen(shaking_chain([0.001, 0.001, 0.001]), [tip(2, 0.0204)]) == [true, true, false]
+}
+
+test "one planted frame keeps a trembling joint from being frozen" {
+  planted = Marker { ..tip(0, 0.01), plants: [Plant { start: 1, end: 2, tolerance: 0.001 }] }
+  expect frozen(shaking_chain([0.001]), [tip(0, 0.01)]) == [true]
+  expect frozen(shaking_chain([0.001]), [planted]) == [false]
+}
+
+test "a joint with no marker below it is only held to the angle" {
+  expect frozen(shaking_chain([0.09, 0.11]), []) == [true, false]
+}
+
+test "a track that only flips its sign is constant" {
+  rotations: List<Rotation> =
+    [F32(1.0), -1.0].map(sign => space.Quat { parts: [0.6 * sign, 0.0, 0.0, 0.8 * sign] })
+  expect frozen(Animation.new(shaking_chain([0.0]).skeleton, rotations), [tip(0, 0.0)], 0.0)
+    == [true]
+}

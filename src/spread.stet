@@ -1,0 +1,42 @@
+// The box around a set of rotations, for deciding whether one rotation could stand for them all.
+
+import arrays
+import extra/space
+import ./geometry { Rotation }
+
+pub type Spread { first: Rotation, low: [F32; 4], high: [F32; 4] }
+
+pub fn Spread.new(first: Rotation) -> Spread {
+  Spread { first, low: first.parts, high: first.parts }
+}
+
+pub inline fn Spread.add(edit self, rotation: Rotation) {
+  parts = geometry.aligned(rotation, @first).parts
+  for part in 0..4 {
+    @low[part] = if parts[part] < @low[part] { parts[part] } else { @low[part] }
+    @high[part] = if parts[part] > @high[part] { parts[part] } else { @high[part] }
+  }
+}
+
+// Whether all the rotations are exactly the same.
+pub fn Spread.is_still(self) -> Bool { @low == @high }
+
+pub fn Spread.center(self) -> Rotation {
+  if @is_still() { return @first }
+  parts = arrays.map([0, 1, 2, 3], part => (@low[part] + @high[part]) / 2.0)
+
+  // Rotations that point every way can have a box whose middle is 0.
+  geometry.to_unit(space.Quat { parts }) else @first
+}
+
+// No rotation in the set has a longer chord to the center than this.
+pub fn Spread.radius(self) -> F64 {
+  if @is_still() { return 0.0 }
+  center = @center().parts
+  squared = [0, 1, 2, 3].sum(part => {
+    max(F64(@high[part]) - F64(center[part]), F64(center[part]) - F64(@low[part])).powi(2)
+  })
+
+  // The rotations' lengths are only 1 to within rounding.
+  squared.sqrt() * 1.00001 + 1e-14
+}
