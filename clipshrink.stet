@@ -8,6 +8,7 @@ import ./src/drift
 import ./src/geometry
 import ./src/marker
 import ./src/problem
+import ./src/search
 import ./src/skeleton
 
 pub type JointAtFrame = problem.JointAtFrame
@@ -23,6 +24,28 @@ pub type Plant = marker.Plant
 pub type Clip = clip.Clip
 pub type Drift = drift.Drift
 pub type Problem = problem.Problem
+
+pub const default_max_angle: F64 = F64(2.0).to_radians()
+
+// Returns a compact clip in which every marker is within its tolerance at every frame. No joint is
+// more than `max_angle` radians from its true rotation either, which protects the motion that no
+// marker shows, such as a bone's twist. It only fails for markers or an angle that make no sense.
+pub fn shrink(animation: Animation, markers: [Marker], max_angle: F64 = default_max_angle) -> Clip
+    fails Problem {
+  claim if succeeds { drift.is_faithful(result, animation, markers, max_angle) }
+  claim if succeeds { identical(result.skeleton.joints, animation.skeleton.joints) }
+  claim if succeeds { result.frame_count == animation.frame_count }
+
+  if not (max_angle >= 0.0) { fail :bad_max_angle }
+  marker.check_all(markers, animation)
+
+  shrunk = search.shrunk_clip(animation, markers, max_angle)
+  if not drift.is_faithful(shrunk, animation, markers, max_angle) {
+    panic("the search accepted a saving that's out of bounds")
+  }
+
+  shrunk
+}
 
 // Compares a clip with the animation that it was made from, at every frame.
 pub fn measure(clip: Clip, animation: Animation, markers: [Marker]) -> Drift fails Problem {

@@ -14,6 +14,7 @@ pub type Problem =
   | bad_marker_offset(Int)
   | bad_tolerance(Int)
   | plant_outside_clip(Int)
+  | bad_max_angle
   | different_animation
 
 pub Problem is Shown {
@@ -30,6 +31,7 @@ pub Problem is Shown {
       :bad_marker_offset(marker) => "the offset of marker {marker} isn't finite"
       :bad_tolerance(marker) => "a tolerance of marker {marker} is negative or isn't a number"
       :plant_outside_clip(marker) => "a plant of marker {marker} isn't a range of the clip's frames"
+      :bad_max_angle => "max_angle is negative or isn't a number"
       :different_animation => "the clip and the animation have different joints or frame counts"
     }
   }

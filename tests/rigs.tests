@@ -1,0 +1,120 @@
+// Skeletons, motions and markers for the tests.
+
+import arrays
+import clipshrink { Animation, Joint, Marker, Offset, Plant, Rotation, Skeleton }
+import random { Rng }
+import vectors { Vec3, vec3 }
+import extra/space
+
+pub fn turn(x: F64, y: F64, z: F64) -> Rotation {
+  space.Quat.from_rotation_vector(vec3(x, y, z)).to_f32()
+}
+
+// Bones of length 1, each on the end of the one before.
+pub fn chain(joint_count: Size) -> Skeleton {
+  Skeleton.new(List.filled_by(joint_count, index => {
+    Joint { parent: if index > 0 { index - 1 } else { none }, offset: vec3(0.0, 1.0, 0.0) }
+  }))
+}
+
+pub fn tip(joint: Int, tolerance: F64) -> Marker {
+  Marker { joint, offset: vec3(0.0, 1.0, 0.0), tolerance }
+}
+
+// `rotation` is given a joint and a frame.
+pub fn animate(
+  skeleton: Skeleton,
+  frame_count: Size,
+  rotation: fn(Int, Int) -> Rotation,
+) -> Animation {
+  joint_count = skeleton.joints.size
+  Animation.new(
+    skeleton,
+    List.filled_by(frame_count * joint_count, at => rotation(at % joint_count, at / joint_count)),
+  )
+}
+
+pub type Motion = still | trembling | swaying | spinning | snapping | pausing | scrambled
+
+pub data Rig { animation: Animation, markers: List<Marker> }
+
+// A tree with a joint for each motion, listed in any order. Its bones are about `scale` long, and
+// its tolerances run from far below an F32's precision to more than a bone's length.
+pub fn random_rig(motions: [Motion], frame_count: Size, scale: F64, edit rng: Rng) -> Rig {
+  var places = List.filled_by(motions.size, index => index)
+  rng.shuffle(edit places)
+  var joints = List.filled(motions.size, Joint { parent: none, offset: vec3(0.0, 0.0, 0.0) })
+  for at, place in places {
+    parent: Int? = if at == 0 or rng.chance(0.05) {
+      none
+    } else {
+      places[max(at - 1 - rng.below(2), 0)]
+    }
+
+    joints[place] = Joint { parent, offset: random_offset(scale, edit rng) }
+  }
+
+  tracks = motions.map(motion => random_track(motion, frame_count, edit rng))
+  Rig {
+    animation: animate(Skeleton.new(joints), frame_count, (joint, frame) => tracks[joint][frame]),
+    markers: List.filled_by(
+      rng.below(5),
+      _ => random_marker(joints.size, frame_count, scale, edit rng),
+    ),
+  }
+}
+
+fn random_marker(joint_count: Size, frame_count: Size, scale: F64, edit rng: Rng) -> Marker {
+  plants = List.filled_by(rng.below(3), _ => {
+    start = rng.below(frame_count + 1)
+    end = start + rng.below(frame_count - start + 1)
+    Plant { start, end, tolerance: random_tolerance(scale, edit rng) }
+  })
+
+  joint = rng.below(joint_count)
+  Marker {
+    joint,
+    offset: random_offset(scale, edit rng),
+    tolerance: random_tolerance(scale, edit rng),
+    plants,
+  }
+}
+
+fn random_tolerance(scale: F64, edit rng: Rng) -> F64 {
+  match rng.below(20) {
+    0 => 0.0
+    1 => F64.infinity()
+    2..=6 => scale * F64(10.0).pow(1.0 - 10.0 * rng.float())
+    else => scale * F64(10.0).pow(-1.0 - 3.0 * rng.float())
+  }
+}
+
+fn random_vector(edit rng: Rng) -> Vec3<F64> { vec3(rng.normal(), rng.normal(), rng.normal()) }
+
+fn random_offset(scale: F64, edit rng: Rng) -> Offset {
+  if rng.chance(0.1) { vec3(0.0, 0.0, 0.0) } else { (random_vector(edit rng) * scale).to_f32() }
+}
+
+fn random_track(motion: Motion, frame_count: Size, edit rng: Rng) -> List<Rotation> {
+  rest = space.Quat.from_rotation_vector(random_vector(edit rng))
+  (axis, other_axis) = (random_vector(edit rng), random_vector(edit rng))
+  speed = 0.3 * rng.float()
+  tremble = F64(10.0).pow(-2.0 - 5.0 * rng.float())
+  List.filled_by(frame_count, frame => {
+    time = speed * F64(frame)
+    away = match motion {
+      :still => axis * 0.0
+      :trembling => random_vector(edit rng) * tremble
+      :swaying => (axis * time.sin() + other_axis * (0.7 * time).cos()) * 0.3
+      :spinning => axis * time
+      :snapping => axis * F64(frame / 23)
+      :pausing => axis * (speed * F64(max(frame - 70, 0))).sin()
+      :scrambled => random_vector(edit rng) * 3.0
+    }
+
+    // Exporters flip quaternions' signs freely.
+    sign: F32 = if rng.chance(0.1) { -1.0 } else { 1.0 }
+    parts = rest.times(space.Quat.from_rotation_vector(away)).to_f32().parts
+    space.Quat { parts: arrays.map(parts, part => part * sign) }
+  })
+}

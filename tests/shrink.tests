@@ -1,0 +1,64 @@
+import clipshrink { Marker, shrink }
+import math { pi }
+import random
+import ./plain { expect_faithful }
+import ./rigs { Motion, animate, chain, tip, turn }
+
+type Motions = List<Motion> where 1 <= it.size <= 8
+type FrameCount = Int where 0 <= it <= 140
+
+table Units   | scale: F64 {
+  meters      | 1.0
+  centimeters | 100.0
+  tiny        | 1e-30
+  vast        | 1e30
+}
+
+table Strictness | max_angle: F64 {
+  usual          | 0.035
+  tight          | 1e-5
+  lossless       | 0.0
+  wide           | 2.0
+  off            | pi
+}
+
+test "every marker of any rig stays within its tolerance" (
+  motions: Motions,
+  frame_count: FrameCount,
+  units: Units,
+  strictness: Strictness,
+  seed: Int,
+) {
+  var rng = random.new(seed)
+  rig = rigs.random_rig(motions, frame_count, units.scale, edit rng)
+  clip = shrink(rig.animation, rig.markers, strictness.max_angle)
+  expect_faithful(clip, rig.animation, rig.markers, strictness.max_angle)
+}
+
+test "the frame count is kept at the edges of a segment" {
+  frame_count = each(0, 1, 2, 63, 64, 65, 66, 128, 129)
+  waving =
+    animate(chain(2), frame_count, (joint, frame) => turn(F64(frame + joint).sin(), 0.2, 0.0))
+  expect_faithful(shrink(waving, [tip(1, 0.01)]), waving, [tip(1, 0.01)])
+}
+
+test "a tolerance of 0 gives back the very same rotations" {
+  waving = animate(chain(3), 70, (joint, frame) => turn(F64(frame * joint).sin(), 0.2, 0.0))
+  clip = shrink(waving, [tip(2, 0.0)])
+  for frame in 0..70 { expect clip.pose(frame) == waving.pose(frame) }
+}
+
+test "arguments that make no sense are refused" {
+  still = animate(chain(2), 3, (_, _) => turn(0.0, 0.0, 0.0))
+  expect shrink(still, [tip(2, 0.1)]) fails :unknown_marker_joint(0)
+  expect shrink(still, [], each(-0.1, F64.nan())) fails :bad_max_angle
+
+  clip = shrink(still, [])
+  other = animate(chain(each(2, 3)), each(2, 3), (_, _) => turn(0.0, 0.0, 0.0))
+  if other.frame_count == 3 and other.skeleton.joints.size == 2 {
+    expect clipshrink.measure(clip, other, [tip(1, 0.1)]).distances == [0.0]
+    expect clipshrink.measure(clip, other, [tip(2, 0.1)]) fails :unknown_marker_joint(0)
+  } else {
+    expect clipshrink.measure(clip, other, []) fails :different_animation
+  }
+}
