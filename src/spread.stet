@@ -10,6 +10,12 @@ pub fn Spread.new(first: Rotation) -> Spread {
   Spread { first, low: first.parts, high: first.parts }
 }
 
+pub inline fn Spread.of(rotations: [Rotation]) -> Spread {
+  var spread = Spread.new(rotations[0])
+  for rotation in rotations { spread.add(rotation) }
+  spread
+}
+
 pub inline fn Spread.add(edit self, rotation: Rotation) {
   parts = geometry.aligned(rotation, @first).parts
   for part in 0..4 {

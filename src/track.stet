@@ -50,8 +50,8 @@ pub inline fn step_at(precision: Precision) -> F32 {
   F32.from_bits(u32((127 << 23) - (precision << 22)))
 }
 
-pub inline fn key_part(base: i16, code: i32, step: F32) -> F32 {
-  F32(base) * base_unit + F32(code) * step
+pub inline fn key_part(base: i16, code: F32, step: F32) -> F32 {
+  F32(base) * base_unit + code * step
 }
 
 // Blends a part of two keys, for a frame that's `since` frames after one and `until` before the
@@ -135,11 +135,26 @@ pub inline fn read(bytes: [u8], edit at: Int, frame: Int, frame_count: Int) -> R
   var parts = [F32(0); 4]
   for part in 0..4 {
     base = i16.wrap(header.load_le16(4 + 2 * part))
-    parts[part] =
-      blend(key_part(base, before[part], step), key_part(base, after[part], step), since, until)
+    parts[part] = blend(
+      key_part(base, F32(before[part]), step),
+      key_part(base, F32(after[part]), step),
+      since,
+      until,
+    )
   }
 
   geometry.scale_to_unit(parts)
+}
+
+// Returns what sampling this track would give at each frame.
+pub simd fn Track.rotations(self, frame_count: Int) -> List<Rotation> {
+  var bytes = List<u8>()
+  @write(edit bytes)
+  bytes.grow_by(padding_size, 0)
+  List.filled_by(frame_count, frame => {
+    var at = 0
+    read(bytes, edit at, frame, frame_count)
+  })
 }
 
 inline fn read_rotation(bytes: [u8], at: Int) -> Rotation {
