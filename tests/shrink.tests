@@ -1,6 +1,7 @@
-import clipshrink { Marker, shrink }
+import clipshrink { Animation, Joint, Marker, Plant, Skeleton, shrink }
 import math { pi }
 import random
+import vectors { vec3 }
 import ./plain { expect_faithful }
 import ./rigs { Motion, animate, chain, tip, turn }
 
@@ -61,4 +62,49 @@ test "arguments that make no sense are refused" {
   } else {
     expect clipshrink.measure(clip, other, []) fails :different_animation
   }
+}
+
+// A root that sways, with a short branch (joint 1) and a long one (joints 2 and 3) that are rigid.
+fn fork() -> Animation {
+  joints =
+    [none, some(0), some(0), some(2)].map(parent => Joint { parent, offset: vec3(0.0, 1.0, 0.0) })
+  animate(Skeleton.new(joints), 200, (joint, frame) => {
+    if joint == 0 { turn((0.05 * F64(frame)).sin(), 0.0, 0.0) } else { turn(0.0, 0.0, 0.0) }
+  })
+}
+
+test "a saving on a parent is rejected for the sake of any one descendant" {
+  (near, far) = (tip(1, 0.01), tip(3, 0.001))
+  for_near = shrink(fork(), [near])
+  expect clipshrink.measure(for_near, fork(), [far]).distances[0] > 0.01
+
+  markers = each([near, far], [far, near])
+  expect_faithful(shrink(fork(), markers), fork(), markers)
+}
+
+test "a plant is obeyed, and only costs precision near its own frames" {
+  foot = Marker { ..tip(3, 0.01), plants: [Plant { start: 50, end: 80, tolerance: 0.0001 }] }
+  clip = shrink(fork(), [foot])
+  expect_faithful(clip, fork(), [foot])
+
+  later = Marker { ..tip(3, 1.0), plants: [Plant { start: 80, end: 128, tolerance: 0.005 }] }
+  expect clipshrink.measure(clip, fork(), [later]).breach_count > 0
+}
+
+test "a long chain spends most of its tolerance, and no more" {
+  tail = animate(chain(40), 70, (joint, frame) => {
+    phase = 0.1 * F64(frame) + 0.3 * F64(joint)
+    turn(0.1 * phase.sin(), 0.05 * (0.6 * phase).cos(), 0.1 * (1.3 * phase).sin())
+  })
+
+  clip = shrink(tail, [tip(39, 0.01)])
+  expect_faithful(clip, tail, [tip(39, 0.01)])
+  expect clipshrink.measure(clip, tail, [tip(39, 0.01)]).distances[0] > 0.009
+}
+
+test "a joint that no marker sees keeps its motion, unless the angle is turned off" {
+  expect_faithful(shrink(fork(), []), fork(), [])
+
+  frozen = shrink(fork(), [], pi)
+  expect frozen.pose(30) == frozen.pose(95)
 }
