@@ -22,6 +22,7 @@ pub type Animation = animation.Animation
 pub type Marker = marker.Marker
 pub type Plant = marker.Plant
 pub type Clip = clip.Clip
+pub type Damaged = clip.Damaged
 pub type Drift = drift.Drift
 pub type Problem = problem.Problem
 

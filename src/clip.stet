@@ -4,9 +4,15 @@
 // segment of 64 frames. A segment's tracks lie together and need nothing from any other segment, so
 // a pose is read from a few neighboring cache lines.
 
+part saving
+
+import crc
+import cursor { Cursor }
+import leb128
+import vectors
 import extra/space
 import ./geometry { Rotation }
-import ./skeleton { Skeleton }
+import ./skeleton { Joint, Skeleton }
 import ./track { Track, segment_size }
 
 pub type Clip {

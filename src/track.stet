@@ -31,7 +31,7 @@ const max_width = 24
 
 const held_tag = 254
 const exact_tag = 255
-const rotation_size = 16
+pub const rotation_size = 16
 const keyed_header_size = 20
 
 pub type Precision = Int where 0 <= it <= max_precision
@@ -82,7 +82,7 @@ pub fn Track.write(self, edit out: List<u8>) {
   }
 }
 
-fn write_rotation(rotation: Rotation, edit out: List<u8>) {
+pub fn write_rotation(rotation: Rotation, edit out: List<u8>) {
   for part in rotation.parts { out.put_le32(part.bits()) }
 }
 
@@ -155,6 +155,34 @@ pub simd fn Track.rotations(self, frame_count: Int) -> List<Rotation> {
     var at = 0
     read(bytes, edit at, frame, frame_count)
   })
+}
+
+// Returns the size of the track at the start of some bytes from outside, or none if it isn't one
+// that `read` could use at every frame.
+pub fn checked_size(bytes: [u8], frame_count: Int) -> Size? {
+  require 1 <= frame_count <= segment_size
+
+  claim if result is some(size) { 0 < size <= bytes.size }
+
+  tag = try bytes.first()
+  if tag == held_tag or tag == exact_tag {
+    count = if tag == held_tag { 1 } else { frame_count }
+    for index in 0..count { _ = try checked_rotation(bytes, 1 + index * rotation_size) }
+    return Size.of(exact_size(count))
+  }
+
+  header = try bytes.slice(0, keyed_header_size)
+  widths = read_widths(header)
+  key_frames = header.load_le64(12)
+  if tag > max_precision or widths.any(width => width > max_width) { return none }
+  if key_frames & 1 == 0 or key_frames.bit_width() != frame_count { return none }
+  size = keyed_size(key_frames.count_ones(), widths[0] + widths[1] + widths[2] + widths[3])
+  if size <= bytes.size { size } else { none }
+}
+
+pub fn checked_rotation(bytes: [u8], at: Size) -> Rotation? {
+  rotation = read_rotation(try bytes.slice(at, at + rotation_size), 0)
+  if geometry.to_unit(rotation) == rotation { rotation } else { none }
 }
 
 inline fn read_rotation(bytes: [u8], at: Int) -> Rotation {

@@ -1,0 +1,114 @@
+import clipshrink { Clip, Marker, Plant, shrink }
+import crc
+import random
+import ./rigs { Motion, animate, chain, tip, turn }
+
+type Motions = List<Motion> where 1 <= it.size <= 8
+
+// It has a constant joint, and tracks that are keyed, held and exact.
+fn sample_bytes() -> List<u8> {
+  animation = animate(chain(3), 67, (joint, frame) => {
+    turn(
+      (
+        0.1 * F64(match joint {
+          0 => frame
+          1 => max(frame, 64)
+          else => 0
+        })
+      ).sin(),
+      0.3,
+      0.0,
+    )
+  })
+
+  plants: List<Plant> = [Plant { start: 65, end: 66, tolerance: 0.0 }]
+  shrink(animation, [Marker { ..tip(2, 0.01), plants }]).to_bytes()
+}
+
+fn with_checksum(bytes: [u8]) -> List<u8> { concat([bytes, crc.crc32(0, bytes).le_bytes()]) }
+
+fn without_checksum(bytes: [u8]) -> List<u8> { copy bytes[..bytes.size - 4] }
+
+test "the format, worked by hand" {
+  still = animate(chain(1), 300, (_, _) => turn(0.0, 0.0, 0.0))
+  (zero, one) = ([u8(0), 0, 0, 0], [u8(0), 0, 0x80, 0x3f])
+  expected = concat(["CLIP", [1, 0xac, 0x02, 1], [0], zero, one, zero, [1], zero, zero, zero, one])
+  expect shrink(still, []).to_bytes() == with_checksum(expected)
+}
+
+test "a loaded clip has the same tree, frames and poses" (
+  motions: Motions,
+  frame_count: u8,
+  seed: Int,
+) {
+  var rng = random.new(seed)
+  rig = rigs.random_rig(motions, frame_count, 1.0, edit rng)
+  clip = shrink(rig.animation, rig.markers)
+  loaded = Clip.from_bytes(clip.to_bytes())
+  expect loaded.skeleton.joints == rig.animation.skeleton.joints
+    and loaded.frame_count == frame_count
+  expect loaded.to_bytes() == clip.to_bytes()
+
+  // The frames are asked for in any order, and the buffer still has the last pose in it.
+  var frames = List.filled_by(frame_count, frame => frame)
+  var pose = List.filled(motions.size, turn(1.0, 2.0, 3.0))
+  rng.shuffle(edit frames)
+  for frame in frames {
+    loaded.sample(frame, edit pose)
+    expect pose == clip.pose(frame)
+  }
+}
+
+test "a clip that's cut short or has any bit flipped is refused" {
+  bytes = sample_bytes()
+  expect Clip.from_bytes(bytes).frame_count == 67
+  for size in 0..bytes.size {
+    expect Clip.from_bytes(bytes[..size]) fails :not_a_clip | :bad_checksum
+  }
+
+  for bit in 0..8 * bytes.size {
+    var damaged = copy bytes
+    damaged[bit / 8] ^= u8(1) << (bit % 8)
+    match bit / 8 {
+      0..=3 => expect Clip.from_bytes(damaged) fails :not_a_clip
+      4 => expect Clip.from_bytes(damaged) fails :unknown_version(_)
+      else => expect Clip.from_bytes(damaged) fails :bad_checksum
+    }
+  }
+}
+
+test "a right checksum doesn't excuse missing or extra bytes" {
+  body = without_checksum(sample_bytes())
+  for size in 5..body.size {
+    expect Clip.from_bytes(with_checksum(body[..size])) fails :malformed
+  }
+
+  expect Clip.from_bytes(with_checksum(body + [0])) fails :malformed
+}
+
+test "a vast count takes no time or memory" {
+  vast: List<u8> = [0xff, 0xff, 0xff, 0xff, 0xff, 0xff, 0x7f]
+  body = without_checksum(sample_bytes())
+  expect Clip.from_bytes(with_checksum(concat([body[..5], vast, body[6..]]))) fails :malformed
+  expect Clip.from_bytes(with_checksum(concat([body[..6], vast, body[7..]]))) fails :malformed
+}
+
+fn sample_all_if_accepted(body: [u8]) {
+  clip = Clip.from_bytes(with_checksum(body)) catch _ { return }
+  for frame in 0..clip.frame_count { expect clip.pose(frame).size == clip.skeleton.joints.size }
+}
+
+test "a clip with one forged bit is refused, or can be sampled at every frame" {
+  body = without_checksum(sample_bytes())
+  for bit in 0..8 * body.size {
+    var forged = copy body
+    forged[bit / 8] ^= u8(1) << (bit % 8)
+    sample_all_if_accepted(forged)
+  }
+}
+
+test "so is a clip with several forged bytes" (edits: List<(u16, u8)>) {
+  var forged = without_checksum(sample_bytes())
+  for (at, byte) in edits.first_items(4) { forged[Int(at) % forged.size] = byte }
+  sample_all_if_accepted(forged)
+}
