@@ -6,6 +6,7 @@
 
 part saving
 
+import arrays
 import crc
 import cursor { Cursor }
 import leb128
@@ -71,13 +72,39 @@ pub simd fn Clip.sample(self, frame: Int, edit pose: [Rotation]) {
   claim never allocates
 
   pose.copy_from(@constant_pose)
-  if @moving_joints.is_empty() { return }
+  @read_tracks(frame, (joint, rotation) => { pose[joint] = rotation })
+}
 
+// Like `sample`, for playing at any speed. At 2.25 the pose is a quarter of the way from frame 2 to
+// frame 3. The tolerances only speak of whole frames, where this gives just what `sample` does.
+pub simd fn Clip.sample_between(self, time: F64, edit pose: [Rotation]) {
+  require 0.0 <= time <= F64(@frame_count - 1), pose.size == @skeleton.joints.size
+
+  claim never allocates
+
+  frame = time.floor().to_int() else panic("the time is within the clip")
+  @sample(frame, edit pose)
+  fraction = F32(time - F64(frame))
+  if fraction == 0.0 { return }
+
+  @read_tracks(frame + 1, (joint, next) => {
+    (from, to) = (pose[joint].parts, geometry.aligned(next, pose[joint]).parts)
+    pose[joint] = geometry.scale_to_unit(arrays.map([0, 1, 2, 3], part => {
+      track.blend(from[part], to[part], fraction, 1.0 - fraction)
+    }))
+  })
+}
+
+// Calls `visit` with each moving joint and its rotation at this frame.
+inline fn Clip.read_tracks(self, frame: Int, visit: fn(Int, Rotation)) {
+  require 0 <= frame < @frame_count
+
+  if @moving_joints.is_empty() { return }
   within = frame % segment_size
   frames_in_segment = min(@frame_count - (frame - within), segment_size)
   var at = @segment_starts[frame / segment_size]
   for joint in @moving_joints {
-    pose[joint] = track.read(@tracks, edit at, within, frames_in_segment)
+    visit(joint, track.read(@tracks, edit at, within, frames_in_segment))
   }
 }
 
@@ -89,3 +116,6 @@ pub fn Clip.pose(self, frame: Int) -> List<Rotation> {
   @sample(frame, edit pose)
   pose
 }
+
+// How many joints have one rotation for the whole clip.
+pub fn Clip.constant_count(self) -> Int { @skeleton.joints.size - @moving_joints.size }

@@ -1,3 +1,4 @@
+import arrays
 import vectors { vec3 }
 import ./skeleton { Joint }
 
@@ -33,4 +34,26 @@ test "each joint's rotation comes from its own track in the frame's segment" {
 test "a clip in which nothing moves needs no segments" {
   clip = assemble(three_joints(), 1_000_000, [turn(1), turn(2), turn(3)], [])
   expect clip.pose(999_999) == [turn(1), turn(2), turn(3)]
+  expect clip.constant_count() == 3 and seventy_frames().constant_count() == 1
+}
+
+test "a time between frames blends them, across the edge of a segment too" {
+  clip = seventy_frames()
+  var pose = clip.pose(0)
+  for frame in 0..70 {
+    clip.sample_between(F64(frame), edit pose)
+    expect pose == clip.pose(frame)
+  }
+
+  time = each(0.25, 63.5, 68.999)
+  clip.sample_between(time, edit pose)
+  expect pose[0].to_rotation_vector().z.is_near(F32(time / 100.0), 1e-6) and pose[1] == turn(-1)
+}
+
+test "a blend takes the short way round when a quaternion's sign flips" {
+  flipped: Rotation = space.Quat { parts: arrays.map(turn(20).parts, part => -part) }
+  clip = assemble(three_joints(), 2, [none, turn(0), turn(0)], [[:exact([turn(10), flipped])]])
+  var pose = clip.pose(0)
+  clip.sample_between(0.5, edit pose)
+  expect pose[0].to_rotation_vector().z.is_near(0.15, 1e-6)
 }
