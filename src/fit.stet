@@ -77,13 +77,13 @@ inline fn Curve.of(rotations: [Rotation]) -> Curve {
   curve
 }
 
-// Starts at a precision that's safe for every frame, and goes each way while that saves bits.
-// Returns none if even the finest precision is out of bounds.
+// Starts at a precision that's nearly safe for every frame, and goes each way while that saves
+// bits. Returns none if even the finest precision is out of bounds.
 inline fn best_trial(judge: Judge, curve: Curve) -> Trial? {
-  // Rounding three parts to a step turns a rotation by less than two steps.
-  safe_step = judge.safe_angle() / 2.0
+  // Rounding to a step turns a rotation by about one step, and by at most two.
+  safe_angle = judge.safe_angle()
   var start: Precision = 0
-  while start < max_precision and track.step_at(start) > safe_step { start += 1 }
+  while start < max_precision and track.step_at(start) > safe_angle { start += 1 }
 
   var best: Trial? = none
   for direction in [-1, 1] {
@@ -93,7 +93,7 @@ inline fn best_trial(judge: Judge, curve: Curve) -> Trial? {
           and trial.bits < (best?.bits else Int.max_value()) {
         best = trial
         misses = 0
-      } else {
+      } else if direction < 0 or best is not none {
         misses += 1
       }
 

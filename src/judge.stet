@@ -80,14 +80,14 @@ pub inline fn Judge.accepted(self, frame: Int, candidates: Candidates) -> u32 {
   var scale = [F32(0); lanes], worst = [F32(0); lanes]
   for k in 0..lanes {
     (px, py, pz, pw) = (candidates[0][k], candidates[1][k], candidates[2][k], candidates[3][k])
-    x[k] = (px * qw - pw * qx) + (pz * qy - py * qz)
-    y[k] = (py * qw - pw * qy) + (px * qz - pz * qx)
-    z[k] = (pz * qw - pw * qz) + (py * qx - px * qy)
-    w[k] = (px * qx + py * qy) + (pz * qz + pw * qw)
+    x[k] = determinant(px, qw, pw, qx) + determinant(pz, qy, py, qz)
+    y[k] = determinant(py, qw, pw, qy) + determinant(px, qz, pz, qx)
+    z[k] = determinant(pz, qw, pw, qz) + determinant(py, qx, px, qy)
+    w[k] = px.mul_add(qx, py * qy) + pz.mul_add(qz, pw * qw)
 
     // The test is strict so that it also refuses a candidate of length 0.
-    axis_squared = x[k] * x[k] + y[k] * y[k] + z[k] * z[k]
-    length_squared = axis_squared + w[k] * w[k]
+    axis_squared = sum_of_squares(x[k], y[k], z[k])
+    length_squared = w[k].mul_add(w[k], axis_squared)
     worst[k] = if axis_squared < @max_sine * @max_sine * length_squared { 0.0 } else { 2.0 }
     scale[k] = 2.0 / length_squared
   }
@@ -95,13 +95,18 @@ pub inline fn Judge.accepted(self, frame: Int, candidates: Candidates) -> u32 {
   for lever in @levers.chunk(frame, @marker_count) {
     (arm, drift) = (lever.arm, lever.drift)
     for k in 0..lanes {
-      cross_x = y[k] * arm.z - z[k] * arm.y
-      cross_y = z[k] * arm.x - x[k] * arm.z
-      cross_z = x[k] * arm.y - y[k] * arm.x
-      drift_x = drift.x + scale[k] * (w[k] * cross_x + (y[k] * cross_z - z[k] * cross_y))
-      drift_y = drift.y + scale[k] * (w[k] * cross_y + (z[k] * cross_x - x[k] * cross_z))
-      drift_z = drift.z + scale[k] * (w[k] * cross_z + (x[k] * cross_y - y[k] * cross_x))
-      squared = drift_x * drift_x + drift_y * drift_y + drift_z * drift_z
+      cross_x = determinant(y[k], arm.z, z[k], arm.y)
+      cross_y = determinant(z[k], arm.x, x[k], arm.z)
+      cross_z = determinant(x[k], arm.y, y[k], arm.x)
+      move_x = w[k].mul_add(cross_x, determinant(y[k], cross_z, z[k], cross_y))
+      move_y = w[k].mul_add(cross_y, determinant(z[k], cross_x, x[k], cross_z))
+      move_z = w[k].mul_add(cross_z, determinant(x[k], cross_y, y[k], cross_x))
+      squared = sum_of_squares(
+        move_x.mul_add(scale[k], drift.x),
+        move_y.mul_add(scale[k], drift.y),
+        move_z.mul_add(scale[k], drift.z),
+      )
+
       worst[k] = if squared > worst[k] { squared } else { worst[k] }
     }
   }
@@ -118,3 +123,8 @@ pub inline fn Judge.accepted(self, frame: Int, candidates: Candidates) -> u32 {
 pub inline fn Judge.accepts(self, frame: Int, parts: [F32; 4]) -> Bool {
   @accepted(frame, arrays.map(parts, part => [part; lanes])) != 0
 }
+
+// a * b - c * d
+inline fn determinant(a: F32, b: F32, c: F32, d: F32) -> F32 { a.mul_add(b, -(c * d)) }
+
+inline fn sum_of_squares(x: F32, y: F32, z: F32) -> F32 { x.mul_add(x, y.mul_add(y, z * z)) }

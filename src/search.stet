@@ -22,10 +22,6 @@ import ./marker { Marker }
 import ./spread { Spread }
 import ./track { Track, segment_size }
 
-// With 1, the limit would rise by the same amount at each joint. It's less because the drifts from
-// different joints seldom point the same way, and the joints near the root have the longest levers.
-const share_exponent = 0.7
-
 // What's the same for every segment.
 type Job {
   animation: read Animation,
@@ -138,11 +134,11 @@ inline fn Job.fitted(
 ) -> Track {
   if Spread.of(rotations).is_still() { return :held(rotations[0]) }
 
+  // Drifts from different joints seldom point the same way, so they add up as a square root.
   below = @chains.markers_below[joint]
-  shares = below.map(
-    marker => (F64(ranks[joint]) / F64(ranks[@markers[marker].joint])).pow(share_exponent)
-  )
+  shares = below.map(marker => (F64(ranks[joint]) / F64(ranks[@markers[marker].joint])).sqrt())
   var levers = List<Lever>()
+  levers.reserve(rotations.size * below.size)
   for at in 0..rotations.size {
     for index, marker in below {
       aim = aims[marker][at]
