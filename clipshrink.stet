@@ -36,6 +36,7 @@ pub fn shrink(animation: Animation, markers: [Marker], max_angle: F64 = default_
   claim if succeeds { drift.is_faithful(result, animation, markers, max_angle) }
   claim if succeeds { identical(result.skeleton.joints, animation.skeleton.joints) }
   claim if succeeds { result.frame_count == animation.frame_count }
+  claim succeeds == (max_angle >= 0.0 and markers.all(point => makes_sense(point, animation)))
 
   if not (max_angle >= 0.0) { fail :bad_max_angle }
   marker.check_all(markers, animation)
@@ -46,6 +47,15 @@ pub fn shrink(animation: Animation, markers: [Marker], max_angle: F64 = default_
   }
 
   shrunk
+}
+
+spec fn makes_sense(point: Marker, animation: Animation) -> Bool {
+  0 <= point.joint < animation.skeleton.joints.size
+    and point.offset.is_finite()
+    and point.tolerance >= 0.0
+    and point.plants.all(
+      plant => plant.tolerance >= 0.0 and 0 <= plant.start <= plant.end <= animation.frame_count
+    )
 }
 
 // Compares a clip with the animation that it was made from, at every frame.

@@ -2,6 +2,7 @@ import clipshrink { Animation, Joint, Marker, Plant, Skeleton, shrink }
 import math { pi }
 import random
 import vectors { vec3 }
+import extra/space
 import ./plain { expect_faithful }
 import ./rigs { Motion, animate, chain, tip, turn }
 
@@ -107,4 +108,32 @@ test "a joint that no marker sees keeps its motion, unless the angle is turned o
 
   frozen = shrink(fork(), [], pi)
   expect frozen.pose(30) == frozen.pose(95)
+}
+
+test "bones of wildly different lengths stay in bounds" {
+  (upper, lower) = (each(F32(1e-20), 1.0, 1e12, 3e38), each(F32(1e-20), 1.0, 3e38))
+  joints: List<Joint> = [
+    Joint { parent: none, offset: vec3(upper, 0.0, 0.0) },
+    Joint { parent: 0, offset: vec3(0.0, lower, 0.0) },
+  ]
+
+  waving = animate(
+    Skeleton.new(joints),
+    20,
+    (joint, frame) => turn((0.1 * F64(frame + joint)).sin(), 0.2, 0.0),
+  )
+  markers = [tip(1, each(5e-324, 1e-3, 1e300))]
+  expect_faithful(shrink(waving, markers), waving, markers)
+}
+
+test "a joint that makes half turns from frame to frame stays in bounds" {
+  flipping = animate(chain(1), 64, (_, frame) => {
+    var parts = [F32(0); 4]
+    parts[frame % 4] = if frame % 8 < 4 { 1.0 } else { -1.0 }
+    space.Quat { parts }
+  })
+
+  markers = [tip(0, each(0.001, 1.5, F64.infinity()))]
+  max_angle = each(0.01, 3.14, pi)
+  expect_faithful(shrink(flipping, markers, max_angle), flipping, markers, max_angle)
 }
