@@ -14,7 +14,7 @@ import vectors
 import extra/space
 import ./geometry { Rotation }
 import ./skeleton { Joint, Skeleton }
-import ./track { Track, segment_size }
+import ./track { Packed, Track, segment_size }
 
 pub type Clip {
   pub readonly skeleton: Skeleton,
@@ -23,8 +23,7 @@ pub type Clip {
   constant_pose: List<Rotation>,
   // The joints that have tracks, in the order that each segment stores them.
   moving_joints: List<Int>,
-  // All the segments, and then the padding that `track.read` needs.
-  tracks: List<u8>,
+  tracks: Packed,
   // Where each segment begins in `tracks`. It's empty if no joint moves.
   segment_starts: List<Int>,
 }
@@ -60,8 +59,14 @@ fn from_parts(
   }
 
   constant_pose = constants.map(constant => constant else space.Quat<F32>.identity())
-  tracks.grow_by(track.padding_size, 0)
-  Clip { skeleton, frame_count, constant_pose, moving_joints, tracks, segment_starts }
+  Clip {
+    skeleton,
+    frame_count,
+    constant_pose,
+    moving_joints,
+    tracks: Packed.new(tracks),
+    segment_starts,
+  }
 }
 
 // Writes each joint's rotation at one frame into `pose`, which has a place for each joint. It takes
@@ -104,7 +109,7 @@ inline fn Clip.read_tracks(self, frame: Int, visit: fn(Int, Rotation)) {
   frames_in_segment = min(@frame_count - (frame - within), segment_size)
   var at = @segment_starts[frame / segment_size]
   for joint in @moving_joints {
-    visit(joint, track.read(@tracks, edit at, within, frames_in_segment))
+    visit(joint, @tracks.read(edit at, within, frames_in_segment))
   }
 }
 

@@ -43,7 +43,7 @@ pub fn Clip.to_bytes(self) -> List<u8> {
     if not moving.has(index) { track.write_rotation(@constant_pose[index], edit out) }
   }
 
-  out.extend(@tracks[..@tracks.size - track.padding_size])
+  out.extend(@tracks.bytes())
   out.put_le32(crc.crc32(0, out))
   out
 }

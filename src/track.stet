@@ -22,8 +22,8 @@ import ./geometry { Rotation }
 // A segment has as many frames as a word has bits, so one word says which of them have keys.
 pub const segment_size = 64
 
-// `read` loads whole words, so a track has to be followed by this many bytes of any kind.
-pub const padding_size = 16
+// Reading loads whole words, so a track has to be followed by this many bytes of any kind.
+const padding_size = 16
 
 pub const max_precision = 42
 pub const base_unit: F32 = 1.0 / 8192.0
@@ -99,11 +99,23 @@ fn Keys.write(self, edit out: List<u8>) {
   out.append(writer.finish())
 }
 
+// Tracks laid end to end, ready to be read.
+pub type Packed { padded: List<u8> }
+
+// Each of the tracks must have come from `write`, or have passed `checked_size`.
+pub fn Packed.new(take tracks: List<u8>) -> Packed {
+  tracks.grow_by(padding_size, 0)
+  Packed { padded: tracks }
+}
+
+pub fn Packed.bytes(self) -> [u8] { @padded[..@padded.size - padding_size] }
+
 // Returns the rotation at one frame of the track that starts at `at`, and moves `at` past that
 // track. It reads at most two keys, however many there are.
-pub inline fn read(bytes: [u8], edit at: Int, frame: Int, frame_count: Int) -> Rotation {
+pub inline fn Packed.read(self, edit at: Int, frame: Int, frame_count: Int) -> Rotation {
   require 0 <= frame < frame_count <= segment_size
 
+  bytes = @padded[..]
   start = at
   tag = bytes[start]
   if tag == held_tag {
@@ -150,10 +162,10 @@ pub inline fn read(bytes: [u8], edit at: Int, frame: Int, frame_count: Int) -> R
 pub simd fn Track.rotations(self, frame_count: Int) -> List<Rotation> {
   var bytes = List<u8>()
   @write(edit bytes)
-  bytes.grow_by(padding_size, 0)
+  packed = Packed.new(bytes)
   List.filled_by(frame_count, frame => {
     var at = 0
-    read(bytes, edit at, frame, frame_count)
+    packed.read(edit at, frame, frame_count)
   })
 }
 

@@ -11,7 +11,8 @@ fn Track.bytes(self) -> List<u8> {
 fn Track.rotation_at(self, frame: Int, frame_count: Int) -> Rotation {
   bytes = @bytes()
   var at = 0
-  rotation = read(bytes + List.filled(padding_size, u8(0xff)), edit at, frame, frame_count)
+  packed = Packed { padded: bytes + List.filled(padding_size, u8(0xff)) }
+  rotation = packed.read(edit at, frame, frame_count)
   expect at == bytes.size
   rotation
 }
