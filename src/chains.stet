@@ -43,5 +43,5 @@ pub fn Chains.new(skeleton: Skeleton, markers: [Marker]) -> Chains {
 
 // The farthest that a marker can be from a joint above it, in any pose.
 pub fn Chains.reach(self, joint: Int, marker: Int) -> F64 {
-  @marker_lengths[marker] - @joint_lengths[joint]
+  @marker_lengths[marker] - @joint_lengths[joint] + @rounding[marker]
 }

@@ -137,3 +137,10 @@ test "a joint that makes half turns from frame to frame stays in bounds" {
   max_angle = each(0.01, 3.14, pi)
   expect_faithful(shrink(flipping, markers, max_angle), flipping, markers, max_angle)
 }
+
+// The short bone's length is lost in rounding when it's added to the long one's.
+test "a tremble at the end of a vast bone isn't taken to move nothing" {
+  far = Skeleton.new([Joint { parent: none, offset: vec3(1e30, 0.0, 0.0) }])
+  trembling = animate(far, 20, (_, frame) => turn(0.01 * F64(frame).sin(), 0.0, 0.0))
+  expect_faithful(shrink(trembling, [tip(0, 0.001)]), trembling, [tip(0, 0.001)])
+}
