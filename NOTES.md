@@ -13,3 +13,13 @@ SPEC.md leaves these open. Each has the answer that the package gives today.
 4. The clip has exactly my joint tree and my number of frames, also after it's saved and loaded.
 5. I can sample any frame, in any order, without unpacking the others, and I always get the same pose.
 6. A damaged file is refused, and never crashes my game.
+
+## Other rules that a user would notice
+- A quaternion that doesn't have a length of 1 is scaled to it, and the result, as F32s, counts as the true rotation. One that's 0 or isn't finite is refused.
+- A sampled quaternion may have the opposite sign to the one that was given, which is the same rotation.
+- Drift is measured in F64s from the sampled rotations. A game that places its joints in F32s adds its own rounding.
+- Any tolerance from 0 to infinity is accepted. One that's too tight for keys keeps the joints above that marker exact, for the whole of each 64-frame segment that it touches.
+- Where plants overlap, the tightest applies. A plant that reaches outside the clip is refused.
+- A skeleton may have several roots, but needs at least one joint. An animation may have no frames.
+- Markers aren't stored in the clip.
+- The same input gives the same bytes on any number of cores.

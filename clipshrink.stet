@@ -11,10 +11,9 @@ import ./src/problem
 import ./src/search
 import ./src/skeleton
 
-pub type JointAtFrame = problem.JointAtFrame
-
 pub type Rotation = geometry.Rotation
 pub type Offset = geometry.Offset
+pub type Point = geometry.Point
 pub type Placement = geometry.Placement
 pub type Joint = skeleton.Joint
 pub type Skeleton = skeleton.Skeleton
@@ -25,6 +24,7 @@ pub type Clip = clip.Clip
 pub type Damaged = clip.Damaged
 pub type Drift = drift.Drift
 pub type Problem = problem.Problem
+pub type JointAtFrame = problem.JointAtFrame
 
 pub const default_max_angle: F64 = F64(2.0).to_radians()
 

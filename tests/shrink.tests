@@ -144,3 +144,10 @@ test "a tremble at the end of a vast bone isn't taken to move nothing" {
   trembling = animate(far, 20, (_, frame) => turn(0.01 * F64(frame).sin(), 0.0, 0.0))
   expect_faithful(shrink(trembling, [tip(0, 0.001)]), trembling, [tip(0, 0.001)])
 }
+
+test "a refusal says what's wrong, and where" {
+  expect "{clipshrink.Problem.not_a_rotation(clipshrink.JointAtFrame { joint: 3, frame: 7 })}"
+    == "the rotation of joint 3 at frame 7 is 0 or isn't finite"
+  expect "{clipshrink.Damaged.unknown_version(2)}"
+    == "the clip has version 2 of the format, and not 1"
+}
