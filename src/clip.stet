@@ -6,7 +6,6 @@
 
 part saving
 
-import arrays
 import crc
 import cursor { Cursor }
 import leb128
@@ -94,7 +93,7 @@ pub simd fn Clip.sample_between(self, time: F64, edit pose: [Rotation]) {
 
   @read_tracks(frame + 1, (joint, next) => {
     (from, to) = (pose[joint].parts, geometry.aligned(next, pose[joint]).parts)
-    pose[joint] = geometry.scale_to_unit(arrays.map([0, 1, 2, 3], part => {
+    pose[joint] = geometry.scale_to_unit(geometry.by_part(part => {
       track.blend(from[part], to[part], fraction, 1.0 - fraction)
     }))
   })

@@ -1,4 +1,3 @@
-import arrays
 import vectors { vec3 }
 import ./skeleton { Joint }
 
@@ -51,7 +50,7 @@ test "a time between frames blends them, across the edge of a segment too" {
 }
 
 test "a blend takes the short way round when a quaternion's sign flips" {
-  flipped: Rotation = space.Quat { parts: arrays.map(turn(20).parts, part => -part) }
+  flipped: Rotation = space.Quat { parts: geometry.by_part(part => -turn(20).parts[part]) }
   clip = assemble(three_joints(), 2, [none, turn(0), turn(0)], [[:exact([turn(10), flipped])]])
   var pose = clip.pose(0)
   clip.sample_between(0.5, edit pose)

@@ -4,7 +4,6 @@
 // bits are removed half a bit at a time, keys are removed afresh at each precision, and the
 // smallest result wins.
 
-import arrays
 import ./geometry { Rotation }
 import ./judge { Candidates, Judge, lanes }
 import ./spread { Spread }
@@ -117,7 +116,7 @@ simd fn try_precision(judge: Judge, curve: Curve, precision: Precision) -> Trial
     }
   }
 
-  if not judge.accepts(0, arrays.map([0, 1, 2, 3], part => rounded[part][0])) { return none }
+  if not judge.accepts(0, geometry.by_part(part => rounded[part][0])) { return none }
   var key = 0, key_frames = u64(1)
   while key < judge.rotations.size - 1 {
     key = try next_key(judge, rounded, key)
@@ -189,7 +188,7 @@ inline fn Curve.keys(self, trial: Trial) -> Keys {
   var codes = List<[i32; 4]>()
   for frame in 0..segment_size {
     if (trial.key_frames >> frame) & 1 == 0 { continue }
-    codes.push(arrays.map([0, 1, 2, 3], part => {
+    codes.push(geometry.by_part(part => {
       i32(whole_number(code_of(@rows[part][frame], trial.grid.bases[part], step)))
     }))
   }

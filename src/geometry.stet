@@ -1,7 +1,6 @@
 // Rotations are stored as F32s. Positions are worked out in F64s, so that the rounding in a
 // measurement is far smaller than any that storing a rotation can cause.
 
-import arrays
 import math { pi }
 import vectors
 import extra/space
@@ -13,17 +12,22 @@ pub type Point = vectors.Vec3<F64>
 // Where a joint is, and which way it faces, in the character's space.
 pub type Placement = space.Pose<F64>
 
+// Makes the x, y, z and w of a quaternion, given their positions.
+pub inline fn by_part<T: Plain>(make: fn(Int) -> T) -> [T; 4] {
+  [make(0), make(1), make(2), make(3)]
+}
+
 // Returns the same rotation, with a length that's 1 to an F64's precision.
 pub inline fn widen(rotation: Rotation) -> space.Quat<F64> {
-  parts = arrays.map(rotation.parts, part => F64(part))
+  parts = by_part(part => F64(rotation.parts[part]))
   scale = 1.0 / length_squared(parts).sqrt()
-  space.Quat { parts: arrays.map(parts, part => part * scale) }
+  space.Quat { parts: by_part(part => parts[part] * scale) }
 }
 
 // Scales a quaternion to a length of 1, or returns none if it's 0 or isn't finite. One that's only
 // off by rounding keeps its bits, so that a track can be stored without any loss.
 pub inline fn to_unit(rotation: Rotation) -> Rotation? {
-  squared = length_squared(arrays.map(rotation.parts, part => F64(part)))
+  squared = length_squared(by_part(part => F64(rotation.parts[part])))
   if (squared - 1.0).abs() <= 1e-6 { return rotation }
   if squared > 0.0 and squared.is_finite() { widen(rotation).to_f32() } else { none }
 }
@@ -39,15 +43,15 @@ pub inline fn scale_to_unit(parts: [F32; 4]) -> Rotation {
 pub inline fn aligned(rotation: Rotation, reference: Rotation) -> Rotation {
   (a, b) = (rotation.parts, reference.parts)
   sign = F32(1).copysign((a[0] * b[0] + a[1] * b[1]) + (a[2] * b[2] + a[3] * b[3]))
-  space.Quat { parts: arrays.map(a, part => part * sign) }
+  space.Quat { parts: by_part(part => a[part] * sign) }
 }
 
 // A chord is the straight distance between two unit quaternions. Unlike a dot product, it keeps its
 // precision for tiny angles. This takes the shorter of the chords to b and to -b.
 pub inline fn chord_squared(a: Rotation, b: Rotation) -> F64 {
   (from, to) = (widen(a).parts, widen(b).parts)
-  differences = arrays.map([0, 1, 2, 3], part => from[part] - to[part])
-  sums = arrays.map([0, 1, 2, 3], part => from[part] + to[part])
+  differences = by_part(part => from[part] - to[part])
+  sums = by_part(part => from[part] + to[part])
   min(length_squared(differences), length_squared(sums))
 }
 

@@ -3,7 +3,6 @@
 // This is the search's inner loop. It never walks a chain: each marker below the joint has been
 // reduced to a lever for each frame, and several candidates are tried at once, one in each lane.
 
-import arrays
 import math { pi }
 import ./geometry { Offset, Point, Rotation }
 
@@ -121,7 +120,7 @@ pub inline fn Judge.accepted(self, frame: Int, candidates: Candidates) -> u32 {
 
 // Like `accepted`, for one candidate.
 pub inline fn Judge.accepts(self, frame: Int, parts: [F32; 4]) -> Bool {
-  @accepted(frame, arrays.map(parts, part => [part; lanes])) != 0
+  @accepted(frame, geometry.by_part(part => [parts[part]; lanes])) != 0
 }
 
 // a * b - c * d

@@ -1,4 +1,3 @@
-import arrays
 import random { Rng }
 import vectors { vec3 }
 import extra/space
@@ -15,7 +14,7 @@ test "it agrees with turning the arm in F64s, and only errs on the safe side" (s
     angle = F64(10.0).pow(0.5 - 5.0 * rng.float())
     turned = rotation_of(random_vector(edit rng) * angle).times(geometry.widen(truth)).to_f32()
     length = F32(1 + rng.below(200))
-    candidate = arrays.map(turned.parts, part => part * length)
+    candidate = geometry.by_part(part => turned.parts[part] * length)
 
     arm = random_vector(edit rng)
     inherited = random_vector(edit rng) * (0.1 * angle)

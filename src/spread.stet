@@ -1,6 +1,5 @@
 // The box around a set of rotations, for deciding whether one rotation could stand for them all.
 
-import arrays
 import extra/space
 import ./geometry { Rotation }
 
@@ -29,7 +28,7 @@ pub fn Spread.is_still(self) -> Bool { @low == @high }
 
 pub fn Spread.center(self) -> Rotation {
   if @is_still() { return @first }
-  parts = arrays.map([0, 1, 2, 3], part => (@low[part] + @high[part]) / 2.0)
+  parts = geometry.by_part(part => (@low[part] + @high[part]) / 2.0)
 
   // Rotations that point every way can have a box whose middle is 0.
   geometry.to_unit(space.Quat { parts }) else @first

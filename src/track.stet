@@ -14,7 +14,6 @@
 // then scaled to a length of 1. So a key can have any length, and the writer uses that to give one
 // of the four parts the same value in every key, which then takes no bits.
 
-import arrays
 import cursor/low_bits
 import extra/space
 import ./geometry { Rotation }
@@ -199,7 +198,7 @@ pub fn checked_rotation(bytes: [u8], at: Size) -> Rotation? {
 
 inline fn read_rotation(bytes: [u8], at: Int) -> Rotation {
   stored = bytes[at..at + rotation_size]
-  space.Quat { parts: arrays.map([0, 4, 8, 12], offset => F32.from_bits(stored.load_le32(offset))) }
+  space.Quat { parts: geometry.by_part(part => F32.from_bits(stored.load_le32(4 * part))) }
 }
 
 inline fn read_widths(header: [u8]) -> [Int; 4] {

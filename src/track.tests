@@ -1,4 +1,3 @@
-import arrays
 import random
 
 fn Track.bytes(self) -> List<u8> {
@@ -66,11 +65,11 @@ test "a keyed track of any widths reads as the plain version does" (
     if frame == 0 or frame == frame_count - 1 or rng.chance(density) {
       frames.push(frame)
       key_frames |= u64(1) << frame
-      codes.push(arrays.map(widths, width => i32(rng.below(1 << width))))
+      codes.push(geometry.by_part(part => i32(rng.below(1 << widths[part]))))
     }
   }
 
-  bases = arrays.map(widths, _ => i16(1 + rng.below(32767)))
+  bases = geometry.by_part(_ => i16(1 + rng.below(32767)))
   keys = Keys { grid: Grid { precision, bases, widths }, key_frames, codes }
   for frame in 0..frame_count {
     actual = Track.keyed(keys).rotation_at(frame, frame_count)

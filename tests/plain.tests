@@ -1,6 +1,5 @@
 // The rules of SPEC.md, written out slowly with matrices. Only the sampler is the package's.
 
-import arrays
 import clipshrink { Animation, Clip, Joint, Marker, Offset, Rotation }
 
 type Triple = [F64; 3]
@@ -8,7 +7,7 @@ type Triple = [F64; 3]
 fn triple(offset: Offset) -> Triple { [F64(offset.x), F64(offset.y), F64(offset.z)] }
 
 fn matrix_rows(rotation: Rotation) -> [Triple; 3] {
-  [x, y, z, w] = arrays.map(rotation.parts, part => F64(part))
+  [x, y, z, w] = rotation.parts.map(part => F64(part)) else panic("there are four parts")
   s = 2.0 / (x * x + y * y + z * z + w * w)
   [
     [1.0 - s * (y * y + z * z), s * (x * y - z * w), s * (x * z + y * w)],
@@ -23,8 +22,8 @@ fn position(joints: [Joint], pose: [Rotation], marker: Marker) -> Triple {
   while next is some(joint) {
     rows = matrix_rows(pose[joint])
     offset = triple(joints[joint].offset)
-    point =
-      arrays.map([0, 1, 2], axis => offset[axis] + [0, 1, 2].sum(k => rows[axis][k] * point[k]))
+    moved = [0, 1, 2].map(axis => offset[axis] + [0, 1, 2].sum(k => rows[axis][k] * point[k]))
+    point = [moved[0], moved[1], moved[2]]
     next = joints[joint].parent
   }
 

@@ -1,6 +1,5 @@
 // Skeletons, motions and markers for the tests.
 
-import arrays
 import clipshrink { Animation, Joint, Marker, Offset, Plant, Rotation, Skeleton }
 import random { Rng }
 import vectors { Vec3, vec3 }
@@ -114,7 +113,7 @@ fn random_track(motion: Motion, frame_count: Size, edit rng: Rng) -> List<Rotati
 
     // Exporters flip quaternions' signs freely.
     sign: F32 = if rng.chance(0.1) { -1.0 } else { 1.0 }
-    parts = rest.times(space.Quat.from_rotation_vector(away)).to_f32().parts
-    space.Quat { parts: arrays.map(parts, part => part * sign) }
+    [x, y, z, w] = rest.times(space.Quat.from_rotation_vector(away)).to_f32().parts
+    space.Quat { parts: [x * sign, y * sign, z * sign, w * sign] }
   })
 }
