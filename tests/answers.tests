@@ -1,0 +1,43 @@
+// Tuning mustn't change any answer. These checksums came from the package as it was first built.
+
+import clipshrink { Animation, Clip, Marker, Skeleton, shrink }
+import crc
+import random
+import ../bench/library/humanoid
+import ../demo/walker { walker }
+import ./rigs { Motion }
+
+// Covers the saved bytes, the poses at frames and between them, and the measured drift.
+fn checksum(animation: Animation, markers: [Marker]) -> u32 {
+  bytes = shrink(animation, markers).to_bytes()
+  clip = Clip.from_bytes(bytes)
+  var answers = copy bytes, pose = clip.pose(0)
+  for step in 0..=4 * (clip.frame_count - 1) by 3 {
+    clip.sample_between(F64(step) / 4.0, edit pose)
+    for rotation in pose { answers.put_le32s(rotation.parts, part => part.bits()) }
+  }
+
+  drift = clipshrink.measure(clip, animation, markers)
+  answers.put_le64s(drift.distances + [drift.angle], number => number.bits())
+  crc.crc32c(0, answers)
+}
+
+test "whole characters get the answers that they always did" {
+  walk = walker(150)
+  expect checksum(walk.animation, walk.markers) == 1_800_479_704
+
+  capture = humanoid.capture(150, 7)
+  animation = Animation.new(Skeleton.new(capture.joints), capture.rotations)
+  expect checksum(animation, capture.markers) == 1_147_336_118
+}
+
+test "so do rigs with every kind of motion" {
+  var rng = random.new(1), total = u32(0)
+  for _ in 0..40 {
+    motions = List.filled_by(1 + rng.below(8), _ => Motion.all[rng.below(Motion.all.size)])
+    rig = rigs.random_rig(motions, 1 + rng.below(140), 1.0, edit rng)
+    total = crc.crc32c(total, checksum(rig.animation, rig.markers).le_bytes())
+  }
+
+  expect total == 1_839_888_414
+}
