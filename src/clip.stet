@@ -13,18 +13,18 @@ import vectors
 import extra/space
 import ./geometry { Rotation }
 import ./skeleton { Joint, Skeleton }
-import ./track { Packed, Track, segment_size }
+import ./blocks { Blocks }
+import ./track { Track, segment_size }
+
+type Constant { joint: Int, rotation: Rotation }
 
 pub type Clip {
   pub readonly skeleton: Skeleton,
   pub readonly frame_count: Size,
-  // Each joint's rotation if it's constant. Sampling writes over the others.
-  constant_pose: List<Rotation>,
+  constants: List<Constant>,
   // The joints that have tracks, in the order that each segment stores them.
   moving_joints: List<Int>,
-  tracks: Packed,
-  // Where each segment begins in `tracks`. It's empty if no joint moves.
-  segment_starts: List<Int>,
+  tracks: Blocks,
 }
 
 // `constants` has none for each joint that moves, and each of `segments` has those joints' tracks.
@@ -36,47 +36,50 @@ pub fn assemble(
 ) -> Clip {
   claim identical(result.skeleton, old skeleton) and result.frame_count == frame_count
 
-  var tracks = List<u8>(), segment_starts = List<Int>()
+  var tracks = List<u8>()
   for segment in segments {
-    if not segment.is_empty() { segment_starts.push(tracks.size) }
     for joint_track in segment { joint_track.write(edit tracks) }
   }
 
-  from_parts(skeleton, frame_count, constants, tracks, segment_starts)
+  from_parts(skeleton, frame_count, constants, tracks) else panic("the tracks are well formed")
 }
 
+// Returns none unless the bytes are exactly the tracks that the clip needs.
 fn from_parts(
   take skeleton: Skeleton,
   frame_count: Size,
-  constants: [Rotation?],
-  take tracks: List<u8>,
-  take segment_starts: List<Int>,
-) -> Clip {
-  var moving_joints = List<Int>()
-  for joint, constant in constants {
-    if constant is none { moving_joints.push(joint) }
+  rotations: [Rotation?],
+  bytes: [u8],
+) -> Clip? {
+  claim if result is some(clip) {
+    identical(clip.skeleton, old skeleton) and clip.frame_count == frame_count
   }
 
-  constant_pose = constants.map(constant => constant else space.Quat<F32>.identity())
-  Clip {
-    skeleton,
-    frame_count,
-    constant_pose,
-    moving_joints,
-    tracks: Packed.new(tracks),
-    segment_starts,
+  var constants = List<Constant>(), moving_joints = List<Int>()
+  moving_count = rotations.count(rotation => rotation is none)
+  moving_joints.reserve_exact(moving_count)
+  constants.reserve_exact(rotations.size - moving_count)
+  for joint, constant in rotations {
+    if constant is some(rotation) {
+      constants.push(Constant { joint, rotation })
+    } else {
+      moving_joints.push(joint)
+    }
   }
+
+  tracks = try Blocks.of(bytes, frame_count, moving_joints.size)
+  Clip { skeleton, frame_count, constants, moving_joints, tracks }
 }
 
 // Writes each joint's rotation at one frame into `pose`, which has a place for each joint. It takes
 // the same few steps for each joint, however long the clip is.
-pub simd fn Clip.sample(self, frame: Int, edit pose: [Rotation]) {
+pub fn Clip.sample(self, frame: Int, edit pose: [Rotation]) {
   require 0 <= frame < @frame_count, pose.size == @skeleton.joints.size
 
   claim never allocates
 
-  pose.copy_from(@constant_pose)
-  @read_tracks(frame, (joint, rotation) => { pose[joint] = rotation })
+  @put_constants(edit pose)
+  if not @moving_joints.is_empty() { @tracks.sample(frame, @moving_joints, edit pose) }
 }
 
 // Like `sample`, for playing at any speed. At 2.25 the pose is a quarter of the way from frame 2 to
@@ -87,29 +90,15 @@ pub simd fn Clip.sample_between(self, time: F64, edit pose: [Rotation]) {
   claim never allocates
 
   frame = time.floor().to_int() else panic("the time is within the clip")
-  @sample(frame, edit pose)
   fraction = F32(time - F64(frame))
-  if fraction == 0.0 { return }
+  if fraction == 0.0 or @moving_joints.is_empty() { return @sample(frame, edit pose) }
 
-  @read_tracks(frame + 1, (joint, next) => {
-    (from, to) = (pose[joint].parts, geometry.aligned(next, pose[joint]).parts)
-    pose[joint] = geometry.scale_to_unit(geometry.by_part(part => {
-      track.blend(from[part], to[part], fraction, 1.0 - fraction)
-    }))
-  })
+  @put_constants(edit pose)
+  @tracks.sample_between(frame, fraction, @moving_joints, edit pose)
 }
 
-// Calls `visit` with each moving joint and its rotation at this frame.
-inline fn Clip.read_tracks(self, frame: Int, visit: fn(Int, Rotation)) {
-  require 0 <= frame < @frame_count
-
-  if @moving_joints.is_empty() { return }
-  within = frame % segment_size
-  frames_in_segment = min(@frame_count - (frame - within), segment_size)
-  var at = @segment_starts[frame / segment_size]
-  for joint in @moving_joints {
-    visit(joint, @tracks.read(edit at, within, frames_in_segment))
-  }
+inline fn Clip.put_constants(self, edit pose: [Rotation]) {
+  for constant in @constants { pose[constant.joint] = constant.rotation }
 }
 
 // Like `sample`, but returns a new list.

@@ -48,7 +48,18 @@ test "a quaternion and its negative are the same rotation" {
 }
 
 test "a pose that isn't a number is never faithful, even with no marker to see it" {
-  broken = with_slip(7, space.Quat { parts: [F32.nan(), 0.0, 0.0, 1.0] })
+  // The key at frame 7 has a length of 0.
+  keys = track.Keys {
+    grid: track.Grid { precision: 0, bases: [0; 4], widths: [0, 0, 0, 1] },
+    key_frames: 0b111_000_001 | (u64(1) << 63),
+    codes: [i32(1), 1, 0, 1, 1].map(w => [0, 0, 0, w]),
+  }
+
+  straight = space.Quat<F32>.identity()
+  var segments = List<List<Track>>.filled(frame_count / 64, [:held(straight)])
+  segments[0] = [:keyed(keys)]
+  broken = clip.assemble(still_leg().skeleton, frame_count, [none, straight], segments)
+  expect broken.pose(7)[0].parts[0].is_nan()
   expect not is_faithful(broken, still_leg(), [], 4.0)
   expect measure(broken, still_leg(), [toe]).breach_count == 1
 }

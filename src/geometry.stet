@@ -46,6 +46,12 @@ pub inline fn aligned(rotation: Rotation, reference: Rotation) -> Rotation {
   space.Quat { parts: by_part(part => a[part] * sign) }
 }
 
+// Returns the rotation that's a fraction of the short way from one to another.
+pub inline fn between(from: Rotation, to: Rotation, fraction: F32) -> Rotation {
+  near = aligned(to, from).parts
+  scale_to_unit(by_part(part => from.parts[part] * (1.0 - fraction) + near[part] * fraction))
+}
+
 // A chord is the straight distance between two unit quaternions. Unlike a dot product, it keeps its
 // precision for tiny angles. This takes the shorter of the chords to b and to -b.
 pub inline fn chord_squared(a: Rotation, b: Rotation) -> F64 {

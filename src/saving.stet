@@ -35,15 +35,21 @@ pub fn Clip.to_bytes(self) -> List<u8> {
   leb128.put(edit out, u64(@frame_count))
   leb128.put(edit out, u64(@skeleton.joints.size))
 
-  moving = Set.of(@moving_joints)
+  var constants = @constants[..]
   for index, joint in @skeleton.joints {
     leb128.put(edit out, if joint.parent is some(parent) { u64(parent + 1) } else { 0 })
     for part in [joint.offset.x, joint.offset.y, joint.offset.z] { out.put_le32(part.bits()) }
-    out.push(if moving.has(index) { 0 } else { 1 })
-    if not moving.has(index) { track.write_rotation(@constant_pose[index], edit out) }
+    if constants.first() is some(constant) and constant.joint == index {
+      out.push(1)
+      track.write_rotation(constant.rotation, edit out)
+      constants = constants[1..]
+    } else {
+      out.push(0)
+    }
   }
 
-  out.extend(@tracks.bytes())
+  out.reserve_exact(@tracks.saved_size + checksum_size)
+  @tracks.write(@moving_joints.size, edit out)
   out.put_le32(crc.crc32(0, out))
   out
 }
@@ -73,9 +79,7 @@ fn read_clip(bytes: [u8]) -> Clip {
     constants.push(read_constant(edit input))
   }
 
-  segment_starts =
-    find_segments(input.rest, frame_count, constants.count(constant => constant is none))
-  from_parts(Skeleton.new(joints), frame_count, constants, copy input.rest, segment_starts)
+  from_parts(Skeleton.new(joints), frame_count, constants, input.rest) else fail Damaged.malformed
 }
 
 fn read_joint(edit input: Cursor) -> Joint {
@@ -97,22 +101,4 @@ fn read_constant(edit input: Cursor) -> Rotation? {
     )
     else => fail Damaged.malformed
   }
-}
-
-// Returns where each segment starts, if the bytes are exactly the tracks that the clip needs.
-fn find_segments(tracks: [u8], frame_count: Size, moving_count: Size) -> List<Int> fails Damaged {
-  var starts = List<Int>(), rest = tracks
-  if moving_count > 0 {
-    for first_frame in 0..frame_count by segment_size {
-      starts.push(tracks.size - rest.size)
-      for _ in 0..moving_count {
-        size = track.checked_size(rest, min(frame_count - first_frame, segment_size))
-          else fail :malformed
-        rest = rest[size..]
-      }
-    }
-  }
-
-  if not rest.is_empty() { fail :malformed }
-  starts
 }

@@ -31,8 +31,9 @@ const max_width = 24
 const held_tag = 254
 const exact_tag = 255
 pub const rotation_size = 16
-const keyed_header_size = 20
+pub const keyed_header_size = 20
 
+pub type Frame = Int where 0 <= it < segment_size
 pub type Precision = Int where 0 <= it <= max_precision
 pub type Width = Int where 0 <= it <= max_width
 
@@ -98,47 +99,24 @@ fn Keys.write(self, edit out: List<u8>) {
   out.append(writer.finish())
 }
 
-// Tracks laid end to end, ready to be read.
-pub type Packed { padded: List<u8> }
+// Returns the rotation at one frame of the track at the start of `bytes`, which came from `write`
+// or passed `checked_size`, and is followed by padding. It reads at most two keys.
+pub inline fn rotation_at(bytes: [u8], frame: Frame) -> Rotation {
+  tag = bytes[0]
+  if tag == held_tag { return read_rotation(bytes, 1) }
+  if tag == exact_tag { return read_rotation(bytes, 1 + frame * rotation_size) }
 
-// Each of the tracks must have come from `write`, or have passed `checked_size`.
-pub fn Packed.new(take tracks: List<u8>) -> Packed {
-  tracks.grow_by(padding_size, 0)
-  Packed { padded: tracks }
-}
-
-pub fn Packed.bytes(self) -> [u8] { @padded[..@padded.size - padding_size] }
-
-// Returns the rotation at one frame of the track that starts at `at`, and moves `at` past that
-// track. It reads at most two keys, however many there are.
-pub inline fn Packed.read(self, edit at: Int, frame: Int, frame_count: Int) -> Rotation {
-  require 0 <= frame < frame_count <= segment_size
-
-  bytes = @padded[..]
-  start = at
-  tag = bytes[start]
-  if tag == held_tag {
-    at += 1 + rotation_size
-    return read_rotation(bytes, start + 1)
-  }
-
-  if tag == exact_tag {
-    at += exact_size(frame_count)
-    return read_rotation(bytes, start + 1 + frame * rotation_size)
-  }
-
-  header = bytes[start..start + keyed_header_size]
-  widths = read_widths(header)
+  header = bytes[..keyed_header_size]
+  widths = widths_in(header.load_le32(0))
   key_bits = widths[0] + widths[1] + widths[2] + widths[3]
   key_frames = header.load_le64(12)
-  at += keyed_size(key_frames.count_ones(), key_bits)
 
   // The last frame has no key after it. Whatever is read in its place has no weight in the blend.
   up_to_frame = key_frames <<% (63 - frame)
   since = F32(up_to_frame.leading_zeros())
   until = F32((key_frames >> frame >> 1).trailing_zeros() + 1)
   first_bit = (up_to_frame.count_ones() - 1) * key_bits
-  keys = bytes[start + keyed_header_size..]
+  keys = bytes[keyed_header_size..]
   before = read_codes(keys, first_bit, widths)
   after = read_codes(keys, first_bit + key_bits, widths)
 
@@ -161,15 +139,12 @@ pub inline fn Packed.read(self, edit at: Int, frame: Int, frame_count: Int) -> R
 pub simd fn Track.rotations(self, frame_count: Int) -> List<Rotation> {
   var bytes = List<u8>()
   @write(edit bytes)
-  packed = Packed.new(bytes)
-  List.filled_by(frame_count, frame => {
-    var at = 0
-    packed.read(edit at, frame, frame_count)
-  })
+  bytes.grow_by(padding_size, 0)
+  List.filled_by(frame_count, frame => rotation_at(bytes, frame))
 }
 
 // Returns the size of the track at the start of some bytes from outside, or none if it isn't one
-// that `read` could use at every frame.
+// that `rotation_at` could use at every frame.
 pub fn checked_size(bytes: [u8], frame_count: Int) -> Size? {
   require 1 <= frame_count <= segment_size
 
@@ -183,7 +158,7 @@ pub fn checked_size(bytes: [u8], frame_count: Int) -> Size? {
   }
 
   header = try bytes.slice(0, keyed_header_size)
-  widths = read_widths(header)
+  widths = widths_in(header.load_le32(0))
   key_frames = header.load_le64(12)
   if tag > max_precision or widths.any(width => width > max_width) { return none }
   if key_frames & 1 == 0 or key_frames.bit_width() != frame_count { return none }
@@ -201,8 +176,9 @@ inline fn read_rotation(bytes: [u8], at: Int) -> Rotation {
   space.Quat { parts: geometry.by_part(part => F32.from_bits(stored.load_le32(4 * part))) }
 }
 
-inline fn read_widths(header: [u8]) -> [Int; 4] {
-  word = Int(header.load_le32(0))
+// A keyed track's shape is its first four bytes.
+pub inline fn widths_in(shape: u32) -> [Int; 4] {
+  word = Int(shape)
   [(word >> 8) & 63, (word >> 14) & 63, (word >> 20) & 63, word >> 26]
 }
 

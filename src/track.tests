@@ -9,11 +9,8 @@ fn Track.bytes(self) -> List<u8> {
 // Reads one frame back, with padding that would show if it got into the answer.
 fn Track.rotation_at(self, frame: Int, frame_count: Int) -> Rotation {
   bytes = @bytes()
-  var at = 0
-  packed = Packed { padded: bytes + List.filled(padding_size, u8(0xff)) }
-  rotation = packed.read(edit at, frame, frame_count)
-  expect at == bytes.size
-  rotation
+  expect checked_size(bytes, frame_count) == bytes.size
+  rotation_at(bytes + List.filled(padding_size, u8(0xff)), frame)
 }
 
 test "a keyed track, worked by hand" {
