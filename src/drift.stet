@@ -7,8 +7,9 @@ import ./animation { Animation }
 import ./clip { Clip }
 import ./geometry
 import ./marker { Marker }
+import ./wide { Placements, lanes, point_in, turn_in }
 
-const frames_per_batch = 256
+const frames_per_batch = 32
 
 pub data Drift {
   // The farthest that each marker is from its true position, at any frame.
@@ -53,28 +54,57 @@ simd fn measure_frames(
   start: Size,
   count: Size,
 ) -> Drift {
-  joint_count = animation.skeleton.joints.size
-  var pose = List.filled(joint_count, space.Quat<F32>.identity())
-  var placed = List.filled(joint_count, space.Pose<F64>.identity()), truly_placed = copy placed
-  var distances = List.filled(markers.size, 0.0), chord_squared = 0.0, breach_count = 0
-  tolerances = markers.map(marker => marker.tolerances(start, count))
+  skeleton = animation.skeleton
+  joint_count = skeleton.joints.size
+  tolerances = markers.map(marker => marker.tolerances(start, frames_per_batch))
+  var poses = List.filled(lanes * joint_count, space.Quat { parts: [F32(0); 4] })
+  var placed = List<Placements>.filled(joint_count, [[0.0; lanes]; 7]), truly_placed = copy placed
+  var distances = List.filled(markers.size, [0.0; lanes])
+  var chords_squared = [0.0; lanes], breach_count = 0
 
-  for at in 0..count {
-    true_pose = animation.pose(start + at)
-    clip.sample(start + at, edit pose)
-    clip.skeleton.place(pose, edit placed)
-    animation.skeleton.place(true_pose, edit truly_placed)
-
-    for index, marker in markers {
-      distance = (marker.position(placed) - marker.position(truly_placed)).length()
-      distances[index] = max(distances[index], distance)
-      if not (distance <= tolerances[index][at]) { breach_count += 1 }
+  // Each lane has a frame, and spare lanes repeat the last one.
+  for first in 0..count by lanes {
+    used = min(count - first, lanes)
+    true_poses = animation.rotations[(start + first) * joint_count..]
+    var pose_starts = [0; lanes]
+    for k in 0..lanes { pose_starts[k] = min(k, used - 1) * joint_count }
+    for k in 0..used {
+      clip.sample(start + first + k, edit poses.chunk(k, joint_count))
     }
 
-    for joint, rotation in pose {
-      chord_squared = max(chord_squared, geometry.chord_squared(rotation, true_pose[joint]))
+    for joint in skeleton.order {
+      turns = wide.widened(k => poses[pose_starts[k] + joint])
+      true_turns = wide.widened(k => true_poses[pose_starts[k] + joint])
+      for k in 0..lanes {
+        chord_squared = geometry.unit_chord_squared(turn_in(turns, k), turn_in(true_turns, k))
+        chords_squared[k] = max(chords_squared[k], chord_squared)
+      }
+
+      skeleton.place_lanes(joint, turns, edit placed)
+      skeleton.place_lanes(joint, true_turns, edit truly_placed)
+    }
+
+    for index, marker in markers {
+      positions = marker.positions(placed)
+      true_positions = marker.positions(truly_placed)
+      limits = tolerances[index][first..first + lanes]
+      edit farthest = distances[index]
+      var breaches = u64(0)
+      for k in 0..lanes {
+        distance = (point_in(positions, k) - point_in(true_positions, k)).length()
+        farthest[k] = max(farthest[k], distance)
+        breaches |= if distance <= limits[k] { 0 } else { u64(1) << k }
+      }
+
+      breach_count += (breaches & ((1 << used) - 1)).count_ones()
     }
   }
 
-  Drift { distances, angle: geometry.angle_of_chord(chord_squared.sqrt()), breach_count }
+  Drift {
+    distances: distances.map(row => largest(row)),
+    angle: geometry.angle_of_chord(largest(chords_squared).sqrt()),
+    breach_count,
+  }
 }
+
+fn largest(row: wide.Row) -> F64 { row.max() else panic("a row isn't empty") }

@@ -1,4 +1,7 @@
+import clipshrink
+import random
 import vectors { vec3 }
+import ../tests/rigs
 import ./geometry { Rotation }
 import ./marker { Plant }
 import ./skeleton { Joint, Skeleton }
@@ -62,4 +65,42 @@ test "a pose that isn't a number is never faithful, even with no marker to see i
   expect broken.pose(7)[0].parts[0].is_nan()
   expect not is_faithful(broken, still_leg(), [], 4.0)
   expect measure(broken, still_leg(), [toe]).breach_count == 1
+}
+
+// One frame at a time, through the calls that a game has.
+fn plain_measure(clip: Clip, animation: Animation, markers: [Marker]) -> Drift {
+  var placed = List.filled(clip.skeleton.joints.size, space.Pose<F64>.identity())
+  var truly_placed = copy placed
+  var distances = List.filled(markers.size, 0.0), chord_squared = 0.0, breach_count = 0
+  for frame in 0..clip.frame_count {
+    (pose, true_pose) = (clip.pose(frame), animation.pose(frame))
+    clip.skeleton.place(pose, edit placed)
+    animation.skeleton.place(true_pose, edit truly_placed)
+    for index, marker in markers {
+      distance = (marker.position(placed) - marker.position(truly_placed)).length()
+      distances[index] = max(distances[index], distance)
+      if not (distance <= marker.tolerances(frame, 1)[0]) { breach_count += 1 }
+    }
+
+    for joint, rotation in pose {
+      chord_squared = max(chord_squared, geometry.chord_squared(rotation, true_pose[joint]))
+    }
+  }
+
+  Drift { distances, angle: geometry.angle_of_chord(chord_squared.sqrt()), breach_count }
+}
+
+type Motions = List<rigs.Motion> where 1 <= it.size <= 8
+
+// The clip is shrunk with no markers, so that there are breaches to count.
+test "measuring frames side by side gives the plain version's very numbers" (
+  motions: Motions,
+  frames: u8,
+  seed: Int,
+) {
+  var rng = random.new(seed)
+  rig = rigs.random_rig(motions, frames, 1.0, edit rng)
+  loose = clipshrink.shrink(rig.animation, [])
+  expect measure(loose, rig.animation, rig.markers)
+    == plain_measure(loose, rig.animation, rig.markers)
 }

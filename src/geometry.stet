@@ -52,10 +52,28 @@ pub inline fn between(from: Rotation, to: Rotation, fraction: F32) -> Rotation {
   scale_to_unit(by_part(part => from.parts[part] * (1.0 - fraction) + near[part] * fraction))
 }
 
+// This gives just what `a.times(b)` does, but can be vectorized across lanes.
+pub inline fn product<T: Float>(a: space.Quat<T>, b: space.Quat<T>) -> space.Quat<T> {
+  [ax, ay, az, aw] = a.parts
+  [bx, by, bz, bw] = b.parts
+  space.Quat {
+    parts: [
+      aw * bx + ax * bw + ay * bz - az * by,
+      aw * by - ax * bz + ay * bw + az * bx,
+      aw * bz + ax * by - ay * bx + az * bw,
+      aw * bw - ax * bx - ay * by - az * bz,
+    ],
+  }
+}
+
 // A chord is the straight distance between two unit quaternions. Unlike a dot product, it keeps its
 // precision for tiny angles. This takes the shorter of the chords to b and to -b.
 pub inline fn chord_squared(a: Rotation, b: Rotation) -> F64 {
-  (from, to) = (widen(a).parts, widen(b).parts)
+  unit_chord_squared(widen(a), widen(b))
+}
+
+pub inline fn unit_chord_squared(a: space.Quat<F64>, b: space.Quat<F64>) -> F64 {
+  (from, to) = (a.parts, b.parts)
   differences = by_part(part => from[part] - to[part])
   sums = by_part(part => from[part] + to[part])
   min(length_squared(differences), length_squared(sums))

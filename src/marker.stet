@@ -3,6 +3,7 @@
 import ./animation { Animation }
 import ./geometry { Offset, Placement, Point }
 import ./problem { Problem }
+import ./wide { Placements, Points }
 
 // A point that moves with a joint, such as a fingertip or a toe. `offset` is in that joint's space,
 // and `tolerance` is a distance in the skeleton's units.
@@ -63,4 +64,11 @@ pub fn Marker.tightest_tolerance(self) -> F64 {
 
 pub inline fn Marker.position(self, placements: [Placement]) -> Point {
   placements[@joint].transform_point(@offset.to_f64())
+}
+
+// Like `position`, with a pose in each lane.
+internal inline fn Marker.positions(self, placements: [Placements]) -> Points {
+  placed = placements[@joint]
+  offset = @offset.to_f64()
+  wide.points_by_lane(k => wide.placement_in(placed, k).transform_point(offset))
 }

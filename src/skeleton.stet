@@ -3,6 +3,7 @@
 import extra/space
 import ./geometry { Offset, Placement, Rotation }
 import ./problem { Problem }
+import ./wide { Placements, Turns, placement_in, turn_in }
 
 // `parent` is the position of another joint in the same list, or none for a root. `offset` is where
 // the joint sits in its parent's space.
@@ -60,5 +61,25 @@ pub fn Skeleton.place(self, pose: [Rotation], edit placements: [Placement]) {
     } else {
       local
     }
+  }
+}
+
+// One step of `place`, with a pose in each lane. The joint's parent has to have been placed.
+internal inline fn Skeleton.place_lanes(
+  self,
+  index: Int,
+  turns: Turns,
+  edit placements: [Placements],
+) {
+  joint = @joints[index]
+  at = joint.offset.to_f64()
+  if joint.parent is some(parent) {
+    above = placements[parent]
+    points = wide.points_by_lane(k => placement_in(above, k).transform_point(at))
+    turned =
+      wide.turns_by_lane(k => geometry.product(placement_in(above, k).turn, turn_in(turns, k)))
+    wide.store(turned, points, edit placements[index])
+  } else {
+    wide.store(turns, wide.points_by_lane(_ => at), edit placements[index])
   }
 }
