@@ -4,8 +4,10 @@
 // bits are removed half a bit at a time, keys are removed afresh at each precision, and the
 // smallest result wins.
 
-import ./geometry { Rotation }
-import ./judge { Candidates, Judge, lanes }
+import ./geometry { by_part }
+import ./judge { Judge }
+import ./rows { by_lane, lanes }
+import ./series { FrameCount, Series }
 import ./spread { Spread }
 import ./track { Grid, Keys, Precision, Track, Width, base_unit, max_precision, segment_size }
 
@@ -20,60 +22,76 @@ const min_pivot: F32 = 0.3
 type Rows = [[F32; segment_size + lanes]; 4]
 
 // A track's true rotations in the form that keys store, with the range of each part.
-type Curve { rows: Rows, low: [F32; 4], high: [F32; 4] }
+type Curve { parts: Series, low: [F32; 4], high: [F32; 4] }
 
 // The keys that are needed at one precision, and how many bits they take in all.
 type Trial { grid: Grid, key_frames: u64, bits: Int }
 
-pub simd fn smallest_track(judge: Judge) -> Track {
-  rotations = judge.rotations[..]
-  spread = Spread.of(rotations)
+// `spread` is that of the judge's rotations.
+pub simd fn smallest_track(judge: Judge, spread: Spread) -> Track {
   center = spread.center()
-  if spread.is_still() or every frame in 0..rotations.size { judge.accepts(frame, center.parts) } {
-    return :held(center)
-  }
+  if spread.is_still() or judge.accepts_held(center) { return :held(center) }
 
-  curve = Curve.of(rotations)
-  best = best_trial(judge, curve) else return :exact(copy rotations)
+  curve = Curve.of(judge.rotations, judge.frame_count)
+  best = best_trial(judge, curve) else return exact_track(judge)
   if track.keyed_size(best.key_frames.count_ones(), best.grid.key_bits())
-      >= track.exact_size(rotations.size) {
-    return :exact(copy rotations)
+      >= track.exact_size(judge.frame_count) {
+    return exact_track(judge)
   }
 
   :keyed(curve.keys(best))
 }
 
+pub fn exact_track(judge: Judge) -> Track {
+  :exact(List.filled_by(judge.frame_count, frame => series.rotation(judge.rotations, frame)))
+}
+
 // Divides each rotation by the part that stays farthest from 0, which makes that part 1 throughout,
 // so that it takes no bits. If the joint turns so far that no part will do, all four are stored.
-inline fn Curve.of(rotations: [Rotation]) -> Curve {
-  var smallest = [F32(1); 4]
-  for rotation in rotations {
+inline fn Curve.of(rotations: Series, frame_count: FrameCount) -> Curve {
+  var sizes = [[F32(1); lanes]; 4]
+  for first in 0..frame_count by lanes {
+    quats = series.quats(rotations, first)
     for part in 0..4 {
-      smallest[part] = min(smallest[part], rotation.parts[part].abs())
+      sizes[part] = rows.lower(sizes[part], by_lane(k => quats[part][k].abs()))
     }
   }
 
+  smallest = by_part(part => rows.lowest(sizes[part]))
   pivot = smallest.find_max_by(size => size) else panic("there are four parts")
-  var curve = Curve {
-    rows: [[0.0; segment_size + lanes]; 4],
-    low: [F32.infinity(); 4],
-    high: [-F32.infinity(); 4],
-  }
-
-  var previous = rotations[0]
-  for frame, rotation in rotations {
+  var parts = rotations
+  if smallest[pivot] >= min_pivot {
+    for first in 0..frame_count by lanes {
+      quats = series.quats(rotations, first)
+      divisors = series.row(rotations[pivot], first)
+      series.put_quats(
+        edit parts,
+        first,
+        by_part(part => by_lane(k => quats[part][k] / divisors[k])),
+      )
+    }
+  } else {
     // A blend only takes the short way round if neighbors have the same sign.
-    previous = geometry.aligned(rotation, previous)
-    divisor = if smallest[pivot] >= min_pivot { previous.parts[pivot] } else { 1.0 }
-    for part in 0..4 {
-      value = previous.parts[part] / divisor
-      curve.rows[part][frame] = value
-      curve.low[part] = min(curve.low[part], value)
-      curve.high[part] = max(curve.high[part], value)
+    for frame in 1..frame_count.round_up(lanes) {
+      aligned = geometry.aligned(series.rotation(parts, frame), series.rotation(parts, frame - 1))
+      for part in 0..4 { parts[part][frame] = aligned.parts[part] }
     }
   }
 
-  curve
+  var low = series.quats(parts, 0), high = copy low
+  for first in lanes..frame_count by lanes {
+    quats = series.quats(parts, first)
+    for part in 0..4 {
+      low[part] = rows.lower(low[part], quats[part])
+      high[part] = rows.higher(high[part], quats[part])
+    }
+  }
+
+  Curve {
+    parts,
+    low: by_part(part => rows.lowest(low[part])),
+    high: by_part(part => rows.highest(high[part])),
+  }
 }
 
 // Starts at a precision that's nearly safe for every frame, and goes each way while that saves
@@ -112,13 +130,13 @@ simd fn try_precision(judge: Judge, curve: Curve, precision: Precision) -> Trial
     base = grid.bases[part]
     for frame in 0..segment_size {
       rounded[part][frame] =
-        track.key_part(base, code_of(curve.rows[part][frame], base, step), step)
+        track.key_part(base, code_of(curve.parts[part][frame], base, step), step)
     }
   }
 
-  if not judge.accepts(0, geometry.by_part(part => rounded[part][0])) { return none }
+  if judge.accepted(0, by_part(part => [rounded[part][0]; lanes])) == 0 { return none }
   var key = 0, key_frames = u64(1)
-  while key < judge.rotations.size - 1 {
+  while key < judge.frame_count - 1 {
     key = try next_key(judge, rounded, key)
     key_frames |= u64(1) << key
   }
@@ -127,47 +145,54 @@ simd fn try_precision(judge: Judge, curve: Curve, precision: Precision) -> Trial
 }
 
 // Returns the farthest frame found that can be the next key, with all the keys in between removed.
-// Each lane tries another frame as that key, and drops out at the first frame that's out of bounds.
 inline fn next_key(judge: Judge, rounded: Rows, key: Int) -> Int? {
-  frame_count = judge.rotations.size
-  var farthest: Int? = none
-  for first_end in key + 1..frame_count by lanes {
-    var ends: Candidates = [[0.0; lanes]; 4]
-    for part in 0..4 {
-      ends[part].copy_from(rounded[part][first_end..first_end + lanes])
-    }
-
-    // A lane is `open` until it drops out, or has been accepted at every frame up to its own.
-    var open = (u32(1) << min(frame_count - first_end, lanes)) - 1, frame = key + 1
-    var is_reached = false
-    while open != 0 {
-      var blended: Candidates = [[0.0; lanes]; 4]
-      (since, first_until) = (F32(frame - key), F32(first_end - frame))
-      for part in 0..4 {
-        before = rounded[part][key]
-        for k in 0..lanes {
-          blended[part][k] =
-            track.blend(before, ends[part][k], since, first_until + lane_numbers[k])
-        }
-      }
-
-      open &= judge.accepted(frame, blended)
-      if frame >= first_end {
-        ending = open & (u32(1) << (frame - first_end))
-        if ending != 0 { (farthest, is_reached) = (frame, true) }
-        open ^= ending
-      }
-
-      frame += 1
-    }
-
-    if not is_reached { break }
+  // There's a bit for each later frame, until it's ruled out.
+  var ends = (u64(1) << (judge.frame_count - 1 - key)) - 1, skipped = 0
+  while longest_gap(ends) > skipped {
+    tried = (ends >> skipped) & 0xffff
+    ends ^= (tried ^ reachable(judge, rounded, key, key + 1 + skipped, tried)) <<% skipped
+    skipped += lanes
   }
 
-  farthest
+  gap = longest_gap(ends)
+  if gap > 0 { key + gap } else { none }
 }
 
-const lane_numbers: [F32; lanes] = [0.0, 1.0, 2.0, 3.0, 4.0, 5.0, 6.0, 7.0]
+// Takes frames eight at a time, and gives up at the first eight of which none can be the next key.
+inline fn longest_gap(ends: u64) -> Int {
+  empty_bytes = (ends -% 0x0101_0101_0101_0101) & ~ends & 0x8080_8080_8080_8080
+  (ends & (empty_bytes ^ (empty_bytes -% 1))).bit_width()
+}
+
+// Returns the bits of `tried` whose frames, counted from `first_end`, can be the next key. Each
+// lane tries one of them, and drops out at the first frame that's out of bounds.
+inline fn reachable(judge: Judge, rounded: Rows, key: Int, first_end: Int, tried: u64) -> u64 {
+  ends = by_part(part => series.row(rounded[part], first_end))
+  var open = tried, reached = u64(0), frame = key + 1
+  while open != 0 {
+    (since, first_until) = (F32(frame - key), F32(first_end - frame))
+    open &= judge.accepted(frame, by_part(part => {
+      by_lane(
+        k => track.blend(
+          rounded[part][key],
+          ends[part][k],
+          since,
+          first_until + rows.lane_numbers[k],
+        )
+      )
+    }))
+
+    if frame >= first_end {
+      ending = open & (u64(1) << (frame - first_end))
+      reached |= ending
+      open ^= ending
+    }
+
+    frame += 1
+  }
+
+  reached
+}
 
 // Centers each part's codes on its range, so a part that varies by less than a step takes no bits.
 inline fn Curve.grid(self, precision: Precision) -> Grid {
@@ -188,8 +213,8 @@ inline fn Curve.keys(self, trial: Trial) -> Keys {
   var codes = List<[i32; 4]>()
   for frame in 0..segment_size {
     if (trial.key_frames >> frame) & 1 == 0 { continue }
-    codes.push(geometry.by_part(part => {
-      i32(whole_number(code_of(@rows[part][frame], trial.grid.bases[part], step)))
+    codes.push(by_part(part => {
+      i32(whole_number(code_of(@parts[part][frame], trial.grid.bases[part], step)))
     }))
   }
 

@@ -4,12 +4,12 @@
 // reduced to a lever for each frame, and several candidates are tried at once, one in each lane.
 
 import math { pi }
-import ./geometry { Offset, Point, Rotation }
-
-pub const lanes = 8
-
-// A quaternion in each lane, as rows of x, y, z and w. They may have any length.
-pub type Candidates = [[F32; lanes]; 4]
+import vectors { vec3 }
+import ./geometry { Rotation, by_part }
+import ./rows { Quats, Row, by_lane, lanes }
+import ./series { FrameCount, Frames, Series }
+import ./track { Frame, segment_size }
+import ./wide { Points, point_in }
 
 // F32 rounding, here and in the sampler, can hide a turn of less than this many radians.
 const rounding_angle = 2e-6
@@ -17,68 +17,111 @@ const rounding_angle = 2e-6
 // And it can hide less than this much of a limit.
 const rounding_fraction = 1e-5
 
-// One marker at one frame, seen from the joint in its parent's space. The unit of length is the
+// One marker at each frame, seen from the joint in its parent's space. The unit of length is the
 // marker's limit, so it's in bounds if it ends up with a drift of at most 1.
-pub type Lever {
-  // From the joint to the marker, at the joint's true rotation.
-  arm: Offset,
-  // The drift that the savings on the joint's ancestors have already caused.
-  drift: Offset,
-}
+//
+// First come the x, y and z of the arm from the joint to the marker, at the joint's true rotation.
+// Then come those of the drift that the savings on the joint's ancestors have already caused.
+pub type Lever = [Frames; 6]
 
-// Returns none if the limit leaves this joint nothing to spend.
-pub inline fn Lever.of(arm: Point, drift: Point, limit: F64) -> Lever? {
-  safe_limit = (limit - rounding_angle * arm.length()) * (1.0 - rounding_fraction)
-  if not (drift.length() < safe_limit) { return none }
-  scale = 1.0 / safe_limit
-  Lever { arm: (arm * scale).to_f32(), drift: (drift * scale).to_f32() }
-}
-
+// One judge serves many joints in turn, so that its memory is reused.
 pub type Judge {
   // The joint's true rotation at each frame.
-  pub readonly rotations: List<Rotation>,
-  // All the markers' levers for the first frame, then for the second, and so on.
-  levers: List<Lever>,
-  marker_count: Size,
+  pub readonly rotations: Series,
+  pub readonly frame_count: FrameCount,
+  pub readonly levers: List<Lever>,
   // The sine of half the largest angle that's allowed.
-  max_sine: F32,
+  pub readonly max_sine: F32,
 }
 
-pub fn Judge.new(
-  take rotations: List<Rotation>,
-  take levers: List<Lever>,
-  max_angle: F64,
-) -> Judge {
-  require rotations.size > 0, levers.size % rotations.size == 0
-
+pub fn Judge.new(frame_count: FrameCount, max_angle: F64) -> Judge {
   // No two rotations are more than pi apart, and no sine reaches 2.
   sine = if max_angle >= pi { 2.0 } else { (max(max_angle - rounding_angle, 0.0) / 2.0).sin() }
   max_sine = F32(sine * (1.0 - rounding_fraction))
-  Judge { rotations, levers, marker_count: levers.size / rotations.size, max_sine }
+  Judge { rotations: series.empty, frame_count, levers: [], max_sine }
+}
+
+// Turns to another joint, which has no markers yet.
+pub inline fn Judge.start_joint(edit self, rotations: Series) {
+  @rotations = rotations
+  @levers.clear()
+}
+
+// `sight` gives a marker's arms, drifts and limits, for a row of frames from the one it's given.
+// Returns false if a limit leaves this joint nothing to spend.
+pub inline fn Judge.add_marker(edit self, sight: fn(Int) -> (Points, Points, wide.Row)) -> Bool {
+  @levers.grow_by(1, [[0.0; segment_size]; 6])
+  edit lever = @levers[@levers.size - 1]
+  var spent = u64(0)
+  for first in 0..@frame_count.round_up(lanes) by wide.lanes {
+    (arms, drifts, limits) = sight(first)
+    var scales = [0.0; wide.lanes]
+    for k in 0..wide.lanes {
+      safe_limit =
+        (limits[k] - rounding_angle * point_in(arms, k).length()) * (1.0 - rounding_fraction)
+      spent |= if point_in(drifts, k).length() < safe_limit { 0 } else { u64(1) << k }
+      scales[k] = 1.0 / safe_limit
+    }
+
+    for axis in 0..3 {
+      for k in 0..wide.lanes { lever[axis][first + k] = F32(arms[axis][k] * scales[k]) }
+      for k in 0..wide.lanes {
+        lever[3 + axis][first + k] = F32(drifts[axis][k] * scales[k])
+      }
+    }
+  }
+
+  spent == 0
 }
 
 // Returns about the largest angle that the joint could be off by at every frame, in any direction.
 pub simd fn Judge.safe_angle(self) -> F32 {
-  var angle = 2.0 * @max_sine
+  var angles = [2.0 * @max_sine; lanes]
   for lever in @levers {
-    room = (1.0 - lever.drift.length()) / lever.arm.length()
-    if room < angle { angle = room }
+    for first in 0..@frame_count by lanes {
+      arms = lengths(lever[..3], first)
+      drifts = lengths(lever[3..], first)
+      angles = rows.lower(angles, by_lane(k => (1.0 - drifts[k]) / arms[k]))
+    }
   }
 
-  angle
+  rows.lowest(angles)
+}
+
+inline fn lengths(axes: [Frames], first: Int) -> Row {
+  (x, y, z) = (series.row(axes[0], first), series.row(axes[1], first), series.row(axes[2], first))
+  by_lane(k => vec3(x[k], y[k], z[k]).length())
+}
+
+// Whether one rotation would do for every frame.
+pub simd fn Judge.accepts_held(self, rotation: Rotation) -> Bool {
+  candidates = by_part(part => [rotation.parts[part]; lanes])
+  for first in 0..@frame_count by lanes {
+    if @verdicts(candidates, frames => series.row(frames, first)).count_ones() < lanes {
+      return false
+    }
+  }
+
+  true
 }
 
 // Returns a bit for each candidate that keeps the joint and all its markers in bounds at this
-// frame.
-pub inline fn Judge.accepted(self, frame: Int, candidates: Candidates) -> u32 {
-  [qx, qy, qz, qw] = @rotations[frame].parts
+// frame. The candidates may have any length.
+pub inline fn Judge.accepted(self, frame: Frame, candidates: Quats) -> u64 {
+  @verdicts(candidates, frames => [frames[frame]; lanes])
+}
+
+// `pick` says which frame each lane is judged at.
+inline fn Judge.verdicts(self, candidates: Quats, pick: fn(Frames) -> Row) -> u64 {
+  truth = by_part(part => pick(@rotations[part]))
 
   // (x, y, z, w) is the extra turn that each candidate makes after the true rotation. Working with
   // that small turn, and not with two large positions, is what lets F32s be precise enough.
   var x = [F32(0); lanes], y = [F32(0); lanes], z = [F32(0); lanes], w = [F32(0); lanes]
   var scale = [F32(0); lanes], worst = [F32(0); lanes]
   for k in 0..lanes {
-    (px, py, pz, pw) = (candidates[0][k], candidates[1][k], candidates[2][k], candidates[3][k])
+    [px, py, pz, pw] = rows.quat_in(candidates, k).parts
+    [qx, qy, qz, qw] = rows.quat_in(truth, k).parts
     x[k] = determinant(px, qw, pw, qx) + determinant(pz, qy, py, qz)
     y[k] = determinant(py, qw, pw, qy) + determinant(px, qz, pz, qx)
     z[k] = determinant(pz, qw, pw, qz) + determinant(py, qx, px, qy)
@@ -91,9 +134,12 @@ pub inline fn Judge.accepted(self, frame: Int, candidates: Candidates) -> u32 {
     scale[k] = 2.0 / length_squared
   }
 
-  for lever in @levers.chunk(frame, @marker_count) {
-    (arm, drift) = (lever.arm, lever.drift)
+  for lever in @levers {
+    arms = [pick(lever[0]), pick(lever[1]), pick(lever[2])]
+    drifts = [pick(lever[3]), pick(lever[4]), pick(lever[5])]
     for k in 0..lanes {
+      arm = vec3(arms[0][k], arms[1][k], arms[2][k])
+      drift = vec3(drifts[0][k], drifts[1][k], drifts[2][k])
       cross_x = determinant(y[k], arm.z, z[k], arm.y)
       cross_y = determinant(z[k], arm.x, x[k], arm.z)
       cross_z = determinant(x[k], arm.y, y[k], arm.x)
@@ -110,17 +156,7 @@ pub inline fn Judge.accepted(self, frame: Int, candidates: Candidates) -> u32 {
     }
   }
 
-  var bits = u32(0)
-  for k in 0..lanes {
-    bits |= if worst[k] <= 1.0 { u32(1) << k } else { 0 }
-  }
-
-  bits
-}
-
-// Like `accepted`, for one candidate.
-pub inline fn Judge.accepts(self, frame: Int, parts: [F32; 4]) -> Bool {
-  @accepted(frame, geometry.by_part(part => [parts[part]; lanes])) != 0
+  rows.lanes_where(k => worst[k] <= 1.0)
 }
 
 // a * b - c * d

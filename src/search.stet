@@ -10,17 +10,19 @@
 // fail.
 
 import parallel
-import extra/space
 import ./animation { Animation }
 import ./chains { Chains }
 import ./clip { Clip }
 import ./constants { Constants }
 import ./fit
-import ./geometry { Point, Rotation }
-import ./judge { Judge, Lever }
+import ./geometry { Point }
+import ./judge { Judge }
 import ./marker { Marker }
+import ./rows
+import ./series { FrameCount, Series }
 import ./spread { Spread }
 import ./track { Track, segment_size }
+import ./wide { Placements, Points, Turns, lanes, point_in, points_by_lane, turn_in }
 
 // What's the same for every segment.
 type Job {
@@ -31,14 +33,27 @@ type Job {
   constants: Constants,
 }
 
-// A marker's true position at one frame, in the space of the last joint above it that was settled.
+// What's the same for every joint of one segment. Each list has an item for each joint.
+type Segment {
+  job: read Job,
+  frame_count: FrameCount,
+  // Constant joints count as true here, since what they cost is out of the allowances.
+  rotations: List<Series>,
+  spreads: List<Spread>,
+  // How many joints move in this segment, from the root down to this one.
+  ranks: List<Int>,
+}
+
+const row_count = segment_size / lanes
+
+// A marker's true position at each frame, in the space of the last joint above it that was settled.
 type Aim {
   // As the true joint sees it. That's also where the shrunk joint carries the marker.
-  from_true: Point,
+  from_true: [Points; row_count] = [[[0.0; lanes]; 3]; row_count],
   // As the shrunk joint sees it.
-  from_shrunk: Point,
+  from_shrunk: [Points; row_count] = [[[0.0; lanes]; 3]; row_count],
   // How far apart the two may be, once every joint is settled.
-  allowance: F64,
+  allowances: [wide.Row; row_count] = [[0.0; lanes]; row_count],
 }
 
 pub fn shrunk_clip(animation: Animation, markers: [Marker], max_angle: F64) -> Clip {
@@ -57,110 +72,152 @@ pub fn shrunk_clip(animation: Animation, markers: [Marker], max_angle: F64) -> C
 }
 
 // Returns a track for each joint that isn't constant.
-simd fn Job.segment_tracks(self, start: Size, count: Size) -> List<Track> {
-  skeleton = @animation.skeleton
-
-  // Constant joints count as true from here on, since what they cost is out of the allowances.
-  rotations = List.filled_by(skeleton.joints.size, joint => {
-    List.filled_by(count, at => @constants.rotations[joint] else @animation.pose(start + at)[joint])
-  })
-
-  var aims = @first_aims(rotations, start, count)
-  ranks = @ranks(rotations)
-  var tracks = List<Track?>.filled(skeleton.joints.size, none)
-  for joint in skeleton.order {
-    below = @chains.markers_below[joint]
-    offset = skeleton.joints[joint].offset.to_f64()
-    for marker in below {
-      for edit aim in aims[marker] { aim.step_to(offset) }
-    }
-
+fn Job.segment_tracks(self, start: Size, frame_count: FrameCount) -> List<Track> {
+  segment = Segment.of(self, start, frame_count)
+  var aims = segment.first_aims(start), judge = Judge.new(frame_count, @max_angle)
+  var tracks = List<Track?>.filled(@animation.skeleton.joints.size, none)
+  for joint in @animation.skeleton.order {
     if @constants.rotations[joint] is none {
-      tracks[joint] = @fitted(joint, rotations[joint], aims, ranks)
+      tracks[joint] = segment.fitted(joint, aims, edit judge)
     }
 
-    if below.is_empty() { continue }
-    shrunk = tracks[joint]?.rotations(count) else rotations[joint]
-    for at in 0..count {
-      true_turn = geometry.widen(rotations[joint][at]).inverse()
-      shrunk_turn = geometry.widen(shrunk[at]).inverse()
-      for marker in below { aims[marker][at].turn(true_turn, shrunk_turn) }
+    segment.carry_aims(joint, tracks[joint], edit aims)
+  }
+
+  var moving = List<Track>()
+  for joint_track in take tracks {
+    if joint_track is some(found) { moving.push(found) }
+  }
+
+  moving
+}
+
+simd fn Segment.of(job: Job, start: Size, frame_count: FrameCount) -> Segment {
+  skeleton = job.animation.skeleton
+  joint_count = skeleton.joints.size
+  poses = job.animation.rotations[start * joint_count..]
+  var rotations = List.filled(joint_count, series.empty)
+  for joint, edit by_frame in rotations {
+    if job.constants.rotations[joint] is some(constant) {
+      for part in 0..4 { by_frame[part].fill(constant.parts[part]) }
+    } else {
+      series.fill(edit by_frame, frame_count, frame => poses[frame * joint_count + joint])
     }
   }
 
-  tracks.filter_map(joint_track => joint_track)
+  spreads = rotations.map(by_frame => Spread.of(by_frame, frame_count))
+  var ranks = List.filled(joint_count, 0)
+  for joint in skeleton.order {
+    above = if skeleton.joints[joint].parent is some(parent) { ranks[parent] } else { 0 }
+    ranks[joint] = above + Int(not spreads[joint].is_still())
+  }
+
+  Segment { job, frame_count, rotations, spreads, ranks }
 }
 
-// Returns each marker's aim at each frame, in the character's space.
-inline fn Job.first_aims(
-  self,
-  rotations: [List<Rotation>],
-  start: Size,
-  count: Size,
-) -> List<List<Aim>> {
-  tolerances = @markers.map(marker => marker.tolerances(start, count))
-  var aims = List.filled(@markers.size, List<Aim>())
-  var placements = List.filled(rotations.size, space.Pose<F64>.identity())
-  for at in 0..count {
-    @animation.skeleton.place(rotations.map(by_frame => by_frame[at]), edit placements)
-    for index, marker in @markers {
-      position = marker.position(placements)
-      allowance = tolerances[index][at] - @constants.drifts[index] - @chains.rounding[index]
-      aims[index].push(Aim { from_true: position, from_shrunk: position, allowance })
+// How many rows of F64s it takes to cover the frames' rows of F32s.
+inline fn Segment.rows_used(self) -> Int { @frame_count.round_up(rows.lanes) / lanes }
+
+// Returns each marker's aim, in the character's space.
+simd fn Segment.first_aims(self, start: Size) -> List<Aim> {
+  skeleton = @job.animation.skeleton
+  var aims = List.filled(@job.markers.size, Aim {})
+  var placements = List<Placements>.filled(skeleton.joints.size, [[0.0; lanes]; 7])
+  for row in 0..@rows_used() {
+    for joint in skeleton.order {
+      if @job.chains.markers_below[joint].is_empty() { continue }
+      skeleton.place_lanes(joint, turns_in(@rotations[joint], row), edit placements)
+    }
+
+    for index, marker in @job.markers {
+      positions = marker.positions(placements)
+      edit aim = aims[index]
+      for axis in 0..3 {
+        aim.from_true[row][axis] = positions[axis]
+        aim.from_shrunk[row][axis] = positions[axis]
+      }
+    }
+  }
+
+  for index, edit aim in aims {
+    var tolerances = @job.markers[index].tolerances(start, @frame_count)
+    tolerances.grow_to(segment_size, tolerances[@frame_count - 1])
+    (frozen_drift, rounding) = (@job.constants.drifts[index], @job.chains.rounding[index])
+    for row in 0..row_count {
+      for k in 0..lanes {
+        aim.allowances[row][k] = tolerances[row * lanes + k] - frozen_drift - rounding
+      }
     }
   }
 
   aims
 }
 
-// For each joint, counts the joints that move in this segment, from the root down to that one.
-inline fn Job.ranks(self, rotations: [List<Rotation>]) -> List<Int> {
-  skeleton = @animation.skeleton
-  var ranks = List.filled(skeleton.joints.size, 0)
-  for joint in skeleton.order {
-    above = if skeleton.joints[joint].parent is some(parent) { ranks[parent] } else { 0 }
-    ranks[joint] = above + Int(not Spread.of(rotations[joint]).is_still())
+simd fn Segment.fitted(self, joint: Int, aims: [Aim], edit judge: Judge) -> Track {
+  if @spreads[joint].is_still() { return :held(series.rotation(@rotations[joint], 0)) }
+
+  judge.start_joint(@rotations[joint])
+  offset = @job.animation.skeleton.joints[joint].offset.to_f64()
+  for marker in @job.chains.markers_below[joint] {
+    // Drifts from different joints seldom point the same way, so they add up as a square root.
+    share = (F64(@ranks[joint]) / F64(@ranks[@job.markers[marker].joint])).sqrt()
+    aim = aims[marker]
+    has_room = judge.add_marker(first => {
+      row = first / lanes
+      arms = seen_from(offset, aim.from_true[row])
+      carried = seen_from(offset, aim.from_shrunk[row])
+      var limits = [0.0; lanes]
+      for k in 0..lanes { limits[k] = aim.allowances[row][k] * share }
+      (arms, points_by_lane(k => point_in(arms, k) - point_in(carried, k)), limits)
+    })
+
+    if not has_room { return fit.exact_track(judge) }
   }
 
-  ranks
+  fit.smallest_track(judge, @spreads[joint])
 }
 
-inline fn Job.fitted(
-  self,
-  joint: Int,
-  rotations: [Rotation],
-  aims: [List<Aim>],
-  ranks: [Int],
-) -> Track {
-  if Spread.of(rotations).is_still() { return :held(rotations[0]) }
+// Takes aims from the space of a joint's parent into the joint's own, now that it's settled. A
+// constant joint has no track.
+simd fn Segment.carry_aims(self, joint: Int, joint_track: Track?, edit aims: [Aim]) {
+  below = @job.chains.markers_below[joint]
+  if not below.any(marker => @has_more_to_settle(joint, marker)) { return }
 
-  // Drifts from different joints seldom point the same way, so they add up as a square root.
-  below = @chains.markers_below[joint]
-  shares = below.map(marker => (F64(ranks[joint]) / F64(ranks[@markers[marker].joint])).sqrt())
-  var levers = List<Lever>()
-  levers.reserve(rotations.size * below.size)
-  for at in 0..rotations.size {
-    for index, marker in below {
-      aim = aims[marker][at]
-      lever = Lever.of(
-        aim.from_true,
-        aim.from_true - aim.from_shrunk,
-        aim.allowance * shares[index],
-      ) else return :exact(copy rotations)
-      levers.push(lever)
+  var shrunk = @rotations[joint]
+  if joint_track is some(fitted) { series.sample(fitted, @frame_count, edit shrunk) }
+  var true_turns = [[[0.0; lanes]; 4]; row_count], shrunk_turns = copy true_turns
+  for row in 0..@rows_used() {
+    true_turns[row] = turns_in(@rotations[joint], row)
+    shrunk_turns[row] = turns_in(shrunk, row)
+  }
+
+  offset = @job.animation.skeleton.joints[joint].offset.to_f64()
+  for marker in below {
+    if not @has_more_to_settle(joint, marker) { continue }
+    edit aim = aims[marker]
+    for row in 0..@rows_used() {
+      carry(edit aim.from_true[row], offset, true_turns[row])
+      carry(edit aim.from_shrunk[row], offset, shrunk_turns[row])
     }
   }
-
-  fit.smallest_track(Judge.new(copy rotations, levers, @max_angle))
 }
 
-// These two take an aim from a parent's space into its child's.
-inline fn Aim.step_to(edit self, offset: Point) {
-  @from_true -= offset
-  @from_shrunk -= offset
+// Whether any joint moves between this one and a marker below it.
+inline fn Segment.has_more_to_settle(self, joint: Int, marker: Int) -> Bool {
+  @ranks[@job.markers[marker].joint] > @ranks[joint]
 }
 
-inline fn Aim.turn(edit self, true_turn: space.Quat<F64>, shrunk_turn: space.Quat<F64>) {
-  @from_true = true_turn.rotate(@from_true)
-  @from_shrunk = shrunk_turn.rotate(@from_shrunk)
+inline fn turns_in(rotations: Series, row: Int) -> Turns {
+  require 0 <= row < row_count
+
+  wide.turns_by_lane(k => geometry.widen(series.rotation(rotations, row * lanes + k)))
+}
+
+inline fn seen_from(offset: Point, points: Points) -> Points {
+  points_by_lane(k => point_in(points, k) - offset)
+}
+
+inline fn carry(edit points: Points, offset: Point, turns: Turns) {
+  turned = points_by_lane(k => turn_in(turns, k).inverse().rotate(point_in(points, k) - offset))
+  for axis in 0..3 { points[axis] = turned[axis] }
 }

@@ -1,7 +1,9 @@
 // The box around a set of rotations, for deciding whether one rotation could stand for them all.
 
 import extra/space
-import ./geometry { Rotation }
+import ./geometry { Rotation, by_part }
+import ./rows { lanes }
+import ./series { FrameCount, Series }
 
 pub type Spread { first: Rotation, low: [F32; 4], high: [F32; 4] }
 
@@ -9,10 +11,23 @@ pub fn Spread.new(first: Rotation) -> Spread {
   Spread { first, low: first.parts, high: first.parts }
 }
 
-pub inline fn Spread.of(rotations: [Rotation]) -> Spread {
-  var spread = Spread.new(rotations[0])
-  for rotation in rotations { spread.add(rotation) }
-  spread
+pub simd fn Spread.of(rotations: Series, frame_count: FrameCount) -> Spread {
+  first = series.rotation(rotations, 0)
+  var low = by_part(part => [first.parts[part]; lanes]), high = copy low
+  for at in 0..frame_count by lanes {
+    quats = series.quats(rotations, at)
+    aligned = rows.quats_by_lane(k => geometry.aligned(rows.quat_in(quats, k), first))
+    for part in 0..4 {
+      low[part] = rows.lower(low[part], aligned[part])
+      high[part] = rows.higher(high[part], aligned[part])
+    }
+  }
+
+  Spread {
+    first,
+    low: by_part(part => rows.lowest(low[part])),
+    high: by_part(part => rows.highest(high[part])),
+  }
 }
 
 pub inline fn Spread.add(edit self, rotation: Rotation) {
@@ -28,7 +43,7 @@ pub fn Spread.is_still(self) -> Bool { @low == @high }
 
 pub fn Spread.center(self) -> Rotation {
   if @is_still() { return @first }
-  parts = geometry.by_part(part => (@low[part] + @high[part]) / 2.0)
+  parts = by_part(part => (@low[part] + @high[part]) / 2.0)
 
   // Rotations that point every way can have a box whose middle is 0.
   geometry.to_unit(space.Quat { parts }) else @first

@@ -28,6 +28,9 @@ pub const max_precision = 42
 pub const base_unit: F32 = 1.0 / 8192.0
 const max_width = 24
 
+// The reader finds no key after the last one, and so gives that one this weight.
+pub const last_key_weight: F32 = 65.0
+
 const held_tag = 254
 const exact_tag = 255
 pub const rotation_size = 16
@@ -58,6 +61,11 @@ pub inline fn key_part(base: i16, code: F32, step: F32) -> F32 {
 // other. There's no division, because the result is going to be scaled.
 pub inline fn blend(before: F32, after: F32, since: F32, until: F32) -> F32 {
   before * until + after * since
+}
+
+pub inline fn Keys.parts(self, index: Int) -> [F32; 4] {
+  step = step_at(@grid.precision)
+  geometry.by_part(part => key_part(@grid.bases[part], F32(@codes[index][part]), step))
 }
 
 pub fn Grid.key_bits(self) -> Int { @widths.sum() }
