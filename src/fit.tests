@@ -1,5 +1,7 @@
 import vectors { vec3 }
 import extra/space
+import ./geometry
+import ./track { Keys }
 
 // Fits 64 frames of turning about x, and expects each to be within `max_angle`.
 fn fitted(max_angle: F64, angle_at: fn(F64) -> F64) -> Track {
@@ -7,10 +9,10 @@ fn fitted(max_angle: F64, angle_at: fn(F64) -> F64) -> Track {
     space.Quat.from_rotation_vector(vec3(angle_at(F64(frame)), 0.0, 0.0)).to_f32()
   })
 
-  var by_frame = series.empty, judge = Judge.new(segment_size, max_angle)
+  var by_frame = series.empty, judge = Judge.new(segment_size, max_angle), fitter = Fitter.new()
   series.fill(edit by_frame, segment_size, frame => rotations[frame])
   judge.start_joint(by_frame)
-  result = smallest_track(judge, Spread.of(by_frame, segment_size))
+  result = fitter.smallest_track(judge, Spread.of(by_frame, segment_size))
   for frame, rotation in result.rotations(segment_size) {
     expect geometry.angle_of_chord(geometry.chord_squared(rotation, rotations[frame]).sqrt())
       <= max_angle

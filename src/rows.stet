@@ -43,7 +43,7 @@ pub inline fn lowest(row: Row) -> F32 { folded(row, (a, b) => lower(a, b)) }
 
 pub inline fn highest(row: Row) -> F32 { folded(row, (a, b) => higher(a, b)) }
 
-inline fn folded(row: Row, join: fn(Row, Row) -> Row) -> F32 {
+pub inline fn folded(row: Row, join: fn(Row, Row) -> Row) -> F32 {
   halves = join(row, by_lane(k => row[k ^ 8]))
   quarters = join(halves, by_lane(k => halves[k ^ 4]))
   eighths = join(quarters, by_lane(k => quarters[k ^ 2]))

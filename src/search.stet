@@ -14,7 +14,7 @@ import ./animation { Animation }
 import ./chains { Chains }
 import ./clip { Clip }
 import ./constants { Constants }
-import ./fit
+import ./fit { Fitter }
 import ./geometry { Point }
 import ./judge { Judge }
 import ./marker { Marker }
@@ -75,10 +75,11 @@ pub fn shrunk_clip(animation: Animation, markers: [Marker], max_angle: F64) -> C
 fn Job.segment_tracks(self, start: Size, frame_count: FrameCount) -> List<Track> {
   segment = Segment.of(self, start, frame_count)
   var aims = segment.first_aims(start), judge = Judge.new(frame_count, @max_angle)
+  var fitter = Fitter.new()
   var tracks = List<Track?>.filled(@animation.skeleton.joints.size, none)
   for joint in @animation.skeleton.order {
     if @constants.rotations[joint] is none {
-      tracks[joint] = segment.fitted(joint, aims, edit judge)
+      tracks[joint] = segment.fitted(joint, aims, edit judge, edit fitter)
     }
 
     segment.carry_aims(joint, tracks[joint], edit aims)
@@ -153,7 +154,13 @@ simd fn Segment.first_aims(self, start: Size) -> List<Aim> {
   aims
 }
 
-simd fn Segment.fitted(self, joint: Int, aims: [Aim], edit judge: Judge) -> Track {
+simd fn Segment.fitted(
+  self,
+  joint: Int,
+  aims: [Aim],
+  edit judge: Judge,
+  edit fitter: Fitter,
+) -> Track {
   if @spreads[joint].is_still() { return :held(series.rotation(@rotations[joint], 0)) }
 
   judge.start_joint(@rotations[joint])
@@ -174,7 +181,7 @@ simd fn Segment.fitted(self, joint: Int, aims: [Aim], edit judge: Judge) -> Trac
     if not has_room { return fit.exact_track(judge) }
   }
 
-  fit.smallest_track(judge, @spreads[joint])
+  fitter.smallest_track(judge, @spreads[joint])
 }
 
 // Takes aims from the space of a joint's parent into the joint's own, now that it's settled. A

@@ -1,0 +1,128 @@
+// The search, written out one joint and one frame at a time, and compared with the tuned one.
+
+import clipshrink { Animation, Marker, Point, Rotation, Skeleton, default_max_angle, shrink }
+import math { pi }
+import random
+import extra/space
+import ../bench/library/humanoid
+import ../src/chains { Chains }
+import ../src/clip
+import ../src/constants { Constants }
+import ../src/geometry
+import ../src/track { Track, segment_size }
+import ./plain_fit { Judge, Lever, spread_of }
+import ./rigs { Motion }
+
+type Job {
+  animation: read Animation,
+  markers: [Marker],
+  max_angle: F64,
+  chains: Chains,
+  constants: Constants,
+}
+
+type Aim { from_true: Point, from_shrunk: Point, allowance: F64 }
+
+fn plain_bytes(animation: Animation, markers: [Marker], max_angle: F64) -> List<u8> {
+  chains = Chains.new(animation.skeleton, markers)
+  frozen = constants.find(animation, markers, chains, max_angle)
+  job = Job { animation, markers, max_angle, chains, constants: frozen }
+  var segments = List<List<Track>>()
+  for start in 0..animation.frame_count by segment_size {
+    segments.push(job.segment_tracks(start, min(animation.frame_count - start, segment_size)))
+  }
+
+  clip.assemble(animation.skeleton, animation.frame_count, frozen.rotations, segments).to_bytes()
+}
+
+fn Job.segment_tracks(self, start: Size, count: Size) -> List<Track> {
+  skeleton = @animation.skeleton
+  rotations = List.filled_by(skeleton.joints.size, joint => {
+    List.filled_by(count, at => @constants.rotations[joint] else @animation.pose(start + at)[joint])
+  })
+
+  var ranks = List.filled(skeleton.joints.size, 0)
+  for joint in skeleton.order {
+    above = if skeleton.joints[joint].parent is some(parent) { ranks[parent] } else { 0 }
+    ranks[joint] = above + Int(not spread_of(rotations[joint]).is_still())
+  }
+
+  var aims =
+    List.filled_by(count, at => @first_aims(rotations.map(by_frame => by_frame[at]), start + at))
+  var tracks = List<Track?>.filled(skeleton.joints.size, none)
+  for joint in skeleton.order {
+    if @constants.rotations[joint] is none {
+      tracks[joint] = @fitted(joint, rotations[joint], aims, ranks)
+    }
+
+    offset = skeleton.joints[joint].offset.to_f64()
+    for at, shrunk in tracks[joint]?.rotations(count) else rotations[joint] {
+      for marker in @chains.markers_below[joint] {
+        edit aim = aims[at][marker]
+        aim.from_true =
+          geometry.widen(rotations[joint][at]).inverse().rotate(aim.from_true - offset)
+        aim.from_shrunk = geometry.widen(shrunk).inverse().rotate(aim.from_shrunk - offset)
+      }
+    }
+  }
+
+  tracks.filter_map(joint_track => joint_track)
+}
+
+fn Job.first_aims(self, pose: [Rotation], frame: Size) -> List<Aim> {
+  var placements = List.filled(pose.size, space.Pose<F64>.identity())
+  @animation.skeleton.place(pose, edit placements)
+  List.filled_by(@markers.size, index => {
+    position = @markers[index].position(placements)
+    tolerance = @markers[index].tolerances(frame, 1)[0]
+    allowance = tolerance - @constants.drifts[index] - @chains.rounding[index]
+    Aim { from_true: position, from_shrunk: position, allowance }
+  })
+}
+
+fn Job.fitted(self, joint: Int, rotations: [Rotation], aims: [List<Aim>], ranks: [Int]) -> Track {
+  if spread_of(rotations).is_still() { return :held(rotations[0]) }
+
+  offset = @animation.skeleton.joints[joint].offset.to_f64()
+  var levers = List.filled(rotations.size, List<Lever>())
+  for marker in @chains.markers_below[joint] {
+    share = (F64(ranks[joint]) / F64(ranks[@markers[marker].joint])).sqrt()
+    for at in 0..rotations.size {
+      aim = aims[at][marker]
+      arm = aim.from_true - offset
+      lever = plain_fit.lever_of(arm, arm - (aim.from_shrunk - offset), aim.allowance * share)
+        else return :exact(copy rotations)
+      levers[at].push(lever)
+    }
+  }
+
+  plain_fit.smallest_track(Judge {
+    rotations: copy rotations,
+    levers,
+    max_sine: plain_fit.max_sine(@max_angle),
+  })
+}
+
+type Motions = List<Motion> where 1 <= it.size <= 8
+type FrameCount = Int where 0 <= it <= 140
+
+test "any rig gets the plain search's very bytes" (
+  motions: Motions,
+  frame_count: FrameCount,
+  seed: Int,
+) {
+  var rng = random.new(seed)
+  scale = [1.0, 1.0, 100.0, 1e-30, 1e30][rng.below(5)]
+  max_angle = [default_max_angle, default_max_angle, 0.0, 1e-5, 0.001, 0.3, 2.0, pi][rng.below(8)]
+  rig = rigs.random_rig(motions, frame_count, scale, edit rng)
+  expect shrink(rig.animation, rig.markers, max_angle).to_bytes()
+    == plain_bytes(rig.animation, rig.markers, max_angle)
+}
+
+test "so does a captured humanoid" {
+  capture = humanoid.capture(100, each(1, 2))
+  animation = Animation.new(Skeleton.new(capture.joints), capture.rotations)
+  max_angle = each(default_max_angle, pi)
+  expect shrink(animation, capture.markers, max_angle).to_bytes()
+    == plain_bytes(animation, capture.markers, max_angle)
+}
