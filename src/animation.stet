@@ -2,6 +2,7 @@
 
 import ./geometry { Rotation }
 import ./problem { JointAtFrame, Problem }
+import ./rows { lanes }
 import ./skeleton { Skeleton }
 
 pub type Animation {
@@ -21,12 +22,33 @@ pub fn Animation.new(take skeleton: Skeleton, take rotations: List<Rotation>) ->
 
   joint_count = skeleton.joints.size
   if rotations.size % joint_count != 0 { fail :partial_frame }
-  for at in 0..rotations.size {
-    rotations[at] = geometry.to_unit(rotations[at])
-      else fail :not_a_rotation(JointAtFrame { joint: at % joint_count, frame: at / joint_count })
+  if scale_all(edit rotations) is some(at) {
+    fail :not_a_rotation(JointAtFrame { joint: at % joint_count, frame: at / joint_count })
   }
 
   Animation { skeleton, frame_count: rotations.size / joint_count, rotations }
+}
+
+// Scales each rotation to a length of 1, or returns the position of the first that can't be.
+simd fn scale_all(edit rotations: [Rotation]) -> Size? {
+  for first in 0..rotations.size by lanes {
+    end = min(first + lanes, rotations.size)
+    if end - first == lanes and are_plainly_units(rotations[first..end]) { continue }
+    for at in first..end {
+      rotations[at] = geometry.to_unit(rotations[at]) else return at
+    }
+  }
+
+  none
+}
+
+// Even with an F32's rounding, `to_unit` wouldn't change any of these.
+inline fn are_plainly_units(rotations: [Rotation]) -> Bool {
+  require rotations.size == lanes
+
+  [x, y, z, w] = rows.quats_by_lane(k => rotations[k])
+  squares = rows.by_lane(k => (x[k] * x[k] + y[k] * y[k]) + (z[k] * z[k] + w[k] * w[k]))
+  rows.lanes_where(k => (squares[k] - 1.0).abs() <= 7e-7).count_ones() == lanes
 }
 
 // Returns each joint's rotation at one frame.

@@ -32,3 +32,14 @@ test "a quaternion that's no rotation is refused, and its place is given" {
     frame: 2,
   })
 }
+
+test "a long list is scaled just as each quaternion is by itself" {
+  var rotations = List.filled(40, quat(0.6, 0.0, 0.0, 0.8))
+  at = each(0, 15, 16, 39)
+  rotations[at] = quat(0.6, 0.0, 0.0, 0.8 + F32(each(-20..20)) * 6e-8)
+  expect Animation.new(two_joints(), rotations).rotations
+    == rotations.filter_map(rotation => geometry.to_unit(rotation))
+
+  rotations[at] = quat(F32.nan(), 0.0, 0.0, 1.0)
+  expect Animation.new(two_joints(), rotations) fails :not_a_rotation(_)
+}

@@ -14,7 +14,7 @@ import extra/space
 import ./geometry { Rotation }
 import ./skeleton { Joint, Skeleton }
 import ./blocks { Blocks }
-import ./track { Track, segment_size }
+import ./track
 
 type Constant { joint: Int, rotation: Rotation }
 
@@ -32,16 +32,12 @@ pub fn assemble(
   take skeleton: Skeleton,
   frame_count: Size,
   constants: [Rotation?],
-  segments: [List<Track>],
+  segments: [List<u8>],
 ) -> Clip {
   claim identical(result.skeleton, old skeleton) and result.frame_count == frame_count
 
-  var tracks = List<u8>()
-  for segment in segments {
-    for joint_track in segment { joint_track.write(edit tracks) }
-  }
-
-  from_parts(skeleton, frame_count, constants, tracks) else panic("the tracks are well formed")
+  from_parts(skeleton, frame_count, constants, segments.flatten())
+    else panic("the tracks are well formed")
 }
 
 // Returns none unless the bytes are exactly the tracks that the clip needs.

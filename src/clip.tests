@@ -1,5 +1,6 @@
 import vectors { vec3 }
 import ./skeleton { Joint }
+import ./track { Track }
 
 fn three_joints() -> Skeleton {
   Skeleton.new([none, some(0), some(1)].map(parent => Joint {
@@ -19,7 +20,7 @@ fn turns(start: Int, end: Int) -> Track {
 // Joint 0 turns throughout, joint 1 is constant, and joint 2 is held until the second segment.
 fn seventy_frames() -> Clip {
   segments: List<List<Track>> = [[turns(0, 64), :held(turn(-2))], [turns(64, 70), turns(164, 170)]]
-  assemble(three_joints(), 70, [none, turn(-1), none], segments)
+  assemble(three_joints(), 70, [none, turn(-1), none], segments.map(track.packed))
 }
 
 test "each joint's rotation comes from its own track in the frame's segment" {
@@ -51,7 +52,12 @@ test "a time between frames blends them, across the edge of a segment too" {
 
 test "a blend takes the short way round when a quaternion's sign flips" {
   flipped: Rotation = space.Quat { parts: geometry.by_part(part => -turn(20).parts[part]) }
-  clip = assemble(three_joints(), 2, [none, turn(0), turn(0)], [[:exact([turn(10), flipped])]])
+  clip = assemble(
+    three_joints(),
+    2,
+    [none, turn(0), turn(0)],
+    [track.packed([:exact([turn(10), flipped])])],
+  )
   var pose = clip.pose(0)
   clip.sample_between(0.5, edit pose)
   expect pose[0].to_rotation_vector().z.is_near(0.15, 1e-6)

@@ -12,6 +12,10 @@ import ./spread { Spread }
 // that move.
 const share = 0.25
 
+const glimpsed_frames = 8
+
+type Limits { chains: read Chains, allowances: [F64], max_angle: F64 }
+
 pub data Constants {
   // Each joint's one rotation, or none if it moves.
   rotations: List<Rotation?>,
@@ -24,34 +28,55 @@ pub fn find(animation: Animation, markers: [Marker], chains: Chains, max_angle: 
     max(markers[index].tightest_tolerance() - chains.rounding[index], 0.0) * share
   })
 
-  spreads = spreads_of(animation)
-  var rotations = List<Rotation?>.filled(spreads.size, none)
   var drifts = List.filled(markers.size, 0.0)
-  for joint in animation.skeleton.order {
-    chord = spreads[joint].radius()
-    if geometry.angle_of_chord(chord) > max_angle { continue }
+  var spreads = first_spreads(animation)
+  limits = Limits { chains, allowances, max_angle }
 
-    // A turn moves a point by at most twice its chord for each unit of distance from the joint.
-    below = chains.markers_below[joint]
-    totals = below.map(marker => drifts[marker] + 2.0 * chord * chains.reach(joint, marker))
-    if not every at in 0..below.size { totals[at] <= allowances[below[at]] } { continue }
+  // A few frames are enough to rule out most joints that move. Only the rest are read in full.
+  order = animation.skeleton.order
+  add_frames(animation, order, animation.frame_count / glimpsed_frames + 1, edit spreads)
+  candidates = order.filter(joint => limits.allow(joint, spreads[joint].least_radius(), drifts))
+  add_frames(animation, candidates, 1, edit spreads)
+
+  var rotations = List<Rotation?>.filled(spreads.size, none)
+  for joint in candidates {
+    chord = spreads[joint].radius()
+    if not limits.allow(joint, chord, drifts) { continue }
 
     rotations[joint] = spreads[joint].center()
-    for at, marker in below { drifts[marker] = totals[at] }
+    for marker in chains.markers_below[joint] {
+      drifts[marker] += limits.drift(joint, chord, marker)
+    }
   }
 
   Constants { rotations, drifts }
 }
 
-simd fn spreads_of(animation: Animation) -> List<Spread> {
+// Whether a joint may be off by this chord, on top of the drifts so far.
+fn Limits.allow(self, joint: Int, chord: F64, drifts: [F64]) -> Bool {
+  geometry.angle_of_chord(chord) <= @max_angle and @chains.markers_below[joint].all(marker => {
+    drifts[marker] + @drift(joint, chord, marker) <= @allowances[marker]
+  })
+}
+
+// A turn moves a point by at most twice its chord for each unit of distance from the joint.
+fn Limits.drift(self, joint: Int, chord: F64, marker: Int) -> F64 {
+  2.0 * chord * @chains.reach(joint, marker)
+}
+
+fn first_spreads(animation: Animation) -> List<Spread> {
   if animation.frame_count == 0 {
     return animation.skeleton.joints.map(_ => Spread.new(space.Quat<F32>.identity()))
   }
 
-  var spreads = animation.pose(0).map(rotation => Spread.new(rotation))
-  for frame in 1..animation.frame_count {
-    for joint, rotation in animation.pose(frame) { spreads[joint].add(rotation) }
-  }
+  animation.pose(0).map(rotation => Spread.new(rotation))
+}
 
-  spreads
+simd fn add_frames(animation: Animation, joints: [Int], stride: Int, edit spreads: [Spread]) {
+  require stride > 0
+
+  for frame in stride..animation.frame_count by stride {
+    pose = animation.pose(frame)
+    for joint in joints { spreads[joint].add(pose[joint]) }
+  }
 }

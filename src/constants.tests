@@ -52,3 +52,9 @@ test "a track that only flips its sign is constant" {
   expect frozen(Animation.new(shaking_chain([0.0]).skeleton, rotations), [tip(0, 0.0)], 0.0)
     == [true]
 }
+
+test "a twitch in any one frame keeps a joint from being frozen" {
+  var rotations = List.filled(40, space.Quat<F32>.identity())
+  rotations[each(0..40)] = space.Quat { parts: [0.6, 0.0, 0.0, 0.8] }
+  expect frozen(Animation.new(shaking_chain([0.0]).skeleton, rotations), []) == [false]
+}

@@ -24,7 +24,7 @@ fn with_slip(frame: Int, slip: Rotation) -> Clip {
   var hip = List.filled(frame_count, straight)
   hip[frame] = slip
   segments: List<List<Track>> = hip.chunks(64).map(rotations => [Track.exact(copy rotations)])
-  clip.assemble(still_leg().skeleton, frame_count, [none, straight], segments)
+  clip.assemble(still_leg().skeleton, frame_count, [none, straight], segments.map(track.packed))
 }
 
 fn turn(angle: F64) -> Rotation {
@@ -61,7 +61,8 @@ test "a pose that isn't a number is never faithful, even with no marker to see i
   straight = space.Quat<F32>.identity()
   var segments = List<List<Track>>.filled(frame_count / 64, [:held(straight)])
   segments[0] = [:keyed(keys)]
-  broken = clip.assemble(still_leg().skeleton, frame_count, [none, straight], segments)
+  broken =
+    clip.assemble(still_leg().skeleton, frame_count, [none, straight], segments.map(track.packed))
   expect broken.pose(7)[0].parts[0].is_nan()
   expect not is_faithful(broken, still_leg(), [], 4.0)
   expect measure(broken, still_leg(), [toe]).breach_count == 1

@@ -65,7 +65,7 @@ pub fn shrunk_clip(animation: Animation, markers: [Marker], max_angle: F64) -> C
   job = Job { animation, markers, max_angle, chains, constants: frozen }
   segments = parallel.filled_by(animation.frame_count.ceil_div(segment_size), segment => {
     start = segment * segment_size
-    job.segment_tracks(start, min(animation.frame_count - start, segment_size))
+    track.packed(job.segment_tracks(start, min(animation.frame_count - start, segment_size)))
   })
 
   clip.assemble(animation.skeleton, animation.frame_count, job.constants.rotations, segments)

@@ -60,3 +60,8 @@ pub fn Spread.radius(self) -> F64 {
   // The rotations' lengths are only 1 to within rounding.
   squared.sqrt() * 1.00001 + 1e-14
 }
+
+// However many rotations are added, the radius will be at least this.
+pub fn Spread.least_radius(self) -> F64 {
+  [0, 1, 2, 3].sum(part => (F64(@high[part]) - F64(@low[part])).powi(2)).sqrt() / 2.0
+}

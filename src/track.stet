@@ -14,7 +14,6 @@
 // then scaled to a length of 1. So a key can have any length, and the writer uses that to give one
 // of the four parts the same value in every key, which then takes no bits.
 
-import cursor/low_bits
 import extra/space
 import ./geometry { Rotation }
 
@@ -94,17 +93,37 @@ pub fn write_rotation(rotation: Rotation, edit out: List<u8>) {
   for part in rotation.parts { out.put_le32(part.bits()) }
 }
 
-fn Keys.write(self, edit out: List<u8>) {
-  var writer = low_bits.Writer.new()
-  writer.put(@grid.precision, 8)
-  for width in @grid.widths { writer.put(width, 6) }
-  for base in @grid.bases { writer.put(base, 16) }
-  for byte in @key_frames.le_bytes() { writer.put(byte, 8) }
+simd fn Keys.write(self, edit out: List<u8>) {
+  start = out.size
+  size = keyed_size(@codes.size, @grid.key_bits())
+  out.grow_by(size + 8, 0)
+  edit bytes = out[start..]
+  [x, y, z, w] = @grid.widths
+  bytes.store_le32(0, u32(@grid.precision | (x << 8) | (y << 14) | (z << 20) | (w << 26)))
+  for part, base in @grid.bases { bytes.store_le16(4 + 2 * part, u16.wrap(base)) }
+  bytes.store_le64(12, @key_frames)
+
+  // Each store takes two codes, and the bits before them that didn't fill a byte.
+  var bit = 8 * keyed_header_size, pending = u64(0)
   for key in @codes {
-    for part in 0..4 { writer.put(key[part], @grid.widths[part]) }
+    for first in [0, 2] {
+      width = @grid.widths[first]
+      pending |= (u64.wrap(key[first]) | (u64.wrap(key[first + 1]) <<% width)) <<% (bit & 7)
+      bytes.store_le64(bit >> 3, pending)
+      pair_width = width + @grid.widths[first + 1]
+      pending >>= ((bit & 7) + pair_width) & 56
+      bit += pair_width
+    }
   }
 
-  out.append(writer.finish())
+  out.truncate(start + size)
+}
+
+// Returns the tracks' bytes, end to end.
+pub fn packed(tracks: [Track]) -> List<u8> {
+  var bytes = List<u8>()
+  for joint_track in tracks { joint_track.write(edit bytes) }
+  bytes
 }
 
 // Returns the rotation at one frame of the track at the start of `bytes`, which came from `write`

@@ -32,7 +32,12 @@ fn plain_bytes(animation: Animation, markers: [Marker], max_angle: F64) -> List<
     segments.push(job.segment_tracks(start, min(animation.frame_count - start, segment_size)))
   }
 
-  clip.assemble(animation.skeleton, animation.frame_count, frozen.rotations, segments).to_bytes()
+  clip.assemble(
+    animation.skeleton,
+    animation.frame_count,
+    frozen.rotations,
+    segments.map(track.packed),
+  ).to_bytes()
 }
 
 fn Job.segment_tracks(self, start: Size, count: Size) -> List<Track> {
