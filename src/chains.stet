@@ -6,9 +6,20 @@ import ./skeleton { Skeleton }
 // Well over what rounding can add to an F64 position, for each joint and each unit of length.
 const rounding_per_joint = 1e-14
 
+// Some items in a row.
+pub data Run { start: Size = 0, size: Size = 0 }
+
+// Lists items that are each on a joint, so that a joint's own come just before all its
+// descendants'.
+pub type Listing {
+  pub readonly items: List<Int>,
+  // For each joint, where its items and its descendants' are.
+  pub readonly below: List<Run>,
+}
+
 pub type Chains {
-  // For each joint, the markers on it or on any of its descendants.
-  pub readonly markers_below: List<List<Int>>,
+  pub readonly joints: Listing,
+  pub readonly markers: Listing,
   // For each marker, how far off a measurement of it could be. That much of its tolerance is kept.
   pub readonly rounding: List<F64>,
   // The total length of the bones from the origin to each joint, and to each marker.
@@ -17,28 +28,79 @@ pub type Chains {
 }
 
 pub fn Chains.new(skeleton: Skeleton, markers: [Marker]) -> Chains {
-  var joint_lengths = List.filled(skeleton.joints.size, 0.0)
+  joint_count = skeleton.joints.size
+  var joint_lengths = List.filled(joint_count, 0.0), depths = List.filled(joint_count, 1)
   for index in skeleton.order {
     joint = skeleton.joints[index]
-    above = if joint.parent is some(parent) { joint_lengths[parent] } else { 0.0 }
-    joint_lengths[index] = above + joint.offset.to_f64().length()
+    joint_lengths[index] = joint.offset.to_f64().length()
+    if joint.parent is some(parent) {
+      joint_lengths[index] += joint_lengths[parent]
+      depths[index] += depths[parent]
+    }
   }
 
   marker_lengths =
     markers.map(marker => joint_lengths[marker.joint] + marker.offset.to_f64().length())
-  var markers_below = List.filled(skeleton.joints.size, List<Int>()), rounding = List<F64>()
-  for index, marker in markers {
-    var next: Int? = marker.joint, depth = 0
-    while next is some(joint) {
-      markers_below[joint].push(index)
-      depth += 1
-      next = skeleton.joints[joint].parent
-    }
+  Chains {
+    joints: Listing.new(skeleton, List.filled_by(joint_count, joint => joint)),
+    markers: Listing.new(skeleton, markers.map(marker => marker.joint)),
+    rounding: List.filled_by(markers.size, index => {
+      rounding_per_joint * F64(depths[markers[index].joint]) * marker_lengths[index]
+    }),
+    joint_lengths,
+    marker_lengths,
+  }
+}
 
-    rounding.push(rounding_per_joint * F64(depth) * marker_lengths[index])
+// `owners` has each item's joint.
+fn Listing.new(skeleton: Skeleton, owners: [Int]) -> Listing {
+  var below = List.filled(skeleton.joints.size, Run {})
+  for joint in owners { below[joint].size += 1 }
+  for joint in reverse skeleton.order {
+    if skeleton.joints[joint].parent is some(parent) { below[parent].size += below[joint].size }
   }
 
-  Chains { markers_below, rounding, joint_lengths, marker_lengths }
+  // Each run is handed out from its end: first to the joint's children, and then to its own items.
+  var free_ends = List.filled(skeleton.joints.size, 0), roots_end = owners.size
+  for joint in skeleton.order {
+    edit end = if skeleton.joints[joint].parent is some(parent) {
+      free_ends[parent]
+    } else {
+      roots_end
+    }
+
+    end -= below[joint].size
+    below[joint].start = end
+    free_ends[joint] = below[joint].end()
+  }
+
+  var items = List.filled(owners.size, 0)
+  for item, joint in owners {
+    free_ends[joint] -= 1
+    items[free_ends[joint]] = item
+  }
+
+  Listing { items, below }
+}
+
+pub fn Run.end(self) -> Int { @start + @size }
+
+// The markers on a joint or on any of its descendants.
+pub fn Chains.markers_below(self, joint: Int) -> [Int] {
+  run = @markers.below[joint]
+  @markers.items[run.start..run.end()]
+}
+
+// Splits whole branches that are listed one after another.
+pub fn Chains.branches(self, joints: [Int]) -> List<[Int]> {
+  var branches = List<[Int]>(), rest = joints
+  while rest.first() is some(top) {
+    size = @joints.below[top].size
+    branches.push(rest[..size])
+    rest = rest[size..]
+  }
+
+  branches
 }
 
 // The farthest that a marker can be from a joint above it, in any pose.

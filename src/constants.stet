@@ -44,7 +44,7 @@ pub fn find(animation: Animation, markers: [Marker], chains: Chains, max_angle: 
     if not limits.allow(joint, chord, drifts) { continue }
 
     rotations[joint] = spreads[joint].center()
-    for marker in chains.markers_below[joint] {
+    for marker in chains.markers_below(joint) {
       drifts[marker] += limits.drift(joint, chord, marker)
     }
   }
@@ -54,7 +54,7 @@ pub fn find(animation: Animation, markers: [Marker], chains: Chains, max_angle: 
 
 // Whether a joint may be off by this chord, on top of the drifts so far.
 fn Limits.allow(self, joint: Int, chord: F64, drifts: [F64]) -> Bool {
-  geometry.angle_of_chord(chord) <= @max_angle and @chains.markers_below[joint].all(marker => {
+  geometry.angle_of_chord(chord) <= @max_angle and @chains.markers_below(joint).all(marker => {
     drifts[marker] + @drift(joint, chord, marker) <= @allowances[marker]
   })
 }

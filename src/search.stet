@@ -44,10 +44,17 @@ type Segment {
   ranks: List<Int>,
 }
 
+// A short clip has too few segments to keep the cores busy, so its branches are settled at the same
+// time too, down to this many forks from a root. That reaches a humanoid's fingers.
+const max_forks = 3
+const short_clip_size = 64 * segment_size
+
 const row_count = segment_size / lanes
 
 // A marker's true position at each frame, in the space of the last joint above it that was settled.
 type Aim {
+  // The rank of the marker's joint.
+  rank: Int = 0,
   // As the true joint sees it. That's also where the shrunk joint carries the marker.
   from_true: [Points; row_count] = [[[0.0; lanes]; 3]; row_count],
   // As the shrunk joint sees it.
@@ -65,32 +72,56 @@ pub fn shrunk_clip(animation: Animation, markers: [Marker], max_angle: F64) -> C
   job = Job { animation, markers, max_angle, chains, constants: frozen }
   segments = parallel.filled_by(animation.frame_count.ceil_div(segment_size), segment => {
     start = segment * segment_size
-    track.packed(job.segment_tracks(start, min(animation.frame_count - start, segment_size)))
+    job.segment_bytes(start, min(animation.frame_count - start, segment_size))
   })
 
   clip.assemble(animation.skeleton, animation.frame_count, job.constants.rotations, segments)
 }
 
-// Returns a track for each joint that isn't constant.
-fn Job.segment_tracks(self, start: Size, frame_count: FrameCount) -> List<Track> {
+// Returns the bytes of a track for each joint that isn't constant.
+fn Job.segment_bytes(self, start: Size, frame_count: FrameCount) -> List<u8> {
   segment = Segment.of(self, start, frame_count)
-  var aims = segment.first_aims(start), judge = Judge.new(frame_count, @max_angle)
+  var aims = segment.first_aims(start), bytes = List<u8>()
+  forks = if @animation.frame_count <= short_clip_size { max_forks } else { 0 }
+  tracks = segment.settled(@chains.joints.items, edit aims, forks)
+  for run in @chains.joints.below {
+    if tracks[run.start] is some(joint_track) { joint_track.write(edit bytes) }
+  }
+
+  bytes
+}
+
+// Settles some whole branches of the skeleton, given their joints and their markers' aims as
+// `Chains` lists them. Returns each of those joints' tracks, or none for one that's constant.
+fn Segment.settled(self, joints: [Int], edit aims: [Aim], forks_left: Size) -> List<Track?> {
+  decreases forks_left
+
+  chains = @job.chains
+  var judge = Judge.new(@frame_count, @job.max_angle)
   var fitter = Fitter.new()
-  var tracks = List<Track?>.filled(@animation.skeleton.joints.size, none)
-  for joint in @animation.skeleton.order {
-    if @constants.rotations[joint] is none {
-      tracks[joint] = segment.fitted(joint, aims, edit judge, edit fitter)
+  var tracks = List<Track?>()
+  first_aim = chains.markers.below[joints[0]].start
+  for at, joint in joints {
+    if forks_left > 0 and chains.joints.below[joint].size < joints.size - at {
+      branches = chains.branches(joints[at..])
+      var bounds = branches.map(branch => chains.markers.below[branch[0]].start - first_aim)
+      bounds.push(aims.size)
+      settled = parallel.map_parts(edit aims, bounds, (index, edit own_aims) => {
+        @settled(branches[index], edit own_aims, forks_left - 1)
+      })
+
+      for branch_tracks in take settled { tracks.append(branch_tracks) }
+      break
     }
 
-    segment.carry_aims(joint, tracks[joint], edit aims)
+    run = chains.markers.below[joint]
+    edit below = aims[run.start - first_aim..run.end() - first_aim]
+    is_constant = @job.constants.rotations[joint] is not none
+    tracks.push(if is_constant { none } else { @fitted(joint, below, edit judge, edit fitter) })
+    @carry_aims(joint, tracks[at], edit below)
   }
 
-  var moving = List<Track>()
-  for joint_track in take tracks {
-    if joint_track is some(found) { moving.push(found) }
-  }
-
-  moving
+  tracks
 }
 
 simd fn Segment.of(job: Job, start: Size, frame_count: FrameCount) -> Segment {
@@ -122,17 +153,18 @@ inline fn Segment.rows_used(self) -> Int { @frame_count.round_up(rows.lanes) / l
 // Returns each marker's aim, in the character's space.
 simd fn Segment.first_aims(self, start: Size) -> List<Aim> {
   skeleton = @job.animation.skeleton
-  var aims = List.filled(@job.markers.size, Aim {})
+  listed = @job.chains.markers.items
+  var aims = List.filled(listed.size, Aim {})
   var placements = List<Placements>.filled(skeleton.joints.size, [[0.0; lanes]; 7])
   for row in 0..@rows_used() {
     for joint in skeleton.order {
-      if @job.chains.markers_below[joint].is_empty() { continue }
+      if @job.chains.markers_below(joint).is_empty() { continue }
       skeleton.place_lanes(joint, turns_in(@rotations[joint], row), edit placements)
     }
 
-    for index, marker in @job.markers {
-      positions = marker.positions(placements)
-      edit aim = aims[index]
+    for at, index in listed {
+      positions = @job.markers[index].positions(placements)
+      edit aim = aims[at]
       for axis in 0..3 {
         aim.from_true[row][axis] = positions[axis]
         aim.from_shrunk[row][axis] = positions[axis]
@@ -140,7 +172,9 @@ simd fn Segment.first_aims(self, start: Size) -> List<Aim> {
     }
   }
 
-  for index, edit aim in aims {
+  for at, index in listed {
+    edit aim = aims[at]
+    aim.rank = @ranks[@job.markers[index].joint]
     var tolerances = @job.markers[index].tolerances(start, @frame_count)
     tolerances.grow_to(segment_size, tolerances[@frame_count - 1])
     (frozen_drift, rounding) = (@job.constants.drifts[index], @job.chains.rounding[index])
@@ -165,10 +199,9 @@ simd fn Segment.fitted(
 
   judge.start_joint(@rotations[joint])
   offset = @job.animation.skeleton.joints[joint].offset.to_f64()
-  for marker in @job.chains.markers_below[joint] {
+  for aim in aims {
     // Drifts from different joints seldom point the same way, so they add up as a square root.
-    share = (F64(@ranks[joint]) / F64(@ranks[@job.markers[marker].joint])).sqrt()
-    aim = aims[marker]
+    share = (F64(@ranks[joint]) / F64(aim.rank)).sqrt()
     has_room = judge.add_marker(first => {
       row = first / lanes
       arms = seen_from(offset, aim.from_true[row])
@@ -187,8 +220,9 @@ simd fn Segment.fitted(
 // Takes aims from the space of a joint's parent into the joint's own, now that it's settled. A
 // constant joint has no track.
 simd fn Segment.carry_aims(self, joint: Int, joint_track: Track?, edit aims: [Aim]) {
-  below = @job.chains.markers_below[joint]
-  if not below.any(marker => @has_more_to_settle(joint, marker)) { return }
+  // An aim is only needed while there's a joint that moves between here and its marker.
+  rank = @ranks[joint]
+  if aims.all(aim => aim.rank == rank) { return }
 
   var shrunk = @rotations[joint]
   if joint_track is some(fitted) { series.sample(fitted, @frame_count, edit shrunk) }
@@ -199,19 +233,13 @@ simd fn Segment.carry_aims(self, joint: Int, joint_track: Track?, edit aims: [Ai
   }
 
   offset = @job.animation.skeleton.joints[joint].offset.to_f64()
-  for marker in below {
-    if not @has_more_to_settle(joint, marker) { continue }
-    edit aim = aims[marker]
+  for edit aim in aims {
+    if aim.rank == rank { continue }
     for row in 0..@rows_used() {
       carry(edit aim.from_true[row], offset, true_turns[row])
       carry(edit aim.from_shrunk[row], offset, shrunk_turns[row])
     }
   }
-}
-
-// Whether any joint moves between this one and a marker below it.
-inline fn Segment.has_more_to_settle(self, joint: Int, marker: Int) -> Bool {
-  @ranks[@job.markers[marker].joint] > @ranks[joint]
 }
 
 inline fn turns_in(rotations: Series, row: Int) -> Turns {

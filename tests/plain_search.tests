@@ -62,7 +62,7 @@ fn Job.segment_tracks(self, start: Size, count: Size) -> List<Track> {
 
     offset = skeleton.joints[joint].offset.to_f64()
     for at, shrunk in tracks[joint]?.rotations(count) else rotations[joint] {
-      for marker in @chains.markers_below[joint] {
+      for marker in @chains.markers_below(joint) {
         edit aim = aims[at][marker]
         aim.from_true =
           geometry.widen(rotations[joint][at]).inverse().rotate(aim.from_true - offset)
@@ -90,7 +90,7 @@ fn Job.fitted(self, joint: Int, rotations: [Rotation], aims: [List<Aim>], ranks:
 
   offset = @animation.skeleton.joints[joint].offset.to_f64()
   var levers = List.filled(rotations.size, List<Lever>())
-  for marker in @chains.markers_below[joint] {
+  for marker in @chains.markers_below(joint) {
     share = (F64(ranks[joint]) / F64(ranks[@markers[marker].joint])).sqrt()
     for at in 0..rotations.size {
       aim = aims[at][marker]
