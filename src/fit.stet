@@ -10,7 +10,7 @@ import ./rows { lanes }
 import ./series
 import ./sieve { Sieve }
 import ./spread { Spread }
-import ./thin
+import ./thin { Draft }
 import ./track { Precision, Track, max_precision, segment_size }
 
 // How many precisions in a row may fail to save anything before the search stops going that way.
@@ -58,7 +58,8 @@ simd fn Fitter.best_trial(self, judge: Judge) -> Trial? {
       key_bits = @curve.round(precision, edit rounded)
       doubt = @sieve.doubt(@curve, track.step_at(precision))
       max_keys = if best is some(trial) { keys_under(trial.bits, key_bits) } else { segment_size }
-      if thin.key_frames(judge, @sieve, @curve, rounded, doubt, max_keys) is some(key_frames) {
+      draft = Draft { judge, sieve: @sieve, curve: @curve, rounded, doubt }
+      if draft.key_frames(max_keys) is some(key_frames) {
         best = Trial { precision, key_frames, bits: key_frames.count_ones() * key_bits }
         misses = 0
       } else if direction < 0 or best is not none {

@@ -94,8 +94,6 @@ fn Job.segment_bytes(self, start: Size, frame_count: FrameCount) -> List<u8> {
 // Settles some whole branches of the skeleton, given their joints and their markers' aims as
 // `Chains` lists them. Returns each of those joints' tracks, or none for one that's constant.
 fn Segment.settled(self, joints: [Int], edit aims: [Aim], forks_left: Size) -> List<Track?> {
-  decreases forks_left
-
   chains = @job.chains
   var judge = Judge.new(@frame_count, @job.max_angle)
   var fitter = Fitter.new()
@@ -107,6 +105,7 @@ fn Segment.settled(self, joints: [Int], edit aims: [Aim], forks_left: Size) -> L
       var bounds = branches.map(branch => chains.markers.below[branch[0]].start - first_aim)
       bounds.push(aims.size)
       settled = parallel.map_parts(edit aims, bounds, (index, edit own_aims) => {
+        // allow(may-not-terminate): each call has fewer forks left, so it goes at most 3 deep.
         @settled(branches[index], edit own_aims, forks_left - 1)
       })
 

@@ -38,7 +38,12 @@ pub type Sieve {
   tightness: F32 = 0.0,
 }
 
+// How many of the curve's parts vary, and how many markers there are.
+pub data Shape { part_count: PartCount, marker_count: Size }
+
 pub fn Sieve.new() -> Sieve { Sieve {} }
+
+pub inline fn Sieve.marker_count(self) -> Size { @gauges.size }
 
 pub simd fn Sieve.prepare(edit self, judge: Judge, curve: Curve) {
   sine = F64(judge.max_sine)
@@ -145,18 +150,17 @@ pub inline fn Sieve.doubt(self, curve: Curve, step: F32) -> F32 {
 }
 
 // Returns the excess of a candidate in each lane, given how far its parts stray from the curve's.
-// `pick` says which frame each lane is at, and `part_count` is the curve's.
-pub inline fn Sieve.excess(
-  self,
-  strays: Quats,
-  part_count: PartCount,
-  pick: fn(Frames) -> Row,
-) -> Row {
+// `pick` says which frame each lane is at.
+pub inline fn Sieve.excess(self, strays: Quats, shape: Shape, pick: fn(Frames) -> Row) -> Row {
+  require shape.marker_count == @marker_count()
+
+  part_count = shape.part_count
   stretch = dot(strays, by_part(part => pick(@normals[part])), part_count)
   (squares, inverse_squares) = (dot(strays, strays, part_count), pick(@inverse_squares))
   var worst =
     by_lane(k => @angle_weight * (-stretch[k]).mul_add(stretch[k], squares[k] * inverse_squares[k]))
-  for gauges in @gauges {
+  for index in 0..shape.marker_count {
+    gauges = @gauges[index]
     right = dot_plus(strays, by_part(part => pick(gauges[0][part])), part_count, pick(gauges[0][4]))
     up = dot_plus(strays, by_part(part => pick(gauges[1][part])), part_count, pick(gauges[1][4]))
     worst = rows.higher(worst, by_lane(k => right[k].mul_add(right[k], up[k] * up[k])))

@@ -1,16 +1,18 @@
 // Removes keys from a track that's been rounded to one precision, for as long as the judge allows.
 
 import hint
-import ./curve { Curve, PartCount, Rounded }
+import ./curve { Curve, Rounded }
 import ./geometry { by_part }
 import ./judge { Judge }
 import ./rows { Row, by_lane, lanes, lanes_where }
 import ./series
-import ./sieve { Sieve }
+import ./sieve { Shape, Sieve }
 import ./track { Frame, segment_size }
 
 const row_count = segment_size / lanes
 const row_of_bits: u64 = (1 << lanes) - 1
+
+type RowNumber = Int where 0 <= it < row_count
 
 // `fractions[row][since]` is how far along each of a row of gaps a frame is. It's a NaN for a gap
 // that has ended, so that its lane gets no more excess.
@@ -30,97 +32,128 @@ fn all_fractions() -> [[Row; segment_size]; row_count] {
 // A bit for each frame that the judge might accept, and for each that it's sure to.
 type Forecast { possible: u64, sure: u64 }
 
-// Returns a bit for each frame that keeps its key. Returns none if there's no way to stay in
-// bounds, or if it would take more than `max_keys`.
-pub simd fn key_frames(
-  judge: Judge,
-  sieve: Sieve,
-  curve: Curve,
-  rounded: Rounded,
+// A curve that's been rounded to one precision, and what judges it.
+pub data Draft {
+  judge: read Judge,
+  sieve: read Sieve,
+  curve: read Curve,
+  rounded: read Rounded,
   doubt: F32,
-  max_keys: Int,
-) -> u64? {
-  if curve.part_count == 3 {
-    thinned(judge, sieve, curve, rounded, doubt, max_keys, 3)
-  } else {
-    thinned(judge, sieve, curve, rounded, doubt, max_keys, 4)
-  }
 }
 
-inline fn thinned(
-  judge: Judge,
-  sieve: Sieve,
-  curve: Curve,
-  rounded: Rounded,
-  doubt: F32,
-  max_keys: Int,
-  part_count: PartCount,
-) -> u64? {
-  last = judge.frame_count - 1
-  var keys = Forecast { possible: 0, sure: 0 }
-  for first in 0..judge.frame_count by lanes {
-    strays = by_part(part => {
-      (nearest, values) = (series.row(rounded[part], first), series.row(curve.parts[part], first))
-      by_lane(k => nearest[k] - values[k])
-    })
-
-    excess = sieve.excess(strays, part_count, frames => series.row(frames, first))
-    keys.possible |= lanes_where(k => not (excess[k] > doubt)) <<% first
-    keys.sure |= lanes_where(k => excess[k] < -doubt) <<% first
+// Returns a bit for each frame that keeps its key. Returns none if there's no way to stay in
+// bounds, or if it would take more than `max_keys`.
+pub simd fn Draft.key_frames(self, max_keys: Int) -> u64? {
+  // The common shapes get their own copies of the loops.
+  marker_count = @sieve.marker_count()
+  if @curve.part_count == 4 {
+    return @thinned(max_keys, Shape { part_count: 4, marker_count })
   }
 
-  keys.possible &= u64.max_value() >> (63 - last)
+  if marker_count == 1 {
+    return @thinned(max_keys, Shape { part_count: 3, marker_count: 1 })
+  }
+
+  @thinned(max_keys, Shape { part_count: 3, marker_count })
+}
+
+inline fn Draft.thinned(self, max_keys: Int, shape: Shape) -> u64? {
+  last = @judge.frame_count - 1
+  keys = @key_forecast(shape)
   if keys.possible & (keys.possible >> last) & 1 == 0 { return none }
-  if keys.sure & 1 == 0 and not can_start(judge, curve, rounded) { return none }
+  if keys.sure & 1 == 0 and not @can_start() { return none }
 
   var key: Frame = 0, kept = u64(1)
-  for _ in 1..max_keys {
-    if key >= last { break }
+  while kept.count_ones() <= max_keys {
+    if key >= last { return kept }
 
-    var ends = Forecast { possible: keys.possible >> (key + 1), sure: keys.sure >> (key + 1) }
-    var gap = 0, row = 0
-    loop {
-      skipped = row * lanes
-      before = by_part(part => [rounded[part][key]; lanes])
-      changes = by_part(part => {
-        after = series.row(rounded[part], key + 1 + skipped)
-        by_lane(k => after[k] - before[part][k])
-      })
-
-      var worst = [F32(-1); lanes], frame = key + 1
-      var open = ends.possible & (row_of_bits <<% skipped)
-      while frame < last {
-        along = fractions[row][frame - key]
-        strays = by_part(
-          part => by_lane(
-            k => changes[part][k].mul_add(along[k], before[part][k] - curve.parts[part][frame])
-          )
-        )
-        worst =
-          rows.higher(worst, sieve.excess(strays, part_count, frames => [frames[frame]; lanes]))
-        frame += 1
-        if (open & (lanes_where(k => worst[k] <= doubt) <<% skipped)) >> (frame - key) == 0 {
-          break
-        }
-      }
-
-      ends.possible &= ~(lanes_where(k => worst[k] > doubt) <<% skipped)
-      ends.sure &= ~(lanes_where(k => worst[k] >= -doubt) <<% skipped)
-      gap = longest_gap(ends.possible)
-      row += 1
-      if gap <= row * lanes { break }
-    }
-
-    if longest_gap(ends.possible & ends.sure) != gap {
-      gap = judged_gap(judge, curve, rounded, key, ends)
-    }
-
-    if gap == 0 { return none }
+    gap = @next_gap(
+      key,
+      Forecast { possible: keys.possible >> 1 >> key, sure: keys.sure >> 1 >> key },
+      shape,
+    )
+    if gap == 0 { break }
     key += gap
     kept |= u64(1) << key
   }
 
-  if key == last and max_keys > 0 { kept } else { none }
+  none
+}
+
+// Says which frames would be in bounds if they had keys.
+inline fn Draft.key_forecast(self, shape: Shape) -> Forecast {
+  var possible = u64(0), sure = u64(0)
+  for first in 0..@judge.frame_count by lanes {
+    strays = by_part(part => {
+      (nearest, values) = (series.row(@rounded[part], first), series.row(@curve.parts[part], first))
+      by_lane(k => nearest[k] - values[k])
+    })
+
+    excess = @sieve.excess(strays, shape, frames => series.row(frames, first))
+    possible |= lanes_where(k => not (excess[k] > @doubt)) <<% first
+    sure |= lanes_where(k => excess[k] < -@doubt) <<% first
+  }
+
+  Forecast { possible: possible & (u64.max_value() >> (segment_size - @judge.frame_count)), sure }
+}
+
+// Returns how far off the next key can be, or 0 if there can't be one. The bits of `ends` are for
+// the frames after `key`.
+inline fn Draft.next_gap(self, key: Frame, ends: Forecast, shape: Shape) -> Int {
+  near = @sift(key, 0, ends.possible & row_of_bits, shape)
+
+  // Most gaps are short, and in no doubt.
+  short_gap = near.possible.bit_width()
+  if short_gap <= 8 and (near.possible & near.sure & ends.sure).bit_width() == short_gap {
+    return short_gap
+  }
+
+  var known = ends.with_row(0, near), row = 1
+  while longest_gap(known.possible) > row * lanes {
+    known =
+      known.with_row(row, @sift(key, row, (known.possible >> (row * lanes)) & row_of_bits, shape))
+    row += 1
+  }
+
+  gap = longest_gap(known.possible)
+  if longest_gap(known.possible & known.sure) == gap { gap } else { @judged_gap(key, known) }
+}
+
+// Forecasts the frames between a key and each of a row of ends. Each lane tries one of the ends,
+// and the loop stops once all of those in `tried` have been reached or ruled out.
+inline fn Draft.sift(self, key: Frame, row: RowNumber, tried: u64, shape: Shape) -> Forecast {
+  before = by_part(part => [@rounded[part][key]; lanes])
+  changes = by_part(part => {
+    after = series.row(@rounded[part], key + 1 + row * lanes)
+    by_lane(k => after[k] - before[part][k])
+  })
+
+  var worst = [F32(-1); lanes], possible = tried
+
+  // These are the ends that have frames before them still to be forecast.
+  var unfinished = ~u64(1)
+  for frame in key + 1..segment_size {
+    along = fractions[row][frame - key]
+    strays = by_part(
+      part => by_lane(
+        k => changes[part][k].mul_add(along[k], before[part][k] - @curve.parts[part][frame])
+      )
+    )
+    worst = rows.higher(worst, @sieve.excess(strays, shape, frames => [frames[frame]; lanes]))
+    possible = lanes_where(k => worst[k] <= @doubt)
+    unfinished = unfinished <<% 1
+    if possible & (tried & (unfinished >> (row * lanes))) == 0 { break }
+  }
+
+  Forecast { possible: possible & tried, sure: lanes_where(k => worst[k] < -@doubt) }
+}
+
+inline fn Forecast.with_row(self, row: RowNumber, found: Forecast) -> Forecast {
+  others = ~(row_of_bits <<% (row * lanes))
+  Forecast {
+    possible: @possible & (others | (found.possible <<% (row * lanes))),
+    sure: @sure & (others | (found.sure <<% (row * lanes))),
+  }
 }
 
 // Takes frames eight at a time, and gives up at the first eight of which none can be the next key.
@@ -129,24 +162,18 @@ inline fn longest_gap(ends: u64) -> Int {
   (ends & (empty_bytes ^ (empty_bytes -% 1))).bit_width()
 }
 
-simd fn can_start(judge: Judge, curve: Curve, rounded: Rounded) -> Bool {
-  judge.accepted(0, by_part(part => [rounded[curve.place_of(part)][0]; lanes])) != 0
+simd fn Draft.can_start(self) -> Bool {
+  @judge.accepted(0, by_part(part => [@rounded[@curve.place_of(part)][0]; lanes])) != 0
 }
 
 // Has the judge settle the ends that the sieve left in doubt.
-simd fn judged_gap(
-  judge: Judge,
-  curve: Curve,
-  rounded: Rounded,
-  key: Frame,
-  ends: Forecast,
-) -> Int {
+simd fn Draft.judged_gap(self, key: Frame, ends: Forecast) -> Int {
   hint.no_inline()
 
   var possible = ends.possible, skipped = 0
   while longest_gap(possible) > skipped {
     tried = ((possible & ~ends.sure) >> skipped) & row_of_bits
-    possible ^= (tried ^ reachable(judge, curve, rounded, key, key + 1 + skipped, tried)) << skipped
+    possible ^= (tried ^ @reachable(key, key + 1 + skipped, tried)) << skipped
     skipped += lanes
   }
 
@@ -155,22 +182,15 @@ simd fn judged_gap(
 
 // Returns the bits of `tried` whose frames, counted from `first_end`, can be the next key. Each
 // lane tries one of them, and drops out at the first frame that's out of bounds.
-inline fn reachable(
-  judge: Judge,
-  curve: Curve,
-  rounded: Rounded,
-  key: Int,
-  first_end: Int,
-  tried: u64,
-) -> u64 {
-  ends = by_part(part => series.row(rounded[curve.place_of(part)], first_end))
+inline fn Draft.reachable(self, key: Int, first_end: Int, tried: u64) -> u64 {
+  ends = by_part(part => series.row(@rounded[@curve.place_of(part)], first_end))
   var open = tried, reached = u64(0), frame = key + 1
   while open != 0 {
     (since, first_until) = (F32(frame - key), F32(first_end - frame))
-    open &= judge.accepted(frame, by_part(part => {
+    open &= @judge.accepted(frame, by_part(part => {
       by_lane(
         k => track.blend(
-          rounded[curve.place_of(part)][key],
+          @rounded[@curve.place_of(part)][key],
           ends[part][k],
           since,
           first_until + rows.lane_numbers[k],
