@@ -4,8 +4,8 @@
 // left side is linear in t, and t is linear in how far a candidate strays from the curve. So for
 // each marker and frame, two dot products stand in for all of the judge's turning.
 //
-// The forecast is an "excess". If it's over `doubt` the judge would refuse, and if it's under
-// -doubt the judge would accept. So the sieve changes no answer.
+// The forecast is an "excess". If it's under -doubt the judge would accept, and if it's over
+// `most_excess` the judge would refuse. So the sieve changes no answer.
 
 import vectors { Vec3, vec3 }
 import ./curve { Curve, PartCount }
@@ -130,35 +130,42 @@ inline fn square_to(axis: Vec3<F32>) -> (Vec3<F32>, Vec3<F32>) {
 }
 
 // How far from 0 an excess has to be to settle a verdict, for blends of keys that were rounded to
-// `step`. It covers the rounding both here and in the judge, and may be infinite.
+// `step`. It covers the rounding both here and in the judge, and is infinite if the sieve is no
+// use.
 pub inline fn Sieve.doubt(self, curve: Curve, step: F32) -> F32 {
-  // Blends stay in the curve's box, give or take a step. One that isn't far over the angle limit
-  // also stays near the curve, if there's a pivot.
+  // Blends stay in the curve's box, give or take a step. If there's a pivot, they also stay near
+  // the curve, or else they're so far over the angle limit that both sides refuse them.
   (size, width) = (curve.size + step, curve.width + 2.0 * step)
   tangent = if @angle_weight > 0.0 { 1.0 / @angle_weight.sqrt() + 1e-5 } else { F32.infinity() }
   is_near = curve.part_count == 3 and tangent <= 0.1
   stray = if is_near { min(width, 2.0 * tangent * (1.0 + curve.size * curve.size)) } else { width }
   length = 1.0 + stray
-  turn = min(stray, tangent * length)
 
-  // The two sides' turns can differ by this much. The gauges also leave out a turn's square.
+  // These count the roundings in the judge's blend and turn, in the sieve's blend, and in applying
+  // either side's turn to an arm. The angle limit is like one more marker.
   turn_error = rounding * (10.0 * size + 4.0 * width + 64.0 * stray)
   error = turn_error * max(@leverage, @angle_weight.abs().sqrt()) + 1e-5 * length * @tightness
   cancellation = 16.0 * rounding * stray * stray * @angle_weight.abs()
-  doubt = error * (2.0 * length + error) + turn * turn * @tightness + cancellation
+  doubt = error * (2.0 * length + error) + cancellation
   if doubt <= max_doubt { doubt } else { F32.infinity() }
 }
 
-// Returns the excess of a candidate in each lane, given how far its parts stray from the curve's.
-// `pick` says which frame each lane is at.
-pub inline fn Sieve.excess(self, strays: Quats, shape: Shape, pick: fn(Frames) -> Row) -> Row {
+// The gauges leave out the square of a turn, and so can overstate an excess. The judge is only sure
+// to refuse one that's over this.
+pub inline fn Sieve.most_excess(self, doubt: F32, turn_squared: F32) -> F32 {
+  turn_squared.mul_add(@tightness, doubt)
+}
+
+// Returns the excess and the squared turn of a candidate in each lane, given how far its parts
+// stray from the curve's. `pick` says which frame each lane is at.
+pub inline fn Sieve.excess(self, strays: Quats, shape: Shape, pick: fn(Frames) -> Row) -> [Row; 2] {
   require shape.marker_count == @marker_count()
 
   part_count = shape.part_count
   stretch = dot(strays, by_part(part => pick(@normals[part])), part_count)
   (squares, inverse_squares) = (dot(strays, strays, part_count), pick(@inverse_squares))
-  var worst =
-    by_lane(k => @angle_weight * (-stretch[k]).mul_add(stretch[k], squares[k] * inverse_squares[k]))
+  turns_squared = by_lane(k => (-stretch[k]).mul_add(stretch[k], squares[k] * inverse_squares[k]))
+  var worst = by_lane(k => @angle_weight * turns_squared[k])
   for index in 0..shape.marker_count {
     gauges = @gauges[index]
     right = dot_plus(strays, by_part(part => pick(gauges[0][part])), part_count, pick(gauges[0][4]))
@@ -166,7 +173,7 @@ pub inline fn Sieve.excess(self, strays: Quats, shape: Shape, pick: fn(Frames) -
     worst = rows.higher(worst, by_lane(k => right[k].mul_add(right[k], up[k] * up[k])))
   }
 
-  by_lane(k => (-(1.0 + stretch[k])).mul_add(1.0 + stretch[k], worst[k]))
+  [by_lane(k => (-(1.0 + stretch[k])).mul_add(1.0 + stretch[k], worst[k])), turns_squared]
 }
 
 inline fn dot(a: Quats, b: Quats, part_count: PartCount) -> Row {

@@ -89,8 +89,9 @@ inline fn Draft.key_forecast(self, shape: Shape) -> Forecast {
       by_lane(k => nearest[k] - values[k])
     })
 
-    excess = @sieve.excess(strays, shape, frames => series.row(frames, first))
-    possible |= lanes_where(k => not (excess[k] > @doubt)) <<% first
+    [excess, turns_squared] = @sieve.excess(strays, shape, frames => series.row(frames, first))
+    possible |= lanes_where(k => not (excess[k] > @sieve.most_excess(@doubt, turns_squared[k])))
+      <<% first
     sure |= lanes_where(k => excess[k] < -@doubt) <<% first
   }
 
@@ -100,6 +101,7 @@ inline fn Draft.key_forecast(self, shape: Shape) -> Forecast {
 // Returns how far off the next key can be, or 0 if there can't be one. The bits of `ends` are for
 // the frames after `key`.
 inline fn Draft.next_gap(self, key: Frame, ends: Forecast, shape: Shape) -> Int {
+  if not @doubt.is_finite() { return @judged_gap(key, ends) }
   near = @sift(key, 0, ends.possible & row_of_bits, shape)
 
   // Most gaps are short, and in no doubt.
@@ -128,7 +130,7 @@ inline fn Draft.sift(self, key: Frame, row: RowNumber, tried: u64, shape: Shape)
     by_lane(k => after[k] - before[part][k])
   })
 
-  var worst = [F32(-1); lanes], possible = tried
+  var worst = [F32(-1); lanes], widest = [F32(0); lanes], possible = tried
 
   // These are the ends that have frames before them still to be forecast.
   var unfinished = ~u64(1)
@@ -139,8 +141,10 @@ inline fn Draft.sift(self, key: Frame, row: RowNumber, tried: u64, shape: Shape)
         k => changes[part][k].mul_add(along[k], before[part][k] - @curve.parts[part][frame])
       )
     )
-    worst = rows.higher(worst, @sieve.excess(strays, shape, frames => [frames[frame]; lanes]))
-    possible = lanes_where(k => worst[k] <= @doubt)
+    [excess, turns_squared] = @sieve.excess(strays, shape, frames => [frames[frame]; lanes])
+    worst = rows.higher(worst, excess)
+    widest = rows.higher(widest, turns_squared)
+    possible = lanes_where(k => worst[k] <= @sieve.most_excess(@doubt, widest[k]))
     unfinished = unfinished <<% 1
     if possible & (tried & (unfinished >> (row * lanes))) == 0 { break }
   }
