@@ -55,7 +55,10 @@ pub fn Blocks.of(tracks: [u8], frame_count: Size, track_count: Size) -> Blocks? 
     // A track takes at least a byte, so a false count can't fill the memory.
     total_count = try frame_count.ceil_div(segment_size).checked_mul(track_count)
     if not (0 <= total_count <= tracks.size) { return none }
-    bytes.reserve_exact(tracks.size + 3 * total_count + padding_size)
+
+    // This is enough unless more than a few of the tracks are odd.
+    room = tracks.size + 3 * total_count + padding_size
+    bytes.reserve_exact(room)
 
     for first_frame in 0..frame_count by segment_size {
       segment_starts.push(bytes.size)
@@ -67,7 +70,7 @@ pub fn Blocks.of(tracks: [u8], frame_count: Size, track_count: Size) -> Blocks? 
     }
 
     bytes.grow_by(padding_size, 0)
-    bytes.shrink_to_fit()
+    if bytes.size > room { bytes.shrink_to_fit() }
   }
 
   if rest.is_empty() { Blocks { bytes, segment_starts, saved_size: tracks.size } } else { none }

@@ -32,6 +32,7 @@ pub fn Skeleton.new(joints: [Joint]) -> Skeleton fails Problem {
 
 fn parents_first(joints: [Joint]) -> List<Int> fails Problem {
   var order = List<Int>(), is_ordered = List.filled(joints.size, false)
+  order.reserve_exact(joints.size)
   for start in 0..joints.size {
     // Climb to a root or to a joint that's done, and then turn that path the right way up.
     path_start = order.size
