@@ -135,7 +135,7 @@ pub fn Blocks.write(self, track_count: Size, edit out: List<u8>) {
 
 fn write_block(block: [u8], count: TrackCount, edit out: List<u8>) {
   for index in 0..count {
-    if (block.load_le16(2) >> index) & 1 == 0 {
+    if (odd_tracks(block) >> index) & 1 == 0 {
       out.put_le32(block.load_le32(shape_at(index, count)))
       for part in 0..4 { out.put_le16(block.load_le16(base_at(part, index, count))) }
       out.put_le64(block.load_le64(key_frames_at(index)))
@@ -154,18 +154,13 @@ fn write_block(block: [u8], count: TrackCount, edit out: List<u8>) {
 // Writes each track's rotation into the pose, at the place that `joints` gives for it.
 pub simd fn Blocks.sample(self, frame: Size, joints: [Int], edit pose: [Rotation]) {
   within = frame % segment_size
-  var block = @segment(frame)
-  for first in 0..joints.size by lanes {
-    count = min(joints.size - first, lanes)
-    next = next_block(block)
-    spans = Spans.at(block, count, within)
-    put(spans.rotations(spans.since, spans.until), joints[first..first + count], edit pose)
-    each_odd(block.load_le16(2), index => {
-      pose[joints[first + index]] = odd_rotation(block, index, count, within)
-    })
-
-    block = next
-  }
+  @fill_pose(
+    frame,
+    joints,
+    edit pose,
+    spans => spans.rotations(spans.since, spans.until),
+    odd_track => odd_rotation(odd_track, within),
+  )
 }
 
 // Like `sample`, for a fraction of the way to the next frame.
@@ -179,17 +174,41 @@ pub simd fn Blocks.sample_between(
   within = frame % segment_size
   if within == segment_size - 1 { return @sample_across(frame, fraction, joints, edit pose) }
 
+  @fill_pose(
+    frame,
+    joints,
+    edit pose,
+    spans => between(spans.rotations(spans.since, spans.until), spans.next_rotations(), fraction),
+    odd_track => geometry.between(
+      odd_rotation(odd_track, within),
+      odd_rotation(odd_track, within + 1),
+      fraction,
+    ),
+  )
+}
+
+inline fn Blocks.fill_pose(
+  self,
+  frame: Size,
+  joints: [Int],
+  edit pose: [Rotation],
+  from_spans: fn(Spans) -> Quats,
+  from_odd_track: fn([u8]) -> Rotation,
+) {
   var block = @segment(frame)
   for first in 0..joints.size by lanes {
     count = min(joints.size - first, lanes)
-    next = next_block(block)
-    spans = Spans.at(block, count, within)
-    blended = between(spans.rotations(spans.since, spans.until), spans.next_rotations(), fraction)
-    put(blended, joints[first..first + count], edit pose)
-    each_odd(block.load_le16(2), index => {
-      from = odd_rotation(block, index, count, within)
-      to = odd_rotation(block, index, count, within + 1)
-      pose[joints[first + index]] = geometry.between(from, to, fraction)
+    (next, odd) = (next_block(block), odd_tracks(block))
+    if odd.count_ones() < count {
+      put(
+        from_spans(Spans.at(block, count, frame % segment_size)),
+        joints[first..first + count],
+        edit pose,
+      )
+    }
+
+    each_odd(odd, index => {
+      pose[joints[first + index]] = from_odd_track(track_in(block, index, count))
     })
 
     block = next
@@ -217,8 +236,10 @@ simd fn Blocks.sample_across(
 simd fn all_rotations(block: [u8], count: TrackCount, frame: Frame) -> Quats {
   spans = Spans.at(block, count, frame)
   var quats = spans.rotations(spans.since, spans.until)
-  each_odd(block.load_le16(2), index => {
-    for part, value in odd_rotation(block, index, count, frame).parts { quats[part][index] = value }
+  each_odd(odd_tracks(block), index => {
+    for part, value in odd_rotation(track_in(block, index, count), frame).parts {
+      quats[part][index] = value
+    }
   })
 
   quats
@@ -256,8 +277,19 @@ inline fn each_odd(odd: u16, visit: fn(Int)) {
   }
 }
 
-simd fn odd_rotation(block: [u8], index: Int, count: TrackCount, frame: Frame) -> Rotation {
-  track.rotation_at(block[block.load_le16(start_at(index, count))..], frame)
+inline fn odd_tracks(block: [u8]) -> u16 { block.load_le16(2) }
+
+inline fn track_in(block: [u8], index: Int, count: TrackCount) -> [u8] {
+  block[block.load_le16(start_at(index, count))..]
+}
+
+inline fn odd_rotation(odd_track: [u8], frame: Frame) -> Rotation {
+  track.unkeyed_rotation_at(odd_track, frame) else wide_rotation(odd_track, frame)
+}
+
+// This is rare and long, so it's kept out of the loops.
+simd fn wide_rotation(wide_track: [u8], frame: Frame) -> Rotation {
+  track.rotation_at(wide_track, frame)
 }
 
 // This is `track.rotation_at` in each lane, up to the blend. Lanes past `count` get nonsense.

@@ -129,9 +129,7 @@ pub fn packed(tracks: [Track]) -> List<u8> {
 // Returns the rotation at one frame of the track at the start of `bytes`, which came from `write`
 // or passed `checked_size`, and is followed by padding. It reads at most two keys.
 pub inline fn rotation_at(bytes: [u8], frame: Frame) -> Rotation {
-  tag = bytes[0]
-  if tag == held_tag { return read_rotation(bytes, 1) }
-  if tag == exact_tag { return read_rotation(bytes, 1 + frame * rotation_size) }
+  if unkeyed_rotation_at(bytes, frame) is some(rotation) { return rotation }
 
   header = bytes[..keyed_header_size]
   widths = widths_in(header.load_le32(0))
@@ -147,7 +145,7 @@ pub inline fn rotation_at(bytes: [u8], frame: Frame) -> Rotation {
   before = read_codes(keys, first_bit, widths)
   after = read_codes(keys, first_bit + key_bits, widths)
 
-  step = step_at(tag)
+  step = step_at(header[0])
   var parts = [F32(0); 4]
   for part in 0..4 {
     base = i16.wrap(header.load_le16(4 + 2 * part))
@@ -160,6 +158,13 @@ pub inline fn rotation_at(bytes: [u8], frame: Frame) -> Rotation {
   }
 
   geometry.scale_to_unit(parts)
+}
+
+// Like `rotation_at`, but returns none for a keyed track.
+pub inline fn unkeyed_rotation_at(bytes: [u8], frame: Frame) -> Rotation? {
+  tag = bytes[0]
+  if tag < held_tag { return none }
+  read_rotation(bytes, 1 + Int(tag == exact_tag) * frame * rotation_size)
 }
 
 // Returns what sampling this track would give at each frame.
