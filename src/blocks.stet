@@ -28,6 +28,8 @@ const columns_size = 22
 const padding_size = 8 * lanes
 
 const cache_line = 64
+
+// This covers most blocks. Anything from 12 to 20 was as fast.
 const prefetched_lines = 18
 
 // `saved_size` is what the tracks take in a file.
@@ -86,6 +88,8 @@ simd fn add_block(tracks: [u8], count: TrackCount, frame_count: Int, edit out: L
   out.grow_by(columns_start + columns_size * count, 0)
   var odd = u16(0), rest = tracks
   for index in 0..count {
+    invariant out.size - start <= columns_start + columns_size * count + track.max_size * index
+
     size = try track.checked_size(rest, frame_count)
     var keys = rest[..size]
     edit block = out[start..]
@@ -292,7 +296,8 @@ simd fn wide_rotation(wide_track: [u8], frame: Frame) -> Rotation {
   track.rotation_at(wide_track, frame)
 }
 
-// This is `track.rotation_at` in each lane, up to the blend. Lanes past `count` get nonsense.
+// This is `track.rotation_at` in each lane, up to the blend. Lanes that are odd or past `count` get
+// nonsense, and only their numbers can wrap.
 inline fn Spans.at(block: [u8], count: TrackCount, frame: Frame) -> Spans {
   columns = block[..columns_start + columns_size * count + padding_size]
   key_frames = by_lane(k => columns.load_le64(key_frames_at(k)))

@@ -11,9 +11,9 @@ import cursor { Cursor }
 import leb128
 import vectors
 import extra/space
+import ./blocks { Blocks }
 import ./geometry { Rotation }
 import ./skeleton { Joint, Skeleton }
-import ./blocks { Blocks }
 import ./track
 
 type Constant { joint: Int, rotation: Rotation }

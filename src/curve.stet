@@ -130,6 +130,8 @@ pub inline fn Curve.round(self, precision: Precision, edit rounded: Rounded) -> 
 pub simd fn Curve.keys(self, precision: Precision, key_frames: u64) -> Keys {
   step = track.step_at(precision)
   (bases, widths) = (@bases(step), @widths(step))
+
+  // No code is ever clamped, since `widths` has checked that the highest ones fit.
   var all_codes = [[i32(0); 4]; segment_size]
   for first in 0..@frame_count by lanes {
     codes = by_part(part => {

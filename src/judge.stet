@@ -1,7 +1,8 @@
 // Decides whether other rotations could stand in for a joint's true ones, in one segment.
 //
-// This is the search's inner loop. It never walks a chain: each marker below the joint has been
-// reduced to a lever for each frame, and several candidates are tried at once, one in each lane.
+// It has the last word on what sieve.stet leaves in doubt. It never walks a chain: each marker
+// below the joint has been reduced to a lever for each frame, and several candidates are tried at
+// once, one in each lane.
 
 import math { pi }
 import vectors { vec3 }

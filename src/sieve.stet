@@ -64,10 +64,11 @@ pub simd fn Sieve.prepare(edit self, judge: Judge, curve: Curve) {
 
     for index, lever in judge.levers {
       sight = sight_along(lever, first)
+      (leverage, tightness) = (sight[8], sight[9])
       for k in 0..lanes {
         // Unlike `rows.higher`, these keep a NaN, which then turns the sieve off.
-        leverages[k] = max(leverages[k], sight[8][k])
-        tightnesses[k] = max(tightnesses[k], sight[9][k])
+        leverages[k] = max(leverages[k], leverage[k])
+        tightnesses[k] = max(tightnesses[k], tightness[k])
       }
 
       edit gauges = @gauges[index]

@@ -67,11 +67,8 @@ inline fn Draft.thinned(self, max_keys: Int, shape: Shape) -> u64? {
   while kept.count_ones() <= max_keys {
     if key >= last { return kept }
 
-    gap = @next_gap(
-      key,
-      Forecast { possible: keys.possible >> 1 >> key, sure: keys.sure >> 1 >> key },
-      shape,
-    )
+    ends = Forecast { possible: keys.possible >> 1 >> key, sure: keys.sure >> 1 >> key }
+    gap = @next_gap(key, ends, shape)
     if gap == 0 { break }
     key += gap
     kept |= u64(1) << key
@@ -90,9 +87,9 @@ inline fn Draft.key_forecast(self, shape: Shape) -> Forecast {
     })
 
     [excess, turns_squared] = @sieve.excess(strays, shape, frames => series.row(frames, first))
-    possible |= lanes_where(k => not (excess[k] > @sieve.most_excess(@doubt, turns_squared[k])))
-      <<% first
-    sure |= lanes_where(k => excess[k] < -@doubt) <<% first
+    most = by_lane(k => @sieve.most_excess(@doubt, turns_squared[k]))
+    possible |= lanes_where(k => not (excess[k] > most[k])) << first
+    sure |= lanes_where(k => excess[k] < -@doubt) << first
   }
 
   Forecast { possible: possible & (u64.max_value() >> (segment_size - @judge.frame_count)), sure }
@@ -136,11 +133,11 @@ inline fn Draft.sift(self, key: Frame, row: RowNumber, tried: u64, shape: Shape)
   var unfinished = ~u64(1)
   for frame in key + 1..segment_size {
     along = fractions[row][frame - key]
-    strays = by_part(
-      part => by_lane(
-        k => changes[part][k].mul_add(along[k], before[part][k] - @curve.parts[part][frame])
-      )
-    )
+    strays = by_part(part => {
+      truth = @curve.parts[part][frame]
+      by_lane(k => changes[part][k].mul_add(along[k], before[part][k] - truth))
+    })
+
     [excess, turns_squared] = @sieve.excess(strays, shape, frames => [frames[frame]; lanes])
     worst = rows.higher(worst, excess)
     widest = rows.higher(widest, turns_squared)
@@ -153,10 +150,10 @@ inline fn Draft.sift(self, key: Frame, row: RowNumber, tried: u64, shape: Shape)
 }
 
 inline fn Forecast.with_row(self, row: RowNumber, found: Forecast) -> Forecast {
-  others = ~(row_of_bits <<% (row * lanes))
+  others = ~(row_of_bits << (row * lanes))
   Forecast {
-    possible: @possible & (others | (found.possible <<% (row * lanes))),
-    sure: @sure & (others | (found.sure <<% (row * lanes))),
+    possible: @possible & (others | (found.possible << (row * lanes))),
+    sure: @sure & (others | (found.sure << (row * lanes))),
   }
 }
 

@@ -34,6 +34,7 @@ const held_tag = 254
 const exact_tag = 255
 pub const rotation_size = 16
 pub const keyed_header_size = 20
+pub const max_size = 1 + segment_size * rotation_size
 
 pub type Frame = Int where 0 <= it < segment_size
 pub type Precision = Int where 0 <= it <= max_precision
@@ -108,7 +109,7 @@ simd fn Keys.write(self, edit out: List<u8>) {
   for key in @codes {
     for first in [0, 2] {
       width = @grid.widths[first]
-      pending |= (u64.wrap(key[first]) | (u64.wrap(key[first + 1]) <<% width)) <<% (bit & 7)
+      pending |= (u64(key[first]) | (u64(key[first + 1]) << width)) << (bit & 7)
       bytes.store_le64(bit >> 3, pending)
       pair_width = width + @grid.widths[first + 1]
       pending >>= ((bit & 7) + pair_width) & 56
@@ -180,7 +181,7 @@ pub simd fn Track.rotations(self, frame_count: Int) -> List<Rotation> {
 pub fn checked_size(bytes: [u8], frame_count: Int) -> Size? {
   require 1 <= frame_count <= segment_size
 
-  claim if result is some(size) { 0 < size <= bytes.size }
+  claim if result is some(size) { 0 < size <= min(bytes.size, max_size) }
 
   tag = try bytes.first()
   if tag == held_tag or tag == exact_tag {
