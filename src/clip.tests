@@ -1,4 +1,5 @@
 import vectors { vec3 }
+import ../tests/rigs
 import ./skeleton { Joint }
 import ./track { Track }
 
@@ -20,7 +21,7 @@ fn turns(start: Int, end: Int) -> Track {
 // Joint 0 turns throughout, joint 1 is constant, and joint 2 is held until the second segment.
 fn seventy_frames() -> Clip {
   segments: List<List<Track>> = [[turns(0, 64), :held(turn(-2))], [turns(64, 70), turns(164, 170)]]
-  assemble(three_joints(), 70, [none, turn(-1), none], segments.map(track.packed))
+  assemble(three_joints(), 70, [none, turn(-1), none], segments.map(rigs.packed))
 }
 
 test "each joint's rotation comes from its own track in the frame's segment" {
@@ -56,7 +57,7 @@ test "a blend takes the short way round when a quaternion's sign flips" {
     three_joints(),
     2,
     [none, turn(0), turn(0)],
-    [track.packed([:exact([turn(10), flipped])])],
+    [rigs.packed([:exact([turn(10), flipped])])],
   )
   var pose = clip.pose(0)
   clip.sample_between(0.5, edit pose)

@@ -24,7 +24,7 @@ fn with_slip(frame: Int, slip: Rotation) -> Clip {
   var hip = List.filled(frame_count, straight)
   hip[frame] = slip
   segments: List<List<Track>> = hip.chunks(64).map(rotations => [Track.exact(copy rotations)])
-  clip.assemble(still_leg().skeleton, frame_count, [none, straight], segments.map(track.packed))
+  clip.assemble(still_leg().skeleton, frame_count, [none, straight], segments.map(rigs.packed))
 }
 
 fn turn(angle: F64) -> Rotation {
@@ -62,7 +62,7 @@ test "a pose that isn't a number is never faithful, even with no marker to see i
   var segments = List<List<Track>>.filled(frame_count / 64, [:held(straight)])
   segments[0] = [:keyed(keys)]
   broken =
-    clip.assemble(still_leg().skeleton, frame_count, [none, straight], segments.map(track.packed))
+    clip.assemble(still_leg().skeleton, frame_count, [none, straight], segments.map(rigs.packed))
   expect broken.pose(7)[0].parts[0].is_nan()
   expect not is_faithful(broken, still_leg(), [], 4.0)
   expect measure(broken, still_leg(), [toe]).breach_count == 1

@@ -120,13 +120,6 @@ simd fn Keys.write(self, edit out: List<u8>) {
   out.truncate(start + size)
 }
 
-// Returns the tracks' bytes, end to end.
-pub fn packed(tracks: [Track]) -> List<u8> {
-  var bytes = List<u8>()
-  for joint_track in tracks { joint_track.write(edit bytes) }
-  bytes
-}
-
 // Returns the rotation at one frame of the track at the start of `bytes`, which came from `write`
 // or passed `checked_size`, and is followed by padding. It reads at most two keys.
 pub inline fn rotation_at(bytes: [u8], frame: Frame) -> Rotation {

@@ -36,7 +36,7 @@ fn plain_bytes(animation: Animation, markers: [Marker], max_angle: F64) -> List<
     animation.skeleton,
     animation.frame_count,
     frozen.rotations,
-    segments.map(track.packed),
+    segments.map(rigs.packed),
   ).to_bytes()
 }
 
@@ -130,4 +130,22 @@ test "so does a captured humanoid" {
   max_angle = each(default_max_angle, pi)
   expect shrink(animation, capture.markers, max_angle).to_bytes()
     == plain_bytes(animation, capture.markers, max_angle)
+}
+
+// The noise is about as large as the limit. Where both are tiny, rounding decides many verdicts.
+test "so does a joint whose frames are nearly all close calls" {
+  (limit, is_angle) = (each(5e-6, 2e-5, 0.3), each(true, false))
+  (markers, max_angle) =
+    ([rigs.tip(0, if is_angle { 9.0 } else { limit })], if is_angle { limit } else { pi })
+  var rng = random.new(1)
+  for _ in 0..10 {
+    (x, y, z) = (rng.normal(), rng.normal(), rng.normal())
+    shaking = rigs.animate(rigs.chain(1), 256, (_, frame) => {
+      noise = List.filled_by(3, _ => 0.3 * limit * rng.normal())
+      rigs.turn(x + noise[0] + limit * F64(frame), y + noise[1], z + noise[2])
+    })
+
+    expect shrink(shaking, markers, max_angle).to_bytes()
+      == plain_bytes(shaking, markers, max_angle)
+  }
 }

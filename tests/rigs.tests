@@ -4,6 +4,7 @@ import clipshrink { Animation, Joint, Marker, Offset, Plant, Rotation, Skeleton 
 import random { Rng }
 import vectors { Vec3, vec3 }
 import extra/space
+import ../src/track { Track }
 
 pub fn turn(x: F64, y: F64, z: F64) -> Rotation {
   space.Quat.from_rotation_vector(vec3(x, y, z)).to_f32()
@@ -31,6 +32,13 @@ pub fn animate(
     skeleton,
     List.filled_by(frame_count * joint_count, at => rotation(at % joint_count, at / joint_count)),
   )
+}
+
+// Returns a segment's bytes.
+pub fn packed(tracks: [Track]) -> List<u8> {
+  var bytes = List<u8>()
+  for joint_track in tracks { joint_track.write(edit bytes) }
+  bytes
 }
 
 pub type Motion = still | trembling | swaying | spinning | snapping | pausing | scrambled
