@@ -1,6 +1,5 @@
 // Removes keys from a track that's been rounded to one precision, for as long as the judge allows.
 
-import hint
 import ./curve { Curve, Rounded }
 import ./geometry { by_part }
 import ./judge { Judge }
@@ -169,8 +168,6 @@ simd fn Draft.can_start(self) -> Bool {
 
 // Has the judge settle the ends that the sieve left in doubt.
 simd fn Draft.judged_gap(self, key: Frame, ends: Forecast) -> Int {
-  hint.no_inline()
-
   var possible = ends.possible, skipped = 0
   while longest_gap(possible) > skipped {
     tried = ((possible & ~ends.sure) >> skipped) & row_of_bits
