@@ -45,6 +45,13 @@ pub fn Marker.tolerances(self, start: Size, count: Size) -> List<F64> {
     }
   }
 
+  // Nor is a frame held to anything tighter than it was given.
+  claim every at in 0..count {
+    result[at] == @tolerance or any plant in @plants {
+      plant.start <= start + at < plant.end and result[at] == plant.tolerance
+    }
+  }
+
   var limits = List.filled(count, @tolerance)
   for plant in @plants {
     for frame in max(plant.start, start)..min(plant.end, start + count) {
