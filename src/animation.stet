@@ -10,6 +10,7 @@ pub type Animation {
   pub readonly frame_count: Size,
   pub readonly rotations: List<Rotation>,
 }
+  claim @rotations.size == @frame_count * @skeleton.joints.size
 
 // `rotations` has each joint's rotation in its parent's space for frame 0, then for frame 1, and so
 // on. Any that doesn't have a length of 1 is scaled to it.

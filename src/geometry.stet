@@ -66,6 +66,12 @@ pub inline fn product<T: Float>(a: space.Quat<T>, b: space.Quat<T>) -> space.Qua
   }
 }
 
+// This gives just what `parent.times(local)` does. It goes by `product`, as the lanes do, so that
+// the two can be proved to agree.
+pub inline fn carried_by(parent: Placement, local: Placement) -> Placement {
+  space.Pose { turn: product(parent.turn, local.turn), at: parent.transform_point(local.at) }
+}
+
 // A chord is the straight distance between two unit quaternions. Unlike a dot product, it keeps its
 // precision for tiny angles. This takes the shorter of the chords to b and to -b.
 pub inline fn chord_squared(a: Rotation, b: Rotation) -> F64 {

@@ -31,8 +31,12 @@ pub inline fn placement_in(placed: Placements, k: Lane) -> Placement {
 }
 
 pub inline fn points_by_lane(make: fn(Lane) -> Point) -> Points {
+  claim every k in 0..lanes { identical(point_in(result, k), make(k)) }
+
   var points: Points = [[0.0; lanes]; 3]
   for k in 0..lanes {
+    invariant every done in 0..k { identical(point_in(points, done), make(done)) }
+
     point = make(k)
     (points[0][k], points[1][k], points[2][k]) = (point.x, point.y, point.z)
   }
@@ -41,8 +45,12 @@ pub inline fn points_by_lane(make: fn(Lane) -> Point) -> Points {
 }
 
 pub inline fn turns_by_lane(make: fn(Lane) -> space.Quat<F64>) -> Turns {
+  claim every k in 0..lanes { identical(turn_in(result, k), make(k)) }
+
   var turns: Turns = [[0.0; lanes]; 4]
   for k in 0..lanes {
+    invariant every done in 0..k { identical(turn_in(turns, done), make(done)) }
+
     [x, y, z, w] = make(k).parts
     (turns[0][k], turns[1][k], turns[2][k], turns[3][k]) = (x, y, z, w)
   }
@@ -51,14 +59,28 @@ pub inline fn turns_by_lane(make: fn(Lane) -> space.Quat<F64>) -> Turns {
 }
 
 pub inline fn store(turns: Turns, points: Points, edit placed: Placements) {
+  claim every k in 0..lanes {
+    identical(placement_in(placed, k), space.Pose {
+      turn: turn_in(turns, k),
+      at: point_in(points, k),
+    })
+  }
+
   for part in 0..4 { placed[part] = turns[part] }
   for axis in 0..3 { placed[4 + axis] = points[axis] }
 }
 
-// This is `geometry.widen` in each lane.
 pub inline fn widened(rotation_in: fn(Lane) -> Rotation) -> Turns {
+  claim every k in 0..lanes {
+    identical(turn_in(result, k), geometry.widen(rotation_in(k)))
+  }
+
   var narrow = [[F32(0); lanes]; 4]
   for k in 0..lanes {
+    invariant every done in 0..k {
+      every part in 0..4 { identical(narrow[part][done], rotation_in(done).parts[part]) }
+    }
+
     [x, y, z, w] = rotation_in(k).parts
     (narrow[0][k], narrow[1][k], narrow[2][k], narrow[3][k]) = (x, y, z, w)
   }
