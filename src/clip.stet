@@ -16,6 +16,9 @@ import ./geometry { Rotation }
 import ./skeleton { Joint, Skeleton }
 import ./track
 
+// A time is an F64, which can't tell later frames apart. No animation has room for so many.
+const max_frame_count = 1 << 53
+
 type Constant { joint: Int, rotation: Rotation }
 
 pub type Clip {
@@ -50,6 +53,8 @@ fn from_parts(
   claim if result is some(clip) {
     identical(clip.skeleton, old skeleton) and clip.frame_count == frame_count
   }
+
+  if frame_count > max_frame_count { return none }
 
   var constants = List<Constant>(), moving_joints = List<Int>()
   moving_count = rotations.count(rotation => rotation is none)

@@ -1,5 +1,6 @@
 import clipshrink { Clip, Marker, Plant, shrink }
 import crc
+import leb128
 import random
 import ./rigs { Motion, animate, chain, tip, turn }
 
@@ -93,9 +94,31 @@ test "a vast count takes no time or memory" {
   expect Clip.from_bytes(with_checksum(concat([body[..6], vast, body[7..]]))) fails :malformed
 }
 
+// A clip in which nothing moves has no segments, so its size doesn't limit its frame count.
+fn still_bytes(frame_count: u64) -> List<u8> {
+  body =
+    without_checksum(shrink(animate(chain(1), 1, (_, _) => turn(0.0, 0.0, 0.0)), []).to_bytes())
+  var forged = copy body[..5]
+  leb128.put(edit forged, frame_count)
+  with_checksum(concat([forged, body[6..]]))
+}
+
+test "a clip is refused if an F64 couldn't name each of its frames" {
+  expect Clip.from_bytes(still_bytes((1 << 53) + each(u64(1), 4, 1 << 55))) fails :malformed
+
+  longest = Clip.from_bytes(still_bytes(1 << 53))
+  var pose = [turn(1.0, 2.0, 3.0)]
+  longest.sample_between(F64(longest.frame_count - 1), edit pose)
+  expect pose == [turn(0.0, 0.0, 0.0)]
+}
+
 fn sample_all_if_accepted(body: [u8]) {
   clip = Clip.from_bytes(with_checksum(body)) catch _ { return }
-  for frame in 0..clip.frame_count { expect clip.pose(frame).size == clip.skeleton.joints.size }
+  for frame in 0..clip.frame_count {
+    var pose = clip.pose(frame)
+    expect pose.size == clip.skeleton.joints.size
+    clip.sample_between(min(F64(frame) + 0.5, F64(clip.frame_count - 1)), edit pose)
+  }
 }
 
 test "a clip with one forged bit is refused, or can be sampled at every frame" {
