@@ -13,6 +13,8 @@
 // A track is odd if it's held or exact, or its keys are too wide for a lane. It's stored whole in
 // place of its keys, has zeros in the other columns, and is sampled by itself.
 
+part proofs/blocks
+
 import masks
 import extra/space
 import ./geometry { Rotation, by_part }
@@ -32,8 +34,26 @@ const cache_line = 64
 // This covers most blocks. Anything from 12 to 20 was as fast.
 const prefetched_lines = 18
 
-// `saved_size` is what the tracks take in a file.
-pub type Blocks { bytes: List<u8>, segment_starts: List<Size>, pub readonly saved_size: Size }
+pub type Blocks {
+  pub readonly frame_count: Size,
+  pub readonly track_count: Size,
+  // What the tracks take in a file.
+  pub readonly saved_size: Size,
+  bytes: List<u8>,
+  segment_starts: List<Size>,
+  // For each segment, where each of its blocks starts, and where the last one ends.
+  bounds: ProofOnly<List<List<Int>>>,
+}
+  claim @track_count == 0
+    or (@segment_starts.size == @frame_count.ceil_div(segment_size)
+      and @bytes.size >= padding_size
+      and has_segments(
+        @bytes[..@bytes.size - padding_size],
+        @segment_starts,
+        @bounds,
+        @track_count,
+        @frame_count,
+      ))
 
 // The two keys around a frame, for a track in each lane. `later_keys` has a bit for each frame
 // after this one.
@@ -52,7 +72,12 @@ inline fn base_at(part: Int, index: Int, count: TrackCount) -> Int {
 // Takes tracks as a file has them, with `track_count` for each segment. Returns none unless the
 // bytes are exactly those, and each is fit to be sampled.
 pub fn Blocks.of(tracks: [u8], frame_count: Size, track_count: Size) -> Blocks? {
+  claim if result is some(blocks) {
+    blocks.frame_count == frame_count and blocks.track_count == track_count
+  }
+
   var bytes = List<u8>(), segment_starts = List<Size>(), rest = tracks
+  spec var bounds = List<List<Int>>()
   if track_count > 0 {
     // A track takes at least a byte, so a false count can't fill the memory.
     total_count = try frame_count.ceil_div(segment_size).checked_mul(track_count)
@@ -62,57 +87,128 @@ pub fn Blocks.of(tracks: [u8], frame_count: Size, track_count: Size) -> Blocks? 
     room = tracks.size + 3 * total_count + padding_size
     bytes.reserve_exact(room)
 
-    for first_frame in 0..frame_count by segment_size {
-      segment_starts.push(bytes.size)
-      frames = min(frame_count - first_frame, segment_size)
-      for first in 0..track_count by lanes {
-        size = try add_block(rest, min(track_count - first, lanes), frames, edit bytes)
+    for segment in 0..frame_count.ceil_div(segment_size) {
+      invariant segment_starts.size == segment
+      invariant has_segments(bytes, segment_starts, bounds, track_count, frame_count)
+
+      spec earlier = bytes
+      spec var own: List<Int> = [bytes.size]
+      frames = min(frame_count - segment * segment_size, segment_size)
+      start = bytes.size
+      for block in 0..track_count.ceil_div(lanes) {
+        invariant earlier.is_prefix_of(bytes) and has_blocks(bytes, own, track_count, frames)
+        invariant own.size == block + 1 and own[0] == start and own[block] == bytes.size
+
+        spec before = bytes
+        size = try add_block(rest, min(track_count - block * lanes, lanes), frames, edit bytes)
         rest = rest[size..]
+        proof blocks_stay(before, bytes, own, track_count, frames)
+        spec own = own + [bytes.size]
       }
+
+      proof segments_stay(earlier, bytes, segment_starts, bounds, track_count, frame_count)
+      segment_starts.push(start)
+      spec bounds = bounds + [own]
     }
 
+    spec unpadded = bytes
     bytes.grow_by(padding_size, 0)
+    prove bytes[..bytes.size - padding_size] == unpadded
     if bytes.size > room { bytes.shrink_to_fit() }
   }
 
-  if rest.is_empty() { Blocks { bytes, segment_starts, saved_size: tracks.size } } else { none }
+  if not rest.is_empty() { return none }
+  Blocks {
+    frame_count,
+    track_count,
+    saved_size: tracks.size,
+    bytes,
+    segment_starts,
+    bounds: proof_only(bounds),
+  }
 }
 
 // Makes a block of the first few tracks, and returns their size.
 simd fn add_block(tracks: [u8], count: TrackCount, frame_count: Int, edit out: List<u8>) -> Size? {
   require 1 <= frame_count <= segment_size
 
+  claim never panics
   claim if result is some(size) { size <= tracks.size }
+  claim if result is not none {
+    (old out).is_prefix_of(out) and is_block(out[(old out).size..], count, frame_count)
+  }
 
   start = out.size
   out.grow_by(columns_start + columns_size * count, 0)
   var odd = u16(0), rest = tracks
   for index in 0..count {
+    invariant (old out).is_prefix_of(out) and rest.size <= tracks.size
     invariant out.size - start <= columns_start + columns_size * count + track.max_size * index
+    invariant Int(odd) < 1 << index
+    invariant is_built_up_to(out[start..], index, count, odd, frame_count)
 
     size = try track.checked_size(rest, frame_count)
+    spec before = out[start..]
+    spec earlier_odd = odd
     var keys = rest[..size]
-    edit block = out[start..]
-    block.store_le16(start_at(index, count), u16(block.size))
-    if size >= keyed_header_size and fits_a_lane(keys.load_le32(0)) {
-      block.store_le32(shape_at(index, count), keys.load_le32(0))
-      for part in 0..4 {
-        block.store_le16(base_at(part, index, count), keys.load_le16(4 + 2 * part))
-      }
-
-      block.store_le64(key_frames_at(index), keys.load_le64(12))
-      keys = keys[keyed_header_size..]
-    } else {
-      odd |= u16(1) << index
-    }
-
+    is_keyed = size >= keyed_header_size and fits_a_lane(keys.load_le32(0))
+    put_columns(keys, is_keyed, index, count, edit out[start..])
+    spec headed = out[start..]
+    if is_keyed { keys = keys[keyed_header_size..] } else { odd |= u16(1) << index }
     out.extend(keys)
+    prove out[start..] == headed + keys
+    proof marks_one(earlier_odd, index)
+    proof adds_a_track(
+      before,
+      headed,
+      rest[..size],
+      is_keyed,
+      index,
+      count,
+      earlier_odd,
+      odd,
+      frame_count,
+    )
     rest = rest[size..]
   }
 
+  spec built = out[start..]
   out.store_le16(start, u16(out.size - start))
   out.store_le16(start + 2, odd)
+  proof finishes_a_block(built, out[start..], count, odd, frame_count)
   tracks.size - rest.size
+}
+
+// Says that a track's keys will start at the block's end, and copies its header if it has a lane.
+inline fn put_columns(
+  stored: [u8],
+  is_keyed: Bool,
+  index: Int,
+  count: TrackCount,
+  edit block: [u8],
+) {
+  proved require 0 <= index < count and columns_start + columns_size * count <= block.size < 1 << 16
+  proved require if is_keyed { stored.size >= keyed_header_size }
+
+  claim never panics
+  claim has_columns(old block, block, stored, is_keyed, index, count)
+
+  block.store_le16(start_at(index, count), u16(block.size))
+  if is_keyed {
+    block.store_le32(shape_at(index, count), stored.load_le32(0))
+    for part in 0..4 {
+      invariant every at in 0..block.size {
+        is_cell(at, index, count) or block[at] == (old block)[at]
+      }
+
+      invariant block.load_le16(start_at(index, count)) == block.size
+      invariant block.load_le32(shape_at(index, count)) == stored.load_le32(0)
+
+      block.store_le16(base_at(part, index, count), stored.load_le16(4 + 2 * part))
+    }
+
+    block.store_le64(key_frames_at(index), stored.load_le64(12))
+  }
 }
 
 // A key is cut from a u64 at any bit of its first byte, and then split into two u32s. A code of up
@@ -126,12 +222,12 @@ inline fn fits_a_lane(shape: u32) -> Bool {
 }
 
 // Writes the tracks as `of` was given them.
-pub fn Blocks.write(self, track_count: Size, edit out: List<u8>) {
+pub fn Blocks.write(self, edit out: List<u8>) {
   for segment_start in @segment_starts {
     var rest = @bytes[segment_start..]
-    for first in 0..track_count by lanes {
+    for first in 0..@track_count by lanes {
       size = rest.load_le16(0)
-      write_block(rest[..size], min(track_count - first, lanes), edit out)
+      write_block(rest[..size], min(@track_count - first, lanes), edit out)
       rest = rest[size..]
     }
   }
@@ -155,16 +251,40 @@ fn write_block(block: [u8], count: TrackCount, edit out: List<u8>) {
   }
 }
 
+// Whether a frame can be sampled into a pose of this size, at a different place for each track.
+pub spec fn Blocks.fits(self, frame: Int, joints: [Int], pose_size: Int) -> Bool {
+  0 <= frame < @frame_count
+    and 0 < joints.size == @track_count
+    and joints.all(joint => 0 <= joint < pose_size)
+    and joints.all_distinct(joint => joint)
+}
+
+// A track's rotation at a frame, which depends on nothing else.
+pub spec fn Blocks.rotation(self, frame: Int, index: Int) -> Rotation {
+  opaque
+
+  require 0 <= frame < @frame_count, 0 <= index < @track_count
+
+  number = index / lanes
+  rotation_in(
+    @block(frame, number),
+    min(@track_count - number * lanes, lanes),
+    index % lanes,
+    frame % segment_size,
+  )
+}
+
 // Writes each track's rotation into the pose, at the place that `joints` gives for it.
 pub simd fn Blocks.sample(self, frame: Size, joints: [Int], edit pose: [Rotation]) {
-  within = frame % segment_size
-  @fill_pose(
-    frame,
-    joints,
-    edit pose,
-    spans => spans.rotations(spans.since, spans.until),
-    odd_track => odd_rotation(odd_track, within),
-  )
+  proved require @fits(frame, joints, pose.size)
+
+  claim never panics
+  claim every index, joint in joints { identical(pose[joint], @rotation(frame, index)) }
+  claim every other in 0..pose.size {
+    joints.has(other) or identical(pose[other], (old pose)[other])
+  }
+
+  @fill_pose(frame, none, joints, edit pose)
 }
 
 // Like `sample`, for a fraction of the way to the next frame.
@@ -175,48 +295,163 @@ pub simd fn Blocks.sample_between(
   joints: [Int],
   edit pose: [Rotation],
 ) {
-  within = frame % segment_size
-  if within == segment_size - 1 { return @sample_across(frame, fraction, joints, edit pose) }
+  proved require @fits(frame, joints, pose.size) and frame + 1 < @frame_count
 
-  @fill_pose(
-    frame,
-    joints,
-    edit pose,
-    spans => between(spans.rotations(spans.since, spans.until), spans.next_rotations(), fraction),
-    odd_track => geometry.between(
-      odd_rotation(odd_track, within),
-      odd_rotation(odd_track, within + 1),
-      fraction,
-    ),
-  )
+  claim never panics
+
+  if frame % segment_size == segment_size - 1 {
+    return @sample_across(frame, fraction, joints, edit pose)
+  }
+
+  @fill_pose(frame, fraction, joints, edit pose)
 }
 
 inline fn Blocks.fill_pose(
   self,
   frame: Size,
+  fraction: F32?,
   joints: [Int],
   edit pose: [Rotation],
-  from_spans: fn(Spans) -> Quats,
-  from_odd_track: fn([u8]) -> Rotation,
 ) {
+  proved require @fits(frame, joints, pose.size)
+  proved require fraction is none
+    or (frame + 1 < @frame_count and frame % segment_size < segment_size - 1)
+
+  claim never panics
+  claim if fraction is none {
+    every index, joint in joints { identical(pose[joint], @rotation(frame, index)) }
+  }
+
+  claim every other in 0..pose.size {
+    joints.has(other) or identical(pose[other], (old pose)[other])
+  }
+
+  proof @finds_block(frame, 0)
   var block = @segment(frame)
-  for first in 0..joints.size by lanes {
-    count = min(joints.size - first, lanes)
-    (next, odd) = (next_block(block), odd_tracks(block))
-    if odd.count_ones() < count {
-      put(
-        from_spans(Spans.at(block, count, frame % segment_size)),
-        joints[first..first + count],
-        edit pose,
-      )
+  for number in 0..joints.size.ceil_div(lanes) {
+    invariant block == @block(frame, number)
+    invariant if fraction is none {
+      every index in 0..min(number * lanes, joints.size) {
+        identical(pose[joints[index]], @rotation(frame, index))
+      }
     }
 
-    each_odd(odd, index => {
-      pose[joints[first + index]] = from_odd_track(track_in(block, index, count))
-    })
+    invariant every other in 0..pose.size {
+      joints.has(other) or identical(pose[other], (old pose)[other])
+    }
+
+    proof @finds_block(frame, number)
+    proof if fraction is not none { @finds_block(frame + 1, number) }
+    first = number * lanes
+    count = min(joints.size - first, lanes)
+    next = next_block(block)
+    own = joints[first..first + count]
+    spec before = pose
+    fill_from_block(block, frame % segment_size, fraction, own, edit pose)
+    prove every index in 0..first { not own.has(joints[index]) }
+    prove if fraction is none {
+      every index in first..first + count {
+        identical(pose[joints[index]], @rotation(frame, index))
+      }
+    } by {
+      prove every index in first..first + count {
+        identical(
+          @rotation(frame, index),
+          rotation_in(block, count, index - first, frame % segment_size),
+        )
+      }
+    }
 
     block = next
   }
+}
+
+inline fn fill_from_block(
+  block: [u8],
+  frame: Frame,
+  fraction: F32?,
+  joints: [Int],
+  edit pose: [Rotation],
+) {
+  proved require can_sample(block, joints.size, frame)
+  proved require fraction is none or can_sample(block, joints.size, frame + 1)
+  proved require joints.all(joint => 0 <= joint < pose.size) and joints.all_distinct(joint => joint)
+
+  claim never panics
+  claim if fraction is none {
+    every index, joint in joints {
+      identical(pose[joint], rotation_in(block, joints.size, index, frame))
+    }
+  }
+
+  claim every other in 0..pose.size {
+    joints.has(other) or identical(pose[other], (old pose)[other])
+  }
+
+  count = joints.size
+  odd = odd_tracks(block)
+  if odd.count_ones() < count {
+    quats = match fraction {
+      none => lane_rotations(block, count, frame)
+      some(along) => lane_rotations_between(block, count, frame, along)
+    }
+
+    put(quats, joints, edit pose)
+  }
+
+  proof odd_bits(odd, count)
+  var rest = u64(odd)
+  while rest != 0 {
+    invariant every k in 0..64 {
+      if has_bit(rest, k) { k < count and is_odd(odd, k) }
+    }
+
+    invariant if fraction is none {
+      every k in 0..count {
+        has_bit(rest, k) or identical(pose[joints[k]], rotation_in(block, count, k, frame))
+      }
+    }
+
+    invariant every other in 0..pose.size {
+      joints.has(other) or identical(pose[other], (old pose)[other])
+    }
+
+    index = masks.first_set_bit(rest)
+    proof finds_track(block, count, index, frame)
+    proof if fraction is not none { finds_track(block, count, index, frame + 1) }
+    odd_track = track_in(block, index, count)
+    rotation = odd_rotation(odd_track, frame)
+    pose[joints[index]] = match fraction {
+      none => rotation
+      some(along) => geometry.between(rotation, odd_rotation(odd_track, frame + 1), along)
+    }
+
+    rest = masks.clear_first_set_bit(rest)
+  }
+}
+
+inline fn lane_rotations(block: [u8], count: TrackCount, frame: Frame) -> Quats {
+  proved require can_sample(block, count, frame)
+
+  claim never panics
+  claim terminates
+
+  spans = Spans.at(block, count, frame)
+  spans.rotations(spans.since, spans.until)
+}
+
+inline fn lane_rotations_between(
+  block: [u8],
+  count: TrackCount,
+  frame: Frame,
+  fraction: F32,
+) -> Quats {
+  proved require can_sample(block, count, frame)
+
+  claim never panics
+
+  spans = Spans.at(block, count, frame)
+  between(spans.rotations(spans.since, spans.until), spans.next_rotations(), fraction)
 }
 
 // Blends a segment's last frame with the next one's first.
@@ -227,8 +462,20 @@ simd fn Blocks.sample_across(
   joints: [Int],
   edit pose: [Rotation],
 ) {
+  proved require @fits(frame, joints, pose.size) and frame + 1 < @frame_count
+  proved require frame % segment_size == segment_size - 1
+
+  claim never panics
+
+  proof @finds_block(frame, 0)
+  proof @finds_block(frame + 1, 0)
   var block = @segment(frame), later_block = @segment(frame + 1)
-  for first in 0..joints.size by lanes {
+  for number in 0..joints.size.ceil_div(lanes) {
+    invariant block == @block(frame, number) and later_block == @block(frame + 1, number)
+
+    proof @finds_block(frame, number)
+    proof @finds_block(frame + 1, number)
+    first = number * lanes
     count = min(joints.size - first, lanes)
     from = all_rotations(block, count, segment_size - 1)
     to = all_rotations(later_block, count, 0)
@@ -238,13 +485,18 @@ simd fn Blocks.sample_across(
 }
 
 simd fn all_rotations(block: [u8], count: TrackCount, frame: Frame) -> Quats {
-  spans = Spans.at(block, count, frame)
-  var quats = spans.rotations(spans.since, spans.until)
-  each_odd(odd_tracks(block), index => {
+  proved require can_sample(block, count, frame)
+
+  claim never panics
+
+  var quats = lane_rotations(block, count, frame)
+  for index in 0..count {
+    proof finds_track(block, count, index, frame)
+    if (odd_tracks(block) >> index) & 1 == 0 { continue }
     for part, value in odd_rotation(track_in(block, index, count), frame).parts {
       quats[part][index] = value
     }
-  })
+  }
 
   quats
 }
@@ -264,20 +516,40 @@ inline fn prefetched(block: [u8]) -> [u8] {
 }
 
 inline fn put(quats: Quats, joints: [Int], edit pose: [Rotation]) {
-  var rotations = [space.Quat { parts: [F32(0); 4] }; lanes]
-  for k in 0..lanes { rotations[k] = quat_in(quats, k) }
-  if joints.size == lanes {
-    for k in 0..lanes { pose[joints[k]] = rotations[k] }
-  } else {
-    for k, joint in joints { pose[joint] = rotations[k] }
-  }
-}
+  proved require joints.size <= lanes
+  proved require joints.all(joint => 0 <= joint < pose.size) and joints.all_distinct(joint => joint)
 
-inline fn each_odd(odd: u16, visit: fn(Int)) {
-  var rest = u64(odd)
-  while rest != 0 {
-    visit(masks.first_set_bit(rest))
-    rest = masks.clear_first_set_bit(rest)
+  claim never panics
+  claim every k, joint in joints { identical(pose[joint], quat_in(quats, k)) }
+  claim every other in 0..pose.size {
+    joints.has(other) or identical(pose[other], (old pose)[other])
+  }
+
+  var rotations = [space.Quat { parts: [F32(0); 4] }; lanes]
+  for k in 0..lanes {
+    invariant every done in 0..k { identical(rotations[done], quat_in(quats, done)) }
+
+    rotations[k] = quat_in(quats, k)
+  }
+
+  if joints.size == lanes {
+    for k in 0..lanes {
+      invariant every done in 0..k { identical(pose[joints[done]], rotations[done]) }
+      invariant every other in 0..pose.size {
+        joints.has(other) or identical(pose[other], (old pose)[other])
+      }
+
+      pose[joints[k]] = rotations[k]
+    }
+  } else {
+    for k, joint in joints {
+      invariant every done in 0..k { identical(pose[joints[done]], rotations[done]) }
+      invariant every other in 0..pose.size {
+        joints.has(other) or identical(pose[other], (old pose)[other])
+      }
+
+      pose[joint] = rotations[k]
+    }
   }
 }
 
@@ -288,17 +560,33 @@ inline fn track_in(block: [u8], index: Int, count: TrackCount) -> [u8] {
 }
 
 inline fn odd_rotation(odd_track: [u8], frame: Frame) -> Rotation {
+  proved require track.can_read(odd_track, frame)
+
+  claim never panics
+  claim terminates
+
   track.unkeyed_rotation_at(odd_track, frame) else wide_rotation(odd_track, frame)
 }
 
 // This is rare and long, so it's kept out of the loops.
 simd fn wide_rotation(wide_track: [u8], frame: Frame) -> Rotation {
+  proved require track.can_read(wide_track, frame)
+
+  claim never panics
+  claim terminates
+
   track.rotation_at(wide_track, frame)
 }
 
 // This is `track.rotation_at` in each lane, up to the blend. Lanes that are odd or past `count` get
-// nonsense, and only their numbers can wrap.
-inline fn Spans.at(block: [u8], count: TrackCount, frame: Frame) -> Spans {
+// nonsense, and only their numbers can wrap. If it were `inline`, each caller would have to prove
+// again that it never panics.
+simd fn Spans.at(block: [u8], count: TrackCount, frame: Frame) -> Spans {
+  proved require can_sample(block, count, frame)
+
+  claim never panics
+  claim terminates
+
   columns = block[..columns_start + columns_size * count + padding_size]
   key_frames = by_lane(k => columns.load_le64(key_frames_at(k)))
   shapes = by_lane(k => columns.load_le32(shape_at(k, count)))
@@ -310,6 +598,15 @@ inline fn Spans.at(block: [u8], count: TrackCount, frame: Frame) -> Spans {
   first_bits = by_lane(k => (u32(up_to_frame[k].count_ones()) -% 1) *% key_bits[k])
   starts = by_lane(k => u32(columns.load_le16(start_at(k, count))) +% (first_bits[k] >> 3))
   offsets = by_lane(k => if u32(k) < u32(count) { starts[k] } else { 0 })
+
+  prove every k in 0..count { Int(offsets[k]) + 16 <= block.size } by {
+    prove shapes[k] == block.load_le32(shape_at(k, count))
+    prove key_frames[k] == block.load_le64(key_frames_at(k))
+    prove key_bits[k] == lane_key_bits(shapes[k])
+    prove first_bits[k] == first_key_bit(shapes[k], key_frames[k], frame)
+    prove offsets[k] == u32(block.load_le16(start_at(k, count))) +% (first_bits[k] >> 3)
+    keys_are_in_block(block, count, k, frame)
+  }
 
   var low = [u64(0); lanes], high = [u64(0); lanes]
   for k in 0..lanes {

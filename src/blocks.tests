@@ -49,7 +49,7 @@ test "tracks that are sampled side by side give the very bits that each gives al
 
   blocks = Blocks.of(bytes, frame_count, track_count) else panic("the tracks are well formed")
   var written = List<u8>()
-  blocks.write(track_count, edit written)
+  blocks.write(edit written)
   expect written == bytes
 
   joints = List.filled_by(track_count, index => index)

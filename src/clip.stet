@@ -29,6 +29,35 @@ pub type Clip {
   moving_joints: List<Int>,
   tracks: Blocks,
 }
+  claim @frame_count <= max_frame_count
+  claim @tracks.frame_count == @frame_count and @tracks.track_count == @moving_joints.size
+  claim share_joints(@constants, @moving_joints, @skeleton.joints.size)
+
+// Each joint either is constant or moves, and both lists are in the joints' order.
+spec fn share_joints(constants: [Constant], moving_joints: [Int], joint_count: Int) -> Bool {
+  constants.all(constant => 0 <= constant.joint < joint_count)
+    and moving_joints.all(joint => 0 <= joint < joint_count)
+    and (every at in 0..constants.size {
+      every below in 0..at { constants[below].joint < constants[at].joint }
+    })
+    and (every at in 0..moving_joints.size {
+      every below in 0..at { moving_joints[below] < moving_joints[at] }
+    })
+    and every joint in 0..joint_count {
+      moving_joints.has(joint) != constants.any(constant => constant.joint == joint)
+    }
+}
+
+// A joint's rotation at a frame, which depends on nothing else.
+pub spec fn Clip.rotation(self, frame: Int, joint: Int) -> Rotation {
+  require 0 <= frame < @frame_count
+
+  if @moving_joints.find(joint) is some(index) { return @tracks.rotation(frame, index) }
+  match @constants.find_where(constant => constant.joint == joint) {
+    some(at) => @constants[at].rotation
+    none => space.Quat<F32>.identity()
+  }
+}
 
 // `constants` has none for each joint that moves, and each of `segments` has those joints' tracks.
 pub fn assemble(
@@ -37,6 +66,8 @@ pub fn assemble(
   constants: [Rotation?],
   segments: [List<u8>],
 ) -> Clip {
+  require constants.size == skeleton.joints.size
+
   claim identical(result.skeleton, old skeleton) and result.frame_count == frame_count
 
   from_parts(skeleton, frame_count, constants, segments.flatten())
@@ -50,6 +81,8 @@ fn from_parts(
   rotations: [Rotation?],
   bytes: [u8],
 ) -> Clip? {
+  require rotations.size == skeleton.joints.size
+
   claim if result is some(clip) {
     identical(clip.skeleton, old skeleton) and clip.frame_count == frame_count
   }
@@ -61,6 +94,8 @@ fn from_parts(
   moving_joints.reserve_exact(moving_count)
   constants.reserve_exact(rotations.size - moving_count)
   for joint, constant in rotations {
+    invariant share_joints(constants, moving_joints, joint)
+
     if constant is some(rotation) {
       constants.push(Constant { joint, rotation })
     } else {
@@ -78,6 +113,8 @@ pub fn Clip.sample(self, frame: Int, edit pose: [Rotation]) {
   require 0 <= frame < @frame_count, pose.size == @skeleton.joints.size
 
   claim never allocates
+  claim never panics
+  claim every joint, rotation in pose { identical(rotation, @rotation(frame, joint)) }
 
   @put_constants(edit pose)
   if not @moving_joints.is_empty() { @tracks.sample(frame, @moving_joints, edit pose) }
@@ -89,9 +126,17 @@ pub simd fn Clip.sample_between(self, time: F64, edit pose: [Rotation]) {
   require 0.0 <= time <= F64(@frame_count - 1), pose.size == @skeleton.joints.size
 
   claim never allocates
+  claim never panics
 
   frame = time.floor().to_int() else panic("the time is within the clip")
   fraction = F32(time - F64(frame))
+  prove 0 <= frame < @frame_count
+  prove F64(frame) <= time
+  prove if frame == @frame_count - 1 { fraction == 0.0 } by {
+    prove time == F64(frame)
+    prove time - F64(frame) == 0.0
+  }
+
   if fraction == 0.0 or @moving_joints.is_empty() { return @sample(frame, edit pose) }
 
   @put_constants(edit pose)
@@ -99,12 +144,27 @@ pub simd fn Clip.sample_between(self, time: F64, edit pose: [Rotation]) {
 }
 
 inline fn Clip.put_constants(self, edit pose: [Rotation]) {
-  for constant in @constants { pose[constant.joint] = constant.rotation }
+  require pose.size == @skeleton.joints.size
+
+  claim every constant in @constants { identical(pose[constant.joint], constant.rotation) }
+
+  for at, constant in @constants {
+    invariant every done in 0..at {
+      identical(pose[@constants[done].joint], @constants[done].rotation)
+    }
+
+    pose[constant.joint] = constant.rotation
+  }
 }
 
 // Like `sample`, but returns a new list.
 pub fn Clip.pose(self, frame: Int) -> List<Rotation> {
   require 0 <= frame < @frame_count
+
+  claim never panics
+  claim terminates
+  claim result.size == @skeleton.joints.size
+  claim every joint, rotation in result { identical(rotation, @rotation(frame, joint)) }
 
   var pose = List.filled(@skeleton.joints.size, space.Quat<F32>.identity())
   @sample(frame, edit pose)

@@ -15,7 +15,12 @@ pub const lane_numbers: Row = by_lane(k => F32(k))
 
 pub inline fn by_lane<T: Plain>(make: fn(Lane) -> T) -> [T; lanes] {
   var row = [make(0); lanes]
-  for k in 0..lanes { row[k] = make(k) }
+  for k in 0..lanes {
+    invariant every done in 0..k { identical(row[done], make(done)) }
+
+    row[k] = make(k)
+  }
+
   row
 }
 

@@ -49,7 +49,7 @@ pub fn Clip.to_bytes(self) -> List<u8> {
   }
 
   out.reserve_exact(@tracks.saved_size + checksum_size)
-  @tracks.write(@moving_joints.size, edit out)
+  @tracks.write(edit out)
   out.put_le32(crc.crc32(0, out))
   out
 }

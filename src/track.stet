@@ -120,6 +120,49 @@ simd fn Keys.write(self, edit out: List<u8>) {
   out.truncate(start + size)
 }
 
+// Whether the bytes start with a whole track for so many frames, and then have `spare` more.
+pub spec fn starts_with_track(bytes: [u8], frame_count: Int, spare: Int) -> Bool {
+  if bytes.size == 0 { return false }
+  if bytes[0] == held_tag { return 1 + rotation_size + spare <= bytes.size }
+  if bytes[0] == exact_tag { return 1 + frame_count * rotation_size + spare <= bytes.size }
+
+  bytes.size >= keyed_header_size
+    and bytes[0] <= max_precision
+    and keys_fit(bytes.load_le32(0), bytes.load_le64(12), bytes.size - keyed_header_size - spare)
+}
+
+// Whether the first frame has a key, and all the keys take at most `room` bytes.
+pub spec fn keys_fit(shape: u32, key_frames: u64, room: Int) -> Bool {
+  [x, y, z, w] = widths_in(shape)
+  max(max(x, y), max(z, w)) <= max_width
+    and key_frames & 1 == 1
+    and key_frames.count_ones() * (x + y + z + w) <= 8 * room
+}
+
+pub spec fn can_read(bytes: [u8], frame: Int) -> Bool {
+  starts_with_track(bytes, frame + 1, padding_size)
+}
+
+pub proof fn stays_a_track(bytes: [u8], longer: [u8], frame_count: Int, spare: Size) {
+  require starts_with_track(bytes, frame_count, 0), bytes.is_prefix_of(longer)
+  require bytes.size + spare <= longer.size
+
+  claim starts_with_track(longer, frame_count, spare)
+
+  prove if bytes.size >= keyed_header_size {
+    longer.load_le32(0) == bytes.load_le32(0) and longer.load_le64(12) == bytes.load_le64(12)
+  }
+}
+
+// There's a key at or before any frame, and its bits are among the track's.
+pub proof fn finds_a_key(key_frames: u64, frame: Frame, key_bits: Size) {
+  spec count = (key_frames <<% (63 - frame)).count_ones()
+  claim if key_frames & 1 == 1 { count >= 1 }
+  claim count * key_bits <= key_frames.count_ones() * key_bits
+
+  prove count <= key_frames.count_ones() by { cases frame }
+}
+
 // Returns the rotation at one frame of the track at the start of `bytes`, which came from `write`
 // or passed `checked_size`, and is followed by padding. It reads at most two keys.
 pub inline fn rotation_at(bytes: [u8], frame: Frame) -> Rotation {
@@ -134,6 +177,7 @@ pub inline fn rotation_at(bytes: [u8], frame: Frame) -> Rotation {
   up_to_frame = key_frames <<% (63 - frame)
   since = F32(up_to_frame.leading_zeros())
   until = F32((key_frames >> frame >> 1).trailing_zeros() + 1)
+  proof finds_a_key(key_frames, frame, key_bits)
   first_bit = (up_to_frame.count_ones() - 1) * key_bits
   keys = bytes[keyed_header_size..]
   before = read_codes(keys, first_bit, widths)
@@ -175,6 +219,7 @@ pub fn checked_size(bytes: [u8], frame_count: Int) -> Size? {
   require 1 <= frame_count <= segment_size
 
   claim if result is some(size) { 0 < size <= min(bytes.size, max_size) }
+  claim if result is some(size) { starts_with_track(bytes[..size], frame_count, 0) }
 
   tag = try bytes.first()
   if tag == held_tag or tag == exact_tag {
