@@ -21,6 +21,6 @@ SPEC.md leaves these open. Each has the answer that the package gives today.
 - Any tolerance from 0 to infinity is accepted. One that's too tight for keys keeps the joints above that marker exact, for the whole of each 64-frame segment that it touches.
 - Where plants overlap, the tightest applies. A plant that reaches outside the clip is refused.
 - A skeleton may have several roots, but needs at least one joint. An animation may have no frames.
-- A file with more than 2^53 frames is refused as malformed, since a time couldn't name them all.
+- A file with more than 2^53 frames is refused as malformed, since a time couldn't name them all. So is one that would sample as NaN at any frame.
 - Markers aren't stored in the clip.
 - The same input gives the same bytes on any number of cores.

@@ -221,6 +221,60 @@ inline fn fits_a_lane(shape: u32) -> Bool {
     and max(max(x, y), max(z, w)) <= 22
 }
 
+// Whether every track gives a rotation at every frame. It doesn't where a key, or a blend of two,
+// has a length of 0. The headers rule that out for nearly every block, and the rest are sampled.
+pub fn Blocks.has_only_rotations(self) -> Bool {
+  claim never panics
+
+  if @track_count == 0 { return true }
+  for segment in 0..@segment_starts.size {
+    first_frame = segment * segment_size
+    frames = min(@frame_count - first_frame, segment_size)
+    proof @finds_block(first_frame + frames - 1, 0)
+    var block = @bytes[@segment_starts[segment]..]
+    for number in 0..@track_count.ceil_div(lanes) {
+      invariant block == @block(first_frame + frames - 1, number)
+
+      proof @finds_block(first_frame + frames - 1, number)
+      count = min(@track_count - number * lanes, lanes)
+      if may_reach_zero(block, count, frames - 1) {
+        for frame in 0..frames {
+          proof @finds_block(first_frame + frame, number)
+          if not are_numbers(all_rotations(block, count, frame), count) { return false }
+        }
+      }
+
+      block = block[block.load_le16(0)..]
+    }
+  }
+
+  true
+}
+
+fn may_reach_zero(block: [u8], count: TrackCount, last_frame: Frame) -> Bool {
+  proved require can_sample(block, count, last_frame)
+
+  claim never panics
+
+  for index in 0..count {
+    proof finds_track(block, count, index, last_frame)
+    is_safe = if (odd_tracks(block) >> index) & 1 == 1 {
+      track.stays_off_zero(track_in(block, index, count))
+    } else {
+      track.has_a_positive_base(part => block.load_le16(base_at(part, index, count)))
+    }
+
+    if not is_safe { return true }
+  }
+
+  false
+}
+
+// A length of 0 makes every part a NaN.
+fn are_numbers(quats: Quats, count: TrackCount) -> Bool {
+  quats[0][..count].all(x => x.is_finite())
+}
+
 // Writes the tracks as `of` was given them.
 pub fn Blocks.write(self, edit out: List<u8>) {
   for segment_start in @segment_starts {

@@ -51,6 +51,7 @@ test "tracks that are sampled side by side give the very bits that each gives al
   var written = List<u8>()
   blocks.write(edit written)
   expect written == bytes
+  expect blocks.has_only_rotations() == poses.all(pose => pose.all(rotation => is_unit(rotation)))
 
   joints = List.filled_by(track_count, index => index)
   var pose = copy poses[0]
@@ -69,4 +70,8 @@ test "tracks that are sampled side by side give the very bits that each gives al
 
 fn bits_of(pose: [Rotation]) -> List<[u32; 4]> {
   pose.map(rotation => by_part(part => rotation.parts[part].bits()))
+}
+
+fn is_unit(rotation: Rotation) -> Bool {
+  rotation.parts.sum(part => part * part).is_near(1.0, 2e-6)
 }

@@ -79,7 +79,10 @@ fn read_clip(bytes: [u8]) -> Clip {
     constants.push(read_constant(edit input))
   }
 
-  from_parts(Skeleton.new(joints), frame_count, constants, input.rest) else fail Damaged.malformed
+  clip =
+    from_parts(Skeleton.new(joints), frame_count, constants, input.rest) else fail Damaged.malformed
+  if not clip.tracks.has_only_rotations() { fail Damaged.malformed }
+  clip
 }
 
 fn read_joint(edit input: Cursor) -> Joint {

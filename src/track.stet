@@ -237,6 +237,17 @@ pub fn checked_size(bytes: [u8], frame_count: Int) -> Size? {
   if size <= bytes.size { size } else { none }
 }
 
+// Whether the header alone shows that a checked track has no length of 0.
+pub inline fn stays_off_zero(bytes: [u8]) -> Bool {
+  bytes[0] >= held_tag or has_a_positive_base(part => bytes.load_le16(4 + 2 * part))
+}
+
+// Codes only add to a base, so such a part is positive in every key, and in every blend.
+pub inline fn has_a_positive_base(base_of: fn(Int) -> u16) -> Bool {
+  [x, y, z, w] = geometry.by_part(part => i16.wrap(base_of(part)))
+  max(max(x, y), max(z, w)) > 0
+}
+
 pub fn checked_rotation(bytes: [u8], at: Size) -> Rotation? {
   rotation = read_rotation(try bytes.slice(at, at + rotation_size), 0)
   if geometry.to_unit(rotation) == rotation { rotation } else { none }

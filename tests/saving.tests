@@ -1,8 +1,10 @@
-import clipshrink { Clip, Marker, Plant, shrink }
+import clipshrink { Clip, Marker, Plant, Rotation, shrink }
 import crc
 import leb128
 import random
-import ./rigs { Motion, animate, chain, tip, turn }
+import ../src/clip { assemble }
+import ../src/track { Grid, Keys, Track, Width }
+import ./rigs { Motion, animate, chain, packed, tip, turn }
 
 type Motions = List<Motion> where 1 <= it.size <= 8
 
@@ -112,12 +114,42 @@ test "a clip is refused if an F64 couldn't name each of its frames" {
   expect pose == [turn(0.0, 0.0, 0.0)]
 }
 
+fn expect_rotations(pose: [Rotation]) {
+  for rotation in pose {
+    expect rotation.parts.sum(part => part * part).is_near(1.0, 2e-6)
+  }
+}
+
 fn sample_all_if_accepted(body: [u8]) {
   clip = Clip.from_bytes(with_checksum(body)) catch _ { return }
   for frame in 0..clip.frame_count {
     var pose = clip.pose(frame)
     expect pose.size == clip.skeleton.joints.size
+    expect_rotations(pose)
     clip.sample_between(min(F64(frame) + 0.5, F64(clip.frame_count - 1)), edit pose)
+    expect_rotations(pose)
+  }
+}
+
+// A track of three frames in which x, y and z are 0, and w goes from one whole number to another.
+fn w_track(from: Int, to: Int, width: Width) -> Track {
+  grid = Grid { precision: 0, bases: [0, 0, 0, -3 * 8192], widths: [0, 0, 0, width] }
+  :keyed(Keys { grid, key_frames: 0b101, codes: [from, to].map(w => [0, 0, 0, i32(w + 3)]) })
+}
+
+test "a clip is refused just if a key, or a blend of two, has a length of 0" {
+  // A width of 24 is too wide for a lane. The track is in the last segment, and in either block.
+  (from, to, width, joint) = (each(-2..=2), each(-2..=2), each(Width(3), 24), each(0, 15, 17))
+  held = List.filled(18, Track.held(turn(0.0, 0.0, 0.0)))
+  var last = copy held
+  last[joint] = w_track(from, to, width)
+  bytes = assemble(chain(18), 67, List<Rotation?>.filled(18, none), [packed(held), packed(last)])
+    .to_bytes()
+  if from == 0 or to == 0 or from + to == 0 {
+    expect Clip.from_bytes(bytes) fails :malformed
+  } else {
+    expect Clip.from_bytes(bytes).frame_count == 67
+    sample_all_if_accepted(without_checksum(bytes))
   }
 }
 
