@@ -34,9 +34,14 @@ pub const default_max_angle: F64 = F64(2.0).to_radians()
 pub fn shrink(animation: Animation, markers: [Marker], max_angle: F64 = default_max_angle) -> Clip
     fails Problem {
   claim if succeeds { drift.is_faithful(result, animation, markers, max_angle) }
+  claim if succeeds {
+    drift.keeps_markers(result, animation, markers, 0, animation.frame_count)
+  }
+
+  claim if succeeds { drift.keeps_angles(result, animation, max_angle) }
   claim if succeeds { identical(result.skeleton.joints, animation.skeleton.joints) }
   claim if succeeds { result.frame_count == animation.frame_count }
-  claim succeeds == (max_angle >= 0.0 and markers.all(point => makes_sense(point, animation)))
+  claim succeeds == (max_angle >= 0.0 and markers.all(point => point.makes_sense(animation)))
 
   if not (max_angle >= 0.0) { fail :bad_max_angle }
   marker.check_all(markers, animation)
@@ -49,17 +54,14 @@ pub fn shrink(animation: Animation, markers: [Marker], max_angle: F64 = default_
   shrunk
 }
 
-spec fn makes_sense(point: Marker, animation: Animation) -> Bool {
-  0 <= point.joint < animation.skeleton.joints.size
-    and point.offset.is_finite()
-    and point.tolerance >= 0.0
-    and point.plants.all(
-      plant => plant.tolerance >= 0.0 and 0 <= plant.start <= plant.end <= animation.frame_count
-    )
-}
-
 // Compares a clip with the animation that it was made from, at every frame.
 pub fn measure(clip: Clip, animation: Animation, markers: [Marker]) -> Drift fails Problem {
+  claim if succeeds { drift.is_measured(result, clip, animation, markers) }
+  claim succeeds
+    == (clip.frame_count == animation.frame_count
+      and clip.skeleton.joints == animation.skeleton.joints
+      and markers.all(point => point.makes_sense(animation)))
+
   if clip.frame_count != animation.frame_count
       or clip.skeleton.joints != animation.skeleton.joints {
     fail :different_animation

@@ -56,5 +56,18 @@ inline fn are_plainly_units(rotations: [Rotation]) -> Bool {
 pub fn Animation.pose(self, frame: Int) -> [Rotation] {
   require 0 <= frame < @frame_count
 
+  claim never panics
+  claim identical(result, @pose_at(frame))
+
   @rotations.chunk(frame, @skeleton.joints.size)
+}
+
+pub spec fn Animation.pose_at(self, frame: Int) -> [Rotation] {
+  require 0 <= frame < @frame_count
+
+  claim result.size == @skeleton.joints.size
+
+  joint_count = @skeleton.joints.size
+  prove (frame + 1) * joint_count <= @frame_count * joint_count
+  @rotations[frame * joint_count..frame * joint_count + joint_count]
 }

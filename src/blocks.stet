@@ -18,7 +18,7 @@ part proofs/blocks
 import masks
 import extra/space
 import ./geometry { Rotation, by_part }
-import ./rows { Quats, Row, by_lane, lanes, quat_in, quats_by_lane }
+import ./rows { Lane, Quats, Row, by_lane, lanes, quat_in, quats_by_lane }
 import ./track { Frame, keyed_header_size, segment_size }
 
 type TrackCount = Int where 1 <= it <= lanes
@@ -59,11 +59,11 @@ pub type Blocks {
 // after this one.
 type Spans { before: Quats, after: Quats, since: Row, until: Row, later_keys: [u64; lanes] }
 
-inline fn key_frames_at(index: Int) -> Int { columns_start + 8 * index }
+inline fn key_frames_at(index: Lane) -> Int { columns_start + 8 * index }
 
-inline fn shape_at(index: Int, count: TrackCount) -> Int { columns_start + 8 * count + 4 * index }
+inline fn shape_at(index: Lane, count: TrackCount) -> Int { columns_start + 8 * count + 4 * index }
 
-inline fn start_at(index: Int, count: TrackCount) -> Int { columns_start + 12 * count + 2 * index }
+inline fn start_at(index: Lane, count: TrackCount) -> Int { columns_start + 12 * count + 2 * index }
 
 inline fn base_at(part: Int, index: Int, count: TrackCount) -> Int {
   columns_start + (14 + 2 * part) * count + 2 * index
@@ -485,11 +485,6 @@ inline fn fill_from_block(
 }
 
 inline fn lane_rotations(block: [u8], count: TrackCount, frame: Frame) -> Quats {
-  proved require can_sample(block, count, frame)
-
-  claim never panics
-  claim terminates
-
   spans = Spans.at(block, count, frame)
   spans.rotations(spans.since, spans.until)
 }
@@ -500,10 +495,6 @@ inline fn lane_rotations_between(
   frame: Frame,
   fraction: F32,
 ) -> Quats {
-  proved require can_sample(block, count, frame)
-
-  claim never panics
-
   spans = Spans.at(block, count, frame)
   between(spans.rotations(spans.since, spans.until), spans.next_rotations(), fraction)
 }
@@ -616,8 +607,7 @@ inline fn track_in(block: [u8], index: Int, count: TrackCount) -> [u8] {
 inline fn odd_rotation(odd_track: [u8], frame: Frame) -> Rotation {
   proved require track.can_read(odd_track, frame)
 
-  claim never panics
-  claim terminates
+  claim identical(result, track.rotation_at(odd_track, frame))
 
   track.unkeyed_rotation_at(odd_track, frame) else wide_rotation(odd_track, frame)
 }
@@ -627,18 +617,14 @@ simd fn wide_rotation(wide_track: [u8], frame: Frame) -> Rotation {
   proved require track.can_read(wide_track, frame)
 
   claim never panics
-  claim terminates
+  claim identical(result, track.rotation_at(wide_track, frame))
 
   track.rotation_at(wide_track, frame)
 }
 
 // This is `track.rotation_at` in each lane, up to the blend. Lanes that are odd or past `count` get
-// nonsense, and only their numbers can wrap. If it were `inline`, each caller would have to prove
-// again that it never panics.
-simd fn Spans.at(block: [u8], count: TrackCount, frame: Frame) -> Spans {
-  proved require can_sample(block, count, frame)
-
-  claim never panics
+// nonsense, and only their numbers can wrap.
+inline fn Spans.at(block: [u8], count: TrackCount, frame: Frame) -> Spans {
   claim terminates
 
   columns = block[..columns_start + columns_size * count + padding_size]
@@ -653,13 +639,15 @@ simd fn Spans.at(block: [u8], count: TrackCount, frame: Frame) -> Spans {
   starts = by_lane(k => u32(columns.load_le16(start_at(k, count))) +% (first_bits[k] >> 3))
   offsets = by_lane(k => if u32(k) < u32(count) { starts[k] } else { 0 })
 
-  prove every k in 0..count { Int(offsets[k]) + 16 <= block.size } by {
+  prove every k in 0..count {
+    if can_sample(block, count, frame) { Int(offsets[k]) + 16 <= block.size }
+  } by {
     prove shapes[k] == block.load_le32(shape_at(k, count))
     prove key_frames[k] == block.load_le64(key_frames_at(k))
     prove key_bits[k] == lane_key_bits(shapes[k])
     prove first_bits[k] == first_key_bit(shapes[k], key_frames[k], frame)
     prove offsets[k] == u32(block.load_le16(start_at(k, count))) +% (first_bits[k] >> 3)
-    keys_are_in_block(block, count, k, frame)
+    key_is_in_block(block, count, k, frame)
   }
 
   var low = [u64(0); lanes], high = [u64(0); lanes]

@@ -48,8 +48,19 @@ spec fn share_joints(constants: [Constant], moving_joints: [Int], joint_count: I
     }
 }
 
-// A joint's rotation at a frame, which depends on nothing else.
-pub spec fn Clip.rotation(self, frame: Int, joint: Int) -> Rotation {
+// The pose at a frame, which depends on nothing but the clip and the frame.
+pub spec fn Clip.pose_at(self, frame: Int) -> [Rotation] {
+  opaque
+
+  require 0 <= frame < @frame_count
+
+  claim result.size == @skeleton.joints.size
+  claim every joint, rotation in result { identical(rotation, @rotation(frame, joint)) }
+
+  range_list(0, @skeleton.joints.size).map(joint => @rotation(frame, joint))
+}
+
+spec fn Clip.rotation(self, frame: Int, joint: Int) -> Rotation {
   require 0 <= frame < @frame_count
 
   if @moving_joints.find(joint) is some(index) { return @tracks.rotation(frame, index) }
@@ -114,10 +125,11 @@ pub fn Clip.sample(self, frame: Int, edit pose: [Rotation]) {
 
   claim never allocates
   claim never panics
-  claim every joint, rotation in pose { identical(rotation, @rotation(frame, joint)) }
+  claim identical(pose, @pose_at(frame))
 
   @put_constants(edit pose)
   if not @moving_joints.is_empty() { @tracks.sample(frame, @moving_joints, edit pose) }
+  prove every joint, rotation in pose { identical(rotation, @rotation(frame, joint)) }
 }
 
 // Like `sample`, for playing at any speed. At 2.25 the pose is a quarter of the way from frame 2 to
@@ -162,9 +174,7 @@ pub fn Clip.pose(self, frame: Int) -> List<Rotation> {
   require 0 <= frame < @frame_count
 
   claim never panics
-  claim terminates
-  claim result.size == @skeleton.joints.size
-  claim every joint, rotation in result { identical(rotation, @rotation(frame, joint)) }
+  claim identical(result, @pose_at(frame))
 
   var pose = List.filled(@skeleton.joints.size, space.Quat<F32>.identity())
   @sample(frame, edit pose)

@@ -1,13 +1,16 @@
 // Measures a finished clip against its animation, through the same sampler that a game would use.
 // It shares none of the search's shortcuts, so it can be the judge of the search.
 
+part proofs/drift
+
 import parallel
 import extra/space
 import ./animation { Animation }
 import ./clip { Clip }
-import ./geometry
+import ./geometry { Point, Rotation }
 import ./marker { Marker }
-import ./wide { Placements, lanes, point_in, turn_in }
+import ./skeleton { Skeleton }
+import ./wide { Placements, Row, lanes, placement_in, point_in, turn_in }
 
 const frames_per_batch = 32
 
@@ -20,31 +23,144 @@ pub data Drift {
   breach_count: Int,
 }
 
+// A Drift so far, with the angle still as a squared chord.
+type Tally { distances: List<F64>, chord_squared: F64, breach_count: Int }
+
+// How far a marker is from its true position at one frame.
+pub spec fn distance_at(clip: Clip, animation: Animation, marker: Marker, frame: Int) -> F64 {
+  opaque
+
+  if not (are_alike(clip, animation) and 0 <= frame < clip.frame_count) { return F64.nan() }
+  if not (0 <= marker.joint < clip.skeleton.joints.size) { return F64.nan() }
+
+  offset = marker.offset.to_f64()
+  shrunk = animation.skeleton.placement(clip.pose_at(frame), marker.joint)
+  truth = animation.skeleton.placement(animation.pose_at(frame), marker.joint)
+  (shrunk.transform_point(offset) - truth.transform_point(offset)).length()
+}
+
+// The squared chord between a joint's rotation and its true one, at one frame.
+pub spec fn chord_squared_at(clip: Clip, animation: Animation, joint: Int, frame: Int) -> F64 {
+  opaque
+
+  if not (are_alike(clip, animation) and 0 <= frame < clip.frame_count) { return F64.nan() }
+  if not (0 <= joint < clip.skeleton.joints.size) { return F64.nan() }
+
+  geometry.chord_squared(clip.pose_at(frame)[joint], animation.pose_at(frame)[joint])
+}
+
+pub spec fn are_alike(clip: Clip, animation: Animation) -> Bool {
+  clip.frame_count == animation.frame_count
+    and clip.skeleton.joints.size == animation.skeleton.joints.size
+}
+
+// Every marker is within its own tolerance, and that of each plant, at the frames `start..end`.
+pub spec fn keeps_markers(
+  clip: Clip,
+  animation: Animation,
+  markers: [Marker],
+  start: Int,
+  end: Int,
+) -> Bool {
+  every marker in markers {
+    every frame in start..end {
+      marker.allows(distance_at(clip, animation, marker, frame), frame)
+    }
+  }
+}
+
+// At every frame, every joint is within some chord whose angle is at most `max_angle`.
+pub spec fn keeps_angles(clip: Clip, animation: Animation, max_angle: F64) -> Bool {
+  any widest: F64 {
+    geometry.angle_of_chord(widest.sqrt()) <= max_angle
+      and every frame in 0..animation.frame_count {
+        every joint in 0..animation.skeleton.joints.size {
+          chord_squared_at(clip, animation, joint, frame) <= widest
+        }
+      }
+  }
+}
+
+// A Drift finds a breach just if there is one, and never understates a distance or the angle.
+pub spec fn is_measured(drift: Drift, clip: Clip, animation: Animation, markers: [Marker]) -> Bool {
+  (drift.breach_count == 0) == keeps_markers(clip, animation, markers, 0, clip.frame_count)
+    and covers_markers(drift.distances, clip, animation, markers, 0, clip.frame_count)
+    and (drift.angle.is_nan() or keeps_angles(clip, animation, drift.angle))
+}
+
 // Whether every marker is within its tolerance at every frame, and every joint within `max_angle`.
 pub fn is_faithful(clip: Clip, animation: Animation, markers: [Marker], max_angle: F64) -> Bool {
+  proved require can_measure(clip, animation, markers)
+
+  claim if result { keeps_markers(clip, animation, markers, 0, clip.frame_count) }
+  claim if result { keeps_angles(clip, animation, max_angle) }
+
   drift = measure(clip, animation, markers)
   drift.breach_count == 0 and drift.angle <= max_angle
 }
 
 pub fn measure(clip: Clip, animation: Animation, markers: [Marker]) -> Drift {
   require clip.frame_count == animation.frame_count
+  proved require can_measure(clip, animation, markers)
+
+  claim is_measured(result, clip, animation, markers)
 
   batches = parallel.filled_by(clip.frame_count.ceil_div(frames_per_batch), batch => {
     start = batch * frames_per_batch
     measure_frames(clip, animation, markers, start, min(clip.frame_count - start, frames_per_batch))
   })
 
-  var total = Drift { distances: List.filled(markers.size, 0.0), angle: 0.0, breach_count: 0 }
-  for batch in batches {
-    for index, distance in batch.distances {
-      total.distances[index] = max(total.distances[index], distance)
-    }
-
-    total.angle = max(total.angle, batch.angle)
-    total.breach_count += batch.breach_count
+  var total = Tally {
+    distances: List.filled(markers.size, 0.0),
+    chord_squared: 0.0,
+    breach_count: 0,
   }
 
-  total
+  for at, batch in batches {
+    invariant total.counts(
+      clip,
+      animation,
+      markers,
+      0,
+      min(at * frames_per_batch, clip.frame_count),
+    )
+
+    spec before = total
+    spec start = at * frames_per_batch
+    spec end = min(start + frames_per_batch, clip.frame_count)
+    prove batch.counts(clip, animation, markers, start, end)
+    total.add(batch)
+    proof tallies_add_up(before, batch, total, clip, animation, markers, start, end)
+  }
+
+  angle = geometry.angle_of_chord(total.chord_squared.sqrt())
+  prove if total.chord_squared.is_nan() { angle.is_nan() }
+  Drift { distances: total.distances, angle, breach_count: total.breach_count }
+}
+
+fn Tally.add(edit self, other: Tally) {
+  require other.distances.size == @distances.size
+
+  claim is_sum(old self, other, self)
+
+  for index, distance in other.distances {
+    invariant @distances.size == other.distances.size
+    invariant every at in 0..@distances.size {
+      identical(
+        @distances[at],
+        if at < index {
+          max((old @distances)[at], other.distances[at])
+        } else {
+          (old @distances)[at]
+        },
+      )
+    }
+
+    @distances[index] = max(@distances[index], distance)
+  }
+
+  @chord_squared = max(@chord_squared, other.chord_squared)
+  @breach_count += other.breach_count
 }
 
 simd fn measure_frames(
@@ -53,9 +169,13 @@ simd fn measure_frames(
   markers: [Marker],
   start: Size,
   count: Size,
-) -> Drift {
-  skeleton = animation.skeleton
-  joint_count = skeleton.joints.size
+) -> Tally {
+  proved require can_measure(clip, animation, markers)
+  proved require count <= frames_per_batch and start + count <= clip.frame_count
+
+  claim result.counts(clip, animation, markers, start, start + count)
+
+  joint_count = animation.skeleton.joints.size
   tolerances = markers.map(marker => marker.tolerances(start, frames_per_batch))
   var poses = List.filled(lanes * joint_count, space.Quat { parts: [F32(0); 4] })
   var placed = List<Placements>.filled(joint_count, [[0.0; lanes]; 7]), truly_placed = copy placed
@@ -63,48 +183,290 @@ simd fn measure_frames(
   var chords_squared = [0.0; lanes], breach_count = 0
 
   // Each lane has a frame, and spare lanes repeat the last one.
-  for first in 0..count by lanes {
+  for row in 0..count.ceil_div(lanes) {
+    invariant poses.size == lanes * joint_count and distances.size == markers.size
+    invariant placed.size == joint_count and truly_placed.size == joint_count
+    invariant breach_count >= 0
+    invariant (breach_count == 0)
+      == keeps_markers(clip, animation, markers, start, start + min(row * lanes, count))
+    invariant every index, marker in markers {
+      every at in 0..min(row * lanes, count) {
+        covers(distances[index][at % lanes], distance_at(clip, animation, marker, start + at))
+      }
+    }
+
+    invariant every joint in 0..joint_count {
+      every at in 0..min(row * lanes, count) {
+        covers(chords_squared[at % lanes], chord_squared_at(clip, animation, joint, start + at))
+      }
+    }
+
+    first = row * lanes
     used = min(count - first, lanes)
-    true_poses = animation.rotations[(start + first) * joint_count..]
-    var pose_starts = [0; lanes]
-    for k in 0..lanes { pose_starts[k] = min(k, used - 1) * joint_count }
-    for k in 0..used {
-      clip.sample(start + first + k, edit poses.chunk(k, joint_count))
-    }
-
-    for joint in skeleton.order {
-      turns = wide.widened(k => poses[pose_starts[k] + joint])
-      true_turns = wide.widened(k => true_poses[pose_starts[k] + joint])
-      for k in 0..lanes {
-        chord_squared = geometry.unit_chord_squared(turn_in(turns, k), turn_in(true_turns, k))
-        chords_squared[k] = max(chords_squared[k], chord_squared)
-      }
-
-      skeleton.place_lanes(joint, turns, edit placed)
-      skeleton.place_lanes(joint, true_turns, edit truly_placed)
-    }
-
-    for index, marker in markers {
-      positions = marker.positions(placed)
-      true_positions = marker.positions(truly_placed)
-      limits = tolerances[index][first..first + lanes]
-      edit farthest = distances[index]
-      var breaches = u64(0)
-      for k in 0..lanes {
-        distance = (point_in(positions, k) - point_in(true_positions, k)).length()
-        farthest[k] = max(farthest[k], distance)
-        breaches |= if distance <= limits[k] { 0 } else { u64(1) << k }
-      }
-
-      breach_count += (breaches & ((1 << used) - 1)).count_ones()
-    }
+    sample_frames(clip, start + first, used, edit poses)
+    place_frames(
+      clip,
+      animation,
+      start + first,
+      used,
+      poses,
+      edit placed,
+      edit truly_placed,
+      edit chords_squared,
+    )
+    breach_count += measure_markers(
+      clip,
+      animation,
+      markers,
+      start,
+      first,
+      used,
+      tolerances,
+      placed,
+      truly_placed,
+      edit distances,
+    )
   }
 
-  Drift {
+  Tally {
     distances: distances.map(row => largest(row)),
-    angle: geometry.angle_of_chord(largest(chords_squared).sqrt()),
+    chord_squared: largest(chords_squared),
     breach_count,
   }
 }
 
-fn largest(row: wide.Row) -> F64 { row.max() else panic("a row isn't empty") }
+// Writes the poses of a few frames, one after another.
+fn sample_frames(clip: Clip, first: Size, used: Size, edit poses: [Rotation]) {
+  proved require first + used <= clip.frame_count
+
+  spec joint_count = clip.skeleton.joints.size
+  claim has_poses(poses, clip, first, used)
+
+  for k in 0..used {
+    invariant has_poses(poses, clip, first, k)
+
+    spec before = poses
+    clip.sample(first + k, edit poses.chunk(k, clip.skeleton.joints.size))
+    prove identical(poses[k * joint_count..k * joint_count + joint_count], clip.pose_at(first + k))
+    prove every done in 0..k {
+      identical(
+        poses[done * joint_count..done * joint_count + joint_count],
+        before[done * joint_count..done * joint_count + joint_count],
+      )
+    } by {
+      prove done * joint_count + joint_count <= k * joint_count
+    }
+  }
+}
+
+// Places each joint as the clip has it and as it truly is, with a frame in each lane.
+simd fn place_frames(
+  clip: Clip,
+  animation: Animation,
+  first: Size,
+  used: Size,
+  poses: [Rotation],
+  edit placed: [Placements],
+  edit truly_placed: [Placements],
+  edit chords_squared: Row,
+) {
+  proved require are_alike(clip, animation)
+    and 1 <= used <= lanes
+    and has_poses(poses, clip, first, used)
+  proved require placed.size == animation.skeleton.joints.size and truly_placed.size == placed.size
+
+  claim are_placed(placed, truly_placed, clip, animation, first, used)
+  claim every k in 0..lanes { grew((old chords_squared)[k], chords_squared[k]) }
+  claim every joint in 0..placed.size {
+    every k in 0..used {
+      covers(chords_squared[k], chord_squared_at(clip, animation, joint, first + k))
+    }
+  }
+
+  skeleton = animation.skeleton
+  joint_count = skeleton.joints.size
+  true_poses = animation.rotations[first * joint_count..]
+  var pose_starts = [0; lanes]
+  for k in 0..lanes {
+    invariant every done in 0..min(k, used) { pose_starts[done] == done * joint_count }
+
+    pose_starts[k] = min(k, used - 1) * joint_count
+  }
+
+  for at, joint in skeleton.order {
+    invariant every k in 0..used { is_placed(placed, k, skeleton, clip.pose_at(first + k), at) }
+    invariant every k in 0..used {
+      is_placed(truly_placed, k, skeleton, animation.pose_at(first + k), at)
+    }
+
+    invariant every k in 0..lanes { grew((old chords_squared)[k], chords_squared[k]) }
+    invariant every done in skeleton.order[..at] {
+      every k in 0..used {
+        covers(chords_squared[k], chord_squared_at(clip, animation, done, first + k))
+      }
+    }
+
+    turns = wide.widened(k => poses[pose_starts[k] + joint])
+    true_turns = wide.widened(k => true_poses[pose_starts[k] + joint])
+    prove every k in 0..used {
+      identical(turn_in(turns, k), geometry.widen(clip.pose_at(first + k)[joint]))
+    }
+
+    prove every k in 0..used {
+      identical(turn_in(true_turns, k), geometry.widen(animation.pose_at(first + k)[joint]))
+    }
+
+    raise(
+      edit chords_squared,
+      k => geometry.unit_chord_squared(turn_in(turns, k), turn_in(true_turns, k)),
+    )
+    prove every k in 0..used {
+      covers(chords_squared[k], chord_squared_at(clip, animation, joint, first + k))
+    }
+
+    spec before = placed
+    spec truly_before = truly_placed
+    skeleton.place_lanes(joint, turns, edit placed)
+    skeleton.place_lanes(joint, true_turns, edit truly_placed)
+    prove every k in 0..used {
+      is_placed(placed, k, skeleton, clip.pose_at(first + k), at + 1)
+    } by {
+      places_one_more(before, placed, k, skeleton, clip.pose_at(first + k), at)
+    }
+
+    prove every k in 0..used {
+      is_placed(truly_placed, k, skeleton, animation.pose_at(first + k), at + 1)
+    } by {
+      places_one_more(truly_before, truly_placed, k, skeleton, animation.pose_at(first + k), at)
+    }
+  }
+}
+
+// Returns how many times a marker is outside its tolerance in the frames that were placed.
+simd fn measure_markers(
+  clip: Clip,
+  animation: Animation,
+  markers: [Marker],
+  start: Size,
+  first: Size,
+  used: Size,
+  tolerances: [List<F64>],
+  placed: [Placements],
+  truly_placed: [Placements],
+  edit distances: [Row],
+) -> Int {
+  proved require can_measure(clip, animation, markers) and used <= lanes
+  proved require are_placed(placed, truly_placed, clip, animation, start + first, used)
+  proved require distances.size == markers.size and tolerances.size == markers.size
+  proved require every index, marker in markers {
+    first + lanes <= tolerances[index].size and every k in 0..used {
+      marker.is_limit(tolerances[index][first + k], start + first + k)
+    }
+  }
+
+  claim result >= 0
+  claim (result == 0)
+    == keeps_markers(clip, animation, markers, start + first, start + first + used)
+  claim every index in 0..markers.size {
+    every k in 0..lanes { grew((old distances)[index][k], distances[index][k]) }
+  }
+
+  claim every index, marker in markers {
+    every k in 0..used {
+      covers(distances[index][k], distance_at(clip, animation, marker, start + first + k))
+    }
+  }
+
+  var breach_count = 0
+  for index, marker in markers {
+    invariant breach_count >= 0
+    invariant (breach_count == 0)
+      == keeps_markers(clip, animation, markers[..index], start + first, start + first + used)
+    invariant every at in 0..markers.size {
+      every k in 0..lanes { grew((old distances)[at][k], distances[at][k]) }
+    }
+
+    invariant every at in 0..index {
+      every k in 0..used {
+        covers(distances[at][k], distance_at(clip, animation, markers[at], start + first + k))
+      }
+    }
+
+    found = distances_of(marker, placed, truly_placed)
+    prove every k in 0..used {
+      identical(found[k], distance_at(clip, animation, marker, start + first + k))
+    } by {
+      lane_has_distance(placed, truly_placed, k, clip, animation, marker, start + first + k)
+    }
+
+    raise(edit distances[index], k => found[k])
+    breaches = count_over(found, tolerances[index][first..first + lanes], used)
+    prove (breaches == 0) == every frame in start + first..start + first + used {
+      marker.allows(distance_at(clip, animation, marker, frame), frame)
+    }
+
+    breach_count += breaches
+  }
+
+  breach_count
+}
+
+inline fn distances_of(marker: Marker, placed: [Placements], truly_placed: [Placements]) -> Row {
+  claim every k in 0..lanes {
+    identical(result[k], lane_distance(marker, placed, truly_placed, k))
+  }
+
+  (positions, true_positions) = (marker.positions(placed), marker.positions(truly_placed))
+  var distances = [0.0; lanes]
+  for k in 0..lanes {
+    invariant every done in 0..k {
+      identical(
+        distances[done],
+        (point_in(positions, done) - point_in(true_positions, done)).length(),
+      )
+    }
+
+    distances[k] = (point_in(positions, k) - point_in(true_positions, k)).length()
+  }
+
+  distances
+}
+
+// Counts the first `used` distances that aren't within their limits.
+inline fn count_over(distances: Row, limits: [F64], used: Size) -> Int {
+  require limits.size == lanes, used <= lanes
+
+  claim result >= 0 and (result == 0) == every k in 0..used { distances[k] <= limits[k] }
+
+  var count = 0
+  for k in 0..lanes {
+    invariant 0 <= count <= k
+      and (count == 0) == every done in 0..min(k, used) { distances[done] <= limits[done] }
+
+    count += Int(k < used and not (distances[k] <= limits[k]))
+  }
+
+  count
+}
+
+inline fn raise(edit row: Row, next: fn(wide.Lane) -> F64) {
+  claim every k in 0..lanes { identical(row[k], max((old row)[k], next(k))) }
+
+  for k in 0..lanes {
+    invariant every at in 0..lanes {
+      identical(row[at], if at < k { max((old row)[at], next(at)) } else { (old row)[at] })
+    }
+
+    row[k] = max(row[k], next(k))
+  }
+}
+
+fn largest(row: Row) -> F64 {
+  claim every number in row { covers(result, number) }
+
+  row.max() else panic("a row isn't empty")
+}
+
+pub spec fn can_measure(clip: Clip, animation: Animation, markers: [Marker]) -> Bool {
+  are_alike(clip, animation) and markers.all(marker => marker.makes_sense(animation))
+}

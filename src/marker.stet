@@ -13,6 +13,27 @@ pub data Marker { joint: Int, offset: Offset, tolerance: F64, plants: List<Plant
 // overlap and come in any order.
 pub data Plant { start: Int, end: Int, tolerance: F64 }
 
+pub spec fn Marker.makes_sense(self, animation: Animation) -> Bool {
+  0 <= @joint < animation.skeleton.joints.size
+    and @offset.is_finite()
+    and @tolerance >= 0.0
+    and @plants.all(
+      plant => plant.tolerance >= 0.0 and 0 <= plant.start <= plant.end <= animation.frame_count
+    )
+}
+
+// Whether a marker may be this far from its true position at a frame.
+pub spec fn Marker.allows(self, distance: F64, frame: Int) -> Bool {
+  distance <= @tolerance and every plant in @plants {
+    if plant.start <= frame < plant.end { distance <= plant.tolerance }
+  }
+}
+
+// Whether a frame allows just the distances up to this one.
+pub spec fn Marker.is_limit(self, limit: F64, frame: Int) -> Bool {
+  every distance: F64 { @allows(distance, frame) == (distance <= limit) }
+}
+
 // Refuses the first marker that makes no sense for this animation.
 pub fn check_all(markers: [Marker], animation: Animation) fails Problem {
   for index, marker in markers {
@@ -52,6 +73,10 @@ pub fn Marker.tolerances(self, start: Size, count: Size) -> List<F64> {
     }
   }
 
+  claim if @plants.all(plant => plant.tolerance >= 0.0) {
+    every at in 0..count { @is_limit(result[at], start + at) }
+  }
+
   var limits = List.filled(count, @tolerance)
   for plant in @plants {
     for frame in max(plant.start, start)..min(plant.end, start + count) {
@@ -75,6 +100,13 @@ pub inline fn Marker.position(self, placements: [Placement]) -> Point {
 
 // Like `position`, with a pose in each lane.
 internal inline fn Marker.positions(self, placements: [Placements]) -> Points {
+  claim every k in 0..wide.lanes {
+    identical(
+      wide.point_in(result, k),
+      wide.placement_in(placements[@joint], k).transform_point(@offset.to_f64()),
+    )
+  }
+
   placed = placements[@joint]
   offset = @offset.to_f64()
   wide.points_by_lane(k => wide.placement_in(placed, k).transform_point(offset))

@@ -235,15 +235,22 @@ proof fn finishes_a_block(built: [u8], block: [u8], count: Int, odd: u16, frame_
   }
 }
 
+// Sampling is proved not to panic, so the last line is only there to give every case a value.
 spec fn rotation_in(block: [u8], count: Int, index: Int, frame: Int) -> Rotation {
   opaque
 
-  require can_sample(block, count, frame), 0 <= index < count
+  require can_sample(block, count, frame), 0 <= index < count, block.size <= 1 << 48
 
   proof finds_track(block, count, index, frame)
 
-  if is_odd(odd_tracks(block), index) { return odd_rotation(track_in(block, index, count), frame) }
-  quat_in(lane_rotations(block, count, frame), index)
+  if is_odd(block.load_le16(2), index) {
+    odd_track = block[block.load_le16(start_at(index, count))..]
+    if track.rotation_at(odd_track, frame) returns rotation { return rotation }
+  } else if lane_rotations(block, count, frame) returns quats {
+    return quat_in(quats, index)
+  }
+
+  space.Quat<F32>.identity()
 }
 
 spec fn can_sample(block: [u8], count: Int, frame: Int) -> Bool {
@@ -323,9 +330,9 @@ proof fn finds_track(block: [u8], count: Int, index: Int, frame: Int) {
 
   spec start = block.load_le16(start_at(index, count))
   claim start <= block.size
-  claim if is_odd(odd_tracks(block), index) { track.can_read(block[start..], frame) }
+  claim if is_odd(block.load_le16(2), index) { track.can_read(block[start..], frame) }
 
-  prove has_track(block, index, count, is_odd(odd_tracks(block), index), frame + 1, padding_size)
+  prove has_track(block, index, count, is_odd(block.load_le16(2), index), frame + 1, padding_size)
 }
 
 proof fn odd_bits(odd: u16, count: TrackCount) {
@@ -347,7 +354,8 @@ spec fn first_key_bit(shape: u32, key_frames: u64, frame: Frame) -> u32 {
   (u32((key_frames <<% (63 - frame)).count_ones()) -% 1) *% lane_key_bits(shape)
 }
 
-proof fn keys_are_in_block(block: [u8], count: TrackCount, index: Int, frame: Frame) {
+// The 16 bytes that `Spans.at` loads for a track are among those that it's given.
+proof fn key_is_in_block(block: [u8], count: TrackCount, index: Int, frame: Frame) {
   require can_sample(block, count, frame), 0 <= index < count
 
   spec shape = block.load_le32(shape_at(index, count))
