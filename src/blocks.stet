@@ -277,6 +277,8 @@ fn are_numbers(quats: Quats, count: TrackCount) -> Bool {
 
 // Writes the tracks as `of` was given them.
 pub fn Blocks.write(self, edit out: List<u8>) {
+  claim (old out).is_prefix_of(out)
+
   for segment_start in @segment_starts {
     var rest = @bytes[segment_start..]
     for first in 0..@track_count by lanes {
@@ -288,6 +290,8 @@ pub fn Blocks.write(self, edit out: List<u8>) {
 }
 
 fn write_block(block: [u8], count: TrackCount, edit out: List<u8>) {
+  claim (old out).is_prefix_of(out)
+
   for index in 0..count {
     if (odd_tracks(block) >> index) & 1 == 0 {
       out.put_le32(block.load_le32(shape_at(index, count)))

@@ -4,7 +4,7 @@
 // segment of 64 frames. A segment's tracks lie together and need nothing from any other segment, so
 // a pose is read from a few neighboring cache lines.
 
-part saving
+part saving, proofs/saving
 
 import crc
 import cursor { Cursor }
@@ -64,10 +64,11 @@ spec fn Clip.rotation(self, frame: Int, joint: Int) -> Rotation {
   require 0 <= frame < @frame_count
 
   if @moving_joints.find(joint) is some(index) { return @tracks.rotation(frame, index) }
-  match @constants.find_where(constant => constant.joint == joint) {
-    some(at) => @constants[at].rotation
-    none => space.Quat<F32>.identity()
-  }
+  @constant_of(joint) else space.Quat<F32>.identity()
+}
+
+spec fn Clip.constant_of(self, joint: Int) -> Rotation? {
+  @constants[try @constants.find_where(constant => constant.joint == joint)].rotation
 }
 
 // `constants` has none for each joint that moves, and each of `segments` has those joints' tracks.

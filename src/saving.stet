@@ -29,34 +29,65 @@ pub Damaged is Shown {
   }
 }
 
+pub proof fn saving_keeps_the_tree_and_frames(clip: Clip) {
+  claim if Clip.from_bytes(clip.to_bytes()) returns loaded {
+    identical(loaded.skeleton.joints, clip.skeleton.joints)
+      and loaded.frame_count == clip.frame_count
+  }
+}
+
 pub fn Clip.to_bytes(self) -> List<u8> {
+  claim @is_saved_as(result)
+
   var out = copy magic.bytes
   out.push(version)
   leb128.put(edit out, u64(@frame_count))
   leb128.put(edit out, u64(@skeleton.joints.size))
 
-  var constants = @constants[..]
+  spec start = out
+  var next = 0
   for index, joint in @skeleton.joints {
-    leb128.put(edit out, if joint.parent is some(parent) { u64(parent + 1) } else { 0 })
-    for part in [joint.offset.x, joint.offset.y, joint.offset.z] { out.put_le32(part.bits()) }
-    if constants.first() is some(constant) and constant.joint == index {
-      out.push(1)
-      track.write_rotation(constant.rotation, edit out)
-      constants = constants[1..]
-    } else {
-      out.push(0)
-    }
+    invariant out + @saved_joints_from(index) == start + @saved_joints_from(0)
+    invariant 0 <= next <= @constants.size
+    invariant every at, constant in @constants { (at < next) == (constant.joint < index) }
+
+    is_constant = next < @constants.size and @constants[next].joint == index
+    constant: Rotation? = if is_constant { @constants[next].rotation } else { none }
+    prove identical(constant, @constant_of(index))
+    write_joint(joint, edit out)
+    write_constant(constant, edit out)
+    next += Int(is_constant)
   }
 
+  prove out[magic.size + 1..] == @saved_head()
   out.reserve_exact(@tracks.saved_size + checksum_size)
   @tracks.write(edit out)
   out.put_le32(crc.crc32(0, out))
   out
 }
 
+fn write_joint(joint: Joint, edit out: List<u8>) {
+  claim out == old out + saved_joint(joint)
+
+  leb128.put(edit out, if joint.parent is some(parent) { u64(parent + 1) } else { 0 })
+  out.put_le32(joint.offset.x.bits())
+  out.put_le32(joint.offset.y.bits())
+  out.put_le32(joint.offset.z.bits())
+}
+
+fn write_constant(constant: Rotation?, edit out: List<u8>) {
+  claim out == old out + saved_constant(constant)
+
+  out.push(if constant is none { 0 } else { 1 })
+  if constant is some(rotation) { track.write_rotation(rotation, edit out) }
+}
+
 // Checks each track's header, so that sampling needn't, but leaves the keys packed.
 pub fn Clip.from_bytes(bytes: [u8]) -> Clip fails Damaged {
   claim never panics
+  claim every saved: Clip {
+    if succeeds and saved.is_saved_as(bytes) { result.has_shape_of(saved) }
+  }
 
   after_magic = bytes.strip_prefix(magic) else fail :not_a_clip
   if after_magic.size < 1 + checksum_size { fail :bad_checksum }
@@ -68,15 +99,63 @@ pub fn Clip.from_bytes(bytes: [u8]) -> Clip fails Damaged {
 }
 
 fn read_clip(bytes: [u8]) -> Clip {
+  claim every saved: Clip {
+    if succeeds and saved.saved_head().is_prefix_of(bytes) { result.has_shape_of(saved) }
+  }
+
   var input = cursor.new(bytes)
   frame_count = input.varint_size()
   joint_count = input.varint_size()
+  prove every saved: Clip {
+    if saved.saved_head().is_prefix_of(bytes) {
+      frame_count == saved.frame_count
+        and joint_count == saved.skeleton.joints.size
+        and saved.saved_joints_from(0).is_prefix_of(input.rest)
+    }
+  } by {
+    count_reads_back(
+      bytes,
+      saved.frame_count,
+      leb128.encoding(saved.skeleton.joints.size) + saved.saved_joints_from(0),
+    )
+    count_reads_back(
+      bytes[leb128.end(bytes, 0)..],
+      saved.skeleton.joints.size,
+      saved.saved_joints_from(0),
+    )
+  }
 
   // The lists only grow as bytes are read, so a false count can't fill the memory.
   var joints = List<Joint>(), constants = List<Rotation?>()
-  for _ in 0..joint_count {
-    joints.push(read_joint(edit input))
+  for index in 0..joint_count {
+    invariant joints.size == index and constants.size == index
+    invariant every saved: Clip {
+      if saved.saved_head().is_prefix_of(bytes) {
+        identical(joints, saved.skeleton.joints[..index])
+          and saved.saved_joints_from(index).is_prefix_of(input.rest)
+      }
+    }
+
+    spec at_joint = input.rest
+    joint = read_joint(edit input)
+    spec at_constant = input.rest
     constants.push(read_constant(edit input))
+    joints.push(joint)
+    prove every saved: Clip {
+      if saved.saved_head().is_prefix_of(bytes) {
+        identical(joint, saved.skeleton.joints[index])
+          and saved.saved_joints_from(index + 1).is_prefix_of(input.rest)
+      }
+    } by {
+      spec (own, constant) = (saved.skeleton.joints[index], saved.constant_of(index))
+      prove (
+        saved_joint(own) + saved_constant(constant) + saved.saved_joints_from(index + 1)
+      ).is_prefix_of(at_joint)
+      prove saved_joint(own).is_prefix_of(at_joint)
+      prove saved.skeleton.order.has(index)
+      prove identical(joint, own) and at_constant == at_joint[saved_joint(own).size..]
+      prove saved_constant(constant).is_prefix_of(at_constant)
+    }
   }
 
   clip =
@@ -86,10 +165,35 @@ fn read_clip(bytes: [u8]) -> Clip {
 }
 
 fn read_joint(edit input: Cursor) -> Joint {
+  claim every saved: Joint {
+    if succeeds and (saved.parent else 0) >= 0 and saved_joint(saved).is_prefix_of(old input.rest) {
+      identical(result, saved) and input.rest == (old input.rest)[saved_joint(saved).size..]
+    }
+  }
+
+  spec bytes = input.rest
   parent_code = input.varint_size()
+  spec at_offset = input.rest
   x = F32.from_bits(input.le32())
   y = F32.from_bits(input.le32())
   z = F32.from_bits(input.le32())
+  prove every saved: Joint {
+    if (saved.parent else 0) >= 0 and saved_joint(saved).is_prefix_of(bytes) {
+      parent_code == (saved.parent else -1) + 1
+        and identical(vectors.vec3(x, y, z), saved.offset)
+        and input.rest == bytes[saved_joint(saved).size..]
+    }
+  } by {
+    count_reads_back(
+      bytes,
+      (saved.parent else -1) + 1,
+      saved_number(saved.offset.x) + saved_number(saved.offset.y) + saved_number(saved.offset.z),
+    )
+    number_reads_back(at_offset, 0, saved.offset.x)
+    number_reads_back(at_offset, 4, saved.offset.y)
+    number_reads_back(at_offset, 8, saved.offset.z)
+  }
+
   Joint {
     parent: if parent_code > 0 { parent_code - 1 } else { none },
     offset: vectors.vec3(x, y, z),
@@ -97,6 +201,12 @@ fn read_joint(edit input: Cursor) -> Joint {
 }
 
 fn read_constant(edit input: Cursor) -> Rotation? {
+  claim every saved: Rotation? {
+    if succeeds and saved_constant(saved).is_prefix_of(old input.rest) {
+      input.rest == (old input.rest)[saved_constant(saved).size..]
+    }
+  }
+
   match input.u8() {
     0 => none
     1 => some(
