@@ -44,9 +44,10 @@ pub type Blocks {
   // For each segment, where each of its blocks starts, and where the last one ends.
   bounds: ProofOnly<List<List<Int>>>,
 }
+  claim @segment_starts.size
+    == if @track_count == 0 { 0 } else { @frame_count.ceil_div(segment_size) }
   claim @track_count == 0
-    or (@segment_starts.size == @frame_count.ceil_div(segment_size)
-      and @bytes.size >= padding_size
+    or (@bytes.size >= padding_size
       and has_segments(
         @bytes[..@bytes.size - padding_size],
         @segment_starts,
@@ -277,19 +278,27 @@ fn are_numbers(quats: Quats, count: TrackCount) -> Bool {
 
 // Writes the tracks as `of` was given them.
 pub fn Blocks.write(self, edit out: List<u8>) {
+  claim never panics
   claim (old out).is_prefix_of(out)
 
-  for segment_start in @segment_starts {
+  for segment, segment_start in @segment_starts {
+    proof @finds_block(segment * segment_size, 0)
     var rest = @bytes[segment_start..]
-    for first in 0..@track_count by lanes {
+    for number in 0..@track_count.ceil_div(lanes) {
+      invariant rest == @block(segment * segment_size, number)
+
+      proof @finds_block(segment * segment_size, number)
       size = rest.load_le16(0)
-      write_block(rest[..size], min(@track_count - first, lanes), edit out)
+      write_block(rest[..size], min(@track_count - number * lanes, lanes), edit out)
       rest = rest[size..]
     }
   }
 }
 
 fn write_block(block: [u8], count: TrackCount, edit out: List<u8>) {
+  proved require has_keys_in_order(block, count)
+
+  claim never panics
   claim (old out).is_prefix_of(out)
 
   for index in 0..count {

@@ -37,6 +37,7 @@ pub proof fn saving_keeps_the_tree_and_frames(clip: Clip) {
 }
 
 pub fn Clip.to_bytes(self) -> List<u8> {
+  claim never panics
   claim @is_saved_as(result)
 
   var out = copy magic.bytes

@@ -50,6 +50,16 @@ spec fn starts_with_block(bytes: [u8], count: Int, frame_count: Int, spare: Size
     }
 }
 
+// Each track's keys end where the next one's start, or where the block does.
+spec fn has_keys_in_order(block: [u8], count: Int) -> Bool {
+  1 <= count <= lanes
+    and columns_start + columns_size * count <= block.size
+    and every index in 0..count {
+      start = block.load_le16(start_at(index, count))
+      start <= block.size and (index == 0 or block.load_le16(start_at(index - 1, count)) <= start)
+    }
+}
+
 spec fn is_odd(odd: u16, index: Int) -> Bool { 0 <= index < lanes and (odd >> index) & 1 == 1 }
 
 spec fn has_track(
@@ -65,6 +75,8 @@ spec fn has_track(
   }
 
   start = block.load_le16(start_at(index, count))
+  if index > 0 and start < block.load_le16(start_at(index - 1, count)) { return false }
+
   shape = block.load_le32(shape_at(index, count))
   columns_start + columns_size * count <= start <= block.size - spare
     and if odd {
@@ -171,7 +183,8 @@ proof fn track_stays(
   require has_track(block, index, count, odd, frame_count, 0), block.size + spare <= later.size
   require every at in columns_start..block.size {
     if at >= columns_start + columns_size * count
-        or (at < columns_start + 14 * count and is_cell(at, index, count)) {
+        or (at < columns_start + 14 * count
+          and (is_cell(at, index, count) or is_cell(at, max(index - 1, 0), count))) {
       later[at] == block[at]
     }
   }
@@ -180,6 +193,10 @@ proof fn track_stays(
 
   spec start = block.load_le16(start_at(index, count))
   prove later.load_le16(start_at(index, count)) == start
+  prove if index > 0 {
+    later.load_le16(start_at(index - 1, count)) == block.load_le16(start_at(index - 1, count))
+  }
+
   prove later.load_le32(shape_at(index, count)) == block.load_le32(shape_at(index, count))
   prove later.load_le64(key_frames_at(index)) == block.load_le64(key_frames_at(index))
   if odd {
@@ -215,6 +232,12 @@ proof fn adds_a_track(
   }
 
   prove block.load_le16(start_at(index, count)) == headed.size
+  prove if index > 0 { block.load_le16(start_at(index - 1, count)) <= headed.size } by {
+    prove has_track(before, index - 1, count, is_odd(odd, index - 1), frame_count, 0)
+    prove block.load_le16(start_at(index - 1, count))
+      == before.load_le16(start_at(index - 1, count))
+  }
+
   prove block.load_le32(shape_at(index, count)) == headed.load_le32(shape_at(index, count))
   prove block.load_le64(key_frames_at(index)) == headed.load_le64(key_frames_at(index))
   prove if not is_keyed { block[headed.size..] == stored }
@@ -281,6 +304,7 @@ proof fn Blocks.finds_block(self, frame: Int, number: Int) {
   spec count = min(@track_count - number * lanes, lanes)
   claim can_sample(block, count, frame % segment_size)
   claim block[block.load_le16(0)..] == @block(frame, number + 1)
+  claim has_keys_in_order(block[..block.load_le16(0)], count)
   claim if number == 0 {
     @segment_starts[frame / segment_size] <= @bytes.size
       and block == @bytes[@segment_starts[frame / segment_size]..]
@@ -312,11 +336,18 @@ proof fn block_can_be_sampled(
   require block.is_prefix_of(padded), block.size + padding_size <= padded.size
 
   claim can_sample(padded, count, frame) and padded.load_le16(0) == block.size
+  claim has_keys_in_order(padded[..block.size], count)
 
   prove starts_with_block(block, count, frame_count, 0) and block.load_le16(0) == block.size
   prove padded.load_le16(0) == block.load_le16(0) and padded.load_le16(2) == block.load_le16(2)
 
   spec odd = block.load_le16(2)
+  prove padded[..block.size] == block
+  prove every index in 0..count {
+    has_track(block, index, count, is_odd(odd, index), frame_count, 0)
+  }
+
+  prove has_keys_in_order(block, count)
   prove every index in 0..count {
     has_track(padded, index, count, is_odd(odd, index), frame + 1, padding_size)
   } by {
