@@ -3,6 +3,7 @@
 pub module
 
 import ./src/animation
+import ./src/approval
 import ./src/clip
 import ./src/drift
 import ./src/geometry
@@ -46,12 +47,12 @@ pub fn shrink(animation: Animation, markers: [Marker], max_angle: F64 = default_
   if not (max_angle >= 0.0) { fail :bad_max_angle }
   marker.check_all(markers, animation)
 
-  shrunk = search.shrunk_clip(animation, markers, max_angle)
-  if not drift.is_faithful(shrunk, animation, markers, max_angle) {
-    panic("the search accepted a saving that's out of bounds")
-  }
-
-  shrunk
+  approval.approved(
+    search.shrunk_clip(animation, markers, max_angle),
+    animation,
+    markers,
+    max_angle,
+  )
 }
 
 // Compares a clip with the animation that it was made from, at every frame.

@@ -7,7 +7,7 @@
 // the next.
 //
 // Since the limit never falls, keeping a track exact is always in bounds, and the search can't
-// fail.
+// fail. That isn't proved, so approval.stet checks each clip.
 
 import parallel
 import ./animation { Animation }

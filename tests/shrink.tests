@@ -1,8 +1,9 @@
-import clipshrink { Animation, Joint, Marker, Plant, Skeleton, shrink }
+import clipshrink { Animation, Clip, Joint, Marker, Plant, Skeleton, default_max_angle }
 import math { pi }
 import random
 import vectors { vec3 }
 import extra/space
+import ../src/search
 import ./plain { expect_faithful }
 import ./rigs { Motion, animate, chain, tip, turn }
 
@@ -22,6 +23,13 @@ table Strictness | max_angle: F64 {
   lossless       | 0.0
   wide           | 2.0
   off            | pi
+}
+
+// A clip that saves nothing keeps every rule, so this also expects that the search's was approved.
+fn shrink(animation: Animation, markers: [Marker], max_angle: F64 = default_max_angle) -> Clip {
+  clip = clipshrink.shrink(animation, markers, max_angle)
+  expect clip.to_bytes() == search.shrunk_clip(animation, markers, max_angle).to_bytes()
+  clip
 }
 
 test "every marker of any rig stays within its tolerance" (
