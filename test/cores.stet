@@ -1,0 +1,43 @@
+// Expects the same bytes and the same measured drift on any number of cores, from all down to one.
+
+import clipshrink { Animation, Marker, Skeleton }
+import cores
+import io
+import ../bench/library/humanoid
+
+data Differs { frame_count: Int, core_count: Int }
+
+type Answer { bytes: List<u8>, drift: clipshrink.Drift }
+
+// These clips are short enough that their branches are shared among the cores, as segments are.
+const frame_counts = [1, 64, 65, 600]
+
+// A race needn't show on every run.
+const repeats = 3
+
+fn main() {
+  if cores.count() == 1 and Env.get("SKIP_FILE") is some(path) {
+    return io.save("{path}", "this machine has only one core")
+  }
+
+  first_answers = frame_counts.map(frame_count => answer(frame_count))
+  var core_count = cores.count()
+  while core_count >= 1 {
+    cores.at_most(core_count)
+    for at, frame_count in frame_counts {
+      for _ in 0..repeats {
+        if answer(frame_count) != first_answers[at] { fail Differs { frame_count, core_count } }
+      }
+    }
+
+    Console.print("the same on {cores.count().with_noun("core", "cores")}")
+    core_count = if core_count > 4 { max(core_count / 2, 4) } else { core_count - 1 }
+  }
+}
+
+fn answer(frame_count: Size) -> Answer {
+  humanoid.Take { joints, rotations, markers } = humanoid.capture(frame_count, frame_count)
+  animation = Animation.new(Skeleton.new(joints), rotations)
+  clip = clipshrink.shrink(animation, markers)
+  Answer { bytes: clip.to_bytes(), drift: clipshrink.measure(clip, animation, markers) }
+}
