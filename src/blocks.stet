@@ -90,20 +90,16 @@ pub fn Blocks.of(tracks: [u8], frame_count: Size, track_count: Size) -> Blocks? 
 
     for segment in 0..frame_count.ceil_div(segment_size) {
       invariant segment_starts.size == segment
-      invariant has_segments(bytes, segment_starts, bounds, track_count, frame_count)
 
       spec earlier = bytes
       spec var own: List<Int> = [bytes.size]
       frames = min(frame_count - segment * segment_size, segment_size)
       start = bytes.size
       for block in 0..track_count.ceil_div(lanes) {
-        invariant earlier.is_prefix_of(bytes) and has_blocks(bytes, own, track_count, frames)
         invariant own.size == block + 1 and own[0] == start and own[block] == bytes.size
 
-        spec before = bytes
         size = try add_block(rest, min(track_count - block * lanes, lanes), frames, edit bytes)
         rest = rest[size..]
-        proof blocks_stay(before, bytes, own, track_count, frames)
         spec own = own + [bytes.size]
       }
 
@@ -112,9 +108,7 @@ pub fn Blocks.of(tracks: [u8], frame_count: Size, track_count: Size) -> Blocks? 
       spec bounds = bounds + [own]
     }
 
-    spec unpadded = bytes
     bytes.grow_by(padding_size, 0)
-    prove bytes[..bytes.size - padding_size] == unpadded
     if bytes.size > room { bytes.shrink_to_fit() }
   }
 
@@ -143,10 +137,7 @@ simd fn add_block(tracks: [u8], count: TrackCount, frame_count: Int, edit out: L
   out.grow_by(columns_start + columns_size * count, 0)
   var odd = u16(0), rest = tracks
   for index in 0..count {
-    invariant (old out).is_prefix_of(out) and rest.size <= tracks.size
     invariant out.size - start <= columns_start + columns_size * count + track.max_size * index
-    invariant Int(odd) < 1 << index
-    invariant is_built_up_to(out[start..], index, count, odd, frame_count)
 
     size = try track.checked_size(rest, frame_count)
     spec before = out[start..]
@@ -157,7 +148,6 @@ simd fn add_block(tracks: [u8], count: TrackCount, frame_count: Int, edit out: L
     spec headed = out[start..]
     if is_keyed { keys = keys[keyed_header_size..] } else { odd |= u16(1) << index }
     out.extend(keys)
-    prove out[start..] == headed + keys
     proof marks_one(earlier_odd, index)
     proof adds_a_track(
       before,
@@ -198,13 +188,6 @@ inline fn put_columns(
   if is_keyed {
     block.store_le32(shape_at(index, count), stored.load_le32(0))
     for part in 0..4 {
-      invariant every at in 0..block.size {
-        is_cell(at, index, count) or block[at] == (old block)[at]
-      }
-
-      invariant block.load_le16(start_at(index, count)) == block.size
-      invariant block.load_le32(shape_at(index, count)) == stored.load_le32(0)
-
       block.store_le16(base_at(part, index, count), stored.load_le16(4 + 2 * part))
     }
 
@@ -231,7 +214,6 @@ pub fn Blocks.has_only_rotations(self) -> Bool {
   for segment in 0..@segment_starts.size {
     first_frame = segment * segment_size
     frames = min(@frame_count - first_frame, segment_size)
-    proof @finds_block(first_frame + frames - 1, 0)
     var block = @bytes[@segment_starts[segment]..]
     for number in 0..@track_count.ceil_div(lanes) {
       invariant block == @block(first_frame + frames - 1, number)
@@ -282,7 +264,6 @@ pub fn Blocks.write(self, edit out: List<u8>) {
   claim (old out).is_prefix_of(out)
 
   for segment, segment_start in @segment_starts {
-    proof @finds_block(segment * segment_size, 0)
     var rest = @bytes[segment_start..]
     for number in 0..@track_count.ceil_div(lanes) {
       invariant rest == @block(segment * segment_size, number)
@@ -393,7 +374,6 @@ inline fn Blocks.fill_pose(
     joints.has(other) or identical(pose[other], (old pose)[other])
   }
 
-  proof @finds_block(frame, 0)
   var block = @segment(frame)
   for number in 0..joints.size.ceil_div(lanes) {
     invariant block == @block(frame, number)
@@ -401,10 +381,6 @@ inline fn Blocks.fill_pose(
       every index in 0..min(number * lanes, joints.size) {
         identical(pose[joints[index]], @rotation(frame, index))
       }
-    }
-
-    invariant every other in 0..pose.size {
-      joints.has(other) or identical(pose[other], (old pose)[other])
     }
 
     proof @finds_block(frame, number)
@@ -415,7 +391,6 @@ inline fn Blocks.fill_pose(
     own = joints[first..first + count]
     spec before = pose
     fill_from_block(block, frame % segment_size, fraction, own, edit pose)
-    prove every index in 0..first { not own.has(joints[index]) }
     prove if fraction is none {
       every index in first..first + count {
         identical(pose[joints[index]], @rotation(frame, index))
@@ -525,8 +500,6 @@ simd fn Blocks.sample_across(
 
   claim never panics
 
-  proof @finds_block(frame, 0)
-  proof @finds_block(frame + 1, 0)
   var block = @segment(frame), later_block = @segment(frame + 1)
   for number in 0..joints.size.ceil_div(lanes) {
     invariant block == @block(frame, number) and later_block == @block(frame + 1, number)
@@ -591,23 +564,9 @@ inline fn put(quats: Quats, joints: [Int], edit pose: [Rotation]) {
   }
 
   if joints.size == lanes {
-    for k in 0..lanes {
-      invariant every done in 0..k { identical(pose[joints[done]], rotations[done]) }
-      invariant every other in 0..pose.size {
-        joints.has(other) or identical(pose[other], (old pose)[other])
-      }
-
-      pose[joints[k]] = rotations[k]
-    }
+    for k in 0..lanes { pose[joints[k]] = rotations[k] }
   } else {
-    for k, joint in joints {
-      invariant every done in 0..k { identical(pose[joints[done]], rotations[done]) }
-      invariant every other in 0..pose.size {
-        joints.has(other) or identical(pose[other], (old pose)[other])
-      }
-
-      pose[joint] = rotations[k]
-    }
+    for k, joint in joints { pose[joint] = rotations[k] }
   }
 }
 

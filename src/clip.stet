@@ -130,7 +130,6 @@ pub fn Clip.sample(self, frame: Int, edit pose: [Rotation]) {
 
   @put_constants(edit pose)
   if not @moving_joints.is_empty() { @tracks.sample(frame, @moving_joints, edit pose) }
-  prove every joint, rotation in pose { identical(rotation, @rotation(frame, joint)) }
 }
 
 // Like `sample`, for playing at any speed. At 2.25 the pose is a quarter of the way from frame 2 to
@@ -161,13 +160,7 @@ inline fn Clip.put_constants(self, edit pose: [Rotation]) {
 
   claim every constant in @constants { identical(pose[constant.joint], constant.rotation) }
 
-  for at, constant in @constants {
-    invariant every done in 0..at {
-      identical(pose[@constants[done].joint], @constants[done].rotation)
-    }
-
-    pose[constant.joint] = constant.rotation
-  }
+  for constant in @constants { pose[constant.joint] = constant.rotation }
 }
 
 // Like `sample`, but returns a new list.

@@ -128,7 +128,6 @@ pub fn measure(clip: Clip, animation: Animation, markers: [Marker]) -> Drift {
     spec before = total
     spec start = at * frames_per_batch
     spec end = min(start + frames_per_batch, clip.frame_count)
-    prove batch.counts(clip, animation, markers, start, end)
     total.add(batch)
     proof tallies_add_up(before, batch, total, clip, animation, markers, start, end)
   }
@@ -143,21 +142,7 @@ fn Tally.add(edit self, other: Tally) {
 
   claim is_sum(old self, other, self)
 
-  for index, distance in other.distances {
-    invariant @distances.size == other.distances.size
-    invariant every at in 0..@distances.size {
-      identical(
-        @distances[at],
-        if at < index {
-          max((old @distances)[at], other.distances[at])
-        } else {
-          (old @distances)[at]
-        },
-      )
-    }
-
-    @distances[index] = max(@distances[index], distance)
-  }
+  for index, distance in other.distances { @distances[index] = max(@distances[index], distance) }
 
   @chord_squared = max(@chord_squared, other.chord_squared)
   @breach_count += other.breach_count
@@ -184,8 +169,6 @@ simd fn measure_frames(
 
   // Each lane has a frame, and spare lanes repeat the last one.
   for row in 0..count.ceil_div(lanes) {
-    invariant poses.size == lanes * joint_count and distances.size == markers.size
-    invariant placed.size == joint_count and truly_placed.size == joint_count
     invariant breach_count >= 0
     invariant (breach_count == 0)
       == keeps_markers(clip, animation, markers, start, start + min(row * lanes, count))
@@ -239,23 +222,10 @@ simd fn measure_frames(
 fn sample_frames(clip: Clip, first: Size, used: Size, edit poses: [Rotation]) {
   proved require first + used <= clip.frame_count
 
-  spec joint_count = clip.skeleton.joints.size
   claim has_poses(poses, clip, first, used)
 
   for k in 0..used {
-    invariant has_poses(poses, clip, first, k)
-
-    spec before = poses
     clip.sample(first + k, edit poses.chunk(k, clip.skeleton.joints.size))
-    prove identical(poses[k * joint_count..k * joint_count + joint_count], clip.pose_at(first + k))
-    prove every done in 0..k {
-      identical(
-        poses[done * joint_count..done * joint_count + joint_count],
-        before[done * joint_count..done * joint_count + joint_count],
-      )
-    } by {
-      prove done * joint_count + joint_count <= k * joint_count
-    }
   }
 }
 
@@ -379,19 +349,6 @@ simd fn measure_markers(
 
   var breach_count = 0
   for index, marker in markers {
-    invariant breach_count >= 0
-    invariant (breach_count == 0)
-      == keeps_markers(clip, animation, markers[..index], start + first, start + first + used)
-    invariant every at in 0..markers.size {
-      every k in 0..lanes { grew((old distances)[at][k], distances[at][k]) }
-    }
-
-    invariant every at in 0..index {
-      every k in 0..used {
-        covers(distances[at][k], distance_at(clip, animation, markers[at], start + first + k))
-      }
-    }
-
     found = distances_of(marker, placed, truly_placed)
     prove every k in 0..used {
       identical(found[k], distance_at(clip, animation, marker, start + first + k))
@@ -419,13 +376,6 @@ inline fn distances_of(marker: Marker, placed: [Placements], truly_placed: [Plac
   (positions, true_positions) = (marker.positions(placed), marker.positions(truly_placed))
   var distances = [0.0; lanes]
   for k in 0..lanes {
-    invariant every done in 0..k {
-      identical(
-        distances[done],
-        (point_in(positions, done) - point_in(true_positions, done)).length(),
-      )
-    }
-
     distances[k] = (point_in(positions, k) - point_in(true_positions, k)).length()
   }
 
@@ -439,12 +389,7 @@ inline fn count_over(distances: Row, limits: [F64], used: Size) -> Int {
   claim result >= 0 and (result == 0) == every k in 0..used { distances[k] <= limits[k] }
 
   var count = 0
-  for k in 0..lanes {
-    invariant 0 <= count <= k
-      and (count == 0) == every done in 0..min(k, used) { distances[done] <= limits[done] }
-
-    count += Int(k < used and not (distances[k] <= limits[k]))
-  }
+  for k in 0..lanes { count += Int(k < used and not (distances[k] <= limits[k])) }
 
   count
 }
@@ -452,13 +397,7 @@ inline fn count_over(distances: Row, limits: [F64], used: Size) -> Int {
 inline fn raise(edit row: Row, next: fn(wide.Lane) -> F64) {
   claim every k in 0..lanes { identical(row[k], max((old row)[k], next(k))) }
 
-  for k in 0..lanes {
-    invariant every at in 0..lanes {
-      identical(row[at], if at < k { max((old row)[at], next(at)) } else { (old row)[at] })
-    }
-
-    row[k] = max(row[k], next(k))
-  }
+  for k in 0..lanes { row[k] = max(row[k], next(k)) }
 }
 
 fn largest(row: Row) -> F64 {

@@ -172,28 +172,10 @@ fn read_joint(edit input: Cursor) -> Joint {
     }
   }
 
-  spec bytes = input.rest
   parent_code = input.varint_size()
-  spec at_offset = input.rest
   x = F32.from_bits(input.le32())
   y = F32.from_bits(input.le32())
   z = F32.from_bits(input.le32())
-  prove every saved: Joint {
-    if (saved.parent else 0) >= 0 and saved_joint(saved).is_prefix_of(bytes) {
-      parent_code == (saved.parent else -1) + 1
-        and identical(vectors.vec3(x, y, z), saved.offset)
-        and input.rest == bytes[saved_joint(saved).size..]
-    }
-  } by {
-    count_reads_back(
-      bytes,
-      (saved.parent else -1) + 1,
-      saved_number(saved.offset.x) + saved_number(saved.offset.y) + saved_number(saved.offset.z),
-    )
-    number_reads_back(at_offset, 0, saved.offset.x)
-    number_reads_back(at_offset, 4, saved.offset.y)
-    number_reads_back(at_offset, 8, saved.offset.z)
-  }
 
   Joint {
     parent: if parent_code > 0 { parent_code - 1 } else { none },

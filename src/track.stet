@@ -148,10 +148,6 @@ pub proof fn stays_a_track(bytes: [u8], longer: [u8], frame_count: Int, spare: S
   require bytes.size + spare <= longer.size
 
   claim starts_with_track(longer, frame_count, spare)
-
-  prove if bytes.size >= keyed_header_size {
-    longer.load_le32(0) == bytes.load_le32(0) and longer.load_le64(12) == bytes.load_le64(12)
-  }
 }
 
 // There's a key at or before any frame, and its bits are among the track's.
@@ -160,6 +156,7 @@ pub proof fn finds_a_key(key_frames: u64, frame: Frame, key_bits: Size) {
   claim if key_frames & 1 == 1 { count >= 1 }
   claim count * key_bits <= key_frames.count_ones() * key_bits
 
+  // Each shift is easy by itself, and all of them at once take a long search.
   prove count <= key_frames.count_ones() by { cases frame }
 }
 

@@ -35,8 +35,6 @@ pub inline fn points_by_lane(make: fn(Lane) -> Point) -> Points {
 
   var points: Points = [[0.0; lanes]; 3]
   for k in 0..lanes {
-    invariant every done in 0..k { identical(point_in(points, done), make(done)) }
-
     point = make(k)
     (points[0][k], points[1][k], points[2][k]) = (point.x, point.y, point.z)
   }
@@ -49,8 +47,6 @@ pub inline fn turns_by_lane(make: fn(Lane) -> space.Quat<F64>) -> Turns {
 
   var turns: Turns = [[0.0; lanes]; 4]
   for k in 0..lanes {
-    invariant every done in 0..k { identical(turn_in(turns, done), make(done)) }
-
     [x, y, z, w] = make(k).parts
     (turns[0][k], turns[1][k], turns[2][k], turns[3][k]) = (x, y, z, w)
   }

@@ -86,16 +86,6 @@ spec fn has_track(
     }
 }
 
-proof fn blocks_stay(bytes: [u8], longer: [u8], bounds: [Int], track_count: Int, frame_count: Int) {
-  require bytes.is_prefix_of(longer), has_blocks(bytes, bounds, track_count, frame_count)
-
-  claim has_blocks(longer, bounds, track_count, frame_count)
-
-  prove every at in 0..bounds.size - 1 {
-    longer[bounds[at]..bounds[at + 1]] == bytes[bounds[at]..bounds[at + 1]]
-  }
-}
-
 proof fn segments_stay(
   bytes: [u8],
   longer: [u8],
@@ -107,18 +97,6 @@ proof fn segments_stay(
   require bytes.is_prefix_of(longer), has_segments(bytes, starts, bounds, track_count, frame_count)
 
   claim has_segments(longer, starts, bounds, track_count, frame_count)
-
-  prove every segment, own in bounds {
-    has_blocks(longer, own, track_count, min(frame_count - segment * segment_size, segment_size))
-  } by {
-    blocks_stay(
-      bytes,
-      longer,
-      own,
-      track_count,
-      min(frame_count - segment * segment_size, segment_size),
-    )
-  }
 }
 
 // Whether a byte of a block is one of a track's own in the columns.
@@ -199,9 +177,6 @@ proof fn track_stays(
 
   prove later.load_le32(shape_at(index, count)) == block.load_le32(shape_at(index, count))
   prove later.load_le64(key_frames_at(index)) == block.load_le64(key_frames_at(index))
-  if odd {
-    track.stays_a_track(block[start..], later[start..], frame_count, spare)
-  }
 }
 
 proof fn adds_a_track(
@@ -231,17 +206,7 @@ proof fn adds_a_track(
     track_stays(before, block, other, count, is_odd(odd, other), frame_count, 0)
   }
 
-  prove block.load_le16(start_at(index, count)) == headed.size
-  prove if index > 0 { block.load_le16(start_at(index - 1, count)) <= headed.size } by {
-    prove has_track(before, index - 1, count, is_odd(odd, index - 1), frame_count, 0)
-    prove block.load_le16(start_at(index - 1, count))
-      == before.load_le16(start_at(index - 1, count))
-  }
-
-  prove block.load_le32(shape_at(index, count)) == headed.load_le32(shape_at(index, count))
-  prove block.load_le64(key_frames_at(index)) == headed.load_le64(key_frames_at(index))
-  prove if not is_keyed { block[headed.size..] == stored }
-  prove has_track(block, index, count, not is_keyed, frame_count, 0)
+  prove if index > 0 { block.load_le16(start_at(index - 1, count)) <= headed.size }
 }
 
 proof fn finishes_a_block(built: [u8], block: [u8], count: Int, odd: u16, frame_count: Int) {
@@ -253,8 +218,6 @@ proof fn finishes_a_block(built: [u8], block: [u8], count: Int, odd: u16, frame_
 
   prove every index in 0..count {
     has_track(block, index, count, is_odd(odd, index), frame_count, 0)
-  } by {
-    track_stays(built, block, index, count, is_odd(odd, index), frame_count, 0)
   }
 }
 
@@ -314,8 +277,6 @@ proof fn Blocks.finds_block(self, frame: Int, number: Int) {
   spec own = @bounds[segment]
   spec frames = min(@frame_count - segment * segment_size, segment_size)
   spec unpadded = @bytes[..@bytes.size - padding_size]
-  prove has_blocks(unpadded, own, @track_count, frames)
-  prove 0 <= own[number] <= own[number + 1] <= unpadded.size
   block_can_be_sampled(
     unpadded[own[number]..own[number + 1]],
     block,
@@ -338,20 +299,11 @@ proof fn block_can_be_sampled(
   claim can_sample(padded, count, frame) and padded.load_le16(0) == block.size
   claim has_keys_in_order(padded[..block.size], count)
 
-  prove starts_with_block(block, count, frame_count, 0) and block.load_le16(0) == block.size
-  prove padded.load_le16(0) == block.load_le16(0) and padded.load_le16(2) == block.load_le16(2)
-
   spec odd = block.load_le16(2)
-  prove padded[..block.size] == block
-  prove every index in 0..count {
-    has_track(block, index, count, is_odd(odd, index), frame_count, 0)
-  }
 
-  prove has_keys_in_order(block, count)
   prove every index in 0..count {
     has_track(padded, index, count, is_odd(odd, index), frame + 1, padding_size)
   } by {
-    prove has_track(block, index, count, is_odd(odd, index), frame_count, 0)
     track_stays(block, padded, index, count, is_odd(odd, index), frame + 1, padding_size)
   }
 }
@@ -362,8 +314,6 @@ proof fn finds_track(block: [u8], count: Int, index: Int, frame: Int) {
   spec start = block.load_le16(start_at(index, count))
   claim start <= block.size
   claim if is_odd(block.load_le16(2), index) { track.can_read(block[start..], frame) }
-
-  prove has_track(block, index, count, is_odd(block.load_le16(2), index), frame + 1, padding_size)
 }
 
 proof fn odd_bits(odd: u16, count: TrackCount) {
@@ -372,8 +322,6 @@ proof fn odd_bits(odd: u16, count: TrackCount) {
   claim every k in 0..64 { has_bit(u64(odd), k) == (k < count and is_odd(odd, k)) }
   claim if odd.count_ones() >= count {
     every k in 0..count { is_odd(odd, k) }
-  } by {
-    cases count
   }
 }
 
@@ -395,9 +343,7 @@ proof fn key_is_in_block(block: [u8], count: TrackCount, index: Int, frame: Fram
   claim Int(u32(start) +% (first_key_bit(shape, key_frames, frame) >> 3)) + 16 <= block.size
 
   prove has_track(block, index, count, is_odd(block.load_le16(2), index), frame + 1, padding_size)
-  if is_odd(block.load_le16(2), index) {
-    prove first_key_bit(shape, key_frames, frame) == 0
-  } else {
+  if is_odd(block.load_le16(2), index) {} else {
     key_is_in_room(shape, key_frames, frame, block.size - padding_size - start)
   }
 }

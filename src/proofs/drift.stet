@@ -165,7 +165,6 @@ proof fn lane_has_distance(
     distance_at(clip, animation, marker, frame),
   )
 
-  prove animation.skeleton.order.has(marker.joint)
   prove identical(
     placement_in(placed[marker.joint], k),
     animation.skeleton.placement(clip.pose_at(frame), marker.joint),

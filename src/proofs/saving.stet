@@ -53,14 +53,4 @@ proof fn count_reads_back(bytes: [u8], count: Int, after: [u8]) {
 
   claim leb128.first(bytes) == count and leb128.end(bytes, 0) == leb128.encoding(count).size
   claim after.is_prefix_of(bytes[leb128.encoding(count).size..])
-
-  leb128.reads_back(bytes, u64(count))
-}
-
-proof fn number_reads_back(bytes: [u8], at: Size, number: F32) {
-  require at + 4 <= bytes.size, bytes[at..at + 4] == saved_number(number)
-
-  claim identical(F32.from_bits(bytes.load_le32(at)), number)
-
-  prove bytes.load_le32(at) == number.bits()
 }
