@@ -7,7 +7,7 @@ import parallel
 import extra/space
 import ./animation { Animation }
 import ./clip { Clip }
-import ./geometry { Point, Rotation }
+import ./geometry { Rotation }
 import ./marker { Marker }
 import ./skeleton { Skeleton }
 import ./wide { Placements, Row, lanes, placement_in, point_in, turn_in }
@@ -52,6 +52,10 @@ pub spec fn chord_squared_at(clip: Clip, animation: Animation, joint: Int, frame
 pub spec fn are_alike(clip: Clip, animation: Animation) -> Bool {
   clip.frame_count == animation.frame_count
     and clip.skeleton.joints.size == animation.skeleton.joints.size
+}
+
+pub spec fn can_measure(clip: Clip, animation: Animation, markers: [Marker]) -> Bool {
+  are_alike(clip, animation) and markers.all(marker => marker.makes_sense(animation))
 }
 
 // Every marker is within its own tolerance, and that of each plant, at the frames `start..end`.
@@ -143,7 +147,6 @@ fn Tally.add(edit self, other: Tally) {
   claim is_sum(old self, other, self)
 
   for index, distance in other.distances { @distances[index] = max(@distances[index], distance) }
-
   @chord_squared = max(@chord_squared, other.chord_squared)
   @breach_count += other.breach_count
 }
@@ -384,13 +387,13 @@ inline fn distances_of(marker: Marker, placed: [Placements], truly_placed: [Plac
 
 // Counts the first `used` distances that aren't within their limits.
 inline fn count_over(distances: Row, limits: [F64], used: Size) -> Int {
-  require limits.size == lanes, used <= lanes
+  require limits.size == lanes
+  proved require used <= lanes
 
   claim result >= 0 and (result == 0) == every k in 0..used { distances[k] <= limits[k] }
 
   var count = 0
   for k in 0..lanes { count += Int(k < used and not (distances[k] <= limits[k])) }
-
   count
 }
 
@@ -404,8 +407,4 @@ fn largest(row: Row) -> F64 {
   claim every number in row { covers(result, number) }
 
   row.max() else panic("a row isn't empty")
-}
-
-pub spec fn can_measure(clip: Clip, animation: Animation, markers: [Marker]) -> Bool {
-  are_alike(clip, animation) and markers.all(marker => marker.makes_sense(animation))
 }

@@ -83,7 +83,7 @@ fn write_constant(constant: Rotation?, edit out: List<u8>) {
   if constant is some(rotation) { track.write_rotation(rotation, edit out) }
 }
 
-// Checks each track's header, so that sampling needn't, but leaves the keys packed.
+// Checks each track, so that sampling needn't, but leaves the keys packed.
 pub fn Clip.from_bytes(bytes: [u8]) -> Clip fails Damaged {
   claim never panics
   claim every saved: Clip {
