@@ -579,6 +579,8 @@ inline fn track_in(block: [u8], index: Int, count: TrackCount) -> [u8] {
 inline fn odd_rotation(odd_track: [u8], frame: Frame) -> Rotation {
   proved require track.can_read(odd_track, frame)
 
+  // An importer's proof needs this, though ours takes it as given.
+  claim track.rotation_at(odd_track, frame) returns _
   claim identical(result, track.rotation_at(odd_track, frame))
 
   track.unkeyed_rotation_at(odd_track, frame) else wide_rotation(odd_track, frame)
@@ -589,6 +591,7 @@ simd fn wide_rotation(wide_track: [u8], frame: Frame) -> Rotation {
   proved require track.can_read(wide_track, frame)
 
   claim never panics
+  claim track.rotation_at(wide_track, frame) returns _
   claim identical(result, track.rotation_at(wide_track, frame))
 
   track.rotation_at(wide_track, frame)
