@@ -100,6 +100,12 @@ test "a plant is obeyed, and only costs precision near its own frames" {
   expect clipshrink.measure(clip, fork(), [later]).breach_count > 0
 }
 
+test "a plant that covers no frames doesn't keep a tremble from being frozen" {
+  trembling = animate(chain(2), 200, (_, frame) => turn(1e-5 * F64(frame).sin(), 0.0, 0.0))
+  foot = Marker { ..tip(1, 0.01), plants: [Plant { start: 5, end: 5, tolerance: 0.0 }] }
+  expect shrink(trembling, [foot]).constant_count() == 2
+}
+
 test "a long chain spends most of its tolerance, and no more" {
   tail = animate(chain(40), 70, (joint, frame) => {
     phase = 0.1 * F64(frame) + 0.3 * F64(joint)
