@@ -106,6 +106,32 @@ test "a plant that covers no frames doesn't keep a tremble from being frozen" {
   expect shrink(trembling, [foot]).constant_count() == 2
 }
 
+// Gives each frame the same tolerance as before, by a plant of its own, and adds some that change
+// nothing.
+fn respelled(marker: Marker, frame_count: Size, edit rng: random.Rng) -> Marker {
+  var plants = List<Plant>()
+  for frame, tolerance in marker.tolerances(0, frame_count) {
+    plants.push(Plant { start: frame, end: frame + 1, tolerance })
+  }
+
+  edge = rng.below(frame_count + 1)
+  plants.push(Plant { start: edge, end: edge, tolerance: 0.0 })
+  plants.push(Plant { start: 0, end: edge, tolerance: marker.tolerance })
+  rng.shuffle(edit plants)
+  Marker { ..marker, tolerance: F64.infinity(), plants }
+}
+
+test "a clip depends on each frame's tolerance, and not on how the plants spell it" (
+  motions: Motions,
+  frame_count: FrameCount,
+  seed: Int,
+) {
+  var rng = random.new(seed)
+  rig = rigs.random_rig(motions, frame_count, 1.0, edit rng)
+  others = rig.markers.map(marker => respelled(marker, frame_count, edit rng))
+  expect shrink(rig.animation, others).to_bytes() == shrink(rig.animation, rig.markers).to_bytes()
+}
+
 test "a long chain spends most of its tolerance, and no more" {
   tail = animate(chain(40), 70, (joint, frame) => {
     phase = 0.1 * F64(frame) + 0.3 * F64(joint)
