@@ -20,7 +20,7 @@ SPEC.md leaves these open. Each has the answer that the package gives today.
 - Drift is measured in F64s from the sampled rotations. A game that places its joints in F32s adds its own rounding.
 - Any tolerance from 0 to infinity is accepted. One that's too tight for keys keeps the joints above that marker exact, for the whole of each 64-frame segment that it touches.
 - If the search ever proposed a clip that's out of bounds, `shrink` would return one that keeps every bit, and so saves nothing. No input is known to do that.
-- Where plants overlap, the tightest applies. A plant that reaches outside the clip is refused.
+- Where plants overlap, the tightest applies. A plant that reaches outside the clip is refused, and one that covers no frames changes nothing.
 - A skeleton may have several roots, but needs at least one joint. An animation may have no frames.
 - A file with more than 2^53 frames is refused as malformed, since a time couldn't name them all. So is one that would sample as NaN at any frame.
 - Markers aren't stored in the clip.

@@ -90,7 +90,10 @@ pub fn Marker.tolerances(self, start: Size, count: Size) -> List<F64> {
 // No frame has a tighter tolerance than this.
 pub fn Marker.tightest_tolerance(self) -> F64 {
   var tightest = @tolerance
-  for plant in @plants { tightest = min(tightest, plant.tolerance) }
+  for plant in @plants {
+    if plant.start < plant.end { tightest = min(tightest, plant.tolerance) }
+  }
+
   tightest
 }
 
