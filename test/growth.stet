@@ -1,0 +1,60 @@
+// Expects the time to grow as the input does, and not as its square.
+
+import clipshrink { Animation, Clip, Joint, Marker, Plant, Skeleton }
+import cores
+import unix
+import vectors { vec3 }
+import extra/space
+
+data TooSteep { growth: F64 }
+
+const small_size = 16_000
+const factor = 16
+
+// A square would grow 256 times. This leaves room for an input that outgrows the cache.
+const max_growth = 48.0
+
+const repeats = 2
+
+type Input { animation: Animation, markers: List<Marker> }
+
+fn main() {
+  // One thread's CPU time is hardly changed by what else the machine is doing.
+  cores.at_most(1)
+  growth = cpu_time(planted(factor * small_size)) / cpu_time(planted(small_size))
+  Console.print("{factor} times the plants take {growth.to_fixed(0)} times as long")
+  if growth > max_growth { fail TooSteep { growth } }
+}
+
+fn planted(size: Size) -> Input {
+  plants = List.filled_by(size, start => Plant { start, end: start + 1, tolerance: 0.0001 })
+  Input { animation: swaying([none], size), markers: [Marker { ..tip(0), plants }] }
+}
+
+fn swaying(parents: [Int?], frame_count: Size) -> Animation {
+  joints = parents.map(parent => Joint { parent, offset: vec3(0.0, 0.1, 0.0) })
+  rotations = List.filled_by(joints.size * frame_count, at => {
+    angle = 0.3 * (0.05 * F64(at / joints.size)).sin()
+    space.Quat.from_rotation_vector(vec3(angle, 0.0, 0.0)).to_f32()
+  })
+
+  Animation.new(Skeleton.new(joints), rotations)
+}
+
+fn tip(joint: Int) -> Marker {
+  Marker { joint, offset: vec3(0.0, 0.1, 0.0), tolerance: 0.001 }
+}
+
+// The least that it takes to shrink, save, load and measure.
+fn cpu_time(input: Input) -> F64 {
+  var least = F64.infinity()
+  for _ in 0..repeats {
+    start = unix.Process.read_clock(:thread)
+    clip = Clip.from_bytes(clipshrink.shrink(input.animation, input.markers).to_bytes())
+    drift = clipshrink.measure(clip, input.animation, input.markers)
+    if drift.breach_count > 0 { panic("a shrunk clip is in bounds") }
+    least = min(least, F64(unix.Process.read_clock(:thread) - start))
+  }
+
+  least
+}
