@@ -6,9 +6,17 @@ import unix
 import vectors { vec3 }
 import extra/space
 
-data TooSteep { growth: F64 }
+// The ways in which an input can be large. Links are joints in one chain.
+table Dimension | small_size: Size {
+  frames        | 8000
+  links         | 2000
+  branches      | 1000
+  markers       | 2000
+  plants        | 16_000
+}
 
-const small_size = 16_000
+data TooSteep { dimension: Dimension, growth: F64 }
+
 const factor = 16
 
 // A square would grow 256 times. This leaves room for an input that outgrows the cache.
@@ -21,14 +29,31 @@ type Input { animation: Animation, markers: List<Marker> }
 fn main() {
   // One thread's CPU time is hardly changed by what else the machine is doing.
   cores.at_most(1)
-  growth = cpu_time(planted(factor * small_size)) / cpu_time(planted(small_size))
-  Console.print("{factor} times the plants take {growth.to_fixed(0)} times as long")
-  if growth > max_growth { fail TooSteep { growth } }
+  for dimension in Dimension.all {
+    size = dimension.small_size
+    growth = cpu_time(input_with(factor * size, dimension)) / cpu_time(input_with(size, dimension))
+    Console.print("{factor} times the {dimension.name} take {growth.to_fixed(0)} times as long")
+    if growth > max_growth { fail TooSteep { dimension, growth } }
+  }
 }
 
-fn planted(size: Size) -> Input {
-  plants = List.filled_by(size, start => Plant { start, end: start + 1, tolerance: 0.0001 })
-  Input { animation: swaying([none], size), markers: [Marker { ..tip(0), plants }] }
+fn input_with(size: Size, dimension: Dimension) -> Input {
+  match dimension {
+    :frames => Input { animation: swaying([none], size), markers: [tip(0)] }
+    :links => {
+      parents = List.filled_by(size, joint => if joint > 0 { some(joint - 1) } else { none })
+      Input { animation: swaying(parents, 2), markers: [tip(size - 1)] }
+    }
+    :branches => {
+      parents = List.filled_by(size, joint => if joint > 0 { some(0) } else { none })
+      Input { animation: swaying(parents, 2), markers: List.filled_by(size, joint => tip(joint)) }
+    }
+    :markers => Input { animation: swaying([none], 2), markers: List.filled(size, tip(0)) }
+    :plants => {
+      plants = List.filled_by(size, start => Plant { start, end: start + 1, tolerance: 0.0001 })
+      Input { animation: swaying([none], size), markers: [Marker { ..tip(0), plants }] }
+    }
+  }
 }
 
 fn swaying(parents: [Int?], frame_count: Size) -> Animation {
