@@ -8,7 +8,16 @@ fn breaches_after_shrinking(animation: Animation, markers: [Marker]) -> Int {
   claim succeeds == markers.all(marker => marker.makes_sense(animation))
   claim if succeeds { result == 0 }
 
-  clipshrink.measure(clipshrink.shrink(animation, markers, 0.1), animation, markers).breach_count
+  clip = clipshrink.shrink(animation, markers, 0.1)
+
+  // The same bits are only equal because offsets are finite.
+  prove every joint in animation.skeleton.joints { joint == joint } by {
+    prove joint.offset.is_finite()
+    prove joint.offset.x.is_finite() and joint.offset.y.is_finite() and joint.offset.z.is_finite()
+    prove joint.offset == joint.offset
+  }
+
+  clipshrink.measure(clip, animation, markers).breach_count
 }
 
 fn reloaded(animation: Animation, markers: [Marker]) -> Clip {
