@@ -9,6 +9,7 @@ import ./animation { Animation }
 import ./clip { Clip }
 import ./geometry { Rotation }
 import ./marker { Marker }
+import ./schedule { Schedule }
 import ./skeleton { Skeleton }
 import ./wide { Placements, Row, lanes, placement_in, point_in, turn_in }
 
@@ -109,9 +110,11 @@ pub fn measure(clip: Clip, animation: Animation, markers: [Marker]) -> Drift {
 
   claim is_measured(result, clip, animation, markers)
 
+  schedules = markers.map(marker => Schedule.new(marker, clip.frame_count))
   batches = parallel.filled_by(clip.frame_count.ceil_div(frames_per_batch), batch => {
     start = batch * frames_per_batch
-    measure_frames(clip, animation, markers, start, min(clip.frame_count - start, frames_per_batch))
+    count = min(clip.frame_count - start, frames_per_batch)
+    measure_frames(clip, animation, markers, schedules, start, count)
   })
 
   var total = Tally {
@@ -155,16 +158,18 @@ simd fn measure_frames(
   clip: Clip,
   animation: Animation,
   markers: [Marker],
+  schedules: [Schedule],
   start: Size,
   count: Size,
 ) -> Tally {
   proved require can_measure(clip, animation, markers)
+  proved require schedule.are_for(schedules, markers, clip.frame_count)
   proved require count <= frames_per_batch and start + count <= clip.frame_count
 
   claim result.counts(clip, animation, markers, start, start + count)
 
   joint_count = animation.skeleton.joints.size
-  tolerances = markers.map(marker => marker.tolerances(start, frames_per_batch))
+  tolerances = schedules.map(own => own.tolerances(start, frames_per_batch))
   var poses = List.filled(lanes * joint_count, space.Quat { parts: [F32(0); 4] })
   var placed = List<Placements>.filled(joint_count, [[0.0; lanes]; 7]), truly_placed = copy placed
   var distances = List.filled(markers.size, [0.0; lanes])

@@ -19,6 +19,7 @@ import ./geometry { Point }
 import ./judge { Judge }
 import ./marker { Marker }
 import ./rows
+import ./schedule { Schedule }
 import ./series { FrameCount, Series }
 import ./spread { Spread }
 import ./track { Track, segment_size }
@@ -28,6 +29,7 @@ import ./wide { Placements, Points, Turns, lanes, point_in, points_by_lane, turn
 type Job {
   animation: read Animation,
   markers: [Marker],
+  schedules: List<Schedule>,
   max_angle: F64,
   chains: Chains,
   constants: Constants,
@@ -69,7 +71,8 @@ pub fn shrunk_clip(animation: Animation, markers: [Marker], max_angle: F64) -> C
 
   chains = Chains.new(animation.skeleton, markers)
   frozen = constants.find(animation, markers, chains, max_angle)
-  job = Job { animation, markers, max_angle, chains, constants: frozen }
+  schedules = markers.map(marker => Schedule.new(marker, animation.frame_count))
+  job = Job { animation, markers, schedules, max_angle, chains, constants: frozen }
   segments = parallel.filled_by(animation.frame_count.ceil_div(segment_size), segment => {
     start = segment * segment_size
     job.segment_bytes(start, min(animation.frame_count - start, segment_size))
@@ -174,7 +177,7 @@ simd fn Segment.first_aims(self, start: Size) -> List<Aim> {
   for at, index in listed {
     edit aim = aims[at]
     aim.rank = @ranks[@job.markers[index].joint]
-    var tolerances = @job.markers[index].tolerances(start, @frame_count)
+    var tolerances = @job.schedules[index].tolerances(start, @frame_count)
     tolerances.grow_to(segment_size, tolerances[@frame_count - 1])
     (frozen_drift, rounding) = (@job.constants.drifts[index], @job.chains.rounding[index])
     for row in 0..row_count {

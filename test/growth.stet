@@ -22,7 +22,7 @@ const factor = 16
 // A square would grow 256 times. This leaves room for an input that outgrows the cache.
 const max_growth = 48.0
 
-const repeats = 2
+const repeats = 3
 
 type Input { animation: Animation, markers: List<Marker> }
 
