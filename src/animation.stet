@@ -21,6 +21,11 @@ pub fn Animation.new(take skeleton: Skeleton, take rotations: List<Rotation>) ->
     result.frame_count * result.skeleton.joints.size == (old rotations).size
   }
 
+  claim if succeeds { are_kept(result.rotations, old rotations) }
+  claim if (old rotations).size % (old skeleton).joints.size == 0 and can_scale(old rotations) {
+    succeeds
+  }
+
   joint_count = skeleton.joints.size
   if rotations.size % joint_count != 0 { fail :partial_frame }
   if scale_all(edit rotations) is some(at) {
@@ -30,12 +35,36 @@ pub fn Animation.new(take skeleton: Skeleton, take rotations: List<Rotation>) ->
   Animation { skeleton, frame_count: rotations.size / joint_count, rotations }
 }
 
+spec fn can_scale(rotations: [Rotation]) -> Bool {
+  every rotation in rotations { geometry.to_unit(rotation) is not none }
+}
+
+// Each rotation is where it was given, and at most has been scaled.
+spec fn are_kept(kept: [Rotation], given: [Rotation]) -> Bool {
+  kept.size == given.size and every at, rotation in kept {
+    identical(rotation, given[at]) or identical(some(rotation), geometry.to_unit(given[at]))
+  }
+}
+
 // Scales each rotation to a length of 1, or returns the position of the first that can't be.
 simd fn scale_all(edit rotations: [Rotation]) -> Size? {
+  claim are_kept(rotations, old rotations)
+  claim if can_scale(old rotations) { result is none }
+
   for first in 0..rotations.size by lanes {
+    invariant are_kept(rotations, old rotations)
+    invariant every later in first..rotations.size {
+      identical(rotations[later], (old rotations)[later])
+    }
+
     end = min(first + lanes, rotations.size)
     if end - first == lanes and are_plainly_units(rotations[first..end]) { continue }
     for at in first..end {
+      invariant are_kept(rotations, old rotations)
+      invariant every later in at..rotations.size {
+        identical(rotations[later], (old rotations)[later])
+      }
+
       rotations[at] = geometry.to_unit(rotations[at]) else return at
     }
   }
