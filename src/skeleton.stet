@@ -159,6 +159,7 @@ pub spec fn Skeleton.placement(self, pose: [Rotation], index: Int) -> Placement 
 pub fn Skeleton.place(self, pose: [Rotation], edit placements: [Placement]) {
   require pose.size == @joints.size, placements.size == @joints.size
 
+  claim never panics
   claim every index, placed in placements { identical(placed, @placement(pose, index)) }
 
   for at, index in @order {
