@@ -1,6 +1,7 @@
 import clipshrink
 import random
 import vectors { vec3 }
+import ../tests/plain
 import ../tests/rigs
 import ./geometry { Rotation }
 import ./marker { Plant }
@@ -104,4 +105,34 @@ test "measuring frames side by side gives the plain version's very numbers" (
   loose = clipshrink.shrink(rig.animation, [])
   expect measure(loose, rig.animation, rig.markers)
     == plain_measure(loose, rig.animation, rig.markers)
+}
+
+// The claims and `plain_measure` share geometry.stet with the code, and the matrices don't.
+test "a drift's distances and angle are those that matrices give" (
+  motions: Motions,
+  frames: u8,
+  seed: Int,
+) {
+  var rng = random.new(seed)
+  rigs.Rig { animation, markers } = rigs.random_rig(motions, frames, 1.0, edit rng)
+  loose = clipshrink.shrink(animation, [], 4.0 * rng.float())
+
+  var distances = List.filled(markers.size, 0.0), angle = 0.0
+  for frame in 0..loose.frame_count {
+    (pose, true_pose) = (loose.pose(frame), animation.pose(frame))
+    for index, marker in markers {
+      distance = plain.distance(animation.skeleton.joints, pose, true_pose, marker)
+      distances[index] = max(distances[index], distance)
+    }
+
+    for joint, rotation in pose {
+      angle = max(angle, plain.angle_between(rotation, true_pose[joint]))
+    }
+  }
+
+  drift = measure(loose, animation, markers)
+  for index, distance in distances { expect drift.distances[index].is_near(distance, 1e-12) }
+
+  // Near a half turn, the matrices only give half of an angle's digits.
+  expect drift.angle.is_near(angle, 1e-7)
 }
