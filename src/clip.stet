@@ -132,8 +132,9 @@ pub fn Clip.sample(self, frame: Int, edit pose: [Rotation]) {
   if not @moving_joints.is_empty() { @tracks.sample(frame, @moving_joints, edit pose) }
 }
 
-// Like `sample`, for playing at any speed. At 2.25 the pose is a quarter of the way from frame 2 to
-// frame 3. The tolerances only speak of whole frames, where this gives just what `sample` does.
+// Like `sample`, for playing at any speed. At 2.25 the pose is about a quarter of the way from
+// frame 2 to frame 3. The tolerances only speak of whole frames, where this gives just what
+// `sample` does.
 pub simd fn Clip.sample_between(self, time: F64, edit pose: [Rotation]) {
   require 0.0 <= time <= F64(@frame_count - 1), pose.size == @skeleton.joints.size
 
