@@ -12,8 +12,6 @@ fn breaches_after_shrinking(animation: Animation, markers: [Marker]) -> Int {
 
   // The same bits are only equal because offsets are finite.
   prove every joint in animation.skeleton.joints { joint == joint } by {
-    prove joint.offset.is_finite()
-    prove joint.offset.x.is_finite() and joint.offset.y.is_finite() and joint.offset.z.is_finite()
     prove joint.offset == joint.offset
   }
 

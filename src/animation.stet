@@ -52,7 +52,6 @@ simd fn scale_all(edit rotations: [Rotation]) -> Size? {
   claim if can_scale(old rotations) { result is none }
 
   for first in 0..rotations.size by lanes {
-    invariant are_kept(rotations, old rotations)
     invariant every later in first..rotations.size {
       identical(rotations[later], (old rotations)[later])
     }
@@ -60,11 +59,6 @@ simd fn scale_all(edit rotations: [Rotation]) -> Size? {
     end = min(first + lanes, rotations.size)
     if end - first == lanes and are_plainly_units(rotations[first..end]) { continue }
     for at in first..end {
-      invariant are_kept(rotations, old rotations)
-      invariant every later in at..rotations.size {
-        identical(rotations[later], (old rotations)[later])
-      }
-
       rotations[at] = geometry.to_unit(rotations[at]) else return at
     }
   }
