@@ -1,12 +1,7 @@
 # Notes
 
 ## Open questions
-SPEC.md leaves these open. Each has the answer that the package gives today.
-- **What protects a joint that moves no marker,** such as an unmarked head, or a forearm's twist? Judged by markers alone, it would be frozen. So every joint also stays within `max_angle` of its true rotation. That's 2 degrees unless the caller sets it, and at pi only the markers judge.
-- **Do joints also slide or scale?** No. SPEC.md gives only rotations, so each joint has a fixed offset from its parent. Root motion is the caller's to keep, and adding it moves the true and the shrunk markers alike.
-- **Is a planted foot's limit for the whole clip, or for some frames?** Either. Each marker has a tolerance, and may have a tighter one for any ranges of frames.
-- **Does the motion have to stay smooth?** No, each frame is judged by itself. So a joint can jump by up to twice its limit from one frame to the next. An unmarked head that turns 0.06 degrees a frame is held still for each 64 frames, and then jumps by 3.8 degrees. A marker or a smaller `max_angle` makes that smaller. The alternative is a limit on jumps, which would cost bytes.
-- **Should a bug in the search be loud?** It isn't. If the search ever proposed a clip that's out of bounds, `shrink` would return one that keeps every bit, and only its size would show it. No input is known to do that. The alternative is to panic.
+None.
 
 ## Rules that must always hold
 1. At every original frame, each marker is within its own tolerance of where I animated it.
@@ -15,8 +10,15 @@ SPEC.md leaves these open. Each has the answer that the package gives today.
 4. The clip has exactly my joint tree and my number of frames, also after it's saved and loaded.
 5. I can sample any frame, in any order, without unpacking the others, and I always get the same pose.
 6. A damaged file is refused, and never crashes my game.
+7. Unless I ask for something looser, no joint is ever more than a quarter of a degree from where I animated it, at any original frame.
+8. From one frame to the next, no joint turns more or less than I animated by over twice my angle limit, apart from the rounding of F64s. That's for any limit and any two neighboring frames, whether or not a marker sees the joint.
+9. If I give the angle myself, I get the same clip as before the default became a quarter of a degree.
 
 ## Other rules that a user would notice
+- `max_angle` is what protects a joint that moves no marker, such as an unmarked head or a forearm's twist, and what limits jumps. There's no separate setting for jumps. From pi up, only the markers judge.
+- Each marker has a tolerance for the whole clip. A planted foot's tighter limit is given for ranges of frames.
+- If the search's clip is ever out of bounds, `shrink` returns one that keeps every bit, and only its size shows it. A large clip that's right is better than a failed export.
+- Joints don't scale, and each has a fixed offset from its parent. Root motion is the caller's to keep, and adding it moves the true and the shrunk markers alike.
 - A quaternion that doesn't have a length of 1 is scaled to it, and the result, as F32s, counts as the true rotation. One that's 0 or isn't finite is refused.
 - A sampled quaternion may have the opposite sign to the one that was given, which is the same rotation.
 - Drift is measured in F64s from the sampled rotations. A game that places its joints in F32s adds its own rounding.
