@@ -102,7 +102,7 @@ test "measuring frames side by side gives the plain version's very numbers" (
 ) {
   var rng = random.new(seed)
   rig = rigs.random_rig(motions, frames, 1.0, edit rng)
-  loose = clipshrink.shrink(rig.animation, [])
+  loose = clipshrink.shrink(rig.animation, [], rigs.two_degrees)
   expect measure(loose, rig.animation, rig.markers)
     == plain_measure(loose, rig.animation, rig.markers)
 }

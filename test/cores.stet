@@ -15,6 +15,9 @@ const frame_counts = [1, 64, 65, 600]
 // A race needn't show on every run.
 const repeats = 3
 
+// This is loose enough to let the markers and plants decide the savings.
+const max_angle: F64 = F64(2.0).to_radians()
+
 fn main() {
   if cores.count() == 1 and Env.get("SKIP_FILE") is some(path) {
     return io.save("{path}", "this machine has only one core")
@@ -38,6 +41,6 @@ fn main() {
 fn answer(frame_count: Size) -> Answer {
   humanoid.Take { joints, rotations, markers } = humanoid.capture(frame_count, frame_count)
   animation = Animation.new(Skeleton.new(joints), rotations)
-  clip = clipshrink.shrink(animation, markers)
+  clip = clipshrink.shrink(animation, markers, max_angle)
   Answer { bytes: clip.to_bytes(), drift: clipshrink.measure(clip, animation, markers) }
 }

@@ -24,6 +24,9 @@ const max_growth = 48.0
 
 const repeats = 3
 
+// This is loose enough to let the markers and plants decide the savings.
+const max_angle: F64 = F64(2.0).to_radians()
+
 type Input { animation: Animation, markers: List<Marker> }
 
 fn main() {
@@ -75,7 +78,7 @@ fn cpu_time(input: Input) -> F64 {
   var least = F64.infinity()
   for _ in 0..repeats {
     start = unix.Process.read_clock(:thread)
-    clip = Clip.from_bytes(clipshrink.shrink(input.animation, input.markers).to_bytes())
+    clip = Clip.from_bytes(clipshrink.shrink(input.animation, input.markers, max_angle).to_bytes())
     drift = clipshrink.measure(clip, input.animation, input.markers)
     if drift.breach_count > 0 { panic("a shrunk clip is in bounds") }
     least = min(least, F64(unix.Process.read_clock(:thread) - start))

@@ -8,6 +8,9 @@ import ../demo/walker
 data TooLarge { ratio: F64 }
 data OutOfBounds { breach_count: Int }
 
+// This is loose enough to let the markers decide the savings.
+const max_angle: F64 = F64(2.0).to_radians()
+
 fn main() {
   // Frame numbers here don't fit in 16 bits.
   walk = walker.walker(70_000)
@@ -37,7 +40,7 @@ fn rope(joint_count: Size, frame_count: Size) -> Animation {
 }
 
 fn round_trip(animation: Animation, markers: [Marker], min_ratio: F64) {
-  bytes = clipshrink.shrink(animation, markers).to_bytes()
+  bytes = clipshrink.shrink(animation, markers, max_angle).to_bytes()
   ratio = F64(16 * animation.rotations.size) / F64(bytes.size)
   Console.print("{animation.frame_count} frames are {ratio.to_fixed(1)} times smaller")
   if ratio < min_ratio { fail TooLarge { ratio } }

@@ -5,11 +5,11 @@ import crc
 import random
 import ../bench/library/humanoid
 import ../demo/walker { walker }
-import ./rigs { Motion }
+import ./rigs { Motion, two_degrees }
 
 // Covers the saved bytes, the poses at frames and between them, and the measured drift.
 fn checksum(animation: Animation, markers: [Marker]) -> u32 {
-  bytes = shrink(animation, markers).to_bytes()
+  bytes = shrink(animation, markers, two_degrees).to_bytes()
   clip = Clip.from_bytes(bytes)
   var answers = copy bytes, pose = clip.pose(0)
   for step in 0..=4 * (clip.frame_count - 1) by 3 {

@@ -6,6 +6,9 @@ import vectors { Vec3, vec3 }
 import extra/space
 import ../src/track { Track }
 
+// A `max_angle` that's loose enough to let markers and plants decide the savings.
+pub const two_degrees: F64 = F64(2.0).to_radians()
+
 pub fn turn(x: F64, y: F64, z: F64) -> Rotation {
   space.Quat.from_rotation_vector(vec3(x, y, z)).to_f32()
 }

@@ -4,7 +4,7 @@ import leb128
 import random
 import ../src/clip { assemble }
 import ../src/track { Grid, Keys, Track, Width }
-import ./rigs { Motion, animate, chain, packed, tip, turn }
+import ./rigs { Motion, animate, chain, packed, tip, turn, two_degrees }
 
 type Motions = List<Motion> where 1 <= it.size <= 8
 
@@ -25,7 +25,7 @@ fn sample_bytes() -> List<u8> {
   })
 
   plants: List<Plant> = [Plant { start: 65, end: 66, tolerance: 0.0 }]
-  shrink(animation, [Marker { ..tip(2, 0.01), plants }]).to_bytes()
+  shrink(animation, [Marker { ..tip(2, 0.01), plants }], two_degrees).to_bytes()
 }
 
 fn with_checksum(bytes: [u8]) -> List<u8> { concat([bytes, crc.crc32(0, bytes).le_bytes()]) }
@@ -46,7 +46,7 @@ test "a loaded clip has the same tree, frames and poses" (
 ) {
   var rng = random.new(seed)
   rig = rigs.random_rig(motions, frame_count, 1.0, edit rng)
-  clip = shrink(rig.animation, rig.markers)
+  clip = shrink(rig.animation, rig.markers, two_degrees)
   loaded = Clip.from_bytes(clip.to_bytes())
   expect loaded.skeleton.joints == rig.animation.skeleton.joints
     and loaded.frame_count == frame_count

@@ -5,7 +5,7 @@ import vectors { vec3 }
 import extra/space
 import ../src/search
 import ./plain { expect_faithful }
-import ./rigs { Motion, animate, chain, tip, turn }
+import ./rigs { Motion, animate, chain, tip, turn, two_degrees }
 
 type Motions = List<Motion> where 1 <= it.size <= 8
 type FrameCount = Int where 0 <= it <= 140
@@ -49,12 +49,12 @@ test "the frame count is kept at the edges of a segment" {
   frame_count = each(0, 1, 2, 63, 64, 65, 66, 128, 129)
   waving =
     animate(chain(2), frame_count, (joint, frame) => turn(F64(frame + joint).sin(), 0.2, 0.0))
-  expect_faithful(shrink(waving, [tip(1, 0.01)]), waving, [tip(1, 0.01)])
+  expect_faithful(shrink(waving, [tip(1, 0.01)], two_degrees), waving, [tip(1, 0.01)], two_degrees)
 }
 
 test "a tolerance of 0 gives back the very same rotations" {
   waving = animate(chain(3), 70, (joint, frame) => turn(F64(frame * joint).sin(), 0.2, 0.0))
-  clip = shrink(waving, [tip(2, 0.0)])
+  clip = shrink(waving, [tip(2, 0.0)], two_degrees)
   for frame in 0..70 { expect clip.pose(frame) == waving.pose(frame) }
 }
 
@@ -84,17 +84,17 @@ fn fork() -> Animation {
 
 test "a saving on a parent is rejected for the sake of any one descendant" {
   (near, far) = (tip(1, 0.01), tip(3, 0.001))
-  for_near = shrink(fork(), [near])
+  for_near = shrink(fork(), [near], two_degrees)
   expect clipshrink.measure(for_near, fork(), [far]).distances[0] > 0.01
 
   markers = each([near, far], [far, near])
-  expect_faithful(shrink(fork(), markers), fork(), markers)
+  expect_faithful(shrink(fork(), markers, two_degrees), fork(), markers, two_degrees)
 }
 
 test "a plant is obeyed, and only costs precision near its own frames" {
   foot = Marker { ..tip(3, 0.01), plants: [Plant { start: 50, end: 80, tolerance: 0.0001 }] }
-  clip = shrink(fork(), [foot])
-  expect_faithful(clip, fork(), [foot])
+  clip = shrink(fork(), [foot], two_degrees)
+  expect_faithful(clip, fork(), [foot], two_degrees)
 
   later = Marker { ..tip(3, 1.0), plants: [Plant { start: 80, end: 128, tolerance: 0.005 }] }
   expect clipshrink.measure(clip, fork(), [later]).breach_count > 0
@@ -103,7 +103,7 @@ test "a plant is obeyed, and only costs precision near its own frames" {
 test "a plant that covers no frames doesn't keep a tremble from being frozen" {
   trembling = animate(chain(2), 200, (_, frame) => turn(1e-5 * F64(frame).sin(), 0.0, 0.0))
   foot = Marker { ..tip(1, 0.01), plants: [Plant { start: 5, end: 5, tolerance: 0.0 }] }
-  expect shrink(trembling, [foot]).constant_count() == 2
+  expect shrink(trembling, [foot], two_degrees).constant_count() == 2
 }
 
 // Gives each frame the same tolerance as before, by a plant of its own, and adds some that change
@@ -129,7 +129,8 @@ test "a clip depends on each frame's tolerance, and not on how the plants spell 
   var rng = random.new(seed)
   rig = rigs.random_rig(motions, frame_count, 1.0, edit rng)
   others = rig.markers.map(marker => respelled(marker, frame_count, edit rng))
-  expect shrink(rig.animation, others).to_bytes() == shrink(rig.animation, rig.markers).to_bytes()
+  expect shrink(rig.animation, others, two_degrees).to_bytes()
+    == shrink(rig.animation, rig.markers, two_degrees).to_bytes()
 }
 
 test "a long chain spends most of its tolerance, and no more" {
@@ -138,8 +139,8 @@ test "a long chain spends most of its tolerance, and no more" {
     turn(0.1 * phase.sin(), 0.05 * (0.6 * phase).cos(), 0.1 * (1.3 * phase).sin())
   })
 
-  clip = shrink(tail, [tip(39, 0.01)])
-  expect_faithful(clip, tail, [tip(39, 0.01)])
+  clip = shrink(tail, [tip(39, 0.01)], two_degrees)
+  expect_faithful(clip, tail, [tip(39, 0.01)], two_degrees)
   expect clipshrink.measure(clip, tail, [tip(39, 0.01)]).distances[0] > 0.009
 }
 
@@ -163,7 +164,7 @@ test "bones of wildly different lengths stay in bounds" {
     (joint, frame) => turn((0.1 * F64(frame + joint)).sin(), 0.2, 0.0),
   )
   markers = [tip(1, each(5e-324, 1e-3, 1e300))]
-  expect_faithful(shrink(waving, markers), waving, markers)
+  expect_faithful(shrink(waving, markers, two_degrees), waving, markers, two_degrees)
 }
 
 test "a joint that makes half turns from frame to frame stays in bounds" {
@@ -182,7 +183,8 @@ test "a joint that makes half turns from frame to frame stays in bounds" {
 test "a tremble at the end of a vast bone isn't taken to move nothing" {
   far = Skeleton.new([Joint { parent: none, offset: vec3(1e30, 0.0, 0.0) }])
   trembling = animate(far, 20, (_, frame) => turn(0.01 * F64(frame).sin(), 0.0, 0.0))
-  expect_faithful(shrink(trembling, [tip(0, 0.001)]), trembling, [tip(0, 0.001)])
+  markers = [tip(0, 0.001)]
+  expect_faithful(shrink(trembling, markers, two_degrees), trembling, markers, two_degrees)
 }
 
 test "a refusal says what's wrong, and where" {

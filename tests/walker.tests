@@ -1,12 +1,13 @@
 import clipshrink { Marker, shrink }
 import ../demo/walker { walker }
 import ./plain { expect_faithful }
+import ./rigs { two_degrees }
 
 // A search that saved nothing would keep every rule, so this also holds it to a size.
 test "a whole character stays in bounds, in under a sixteenth of the space" {
   walk = walker(600)
-  clip = shrink(walk.animation, walk.markers)
-  expect_faithful(clip, walk.animation, walk.markers)
+  clip = shrink(walk.animation, walk.markers, two_degrees)
+  expect_faithful(clip, walk.animation, walk.markers, two_degrees)
   expect clip.to_bytes().size * 16 < 16 * walk.animation.rotations.size
 }
 
@@ -17,7 +18,8 @@ test "plants cost less than being that strict at every frame" {
     Marker { ..marker, tolerance: marker.plants.first()?.tolerance else marker.tolerance }
   })
 
-  sizes =
-    [loose, walk.markers, strict].map(markers => shrink(walk.animation, markers).to_bytes().size)
+  sizes = [loose, walk.markers, strict].map(
+    markers => shrink(walk.animation, markers, two_degrees).to_bytes().size
+  )
   expect sizes[0] < sizes[1] < sizes[2]
 }
