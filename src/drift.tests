@@ -132,7 +132,5 @@ test "a drift's distances and angle are those that matrices give" (
 
   drift = measure(loose, animation, markers)
   for index, distance in distances { expect drift.distances[index].is_near(distance, 1e-12) }
-
-  // Near a half turn, the matrices only give half of an angle's digits.
-  expect drift.angle.is_near(angle, 1e-7)
+  expect drift.angle.is_near(angle, 1e-12)
 }

@@ -1,8 +1,11 @@
-// The rules of SPEC.md, written out slowly with matrices. Only the sampler is the package's.
+// The rules of NOTES.md, written out slowly with matrices. Only the sampler is the package's.
 
 import clipshrink { Animation, Clip, Joint, Marker, Offset, Rotation }
 
 type Triple = [F64; 3]
+
+// What the rounding of F64s may add to the difference between two steps, in radians.
+const step_rounding = 1e-14
 
 fn triple(offset: Offset) -> Triple { [F64(offset.x), F64(offset.y), F64(offset.z)] }
 
@@ -35,11 +38,16 @@ pub fn distance(joints: [Joint], pose: [Rotation], true_pose: [Rotation], marker
   [0, 1, 2].sum(axis => (a[axis] - b[axis]).powi(2)).sqrt()
 }
 
-// Two rotations' matrices differ by sqrt(8) * sin(angle / 2).
+// The cross products of two matrices' rows add up to a length of 2 * sin(angle), and their dot
+// products to 1 + 2 * cos(angle). Together those are precise at any angle, even a half turn.
 pub fn angle_between(a: Rotation, b: Rotation) -> F64 {
   (from, to) = (matrix_rows(a), matrix_rows(b))
-  squared = [0, 1, 2].sum(row => [0, 1, 2].sum(k => (from[row][k] - to[row][k]).powi(2)))
-  2.0 * min((squared / 8.0).sqrt(), 1.0).asin()
+  crossed = [(1, 2), (2, 0), (0, 1)].sum(((i, j)) => {
+    [0, 1, 2].sum(row => from[row][i] * to[row][j] - from[row][j] * to[row][i]).powi(2)
+  })
+
+  dotted = [0, 1, 2].sum(row => [0, 1, 2].sum(k => from[row][k] * to[row][k]))
+  crossed.sqrt().atan2(dotted - 1.0)
 }
 
 pub fn expect_faithful(
@@ -66,4 +74,23 @@ pub fn expect_faithful(
       expect rotation.parts.sum(part => part * part).is_near(1.0, 2e-6)
     }
   }
+
+  expect largest_jump(clip, animation) <= 2.0 * max_angle + step_rounding
+}
+
+// A step is the angle between a joint's rotations at two neighboring frames. This is the most that
+// any sampled step is over or under the true one.
+pub fn largest_jump(clip: Clip, animation: Animation) -> F64 {
+  var largest = 0.0
+  for frame in 1..animation.frame_count {
+    (before, after) = (clip.pose(frame - 1), clip.pose(frame))
+    (truly_before, truly_after) = (animation.pose(frame - 1), animation.pose(frame))
+    for joint in 0..after.size {
+      step = angle_between(before[joint], after[joint])
+      true_step = angle_between(truly_before[joint], truly_after[joint])
+      largest = max(largest, (step - true_step).abs())
+    }
+  }
+
+  largest
 }
