@@ -27,11 +27,12 @@ pub type Drift = drift.Drift
 pub type Problem = problem.Problem
 pub type JointAtFrame = problem.JointAtFrame
 
-pub const default_max_angle: F64 = F64(2.0).to_radians()
+pub const default_max_angle: F64 = F64(0.25).to_radians()
 
 // Returns a compact clip in which every marker is within its tolerance at every frame. No joint is
 // more than `max_angle` radians from its true rotation either, which protects the motion that no
-// marker shows, such as a bone's twist. It only fails for markers or an angle that make no sense.
+// marker shows, such as a bone's twist. So a joint's step from one frame to the next is within
+// twice `max_angle` of its true step. It only fails for markers or an angle that make no sense.
 pub fn shrink(animation: Animation, markers: [Marker], max_angle: F64 = default_max_angle) -> Clip
     fails Problem {
   claim if succeeds { drift.is_faithful(result, animation, markers, max_angle) }

@@ -1,6 +1,6 @@
 // The search, written out one joint and one frame at a time, and compared with the tuned one.
 
-import clipshrink { Animation, Marker, Point, Rotation, Skeleton, shrink }
+import clipshrink { Animation, Marker, Point, Rotation, Skeleton, default_max_angle, shrink }
 import math { pi }
 import random
 import extra/space
@@ -118,7 +118,8 @@ test "any rig gets the plain search's very bytes" (
 ) {
   var rng = random.new(seed)
   scale = [1.0, 1.0, 100.0, 1e-30, 1e30][rng.below(5)]
-  max_angle = [two_degrees, two_degrees, 0.0, 1e-5, 0.001, 0.3, 2.0, pi][rng.below(8)]
+  angles = [two_degrees, two_degrees, default_max_angle, 0.0, 1e-5, 0.001, 0.3, 2.0, pi]
+  max_angle = angles[rng.below(angles.size)]
   rig = rigs.random_rig(motions, frame_count, scale, edit rng)
   expect shrink(rig.animation, rig.markers, max_angle).to_bytes()
     == plain_bytes(rig.animation, rig.markers, max_angle)
@@ -127,7 +128,7 @@ test "any rig gets the plain search's very bytes" (
 test "so does a captured humanoid" {
   capture = humanoid.capture(100, each(1, 2))
   animation = Animation.new(Skeleton.new(capture.joints), capture.rotations)
-  max_angle = each(two_degrees, pi)
+  max_angle = each(default_max_angle, two_degrees, pi)
   expect shrink(animation, capture.markers, max_angle).to_bytes()
     == plain_bytes(animation, capture.markers, max_angle)
 }

@@ -18,7 +18,8 @@ table Units   | scale: F64 {
 }
 
 table Strictness | max_angle: F64 {
-  usual          | 0.035
+  usual          | default_max_angle
+  loose          | 0.035
   tight          | 1e-5
   lossless       | 0.0
   wide           | 2.0

@@ -33,6 +33,31 @@ fn expect_no_step_over(limit: F64, clip: Clip) {
   for frame in 1..clip.frame_count { expect turned_between(clip, frame - 1, frame) <= limit }
 }
 
+test "the angle that's left out is a quarter of a degree" {
+  expect clipshrink.default_max_angle == degrees(0.25)
+  expect shrink(gentle_nod(), []).to_bytes() == shrink(gentle_nod(), [], degrees(0.25)).to_bytes()
+}
+
+test "a slow turn that no marker sees doesn't pop" {
+  markers: List<Marker> = if each(false, true) { [on_axis] } else { [] }
+  clip = shrink(slow_turn(), markers)
+  expect_faithful(clip, slow_turn(), markers, degrees(0.25))
+  expect_no_step_over(degrees(0.56), clip)
+}
+
+test "a gentle nod doesn't vanish" {
+  clip = shrink(gentle_nod(), [])
+  expect_faithful(clip, gentle_nod(), [], degrees(0.25))
+  expect clip.constant_count() == 0
+  expect degrees(2.5) <= turned_between(clip, 30, 90) <= degrees(3.5)
+}
+
+test "a tremble is still found constant" {
+  trembling = lone_joint(600, frame => turn(0.0, degrees([0.02, -0.02][frame % 2]), 0.0))
+  clip = shrink(trembling, [])
+  expect clip.constant_count() == 1 and clip.to_bytes().size == 42
+}
+
 // A joint can be held for a segment if it turns by up to twice the angle in those 64 frames. These
 // speeds are on both sides of that.
 test "a slow turn keeps its steps at any angle, whether or not a marker sees it" (seed: Int) {
