@@ -141,21 +141,34 @@ proof fn a_parent_comes_first(order: [Int], joints: [Joint], child: Int, parent:
 
 spec fn position(order: [Int], joint: Int) -> Int { order.find(joint) else order.size }
 
+pub spec fn Skeleton.fixed_offsets(self) -> [Offset] { @joints.map(joint => joint.offset) }
+
 // Where a pose puts a joint: by its own rotation and offset, and then by those of each ancestor.
-pub spec fn Skeleton.placement(self, pose: [Rotation], index: Int) -> Placement {
-  require 0 <= index < @joints.size, pose.size == @joints.size
+pub spec fn Skeleton.placement_with_offsets(
+  self,
+  pose: [Rotation],
+  offsets: [Offset],
+  index: Int,
+) -> Placement {
+  require 0 <= index < @joints.size, pose.size == @joints.size, offsets.size == @joints.size
   decreases position(@order, index)
 
-  joint = @joints[index]
-  local = space.Pose { turn: geometry.widen(pose[index]), at: joint.offset.to_f64() }
-  if joint.parent is some(parent) {
-    geometry.carried_by(@placement(pose, parent), local)
+  local = space.Pose { turn: geometry.widen(pose[index]), at: offsets[index].to_f64() }
+  if @joints[index].parent is some(parent) {
+    geometry.carried_by(@placement_with_offsets(pose, offsets, parent), local)
   } else {
     local
   }
 }
 
+pub spec fn Skeleton.placement(self, pose: [Rotation], index: Int) -> Placement {
+  require 0 <= index < @joints.size, pose.size == @joints.size
+
+  @placement_with_offsets(pose, @fixed_offsets(), index)
+}
+
 // Works out where each joint is in the character's space, from each one's rotation in its parent's.
+// It ignores sliding, and gives each joint its fixed offset.
 pub fn Skeleton.place(self, pose: [Rotation], edit placements: [Placement]) {
   require pose.size == @joints.size, placements.size == @joints.size
 
@@ -165,14 +178,42 @@ pub fn Skeleton.place(self, pose: [Rotation], edit placements: [Placement]) {
   for at, index in @order {
     invariant every done in @order[..at] { identical(placements[done], @placement(pose, done)) }
 
-    joint = @joints[index]
-    local = space.Pose { turn: geometry.widen(pose[index]), at: joint.offset.to_f64() }
-    placements[index] = if joint.parent is some(parent) {
-      geometry.carried_by(placements[parent], local)
-    } else {
-      local
-    }
+    placements[index] = @joints[index].placed(pose[index], @joints[index].offset, placements)
   }
+}
+
+// Like `place`, with each joint's offset taken from `offsets`.
+pub fn Skeleton.place_with_offsets(
+  self,
+  pose: [Rotation],
+  offsets: [Offset],
+  edit placements: [Placement],
+) {
+  require pose.size == @joints.size, offsets.size == @joints.size, placements.size == @joints.size
+
+  claim never panics
+  claim every index, placed in placements {
+    identical(placed, @placement_with_offsets(pose, offsets, index))
+  }
+
+  for at, index in @order {
+    invariant every done in @order[..at] {
+      identical(placements[done], @placement_with_offsets(pose, offsets, done))
+    }
+
+    placements[index] = @joints[index].placed(pose[index], offsets[index], placements)
+  }
+}
+
+// The joint's parent has to have been placed.
+inline fn Joint.placed(
+  self,
+  rotation: Rotation,
+  offset: Offset,
+  placements: [Placement],
+) -> Placement {
+  local = space.Pose { turn: geometry.widen(rotation), at: offset.to_f64() }
+  if @parent is some(parent) { geometry.carried_by(placements[parent], local) } else { local }
 }
 
 // One step of `place`, with a pose in each lane. The joint's parent has to have been placed.

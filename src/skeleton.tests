@@ -52,3 +52,14 @@ test "a parent's turn carries its children with it" {
   expect (placements[2].at - vec3(1.0, 1.0, 0.0)).length() < 1e-12
   expect (placements[0].at - vec3(0.0, 1.0, 0.0)).length() < 1e-12
 }
+
+test "an offset that's given replaces the fixed one, in the parent's space" {
+  arm = Skeleton.new(with_parents([1, none]))
+  quarter_turn = space.Quat.from_axis_angle(vec3(0.0, 0.0, 1.0), pi / 2.0) else panic("has an axis")
+  offsets: List<Offset> = [vec3(3.0, 0.0, 0.0), vec3(0.0, 0.0, 5.0)]
+  var placements = List.filled(2, space.Pose<F64>.identity())
+  arm.place_with_offsets(List.filled(2, quarter_turn.to_f32()), offsets, edit placements)
+
+  expect placements[1].at == vec3(0.0, 0.0, 5.0)
+  expect (placements[0].at - vec3(0.0, 3.0, 5.0)).length() < 1e-12
+}
