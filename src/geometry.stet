@@ -52,6 +52,24 @@ pub inline fn between(from: Rotation, to: Rotation, fraction: F32) -> Rotation {
   scale_to_unit(by_part(part => from.parts[part] * (1.0 - fraction) + near[part] * fraction))
 }
 
+// Returns the offset that's a fraction of the way along the straight line from one to another.
+pub inline fn offset_between(from: Offset, to: Offset, fraction: F64) -> Offset {
+  claim if from.is_finite() and to.is_finite() and 0.0 <= fraction <= 1.0 { result.is_finite() }
+
+  vectors.vec3(
+    part_between(from.x, to.x, fraction),
+    part_between(from.y, to.y, fraction),
+    part_between(from.z, to.z, fraction),
+  )
+}
+
+// In F64s this can't overflow, and its rounding is too small to move a part that doesn't change.
+pub inline fn part_between(from: F32, to: F32, fraction: F64) -> F32 {
+  claim if from.is_finite() and to.is_finite() and 0.0 <= fraction <= 1.0 { result.is_finite() }
+
+  F32(F64(from) * (1.0 - fraction) + F64(to) * fraction)
+}
+
 // This gives just what `a.times(b)` does, but can be vectorized across lanes.
 pub inline fn product<T: Float>(a: space.Quat<T>, b: space.Quat<T>) -> space.Quat<T> {
   [ax, ay, az, aw] = a.parts

@@ -11,3 +11,16 @@ test "a parent carries its child just as extra/space says" (seed: Int) {
   (parent, local) = (random_placement(edit rng), random_placement(edit rng))
   expect carried_by(parent, local) == parent.times(local)
 }
+
+test "a blend of offsets is exact at its ends, and where a part doesn't change" (
+  a: F32,
+  b: F32,
+  along: u32,
+) {
+  if not (a.is_finite() and b.is_finite()) { return }
+
+  fraction = F64(along) / F64(u32.max_value())
+  expect part_between(a, b, 0.0) == a and part_between(a, b, 1.0) == b
+  expect part_between(a, a, fraction) == a
+  expect min(a, b) <= part_between(a, b, fraction) <= max(a, b)
+}
