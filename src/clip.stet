@@ -2,9 +2,10 @@
 //
 // A joint that never moves has one rotation for the whole clip. The others have a track in each
 // segment of 64 frames. A segment's tracks lie together and need nothing from any other segment, so
-// a pose is read from a few neighboring cache lines.
+// a pose is read from a few neighboring cache lines. A sliding joint's offsets are kept apart from
+// those, so that they cost nothing to a game that only samples rotations.
 
-part saving, proofs/saving
+part saving, sliding, proofs/saving
 
 import crc
 import cursor { Cursor }
@@ -12,8 +13,9 @@ import leb128
 import vectors
 import extra/space
 import ./blocks { Blocks }
-import ./geometry { Rotation }
+import ./geometry { Offset, Rotation }
 import ./skeleton { Joint, Skeleton }
+import ./stored_offsets { StoredOffsets }
 import ./track
 
 // A time is an F64, which can't tell later frames apart. No animation has room for so many.
@@ -28,10 +30,15 @@ pub type Clip {
   // The joints that have tracks, in the order that each segment stores them.
   moving_joints: List<Int>,
   tracks: Blocks,
+  // Each joint's offsets, or none if it doesn't slide. The list ends at the last one that does.
+  slides: List<StoredOffsets?>,
 }
   claim @frame_count <= max_frame_count
   claim @tracks.frame_count == @frame_count and @tracks.track_count == @moving_joints.size
   claim share_joints(@constants, @moving_joints, @skeleton.joints.size)
+  claim @slides.size <= @skeleton.joints.size and every stored in @slides {
+    if stored is some(own) { own.fit(@frame_count) }
+  }
 
 // Each joint either is constant or moves, and both lists are in the joints' order.
 spec fn share_joints(constants: [Constant], moving_joints: [Int], joint_count: Int) -> Bool {
@@ -72,26 +79,30 @@ spec fn Clip.constant_of(self, joint: Int) -> Rotation? {
 }
 
 // `constants` has none for each joint that moves, and each of `segments` has those joints' tracks.
+// `slides` has the offsets of each joint that slides, at that joint's position.
 pub fn assemble(
   take skeleton: Skeleton,
   frame_count: Size,
   constants: [Rotation?],
   segments: [List<u8>],
+  take slides: List<StoredOffsets?> = [],
 ) -> Clip {
   require constants.size == skeleton.joints.size
 
   claim identical(result.skeleton, old skeleton) and result.frame_count == frame_count
 
-  from_parts(skeleton, frame_count, constants, segments.flatten())
+  from_parts(skeleton, frame_count, constants, segments.flatten(), slides)
     else panic("the tracks are well formed")
 }
 
-// Returns none unless the bytes are exactly the tracks that the clip needs.
+// Returns none unless the bytes are exactly the tracks that the clip needs, and the slides fit
+// it.
 fn from_parts(
   take skeleton: Skeleton,
   frame_count: Size,
   rotations: [Rotation?],
   bytes: [u8],
+  take slides: List<StoredOffsets?>,
 ) -> Clip? {
   require rotations.size == skeleton.joints.size
 
@@ -100,6 +111,10 @@ fn from_parts(
   }
 
   if frame_count > max_frame_count { return none }
+
+  slides.truncate((slides.find_last_where(stored => stored is not none) else -1) + 1)
+  if slides.size > rotations.size { return none }
+  if slides.any(stored => stored is some(own) and not own.fit(frame_count)) { return none }
 
   var constants = List<Constant>(), moving_joints = List<Int>()
   moving_count = rotations.count(rotation => rotation is none)
@@ -116,7 +131,7 @@ fn from_parts(
   }
 
   tracks = try Blocks.of(bytes, frame_count, moving_joints.size)
-  Clip { skeleton, frame_count, constants, moving_joints, tracks }
+  Clip { skeleton, frame_count, constants, moving_joints, tracks, slides }
 }
 
 // Writes each joint's rotation at one frame into `pose`, which has a place for each joint. It takes

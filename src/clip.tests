@@ -1,5 +1,6 @@
 import vectors { vec3 }
 import ../tests/rigs
+import ./offset_track { OffsetTrack }
 import ./skeleton { Joint }
 import ./track { Track }
 
@@ -62,4 +63,37 @@ test "a blend takes the short way round when a quaternion's sign flips" {
   var pose = clip.pose(0)
   clip.sample_between(0.5, edit pose)
   expect pose[0].to_rotation_vector().z.is_near(0.15, 1e-6)
+}
+
+fn reach(distance: F32) -> Offset { vec3(distance, 0.1, -distance) }
+
+// Joint 0 has one offset, joint 1 moves by 1 at each frame, and joint 2 doesn't slide.
+fn sliding_clip() -> Clip {
+  offsets = List.filled_by(70, frame => reach(F32(frame)))
+  tracks = offsets.chunks(64).map(own => OffsetTrack.exact(own))
+  slides: List<StoredOffsets?> = [:constant(reach(9.0)), :tracks(tracks), none]
+  assemble(three_joints(), 70, [turn(1), turn(2), turn(3)], [], slides)
+}
+
+test "each joint's offset is its stored one, or else its fixed one" {
+  clip = Clip.from_bytes(sliding_clip().to_bytes())
+  expect clip.sliding_joints() == [0, 1] and clip.skeleton.joints == three_joints().joints
+  expect clip.pose(69) == [turn(1), turn(2), turn(3)]
+
+  var offsets = List.filled(3, reach(-1.0))
+  for frame in reverse 0..70 {
+    clip.sample_offsets(frame, edit offsets)
+    expect offsets == [reach(9.0), reach(F32(frame)), vec3(0.0, 1.0, 0.0)]
+    expect offsets == clip.offsets(frame)
+  }
+
+  expect seventy_frames().sliding_joints() == []
+  expect seventy_frames().offsets(69) == three_joints().joints.map(joint => joint.offset)
+}
+
+test "a time between frames is on the line between their offsets, across a segment's edge too" {
+  var offsets = List.filled(3, reach(-1.0))
+  time = each(0.0, 0.25, 63.0, 63.5, 64.0, 68.875, 69.0)
+  sliding_clip().sample_offsets_between(time, edit offsets)
+  expect offsets == [reach(9.0), reach(F32(time)), vec3(0.0, 1.0, 0.0)]
 }

@@ -1,18 +1,21 @@
 // A clip as bytes. Counts are LEB128, and other numbers are little-endian.
 //
 //   4 bytes     "CLIP"
-//   1 byte      the format's version, which is 1
+//   1 byte      the format's version, which is 2 if any joint slides, and otherwise 1
 //   two counts  the frames, and the joints
 //   each joint  a count that's its parent plus 1, or 0 for a root
 //               its offset, as three F32s
 //               0 if it moves, or else 1 and its one rotation, as four F32s
+//   version 2   a count of the joints that slide, and then for each of them, in order,
+//               a count that's the joint, and its offsets (stored_offsets.stet)
 //   segments    for every 64 frames or what's left, a track for each joint that moves (track.stet)
 //   4 bytes     the CRC-32 of everything before it
 
 part of clip
 
 const magic = "CLIP"
-const version = 1
+const fixed_version = 1
+const sliding_version = 2
 const checksum_size = 4
 
 // `malformed` is for bytes that have the right checksum, but that no writer of this format made.
@@ -22,7 +25,8 @@ pub Damaged is Shown {
   fn text(self) -> Text {
     match self {
       :not_a_clip => "the data isn't a clip"
-      :unknown_version(number) => "the clip has version {number} of the format, and not {version}"
+      :unknown_version(number) =>
+        "the clip has version {number} of the format, and not {fixed_version} or {sliding_version}"
       :bad_checksum => "the clip is damaged or incomplete"
       :malformed => "the clip doesn't follow the format"
     }
@@ -41,7 +45,7 @@ pub fn Clip.to_bytes(self) -> List<u8> {
   claim @is_saved_as(result)
 
   var out = copy magic.bytes
-  out.push(version)
+  out.push(if @slides.is_empty() { fixed_version } else { sliding_version })
   leb128.put(edit out, u64(@frame_count))
   leb128.put(edit out, u64(@skeleton.joints.size))
 
@@ -61,6 +65,7 @@ pub fn Clip.to_bytes(self) -> List<u8> {
   }
 
   prove out[magic.size + 1..] == @saved_head()
+  if not @slides.is_empty() { write_slides(@slides, edit out) }
   out.reserve_exact(@tracks.saved_size + checksum_size)
   @tracks.write(edit out)
   out.put_le32(crc.crc32(0, out))
@@ -83,6 +88,18 @@ fn write_constant(constant: Rotation?, edit out: List<u8>) {
   if constant is some(rotation) { track.write_rotation(rotation, edit out) }
 }
 
+fn write_slides(slides: [StoredOffsets?], edit out: List<u8>) {
+  claim (old out).is_prefix_of(out)
+
+  leb128.put(edit out, u64(slides.count(stored => stored is not none)))
+  for joint, stored in slides {
+    if stored is some(own) {
+      leb128.put(edit out, u64(joint))
+      own.write(edit out)
+    }
+  }
+}
+
 // Checks each track, so that sampling needn't, but leaves the keys packed.
 pub fn Clip.from_bytes(bytes: [u8]) -> Clip fails Damaged {
   claim never panics
@@ -92,14 +109,15 @@ pub fn Clip.from_bytes(bytes: [u8]) -> Clip fails Damaged {
 
   after_magic = bytes.strip_prefix(magic) else fail :not_a_clip
   if after_magic.size < 1 + checksum_size { fail :bad_checksum }
-  if after_magic[0] != version { fail :unknown_version(after_magic[0]) }
+  version = after_magic[0]
+  if version != fixed_version and version != sliding_version { fail :unknown_version(version) }
   end = bytes.size - checksum_size
   if crc.crc32(0, bytes[..end]) != bytes.load_le32(end) { fail :bad_checksum }
 
-  read_clip(bytes[magic.size + 1..end]) catch _ { fail :malformed }
+  read_clip(bytes[magic.size + 1..end], version == sliding_version) catch _ { fail :malformed }
 }
 
-fn read_clip(bytes: [u8]) -> Clip {
+fn read_clip(bytes: [u8], has_slides: Bool) -> Clip {
   claim every saved: Clip {
     if succeeds and saved.saved_head().is_prefix_of(bytes) { result.has_shape_of(saved) }
   }
@@ -159,8 +177,14 @@ fn read_clip(bytes: [u8]) -> Clip {
     }
   }
 
-  clip =
-    from_parts(Skeleton.new(joints), frame_count, constants, input.rest) else fail Damaged.malformed
+  slides: List<StoredOffsets?> = if has_slides {
+    read_slides(edit input, joints.size, frame_count)
+  } else {
+    []
+  }
+
+  clip = from_parts(Skeleton.new(joints), frame_count, constants, input.rest, slides)
+    else fail Damaged.malformed
   if not clip.tracks.has_only_rotations() { fail Damaged.malformed }
   clip
 }
@@ -197,4 +221,19 @@ fn read_constant(edit input: Cursor) -> Rotation? {
     )
     else => fail Damaged.malformed
   }
+}
+
+fn read_slides(edit input: Cursor, joint_count: Size, frame_count: Size) -> List<StoredOffsets?> {
+  count = input.varint_size()
+  if count == 0 { fail Damaged.malformed }
+
+  var slides = List<StoredOffsets?>()
+  for _ in 0..count {
+    joint = input.varint_size()
+    if not (slides.size <= joint < joint_count) { fail Damaged.malformed }
+    slides.grow_to(joint, none)
+    slides.push(StoredOffsets.read(edit input, frame_count))
+  }
+
+  slides
 }

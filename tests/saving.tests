@@ -1,8 +1,11 @@
-import clipshrink { Clip, Marker, Plant, Rotation, shrink }
+import clipshrink { Clip, Marker, Offset, Plant, Rotation, shrink }
 import crc
 import leb128
 import random
+import vectors { vec3 }
 import ../src/clip { assemble }
+import ../src/offset_track { OffsetTrack, Scale }
+import ../src/stored_offsets { StoredOffsets }
 import ../src/track { Grid, Keys, Track, Width }
 import ./rigs { Motion, animate, chain, packed, tip, turn, two_degrees }
 
@@ -28,6 +31,35 @@ fn sample_bytes() -> List<u8> {
   shrink(animation, [Marker { ..tip(2, 0.01), plants }], two_degrees).to_bytes()
 }
 
+// It has a constant offset, and a track with each kind of scale. Many of its numbers are one bit
+// from not being finite.
+fn sliding_bytes() -> List<u8> {
+  most = F32.max_value()
+  offsets: List<Offset> = List.filled_by(67, frame => {
+    far = if frame % 2 == 0 { most } else { -most }
+    vec3(1.5, far, far)
+  })
+
+  scales = [
+    Scale { width: 0, low: 1.5 },
+    Scale { width: 3, low: -most, high: most },
+    Scale { width: 32 },
+  ]
+  tracks: List<OffsetTrack> = [
+    OffsetTrack.new(offsets[..64], offset_track.Grid { scales }, 0b1011 | (u64(1) << 63)),
+    OffsetTrack.exact(offsets[64..]),
+  ]
+
+  straight = turn(0.0, 0.0, 0.0)
+  held = packed([:held(straight)])
+  slides: List<StoredOffsets?> = [:constant(offsets[0]), none, :tracks(tracks)]
+  assemble(chain(3), 67, [straight, none, straight], [held, held], slides).to_bytes()
+}
+
+fn bytes_of_each_version() -> List<u8> {
+  if each(false, true) { sliding_bytes() } else { sample_bytes() }
+}
+
 fn with_checksum(bytes: [u8]) -> List<u8> { concat([bytes, crc.crc32(0, bytes).le_bytes()]) }
 
 fn without_checksum(bytes: [u8]) -> List<u8> { copy bytes[..bytes.size - 4] }
@@ -37,6 +69,19 @@ test "the format, worked by hand" {
   (zero, one) = ([u8(0), 0, 0, 0], [u8(0), 0, 0x80, 0x3f])
   expected = concat(["CLIP", [1, 0xac, 0x02, 1], [0], zero, one, zero, [1], zero, zero, zero, one])
   expect shrink(still, []).to_bytes() == with_checksum(expected)
+}
+
+test "the format with a sliding joint, worked by hand" {
+  straight = turn(0.0, 0.0, 0.0)
+  clip = assemble(chain(1), 300, [straight], [], [:constant(vec3(1.0, 0.0, 1.0))])
+  (zero, one) = ([u8(0), 0, 0, 0], [u8(0), 0, 0x80, 0x3f])
+  head = concat(["CLIP", [2, 0xac, 0x02, 1], [0], zero, one, zero, [1], zero, zero, zero, one])
+  slide = concat([[0, 1], one, zero, one])
+  expect clip.to_bytes() == with_checksum(concat([head, [1], slide]))
+
+  // These have no sliding joints, the same one twice, and one that isn't in the skeleton.
+  forged = each(concat([[0]]), concat([[2], slide, slide]), concat([[1, 1], slide[1..]]))
+  expect Clip.from_bytes(with_checksum(head + forged)) fails :malformed
 }
 
 test "a loaded clip has the same tree, frames and poses" (
@@ -63,7 +108,7 @@ test "a loaded clip has the same tree, frames and poses" (
 }
 
 test "a clip that's cut short or has any bit flipped is refused" {
-  bytes = sample_bytes()
+  bytes = bytes_of_each_version()
   expect Clip.from_bytes(bytes).frame_count == 67
   for size in 0..bytes.size {
     expect Clip.from_bytes(bytes[..size]) fails :not_a_clip | :bad_checksum
@@ -81,7 +126,7 @@ test "a clip that's cut short or has any bit flipped is refused" {
 }
 
 test "a right checksum doesn't excuse missing or extra bytes" {
-  body = without_checksum(sample_bytes())
+  body = without_checksum(bytes_of_each_version())
   for size in 5..body.size {
     expect Clip.from_bytes(with_checksum(body[..size])) fails :malformed
   }
@@ -91,7 +136,7 @@ test "a right checksum doesn't excuse missing or extra bytes" {
 
 test "a vast count takes no time or memory" {
   vast: List<u8> = [0xff, 0xff, 0xff, 0xff, 0xff, 0xff, 0x7f]
-  body = without_checksum(sample_bytes())
+  body = without_checksum(bytes_of_each_version())
   expect Clip.from_bytes(with_checksum(concat([body[..5], vast, body[6..]]))) fails :malformed
   expect Clip.from_bytes(with_checksum(concat([body[..6], vast, body[7..]]))) fails :malformed
 }
@@ -126,8 +171,14 @@ fn sample_all_if_accepted(body: [u8]) {
     var pose = clip.pose(frame)
     expect pose.size == clip.skeleton.joints.size
     expect_rotations(pose)
-    clip.sample_between(min(F64(frame) + 0.5, F64(clip.frame_count - 1)), edit pose)
+    time = min(F64(frame) + 0.5, F64(clip.frame_count - 1))
+    clip.sample_between(time, edit pose)
     expect_rotations(pose)
+
+    var offsets = clip.offsets(frame)
+    expect offsets.all(offset => offset.is_finite())
+    clip.sample_offsets_between(time, edit offsets)
+    expect offsets.all(offset => offset.is_finite())
   }
 }
 
@@ -154,7 +205,7 @@ test "a clip is refused just if a key, or a blend of two, has a length of 0" {
 }
 
 test "a clip with one forged bit is refused, or can be sampled at every frame" {
-  body = without_checksum(sample_bytes())
+  body = without_checksum(bytes_of_each_version())
   for bit in 0..8 * body.size {
     var forged = copy body
     forged[bit / 8] ^= u8(1) << (bit % 8)
@@ -163,7 +214,7 @@ test "a clip with one forged bit is refused, or can be sampled at every frame" {
 }
 
 test "so is a clip with several forged bytes" (edits: List<(u16, u8)>) {
-  var forged = without_checksum(sample_bytes())
+  var forged = without_checksum(bytes_of_each_version())
   for (at, byte) in edits.first_items(4) { forged[Int(at) % forged.size] = byte }
   sample_all_if_accepted(forged)
 }

@@ -191,6 +191,6 @@ test "a tremble at the end of a vast bone isn't taken to move nothing" {
 test "a refusal says what's wrong, and where" {
   expect "{clipshrink.Problem.not_a_rotation(clipshrink.JointAtFrame { joint: 3, frame: 7 })}"
     == "the rotation of joint 3 at frame 7 is 0 or isn't finite"
-  expect "{clipshrink.Damaged.unknown_version(2)}"
-    == "the clip has version 2 of the format, and not 1"
+  expect "{clipshrink.Damaged.unknown_version(3)}"
+    == "the clip has version 3 of the format, and not 1 or 2"
 }
