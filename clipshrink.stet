@@ -11,6 +11,7 @@ import ./src/marker
 import ./src/problem
 import ./src/search
 import ./src/skeleton
+import ./src/slide
 
 pub type Rotation = geometry.Rotation
 pub type Offset = geometry.Offset
@@ -19,6 +20,7 @@ pub type Placement = geometry.Placement
 pub type Joint = skeleton.Joint
 pub type Skeleton = skeleton.Skeleton
 pub type Animation = animation.Animation
+pub type Slide = slide.Slide
 pub type Marker = marker.Marker
 pub type Plant = marker.Plant
 pub type Clip = clip.Clip

@@ -43,3 +43,35 @@ test "a long list is scaled just as each quaternion is by itself" {
   rotations[at] = quat(F32.nan(), 0.0, 0.0, 1.0)
   expect Animation.new(two_joints(), rotations) fails :not_a_rotation(_)
 }
+
+fn with_slides(slides: List<Slide>) -> Animation {
+  Animation.new(two_joints(), List.filled(6, quat(0.0, 0.0, 0.0, 1.0)), slides)
+}
+
+fn rising(joint: Int, heights: [F32], limit: F64 = 0.1) -> Slide {
+  Slide { joint, offsets: heights.map(y => vec3(0.0, y, 0.0)), limit }
+}
+
+test "a sliding joint has its own offsets, and the others have their fixed ones" {
+  limit = each(0.0, 0.1, F64.infinity())
+  lift = with_slides([rising(1, [1.0, 1.0, 3.0], limit)])
+  expect lift.offsets(2) == [vec3(0.0, 1.0, 0.0), vec3(0.0, 3.0, 0.0)]
+  expect lift.limit(1) == limit and lift.skeleton.joints == two_joints().joints
+}
+
+test "a joint that's only given its fixed offset doesn't slide" {
+  expect with_slides([rising(1, [1.0, 1.0, 1.0])]).slides == [none, none]
+  expect Animation.new(two_joints(), [], [rising(1, [])]).slides == [none, none]
+}
+
+test "a slide that makes no sense is refused by its joint, even if it never leaves the fixed offset" {
+  still: List<F32> = [1.0, 1.0, 1.0]
+  expect with_slides([rising(2, still)]) fails :unknown_sliding_joint(2)
+  expect with_slides([rising(-1, still)]) fails :unknown_sliding_joint(-1)
+  expect with_slides([1, 0, 1].map(joint => rising(joint, still))) fails :repeated_sliding_joint(1)
+  expect with_slides([rising(1, List.filled(each(0, 2, 4), 1.0))]) fails :wrong_offset_count(1)
+  expect with_slides([rising(1, still, each(-1e-300, F64.nan()))]) fails :bad_slide_limit(1)
+
+  lost = rising(1, [1.0, 1.0, each(F32.nan(), -F32.infinity())])
+  expect with_slides([lost]) fails :bad_slide_offset(JointAtFrame { joint: 1, frame: 2 })
+}

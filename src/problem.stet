@@ -10,6 +10,11 @@ pub type Problem =
   | bad_joint_offset(Int)
   | partial_frame
   | not_a_rotation(JointAtFrame)
+  | unknown_sliding_joint(Int)
+  | repeated_sliding_joint(Int)
+  | wrong_offset_count(Int)
+  | bad_slide_limit(Int)
+  | bad_slide_offset(JointAtFrame)
   | unknown_marker_joint(Int)
   | bad_marker_offset(Int)
   | bad_tolerance(Int)
@@ -27,6 +32,11 @@ pub Problem is Shown {
       :partial_frame => "the last frame doesn't have a rotation for every joint"
       :not_a_rotation(at) =>
         "the rotation of joint {at.joint} at frame {at.frame} is 0 or isn't finite"
+      :unknown_sliding_joint(joint) => "joint {joint} is given offsets, but isn't in the skeleton"
+      :repeated_sliding_joint(joint) => "joint {joint} is given offsets twice"
+      :wrong_offset_count(joint) => "joint {joint} doesn't have just one offset for each frame"
+      :bad_slide_limit(joint) => "the limit of joint {joint} is negative or isn't a number"
+      :bad_slide_offset(at) => "the offset of joint {at.joint} at frame {at.frame} isn't finite"
       :unknown_marker_joint(marker) => "the joint of marker {marker} isn't in the skeleton"
       :bad_marker_offset(marker) => "the offset of marker {marker} isn't finite"
       :bad_tolerance(marker) => "a tolerance of marker {marker} is negative or isn't a number"
