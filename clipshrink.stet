@@ -34,7 +34,8 @@ pub const default_max_angle: F64 = F64(0.25).to_radians()
 // Returns a compact clip in which every marker is within its tolerance at every frame. No joint is
 // more than `max_angle` radians from its true rotation either, which protects the motion that no
 // marker shows, such as a bone's twist. So a joint's step from one frame to the next is within
-// twice `max_angle` of its true step. It only fails for markers or an angle that make no sense.
+// twice `max_angle` of its true step. A sliding joint's offset is within its limit too. It only
+// fails for markers or an angle that make no sense.
 pub fn shrink(animation: Animation, markers: [Marker], max_angle: F64 = default_max_angle) -> Clip
     fails Problem {
   claim if succeeds { drift.is_faithful(result, animation, markers, max_angle) }
@@ -43,6 +44,7 @@ pub fn shrink(animation: Animation, markers: [Marker], max_angle: F64 = default_
   }
 
   claim if succeeds { drift.keeps_angles(result, animation, max_angle) }
+  claim if succeeds { drift.keeps_offsets(result, animation) }
   claim if succeeds { identical(result.skeleton.joints, animation.skeleton.joints) }
   claim if succeeds { result.frame_count == animation.frame_count }
   claim succeeds == (max_angle >= 0.0 and markers.all(point => point.makes_sense(animation)))
@@ -58,7 +60,8 @@ pub fn shrink(animation: Animation, markers: [Marker], max_angle: F64 = default_
   )
 }
 
-// Compares a clip with the animation that it was made from, at every frame.
+// Compares a clip with the animation that it was made from, at every frame. A joint may slide in
+// just one of them.
 pub fn measure(clip: Clip, animation: Animation, markers: [Marker]) -> Drift fails Problem {
   claim if succeeds { drift.is_measured(result, clip, animation, markers) }
   claim succeeds

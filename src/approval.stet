@@ -5,6 +5,8 @@ import ./clip { Clip }
 import ./drift
 import ./geometry { Rotation }
 import ./marker { Marker }
+import ./offset_track { OffsetTrack }
+import ./stored_offsets { StoredOffsets }
 import ./track { Track, segment_size }
 
 // Returns the proposed clip if it's in bounds, or else one that saves nothing. The search allows
@@ -52,5 +54,11 @@ fn exact_clip(animation: Animation) -> Clip {
   }
 
   no_constants = List<Rotation?>.filled(joint_count, none)
-  clip.assemble(animation.skeleton, animation.frame_count, no_constants, segments)
+  slides = animation.slides.map(given => given.map(own => {
+    StoredOffsets.tracks(
+      own.offsets.chunks(segment_size).map(offsets => OffsetTrack.exact(offsets))
+    )
+  }))
+
+  clip.assemble(animation.skeleton, animation.frame_count, no_constants, segments, slides)
 }

@@ -8,7 +8,10 @@ type Motions = List<Motion> where 1 <= it.size <= 20
 type FrameCount = Int where 0 <= it <= 140
 
 fn expect_exact(kept: Clip, animation: Animation) {
-  for frame in 0..animation.frame_count { expect kept.pose(frame) == animation.pose(frame) }
+  for frame in 0..animation.frame_count {
+    expect kept.pose(frame) == animation.pose(frame)
+    expect kept.offsets(frame) == animation.offsets(frame)
+  }
 }
 
 test "a proposal is kept, unless it's out of bounds at even one frame" {
@@ -27,7 +30,11 @@ test "any rig can be kept exactly, with no tolerance at all" (
   seed: Int,
 ) {
   var rng = random.new(seed)
-  rig = rigs.random_rig(motions, frame_count, [1.0, 1e-42, 1e37][rng.below(3)], edit rng)
+  scale = [1.0, 1e-42, 1e37][rng.below(3)]
+  var rig = rigs.random_rig(motions, frame_count, scale, edit rng)
+
+  // A slide can travel for 200 times its scale, which has to fit in an F32.
+  if each(false, true) { rig = rig.with_slides(min(scale, 1e36), edit rng) }
   strict = rig.markers.map(marker => Marker { ..marker, tolerance: 0.0 })
   frozen = search.shrunk_clip(rig.animation, [], pi)
   expect drift.is_faithful(exact_clip(rig.animation), rig.animation, strict, 0.0)

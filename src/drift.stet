@@ -7,11 +7,11 @@ import parallel
 import extra/space
 import ./animation { Animation }
 import ./clip { Clip }
-import ./geometry { Rotation }
+import ./geometry { Offset, Rotation }
 import ./marker { Marker }
 import ./schedule { Schedule }
 import ./skeleton { Skeleton }
-import ./wide { Placements, Row, lanes, placement_in, point_in, turn_in }
+import ./wide { Placements, Points, Row, lanes, placement_in, point_in, turn_in }
 
 const frames_per_batch = 32
 
@@ -22,6 +22,8 @@ pub data Drift {
   angle: F64,
   // How many times a marker is outside its tolerance at a frame.
   breach_count: Int,
+  // The farthest that any joint's offset is from its true one, at any frame.
+  offset_distance: F64 = 0.0,
 }
 
 // A Drift so far, with the angle still as a squared chord.
@@ -35,8 +37,16 @@ pub spec fn distance_at(clip: Clip, animation: Animation, marker: Marker, frame:
   if not (0 <= marker.joint < clip.skeleton.joints.size) { return F64.nan() }
 
   offset = marker.offset.to_f64()
-  shrunk = animation.skeleton.placement(clip.pose_at(frame), marker.joint)
-  truth = animation.skeleton.placement(animation.pose_at(frame), marker.joint)
+  shrunk = animation.skeleton.placement_with_offsets(
+    clip.pose_at(frame),
+    clip.offsets_at(frame),
+    marker.joint,
+  )
+  truth = animation.skeleton.placement_with_offsets(
+    animation.pose_at(frame),
+    animation.offsets_at(frame),
+    marker.joint,
+  )
   (shrunk.transform_point(offset) - truth.transform_point(offset)).length()
 }
 
@@ -48,6 +58,16 @@ pub spec fn chord_squared_at(clip: Clip, animation: Animation, joint: Int, frame
   if not (0 <= joint < clip.skeleton.joints.size) { return F64.nan() }
 
   geometry.chord_squared(clip.pose_at(frame)[joint], animation.pose_at(frame)[joint])
+}
+
+// How far a joint's offset is from its true one, at one frame.
+pub spec fn offset_distance_at(clip: Clip, animation: Animation, joint: Int, frame: Int) -> F64 {
+  opaque
+
+  if not (are_alike(clip, animation) and 0 <= frame < clip.frame_count) { return F64.nan() }
+  if not (0 <= joint < clip.skeleton.joints.size) { return F64.nan() }
+
+  geometry.offset_distance(clip.offsets_at(frame)[joint], animation.offsets_at(frame)[joint])
 }
 
 pub spec fn are_alike(clip: Clip, animation: Animation) -> Bool {
@@ -86,19 +106,37 @@ pub spec fn keeps_angles(clip: Clip, animation: Animation, max_angle: F64) -> Bo
   }
 }
 
+// At every frame, every joint's offset is within that joint's limit.
+pub spec fn keeps_offsets(clip: Clip, animation: Animation) -> Bool {
+  every joint in 0..animation.skeleton.joints.size {
+    every frame in 0..animation.frame_count {
+      offset_distance_at(clip, animation, joint, frame) <= animation.limit(joint)
+    }
+  }
+}
+
 // A Drift finds a breach just if there is one, and never understates a distance or the angle.
 pub spec fn is_measured(drift: Drift, clip: Clip, animation: Animation, markers: [Marker]) -> Bool {
   (drift.breach_count == 0) == keeps_markers(clip, animation, markers, 0, clip.frame_count)
     and covers_markers(drift.distances, clip, animation, markers, 0, clip.frame_count)
     and (drift.angle.is_nan() or keeps_angles(clip, animation, drift.angle))
+    and every joint in 0..animation.skeleton.joints.size {
+      covers_offsets(drift.offset_distance, clip, animation, joint)
+    }
 }
 
-// Whether every marker is within its tolerance at every frame, and every joint within `max_angle`.
+// Whether every marker is within its tolerance at every frame, and every joint within `max_angle`
+// and its limit.
 pub fn is_faithful(clip: Clip, animation: Animation, markers: [Marker], max_angle: F64) -> Bool {
   proved require can_measure(clip, animation, markers)
 
   claim if result { keeps_markers(clip, animation, markers, 0, clip.frame_count) }
   claim if result { keeps_angles(clip, animation, max_angle) }
+  claim if result { keeps_offsets(clip, animation) }
+
+  for joint in 0..animation.skeleton.joints.size {
+    if not (farthest_offset(clip, animation, joint) <= animation.limit(joint)) { return false }
+  }
 
   drift = measure(clip, animation, markers)
   drift.breach_count == 0 and drift.angle <= max_angle
@@ -141,7 +179,36 @@ pub fn measure(clip: Clip, animation: Animation, markers: [Marker]) -> Drift {
 
   angle = geometry.angle_of_chord(total.chord_squared.sqrt())
   prove if total.chord_squared.is_nan() { angle.is_nan() }
-  Drift { distances: total.distances, angle, breach_count: total.breach_count }
+
+  var offset_distance = 0.0
+  for joint in 0..animation.skeleton.joints.size {
+    invariant every done in 0..joint { covers_offsets(offset_distance, clip, animation, done) }
+
+    offset_distance = max(offset_distance, farthest_offset(clip, animation, joint))
+  }
+
+  Drift { distances: total.distances, angle, breach_count: total.breach_count, offset_distance }
+}
+
+// The farthest that one joint's offset is from its true one, at any frame.
+fn farthest_offset(clip: Clip, animation: Animation, joint: Int) -> F64 {
+  proved require are_alike(clip, animation) and 0 <= joint < clip.skeleton.joints.size
+
+  claim covers_offsets(result, clip, animation, joint)
+
+  // If the joint slides in neither, every frame is like the first.
+  is_sliding = clip.is_sliding(joint) or animation.slides[joint] is not none
+  var farthest = 0.0
+  for frame in 0..if is_sliding { clip.frame_count } else { min(clip.frame_count, 1) } {
+    invariant every done in 0..frame {
+      covers(farthest, offset_distance_at(clip, animation, joint, done))
+    }
+
+    distance = geometry.offset_distance(clip.offset(frame, joint), animation.offset(frame, joint))
+    farthest = max(farthest, distance)
+  }
+
+  farthest
 }
 
 fn Tally.add(edit self, other: Tally) {
@@ -272,9 +339,19 @@ simd fn place_frames(
   }
 
   for at, joint in skeleton.order {
-    invariant every k in 0..used { is_placed(placed, k, skeleton, clip.pose_at(first + k), at) }
     invariant every k in 0..used {
-      is_placed(truly_placed, k, skeleton, animation.pose_at(first + k), at)
+      is_placed(placed, k, skeleton, clip.pose_at(first + k), clip.offsets_at(first + k), at)
+    }
+
+    invariant every k in 0..used {
+      is_placed(
+        truly_placed,
+        k,
+        skeleton,
+        animation.pose_at(first + k),
+        animation.offsets_at(first + k),
+        at,
+      )
     }
 
     invariant every k in 0..lanes { grew((old chords_squared)[k], chords_squared[k]) }
@@ -304,20 +381,76 @@ simd fn place_frames(
 
     spec before = placed
     spec truly_before = truly_placed
-    skeleton.place_lanes(joint, turns, edit placed)
-    skeleton.place_lanes(joint, true_turns, edit truly_placed)
+    skeleton.place_lanes(joint, turns, sampled_offsets(clip, joint, first, used), edit placed)
+    skeleton.place_lanes(
+      joint,
+      true_turns,
+      true_offsets(animation, joint, first, used),
+      edit truly_placed,
+    )
     prove every k in 0..used {
-      is_placed(placed, k, skeleton, clip.pose_at(first + k), at + 1)
+      is_placed(placed, k, skeleton, clip.pose_at(first + k), clip.offsets_at(first + k), at + 1)
     } by {
-      places_one_more(before, placed, k, skeleton, clip.pose_at(first + k), at)
+      places_one_more(
+        before,
+        placed,
+        k,
+        skeleton,
+        clip.pose_at(first + k),
+        clip.offsets_at(first + k),
+        at,
+      )
     }
 
     prove every k in 0..used {
-      is_placed(truly_placed, k, skeleton, animation.pose_at(first + k), at + 1)
+      is_placed(
+        truly_placed,
+        k,
+        skeleton,
+        animation.pose_at(first + k),
+        animation.offsets_at(first + k),
+        at + 1,
+      )
     } by {
-      places_one_more(truly_before, truly_placed, k, skeleton, animation.pose_at(first + k), at)
+      places_one_more(
+        truly_before,
+        truly_placed,
+        k,
+        skeleton,
+        animation.pose_at(first + k),
+        animation.offsets_at(first + k),
+        at,
+      )
     }
   }
+}
+
+// A joint's offsets at a few frames. Spare lanes repeat the last one.
+inline fn sampled_offsets(clip: Clip, joint: Int, first: Size, used: Size) -> Points {
+  proved require 0 <= joint < clip.skeleton.joints.size
+    and 1 <= used <= lanes
+    and first + used <= clip.frame_count
+
+  claim every k in 0..used {
+    identical(point_in(result, k), clip.offsets_at(first + k)[joint].to_f64())
+  }
+
+  if not clip.is_sliding(joint) { return wide.repeated(clip.skeleton.joints[joint].offset) }
+  wide.points_by_lane(k => clip.offset(first + min(k, used - 1), joint).to_f64())
+}
+
+inline fn true_offsets(animation: Animation, joint: Int, first: Size, used: Size) -> Points {
+  proved require 0 <= joint < animation.skeleton.joints.size
+    and 1 <= used <= lanes
+    and first + used <= animation.frame_count
+
+  claim every k in 0..used {
+    identical(point_in(result, k), animation.offsets_at(first + k)[joint].to_f64())
+  }
+
+  some(own) =
+    animation.slides[joint] else return wide.repeated(animation.skeleton.joints[joint].offset)
+  wide.points_by_lane(k => own.offsets[first + min(k, used - 1)].to_f64())
 }
 
 // Returns how many times a marker is outside its tolerance in the frames that were placed.

@@ -3,9 +3,10 @@ import random
 import vectors { vec3 }
 import ../tests/plain
 import ../tests/rigs
-import ./geometry { Rotation }
+import ./geometry { Offset, Rotation }
 import ./marker { Plant }
 import ./skeleton { Joint, Skeleton }
+import ./slide { Slide }
 import ./track { Track }
 
 const frame_count = 320
@@ -69,15 +70,39 @@ test "a pose that isn't a number is never faithful, even with no marker to see i
   expect measure(broken, still_leg(), [toe]).breach_count == 1
 }
 
+// The leg's knee drops by 0.5 at just one frame.
+fn with_drop(frame: Int, limit: F64) -> Animation {
+  var offsets = List<Offset>.filled(frame_count, vec3(0.0, -2.0, 0.0))
+  offsets[frame].y = -2.5
+  Animation.new(still_leg().skeleton, still_leg().rotations, [Slide { joint: 1, offsets, limit }])
+}
+
+test "a slide is measured at the toe, whether it's in the clip or in the animation" {
+  frame = each(0, 7, 256, frame_count - 1)
+  dropping = with_drop(frame, 0.0)
+  (made_from, truth) = each((dropping, still_leg()), (still_leg(), dropping))
+  expect measure(clipshrink.shrink(made_from, []), truth, [toe])
+    == Drift { distances: [0.5], angle: 0.0, breach_count: 1, offset_distance: 0.5 }
+}
+
+test "an offset is held to its limit, even with no marker to see it" {
+  (still, frame) = (clipshrink.shrink(still_leg(), []), each(0, 7, frame_count - 1))
+  expect is_faithful(still, with_drop(frame, 0.5), [], 0.0)
+  expect not is_faithful(still, with_drop(frame, 0.499), [], 0.0)
+  expect not is_faithful(clipshrink.shrink(with_drop(frame, 0.0), []), still_leg(), [], 0.0)
+}
+
 // One frame at a time, through the calls that a game has.
 fn plain_measure(clip: Clip, animation: Animation, markers: [Marker]) -> Drift {
   var placed = List.filled(clip.skeleton.joints.size, space.Pose<F64>.identity())
   var truly_placed = copy placed
   var distances = List.filled(markers.size, 0.0), chord_squared = 0.0, breach_count = 0
+  var offset_distance = 0.0
   for frame in 0..clip.frame_count {
     (pose, true_pose) = (clip.pose(frame), animation.pose(frame))
-    clip.skeleton.place(pose, edit placed)
-    animation.skeleton.place(true_pose, edit truly_placed)
+    (offsets, true_offsets) = (clip.offsets(frame), animation.offsets(frame))
+    clip.skeleton.place_with_offsets(pose, offsets, edit placed)
+    animation.skeleton.place_with_offsets(true_pose, true_offsets, edit truly_placed)
     for index, marker in markers {
       distance = (marker.position(placed) - marker.position(truly_placed)).length()
       distances[index] = max(distances[index], distance)
@@ -86,10 +111,19 @@ fn plain_measure(clip: Clip, animation: Animation, markers: [Marker]) -> Drift {
 
     for joint, rotation in pose {
       chord_squared = max(chord_squared, geometry.chord_squared(rotation, true_pose[joint]))
+      offset_distance =
+        max(offset_distance, geometry.offset_distance(offsets[joint], true_offsets[joint]))
     }
   }
 
-  Drift { distances, angle: geometry.angle_of_chord(chord_squared.sqrt()), breach_count }
+  angle = geometry.angle_of_chord(chord_squared.sqrt())
+  Drift { distances, angle, breach_count, offset_distance }
+}
+
+// The first is to be shrunk, and the second is the truth. Either may slide, alike or differently.
+fn two_takes(rig: rigs.Rig, edit rng: random.Rng) -> (Animation, Animation) {
+  takes = [rig, rig.with_slides(1.0, edit rng), rig.with_slides(1.0, edit rng)]
+  (takes[rng.below(2)].animation, takes[rng.below(3)].animation)
 }
 
 type Motions = List<rigs.Motion> where 1 <= it.size <= 8
@@ -102,9 +136,10 @@ test "measuring frames side by side gives the plain version's very numbers" (
 ) {
   var rng = random.new(seed)
   rig = rigs.random_rig(motions, frames, 1.0, edit rng)
-  loose = clipshrink.shrink(rig.animation, [], rigs.two_degrees)
-  expect measure(loose, rig.animation, rig.markers)
-    == plain_measure(loose, rig.animation, rig.markers)
+  for (made_from, truth) in [(rig.animation, rig.animation), two_takes(rig, edit rng)] {
+    loose = clipshrink.shrink(made_from, [], rigs.two_degrees)
+    expect measure(loose, truth, rig.markers) == plain_measure(loose, truth, rig.markers)
+  }
 }
 
 // The claims and `plain_measure` share geometry.stet with the code, and the matrices don't.
@@ -114,23 +149,33 @@ test "a drift's distances and angle are those that matrices give" (
   seed: Int,
 ) {
   var rng = random.new(seed)
-  rigs.Rig { animation, markers } = rigs.random_rig(motions, frames, 1.0, edit rng)
-  loose = clipshrink.shrink(animation, [], 4.0 * rng.float())
+  rig = rigs.random_rig(motions, frames, 1.0, edit rng)
+  for (made_from, truth) in [(rig.animation, rig.animation), two_takes(rig, edit rng)] {
+    expect_drift_of_matrices(
+      clipshrink.shrink(made_from, [], 4.0 * rng.float()),
+      truth,
+      rig.markers,
+    )
+  }
+}
 
-  var distances = List.filled(markers.size, 0.0), angle = 0.0
+fn expect_drift_of_matrices(loose: Clip, animation: Animation, markers: [Marker]) {
+  var distances = List.filled(markers.size, 0.0), angle = 0.0, offset_distance = 0.0
   for frame in 0..loose.frame_count {
     (pose, true_pose) = (loose.pose(frame), animation.pose(frame))
     for index, marker in markers {
-      distance = plain.distance(animation.skeleton.joints, pose, true_pose, marker)
+      distance = plain.distance(loose, animation, marker, frame)
       distances[index] = max(distances[index], distance)
     }
 
     for joint, rotation in pose {
       angle = max(angle, plain.angle_between(rotation, true_pose[joint]))
+      (offset, true_offset) = (loose.offset(frame, joint), animation.offset(frame, joint))
+      offset_distance = max(offset_distance, plain.offset_distance(offset, true_offset))
     }
   }
 
   drift = measure(loose, animation, markers)
   for index, distance in distances { expect drift.distances[index].is_near(distance, 1e-12) }
-  expect drift.angle.is_near(angle, 1e-12)
+  expect drift.angle.is_near(angle, 1e-12) and drift.offset_distance.is_near(offset_distance, 1e-12)
 }

@@ -70,6 +70,8 @@ pub inline fn part_between(from: F32, to: F32, fraction: F64) -> F32 {
   F32(F64(from) * (1.0 - fraction) + F64(to) * fraction)
 }
 
+pub inline fn offset_distance(a: Offset, b: Offset) -> F64 { (a.to_f64() - b.to_f64()).length() }
+
 // This gives just what `a.times(b)` does, but can be vectorized across lanes.
 pub inline fn product<T: Float>(a: space.Quat<T>, b: space.Quat<T>) -> space.Quat<T> {
   [ax, ay, az, aw] = a.parts

@@ -161,7 +161,12 @@ simd fn Segment.first_aims(self, start: Size) -> List<Aim> {
   for row in 0..@rows_used() {
     for joint in skeleton.order {
       if @job.chains.markers_below(joint).is_empty() { continue }
-      skeleton.place_lanes(joint, turns_in(@rotations[joint], row), edit placements)
+      skeleton.place_lanes(
+        joint,
+        turns_in(@rotations[joint], row),
+        wide.repeated(skeleton.joints[joint].offset),
+        edit placements,
+      )
     }
 
     for at, index in listed {

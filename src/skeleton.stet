@@ -3,7 +3,7 @@
 import extra/space
 import ./geometry { Offset, Placement, Rotation }
 import ./problem { Problem }
-import ./wide { Placements, Turns, placement_in, turn_in }
+import ./wide { Placements, Points, Turns, placement_in, point_in, turn_in }
 
 // `parent` is the position of another joint in the same list, or none for a root. `offset` is where
 // the joint sits in its parent's space.
@@ -216,11 +216,13 @@ inline fn Joint.placed(
   if @parent is some(parent) { geometry.carried_by(placements[parent], local) } else { local }
 }
 
-// One step of `place`, with a pose in each lane. The joint's parent has to have been placed.
+// One step of `place_with_offsets`, with a pose in each lane. The joint's parent has to have been
+// placed.
 internal inline fn Skeleton.place_lanes(
   self,
   index: Int,
   turns: Turns,
+  offsets: Points,
   edit placements: [Placements],
 ) {
   claim every other in 0..placements.size {
@@ -228,22 +230,20 @@ internal inline fn Skeleton.place_lanes(
   }
 
   claim every k in 0..wide.lanes {
-    local = space.Pose { turn: turn_in(turns, k), at: @joints[index].offset.to_f64() }
+    local = space.Pose { turn: turn_in(turns, k), at: point_in(offsets, k) }
     identical(placement_in(placements[index], k), match @joints[index].parent {
       some(parent) => geometry.carried_by(placement_in((old placements)[parent], k), local)
       none => local
     })
   }
 
-  joint = @joints[index]
-  at = joint.offset.to_f64()
-  if joint.parent is some(parent) {
+  if @joints[index].parent is some(parent) {
     above = placements[parent]
-    points = wide.points_by_lane(k => placement_in(above, k).transform_point(at))
+    points = wide.points_by_lane(k => placement_in(above, k).transform_point(point_in(offsets, k)))
     turned =
       wide.turns_by_lane(k => geometry.product(placement_in(above, k).turn, turn_in(turns, k)))
     wide.store(turned, points, edit placements[index])
   } else {
-    wide.store(turns, wide.points_by_lane(_ => at), edit placements[index])
+    wide.store(turns, offsets, edit placements[index])
   }
 }

@@ -3,7 +3,7 @@
 
 import vectors { vec3 }
 import extra/space
-import ./geometry { Placement, Point, Rotation }
+import ./geometry { Offset, Placement, Point, Rotation }
 
 pub const lanes = 8
 
@@ -84,4 +84,11 @@ pub inline fn widened(rotation_in: fn(Lane) -> Rotation) -> Turns {
   turns_by_lane(k => geometry.widen(space.Quat {
     parts: geometry.by_part(part => narrow[part][k]),
   }))
+}
+
+pub inline fn repeated(offset: Offset) -> Points {
+  claim every k in 0..lanes { identical(point_in(result, k), offset.to_f64()) }
+
+  point = offset.to_f64()
+  points_by_lane(_ => point)
 }

@@ -20,11 +20,11 @@ fn matrix_rows(rotation: Rotation) -> [Triple; 3] {
 }
 
 // Carries the marker up its chain, one joint at a time.
-fn position(joints: [Joint], pose: [Rotation], marker: Marker) -> Triple {
+fn position(joints: [Joint], pose: [Rotation], offsets: [Offset], marker: Marker) -> Triple {
   var point = triple(marker.offset), next: Int? = marker.joint
   while next is some(joint) {
     rows = matrix_rows(pose[joint])
-    offset = triple(joints[joint].offset)
+    offset = triple(offsets[joint])
     moved = [0, 1, 2].map(axis => offset[axis] + [0, 1, 2].sum(k => rows[axis][k] * point[k]))
     point = [moved[0], moved[1], moved[2]]
     next = joints[joint].parent
@@ -33,10 +33,17 @@ fn position(joints: [Joint], pose: [Rotation], marker: Marker) -> Triple {
   point
 }
 
-pub fn distance(joints: [Joint], pose: [Rotation], true_pose: [Rotation], marker: Marker) -> F64 {
-  (a, b) = (position(joints, pose, marker), position(joints, true_pose, marker))
-  [0, 1, 2].sum(axis => (a[axis] - b[axis]).powi(2)).sqrt()
+fn gap(a: Triple, b: Triple) -> F64 { [0, 1, 2].sum(axis => (a[axis] - b[axis]).powi(2)).sqrt() }
+
+pub fn distance(clip: Clip, animation: Animation, marker: Marker, frame: Int) -> F64 {
+  joints = animation.skeleton.joints
+  gap(
+    position(joints, clip.pose(frame), clip.offsets(frame), marker),
+    position(joints, animation.pose(frame), animation.offsets(frame), marker),
+  )
 }
+
+pub fn offset_distance(a: Offset, b: Offset) -> F64 { gap(triple(a), triple(b)) }
 
 // The cross products of two matrices' rows add up to a length of 2 * sin(angle), and their dot
 // products to 1 + 2 * cos(angle). Together those are precise at any angle, even a half turn.
@@ -62,7 +69,7 @@ pub fn expect_faithful(
   for frame in 0..animation.frame_count {
     (pose, true_pose) = (clip.pose(frame), animation.pose(frame))
     for marker in markers {
-      drift = distance(joints, pose, true_pose, marker)
+      drift = distance(clip, animation, marker, frame)
       expect drift <= marker.tolerance
       for plant in marker.plants {
         if plant.start <= frame < plant.end { expect drift <= plant.tolerance }
@@ -76,6 +83,27 @@ pub fn expect_faithful(
   }
 
   expect largest_jump(clip, animation) <= 2.0 * max_angle + step_rounding
+  for joint in 0..joints.size { expect_faithful_offsets(clip, animation, joint) }
+}
+
+fn expect_faithful_offsets(clip: Clip, animation: Animation, joint: Int) {
+  sampled = List.filled_by(clip.frame_count, frame => clip.offset(frame, joint))
+  some(slide) = animation.slides[joint] else {
+    expect not clip.sliding_joints().has(joint)
+    expect sampled.all(offset => offset == animation.skeleton.joints[joint].offset)
+    return
+  }
+
+  for frame, offset in slide.offsets {
+    expect offset_distance(sampled[frame], offset) <= slide.limit
+  }
+
+  for axis in 0..3 {
+    first = triple(slide.offsets[0])[axis]
+    if slide.offsets.all(offset => triple(offset)[axis] == first) {
+      expect sampled.all(offset => triple(offset)[axis] == first)
+    }
+  }
 }
 
 // A step is the angle between a joint's rotations at two neighboring frames. This is the most that

@@ -1,6 +1,6 @@
 // Skeletons, motions and markers for the tests.
 
-import clipshrink { Animation, Joint, Marker, Offset, Plant, Rotation, Skeleton }
+import clipshrink { Animation, Joint, Marker, Offset, Plant, Rotation, Skeleton, Slide }
 import random { Rng }
 import vectors { Vec3, vec3 }
 import extra/space
@@ -74,6 +74,35 @@ pub fn random_rig(motions: [Motion], frame_count: Size, scale: F64, edit rng: Rn
   }
 }
 
+// The same rig, with about half of its joints sliding in any of the ways that a joint can turn.
+pub fn Rig.with_slides(self, scale: F64, edit rng: Rng) -> Rig {
+  var slides = List<Slide>()
+  for joint in 0..@animation.skeleton.joints.size {
+    if rng.chance(0.5) { continue }
+    motion = Motion.all[rng.below(Motion.all.size)]
+    offsets = random_offsets(motion, @animation.frame_count, scale, edit rng)
+    slides.push(Slide { joint, offsets, limit: random_tolerance(scale, edit rng) })
+  }
+
+  rng.shuffle(edit slides)
+  Rig { ..self, animation: Animation.new(@animation.skeleton, @animation.rotations, slides) }
+}
+
+// Some of the parts don't change.
+pub fn random_offsets(
+  motion: Motion,
+  frame_count: Size,
+  scale: F64,
+  edit rng: Rng,
+) -> List<Offset> {
+  rest = random_vector(edit rng)
+  moving = vec3(0.0, 0.0, 0.0).map(_ => if rng.chance(0.3) { 0.0 } else { 1.0 })
+  way = Way.random(motion, edit rng)
+  List.filled_by(frame_count, frame => {
+    ((rest + way.away(frame, edit rng).times(moving)) * scale).to_f32()
+  })
+}
+
 fn random_marker(joint_count: Size, frame_count: Size, scale: F64, edit rng: Rng) -> Marker {
   plants = List.filled_by(rng.below(3), _ => {
     start = rng.below(frame_count + 1)
@@ -105,22 +134,33 @@ fn random_offset(scale: F64, edit rng: Rng) -> Offset {
   if rng.chance(0.1) { vec3(0.0, 0.0, 0.0) } else { (random_vector(edit rng) * scale).to_f32() }
 }
 
-fn random_track(motion: Motion, frame_count: Size, edit rng: Rng) -> List<Rotation> {
-  rest = space.Quat.from_rotation_vector(random_vector(edit rng))
+// How a joint leaves its rest, by turning or by sliding.
+type Way { motion: Motion, axis: Vec3<F64>, other_axis: Vec3<F64>, speed: F64, tremble: F64 }
+
+fn Way.random(motion: Motion, edit rng: Rng) -> Way {
   (axis, other_axis) = (random_vector(edit rng), random_vector(edit rng))
   speed = 0.3 * rng.float()
-  tremble = F64(10.0).pow(-2.0 - 5.0 * rng.float())
+  Way { motion, axis, other_axis, speed, tremble: F64(10.0).pow(-2.0 - 5.0 * rng.float()) }
+}
+
+fn Way.away(self, frame: Int, edit rng: Rng) -> Vec3<F64> {
+  time = @speed * F64(frame)
+  match @motion {
+    :still => @axis * 0.0
+    :trembling => random_vector(edit rng) * @tremble
+    :swaying => (@axis * time.sin() + @other_axis * (0.7 * time).cos()) * 0.3
+    :spinning => @axis * time
+    :snapping => @axis * F64(frame / 23)
+    :pausing => @axis * (@speed * F64(max(frame - 70, 0))).sin()
+    :scrambled => random_vector(edit rng) * 3.0
+  }
+}
+
+fn random_track(motion: Motion, frame_count: Size, edit rng: Rng) -> List<Rotation> {
+  rest = space.Quat.from_rotation_vector(random_vector(edit rng))
+  way = Way.random(motion, edit rng)
   List.filled_by(frame_count, frame => {
-    time = speed * F64(frame)
-    away = match motion {
-      :still => axis * 0.0
-      :trembling => random_vector(edit rng) * tremble
-      :swaying => (axis * time.sin() + other_axis * (0.7 * time).cos()) * 0.3
-      :spinning => axis * time
-      :snapping => axis * F64(frame / 23)
-      :pausing => axis * (speed * F64(max(frame - 70, 0))).sin()
-      :scrambled => random_vector(edit rng) * 3.0
-    }
+    away = way.away(frame, edit rng)
 
     // Exporters flip quaternions' signs freely.
     sign: F32 = if rng.chance(0.1) { -1.0 } else { 1.0 }

@@ -31,6 +31,12 @@ spec fn covers_markers(
   }
 }
 
+spec fn covers_offsets(bound: F64, clip: Clip, animation: Animation, joint: Int) -> Bool {
+  every frame in 0..animation.frame_count {
+    covers(bound, offset_distance_at(clip, animation, joint, frame))
+  }
+}
+
 spec fn Tally.counts(
   self,
   clip: Clip,
@@ -83,14 +89,19 @@ spec fn is_placed(
   k: Int,
   skeleton: Skeleton,
   pose: [Rotation],
+  offsets: [Offset],
   done: Int,
 ) -> Bool {
   0 <= k < lanes
     and 0 <= done <= skeleton.order.size
     and placed.size == skeleton.joints.size
     and pose.size == placed.size
+    and offsets.size == placed.size
     and every joint in skeleton.order[..done] {
-      identical(placement_in(placed[joint], k), skeleton.placement(pose, joint))
+      identical(
+        placement_in(placed[joint], k),
+        skeleton.placement_with_offsets(pose, offsets, joint),
+      )
     }
 }
 
@@ -106,12 +117,20 @@ spec fn are_placed(
     and 0 <= first
     and first + used <= clip.frame_count
     and every k in 0..used {
-      is_placed(placed, k, animation.skeleton, clip.pose_at(first + k), placed.size)
+      is_placed(
+        placed,
+        k,
+        animation.skeleton,
+        clip.pose_at(first + k),
+        clip.offsets_at(first + k),
+        placed.size,
+      )
         and is_placed(
           truly_placed,
           k,
           animation.skeleton,
           animation.pose_at(first + k),
+          animation.offsets_at(first + k),
           placed.size,
         )
     }
@@ -123,17 +142,15 @@ proof fn places_one_more(
   k: wide.Lane,
   skeleton: Skeleton,
   pose: [Rotation],
+  offsets: [Offset],
   done: Size,
 ) {
-  require is_placed(before, k, skeleton, pose, done),
+  require is_placed(before, k, skeleton, pose, offsets, done),
     done < skeleton.order.size,
     placed.size == before.size
 
   spec index = skeleton.order[done]
-  spec local = space.Pose {
-    turn: geometry.widen(pose[index]),
-    at: skeleton.joints[index].offset.to_f64(),
-  }
+  spec local = space.Pose { turn: geometry.widen(pose[index]), at: offsets[index].to_f64() }
 
   require every other in 0..placed.size {
     other == index or identical(placed[other], before[other])
@@ -144,7 +161,7 @@ proof fn places_one_more(
     none => local
   })
 
-  claim is_placed(placed, k, skeleton, pose, done + 1)
+  claim is_placed(placed, k, skeleton, pose, offsets, done + 1)
 }
 
 proof fn lane_has_distance(
@@ -157,8 +174,22 @@ proof fn lane_has_distance(
   frame: Int,
 ) {
   require are_alike(clip, animation), 0 <= frame < clip.frame_count, 0 <= marker.joint < placed.size
-  require is_placed(placed, k, animation.skeleton, clip.pose_at(frame), placed.size)
-  require is_placed(truly_placed, k, animation.skeleton, animation.pose_at(frame), placed.size)
+  require is_placed(
+    placed,
+    k,
+    animation.skeleton,
+    clip.pose_at(frame),
+    clip.offsets_at(frame),
+    placed.size,
+  )
+  require is_placed(
+    truly_placed,
+    k,
+    animation.skeleton,
+    animation.pose_at(frame),
+    animation.offsets_at(frame),
+    placed.size,
+  )
 
   claim identical(
     lane_distance(marker, placed, truly_placed, k),
@@ -167,11 +198,19 @@ proof fn lane_has_distance(
 
   prove identical(
     placement_in(placed[marker.joint], k),
-    animation.skeleton.placement(clip.pose_at(frame), marker.joint),
+    animation.skeleton.placement_with_offsets(
+      clip.pose_at(frame),
+      clip.offsets_at(frame),
+      marker.joint,
+    ),
   )
   prove identical(
     placement_in(truly_placed[marker.joint], k),
-    animation.skeleton.placement(animation.pose_at(frame), marker.joint),
+    animation.skeleton.placement_with_offsets(
+      animation.pose_at(frame),
+      animation.offsets_at(frame),
+      marker.joint,
+    ),
   )
 }
 
