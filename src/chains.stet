@@ -1,5 +1,6 @@
 // Which markers each joint moves, and by how long a lever.
 
+import ./animation { Animation }
 import ./marker { Marker }
 import ./skeleton { Skeleton }
 
@@ -22,17 +23,19 @@ pub type Chains {
   pub readonly markers: Listing,
   // For each marker, how far off a measurement of it could be. That much of its tolerance is kept.
   pub readonly rounding: List<F64>,
-  // The total length of the bones from the origin to each joint, and to each marker.
+  // The total length of the bones from the origin to each joint, and to each marker. A bone that
+  // slides counts at its longest.
   joint_lengths: List<F64>,
   marker_lengths: List<F64>,
 }
 
-pub fn Chains.new(skeleton: Skeleton, markers: [Marker]) -> Chains {
+pub fn Chains.new(animation: Animation, markers: [Marker]) -> Chains {
+  skeleton = animation.skeleton
   joint_count = skeleton.joints.size
   var joint_lengths = List.filled(joint_count, 0.0), depths = List.filled(joint_count, 1)
   for index in skeleton.order {
     joint = skeleton.joints[index]
-    joint_lengths[index] = joint.offset.to_f64().length()
+    joint_lengths[index] = longest_bone(animation, index)
     if joint.parent is some(parent) {
       joint_lengths[index] += joint_lengths[parent]
       depths[index] += depths[parent]
@@ -50,6 +53,15 @@ pub fn Chains.new(skeleton: Skeleton, markers: [Marker]) -> Chains {
     joint_lengths,
     marker_lengths,
   }
+}
+
+fn longest_bone(animation: Animation, joint: Int) -> F64 {
+  some(slide) =
+    animation.slides[joint] else return animation.skeleton.joints[joint].offset.to_f64().length()
+
+  var longest = 0.0
+  for offset in slide.offsets { longest = max(longest, offset.to_f64().length()) }
+  longest
 }
 
 // `owners` has each item's joint.

@@ -16,7 +16,7 @@ test "a joint's runs have just the joints and markers that it moves" (motions: M
   var rng = random.new(seed)
   rig = rigs.random_rig(motions, 0, 1.0, edit rng)
   skeleton = rig.animation.skeleton
-  chains = Chains.new(skeleton, rig.markers)
+  chains = Chains.new(rig.animation, rig.markers)
   for top, run in chains.joints.below {
     branch = chains.joints.items[run.start..run.end()]
     expect branch[0] == top

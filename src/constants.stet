@@ -1,15 +1,16 @@
-// Finds the joints that can have one rotation for the whole clip. Those are the ones that never
-// move, and the ones that only tremble, as captured motion does.
+// Finds the joints that can have one rotation, or one offset, for the whole clip. Those are the
+// ones that never move, and the ones that only tremble, as captured motion does.
 
 import extra/space
 import ./animation { Animation }
 import ./chains { Chains }
-import ./geometry { Rotation }
+import ./geometry { Offset, Rotation }
 import ./marker { Marker }
+import ./offset_fit { Extent }
 import ./spread { Spread }
 
-// How much of a marker's tightest tolerance may go to freezing joints. The rest is for the joints
-// that move.
+// How much of a marker's tightest tolerance may go to freezing rotations, and how much to
+// freezing offsets. The rest is for the joints that move.
 const share = 0.25
 
 const glimpsed_frames = 8
@@ -19,7 +20,9 @@ type Limits { chains: read Chains, allowances: [F64], max_angle: F64 }
 pub data Constants {
   // Each joint's one rotation, or none if it moves.
   rotations: List<Rotation?>,
-  // For each marker, the most that these rotations can move it.
+  // Each joint's one offset, or none if it moves or doesn't slide.
+  offsets: List<Offset?>,
+  // For each marker, the most that these rotations and offsets can move it.
   drifts: List<F64>,
 }
 
@@ -49,7 +52,32 @@ pub fn find(animation: Animation, markers: [Marker], chains: Chains, max_angle: 
     }
   }
 
-  Constants { rotations, drifts }
+  offsets = limits.frozen_offsets(animation, edit drifts)
+  Constants { rotations, offsets, drifts }
+}
+
+// Adds what the offsets cost to `drifts`. An error in one moves each marker below by that distance.
+fn Limits.frozen_offsets(self, animation: Animation, edit drifts: [F64]) -> List<Offset?> {
+  var offsets = List<Offset?>.filled(animation.slides.size, none), left = copy @allowances
+  for joint in animation.skeleton.order {
+    some(slide) = animation.slides[joint] else continue
+    center = Extent.of(slide.offsets).center()
+    var radius = 0.0
+    for offset in slide.offsets {
+      radius = max(radius, geometry.offset_distance(offset, center))
+    }
+
+    below = @chains.markers_below(joint)
+    if offset_fit.is_within(radius, slide.limit) and below.all(marker => radius <= left[marker]) {
+      offsets[joint] = center
+      for marker in below {
+        left[marker] -= radius
+        drifts[marker] += radius
+      }
+    }
+  }
+
+  offsets
 }
 
 // Whether a joint may be off by this chord, on top of the drifts so far.

@@ -69,7 +69,7 @@ pub fn shrunk_clip(animation: Animation, markers: [Marker], max_angle: F64) -> C
   claim identical(result.skeleton, animation.skeleton)
   claim result.frame_count == animation.frame_count
 
-  chains = Chains.new(animation.skeleton, markers)
+  chains = Chains.new(animation, markers)
   frozen = constants.find(animation, markers, chains, max_angle)
   schedules = markers.map(marker => Schedule.new(marker, animation.frame_count))
   job = Job { animation, markers, schedules, max_angle, chains, constants: frozen }

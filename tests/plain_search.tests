@@ -24,7 +24,7 @@ type Job {
 type Aim { from_true: Point, from_shrunk: Point, allowance: F64 }
 
 fn plain_bytes(animation: Animation, markers: [Marker], max_angle: F64) -> List<u8> {
-  chains = Chains.new(animation.skeleton, markers)
+  chains = Chains.new(animation, markers)
   frozen = constants.find(animation, markers, chains, max_angle)
   job = Job { animation, markers, max_angle, chains, constants: frozen }
   var segments = List<List<Track>>()
