@@ -4,7 +4,7 @@
 // its ancestors' savings in place and its descendants still exact. If the root could spend the
 // whole tolerance, nothing would be left for the rest, so the limit rises along the chain and only
 // reaches the tolerance at the last joint that moves. What one joint leaves unspent passes on to
-// the next.
+// the next. A joint that slides counts twice: its offsets are settled first, and then its turns.
 //
 // Since the limit never falls, keeping a track exact is always in bounds, and the search can't
 // fail. That isn't proved, so approval.stet checks each clip.
@@ -15,13 +15,16 @@ import ./chains { Chains }
 import ./clip { Clip }
 import ./constants { Constants }
 import ./fit { Fitter }
-import ./geometry { Point }
+import ./geometry { Offset, Point }
 import ./judge { Judge }
 import ./marker { Marker }
+import ./offset_fit
+import ./offset_track { OffsetTrack }
 import ./rows
 import ./schedule { Schedule }
 import ./series { FrameCount, Series }
 import ./spread { Spread }
+import ./stored_offsets { StoredOffsets }
 import ./track { Track, segment_size }
 import ./wide { Placements, Points, Turns, lanes, point_in, points_by_lane, turn_in }
 
@@ -38,13 +41,20 @@ type Job {
 // What's the same for every joint of one segment. Each list has an item for each joint.
 type Segment {
   job: read Job,
+  start: Size,
   frame_count: FrameCount,
   // Constant joints count as true here, since what they cost is out of the allowances.
   rotations: List<Series>,
   spreads: List<Spread>,
-  // How many joints move in this segment, from the root down to this one.
+  // How many rotations and offsets move in this segment, from the root down to this joint.
   ranks: List<Int>,
 }
+
+// One joint's tracks in one segment. It has none for what's constant.
+type Tracks { rotations: Track?, offsets: OffsetTrack? }
+
+// One segment's tracks. The offsets are listed with their joints.
+type Packed { rotations: List<u8>, offsets: List<(Int, OffsetTrack)> }
 
 // A short clip has too few segments to keep the cores busy, so its branches are settled at the same
 // time too, down to this many forks from a root. That reaches a humanoid's fingers.
@@ -73,34 +83,51 @@ pub fn shrunk_clip(animation: Animation, markers: [Marker], max_angle: F64) -> C
   frozen = constants.find(animation, markers, chains, max_angle)
   schedules = markers.map(marker => Schedule.new(marker, animation.frame_count))
   job = Job { animation, markers, schedules, max_angle, chains, constants: frozen }
-  segments = parallel.filled_by(animation.frame_count.ceil_div(segment_size), segment => {
+  packed = parallel.filled_by(animation.frame_count.ceil_div(segment_size), segment => {
     start = segment * segment_size
-    job.segment_bytes(start, min(animation.frame_count - start, segment_size))
+    job.packed(start, min(animation.frame_count - start, segment_size))
   })
 
-  clip.assemble(animation.skeleton, animation.frame_count, job.constants.rotations, segments)
-}
-
-// Returns the bytes of a track for each joint that isn't constant.
-fn Job.segment_bytes(self, start: Size, frame_count: FrameCount) -> List<u8> {
-  segment = Segment.of(self, start, frame_count)
-  var aims = segment.first_aims(start), bytes = List<u8>()
-  forks = if @animation.frame_count <= short_clip_size { max_forks } else { 0 }
-  tracks = segment.settled(@chains.joints.items, edit aims, forks)
-  for run in @chains.joints.below {
-    if tracks[run.start] is some(joint_track) { joint_track.write(edit bytes) }
+  var segments = List<List<u8>>(), tracks = animation.slides.map(_ => List<OffsetTrack>())
+  for Packed { rotations, offsets } in take packed {
+    segments.push(rotations)
+    for (joint, own) in take offsets { tracks[joint].push(own) }
   }
 
-  bytes
+  var slides = List<StoredOffsets?>()
+  for joint, own in take tracks {
+    slides.push(match job.constants.offsets[joint] {
+      some(offset) => :constant(offset)
+      none if own.is_empty() => none
+      none => :tracks(own)
+    })
+  }
+
+  clip.assemble(
+    animation.skeleton, animation.frame_count, job.constants.rotations, segments, slides,
+  )
+}
+
+fn Job.packed(self, start: Size, frame_count: FrameCount) -> Packed {
+  segment = Segment.of(self, start, frame_count)
+  var aims = segment.first_aims(), packed = Packed { rotations: [], offsets: [] }
+  forks = if @animation.frame_count <= short_clip_size { max_forks } else { 0 }
+  tracks = segment.settled(@chains.joints.items, edit aims, forks)
+  for joint, run in @chains.joints.below {
+    if tracks[run.start].rotations is some(own) { own.write(edit packed.rotations) }
+    if tracks[run.start].offsets is some(own) { packed.offsets.push((joint, own)) }
+  }
+
+  packed
 }
 
 // Settles some whole branches of the skeleton, given their joints and their markers' aims as
-// `Chains` lists them. Returns each of those joints' tracks, or none for one that's constant.
-fn Segment.settled(self, joints: [Int], edit aims: [Aim], forks_left: Size) -> List<Track?> {
+// `Chains` lists them. Returns each of those joints' tracks.
+fn Segment.settled(self, joints: [Int], edit aims: [Aim], forks_left: Size) -> List<Tracks> {
   chains = @job.chains
   var judge = Judge.new(@frame_count, @job.max_angle)
   var fitter = Fitter.new()
-  var tracks = List<Track?>()
+  var tracks = List<Tracks>()
   first_aim = chains.markers.below[joints[0]].start
   for at, joint in joints {
     if forks_left > 0 and chains.joints.below[joint].size < joints.size - at {
@@ -118,9 +145,18 @@ fn Segment.settled(self, joints: [Int], edit aims: [Aim], forks_left: Size) -> L
 
     run = chains.markers.below[joint]
     edit below = aims[run.start - first_aim..run.end() - first_aim]
+    offsets = @fitted_offsets(joint, below)
+    if @job.animation.slides[joint] is not none { @slide_aims(joint, offsets, edit below) }
+
     is_constant = @job.constants.rotations[joint] is not none
-    tracks.push(if is_constant { none } else { @fitted(joint, below, edit judge, edit fitter) })
-    @carry_aims(joint, tracks[at], edit below)
+    rotations: Track? = if is_constant {
+      none
+    } else {
+      @fitted(joint, below, edit judge, edit fitter)
+    }
+
+    @carry_aims(joint, rotations, edit below)
+    tracks.push(Tracks { rotations, offsets })
   }
 
   tracks
@@ -144,16 +180,28 @@ simd fn Segment.of(job: Job, start: Size, frame_count: FrameCount) -> Segment {
   for joint in skeleton.order {
     above = if skeleton.joints[joint].parent is some(parent) { ranks[parent] } else { 0 }
     ranks[joint] = above + Int(not spreads[joint].is_still())
+    if job.moving_offsets(joint, start, frame_count) is some(offsets) {
+      ranks[joint] += Int(not are_still(offsets))
+    }
   }
 
-  Segment { job, frame_count, rotations, spreads, ranks }
+  Segment { job, start, frame_count, rotations, spreads, ranks }
 }
+
+// Returns none if the joint doesn't slide, or has one offset for the whole clip.
+inline fn Job.moving_offsets(self, joint: Int, start: Size, frame_count: FrameCount) -> [Offset]? {
+  slide = try @animation.slides[joint]
+  if @constants.offsets[joint] is not none { return none }
+  slide.offsets[start..start + frame_count]
+}
+
+fn are_still(offsets: [Offset]) -> Bool { offsets.all(offset => offset == offsets[0]) }
 
 // How many rows of F64s it takes to cover the frames' rows of F32s.
 inline fn Segment.rows_used(self) -> Int { @frame_count.round_up(rows.lanes) / lanes }
 
 // Returns each marker's aim, in the character's space.
-simd fn Segment.first_aims(self, start: Size) -> List<Aim> {
+simd fn Segment.first_aims(self) -> List<Aim> {
   skeleton = @job.animation.skeleton
   listed = @job.chains.markers.items
   var aims = List.filled(listed.size, Aim {})
@@ -161,12 +209,8 @@ simd fn Segment.first_aims(self, start: Size) -> List<Aim> {
   for row in 0..@rows_used() {
     for joint in skeleton.order {
       if @job.chains.markers_below(joint).is_empty() { continue }
-      skeleton.place_lanes(
-        joint,
-        turns_in(@rotations[joint], row),
-        wide.repeated(skeleton.joints[joint].offset),
-        edit placements,
-      )
+      turns = turns_in(@rotations[joint], row)
+      skeleton.place_lanes(joint, turns, @offsets_in(joint, row), edit placements)
     }
 
     for at, index in listed {
@@ -182,7 +226,7 @@ simd fn Segment.first_aims(self, start: Size) -> List<Aim> {
   for at, index in listed {
     edit aim = aims[at]
     aim.rank = @ranks[@job.markers[index].joint]
-    var tolerances = @job.schedules[index].tolerances(start, @frame_count)
+    var tolerances = @job.schedules[index].tolerances(@start, @frame_count)
     tolerances.grow_to(segment_size, tolerances[@frame_count - 1])
     (frozen_drift, rounding) = (@job.constants.drifts[index], @job.chains.rounding[index])
     for row in 0..row_count {
@@ -195,6 +239,68 @@ simd fn Segment.first_aims(self, start: Size) -> List<Aim> {
   aims
 }
 
+// Returns none if the joint needs no track for its offsets.
+fn Segment.fitted_offsets(self, joint: Int, aims: [Aim]) -> OffsetTrack? {
+  offsets = try @job.moving_offsets(joint, @start, @frame_count)
+  var rooms = List.filled(@frame_count, @job.animation.limit(joint))
+  if are_still(offsets) { return offset_fit.smallest_track(offsets, rooms) }
+
+  // A frame's room is enough even if the error points the same way as the drift so far.
+  rank = @ranks[joint] - Int(not @spreads[joint].is_still())
+  for aim in aims {
+    share = aim.share(rank)
+    for frame, edit room in rooms {
+      (row, k) = (frame / lanes, frame % lanes)
+      drift = point_in(aim.from_true[row], k) - point_in(aim.from_shrunk[row], k)
+      room = min(room, aim.allowances[row][k] * share - drift.length())
+    }
+  }
+
+  offset_fit.smallest_track(offsets, rooms)
+}
+
+// Takes a sliding joint's offsets out of its aims, now that they're settled. A constant offset has
+// no track.
+simd fn Segment.slide_aims(self, joint: Int, offsets: OffsetTrack?, edit aims: [Aim]) {
+  if aims.is_empty() { return }
+
+  for row in 0..@rows_used() {
+    truth = @offsets_in(joint, row)
+    shrunk = match offsets {
+      some(own) => points_by_lane(k => own.at(@frame_in(row, k)).to_f64())
+      none => truth
+    }
+
+    for edit aim in aims {
+      subtract(edit aim.from_true[row], truth)
+      subtract(edit aim.from_shrunk[row], shrunk)
+    }
+  }
+}
+
+// A constant offset counts as true, as a constant rotation does.
+inline fn Segment.offsets_in(self, joint: Int, row: Int) -> Points {
+  if @job.moving_offsets(joint, @start, @frame_count) is some(offsets) {
+    return points_by_lane(k => offsets[@frame_in(row, k)].to_f64())
+  }
+
+  wide.repeated(@job.constants.offsets[joint] else @job.animation.skeleton.joints[joint].offset)
+}
+
+// Spare lanes repeat the last frame.
+inline fn Segment.frame_in(self, row: Int, k: wide.Lane) -> Int {
+  min(row * lanes + k, @frame_count - 1)
+}
+
+// What's still to be taken out of a joint's aims when its turns are settled.
+inline fn Segment.offset_left(self, joint: Int) -> Point {
+  if @job.animation.slides[joint] is not none { return Point.zero() }
+  @job.animation.skeleton.joints[joint].offset.to_f64()
+}
+
+// Drifts from different joints seldom point the same way, so they add up as a square root.
+inline fn Aim.share(self, rank: Int) -> F64 { (F64(rank) / F64(@rank)).sqrt() }
+
 simd fn Segment.fitted(
   self,
   joint: Int,
@@ -205,10 +311,9 @@ simd fn Segment.fitted(
   if @spreads[joint].is_still() { return :held(series.rotation(@rotations[joint], 0)) }
 
   judge.start_joint(@rotations[joint])
-  offset = @job.animation.skeleton.joints[joint].offset.to_f64()
+  offset = @offset_left(joint)
   for aim in aims {
-    // Drifts from different joints seldom point the same way, so they add up as a square root.
-    share = (F64(@ranks[joint]) / F64(aim.rank)).sqrt()
+    share = aim.share(@ranks[joint])
     has_room = judge.add_marker(first => {
       row = first / lanes
       arms = seen_from(offset, aim.from_true[row])
@@ -239,7 +344,7 @@ simd fn Segment.carry_aims(self, joint: Int, joint_track: Track?, edit aims: [Ai
     shrunk_turns[row] = turns_in(shrunk, row)
   }
 
-  offset = @job.animation.skeleton.joints[joint].offset.to_f64()
+  offset = @offset_left(joint)
   for edit aim in aims {
     if aim.rank == rank { continue }
     for row in 0..@rows_used() {
@@ -257,6 +362,12 @@ inline fn turns_in(rotations: Series, row: Int) -> Turns {
 
 inline fn seen_from(offset: Point, points: Points) -> Points {
   points_by_lane(k => point_in(points, k) - offset)
+}
+
+inline fn subtract(edit points: Points, offsets: Points) {
+  for axis in 0..3 {
+    for k in 0..lanes { points[axis][k] -= offsets[axis][k] }
+  }
 }
 
 inline fn carry(edit points: Points, offset: Point, turns: Turns) {

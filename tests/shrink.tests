@@ -46,6 +46,20 @@ test "every marker of any rig stays within its tolerance" (
   expect_faithful(clip, rig.animation, rig.markers, strictness.max_angle)
 }
 
+test "so does every marker and offset of a rig that slides" (
+  motions: Motions,
+  frame_count: FrameCount,
+  units: Units,
+  strictness: Strictness,
+  seed: Int,
+) {
+  var rng = random.new(seed)
+  rig = rigs.random_rig(motions, frame_count, units.scale, edit rng)
+    .with_slides(units.scale, edit rng)
+  clip = Clip.from_bytes(shrink(rig.animation, rig.markers, strictness.max_angle).to_bytes())
+  expect_faithful(clip, rig.animation, rig.markers, strictness.max_angle)
+}
+
 test "the frame count is kept at the edges of a segment" {
   frame_count = each(0, 1, 2, 63, 64, 65, 66, 128, 129)
   waving =
