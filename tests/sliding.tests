@@ -1,0 +1,225 @@
+// Whole clips whose joints slide. Each is saved and loaded before it's sampled.
+
+import clipshrink { Animation, Clip, Joint, JointAtFrame, Marker, Offset, Problem, Skeleton, Slide }
+import crc
+import math { tau }
+import vectors { vec3 }
+import ../demo/walker { walker }
+import ../src/search
+import ./plain { expect_faithful }
+import ./rigs { animate, turn }
+
+const origin: Offset = vec3(0.0, 0.0, 0.0)
+
+// Also expects that the clip keeps every rule, and that it's the search's and not the fallback.
+fn shrunk(animation: Animation, markers: [Marker] = []) -> Clip {
+  bytes = clipshrink.shrink(animation, markers).to_bytes()
+  expect bytes == search.shrunk_clip(animation, markers, clipshrink.default_max_angle).to_bytes()
+
+  clip = Clip.from_bytes(bytes)
+  expect_faithful(clip, animation, markers)
+  clip
+}
+
+fn slide(
+  joint: Int,
+  limit: F64,
+  offset_at: fn(F64) -> (F64, F64, F64),
+  frame_count: Size = 600,
+) -> Slide {
+  offsets = List.filled_by(frame_count, frame => {
+    (x, y, z) = offset_at(F64(frame))
+    vec3(x, y, z).to_f32()
+  })
+
+  Slide { joint, offsets, limit }
+}
+
+fn with_slides(animation: Animation, slides: List<Slide>) -> Animation {
+  Animation.new(animation.skeleton, animation.rotations, slides)
+}
+
+// A chain of joints that don't turn, and ends at the one that slides.
+fn only_sliding(given: Slide) -> Animation {
+  joints = List.filled_by(given.joint + 1, index => {
+    Joint { parent: if index > 0 { index - 1 } else { none }, offset: origin }
+  })
+
+  with_slides(animate(Skeleton.new(joints), given.offsets.size, (_, _) => turn(0.0, 0.0, 0.0)), [
+    given,
+  ])
+}
+
+fn root_offset_at(clip: Clip, time: F64) -> Offset {
+  var offsets = clip.offsets(0)
+  clip.sample_offsets_between(time, edit offsets)
+  offsets[0]
+}
+
+fn on_joint(joint: Int, tolerance: F64) -> Marker { Marker { joint, offset: origin, tolerance } }
+
+test "a root that travels stays on its line, in a ninth of the space" {
+  clip = shrunk(only_sliding(slide(0, 0.001, f => (0.0, 0.0, 0.02 * f))))
+  expect clip.to_bytes().size <= 800
+  for frame in 0..600 { expect clip.offset(frame, 0).xy() == origin.xy() }
+
+  between = root_offset_at(clip, 100.25)
+  expect between.z.is_near(2.005, 0.0011) and between.xy() == origin.xy()
+}
+
+fn boom(slides: List<Slide>) -> Animation {
+  joints = [
+    Joint { parent: none, offset: origin },
+    Joint { parent: 0, offset: vec3(0.1, 0.0, 0.0) },
+  ]
+  with_slides(
+    animate(Skeleton.new(joints), 600, (joint, frame) => {
+      turn(0.0, if joint == 0 { 0.5 * (F64(frame) / 10.0).sin() } else { 0.0 }, 0.0)
+    }),
+    slides,
+  )
+}
+
+fn extension() -> Slide { slide(1, 0.01, f => (0.1 + 0.005 * f, 0.0, 0.0)) }
+
+test "the tip of a boom that extends is held to its tolerance" {
+  tip = on_joint(1, 0.001)
+  clip = shrunk(boom([extension()]), [tip])
+  expect clip.skeleton.joints[1].offset == vec3(0.1, 0.0, 0.0) and clip.sliding_joints() == [1]
+
+  drift = clipshrink.measure(clip, boom([]), [tip])
+  expect drift.distances[0].is_near(2.995, 0.0011) and drift.offset_distance.is_near(2.995, 0.0011)
+}
+
+test "a walker whose hips travel keeps its markers and plants, even far from the origin" {
+  (start, max_size) = each((0.0, 35_000), (1000.0, 40_000))
+  hips = slide(0, 0.001, f => {
+    (0.03 * (tau * f / 66.0).sin(), 0.95 + 0.02 * (tau * f / 33.0).sin(), start + 0.02 * f)
+  })
+
+  walk = walker(600)
+  expect shrunk(with_slides(walk.animation, [hips]), walk.markers).to_bytes().size <= max_size
+}
+
+test "joints that are given their fixed offsets cost nothing" {
+  walk = walker(600)
+  slides = List.filled_by(52, joint => {
+    Slide {
+      joint,
+      offsets: List.filled(600, walk.animation.skeleton.joints[joint].offset),
+      limit: 0.001,
+    }
+  })
+
+  clip = shrunk(with_slides(walk.animation, slides), walk.markers)
+  expect clip.sliding_joints() == []
+
+  // These came from the package as it was before joints could slide.
+  expect clip.to_bytes().size == 29_238 and crc.crc32c(0, clip.to_bytes()) == 2_325_965_375
+}
+
+fn tremble(limit: F64, frame_count: Size = 600) -> Animation {
+  only_sliding(
+    slide(0, limit, f => (0.0, if f % 2.0 == 0.0 { 1.00002 } else { 0.99998 }, 0.0), frame_count)
+  )
+}
+
+test "an offset that only trembles is stored once" {
+  clip = Clip.from_bytes(clipshrink.shrink(tremble(0.001, each(600, 60_000)), []).to_bytes())
+  expect clip.to_bytes().size <= 80 and clip.offset(0, 0).y.is_near(1.0, 0.00098)
+  for frame in 0..clip.frame_count { expect clip.offset(frame, 0) == clip.offset(0, 0) }
+}
+
+test "a limit or a tolerance of 0 gives back the very same offsets" {
+  (limit, marker_count) = each((0.0, 0), (F64.infinity(), 1))
+  trembling = tremble(limit)
+  clip = shrunk(trembling, List.filled(marker_count, on_joint(0, 0.0)))
+  for frame in 0..600 { expect clip.offsets(frame) == trembling.offsets(frame) }
+}
+
+test "a camera cut takes one frame" {
+  clip = shrunk(only_sliding(slide(0, 0.001, f => (if f < 100.0 { 0.0 } else { 50.0 }, 0.0, 0.0))))
+  expect root_offset_at(clip, 99.5).x.is_near(25.0, 0.0011)
+}
+
+test "an eyelid that no marker sees keeps its motion" {
+  eyelid = slide(1, 0.0001, f => (0.0, 0.0015 * (tau * f / 120.0).sin(), 0.0))
+  clip = shrunk(only_sliding(eyelid), [on_joint(0, 0.005)])
+  expect 0.0028 <= plain.offset_distance(clip.offset(30, 1), clip.offset(90, 1)) <= 0.0032
+}
+
+test "offsets that make no sense are refused" {
+  given = extension()
+  expect boom([Slide { ..given, joint: 2 }]) fails :unknown_sliding_joint(2)
+  expect boom([given, given]) fails :repeated_sliding_joint(1)
+  expect boom([
+    Slide { ..given, offsets: List.filled(each(599, 601), origin) },
+  ]) fails :wrong_offset_count(1)
+  expect boom([Slide { ..given, limit: each(-1.0, F64.nan()) }]) fails :bad_slide_limit(1)
+
+  var lost = extension()
+  lost.offsets[7].y = F32.nan()
+  expect boom([lost]) fails :bad_slide_offset(JointAtFrame { joint: 1, frame: 7 })
+  expect "{Problem.bad_slide_offset(JointAtFrame { joint: 1, frame: 7 })}"
+    == "the offset of joint 1 at frame 7 isn't finite"
+}
+
+test "the boom's file is refused if it's cut short or has any bit flipped" {
+  bytes = clipshrink.shrink(boom([extension()]), [on_joint(1, 0.001)]).to_bytes()
+  for size in 0..bytes.size {
+    expect Clip.from_bytes(bytes[..size]) fails :not_a_clip | :bad_checksum
+  }
+
+  for bit in 0..8 * bytes.size {
+    var damaged = copy bytes
+    damaged[bit / 8] ^= u8(1) << (bit % 8)
+    expect Clip.from_bytes(damaged) fails :not_a_clip | :unknown_version(_) | :bad_checksum
+  }
+}
+
+// Far enough out, an F64 position can't show a millimeter. So the walker is also judged with the
+// root's true offset taken from both it and its clip.
+test "markers hold at distances where rounding would hide their drift" {
+  start = each(1e5, 1e9, 1e13, 3e38)
+  walk = walker(70)
+  hips = slide(0, 1e30, f => (0.03 * (f / 10.0).sin(), 0.95, start + 0.02 * f), 70)
+  clip = shrunk(with_slides(walk.animation, [hips]), walk.markers)
+
+  var placed = List.filled(52, clipshrink.Placement.identity()), truly_placed = copy placed
+  for frame in 0..70 {
+    var offsets = clip.offsets(frame), true_offsets = copy offsets
+    (offsets[0], true_offsets[0]) = (offsets[0] - hips.offsets[frame], origin)
+    clip.skeleton.place_with_offsets(clip.pose(frame), offsets, edit placed)
+    clip.skeleton.place_with_offsets(walk.animation.pose(frame), true_offsets, edit truly_placed)
+    for marker in walk.markers {
+      distance = (marker.position(placed) - marker.position(truly_placed)).length()
+      expect distance <= marker.tolerances(frame, 1)[0]
+    }
+  }
+}
+
+test "a chain in which every joint turns and slides spends most of its tolerance, and no more" {
+  tail = animate(rigs.chain(20), 70, (joint, frame) => {
+    turn(0.1 * (0.1 * F64(frame + 3 * joint)).sin(), 0.0, 0.05 * (0.07 * F64(frame)).cos())
+  })
+
+  slides = List.filled_by(20, joint => {
+    slide(
+      joint,
+      F64.infinity(),
+      f => (0.1 * (f / 9.0).cos(), 1.0 + 0.3 * (f / 7.0 + F64(joint)).sin(), 0.0),
+      70,
+    )
+  })
+
+  (stretching, markers) = (with_slides(tail, slides), [rigs.tip(19, 0.01)])
+  clip = shrunk(stretching, markers)
+  expect clipshrink.measure(clip, stretching, markers).distances[0] > 0.009
+  expect clip.to_bytes().size * 4 < 70 * 20 * (16 + 12)
+}
+
+test "offsets are kept at the edges of a segment" {
+  frame_count = each(0, 1, 2, 63, 64, 65, 66, 128, 129)
+  waving = only_sliding(slide(1, 0.01, f => (f.sin(), 0.2, 0.1 * f), frame_count))
+  expect shrunk(waving, [rigs.tip(1, 0.001)]).sliding_joints().size == Int(frame_count > 0)
+}
