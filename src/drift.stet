@@ -205,7 +205,16 @@ fn farthest_offset(clip: Clip, animation: Animation, joint: Int) -> F64 {
     }
 
     distance = geometry.offset_distance(clip.offset(frame, joint), animation.offset(frame, joint))
+    prove identical(distance, offset_distance_at(clip, animation, joint, frame))
     farthest = max(farthest, distance)
+  }
+
+  prove every frame in 0..clip.frame_count {
+    is_sliding
+      or identical(
+        offset_distance_at(clip, animation, joint, frame),
+        offset_distance_at(clip, animation, joint, 0),
+      )
   }
 
   farthest

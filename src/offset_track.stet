@@ -111,6 +111,7 @@ pub fn OffsetTrack.at(self, frame: Frame) -> Offset {
 
   up_to_frame = @key_frames <<% (63 - frame)
   later = @key_frames >> frame >> 1
+  proof finds_keys(@key_frames, frame)
   index = up_to_frame.count_ones() - 1
   before = @grid.key(@codes, index)
   since = up_to_frame.leading_zeros()
@@ -119,8 +120,21 @@ pub fn OffsetTrack.at(self, frame: Frame) -> Offset {
   blend(before, @grid.key(@codes, index + 1), since, since + later.trailing_zeros() + 1)
 }
 
+// There's a key at or before any frame, and the next one comes after it among the codes.
+proof fn finds_keys(key_frames: u64, frame: Frame) {
+  require key_frames & 1 == 1
+
+  spec count = (key_frames <<% (63 - frame)).count_ones()
+  claim 1 <= count <= key_frames.count_ones() by { track.finds_a_key(key_frames, frame, 1) }
+  claim if key_frames >> frame >> 1 != 0 { count < key_frames.count_ones() } by { cases frame }
+}
+
 // The offset `since` frames after one key, where the next is `gap` frames after it.
 pub inline fn blend(before: Offset, after: Offset, since: Int, gap: Int) -> Offset {
+  claim if before.is_finite() and after.is_finite() and 0 <= since < gap <= 2 * track.segment_size {
+    result.is_finite()
+  }
+
   geometry.offset_between(before, after, F64(since) / F64(gap))
 }
 

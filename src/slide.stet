@@ -41,10 +41,29 @@ pub fn check_all(slides: [Slide], joint_count: Size, frame_count: Size) fails Pr
   }
 }
 
+pub spec fn are_placed(placed: [Slide?], slides: [Slide], skeleton: Skeleton) -> Bool {
+  placed.size == skeleton.joints.size
+    and (every joint, own in placed { own is none or slides.any(slide => slide.joint == joint) })
+    and every slide in slides {
+      0 <= slide.joint < placed.size and match placed[slide.joint] {
+        some(own) => identical(own, slide)
+        none => slide.offsets.all(offset => offset == skeleton.joints[slide.joint].offset)
+      }
+    }
+}
+
 // Puts each slide at its joint's position, unless it never leaves the fixed offset.
 pub fn by_joint(take slides: List<Slide>, skeleton: Skeleton) -> List<Slide?> {
+  claim if (old slides).all_distinct(slide => slide.joint) {
+    are_placed(result, old slides, skeleton)
+  }
+
   var placed = List<Slide?>.filled(skeleton.joints.size, none)
-  for slide in take slides {
+  for at, slide in take slides {
+    invariant if (old slides).all_distinct(given => given.joint) {
+      are_placed(placed, (old slides)[..at], skeleton)
+    }
+
     joint = slide.joint
     fixed = skeleton.joints[joint].offset
     if slide.offsets.any(offset => offset != fixed) { placed[joint] = slide }

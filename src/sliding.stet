@@ -64,12 +64,26 @@ pub fn Clip.sample_offsets_between(self, time: F64, edit offsets: [Offset]) {
   claim never allocates
   claim never panics
   claim offsets.all(offset => offset.is_finite())
+  claim every whole in 0..@frame_count {
+    if time == F64(whole) { identical(offsets, @offsets_at(whole)) }
+  }
 
   frame = time.floor().to_int() else panic("the time is within the clip")
-  fraction = time - F64(frame)
-  @sample_offsets(frame, edit offsets)
-  if fraction == 0.0 { return }
+  prove 0 <= frame < @frame_count
+  prove F64(frame) <= time
+  prove if frame == @frame_count - 1 { time == F64(frame) }
+  prove every whole in 0..@frame_count {
+    if time == F64(whole) { whole == frame }
+  } by {
+    prove F64(whole).floor() == F64(whole)
+    prove time.floor() == F64(whole)
+  }
 
+  @sample_offsets(frame, edit offsets)
+  if time == F64(frame) { return }
+
+  fraction = time - time.floor()
+  prove 0.0 <= fraction <= 1.0
   for joint, stored in @slides {
     if stored is some(own) {
       offsets[joint] = geometry.offset_between(offsets[joint], own.at(frame + 1), fraction)
