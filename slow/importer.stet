@@ -1,6 +1,6 @@
 // A program whose own claims rest on the package's. importer.sh releases it outside this project.
 
-import clipshrink { Animation, Clip, Joint, Marker, Placement, Rotation, Skeleton }
+import clipshrink { Animation, Clip, Joint, Marker, Placement, Rotation, Skeleton, Slide }
 import vectors { vec3 }
 import extra/space
 
@@ -47,6 +47,10 @@ fn play(file: [u8], time: F64) -> List<Placement> {
   if 0.0 <= time <= F64(clip.frame_count - 1) { clip.sample_between(time, edit pose) }
   var placements = List.filled(pose.size, space.Pose<F64>.identity())
   clip.skeleton.place(pose, edit placements)
+
+  var offsets = clip.offsets(0)
+  if 0.0 <= time <= F64(clip.frame_count - 1) { clip.sample_offsets_between(time, edit offsets) }
+  clip.skeleton.place_with_offsets(pose, offsets, edit placements)
   placements
 }
 
@@ -56,7 +60,8 @@ fn main() {
     space.Quat.from_rotation_vector(vec3(0.01 * F64(frame), 0.0, 0.0)).to_f32()
   })
 
-  nod = Animation.new(skeleton, rotations)
+  offsets = List.filled_by(70, frame => vec3(0.0, 1.0, 0.02 * F32(frame)))
+  nod = Animation.new(skeleton, rotations, [Slide { joint: 0, offsets, limit: 0.001 }])
   markers = [Marker { joint: 0, offset: vec3(0.0, 1.0, 0.0), tolerance: 0.001 }]
   Console.print("{breaches_after_shrinking(nod, markers)} breaches")
   Console.print("{play(reloaded(nod, markers).to_bytes(), 63.5).size} placed")

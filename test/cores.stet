@@ -1,8 +1,9 @@
 // Expects the same bytes and the same measured drift on any number of cores, from all down to one.
 
-import clipshrink { Animation, Marker, Skeleton }
+import clipshrink { Animation, Marker, Skeleton, Slide }
 import cores
 import io
+import vectors { vec3 }
 import ../bench/library/humanoid
 
 data Differs { frame_count: Int, core_count: Int }
@@ -23,13 +24,13 @@ fn main() {
     return io.save("{path}", "this machine has only one core")
   }
 
-  first_answers = frame_counts.map(frame_count => answer(frame_count))
+  first_answers = frame_counts.map(frame_count => answers(frame_count))
   var core_count = cores.count()
   while core_count >= 1 {
     cores.at_most(core_count)
     for at, frame_count in frame_counts {
       for _ in 0..repeats {
-        if answer(frame_count) != first_answers[at] { fail Differs { frame_count, core_count } }
+        if answers(frame_count) != first_answers[at] { fail Differs { frame_count, core_count } }
       }
     }
 
@@ -38,9 +39,23 @@ fn main() {
   }
 }
 
-fn answer(frame_count: Size) -> Answer {
+// For a humanoid that only turns, and for one in which every third joint slides too.
+fn answers(frame_count: Size) -> List<Answer> {
   humanoid.Take { joints, rotations, markers } = humanoid.capture(frame_count, frame_count)
-  animation = Animation.new(Skeleton.new(joints), rotations)
+  slides = List.filled_by(joints.size / 3, at => {
+    offsets = List.filled_by(frame_count, frame => {
+      joints[3 * at].offset + vec3(0.01 * F32(frame + at).sin(), 0.0001 * F32(frame), 0.0)
+    })
+
+    Slide { joint: 3 * at, offsets, limit: 0.001 }
+  })
+
+  skeleton = Skeleton.new(joints)
+  animations = [Animation.new(skeleton, rotations), Animation.new(skeleton, rotations, slides)]
+  animations.map(animation => answer(animation, markers))
+}
+
+fn answer(animation: Animation, markers: [Marker]) -> Answer {
   clip = clipshrink.shrink(animation, markers, max_angle)
   Answer { bytes: clip.to_bytes(), drift: clipshrink.measure(clip, animation, markers) }
 }

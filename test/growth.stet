@@ -1,6 +1,6 @@
 // Expects the time to grow as the input does, and not as its square.
 
-import clipshrink { Animation, Clip, Joint, Marker, Plant, Skeleton }
+import clipshrink { Animation, Clip, Joint, Marker, Plant, Skeleton, Slide }
 import cores
 import unix
 import vectors { vec3 }
@@ -15,7 +15,7 @@ table Dimension | small_size: Size {
   plants        | 16_000
 }
 
-data TooSteep { dimension: Dimension, growth: F64 }
+data TooSteep { dimension: Dimension, is_sliding: Bool, growth: F64 }
 
 const factor = 16
 
@@ -34,10 +34,23 @@ fn main() {
   cores.at_most(1)
   for dimension in Dimension.all {
     size = dimension.small_size
-    growth = cpu_time(input_with(factor * size, dimension)) / cpu_time(input_with(size, dimension))
-    Console.print("{factor} times the {dimension.name} take {growth.to_fixed(0)} times as long")
-    if growth > max_growth { fail TooSteep { dimension, growth } }
+    (small, large) = (input_with(size, dimension), input_with(factor * size, dimension))
+    expect_linear(small, large, dimension)
+    expect_linear(with_slides(small), with_slides(large), dimension)
   }
+}
+
+fn expect_linear(small: Input, large: Input, dimension: Dimension) {
+  growth = cpu_time(large) / cpu_time(small)
+  is_sliding = small.animation.slides[0] is not none
+  label = if is_sliding {
+    "{dimension.name}, with every joint sliding,"
+  } else {
+    "{dimension.name}"
+  }
+
+  Console.print("{factor} times the {label} take {growth.to_fixed(0)} times as long")
+  if growth > max_growth { fail TooSteep { dimension, is_sliding, growth } }
 }
 
 fn input_with(size: Size, dimension: Dimension) -> Input {
@@ -57,6 +70,17 @@ fn input_with(size: Size, dimension: Dimension) -> Input {
       Input { animation: swaying([none], size), markers: [Marker { ..tip(0), plants }] }
     }
   }
+}
+
+fn with_slides(input: Input) -> Input {
+  animation = input.animation
+  slides = List.filled_by(animation.skeleton.joints.size, joint => {
+    offsets =
+      List.filled_by(animation.frame_count, frame => vec3(0.0, 0.1, (0.05 * F32(frame)).sin()))
+    Slide { joint, offsets, limit: 0.001 }
+  })
+
+  Input { ..input, animation: Animation.new(animation.skeleton, animation.rotations, slides) }
 }
 
 fn swaying(parents: [Int?], frame_count: Size) -> Animation {

@@ -1,6 +1,6 @@
 // Takes a long clip and a deep chain through shrinking, saving and loading.
 
-import clipshrink { Animation, Clip, Joint, Marker, Skeleton }
+import clipshrink { Animation, Clip, Joint, Marker, Skeleton, Slide }
 import vectors { vec3 }
 import extra/space
 import ../demo/walker
@@ -15,6 +15,15 @@ fn main() {
   // Frame numbers here don't fit in 16 bits.
   walk = walker.walker(70_000)
   round_trip(walk.animation, walk.markers, min_ratio: 17.0)
+
+  // Its hips end up 1.4 km away, where an F32's step is more than a planted foot may drift.
+  offsets = List.filled_by(70_000, frame => {
+    vec3(0.03 * (0.1 * F64(frame)).sin(), 0.95, 0.02 * F64(frame)).to_f32()
+  })
+
+  hips = Slide { joint: 0, offsets, limit: 0.001 }
+  traveling = Animation.new(walk.animation.skeleton, walk.animation.rotations, [hips])
+  round_trip(traveling, walk.markers, min_ratio: 15.0)
 
   // A thousand joints share a millimeter over ten meters, so their keys need nearly all their bits.
   markers = List.filled_by(10, at => Marker {
