@@ -90,7 +90,8 @@ test "a loaded clip has the same tree, frames and poses" (
   seed: Int,
 ) {
   var rng = random.new(seed)
-  rig = rigs.random_rig(motions, frame_count, 1.0, edit rng)
+  var rig = rigs.random_rig(motions, frame_count, 1.0, edit rng)
+  if each(false, true) { rig = rig.with_slides(1.0, edit rng) }
   clip = shrink(rig.animation, rig.markers, two_degrees)
   loaded = Clip.from_bytes(clip.to_bytes())
   expect loaded.skeleton.joints == rig.animation.skeleton.joints
@@ -103,7 +104,7 @@ test "a loaded clip has the same tree, frames and poses" (
   rng.shuffle(edit frames)
   for frame in frames {
     loaded.sample(frame, edit pose)
-    expect pose == clip.pose(frame)
+    expect pose == clip.pose(frame) and loaded.offsets(frame) == clip.offsets(frame)
   }
 }
 

@@ -3,6 +3,7 @@
 import clipshrink { Animation, Clip, Joint, JointAtFrame, Marker, Offset, Problem, Skeleton, Slide }
 import crc
 import math { tau }
+import random
 import vectors { vec3 }
 import ../demo/walker { walker }
 import ../src/search
@@ -222,4 +223,20 @@ test "offsets are kept at the edges of a segment" {
   frame_count = each(0, 1, 2, 63, 64, 65, 66, 128, 129)
   waving = only_sliding(slide(1, 0.01, f => (f.sin(), 0.2, 0.1 * f), frame_count))
   expect shrunk(waving, [rigs.tip(1, 0.001)]).sliding_joints().size == Int(frame_count > 0)
+}
+
+type Motions = List<rigs.Motion> where 1 <= it.size <= 8
+
+test "any rig holds when one of its joints slides far from its parent" (
+  motions: Motions,
+  seed: Int,
+) {
+  var rng = random.new(seed)
+  rig = rigs.random_rig(motions, 1 + rng.below(80), 1.0, edit rng).with_slides(1.0, edit rng)
+  var slides = rig.animation.slides.filter_map(given => given)
+  if slides.is_empty() { return }
+
+  away = vec3(0.0, 0.0, F32(F64(10.0).pow(18.0 * rng.float())))
+  for edit offset in slides[rng.below(slides.size)].offsets { offset += away }
+  _ = shrunk(with_slides(rig.animation, slides), rig.markers)
 }
