@@ -36,6 +36,8 @@ pub spec fn Marker.is_limit(self, limit: F64, frame: Int) -> Bool {
 
 // Refuses the first marker that makes no sense for this animation.
 pub fn check_all(markers: [Marker], animation: Animation) fails Problem {
+  claim succeeds == markers.all(marker => marker.makes_sense(animation))
+
   for index, marker in markers {
     if not (0 <= marker.joint < animation.skeleton.joints.size) {
       fail :unknown_marker_joint(index)
