@@ -67,14 +67,11 @@ pub inline fn offset_between(from: Offset, to: Offset, fraction: F64) -> Offset 
 pub inline fn part_between(from: F32, to: F32, fraction: F64) -> F32 {
   claim if from.is_finite() and to.is_finite() and 0.0 <= fraction <= 1.0 { result.is_finite() }
 
-  blended = F64(from) * (1.0 - fraction) + F64(to) * fraction
   proof if from.is_finite() and to.is_finite() and 0.0 <= fraction <= 1.0 {
     blend_fits(F64(from), F64(to), fraction)
-    prove max(F64(from).abs(), F64(to).abs()) <= 3.40282347e38
-    prove -3.4028235e38 <= blended <= 3.4028235e38
   }
 
-  F32(blended)
+  F32(F64(from) * (1.0 - fraction) + F64(to) * fraction)
 }
 
 // A blend is no larger than its ends, apart from rounding that's too small to overflow an F32.

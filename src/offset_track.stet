@@ -126,6 +126,8 @@ proof fn finds_keys(key_frames: u64, frame: Frame) {
 
   spec count = (key_frames <<% (63 - frame)).count_ones()
   claim 1 <= count <= key_frames.count_ones() by { track.finds_a_key(key_frames, frame, 1) }
+
+  // Each shift is easy by itself, and all of them at once take a long search.
   claim if key_frames >> frame >> 1 != 0 { count < key_frames.count_ones() } by { cases frame }
 }
 

@@ -59,11 +59,7 @@ pub fn by_joint(take slides: List<Slide>, skeleton: Skeleton) -> List<Slide?> {
   }
 
   var placed = List<Slide?>.filled(skeleton.joints.size, none)
-  for at, slide in take slides {
-    invariant if (old slides).all_distinct(given => given.joint) {
-      are_placed(placed, (old slides)[..at], skeleton)
-    }
-
+  for slide in take slides {
     joint = slide.joint
     fixed = skeleton.joints[joint].offset
     if slide.offsets.any(offset => offset != fixed) { placed[joint] = slide }

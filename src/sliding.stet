@@ -71,7 +71,6 @@ pub fn Clip.sample_offsets_between(self, time: F64, edit offsets: [Offset]) {
   frame = time.floor().to_int() else panic("the time is within the clip")
   prove 0 <= frame < @frame_count
   prove F64(frame) <= time
-  prove if frame == @frame_count - 1 { time == F64(frame) }
   prove every whole in 0..@frame_count {
     if time == F64(whole) { whole == frame }
   } by {
