@@ -16,6 +16,9 @@ None.
 10. At every original frame, no sliding joint's offset is farther from mine than the limit that I gave it.
 11. A part of an offset (x, y or z) that's the same at every frame comes back exactly.
 12. A clip without sliding joints is just what I got before joints could slide. A joint whose offsets all equal its fixed one doesn't count as sliding.
+13. A loop's last frame has exactly its first frame's rotations, and its offsets too, apart from travel. That's number for number, also after it's saved and loaded.
+14. If I don't ask for a loop, I get just the clip that I got before there were loops, and the files from then load with the same poses.
+15. A loop whose last frame repeats its first exactly, apart from travel and quaternions' signs, is always closed.
 
 ## Other rules that a user would notice
 - `max_angle` is what protects a joint that moves no marker, such as an unmarked head or a forearm's twist, and what limits jumps. There's no separate setting for jumps. From pi up, only the markers judge.
@@ -24,7 +27,10 @@ None.
 - Joints don't scale.
 - An offset only trembles if it stays within its limit of the middle of its range, and such offsets together move no marker by more than a quarter of its tightest tolerance. Then it's stored once, even if that's next to the fixed offset.
 - Offsets are compared as numbers, so 0 and -0 are the same offset, and one may come back as the other.
-- A clip that stores offsets is saved as version 2 of the format, which an older game refuses as an unknown version. Any other clip is still version 1.
+- A clip that stores offsets is saved as version 2 of the format, which an older game refuses as an unknown version. A loop of two or more frames is version 4, which an older game refuses too. Any other clip is still version 1.
+- Closing a loop loosens no limit. Its one pose has to be in bounds at both the first frame and the last, so ends that are under 5 degrees apart can still be refused.
+- A joint that ends more than 5 degrees from where it began is named ahead of any other reason that a loop can't be closed, but after markers or an angle that make no sense.
+- Closing only changes a clip's first and last frames, and leaves a constant rotation or offset constant. So travel that only trembles is still stored once.
 - A Drift's `breach_count` only counts markers. An offset that's over its limit shows in `offset_distance`.
 - A quaternion that doesn't have a length of 1 is scaled to it, and the result, as F32s, counts as the true rotation. One that's 0 or isn't finite is refused.
 - A sampled quaternion may have the opposite sign to the one that was given, which is the same rotation.
