@@ -3,9 +3,10 @@
 // A joint that never moves has one rotation for the whole clip. The others have a track in each
 // segment of 64 frames. A segment's tracks lie together and need nothing from any other segment, so
 // a pose is read from a few neighboring cache lines. A sliding joint's offsets are kept apart from
-// those, so that they cost nothing to a game that only samples rotations.
+// those, so that they cost nothing to a game that only samples rotations. A loop takes its first
+// and last frames from a seam.
 
-part saving, sliding, proofs/saving
+part looping, saving, sliding, proofs/saving
 
 import crc
 import cursor { Cursor }
@@ -14,6 +15,7 @@ import vectors
 import extra/space
 import ./blocks { Blocks }
 import ./geometry { Offset, Rotation }
+import ./seam { OffsetEnds, Seam }
 import ./skeleton { Joint, Skeleton }
 import ./stored_offsets { StoredOffsets }
 import ./track
@@ -32,6 +34,8 @@ pub type Clip {
   tracks: Blocks,
   // Each joint's offsets, or none if it doesn't slide. The list ends at the last one that does.
   slides: List<StoredOffsets?>,
+  // Only a loop has one.
+  seam: Seam? = none,
 }
   claim @frame_count <= max_frame_count
   claim @tracks.frame_count == @frame_count and @tracks.track_count == @moving_joints.size
@@ -39,6 +43,7 @@ pub type Clip {
   claim @slides.size <= @skeleton.joints.size and every stored in @slides {
     if stored is some(own) { own.fit(@frame_count) }
   }
+  claim if @seam is some(own) { own.fits(@moving_joints.size, @slides.size) }
 
 // Each joint either is constant or moves, and both lists are in the joints' order.
 spec fn share_joints(constants: [Constant], moving_joints: [Int], joint_count: Int) -> Bool {
@@ -70,7 +75,11 @@ pub spec fn Clip.pose_at(self, frame: Int) -> [Rotation] {
 spec fn Clip.rotation(self, frame: Int, joint: Int) -> Rotation {
   require 0 <= frame < @frame_count
 
-  if @moving_joints.find(joint) is some(index) { return @tracks.rotation(frame, index) }
+  if @moving_joints.find(joint) is some(index) {
+    if @seam_at(frame) is some(own) { return own.rotations[index] }
+    return @tracks.rotation(frame, index)
+  }
+
   @constant_of(joint) else space.Quat<F32>.identity()
 }
 
@@ -144,7 +153,11 @@ pub fn Clip.sample(self, frame: Int, edit pose: [Rotation]) {
   claim identical(pose, @pose_at(frame))
 
   @put_constants(edit pose)
-  if not @moving_joints.is_empty() { @tracks.sample(frame, @moving_joints, edit pose) }
+  if @seam_at(frame) is some(own) {
+    for index, joint in @moving_joints { pose[joint] = own.rotations[index] }
+  } else if not @moving_joints.is_empty() {
+    @tracks.sample(frame, @moving_joints, edit pose)
+  }
 }
 
 // Like `sample`, for playing at any speed. At 2.25 the pose is about a quarter of the way from
@@ -166,6 +179,9 @@ pub simd fn Clip.sample_between(self, time: F64, edit pose: [Rotation]) {
   }
 
   if fraction == 0.0 or @moving_joints.is_empty() { return @sample(frame, edit pose) }
+  if @seam is some(own) and (frame == 0 or frame == @frame_count - 2) {
+    return @sample_beside(own, frame, fraction, edit pose)
+  }
 
   @put_constants(edit pose)
   @tracks.sample_between(frame, fraction, @moving_joints, edit pose)

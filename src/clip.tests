@@ -97,3 +97,40 @@ test "a time between frames is on the line between their offsets, across a segme
   sliding_clip().sample_offsets_between(time, edit offsets)
   expect offsets == [reach(9.0), reach(F32(time)), vec3(0.0, 1.0, 0.0)]
 }
+
+// Gives every joint a rotation and offsets that no frame had.
+fn joined(take clip: Clip) -> Clip {
+  offsets = OffsetEnds { first: reach(-3.0), last: reach(100.0) }
+  clip.join_ends([turn(41), turn(42), turn(43)], List.filled(3, offsets))
+  clip
+}
+
+test "a seam stands in for the tracks at both ends, and at no other frame" {
+  (turning, sliding) = (joined(seventy_frames()), joined(sliding_clip()))
+  for frame in [0, 69] { expect turning.pose(frame) == [turn(41), turn(-1), turn(43)] }
+  expect sliding.offsets(0) == [reach(9.0), reach(-3.0), vec3(0.0, 1.0, 0.0)]
+  expect sliding.offsets(69) == [reach(9.0), reach(100.0), vec3(0.0, 1.0, 0.0)]
+
+  for frame in 1..69 {
+    expect turning.pose(frame) == seventy_frames().pose(frame)
+    expect sliding.offsets(frame) == sliding_clip().offsets(frame)
+  }
+}
+
+test "a time beside a seam is blended with it" {
+  (time, angle, distance) = each(
+    (0.0, 0.41, -3.0),
+    (0.25, 0.31, -2.0),
+    (1.5, 0.015, 1.5),
+    (67.5, 0.675, 67.5),
+    (68.25, 0.6125, 76.0),
+    (69.0, 0.41, 100.0),
+  )
+
+  var pose = List.filled(3, turn(0)), offsets = List.filled(3, reach(-1.0))
+  joined(seventy_frames()).sample_between(time, edit pose)
+  expect pose[0].to_rotation_vector().z.is_near(F32(angle), 0.0003) and pose[1] == turn(-1)
+
+  joined(sliding_clip()).sample_offsets_between(time, edit offsets)
+  expect offsets == [reach(9.0), reach(F32(distance)), vec3(0.0, 1.0, 0.0)]
+}

@@ -27,7 +27,10 @@ pub fn Clip.offset(self, frame: Int, joint: Int) -> Offset {
   claim result.is_finite()
   claim @is_sliding(joint) or identical(result, @skeleton.joints[joint].offset)
 
-  if joint < @slides.size and @slides[joint] is some(stored) { return stored.at(frame) }
+  if joint < @slides.size and @slides[joint] is some(stored) {
+    return @seam_offset(frame, joint) else stored.at(frame)
+  }
+
   @skeleton.joints[joint].offset
 }
 
@@ -85,7 +88,8 @@ pub fn Clip.sample_offsets_between(self, time: F64, edit offsets: [Offset]) {
   prove 0.0 <= fraction <= 1.0
   for joint, stored in @slides {
     if stored is some(own) {
-      offsets[joint] = geometry.offset_between(offsets[joint], own.at(frame + 1), fraction)
+      next = @seam_offset(frame + 1, joint) else own.at(frame + 1)
+      offsets[joint] = geometry.offset_between(offsets[joint], next, fraction)
     }
   }
 }
