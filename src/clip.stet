@@ -35,7 +35,7 @@ pub type Clip {
   // Each joint's offsets, or none if it doesn't slide. The list ends at the last one that does.
   slides: List<StoredOffsets?>,
   // Only a loop has one.
-  seam: Seam? = none,
+  seam: Seam?,
 }
   claim @frame_count <= max_frame_count
   claim @tracks.frame_count == @frame_count and @tracks.track_count == @moving_joints.size
@@ -43,7 +43,9 @@ pub type Clip {
   claim @slides.size <= @skeleton.joints.size and every stored in @slides {
     if stored is some(own) { own.fit(@frame_count) }
   }
-  claim if @seam is some(own) { own.fits(@moving_joints.size, @slides.size) }
+  claim if @seam is some(own) {
+    @frame_count >= 2 and own.fits(@moving_joints.size, @slides.size)
+  }
 
 // Each joint either is constant or moves, and both lists are in the joints' order.
 spec fn share_joints(constants: [Constant], moving_joints: [Int], joint_count: Int) -> Bool {
@@ -100,18 +102,19 @@ pub fn assemble(
 
   claim identical(result.skeleton, old skeleton) and result.frame_count == frame_count
 
-  from_parts(skeleton, frame_count, constants, segments.flatten(), slides)
+  from_parts(skeleton, frame_count, constants, segments.flatten(), slides, none)
     else panic("the tracks are well formed")
 }
 
-// Returns none unless the bytes are exactly the tracks that the clip needs, and the slides fit
-// it.
+// Returns none unless the bytes are exactly the tracks that the clip needs, and the slides and
+// the seam fit it.
 fn from_parts(
   take skeleton: Skeleton,
   frame_count: Size,
   rotations: [Rotation?],
   bytes: [u8],
   take slides: List<StoredOffsets?>,
+  take joined: Seam?,
 ) -> Clip? {
   require rotations.size == skeleton.joints.size
 
@@ -139,8 +142,12 @@ fn from_parts(
     }
   }
 
+  if joined is some(own) and not (frame_count >= 2 and own.fits(moving_joints.size, slides.size)) {
+    return none
+  }
+
   tracks = try Blocks.of(bytes, frame_count, moving_joints.size)
-  Clip { skeleton, frame_count, constants, moving_joints, tracks, slides }
+  Clip { skeleton, frame_count, constants, moving_joints, tracks, slides, seam: joined }
 }
 
 // Writes each joint's rotation at one frame into `pose`, which has a place for each joint. It takes

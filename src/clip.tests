@@ -98,11 +98,11 @@ test "a time between frames is on the line between their offsets, across a segme
   expect offsets == [reach(9.0), reach(F32(time)), vec3(0.0, 1.0, 0.0)]
 }
 
-// Gives every joint a rotation and offsets that no frame had.
+// Gives every joint a rotation and offsets that no frame had, and then saves and loads the clip.
 fn joined(take clip: Clip) -> Clip {
   offsets = OffsetEnds { first: reach(-3.0), last: reach(100.0) }
-  clip.join_ends([turn(41), turn(42), turn(43)], List.filled(3, offsets))
-  clip
+  join_ends(edit clip, [turn(41), turn(42), turn(43)], List.filled(3, offsets))
+  Clip.from_bytes(clip.to_bytes())
 }
 
 test "a seam stands in for the tracks at both ends, and at no other frame" {

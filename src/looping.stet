@@ -4,18 +4,21 @@ part of clip
 
 // Gives the first frame and the last this one pose, and these offsets. Each list has a place for
 // every joint, but a rotation or an offset that's constant stays as it is.
-internal fn Clip.join_ends(edit self, pose: [Rotation], offsets: [OffsetEnds]) {
-  require @frame_count >= 2, pose.size == @skeleton.joints.size, offsets.size == pose.size
+pub fn join_ends(edit clip: Clip, pose: [Rotation], offsets: [OffsetEnds]) {
+  require clip.frame_count >= 2, pose.size == clip.skeleton.joints.size, offsets.size == pose.size
 
   joined = Seam {
-    rotations: @moving_joints.map(joint => pose[joint]),
-    offsets: List.filled_by(@slides.size, joint => {
-      if @slides[joint] is some(:tracks(_)) { some(offsets[joint]) } else { none }
+    rotations: clip.moving_joints.map(joint => pose[joint]),
+    offsets: List.filled_by(clip.slides.size, joint => {
+      if clip.slides[joint] is some(:tracks(_)) { some(offsets[joint]) } else { none }
     }),
   }
 
-  if not joined.fits(@moving_joints.size, @slides.size) { panic("a seam's offsets are finite") }
-  @seam = joined
+  if not joined.fits(clip.moving_joints.size, clip.slides.size) {
+    panic("a seam's offsets are finite")
+  }
+
+  clip.seam = joined
 }
 
 // Returns none unless this is a loop's first frame or its last.

@@ -1,13 +1,14 @@
 // A clip as bytes. Counts are LEB128, and other numbers are little-endian.
 //
 //   4 bytes     "CLIP"
-//   1 byte      the format's version, which is 2 if any joint slides, and otherwise 1
+//   1 byte      the format's version, which is 4 for a loop, or else 2 if any joint slides, or else 1
 //   two counts  the frames, and the joints
 //   each joint  a count that's its parent plus 1, or 0 for a root
 //               its offset, as three F32s
 //               0 if it moves, or else 1 and its one rotation, as four F32s
 //   version 2   a count of the joints that slide, and then for each of them, in order,
 //               a count that's the joint, and its offsets (stored_offsets.stet)
+//   version 4   the same, where the count may be 0, and then the seam (seam.stet)
 //   segments    for every 64 frames or what's left, a track for each joint that moves (track.stet)
 //   4 bytes     the CRC-32 of everything before it
 
@@ -16,6 +17,10 @@ part of clip
 const magic = "CLIP"
 const fixed_version = 1
 const sliding_version = 2
+
+// There's no 3, so that one flipped bit can't turn a version into another.
+const loop_version = 4
+
 const checksum_size = 4
 
 // `malformed` is for bytes that have the right checksum, but that no writer of this format made.
@@ -25,8 +30,8 @@ pub Damaged is Shown {
   fn text(self) -> Text {
     match self {
       :not_a_clip => "the data isn't a clip"
-      :unknown_version(number) =>
-        "the clip has version {number} of the format, and not {fixed_version} or {sliding_version}"
+      :unknown_version(number) => "the clip has version {number} of the format, "
+        + "and not {fixed_version}, {sliding_version} or {loop_version}"
       :bad_checksum => "the clip is damaged or incomplete"
       :malformed => "the clip doesn't follow the format"
     }
@@ -45,7 +50,7 @@ pub fn Clip.to_bytes(self) -> List<u8> {
   claim @is_saved_as(result)
 
   var out = copy magic.bytes
-  out.push(if @slides.is_empty() { fixed_version } else { sliding_version })
+  out.push(@version())
   leb128.put(edit out, u64(@frame_count))
   leb128.put(edit out, u64(@skeleton.joints.size))
 
@@ -65,11 +70,17 @@ pub fn Clip.to_bytes(self) -> List<u8> {
   }
 
   prove out[magic.size + 1..] == @saved_head()
-  if not @slides.is_empty() { write_slides(@slides, edit out) }
+  if @version() != fixed_version { write_slides(@slides, edit out) }
+  if @seam is some(own) { own.write(edit out) }
   out.reserve_exact(@tracks.saved_size + checksum_size)
   @tracks.write(edit out)
   out.put_le32(crc.crc32(0, out))
   out
+}
+
+fn Clip.version(self) -> u8 {
+  if @seam is not none { return loop_version }
+  if @slides.is_empty() { fixed_version } else { sliding_version }
 }
 
 fn write_joint(joint: Joint, edit out: List<u8>) {
@@ -110,14 +121,17 @@ pub fn Clip.from_bytes(bytes: [u8]) -> Clip fails Damaged {
   after_magic = bytes.strip_prefix(magic) else fail :not_a_clip
   if after_magic.size < 1 + checksum_size { fail :bad_checksum }
   version = after_magic[0]
-  if version != fixed_version and version != sliding_version { fail :unknown_version(version) }
+  if not [fixed_version, sliding_version, loop_version].has(version) {
+    fail :unknown_version(version)
+  }
+
   end = bytes.size - checksum_size
   if crc.crc32(0, bytes[..end]) != bytes.load_le32(end) { fail :bad_checksum }
 
-  read_clip(bytes[magic.size + 1..end], version == sliding_version) catch _ { fail :malformed }
+  read_clip(bytes[magic.size + 1..end], version) catch _ { fail :malformed }
 }
 
-fn read_clip(bytes: [u8], has_slides: Bool) -> Clip {
+fn read_clip(bytes: [u8], version: u8) -> Clip {
   claim every saved: Clip {
     if succeeds and saved.saved_head().is_prefix_of(bytes) { result.has_shape_of(saved) }
   }
@@ -177,15 +191,21 @@ fn read_clip(bytes: [u8], has_slides: Bool) -> Clip {
     }
   }
 
-  slides: List<StoredOffsets?> = if has_slides {
+  slides: List<StoredOffsets?> = if version != fixed_version {
     read_slides(edit input, joints.size, frame_count)
   } else {
     []
   }
 
-  clip = from_parts(Skeleton.new(joints), frame_count, constants, input.rest, slides)
+  joined: Seam? = if version == loop_version {
+    Seam.read(edit input, constants.count(constant => constant is none), slides)
+  } else {
+    none
+  }
+
+  clip = from_parts(Skeleton.new(joints), frame_count, constants, input.rest, slides, joined)
     else fail Damaged.malformed
-  if not clip.tracks.has_only_rotations() { fail Damaged.malformed }
+  if clip.version() != version or not clip.tracks.has_only_rotations() { fail Damaged.malformed }
   clip
 }
 
@@ -225,8 +245,6 @@ fn read_constant(edit input: Cursor) -> Rotation? {
 
 fn read_slides(edit input: Cursor, joint_count: Size, frame_count: Size) -> List<StoredOffsets?> {
   count = input.varint_size()
-  if count == 0 { fail Damaged.malformed }
-
   var slides = List<StoredOffsets?>()
   for _ in 0..count {
     joint = input.varint_size()

@@ -3,8 +3,9 @@ import crc
 import leb128
 import random
 import vectors { vec3 }
-import ../src/clip { assemble }
+import ../src/clip { assemble, join_ends }
 import ../src/offset_track { OffsetTrack, Scale }
+import ../src/seam { OffsetEnds }
 import ../src/stored_offsets { StoredOffsets }
 import ../src/track { Grid, Keys, Track, Width }
 import ./rigs { Motion, animate, chain, packed, tip, turn, two_degrees }
@@ -56,8 +57,21 @@ fn sliding_bytes() -> List<u8> {
   assemble(chain(3), 67, [straight, none, straight], [held, held], slides).to_bytes()
 }
 
+// Its seam has a rotation, and offsets that are one bit from not being finite.
+fn loop_bytes() -> List<u8> {
+  var clip = Clip.from_bytes(sliding_bytes())
+  first: Offset = vec3(1.5, F32.max_value(), -1.5)
+  offsets = OffsetEnds { first, last: vec3(first.x, -first.y, first.z) }
+  join_ends(edit clip, List.filled(3, turn(0.1, 0.2, 0.3)), List.filled(3, offsets))
+  clip.to_bytes()
+}
+
 fn bytes_of_each_version() -> List<u8> {
-  if each(false, true) { sliding_bytes() } else { sample_bytes() }
+  match each(1, 2, 4) {
+    1 => sample_bytes()
+    2 => sliding_bytes()
+    else => loop_bytes()
+  }
 }
 
 fn with_checksum(bytes: [u8]) -> List<u8> { concat([bytes, crc.crc32(0, bytes).le_bytes()]) }
@@ -82,6 +96,36 @@ test "the format with a sliding joint, worked by hand" {
   // These have no sliding joints, the same one twice, and one that isn't in the skeleton.
   forged = each(concat([[0]]), concat([[2], slide, slide]), concat([[1, 1], slide[1..]]))
   expect Clip.from_bytes(with_checksum(head + forged)) fails :malformed
+}
+
+test "the format of a loop, worked by hand" {
+  (straight, origin) = (turn(0.0, 0.0, 0.0), vec3(F32(0), 0.0, 0.0))
+  (held, resting) = (packed([:held(straight)]), OffsetTrack.exact([origin, origin]))
+  var clip = assemble(chain(1), 2, [none], [held], [:tracks([resting])])
+  join_ends(
+    edit clip,
+    [straight],
+    [OffsetEnds { first: vec3(1.0, 0.0, 0.0), last: vec3(1.0, 0.0, 1.0) }],
+  )
+
+  (zero, one) = ([u8(0), 0, 0, 0], [u8(0), 0, 0x80, 0x3f])
+  var head = concat(["CLIP", [4, 2, 1], [0], zero, one, zero, [0], [1, 0, 0]])
+  resting.write(edit head)
+  pose = concat([zero, zero, zero, one, one, zero, zero])
+  expect clip.to_bytes() == with_checksum(concat([head, pose, [0b100], one, held]))
+
+  // An offset has no fourth part.
+  expect Clip.from_bytes(with_checksum(concat([head, pose, [0b1100], one, held]))) fails :malformed
+}
+
+test "a seam needs two ends" {
+  body = without_checksum(still_bytes(each(0, 1, 2)))
+  bytes = with_checksum(concat(["CLIP", [4], body[5..], [0]]))
+  if body[5] == 2 {
+    expect Clip.from_bytes(bytes).to_bytes() == bytes
+  } else {
+    expect Clip.from_bytes(bytes) fails :malformed
+  }
 }
 
 test "a loaded clip has the same tree, frames and poses" (

@@ -206,5 +206,5 @@ test "a refusal says what's wrong, and where" {
   expect "{clipshrink.Problem.not_a_rotation(clipshrink.JointAtFrame { joint: 3, frame: 7 })}"
     == "the rotation of joint 3 at frame 7 is 0 or isn't finite"
   expect "{clipshrink.Damaged.unknown_version(3)}"
-    == "the clip has version 3 of the format, and not 1 or 2"
+    == "the clip has version 3 of the format, and not 1, 2 or 4"
 }
