@@ -5,6 +5,7 @@ pub module
 import ./src/animation
 import ./src/approval
 import ./src/clip
+import ./src/closing
 import ./src/drift
 import ./src/geometry
 import ./src/marker
@@ -58,6 +59,19 @@ pub fn shrink(animation: Animation, markers: [Marker], max_angle: F64 = default_
     markers,
     max_angle,
   )
+}
+
+// Like `shrink`, for a cycle. The clip's last frame has the very rotations of its first, and its
+// offsets too, apart from travel. It also fails if a joint ends more than 5 degrees from where it
+// began, or if the ends are too far apart to meet within the limits.
+pub fn shrink_loop(
+  animation: Animation,
+  markers: [Marker],
+  max_angle: F64 = default_max_angle,
+) -> Clip fails Problem {
+  var shrunk = shrink(animation, markers, max_angle)
+  closing.close(edit shrunk, animation, markers, max_angle)
+  shrunk
 }
 
 // Compares a clip with the animation that it was made from, at every frame. A joint may slide in

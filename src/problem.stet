@@ -21,6 +21,10 @@ pub type Problem =
   | plant_outside_clip(Int)
   | bad_max_angle
   | different_animation
+  | not_a_loop(Int)
+  | loop_breaks_max_angle(Int)
+  | loop_breaks_slide_limit(Int)
+  | loop_breaks_tolerance(Int)
 
 pub Problem is Shown {
   fn text(self) -> Text {
@@ -43,6 +47,11 @@ pub Problem is Shown {
       :plant_outside_clip(marker) => "a plant of marker {marker} isn't a range of the clip's frames"
       :bad_max_angle => "max_angle is negative or isn't a number"
       :different_animation => "the clip and the animation have different joints or frame counts"
+      :not_a_loop(joint) => "joint {joint} ends more than 5 degrees from where it began"
+      :loop_breaks_max_angle(joint) => "closing the loop would turn joint {joint} past max_angle"
+      :loop_breaks_slide_limit(joint) => "closing the loop would slide joint {joint} past its limit"
+      :loop_breaks_tolerance(marker) =>
+        "closing the loop would move marker {marker} past its tolerance"
     }
   }
 }

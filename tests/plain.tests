@@ -122,3 +122,27 @@ pub fn largest_jump(clip: Clip, animation: Animation) -> F64 {
 
   largest
 }
+
+// Whether a part of a joint's offset ends within a thousandth of its range of where it began.
+pub fn meets(animation: Animation, joint: Int, axis: Int) -> Bool {
+  parts =
+    List.filled_by(animation.frame_count, frame => triple(animation.offset(frame, joint))[axis])
+  sorted = parts.sorted_by(part => part)
+  (parts[parts.size - 1] - parts[0]).abs() <= (sorted[parts.size - 1] - sorted[0]) / 1000.0
+}
+
+// Numbers are compared by their bits, so even 0 and -0 differ.
+pub fn expect_closed(clip: Clip, animation: Animation) {
+  if clip.frame_count == 0 { return }
+
+  last = clip.frame_count - 1
+  (first_pose, last_pose) = (clip.pose(0), clip.pose(last))
+  for joint in 0..first_pose.size {
+    expect first_pose[joint].parts.map(part => part.bits())
+      == last_pose[joint].parts.map(part => part.bits())
+    (from, to) = (triple(clip.offset(0, joint)), triple(clip.offset(last, joint)))
+    for axis in 0..3 {
+      if meets(animation, joint, axis) { expect from[axis].bits() == to[axis].bits() }
+    }
+  }
+}

@@ -1,0 +1,149 @@
+// Closes a loop, by finding one pose that's in bounds at both its first frame and its last.
+
+import vectors { vec3 }
+import ./animation { Animation }
+import ./clip { Clip, join_ends }
+import ./geometry { Offset, Placement, Rotation }
+import ./marker { Marker }
+import ./problem { Problem }
+import ./seam { OffsetEnds }
+
+// A joint that ends farther than this from where it began isn't in a cycle, whatever the limits.
+const max_gap: F64 = F64(5.0).to_radians()
+
+// A part of an offset is travel if its range is less than this many times the gap between its ends.
+const gaps_per_range = 1000.0
+
+type Job {
+  animation: read Animation,
+  markers: [Marker],
+  max_angle: F64,
+  // For each joint, whether its x, y and z meet.
+  meeting: List<[Bool; 3]>,
+}
+
+// Every joint's rotation and offset at one frame.
+type Stance { pose: List<Rotation>, offsets: List<Offset> }
+
+// How far each joint's rotation, each joint's offset and each marker is off at one frame.
+type Errors { angles: List<F64>, offsets: List<F64>, markers: List<F64> }
+
+// Changes only the first and last frames of a clip that was shrunk from the animation.
+pub fn close(edit clip: Clip, animation: Animation, markers: [Marker], max_angle: F64)
+    fails Problem {
+  if animation.frame_count < 2 { return }
+
+  joint_count = animation.skeleton.joints.size
+  (first, last) = (true_stance(animation, 0), true_stance(animation, animation.frame_count - 1))
+  for joint in 0..joint_count {
+    if angle_between(first.pose[joint], last.pose[joint]) > max_gap { fail :not_a_loop(joint) }
+  }
+
+  meeting = List.filled_by(joint_count, joint => meeting_parts(animation, joint))
+  job = Job { animation, markers, max_angle, meeting }
+  job.join(edit clip, first, last, _ => 0.5)
+  if job.breach(clip) is some(reason) { fail reason }
+}
+
+fn true_stance(animation: Animation, frame: Int) -> Stance {
+  Stance { pose: copy animation.pose(frame), offsets: animation.offsets(frame) }
+}
+
+fn shrunk_stance(clip: Clip, frame: Int) -> Stance {
+  Stance { pose: clip.pose(frame), offsets: clip.offsets(frame) }
+}
+
+fn angle_between(a: Rotation, b: Rotation) -> F64 {
+  geometry.angle_of_chord(geometry.chord_squared(a, b).sqrt())
+}
+
+fn meeting_parts(animation: Animation, joint: Int) -> [Bool; 3] {
+  some(slide) = animation.slides[joint] else return [true; 3]
+  [meets(slide.offsets, 0), meets(slide.offsets, 1), meets(slide.offsets, 2)]
+}
+
+fn meets(offsets: [Offset], axis: vectors.Axis) -> Bool {
+  first = F64(offsets[0].component(axis))
+  var low = first, high = first
+  for offset in offsets {
+    part = F64(offset.component(axis))
+    (low, high) = (min(low, part), max(high, part))
+  }
+
+  gaps_per_range * (F64(offsets[offsets.size - 1].component(axis)) - first).abs() <= high - low
+}
+
+// Has each joint's ends meet at some fraction of the way from one stance to the other.
+fn Job.join(self, edit clip: Clip, first: Stance, last: Stance, fraction_of: fn(Int) -> F64) {
+  pose = List.filled_by(@meeting.size, joint => {
+    rotation_between(first.pose[joint], last.pose[joint], fraction_of(joint))
+  })
+
+  offsets = List.filled_by(@meeting.size, joint => {
+    (from, to) = (first.offsets[joint], last.offsets[joint])
+    met = geometry.offset_between(from, to, fraction_of(joint))
+    OffsetEnds {
+      first: with_parts(from, met, @meeting[joint]),
+      last: with_parts(to, met, @meeting[joint]),
+    }
+  })
+
+  join_ends(edit clip, pose, offsets)
+}
+
+// Scaling a blend would round it, and a tolerance of 0 needs a rotation's very numbers.
+fn rotation_between(from: Rotation, to: Rotation, fraction: F64) -> Rotation {
+  if geometry.aligned(to, from) == from { return from }
+  geometry.between(from, to, F32(fraction))
+}
+
+fn with_parts(offset: Offset, other: Offset, are_taken: [Bool; 3]) -> Offset {
+  vec3(
+    if are_taken[0] { other.x } else { offset.x },
+    if are_taken[1] { other.y } else { offset.y },
+    if are_taken[2] { other.z } else { offset.z },
+  )
+}
+
+// Returns none if both ends are in bounds.
+fn Job.breach(self, clip: Clip) -> Problem? {
+  @breach_at(clip, 0) else @breach_at(clip, clip.frame_count - 1)
+}
+
+fn Job.breach_at(self, clip: Clip, frame: Size) -> Problem? {
+  errors = @errors(clip, frame)
+  for joint, angle in errors.angles {
+    if not (angle <= @max_angle) { return :loop_breaks_max_angle(joint) }
+  }
+
+  for joint, distance in errors.offsets {
+    if not (distance <= @animation.limit(joint)) { return :loop_breaks_slide_limit(joint) }
+  }
+
+  for index, distance in errors.markers {
+    tolerance = @markers[index].tolerances(frame, 1)[0]
+    if not (distance <= tolerance) { return :loop_breaks_tolerance(index) }
+  }
+
+  none
+}
+
+fn Job.errors(self, clip: Clip, frame: Size) -> Errors {
+  skeleton = @animation.skeleton
+  (shrunk, truth) = (shrunk_stance(clip, frame), true_stance(@animation, frame))
+  var placed = List.filled(skeleton.joints.size, Placement.identity()), truly_placed = copy placed
+  skeleton.place_with_offsets(shrunk.pose, shrunk.offsets, edit placed)
+  skeleton.place_with_offsets(truth.pose, truth.offsets, edit truly_placed)
+  Errors {
+    angles: List.filled_by(
+      placed.size,
+      joint => angle_between(shrunk.pose[joint], truth.pose[joint]),
+    ),
+    offsets: List.filled_by(placed.size, joint => {
+      geometry.offset_distance(shrunk.offsets[joint], truth.offsets[joint])
+    }),
+    markers: @markers.map(
+      point => (point.position(placed) - point.position(truly_placed)).length()
+    ),
+  }
+}

@@ -1,0 +1,174 @@
+// Whole clips that are shrunk as loops. Each is saved and loaded before it's sampled.
+
+import clipshrink {
+  Animation, Clip, Joint, Marker, Offset, Problem, Rotation, Skeleton, Slide, default_max_angle,
+  shrink, shrink_loop,
+}
+import crc
+import math { pi, tau }
+import vectors { vec3 }
+import ../demo/walker { walker }
+import ./plain { angle_between, expect_closed, expect_faithful }
+import ./rigs { animate, turn }
+
+const origin: Offset = vec3(0.0, 0.0, 0.0)
+
+// Also expects that the clip keeps every rule, and only differs from an open one at its ends.
+fn looped(
+  animation: Animation,
+  markers: [Marker] = [],
+  max_angle: F64 = default_max_angle,
+) -> Clip {
+  clip = Clip.from_bytes(shrink_loop(animation, markers, max_angle).to_bytes())
+  expect_faithful(clip, animation, markers, max_angle)
+  expect_closed(clip, animation)
+
+  open = shrink(animation, markers, max_angle)
+  for frame in 1..clip.frame_count - 1 {
+    expect clip.pose(frame) == open.pose(frame) and clip.offsets(frame) == open.offsets(frame)
+  }
+
+  clip
+}
+
+fn degrees(count: F64) -> F64 { count.to_radians() }
+
+// A chain of joints at the origin. `angle` is given a joint and a frame, and turns it about y.
+fn turning(joint_count: Size, angle: fn(Int, F64) -> F64, frame_count: Size = 101) -> Animation {
+  joints = List.filled_by(joint_count, index => {
+    Joint { parent: if index > 0 { index - 1 } else { none }, offset: origin }
+  })
+
+  animate(Skeleton.new(joints), frame_count, (joint, f) => turn(0.0, angle(joint, F64(f)), 0.0))
+}
+
+fn sway(f: F64) -> F64 { 0.5 * (tau * (f % 100.0) / 100.0 + 1.0).sin() }
+
+// A root that sways, and ends this far from where it began.
+fn swaying(gap: F64) -> Animation { turning(1, (_, f) => sway(f) + gap * f / 100.0) }
+
+fn hand(tolerance: F64 = 0.005) -> Marker {
+  Marker { joint: 0, offset: vec3(1.0, 0.0, 0.0), tolerance }
+}
+
+// A root that doesn't turn.
+fn sliding(limit: F64, offset_at: fn(F64) -> (F64, F64, F64)) -> Animation {
+  offsets = List.filled_by(101, frame => {
+    (x, y, z) = offset_at(F64(frame))
+    vec3(x, y, z).to_f32()
+  })
+
+  still = turning(1, (_, _) => 0.0)
+  Animation.new(still.skeleton, still.rotations, [Slide { joint: 0, offsets, limit }])
+}
+
+fn root_at(clip: Clip, time: F64) -> Rotation {
+  var pose = clip.pose(0)
+  clip.sample_between(time, edit pose)
+  pose[0]
+}
+
+test "a sway that repeats its first frame is closed, but only when that's asked for" {
+  expect looped(swaying(0.0), [hand()]).to_bytes().size <= 150
+
+  open = shrink(swaying(0.0), [hand()])
+  expect open.to_bytes().size == 84
+  expect angle_between(open.pose(0)[0], open.pose(100)[0]).is_near(degrees(0.21), degrees(0.005))
+}
+
+test "a whole turn is closed, though its quaternion ends as its negative" {
+  clip = looped(turning(1, (_, f) => tau * f / 100.0), [hand()])
+  expect angle_between(root_at(clip, 99.5), turn(0.0, degrees(358.2), 0.0)) <= degrees(0.3)
+  expect angle_between(root_at(clip, 0.5), turn(0.0, degrees(1.8), 0.0)) <= degrees(0.3)
+}
+
+test "ends that differ a little are closed" { _ = looped(swaying(0.0001), [hand()]) }
+
+fn there_and_back(animation: Animation) -> Animation {
+  last = animation.frame_count - 1
+  animate(animation.skeleton, last + 1, (joint, f) => animation.pose(min(f, last - f))[joint])
+}
+
+test "the walker goes there and back, for a few more bytes" {
+  walk = walker(101)
+  cycle = there_and_back(walk.animation)
+  markers = walk.markers.map(marker => Marker { ..marker, plants: [] })
+  expect looped(cycle, markers).to_bytes().size <= 6200
+  expect shrink(cycle, markers).to_bytes().size == 5225
+}
+
+test "hips bob in a loop while they move forward" {
+  hips = sliding(0.001, f => {
+    (0.03 * (tau * f / 100.0).sin(), 0.95 + 0.02 * (tau * f / 50.0 + 1.0).sin(), 0.02 * f)
+  })
+
+  clip = looped(hips)
+  (first, last) = (clip.offset(0, 0), clip.offset(100, 0))
+  expect first.xy() == last.xy() and first.z.is_near(0.0, 0.001) and last.z.is_near(2.0, 0.001)
+
+  open = shrink(hips, [])
+  expect (open.offset(0, 0).x - open.offset(100, 0).x).abs().is_near(0.00036, 0.000005)
+}
+
+test "a joint that ends far from where it began is refused, even if no limit minds" {
+  drifting = turning(2, (joint, f) => if joint == 1 { 0.005 * f } else { 0.0 })
+  expect shrink_loop(drifting, [], pi) fails :not_a_loop(1)
+
+  // These came from the package as it was before there were loops.
+  bytes = shrink(drifting, [], pi).to_bytes()
+  expect bytes.size == 71 and crc.crc32c(0, bytes) == 1_337_782_857
+}
+
+test "no frames, or one, are a loop already" {
+  short = turning(1, (_, f) => sway(f), each(0, 1))
+  expect looped(short, [hand()]).to_bytes() == shrink(short, [hand()]).to_bytes()
+}
+
+test "the lowest joint that's over 5 degrees is named, ahead of any other reason" {
+  gaps = [4.99, 0.0, -5.01, 170.0]
+  drifting = turning(4, (joint, f) => sway(f) + degrees(gaps[joint]) * f / 100.0)
+  expect shrink_loop(drifting, [hand()], each(default_max_angle, pi)) fails :not_a_loop(2)
+  expect shrink_loop(drifting, [hand(-1.0)]) fails :bad_tolerance(0)
+  expect shrink_loop(drifting, [], -1.0) fails :bad_max_angle
+  _ = looped(swaying(degrees(4.99)), [], each(degrees(2.5), pi))
+}
+
+// A root whose x rises to 1000 and comes back to this.
+fn returning(end: F64, limit: F64) -> Animation {
+  sliding(limit, f => (if f == 100.0 { end } else { 20.0 * min(f, 100.0 - f) }, 0.0, 0.0))
+}
+
+test "ends meet while each can come halfway, and otherwise the limit is named" {
+  _ = looped(swaying(degrees(0.499)))
+  expect shrink_loop(swaying(degrees(0.501)), []) fails :loop_breaks_max_angle(0)
+
+  _ = looped(swaying(0.00199), [hand(), hand(0.001)])
+  expect shrink_loop(swaying(0.00201), [hand(), hand(0.001)]) fails :loop_breaks_tolerance(1)
+
+  _ = looped(returning(0.5, 0.251))
+  expect shrink_loop(returning(0.5, 0.249), []) fails :loop_breaks_slide_limit(0)
+  expect shrink_loop(returning(0.5, 1.0), [hand(0.249)]) fails :loop_breaks_tolerance(0)
+}
+
+test "a part is travel once its ends are over a thousandth of its range apart" {
+  (met, traveled) = (looped(returning(1.0, 0.6)), looped(returning(1.001, 0.6)))
+  expect met.offset(0, 0) == met.offset(100, 0)
+  expect traveled.offset(0, 0).x < traveled.offset(100, 0).x
+  _ = looped(returning(1.001, 0.0))
+}
+
+test "a refusal says why the loop can't be closed" {
+  reasons: List<Problem> = [
+    :not_a_loop(1),
+    :loop_breaks_max_angle(2),
+    :loop_breaks_slide_limit(3),
+    :loop_breaks_tolerance(4),
+  ]
+
+  expect reasons.map(reason => "{reason}") == [
+    "joint 1 ends more than 5 degrees from where it began",
+    "closing the loop would turn joint 2 past max_angle",
+    "closing the loop would slide joint 3 past its limit",
+    "closing the loop would move marker 4 past its tolerance",
+  ]
+}
