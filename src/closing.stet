@@ -28,6 +28,10 @@ type Stance { pose: List<Rotation>, offsets: List<Offset> }
 // How far each joint's rotation, each joint's offset and each marker is off at one frame.
 type Errors { angles: List<F64>, offsets: List<F64>, markers: List<F64> }
 
+// The fractions of the way from a loop's first frame to its last at which its ends could meet. It's
+// only an estimate, and `low` is above `high` if there seem to be none.
+type Window { low: F64 = 0.0, high: F64 = 1.0 }
+
 // Changes only the first and last frames of a clip that was shrunk from the animation.
 pub fn close(edit clip: Clip, animation: Animation, markers: [Marker], max_angle: F64)
     fails Problem {
@@ -41,7 +45,16 @@ pub fn close(edit clip: Clip, animation: Animation, markers: [Marker], max_angle
 
   meeting = List.filled_by(joint_count, joint => meeting_parts(animation, joint))
   job = Job { animation, markers, max_angle, meeting }
-  job.join(edit clip, first, last, _ => 0.5)
+  windows = job.windows(edit clip, first, last)
+
+  // One fraction for all keeps the gaps that cancel out, as a leg's do above a planted foot.
+  var shared = Window {}
+  for window in windows { shared = shared.overlap(window) }
+  job.join(edit clip, first, last, _ => shared.fraction())
+  if job.breach(clip) is none { return }
+
+  // But one foot may be planted at the first frame, and the other at the last.
+  job.join(edit clip, first, last, joint => windows[joint].fraction())
   if job.breach(clip) is some(reason) { fail reason }
 }
 
@@ -73,6 +86,62 @@ fn meets(offsets: [Offset], axis: vectors.Axis) -> Bool {
   gaps_per_range * (F64(offsets[offsets.size - 1].component(axis)) - first).abs() <= high - low
 }
 
+// Returns a window for each joint, which suits its own limits and those of the markers below it.
+// They're measured by giving the clip each end's stance in turn, and looking at its other end.
+fn Job.windows(self, edit clip: Clip, first: Stance, last: Stance) -> List<Window> {
+  last_frame = clip.frame_count - 1
+  @join(edit clip, first, last, _ => 1.0)
+  at_first = @errors(clip, 0)
+  @join(edit clip, first, last, _ => 0.0)
+  at_last = @errors(clip, last_frame)
+
+  var windows = List.filled(@meeting.size, Window {})
+  for index, point in @markers {
+    windows[point.joint].narrow(
+      reach(at_first.markers[index], tolerance_at(point, 0)),
+      reach(at_last.markers[index], tolerance_at(point, last_frame)),
+    )
+  }
+
+  skeleton = @animation.skeleton
+  for joint in reverse skeleton.order {
+    if skeleton.joints[joint].parent is some(parent) {
+      windows[parent] = windows[parent].overlap(windows[joint])
+    }
+  }
+
+  for joint, edit window in windows {
+    limit = @animation.limit(joint)
+    window.narrow(
+      reach(at_first.angles[joint], @max_angle),
+      reach(at_last.angles[joint], @max_angle),
+    )
+    window.narrow(reach(at_first.offsets[joint], limit), reach(at_last.offsets[joint], limit))
+  }
+
+  windows
+}
+
+// How much of the way one end can go toward the other, if all of the way gives this error.
+fn reach(error: F64, limit: F64) -> F64 {
+  if error <= limit { 1.0 } else { limit / error }
+}
+
+fn Window.narrow(edit self, first_reach: F64, last_reach: F64) {
+  self = @overlap(Window { low: 1.0 - last_reach, high: first_reach })
+}
+
+fn Window.overlap(self, other: Window) -> Window {
+  Window { low: max(@low, other.low), high: min(@high, other.high) }
+}
+
+// An end's own stance is preferred, since it was measured and needs no rounding.
+fn Window.fraction(self) -> F64 {
+  if @low == 0.0 { 0.0 } else if @high == 1.0 { 1.0 } else { (@low + @high) / 2.0 }
+}
+
+fn tolerance_at(point: Marker, frame: Size) -> F64 { point.tolerances(frame, 1)[0] }
+
 // Has each joint's ends meet at some fraction of the way from one stance to the other.
 fn Job.join(self, edit clip: Clip, first: Stance, last: Stance, fraction_of: fn(Int) -> F64) {
   pose = List.filled_by(@meeting.size, joint => {
@@ -93,8 +162,8 @@ fn Job.join(self, edit clip: Clip, first: Stance, last: Stance, fraction_of: fn(
 
 // Scaling a blend would round it, and a tolerance of 0 needs a rotation's very numbers.
 fn rotation_between(from: Rotation, to: Rotation, fraction: F64) -> Rotation {
-  if geometry.aligned(to, from) == from { return from }
-  geometry.between(from, to, F32(fraction))
+  if fraction == 0.0 or geometry.aligned(to, from) == from { return from }
+  if fraction == 1.0 { to } else { geometry.between(from, to, F32(fraction)) }
 }
 
 fn with_parts(offset: Offset, other: Offset, are_taken: [Bool; 3]) -> Offset {
@@ -121,8 +190,9 @@ fn Job.breach_at(self, clip: Clip, frame: Size) -> Problem? {
   }
 
   for index, distance in errors.markers {
-    tolerance = @markers[index].tolerances(frame, 1)[0]
-    if not (distance <= tolerance) { return :loop_breaks_tolerance(index) }
+    if not (distance <= tolerance_at(@markers[index], frame)) {
+      return :loop_breaks_tolerance(index)
+    }
   }
 
   none

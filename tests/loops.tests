@@ -1,8 +1,8 @@
 // Whole clips that are shrunk as loops. Each is saved and loaded before it's sampled.
 
 import clipshrink {
-  Animation, Clip, Joint, Marker, Offset, Problem, Rotation, Skeleton, Slide, default_max_angle,
-  shrink, shrink_loop,
+  Animation, Clip, Joint, Marker, Offset, Plant, Problem, Rotation, Skeleton, Slide,
+  default_max_angle, shrink, shrink_loop,
 }
 import crc
 import math { pi, tau }
@@ -148,6 +148,37 @@ test "ends meet while each can come halfway, and otherwise the limit is named" {
   _ = looped(returning(0.5, 0.251))
   expect shrink_loop(returning(0.5, 0.249), []) fails :loop_breaks_slide_limit(0)
   expect shrink_loop(returning(0.5, 1.0), [hand(0.249)]) fails :loop_breaks_tolerance(0)
+}
+
+fn planted(marker: Marker, frame: Int, tolerance: F64) -> Marker {
+  Marker { ..marker, plants: [Plant { start: frame, end: frame + 1, tolerance }] }
+}
+
+test "an end that's planted comes less of the way, or none of it" {
+  frame = each(0, 100)
+  _ = looped(swaying(0.0004), [planted(hand(), frame, each(0.0, 1e-9, 0.0001))])
+  _ = looped(returning(0.5, 1.0), [planted(hand(1.0), frame, 0.0)])
+
+  foot = planted(hand(0.001), frame, 0.0002)
+  _ = looped(swaying(0.00119), [foot])
+  expect shrink_loop(swaying(0.00121), [foot]) fails :loop_breaks_tolerance(0)
+}
+
+test "one foot may be planted at the first frame, and the other at the last" {
+  legs = Skeleton.new([none, some(0), some(0)].map(parent => Joint { parent, offset: origin }))
+  stride = animate(legs, 101, (joint, f) => {
+    turn(0.0, sway(F64(f)) + if joint > 0 { 0.00001 * F64(f) } else { 0.0 }, 0.0)
+  })
+
+  (left, right) = (Marker { ..hand(), joint: 1 }, Marker { ..hand(), joint: 2 })
+  _ = looped(stride, [planted(left, 0, 0.0), planted(right, 100, 0.0)])
+}
+
+test "a planted foot stays put if its leg makes up for the hips' gap" {
+  stride = turning(2, (joint, f) => sway(f) + 0.00004 * if joint == 0 { f } else { -f })
+  swinging = planted(hand(0.01), 100, 0.0001)
+  foot = Marker { ..hand(0.0001), joint: 1 }
+  _ = looped(stride, [swinging, foot])
 }
 
 test "a part is travel once its ends are over a thousandth of its range apart" {
