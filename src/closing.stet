@@ -2,6 +2,7 @@
 
 import vectors { vec3 }
 import ./animation { Animation }
+import ./chains { Chains }
 import ./clip { Clip, join_ends }
 import ./geometry { Offset, Placement, Rotation }
 import ./marker { Marker }
@@ -20,6 +21,8 @@ type Job {
   max_angle: F64,
   // For each joint, whether its x, y and z meet.
   meeting: List<[Bool; 3]>,
+  // For each marker, how much drift the rounding of its position could hide.
+  margins: List<F64>,
 }
 
 // Every joint's rotation and offset at one frame.
@@ -44,7 +47,10 @@ pub fn close(edit clip: Clip, animation: Animation, markers: [Marker], max_angle
   }
 
   meeting = List.filled_by(joint_count, joint => meeting_parts(animation, joint))
-  job = Job { animation, markers, max_angle, meeting }
+
+  // Half of the search's margin is still ample, and with it, what constants cost always fits.
+  margins = Chains.new(animation, markers).rounding.map(rounding => rounding / 2.0)
+  job = Job { animation, markers, max_angle, meeting, margins }
   windows = job.windows(edit clip, first, last)
 
   // One fraction for all keeps the gaps that cancel out, as a leg's do above a planted foot.
@@ -200,20 +206,33 @@ fn Job.breach_at(self, clip: Clip, frame: Size) -> Problem? {
 
 fn Job.errors(self, clip: Clip, frame: Size) -> Errors {
   skeleton = @animation.skeleton
+  joint_count = skeleton.joints.size
   (shrunk, truth) = (shrunk_stance(clip, frame), true_stance(@animation, frame))
-  var placed = List.filled(skeleton.joints.size, Placement.identity()), truly_placed = copy placed
+  angles =
+    List.filled_by(joint_count, joint => angle_between(shrunk.pose[joint], truth.pose[joint]))
+  offsets = List.filled_by(joint_count, joint => {
+    geometry.offset_distance(shrunk.offsets[joint], truth.offsets[joint])
+  })
+
+  var is_exact = List.filled(joint_count, true)
+  for joint in skeleton.order {
+    is_parent_exact = if skeleton.joints[joint].parent is some(parent) {
+      is_exact[parent]
+    } else {
+      true
+    }
+
+    is_exact[joint] = is_parent_exact and angles[joint] == 0.0 and offsets[joint] == 0.0
+  }
+
+  var placed = List.filled(joint_count, Placement.identity()), truly_placed = copy placed
   skeleton.place_with_offsets(shrunk.pose, shrunk.offsets, edit placed)
   skeleton.place_with_offsets(truth.pose, truth.offsets, edit truly_placed)
-  Errors {
-    angles: List.filled_by(
-      placed.size,
-      joint => angle_between(shrunk.pose[joint], truth.pose[joint]),
-    ),
-    offsets: List.filled_by(placed.size, joint => {
-      geometry.offset_distance(shrunk.offsets[joint], truth.offsets[joint])
-    }),
-    markers: @markers.map(
-      point => (point.position(placed) - point.position(truly_placed)).length()
-    ),
-  }
+  markers = List.filled_by(@markers.size, index => {
+    point = @markers[index]
+    distance = (point.position(placed) - point.position(truly_placed)).length()
+    if is_exact[point.joint] { distance } else { distance + @margins[index] }
+  })
+
+  Errors { angles, offsets, markers }
 }

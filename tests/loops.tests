@@ -181,6 +181,17 @@ test "a planted foot stays put if its leg makes up for the hips' gap" {
   _ = looped(stride, [swinging, foot])
 }
 
+// An F64 position can't show a millimeter along the axis that this root is so far along.
+test "a gap isn't hidden by the rounding far from the origin" {
+  far = Skeleton.new([Joint { parent: none, offset: vec3(each(F32(1e15), 3e38), 0.0, 0.0) }])
+  marker = Marker { joint: 0, offset: vec3(0.0, 0.0, 1.0), tolerance: 0.001 }
+  apart = animate(far, 101, (_, f) => turn(0.0, 0.00003 * F64(f - 50), 0.0))
+  expect shrink_loop(apart, [marker]) fails :loop_breaks_tolerance(0)
+
+  cycle = there_and_back(apart)
+  expect looped(cycle, [marker]).pose(100) == cycle.pose(100)
+}
+
 test "a part is travel once its ends are over a thousandth of its range apart" {
   (met, traveled) = (looped(returning(1.0, 0.6)), looped(returning(1.001, 0.6)))
   expect met.offset(0, 0) == met.offset(100, 0)
