@@ -51,9 +51,13 @@ pub fn close(edit clip: Clip, animation: Animation, markers: [Marker], max_angle
   // Half of the search's margin is still ample, and with it, what constants cost always fits.
   margins = Chains.new(animation, markers).rounding.map(rounding => rounding / 2.0)
   job = Job { animation, markers, max_angle, meeting, margins }
-  windows = job.windows(edit clip, first, last)
 
-  // One fraction for all keeps the gaps that cancel out, as a leg's do above a planted foot.
+  // The clip's own ends are off in the same way as the frames beside them, so they're smoothest.
+  job.join(edit clip, shrunk_stance(clip, 0), shrunk_stance(clip, clip.frame_count - 1), _ => 0.5)
+  if job.breach(clip) is none { return }
+
+  // One fraction for all joints lets gaps cancel out, as a leg's do above a planted foot.
+  windows = job.windows(edit clip, first, last)
   var shared = Window {}
   for window in windows { shared = shared.overlap(window) }
   job.join(edit clip, first, last, _ => shared.fraction())

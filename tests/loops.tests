@@ -192,6 +192,25 @@ test "a gap isn't hidden by the rounding far from the origin" {
   expect looped(cycle, [marker]).pose(100) == cycle.pose(100)
 }
 
+// Each segment holds one rotation, which is 0.2 degrees from the true ends.
+test "a seam adds no twitch to a joint that's at rest on both sides of it" {
+  idle = turning(
+    1,
+    (_, f) => degrees(if f % 191.0 == 0.0 { 0.0 } else if 64.0 <= f < 128.0 { 30.0 } else { 0.4 }),
+    192,
+  )
+  clip = looped(idle)
+  expect angle_between(clip.pose(0)[0], idle.pose(0)[0]) > degrees(0.19)
+  expect clip.pose(190) == clip.pose(191) and clip.pose(0) == clip.pose(1)
+}
+
+test "a joint that only trembles is still constant" {
+  trembling = turning(2, (joint, f) => if joint == 0 { sway(f) } else { 0.0001 * f.sin() })
+  clip = looped(trembling, [Marker { ..planted(hand(), 100, 0.0005), joint: 1 }])
+  expect clip.constant_count() == 1
+  for frame in 0..101 { expect clip.pose(frame)[1] == clip.pose(50)[1] }
+}
+
 test "a part is travel once its ends are over a thousandth of its range apart" {
   (met, traveled) = (looped(returning(1.0, 0.6)), looped(returning(1.001, 0.6)))
   expect met.offset(0, 0) == met.offset(100, 0)
