@@ -36,9 +36,20 @@ fn position(joints: [Joint], pose: [Rotation], offsets: [Offset], marker: Marker
 fn gap(a: Triple, b: Triple) -> F64 { [0, 1, 2].sum(axis => (a[axis] - b[axis]).powi(2)).sqrt() }
 
 pub fn distance(clip: Clip, animation: Animation, marker: Marker, frame: Int) -> F64 {
+  distance_from(clip.pose(frame), clip.offsets(frame), animation, marker, frame)
+}
+
+// How far a pose and its offsets put a marker from where it truly is at a frame.
+pub fn distance_from(
+  pose: [Rotation],
+  offsets: [Offset],
+  animation: Animation,
+  marker: Marker,
+  frame: Int,
+) -> F64 {
   joints = animation.skeleton.joints
   gap(
-    position(joints, clip.pose(frame), clip.offsets(frame), marker),
+    position(joints, pose, offsets, marker),
     position(joints, animation.pose(frame), animation.offsets(frame), marker),
   )
 }

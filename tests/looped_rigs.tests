@@ -1,0 +1,126 @@
+// Generated rigs, which are made to end at or near where they began, and are shrunk as loops.
+
+import clipshrink {
+  Animation, Clip, Marker, Rotation, Slide, default_max_angle, shrink, shrink_loop,
+}
+import math { pi }
+import random { Rng }
+import vectors { vec3 }
+import extra/space
+import ../src/clip { assemble }
+import ../src/offset_track { OffsetTrack }
+import ../src/stored_offsets { StoredOffsets }
+import ./plain { angle_between, expect_closed, expect_faithful }
+import ./rigs { Motion, Rig, turn, two_degrees }
+
+type Motions = List<Motion> where 1 <= it.size <= 8
+
+type Trial { animation: Animation, markers: List<Marker>, max_angle: F64 }
+
+// Each joint ends about `gap` radians from where it began, with either sign. Each part of an offset
+// ends about `gap` of the rig's scale away, unless it's left to travel.
+fn Trial.random(motions: [Motion], gap: F64, edit rng: Rng) -> Trial {
+  frame_count = if rng.chance(0.3) { [2, 3, 64, 65, 66][rng.below(5)] } else { 2 + rng.below(139) }
+  scale = [1.0, 1.0, 100.0, 1e-30, 1e30][rng.below(5)]
+  var rig = rigs.random_rig(motions, frame_count, scale, edit rng)
+  if rng.chance(0.5) { rig = rig.with_slides(scale, edit rng) }
+
+  var rotations = copy rig.animation.rotations
+  for joint, first in rig.animation.pose(0) {
+    rotations[rotations.size - motions.size + joint] = nudged(first, gap, edit rng)
+  }
+
+  var slides = rig.animation.slides.filter_map(given => given)
+  for edit slide in slides {
+    (first, last) = (slide.offsets[0], slide.offsets[frame_count - 1])
+    parts = List.filled_by(3, axis => {
+      travels = rng.chance(0.3) and not plain.meets(rig.animation, slide.joint, axis)
+      if travels {
+        last.component(axis)
+      } else {
+        first.component(axis) + F32(gap * scale * rng.normal())
+      }
+    })
+
+    slide.offsets[frame_count - 1] = vec3(parts[0], parts[1], parts[2])
+  }
+
+  angles = [default_max_angle, default_max_angle, two_degrees, 0.0, 1e-5, pi]
+  Trial {
+    animation: Animation.new(rig.animation.skeleton, rotations, slides),
+    markers: rig.markers,
+    max_angle: angles[rng.below(angles.size)],
+  }
+}
+
+fn nudged(rotation: Rotation, gap: F64, edit rng: Rng) -> Rotation {
+  [x, y, z, w] =
+    rotation.times(turn(gap * rng.normal(), gap * rng.normal(), gap * rng.normal())).parts
+  sign: F32 = if rng.chance(0.5) { -1.0 } else { 1.0 }
+  space.Quat { parts: [x * sign, y * sign, z * sign, w * sign] }
+}
+
+fn Trial.expect_a_loop(self, closed: Clip) {
+  clip = Clip.from_bytes(closed.to_bytes())
+  expect_faithful(clip, @animation, @markers, @max_angle)
+  expect_closed(clip, @animation)
+
+  moving_count = clip.skeleton.joints.size - clip.constant_count()
+  expect clip.to_bytes().size - shrink(@animation, @markers, @max_angle).to_bytes().size
+    <= 1 + 16 * moving_count + 25 * clip.sliding_joints().size
+}
+
+test "any rig that repeats its first frame is closed" (motions: Motions, seed: Int) {
+  var rng = random.new(seed)
+  trial = Trial.random(motions, 0.0, edit rng)
+  trial.expect_a_loop(shrink_loop(trial.animation, trial.markers, trial.max_angle))
+}
+
+// Whether one end's true pose and meeting parts are within half of every limit at the other end.
+fn Trial.can_repeat(self, from: Int, to: Int) -> Bool {
+  joints = @animation.skeleton.joints
+  offsets = List.filled_by(joints.size, joint => {
+    parts = List.filled_by(3, axis => {
+      @animation.offset(if plain.meets(@animation, joint, axis) { from } else { to }, joint)
+        .component(axis)
+    })
+
+    vec3(parts[0], parts[1], parts[2])
+  })
+
+  for joint, offset in offsets {
+    angle = angle_between(@animation.pose(from)[joint], @animation.pose(to)[joint])
+    distance = plain.offset_distance(offset, @animation.offset(to, joint))
+    if angle > @max_angle / 2.0 or distance > @animation.limit(joint) / 2.0 { return false }
+  }
+
+  @markers.all(marker => {
+    plain.distance_from(@animation.pose(from), offsets, @animation, marker, to)
+      <= marker.tolerances(to, 1)[0] / 2.0
+  })
+}
+
+test "any rig that nearly repeats is closed within its limits, or has reason to be refused" (
+  motions: Motions,
+  seed: Int,
+) {
+  var rng = random.new(seed)
+  trial = Trial.random(motions, F64(10.0).pow(-1.0 - 6.0 * rng.float()), edit rng)
+  last = trial.animation.frame_count - 1
+  (first_pose, last_pose) = (trial.animation.pose(0), trial.animation.pose(last))
+  gaps = List.filled_by(motions.size, joint => angle_between(first_pose[joint], last_pose[joint]))
+  if gaps.find_where(gap => gap.to_degrees() > 5.0) is some(joint) {
+    expect shrink_loop(trial.animation, trial.markers, trial.max_angle) fails :not_a_loop(joint)
+    return
+  }
+
+  clip = shrink_loop(trial.animation, trial.markers, trial.max_angle) catch reason {
+    expect reason is :loop_breaks_max_angle(_)
+      | :loop_breaks_slide_limit(_)
+      | :loop_breaks_tolerance(_)
+    expect not trial.can_repeat(0, last) and not trial.can_repeat(last, 0)
+    return
+  }
+
+  trial.expect_a_loop(clip)
+}
