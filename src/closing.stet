@@ -31,6 +31,9 @@ type Stance { pose: List<Rotation>, offsets: List<Offset> }
 // How far each joint's rotation, each joint's offset and each marker is off at one frame.
 type Errors { angles: List<F64>, offsets: List<F64>, markers: List<F64> }
 
+// Whether a joint is just where it should be, and faces just that way, so that no drift can hide.
+type Exactness { of_position: Bool = true, of_facing: Bool = true }
+
 // The fractions of the way from a loop's first frame to its last at which its ends could meet. It's
 // only an estimate, and `low` is above `high` if there seem to be none.
 type Window { low: F64 = 0.0, high: F64 = 1.0 }
@@ -218,15 +221,18 @@ fn Job.errors(self, clip: Clip, frame: Size) -> Errors {
     geometry.offset_distance(shrunk.offsets[joint], truth.offsets[joint])
   })
 
-  var is_exact = List.filled(joint_count, true)
+  var exactness = List.filled(joint_count, Exactness {})
   for joint in skeleton.order {
-    is_parent_exact = if skeleton.joints[joint].parent is some(parent) {
-      is_exact[parent]
+    above = if skeleton.joints[joint].parent is some(parent) {
+      exactness[parent]
     } else {
-      true
+      Exactness {}
     }
 
-    is_exact[joint] = is_parent_exact and angles[joint] == 0.0 and offsets[joint] == 0.0
+    exactness[joint] = Exactness {
+      of_position: above.holds_at(truth.offsets[joint]) and offsets[joint] == 0.0,
+      of_facing: above.of_facing and angles[joint] == 0.0,
+    }
   }
 
   var placed = List.filled(joint_count, Placement.identity()), truly_placed = copy placed
@@ -235,8 +241,17 @@ fn Job.errors(self, clip: Clip, frame: Size) -> Errors {
   markers = List.filled_by(@markers.size, index => {
     point = @markers[index]
     distance = (point.position(placed) - point.position(truly_placed)).length()
-    if is_exact[point.joint] { distance } else { distance + @margins[index] }
+    if exactness[point.joint].holds_at(point.offset) {
+      distance
+    } else {
+      distance + @margins[index]
+    }
   })
 
   Errors { angles, offsets, markers }
+}
+
+// Whether a point in the joint's space is exact too.
+fn Exactness.holds_at(self, offset: Offset) -> Bool {
+  @of_position and (@of_facing or offset == Offset.zero())
 }

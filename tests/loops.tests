@@ -192,6 +192,11 @@ test "a gap isn't hidden by the rounding far from the origin" {
   expect looped(cycle, [marker]).pose(100) == cycle.pose(100)
 }
 
+test "a pivot with no tolerance doesn't keep its joint's ends from meeting" {
+  arm = Animation.new(rigs.chain(1), swaying(0.0001).rotations)
+  _ = looped(arm, [Marker { joint: 0, offset: origin, tolerance: 0.0 }])
+}
+
 // Each segment holds one rotation, which is 0.2 degrees from the true ends.
 test "a seam adds no twitch to a joint that's at rest on both sides of it" {
   idle = turning(
