@@ -69,6 +69,26 @@ pub fn shrink_loop(
   markers: [Marker],
   max_angle: F64 = default_max_angle,
 ) -> Clip fails Problem {
+  claim if succeeds { closing.is_closed(result, animation) }
+  claim if succeeds {
+    drift.keeps_markers(result, animation, markers, 0, animation.frame_count)
+  }
+
+  claim if succeeds { drift.keeps_angles(result, animation, max_angle) }
+  claim if succeeds { drift.keeps_offsets(result, animation) }
+  claim if succeeds { identical(result.skeleton.joints, animation.skeleton.joints) }
+  claim if succeeds { result.frame_count == animation.frame_count }
+
+  spec are_sound = max_angle >= 0.0 and markers.all(point => point.makes_sense(animation))
+  claim if animation.frame_count < 2 { succeeds == are_sound }
+  claim every joint in 0..animation.skeleton.joints.size {
+    if are_sound and closing.ends_far_off(animation, joint) {
+      fails :not_a_loop(named) and named <= joint
+    }
+  }
+
+  claim if fails :not_a_loop(named) { closing.ends_far_off(animation, named) }
+
   var shrunk = shrink(animation, markers, max_angle)
   closing.close(edit shrunk, animation, markers, max_angle)
   shrunk

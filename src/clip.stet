@@ -161,7 +161,7 @@ pub fn Clip.sample(self, frame: Int, edit pose: [Rotation]) {
 
   @put_constants(edit pose)
   if @seam_at(frame) is some(own) {
-    for index, joint in @moving_joints { pose[joint] = own.rotations[index] }
+    @put_seam(own, edit pose)
   } else if not @moving_joints.is_empty() {
     @tracks.sample(frame, @moving_joints, edit pose)
   }

@@ -1,9 +1,12 @@
 // Closes a loop, by finding one pose that's in bounds at both its first frame and its last.
 
-import vectors { vec3 }
+part proofs/closing
+
+import vectors { Axis, vec3 }
 import ./animation { Animation }
 import ./chains { Chains }
 import ./clip { Clip, join_ends }
+import ./drift
 import ./geometry { Offset, Placement, Rotation }
 import ./marker { Marker }
 import ./problem { Problem }
@@ -41,34 +44,73 @@ type Window { low: F64 = 0.0, high: F64 = 1.0 }
 // Changes only the first and last frames of a clip that was shrunk from the animation.
 pub fn close(edit clip: Clip, animation: Animation, markers: [Marker], max_angle: F64)
     fails Problem {
-  if animation.frame_count < 2 { return }
+  proved require drift.can_measure(clip, animation, markers)
 
-  joint_count = animation.skeleton.joints.size
-  (first, last) = (true_stance(animation, 0), true_stance(animation, animation.frame_count - 1))
-  for joint in 0..joint_count {
-    if angle_between(first.pose[joint], last.pose[joint]) > max_gap { fail :not_a_loop(joint) }
+  claim has_shape_of(clip, old clip)
+  claim if succeeds {
+    is_closed(clip, animation) and drift.is_faithful(clip, animation, markers, max_angle)
   }
 
-  meeting = List.filled_by(joint_count, joint => meeting_parts(animation, joint))
+  claim if animation.frame_count < 2 { succeeds }
+  claim every joint in 0..animation.skeleton.joints.size {
+    if ends_far_off(animation, joint) { fails :not_a_loop(named) and named <= joint }
+  }
+
+  claim if fails :not_a_loop(named) { ends_far_off(animation, named) }
+
+  if animation.frame_count >= 2 {
+    check_gaps(animation)
+    Job.new(animation, markers, max_angle).add_seam(edit clip)
+  }
+
+  // As in approval.stet, no rule rests on the search.
+  if not drift.is_faithful(clip, animation, markers, max_angle) {
+    panic("a seam that's in bounds at both ends can't drift")
+  }
+}
+
+// Refuses the lowest joint that ends too far from where it began.
+fn check_gaps(animation: Animation) fails Problem {
+  (first, last) = (animation.pose(0), animation.pose(animation.frame_count - 1))
+  for joint in 0..first.size {
+    if angle_between(first[joint], last[joint]) > max_gap { fail :not_a_loop(joint) }
+  }
+}
+
+fn Job.new(animation: Animation, markers: [Marker], max_angle: F64) -> Job {
+  claim identical(result.animation, animation) and result.knows_what_meets()
+
+  meeting = List.filled_by(animation.slides.size, joint => meeting_parts(animation, joint))
 
   // Half of the search's margin is still ample, and with it, what constants cost always fits.
   margins = Chains.new(animation, markers).rounding.map(rounding => rounding / 2.0)
-  job = Job { animation, markers, max_angle, meeting, margins }
+  Job { animation, markers, max_angle, meeting, margins }
+}
+
+// Tries three seams in turn, and fails with what's wrong with the last.
+fn Job.add_seam(self, edit clip: Clip) fails Problem {
+  proved require @suits(clip)
+
+  claim has_shape_of(clip, old clip) and is_closed(clip, @animation)
+  claim never fails :not_a_loop(_)
+
+  last_frame = clip.frame_count - 1
 
   // The clip's own ends are off in the same way as the frames beside them, so they're smoothest.
-  job.join(edit clip, shrunk_stance(clip, 0), shrunk_stance(clip, clip.frame_count - 1), _ => 0.5)
-  if job.breach(clip) is none { return }
+  @join(edit clip, shrunk_stance(clip, 0), shrunk_stance(clip, last_frame), _ => 0.5)
+  if @breach(clip) is none { return }
 
   // One fraction for all joints lets gaps cancel out, as a leg's do above a planted foot.
-  windows = job.windows(edit clip, first, last)
+  (first, last) = (true_stance(@animation, 0), true_stance(@animation, last_frame))
+  windows = @windows(edit clip, first, last)
   var shared = Window {}
   for window in windows { shared = shared.overlap(window) }
-  job.join(edit clip, first, last, _ => shared.fraction())
-  if job.breach(clip) is none { return }
+  @join(edit clip, first, last, _ => shared.fraction())
+  if @breach(clip) is none { return }
 
   // But one foot may be planted at the first frame, and the other at the last.
-  job.join(edit clip, first, last, joint => windows[joint].fraction())
-  if job.breach(clip) is some(reason) { fail reason }
+  @join(edit clip, first, last, joint => windows[joint].fraction())
+  if @breach(clip) is some(reason) { fail reason }
 }
 
 fn true_stance(animation: Animation, frame: Int) -> Stance {
@@ -88,20 +130,22 @@ fn meeting_parts(animation: Animation, joint: Int) -> [Bool; 3] {
   [meets(slide.offsets, 0), meets(slide.offsets, 1), meets(slide.offsets, 2)]
 }
 
-fn meets(offsets: [Offset], axis: vectors.Axis) -> Bool {
-  first = F64(offsets[0].component(axis))
-  var low = first, high = first
-  for offset in offsets {
-    part = F64(offset.component(axis))
-    (low, high) = (min(low, part), max(high, part))
-  }
+fn meets(offsets: [Offset], axis: Axis) -> Bool {
+  claim result != is_travel(offsets, axis)
 
-  gaps_per_range * (F64(offsets[offsets.size - 1].component(axis)) - first).abs() <= high - low
+  parts = offsets.map(offset => F64(offset.component(axis)))
+  low = parts.min() else panic("a loop has frames")
+  high = parts.max() else panic("a loop has frames")
+  gaps_per_range * (parts[parts.size - 1] - parts[0]).abs() <= high - low
 }
 
 // Returns a window for each joint, which suits its own limits and those of the markers below it.
 // They're measured by giving the clip each end's stance in turn, and looking at its other end.
 fn Job.windows(self, edit clip: Clip, first: Stance, last: Stance) -> List<Window> {
+  proved require @suits(clip)
+
+  claim has_shape_of(clip, old clip)
+
   last_frame = clip.frame_count - 1
   @join(edit clip, first, last, _ => 1.0)
   at_first = @errors(clip, 0)
@@ -157,6 +201,10 @@ fn tolerance_at(point: Marker, frame: Size) -> F64 { point.tolerances(frame, 1)[
 
 // Has each joint's ends meet at some fraction of the way from one stance to the other.
 fn Job.join(self, edit clip: Clip, first: Stance, last: Stance, fraction_of: fn(Int) -> F64) {
+  proved require @suits(clip)
+
+  claim has_shape_of(clip, old clip) and is_closed(clip, @animation)
+
   pose = List.filled_by(@meeting.size, joint => {
     rotation_between(first.pose[joint], last.pose[joint], fraction_of(joint))
   })
@@ -193,6 +241,8 @@ fn Job.breach(self, clip: Clip) -> Problem? {
 }
 
 fn Job.breach_at(self, clip: Clip, frame: Size) -> Problem? {
+  claim result is not some(:not_a_loop(_))
+
   errors = @errors(clip, frame)
   for joint, angle in errors.angles {
     if not (angle <= @max_angle) { return :loop_breaks_max_angle(joint) }
