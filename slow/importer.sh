@@ -13,4 +13,5 @@ stet add "$package" anim/clipshrink
 sed 's#^import clipshrink#import anim/clipshrink#' "$package/slow/importer.stet" > src/main.stet
 stet release
 test "$(out/main)" = "0 breaches
-1 placed"
+1 placed
+3 looped"

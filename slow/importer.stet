@@ -25,6 +25,14 @@ fn reloaded(animation: Animation, markers: [Marker]) -> Clip {
   Clip.from_bytes(clipshrink.shrink(animation, markers).to_bytes())
 }
 
+fn looped(animation: Animation, markers: [Marker]) -> Clip {
+  claim if succeeds and animation.frame_count > 0 {
+    identical(result.pose(0), result.pose(animation.frame_count - 1))
+  }
+
+  clipshrink.shrink_loop(animation, markers)
+}
+
 fn rewind(clip: Clip, edit pose: [Rotation]) {
   require clip.frame_count > 0, pose.size == clip.skeleton.joints.size
 
@@ -65,4 +73,7 @@ fn main() {
   markers = [Marker { joint: 0, offset: vec3(0.0, 1.0, 0.0), tolerance: 0.001 }]
   Console.print("{breaches_after_shrinking(nod, markers)} breaches")
   Console.print("{play(reloaded(nod, markers).to_bytes(), 63.5).size} placed")
+
+  hold = Animation.new(skeleton, List.filled(3, rotations[9]))
+  Console.print("{looped(hold, markers).frame_count} looped")
 }

@@ -1,11 +1,12 @@
-// Takes a long clip and a deep chain through shrinking, saving and loading.
+// Takes a long clip, a long loop and a deep chain through shrinking, saving and loading.
 
-import clipshrink { Animation, Clip, Joint, Marker, Skeleton, Slide }
+import clipshrink { Animation, Clip, Joint, Marker, Rotation, Skeleton, Slide }
 import vectors { vec3 }
 import extra/space
 import ../demo/walker
 
 data TooLarge { ratio: F64 }
+data StillOpen {}
 data OutOfBounds { breach_count: Int }
 
 // This is loose enough to let the markers decide the savings.
@@ -24,6 +25,7 @@ fn main() {
   hips = Slide { joint: 0, offsets, limit: 0.001 }
   traveling = Animation.new(walk.animation.skeleton, walk.animation.rotations, [hips])
   round_trip(traveling, walk.markers, min_ratio: 15.0)
+  loop_trip(traveling, walk.markers)
 
   // A thousand joints share a millimeter over ten meters, so their keys need nearly all their bits.
   markers = List.filled_by(10, at => Marker {
@@ -46,6 +48,23 @@ fn rope(joint_count: Size, frame_count: Size) -> Animation {
   })
 
   Animation.new(Skeleton.new(joints), rotations)
+}
+
+// Plays the first half of the rotations there and back, while the hips go on traveling.
+fn loop_trip(walk: Animation, markers: [Marker]) {
+  last = walk.frame_count - 1
+  var rotations = List<Rotation>()
+  for frame in 0..=last { rotations.extend(walk.pose(min(frame, last - frame))) }
+
+  cycle = Animation.new(walk.skeleton, rotations, walk.slides.filter_map(given => given))
+  clip = Clip.from_bytes(clipshrink.shrink_loop(cycle, markers, max_angle).to_bytes())
+  if clip.pose(0) != clip.pose(last) or clip.offset(0, 0).y != clip.offset(last, 0).y {
+    fail StillOpen {}
+  }
+
+  breach_count = clipshrink.measure(clip, cycle, markers).breach_count
+  if breach_count > 0 { fail OutOfBounds { breach_count } }
+  Console.print("{clip.frame_count} frames are closed as a loop")
 }
 
 fn round_trip(animation: Animation, markers: [Marker], min_ratio: F64) {

@@ -14,3 +14,4 @@ stet release
 out/main | grep 'bytes, and the knee at frame 100 is'
 out/main | grep 'The hips are 2.00 m along'
 out/main | grep 'The toe is 2.[0-9][0-9] m along'
+out/main | grep 'The ends match: true'
