@@ -14,4 +14,4 @@ sed 's#^import clipshrink#import anim/clipshrink#' "$package/slow/importer.stet"
 stet release
 test "$(out/main)" = "0 breaches
 1 placed
-3 looped"
+1 looped"

@@ -25,12 +25,13 @@ fn reloaded(animation: Animation, markers: [Marker]) -> Clip {
   Clip.from_bytes(clipshrink.shrink(animation, markers).to_bytes())
 }
 
-fn looped(animation: Animation, markers: [Marker]) -> Clip {
-  claim if succeeds and animation.frame_count > 0 {
-    identical(result.pose(0), result.pose(animation.frame_count - 1))
-  }
+fn loop_ends(animation: Animation, markers: [Marker]) -> (List<Rotation>, List<Rotation>) {
+  require animation.frame_count > 0
 
-  clipshrink.shrink_loop(animation, markers)
+  claim if succeeds { identical(result.0, result.1) }
+
+  clip = clipshrink.shrink_loop(animation, markers)
+  (clip.pose(0), clip.pose(animation.frame_count - 1))
 }
 
 fn rewind(clip: Clip, edit pose: [Rotation]) {
@@ -75,5 +76,5 @@ fn main() {
   Console.print("{play(reloaded(nod, markers).to_bytes(), 63.5).size} placed")
 
   hold = Animation.new(skeleton, List.filled(3, rotations[9]))
-  Console.print("{looped(hold, markers).frame_count} looped")
+  Console.print("{loop_ends(hold, markers).1.size} looped")
 }
