@@ -41,3 +41,24 @@ test "so do rigs with every kind of motion" {
 
   expect total == 1_839_888_414
 }
+
+// This one came from the package as it was before there were loops.
+test "so do rigs that slide, with their offsets at frames and between them" {
+  var rng = random.new(2), answers = List<u8>()
+  for _ in 0..20 {
+    motions = List.filled_by(1 + rng.below(8), _ => Motion.all[rng.below(Motion.all.size)])
+    rig = rigs.random_rig(motions, 1 + rng.below(140), 1.0, edit rng).with_slides(1.0, edit rng)
+    answers.put_le32(checksum(rig.animation, rig.markers))
+
+    clip = Clip.from_bytes(shrink(rig.animation, rig.markers).to_bytes())
+    var offsets = clip.offsets(0)
+    for step in 0..=2 * (clip.frame_count - 1) {
+      clip.sample_offsets_between(F64(step) / 2.0, edit offsets)
+      for offset in offsets {
+        answers.put_le32s([offset.x, offset.y, offset.z], part => part.bits())
+      }
+    }
+  }
+
+  expect crc.crc32c(0, answers) == 1_406_535_030
+}
