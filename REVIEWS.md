@@ -29,3 +29,27 @@ README.md or the ticket allows each of these, but they could hurt.
    - So is the second rig above, with gaps of 0.0006 and 0.0007. A pose exists that moves no marker by more than 0.66 mm.
 2. **Should a loop be allowed to loosen a limit at its seam?** With all of its plants, the walker has a foot down at each end, and it's refused once the hips end 0.017 degrees off (0.0003 radians about x). That's as much as the noise in bench/library's capture.
 3. **Should a bob that just misses the thousandth count as travel?** It's accepted without a word, and twitches by more than it was animated to. Add 0.00007 × f / 100 to x in the ticket's case 5, and the loop's two x's are 0.00032 apart, the other way round. With 0.00005, they meet.
+
+## 2027-01-07, a second review, at edd48a5
+One small bug: closing a loop can add a twitch that the clip didn't have. I found no broken limit, lost data or panic. The code hasn't changed since the review above, so its bug is still open.
+
+### What I tried
+- How a loop moves as it comes round, beside the same clip from `shrink`.
+- 120,000 small loops with gaps, half of them in a run with plants, at 1 mm. Wherever one was refused, the halfway pose needed at least 93% of a limit. Of the 100,639 that closed, none was refused with a looser angle or its markers in reverse order. One was with its tolerances doubled, 2 with a marker dropped, and 9 when played backward.
+- 150 loops with travel, built with AVX-512, without it, with `--dev` and as JavaScript. All four gave the same bytes, poses and blends. Times a hair from a whole frame, down to 1e-300, gave that frame's pose.
+- Walkers of 0 to 600 frames, saved with a `max_angle` of 2 degrees by four older versions, back to 0d96245. They have today's bytes, and load with the same poses.
+- The walker between frames, where no limit applies. Against the original blended, no marker passed the looser of its two frames' tolerances.
+- The walker shrunk from its own clip, in other units, with its joints in reverse order, and 200 times at once, in tasks and on threads. Then at 6,000 frames, with sweeps of the tolerance, the angle, the slides' limits and the distance from the origin. None of those took over 0.4 s, and 2,000 markers over 3,000 frames took about 3 s.
+- slow/importer.sh, which passes.
+
+The rig below has 101 frames, numbered f, and a root with one child, both at (0, 0, 0). The root is turned 0.5 × sin(2π × (f mod 100) / 100 + 1) about y. Its marker at (1, 0, 0) has a tolerance of 0.001, and a plant of 0.0001 for frames 0..20. The child has no marker, and rests unturned but for its swings. A swing from frame s turns it 0.4 × sin(π × (f - s) / 20) about y, for s < f < s + 20.
+
+### Bug
+**1. `shrink_loop` can make a resting joint flick out and back each time that the clip comes round, where `shrink` keeps it still.** The flick is within `max_angle` and the limit on jumps. But a twitch at that moment is what the ticket asks to be rid of, and here asking for a loop causes it.
+- *The rig,* with swings from frames 20 and 70. Its last frame repeats its first exactly.
+  - Right answer: the child is still from frame 97 round to frame 3. It's animated so, and `shrink` has it so, at 0.196 degrees throughout. Leaving it there closes the loop too, and `measure` finds that in bounds.
+  - It gave 0.196 degrees at frame 99, 0 at frames 100 and 0, and 0.196 at frame 1. With a `max_angle` of 2 degrees the flick is 0.867 degrees, which is over twice the jump that the ticket complains of. Without the plant, which is on the root's marker, there's no flick.
+- *The walker* of the review above, without the right foot's plant at frames 99..101, and with a gap of 0.0005 radians about x in the hips. Its head (joint 5) is given the child's two swings in place of its own motion. With the default `max_angle`, the head flicks by 0.196 degrees and back. `shrink` keeps it still there, and that's in bounds in the loop too.
+
+### For the owner to decide
+1. **Should a loop's jump be smoothed away, and not just moved?** README.md says that closing changes only the first and last frames, so the gap between the ends can turn up whole in the next step. Give the rig only its swing from frame 20. With `shrink`, the resting child jumps by 0.196 degrees from frame 100 to frame 0. With `shrink_loop`, it jumps by the same 0.196 from frame 0 to frame 1. Without the plant, it's two steps of 0.098.
