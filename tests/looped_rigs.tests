@@ -1,7 +1,7 @@
 // Generated rigs, which are made to end at or near where they began, and are shrunk as loops.
 
 import clipshrink {
-  Animation, Clip, Marker, Rotation, Slide, default_max_angle, shrink, shrink_loop,
+  Animation, Clip, Marker, Plant, Rotation, Slide, default_max_angle, shrink, shrink_loop,
 }
 import math { pi }
 import random { Rng }
@@ -11,6 +11,7 @@ import ../src/clip { assemble }
 import ../src/offset_track { OffsetTrack }
 import ../src/stored_offsets { StoredOffsets }
 import ./plain { angle_between, expect_closed, expect_faithful }
+import ./plain_loops
 import ./rigs { Motion, Rig, turn, two_degrees }
 
 type Motions = List<Motion> where 1 <= it.size <= 8
@@ -52,6 +53,44 @@ fn Trial.random(motions: [Motion], gap: F64, edit rng: Rng) -> Trial {
     max_angle: angles[rng.below(angles.size)],
   }
 }
+
+// Like `random`, but with limits that are about as large as the gaps, and many plants at the ends.
+// Some of its joints repeat their first rotation exactly.
+fn Trial.planted(motions: [Motion], edit rng: Rng) -> Trial {
+  gap = F64(10.0).pow(-2.5 - 1.5 * rng.float())
+  Trial { animation: gapped, markers: given, .. } = Trial.random(motions, gap, edit rng)
+  last = gapped.frame_count - 1
+
+  var rotations = copy gapped.rotations
+  for joint, first in gapped.pose(0) {
+    if rng.chance(0.3) { rotations[last * motions.size + joint] = first }
+  }
+
+  var slides = gapped.slides.filter_map(own => own)
+  for edit slide in slides {
+    slide.limit = plain_loops.slide_gap(gapped, slide.joint) * near_half(edit rng)
+    if rng.chance(0.5) {
+      slide.limit += 10.0 * gap * slide.offsets[0].to_f64().length()
+    }
+  }
+
+  animation = Animation.new(gapped.skeleton, rotations, slides)
+  markers = given.map(marker => {
+    apart = plain_loops.marker_gap(animation, marker)
+    tolerance = if apart > 0.0 { apart * near_half(edit rng) } else { marker.tolerance }
+    plants = [0, last].filter(_ => rng.chance(0.35)).map(frame => {
+      share = [0.0, 0.01, 0.1, 0.5, 1.0][rng.below(5)]
+      Plant { start: frame, end: frame + 1, tolerance: min(tolerance, F64.max_value()) * share }
+    })
+
+    Marker { ..marker, tolerance, plants }
+  })
+
+  Trial { animation, markers, max_angle: 3.0 * gap * near_half(edit rng) }
+}
+
+// A limit needs to be half of a gap, and this is from a little under that to well over it.
+fn near_half(edit rng: Rng) -> F64 { 0.4 * F64(10.0).pow(rng.float()) }
 
 fn nudged(rotation: Rotation, gap: F64, edit rng: Rng) -> Rotation {
   [x, y, z, w] =
@@ -123,4 +162,26 @@ test "any rig that nearly repeats is closed within its limits, or has reason to 
   }
 
   trial.expect_a_loop(clip)
+}
+
+fn random_motions(edit rng: Rng) -> List<Motion> {
+  List.filled_by(1 + rng.below(8), _ => Motion.all[rng.below(Motion.all.size)])
+}
+
+// There's an x for each of these rigs that was closed when loops were first added.
+test "a loop that has been closed before is still closed" {
+  was_closed = [
+    "..xxxx..xxxxxx.x.x.x.xx...xx....xxx..xxxx.x.xx...xxxx.x..xxxxx.x......x..x...xxxx.x.xxxx.x",
+    "x...xx....x...xxxxxxxxxx.xxxxxxxx..x.x.....x.x.xx....xx...x.xxx.xxx.x.xx.xx....x.xxxxx...x",
+    "x.x.x..xx..x.xx..x.xx.x..xx.xx.x....xxxx.....x.x..x.....x.x..x.x.x.xxxx..x.xxxx.....xxx..x",
+    "xxxxxxxx.xxx.xx.....xxxxxxx...xxx..x..x.xx.x...x.xx..xxx.x...xxx.x.....xx....xx.xxx.x...x.",
+  ].join("")
+
+  var rng = random.new(3)
+  for mark in was_closed.bytes {
+    trial = Trial.planted(random_motions(edit rng), edit rng)
+    if mark == 'x' {
+      expect shrink_loop(trial.animation, trial.markers, trial.max_angle) succeeds
+    }
+  }
 }
