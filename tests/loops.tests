@@ -14,7 +14,7 @@ import ./rigs { animate, turn }
 const origin: Offset = vec3(0.0, 0.0, 0.0)
 
 // Also expects that the clip keeps every rule, and only differs from an open one at its ends.
-fn looped(
+pub fn looped(
   animation: Animation,
   markers: [Marker] = [],
   max_angle: F64 = default_max_angle,
@@ -31,10 +31,10 @@ fn looped(
   clip
 }
 
-fn degrees(count: F64) -> F64 { count.to_radians() }
+pub fn degrees(count: F64) -> F64 { count.to_radians() }
 
 // A chain of joints at the origin. `angle` is given a joint and a frame, and turns it about y.
-fn turning(joint_count: Size, angle: fn(Int, F64) -> F64, frame_count: Size = 101) -> Animation {
+pub fn turning(joint_count: Size, angle: fn(Int, F64) -> F64, frame_count: Size = 101) -> Animation {
   joints = List.filled_by(joint_count, index => {
     Joint { parent: if index > 0 { index - 1 } else { none }, offset: origin }
   })
@@ -42,12 +42,12 @@ fn turning(joint_count: Size, angle: fn(Int, F64) -> F64, frame_count: Size = 10
   animate(Skeleton.new(joints), frame_count, (joint, f) => turn(0.0, angle(joint, F64(f)), 0.0))
 }
 
-fn sway(f: F64) -> F64 { 0.5 * (tau * (f % 100.0) / 100.0 + 1.0).sin() }
+pub fn sway(f: F64) -> F64 { 0.5 * (tau * (f % 100.0) / 100.0 + 1.0).sin() }
 
 // A root that sways, and ends this far from where it began.
 fn swaying(gap: F64) -> Animation { turning(1, (_, f) => sway(f) + gap * f / 100.0) }
 
-fn hand(tolerance: F64 = 0.005) -> Marker {
+pub fn hand(tolerance: F64 = 0.005) -> Marker {
   Marker { joint: 0, offset: vec3(1.0, 0.0, 0.0), tolerance }
 }
 
@@ -84,7 +84,7 @@ test "a whole turn is closed, though its quaternion ends as its negative" {
 
 test "ends that differ a little are closed" { _ = looped(swaying(0.0001), [hand()]) }
 
-fn there_and_back(animation: Animation) -> Animation {
+pub fn there_and_back(animation: Animation) -> Animation {
   last = animation.frame_count - 1
   animate(animation.skeleton, last + 1, (joint, f) => animation.pose(min(f, last - f))[joint])
 }

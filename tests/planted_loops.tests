@@ -1,0 +1,93 @@
+// Loops in which a marker is planted at one end. Each has 101 frames, numbered f.
+
+import clipshrink { Animation, Clip, Marker, Offset, Plant, Slide, default_max_angle, shrink }
+import math { pi, tau }
+import vectors { Vec3, vec3 }
+import ../demo/walker { walker }
+import ./loops { degrees, hand, looped, sway, there_and_back, turning }
+import ./plain { angle_between }
+import ./rigs { animate, turn, two_degrees }
+
+// The frames on both sides of the seam, in the order that they're played.
+const coming_round = [99, 100, 0, 1]
+
+fn early(tolerance: F64) -> Plant { Plant { start: 0, end: 20, tolerance } }
+
+// A marker that's 1 from its joint, with a tolerance of 0.001.
+fn foot(joint: Int, plants: [Plant] = []) -> Marker {
+  Marker { ..hand(0.001), joint, plants: copy plants }
+}
+
+// How far it is through a swing of 20 frames, from 0 to 1. It's 0 if none is under way.
+fn progress(starts: [F64], f: F64) -> F64 {
+  starts.sum(start => if start < f < start + 20.0 { (f - start) / 20.0 } else { 0.0 })
+}
+
+fn swing(starts: [F64], f: F64) -> F64 { 0.4 * (pi * progress(starts, f)).sin() }
+
+// A root that repeats exactly, and a child that only turns in its swings.
+fn resting_pair(starts: [F64]) -> Animation {
+  turning(2, (joint, f) => if joint == 0 { sway(f) } else { swing(starts, f) })
+}
+
+// The walker, there and back. Each gap is a joint, and how much further it has turned by the end.
+fn gapped_walk(gaps: [(Int, Vec3<F64>)]) -> Animation {
+  cycle = there_and_back(walker(101).animation)
+  animate(cycle.skeleton, 101, (joint, f) => {
+    some((_, gap)) = gaps.first_where(own => own.0 == joint) else return cycle.pose(f)[joint]
+    further = gap * (F64(f) / 100.0)
+    cycle.pose(f)[joint].times(turn(further.x, further.y, further.z))
+  })
+}
+
+// The left foot is planted at the first frame, and neither is at the last.
+fn walk_markers() -> List<Marker> {
+  walker(101).markers.map(marker => {
+    Marker { ..marker, plants: marker.plants.filter(plant => plant.start < 99) }
+  })
+}
+
+fn step(clip: Clip, joint: Int, from: Int, to: Int) -> F64 {
+  angle_between(clip.pose(from)[joint], clip.pose(to)[joint])
+}
+
+fn expect_still(clip: Clip, joint: Int) {
+  for from in coming_round {
+    for to in coming_round { expect step(clip, joint, from, to) <= degrees(0.001) }
+  }
+}
+
+test "a resting joint doesn't flick for a plant above it" {
+  max_angle = each(default_max_angle, two_degrees)
+  expect_still(looped(resting_pair([20.0, 70.0]), [foot(0, [early(0.0001)])], max_angle), 1)
+}
+
+test "nor does the walker's head, for its planted foot" {
+  head = 5
+  walk = gapped_walk([(0, vec3(0.0005, 0.0, 0.0))])
+  glancing = animate(walk.skeleton, 101, (joint, f) => {
+    if joint == head { turn(0.0, swing([20.0, 70.0], F64(f)), 0.0) } else { walk.pose(f)[joint] }
+  })
+
+  expect_still(looped(glancing, walk_markers()), head)
+}
+
+test "nor does a resting slide" {
+  offsets: List<Offset> = List.filled_by(101, f => {
+    vec3(0.03 * (tau * progress([20.0, 70.0], F64(f))).sin(), 0.0, 0.0).to_f32()
+  })
+
+  pair = resting_pair([])
+  sliding =
+    Animation.new(pair.skeleton, pair.rotations, [Slide { joint: 1, offsets, limit: 0.001 }])
+  markers = [foot(0, [early(0.0001)])]
+  for clip in [looped(sliding, markers), shrink(sliding, markers)] {
+    for frame in coming_round { expect clip.offset(frame, 1).x.is_near(0.000968, 0.0000005) }
+  }
+}
+
+test "a jump between the shrunk ends becomes two half steps" {
+  clip = looped(resting_pair([20.0]), [foot(0, [early(0.0001)])])
+  expect step(clip, 1, 99, 100).is_near(degrees(0.098), degrees(0.0005))
+  expect step(clip, 1, 0, 1).is_near(degrees(0.098), degrees(0.0005))
+}
