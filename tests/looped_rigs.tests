@@ -11,16 +11,14 @@ import ../src/clip { assemble }
 import ../src/offset_track { OffsetTrack }
 import ../src/stored_offsets { StoredOffsets }
 import ./plain { angle_between, expect_closed, expect_faithful }
-import ./plain_loops
+import ./plain_loops { Trial }
 import ./rigs { Motion, Rig, turn, two_degrees }
 
 type Motions = List<Motion> where 1 <= it.size <= 8
 
-type Trial { animation: Animation, markers: List<Marker>, max_angle: F64 }
-
 // Each joint ends about `gap` radians from where it began, with either sign. Each part of an offset
 // ends about `gap` of the rig's scale away, unless it's left to travel.
-fn Trial.random(motions: [Motion], gap: F64, edit rng: Rng) -> Trial {
+fn random_trial(motions: [Motion], gap: F64, edit rng: Rng) -> Trial {
   frame_count = if rng.chance(0.3) { [2, 3, 64, 65, 66][rng.below(5)] } else { 2 + rng.below(139) }
   scale = [1.0, 1.0, 100.0, 1e-30, 1e30][rng.below(5)]
   var rig = rigs.random_rig(motions, frame_count, scale, edit rng)
@@ -54,11 +52,11 @@ fn Trial.random(motions: [Motion], gap: F64, edit rng: Rng) -> Trial {
   }
 }
 
-// Like `random`, but with limits that are about as large as the gaps, and many plants at the ends.
-// Some of its joints repeat their first rotation exactly.
-fn Trial.planted(motions: [Motion], edit rng: Rng) -> Trial {
+// Like `random_trial`, but with limits that are about as large as the gaps, and many plants at the
+// ends. Some of its joints repeat their first rotation exactly.
+fn planted_trial(motions: [Motion], edit rng: Rng) -> Trial {
   gap = F64(10.0).pow(-2.5 - 1.5 * rng.float())
-  Trial { animation: gapped, markers: given, .. } = Trial.random(motions, gap, edit rng)
+  Trial { animation: gapped, markers: given, .. } = random_trial(motions, gap, edit rng)
   last = gapped.frame_count - 1
 
   var rotations = copy gapped.rotations
@@ -99,28 +97,32 @@ fn nudged(rotation: Rotation, gap: F64, edit rng: Rng) -> Rotation {
   space.Quat { parts: [x * sign, y * sign, z * sign, w * sign] }
 }
 
-fn Trial.expect_a_loop(self, closed: Clip) {
+fn expect_a_loop(trial: Trial, closed: Clip) {
   clip = Clip.from_bytes(closed.to_bytes())
-  expect_faithful(clip, @animation, @markers, @max_angle)
-  expect_closed(clip, @animation)
+  expect_faithful(clip, trial.animation, trial.markers, trial.max_angle)
+  expect_closed(clip, trial.animation)
+
+  open = shrink(trial.animation, trial.markers, trial.max_angle)
+  trial.expect_no_needless_twitch(clip, open)
 
   moving_count = clip.skeleton.joints.size - clip.constant_count()
-  expect clip.to_bytes().size - shrink(@animation, @markers, @max_angle).to_bytes().size
+  expect clip.to_bytes().size - open.to_bytes().size
     <= 1 + 16 * moving_count + 25 * clip.sliding_joints().size
 }
 
 test "any rig that repeats its first frame is closed" (motions: Motions, seed: Int) {
   var rng = random.new(seed)
-  trial = Trial.random(motions, 0.0, edit rng)
-  trial.expect_a_loop(shrink_loop(trial.animation, trial.markers, trial.max_angle))
+  trial = random_trial(motions, 0.0, edit rng)
+  expect_a_loop(trial, shrink_loop(trial.animation, trial.markers, trial.max_angle))
 }
 
 // Whether one end's true pose and meeting parts are within half of every limit at the other end.
-fn Trial.can_repeat(self, from: Int, to: Int) -> Bool {
-  joints = @animation.skeleton.joints
+fn can_repeat(trial: Trial, from: Int, to: Int) -> Bool {
+  Trial { animation, markers, max_angle } = trial
+  joints = animation.skeleton.joints
   offsets = List.filled_by(joints.size, joint => {
     parts = List.filled_by(3, axis => {
-      @animation.offset(if plain.meets(@animation, joint, axis) { from } else { to }, joint)
+      animation.offset(if plain.meets(animation, joint, axis) { from } else { to }, joint)
         .component(axis)
     })
 
@@ -128,26 +130,22 @@ fn Trial.can_repeat(self, from: Int, to: Int) -> Bool {
   })
 
   for joint, offset in offsets {
-    angle = angle_between(@animation.pose(from)[joint], @animation.pose(to)[joint])
-    distance = plain.offset_distance(offset, @animation.offset(to, joint))
-    if angle > @max_angle / 2.0 or distance > @animation.limit(joint) / 2.0 { return false }
+    angle = angle_between(animation.pose(from)[joint], animation.pose(to)[joint])
+    distance = plain.offset_distance(offset, animation.offset(to, joint))
+    if angle > max_angle / 2.0 or distance > animation.limit(joint) / 2.0 { return false }
   }
 
-  @markers.all(marker => {
-    plain.distance_from(@animation.pose(from), offsets, @animation, marker, to)
+  markers.all(marker => {
+    plain.distance_from(animation.pose(from), offsets, animation, marker, to)
       <= marker.tolerances(to, 1)[0] / 2.0
   })
 }
 
-test "any rig that nearly repeats is closed within its limits, or has reason to be refused" (
-  motions: Motions,
-  seed: Int,
-) {
-  var rng = random.new(seed)
-  trial = Trial.random(motions, F64(10.0).pow(-1.0 - 6.0 * rng.float()), edit rng)
+fn expect_a_loop_or_a_reason(trial: Trial) {
   last = trial.animation.frame_count - 1
   (first_pose, last_pose) = (trial.animation.pose(0), trial.animation.pose(last))
-  gaps = List.filled_by(motions.size, joint => angle_between(first_pose[joint], last_pose[joint]))
+  gaps =
+    List.filled_by(first_pose.size, joint => angle_between(first_pose[joint], last_pose[joint]))
   if gaps.find_where(gap => gap.to_degrees() > 5.0) is some(joint) {
     expect shrink_loop(trial.animation, trial.markers, trial.max_angle) fails :not_a_loop(joint)
     return
@@ -157,11 +155,28 @@ test "any rig that nearly repeats is closed within its limits, or has reason to 
     expect reason is :loop_breaks_max_angle(_)
       | :loop_breaks_slide_limit(_)
       | :loop_breaks_tolerance(_)
-    expect not trial.can_repeat(0, last) and not trial.can_repeat(last, 0)
+    expect not can_repeat(trial, 0, last) and not can_repeat(trial, last, 0)
     return
   }
 
-  trial.expect_a_loop(clip)
+  expect_a_loop(trial, clip)
+}
+
+test "any rig that nearly repeats is closed within its limits, or has reason to be refused" (
+  motions: Motions,
+  seed: Int,
+) {
+  var rng = random.new(seed)
+  trial = random_trial(motions, F64(10.0).pow(-1.0 - 6.0 * rng.float()), edit rng)
+  expect_a_loop_or_a_reason(trial)
+}
+
+test "so is any rig that's planted at its ends, and is near its limits" (
+  motions: Motions,
+  seed: Int,
+) {
+  var rng = random.new(seed)
+  expect_a_loop_or_a_reason(planted_trial(motions, edit rng))
 }
 
 fn random_motions(edit rng: Rng) -> List<Motion> {
@@ -179,7 +194,7 @@ test "a loop that has been closed before is still closed" {
 
   var rng = random.new(3)
   for mark in was_closed.bytes {
-    trial = Trial.planted(random_motions(edit rng), edit rng)
+    trial = planted_trial(random_motions(edit rng), edit rng)
     if mark == 'x' {
       expect shrink_loop(trial.animation, trial.markers, trial.max_angle) succeeds
     }

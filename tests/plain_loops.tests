@@ -1,8 +1,23 @@
 // The rules for a loop's seam, written out slowly from the words of README.md and NOTES.md.
 
-import clipshrink { Animation, Marker, Offset }
+import clipshrink { Animation, Clip, Marker, Offset, Rotation }
+import arrays
 import vectors { vec3 }
-import ./plain
+import ../src/geometry { widen }
+import ./plain { angle_between }
+
+// What rounding to F32s may add to an angle, or to a distance for each unit of length.
+const rounding = 5e-7
+
+// What a loop is made from.
+pub data Trial { animation: Animation, markers: List<Marker>, max_angle: F64 }
+
+// One joint at the seam: its rotation, and its offsets at the first frame and the last.
+type Meeting { rotation: Rotation, offsets: [Offset; 2] }
+
+fn Trial.ends(self) -> [Int; 2] { [0, @animation.frame_count - 1] }
+
+fn Trial.joint_count(self) -> Size { @animation.skeleton.joints.size }
 
 // Takes the parts that meet from one offset, and travel from another.
 fn mixed(animation: Animation, joint: Int, meeting: Offset, travel: Offset) -> Offset {
@@ -28,4 +43,91 @@ pub fn slide_gap(animation: Animation, joint: Int) -> F64 {
 pub fn marker_gap(animation: Animation, marker: Marker) -> F64 {
   offsets = List.filled_by(animation.skeleton.joints.size, joint => untraveled(animation, joint))
   plain.distance_from(animation.pose(animation.frame_count - 1), offsets, animation, marker, 0)
+}
+
+// `rotations` and `offsets` are the joint's at the two ends. Travel stays as it's given.
+fn Trial.halfway(self, joint: Int, rotations: [Rotation], offsets: [Offset]) -> Meeting {
+  middle = ((offsets[0].to_f64() + offsets[1].to_f64()) * 0.5).to_f32()
+  Meeting {
+    rotation: if angle_between(rotations[0], rotations[1]) == 0.0 {
+      rotations[0]
+    } else {
+      widen(rotations[0]).slerp(widen(rotations[1]), 0.5).to_f32()
+    },
+    offsets: arrays.map([0, 1], end => mixed(@animation, joint, middle, offsets[end])),
+  }
+}
+
+// The length of the bones above a marker, once for each joint that could round it.
+fn Trial.leverage(self, marker: Marker) -> F64 {
+  var length = marker.offset.to_f64().length(), depth = 0.0, next: Int? = marker.joint
+  while next is some(joint) {
+    length += @bone_length(joint)
+    depth += 1.0
+    next = @animation.skeleton.joints[joint].parent
+  }
+
+  depth * length
+}
+
+fn Trial.bone_length(self, joint: Int) -> F64 {
+  @ends().sum(frame => @animation.offset(frame, joint).to_f64().length())
+}
+
+// Whether an error is within its limit, and not within rounding of it.
+fn has_room(error: F64, limit: F64, length: F64) -> Bool {
+  error == 0.0 or error <= limit - rounding * length
+}
+
+fn Trial.has_room_for(self, seam: [Meeting]) -> Bool {
+  pose = seam.map(own => own.rotation)
+  for end, frame in @ends() {
+    offsets = seam.map(own => own.offsets[end])
+    for joint, offset in offsets {
+      angle = angle_between(pose[joint], @animation.pose(frame)[joint])
+      distance = plain.offset_distance(offset, @animation.offset(frame, joint))
+      if not has_room(angle, @max_angle, 1.0) { return false }
+      if not has_room(distance, @animation.limit(joint), @bone_length(joint)) { return false }
+    }
+
+    for marker in @markers {
+      distance = plain.distance_from(pose, offsets, @animation, marker, frame)
+      if not has_room(distance, marker.tolerances(frame, 1)[0], @leverage(marker)) { return false }
+    }
+  }
+
+  true
+}
+
+// Each rotation and each offset is halfway between the ends that it has without a loop, unless
+// there's no room to put it there.
+pub fn Trial.expect_no_needless_twitch(self, closed: Clip, open: Clip) {
+  seam = List.filled_by(@joint_count(), joint => Meeting {
+    rotation: closed.pose(0)[joint],
+    offsets: arrays.map(@ends(), frame => closed.offset(frame, joint)),
+  })
+
+  for joint, own in seam {
+    halfway = @halfway(
+      joint,
+      @ends().map(frame => open.pose(frame)[joint]),
+      @ends().map(frame => open.offset(frame, joint)),
+    )
+
+    is_turned = angle_between(own.rotation, halfway.rotation) > rounding
+    is_slid = [0, 1].any(end => {
+      plain.offset_distance(own.offsets[end], halfway.offsets[end]) > rounding * @bone_length(joint)
+    })
+
+    for (is_away, back) in [
+      (is_turned, Meeting { ..own, rotation: halfway.rotation }),
+      (is_slid, Meeting { ..own, offsets: halfway.offsets }),
+      (is_turned and is_slid, halfway),
+    ] {
+      if not is_away { continue }
+      var moved = copy seam
+      moved[joint] = back
+      expect not @has_room_for(moved)
+    }
+  }
 }
