@@ -1,13 +1,13 @@
 // Closes a loop, by finding one pose that's in bounds at both its first frame and its last.
 
-part proofs/closing
+part easing, proofs/closing
 
 import vectors { Axis, vec3 }
 import ./animation { Animation }
 import ./chains { Chains }
 import ./clip { Clip, join_ends }
 import ./drift
-import ./geometry { Offset, Placement, Rotation }
+import ./geometry { Offset, Placement, Point, Rotation }
 import ./marker { Marker }
 import ./problem { Problem }
 import ./seam { OffsetEnds }
@@ -24,12 +24,14 @@ type Job {
   max_angle: F64,
   // For each joint, whether its x, y and z meet.
   meeting: List<[Bool; 3]>,
-  // For each marker, how much drift the rounding of its position could hide.
-  margins: List<F64>,
+  chains: Chains,
 }
 
 // Every joint's rotation and offset at one frame.
 type Stance { pose: List<Rotation>, offsets: List<Offset> }
+
+// A loop's first frame and its last.
+type Ends { first: Stance, last: Stance }
 
 // How far each joint's rotation, each joint's offset and each marker is off at one frame.
 type Errors { angles: List<F64>, offsets: List<F64>, markers: List<F64> }
@@ -81,36 +83,55 @@ fn Job.new(animation: Animation, markers: [Marker], max_angle: F64) -> Job {
   claim identical(result.animation, animation) and result.knows_what_meets()
 
   meeting = List.filled_by(animation.slides.size, joint => meeting_parts(animation, joint))
-
-  // Half of the search's margin is still ample, and with it, what constants cost always fits.
-  margins = Chains.new(animation, markers).rounding.map(rounding => rounding / 2.0)
-  Job { animation, markers, max_angle, meeting, margins }
+  Job { animation, markers, max_angle, meeting, chains: Chains.new(animation, markers) }
 }
 
-// Tries three seams in turn, and fails with what's wrong with the last.
+// How much drift the rounding of a marker's position could hide. Half of the search's margin is
+// still ample, and with it, what constants cost always fits.
+fn Job.margin(self, marker: Int) -> F64 { @chains.rounding[marker] / 2.0 }
+
 fn Job.add_seam(self, edit clip: Clip) fails Problem {
   proved require @suits(clip)
 
   claim has_shape_of(clip, old clip) and is_closed(clip, @animation)
   claim never fails :not_a_loop(_)
 
-  last_frame = clip.frame_count - 1
+  shrunk = Ends.of(clip)
+  if @try_seams(edit clip, shrunk) is some(reason) { fail reason }
+  @ease(edit clip, shrunk)
+}
+
+// Gives the clip a few seams in turn, until one is in bounds. If none is, it returns what's wrong
+// with the last.
+fn Job.try_seams(self, edit clip: Clip, shrunk: Ends) -> Problem? {
+  proved require @suits(clip)
+
+  claim has_shape_of(clip, old clip) and is_closed(clip, @animation)
+  claim result is not some(:not_a_loop(_))
 
   // The clip's own ends are off in the same way as the frames beside them, so they're smoothest.
-  @join(edit clip, shrunk_stance(clip, 0), shrunk_stance(clip, last_frame), _ => 0.5)
-  if @breach(clip) is none { return }
+  @join(edit clip, shrunk, _ => 0.5)
+  if @breach(clip) is none { return none }
 
   // One fraction for all joints lets gaps cancel out, as a leg's do above a planted foot.
-  (first, last) = (true_stance(@animation, 0), true_stance(@animation, last_frame))
-  windows = @windows(edit clip, first, last)
+  animated = Ends.animated(@animation)
+  windows = @windows(edit clip, animated)
   var shared = Window {}
   for window in windows { shared = shared.overlap(window) }
-  @join(edit clip, first, last, _ => shared.fraction())
-  if @breach(clip) is none { return }
+  @join(edit clip, animated, _ => shared.fraction())
+  if @breach(clip) is none { return none }
 
   // But one foot may be planted at the first frame, and the other at the last.
-  @join(edit clip, first, last, joint => windows[joint].fraction())
-  if @breach(clip) is some(reason) { fail reason }
+  @join(edit clip, animated, joint => windows[joint].fraction())
+  @breach(clip)
+}
+
+fn Ends.of(clip: Clip) -> Ends {
+  Ends { first: shrunk_stance(clip, 0), last: shrunk_stance(clip, clip.frame_count - 1) }
+}
+
+fn Ends.animated(animation: Animation) -> Ends {
+  Ends { first: true_stance(animation, 0), last: true_stance(animation, animation.frame_count - 1) }
 }
 
 fn true_stance(animation: Animation, frame: Int) -> Stance {
@@ -141,15 +162,15 @@ fn meets(offsets: [Offset], axis: Axis) -> Bool {
 
 // Returns a window for each joint, which suits its own limits and those of the markers below it.
 // They're measured by giving the clip each end's stance in turn, and looking at its other end.
-fn Job.windows(self, edit clip: Clip, first: Stance, last: Stance) -> List<Window> {
+fn Job.windows(self, edit clip: Clip, animated: Ends) -> List<Window> {
   proved require @suits(clip)
 
   claim has_shape_of(clip, old clip)
 
   last_frame = clip.frame_count - 1
-  @join(edit clip, first, last, _ => 1.0)
+  @join(edit clip, animated, _ => 1.0)
   at_first = @errors(clip, 0)
-  @join(edit clip, first, last, _ => 0.0)
+  @join(edit clip, animated, _ => 0.0)
   at_last = @errors(clip, last_frame)
 
   var windows = List.filled(@meeting.size, Window {})
@@ -200,17 +221,17 @@ fn Window.fraction(self) -> F64 {
 fn tolerance_at(point: Marker, frame: Size) -> F64 { point.tolerances(frame, 1)[0] }
 
 // Has each joint's ends meet at some fraction of the way from one stance to the other.
-fn Job.join(self, edit clip: Clip, first: Stance, last: Stance, fraction_of: fn(Int) -> F64) {
+fn Job.join(self, edit clip: Clip, ends: Ends, fraction_of: fn(Int) -> F64) {
   proved require @suits(clip)
 
   claim has_shape_of(clip, old clip) and is_closed(clip, @animation)
 
   pose = List.filled_by(@meeting.size, joint => {
-    rotation_between(first.pose[joint], last.pose[joint], fraction_of(joint))
+    rotation_between(ends.first.pose[joint], ends.last.pose[joint], fraction_of(joint))
   })
 
   offsets = List.filled_by(@meeting.size, joint => {
-    (from, to) = (first.offsets[joint], last.offsets[joint])
+    (from, to) = (ends.first.offsets[joint], ends.last.offsets[joint])
     met = geometry.offset_between(from, to, fraction_of(joint))
     OffsetEnds {
       first: with_parts(from, met, @meeting[joint]),
@@ -285,20 +306,20 @@ fn Job.errors(self, clip: Clip, frame: Size) -> Errors {
     }
   }
 
-  var placed = List.filled(joint_count, Placement.identity()), truly_placed = copy placed
-  skeleton.place_with_offsets(shrunk.pose, shrunk.offsets, edit placed)
-  skeleton.place_with_offsets(truth.pose, truth.offsets, edit truly_placed)
+  (placed, truly_placed) = (@placements(shrunk), @placements(truth))
   markers = List.filled_by(@markers.size, index => {
     point = @markers[index]
     distance = (point.position(placed) - point.position(truly_placed)).length()
-    if exactness[point.joint].holds_at(point.offset) {
-      distance
-    } else {
-      distance + @margins[index]
-    }
+    if exactness[point.joint].holds_at(point.offset) { distance } else { distance + @margin(index) }
   })
 
   Errors { angles, offsets, markers }
+}
+
+fn Job.placements(self, stance: Stance) -> List<Placement> {
+  var placed = List.filled(stance.pose.size, Placement.identity())
+  @animation.skeleton.place_with_offsets(stance.pose, stance.offsets, edit placed)
+  placed
 }
 
 // Whether a point in the joint's space is exact too.

@@ -34,7 +34,11 @@ pub fn looped(
 pub fn degrees(count: F64) -> F64 { count.to_radians() }
 
 // A chain of joints at the origin. `angle` is given a joint and a frame, and turns it about y.
-pub fn turning(joint_count: Size, angle: fn(Int, F64) -> F64, frame_count: Size = 101) -> Animation {
+pub fn turning(
+  joint_count: Size,
+  angle: fn(Int, F64) -> F64,
+  frame_count: Size = 101,
+) -> Animation {
   joints = List.filled_by(joint_count, index => {
     Joint { parent: if index > 0 { index - 1 } else { none }, offset: origin }
   })

@@ -1,7 +1,7 @@
 // The rules for a loop's seam, written out slowly from the words of README.md and NOTES.md.
 
-import clipshrink { Animation, Clip, Marker, Offset, Rotation }
 import arrays
+import clipshrink { Animation, Clip, Marker, Offset, Rotation }
 import vectors { vec3 }
 import ../src/geometry { widen }
 import ./plain { angle_between }

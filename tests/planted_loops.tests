@@ -86,6 +86,11 @@ test "nor does a resting slide" {
   }
 }
 
+test "nor does a joint whose pivot has no tolerance" {
+  pivot = Marker { joint: 1, offset: vec3(0.0, 0.0, 0.0), tolerance: 0.0 }
+  expect_still(looped(resting_pair([20.0, 70.0]), [foot(0, [early(0.0001)]), pivot]), 1)
+}
+
 test "a jump between the shrunk ends becomes two half steps" {
   clip = looped(resting_pair([20.0]), [foot(0, [early(0.0001)])])
   expect step(clip, 1, 99, 100).is_near(degrees(0.098), degrees(0.0005))
