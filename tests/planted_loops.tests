@@ -13,6 +13,8 @@ const coming_round = [99, 100, 0, 1]
 
 fn early(tolerance: F64) -> Plant { Plant { start: 0, end: 20, tolerance } }
 
+fn late(tolerance: F64) -> Plant { Plant { start: 81, end: 101, tolerance } }
+
 // A marker that's 1 from its joint, with a tolerance of 0.001.
 fn foot(joint: Int, plants: [Plant] = []) -> Marker {
   Marker { ..hand(0.001), joint, plants: copy plants }
@@ -28,6 +30,11 @@ fn swing(starts: [F64], f: F64) -> F64 { 0.4 * (pi * progress(starts, f)).sin() 
 // A root that repeats exactly, and a child that only turns in its swings.
 fn resting_pair(starts: [F64]) -> Animation {
   turning(2, (joint, f) => if joint == 0 { sway(f) } else { swing(starts, f) })
+}
+
+// A chain whose joints each end their own gap from where they began.
+fn gapped(gaps: [F64]) -> Animation {
+  turning(gaps.size, (joint, f) => 0.5 * (tau * f / 100.0).sin() + gaps[joint] * f / 100.0)
 }
 
 // The walker, there and back. Each gap is a joint, and how much further it has turned by the end.
@@ -95,4 +102,13 @@ test "a jump between the shrunk ends becomes two half steps" {
   clip = looped(resting_pair([20.0]), [foot(0, [early(0.0001)])])
   expect step(clip, 1, 99, 100).is_near(degrees(0.098), degrees(0.0005))
   expect step(clip, 1, 0, 1).is_near(degrees(0.098), degrees(0.0005))
+}
+
+test "the hips can stay with a planted foot while a wrist comes halfway" {
+  walk = gapped_walk([(0, vec3(0.0008, 0.0, 0.0)), (13, vec3(0.0, 0.0, degrees(0.4)))])
+  _ = looped(walk, walk_markers())
+}
+
+test "a root can stay with its plant while its child comes halfway" {
+  _ = looped(gapped([0.0004, 0.0008]), [foot(0, [each(early(0.00001), late(0.00001))]), foot(1)])
 }
