@@ -156,6 +156,7 @@ fn expect_a_loop_or_a_reason(trial: Trial) {
       | :loop_breaks_slide_limit(_)
       | :loop_breaks_tolerance(_)
     expect not can_repeat(trial, 0, last) and not can_repeat(trial, last, 0)
+    expect not trial.is_sure_to_close()
     return
   }
 

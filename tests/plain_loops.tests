@@ -3,6 +3,8 @@
 import arrays
 import clipshrink { Animation, Clip, Marker, Offset, Rotation }
 import vectors { vec3 }
+import ../src/chains { Chains }
+import ../src/constants
 import ../src/geometry { widen }
 import ./plain { angle_between }
 
@@ -130,4 +132,39 @@ pub fn Trial.expect_no_needless_twitch(self, closed: Clip, open: Clip) {
       expect not @has_room_for(moved)
     }
   }
+}
+
+fn Trial.is_on_or_below(self, marker: Marker, joint: Int) -> Bool {
+  var next: Int? = marker.joint
+  while next is some(above) and above != joint { next = @animation.skeleton.joints[above].parent }
+  next is not none
+}
+
+fn Trial.is_held(self, joint: Int, frame: Int) -> Bool {
+  @markers.any(marker => @is_on_or_below(marker, joint) and marker.plants.any(plant => {
+    plant.start <= frame < plant.end and plant.tolerance < marker.tolerance
+  }))
+}
+
+// Whether there's room for the pose in which a joint that's held by a plant at just one end is as
+// it's animated there, and every other is halfway. Only the constants are the package's.
+pub fn Trial.is_sure_to_close(self) -> Bool {
+  stored = constants.find(@animation, @markers, Chains.new(@animation, @markers), @max_angle)
+  @has_room_for(List.filled_by(@joint_count(), joint => {
+    held = @ends().filter(frame => @is_held(joint, frame))
+    frames = if held is [frame] { [frame, frame] } else { @ends() }
+    met = @halfway(
+      joint,
+      frames.map(frame => @animation.pose(frame)[joint]),
+      frames.map(frame => @animation.offset(frame, joint)),
+    )
+
+    Meeting {
+      rotation: stored.rotations[joint] else met.rotation,
+      offsets: arrays.map(@ends(), frame => {
+        stored.offsets[joint]
+          else mixed(@animation, joint, met.offsets[0], @animation.offset(frame, joint))
+      }),
+    }
+  }))
 }
