@@ -123,7 +123,24 @@ fn Job.try_seams(self, edit clip: Clip, shrunk: Ends) -> Problem? {
 
   // But one foot may be planted at the first frame, and the other at the last.
   @join(edit clip, animated, joint => windows[joint].fraction())
+  if @breach(clip) is none { return none }
+
+  // Windows take a marker's gap to be shared evenly by the joints above it, and it needn't be.
+  (at_first, at_last) = (@held_joints(0), @held_joints(clip.frame_count - 1))
+  @join(edit clip, animated, joint => planted_fraction(at_first[joint], at_last[joint]))
   @breach(clip)
+}
+
+// For each joint, whether a plant holds a marker on or below it tighter at this frame.
+fn Job.held_joints(self, frame: Size) -> List<Bool> {
+  is_held = @markers.map(point => tolerance_at(point, frame) < point.tolerance)
+  List.filled_by(@meeting.size, joint => @chains.markers_below(joint).any(index => is_held[index]))
+}
+
+table planted_fraction(is_held_at_first: Bool, is_held_at_last: Bool) -> F64 {
+  true  | false => 0.0
+  false | true  => 1.0
+  _     | _     => 0.5
 }
 
 fn Ends.of(clip: Clip) -> Ends {
