@@ -25,6 +25,7 @@ pub type Problem =
   | loop_breaks_max_angle(Int)
   | loop_breaks_slide_limit(Int)
   | loop_breaks_tolerance(Int)
+  | loop_limits_conflict(Int)
 
 pub Problem is Shown {
   fn text(self) -> Text {
@@ -52,6 +53,8 @@ pub Problem is Shown {
       :loop_breaks_slide_limit(joint) => "closing the loop would slide joint {joint} past its limit"
       :loop_breaks_tolerance(marker) =>
         "closing the loop would move marker {marker} past its tolerance"
+      :loop_limits_conflict(marker) =>
+        "the loop's limits couldn't all be met together, and marker {marker} is one of those involved"
     }
   }
 }

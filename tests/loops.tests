@@ -233,6 +233,7 @@ test "a refusal says why the loop can't be closed" {
     :loop_breaks_max_angle(2),
     :loop_breaks_slide_limit(3),
     :loop_breaks_tolerance(4),
+    :loop_limits_conflict(5),
   ]
 
   expect reasons.map(reason => "{reason}") == [
@@ -240,5 +241,6 @@ test "a refusal says why the loop can't be closed" {
     "closing the loop would turn joint 2 past max_angle",
     "closing the loop would slide joint 3 past its limit",
     "closing the loop would move marker 4 past its tolerance",
+    "the loop's limits couldn't all be met together, and marker 5 is one of those involved",
   ]
 }

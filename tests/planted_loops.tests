@@ -1,6 +1,8 @@
 // Loops in which a marker is planted at one end. Each has 101 frames, numbered f.
 
-import clipshrink { Animation, Clip, Marker, Offset, Plant, Slide, default_max_angle, shrink }
+import clipshrink {
+  Animation, Clip, Marker, Offset, Plant, Slide, default_max_angle, shrink, shrink_loop,
+}
 import math { pi, tau }
 import vectors { Vec3, vec3 }
 import ../demo/walker { walker }
@@ -111,4 +113,36 @@ test "the hips can stay with a planted foot while a wrist comes halfway" {
 
 test "a root can stay with its plant while its child comes halfway" {
   _ = looped(gapped([0.0004, 0.0008]), [foot(0, [each(early(0.00001), late(0.00001))]), foot(1)])
+}
+
+test "a refusal names the joint whose own ends are too far apart" {
+  marker = Marker { ..foot(1, [late(0.0001)]), offset: vec3(0.03, 0.0, 0.0) }
+  expect shrink_loop(gapped([degrees(0.4), degrees(2.0)]), [marker]) fails :loop_breaks_max_angle(1)
+}
+
+test "or the marker whose own ends are" {
+  walk = gapped_walk([(0, vec3(0.0005, 0.0, 0.0)), (35, vec3(degrees(0.3), 0.0, 0.0))])
+  expect shrink_loop(walk, walk_markers()) fails :loop_breaks_tolerance(10)
+
+  markers = [foot(0, [early(0.0001)]), foot(1)]
+  expect shrink_loop(gapped([0.0005, 0.003]), markers) fails :loop_breaks_tolerance(1)
+}
+
+test "markers that could each meet alone are said to conflict" {
+  pair = gapped([0.0006, 0.0])
+  markers = [foot(0, [early(0.0001)]), foot(0, [late(0.0001)])]
+  for marker in markers { _ = looped(pair, [marker]) }
+  expect shrink_loop(pair, markers) fails :loop_limits_conflict(0 | 1)
+}
+
+// The left heel is the first marker that a halfway seam breaks, but the hips can stay with it.
+test "a planted foot isn't named for a conflict in a hand" {
+  walk = gapped_walk([(0, vec3(0.0003, 0.0, 0.0)), (36, vec3(0.004, 0.0, 0.0))])
+  var markers = walk_markers()
+  thumb = markers[10]
+  markers.push(Marker { ..thumb, tolerance: 0.01, plants: [early(0.0001)] })
+  _ = looped(walk, markers)
+
+  markers[10] = Marker { ..thumb, tolerance: 0.01, plants: [late(0.0001)] }
+  expect shrink_loop(walk, markers) fails :loop_limits_conflict(10 | 15)
 }
