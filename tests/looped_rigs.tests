@@ -152,9 +152,7 @@ fn expect_a_loop_or_a_reason(trial: Trial) {
   }
 
   clip = shrink_loop(trial.animation, trial.markers, trial.max_angle) catch reason {
-    expect reason is :loop_breaks_max_angle(_)
-      | :loop_breaks_slide_limit(_)
-      | :loop_breaks_tolerance(_)
+    trial.expect_to_blame(reason)
     expect not can_repeat(trial, 0, last) and not can_repeat(trial, last, 0)
     expect not trial.is_sure_to_close()
     return

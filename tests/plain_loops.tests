@@ -1,10 +1,10 @@
 // The rules for a loop's seam, written out slowly from the words of README.md and NOTES.md.
 
 import arrays
-import clipshrink { Animation, Clip, Marker, Offset, Rotation }
+import clipshrink { Animation, Clip, Marker, Offset, Problem, Rotation }
 import vectors { vec3 }
 import ../src/chains { Chains }
-import ../src/constants
+import ../src/constants { Constants }
 import ../src/geometry { widen }
 import ./plain { angle_between }
 
@@ -16,6 +16,10 @@ pub data Trial { animation: Animation, markers: List<Marker>, max_angle: F64 }
 
 // One joint at the seam: its rotation, and its offsets at the first frame and the last.
 type Meeting { rotation: Rotation, offsets: [Offset; 2] }
+
+// A joint or a marker that a refusal could name, and how much farther apart its ends are than its
+// limits can make up for. `length` is what its rounding grows with.
+type Suspect { reason: Problem, excess: F64, length: F64 }
 
 fn Trial.ends(self) -> [Int; 2] { [0, @animation.frame_count - 1] }
 
@@ -146,10 +150,16 @@ fn Trial.is_held(self, joint: Int, frame: Int) -> Bool {
   }))
 }
 
-// Whether there's room for the pose in which a joint that's held by a plant at just one end is as
-// it's animated there, and every other is halfway. Only the constants are the package's.
-pub fn Trial.is_sure_to_close(self) -> Bool {
-  stored = constants.find(@animation, @markers, Chains.new(@animation, @markers), @max_angle)
+// These are the package's own, since a clip doesn't say which joints it stores once.
+fn Trial.constants(self) -> Constants {
+  constants.find(@animation, @markers, Chains.new(@animation, @markers), @max_angle)
+}
+
+pub fn Trial.is_sure_to_close(self) -> Bool { @has_room_for_planted_pose(@constants()) }
+
+// A joint that's held by a plant at just one end is as it's animated there, and every other is
+// halfway.
+fn Trial.has_room_for_planted_pose(self, stored: Constants) -> Bool {
   @has_room_for(List.filled_by(@joint_count(), joint => {
     held = @ends().filter(frame => @is_held(joint, frame))
     frames = if held is [frame] { [frame, frame] } else { @ends() }
@@ -167,4 +177,49 @@ pub fn Trial.is_sure_to_close(self) -> Bool {
       }),
     }
   }))
+}
+
+// In the order in which they're blamed.
+fn Trial.suspects(self) -> List<Suspect> {
+  [first, last] = @ends()
+  turns = List.filled_by(@joint_count(), joint => Suspect {
+    reason: :loop_breaks_max_angle(joint),
+    excess: angle_between(@animation.pose(first)[joint], @animation.pose(last)[joint])
+      - 2.0 * @max_angle,
+    length: 1.0,
+  })
+
+  slides = @animation.slides.filter_map(given => given).map(slide => Suspect {
+    reason: :loop_breaks_slide_limit(slide.joint),
+    excess: slide_gap(@animation, slide.joint) - 2.0 * slide.limit,
+    length: @bone_length(slide.joint),
+  })
+
+  markers = List.filled_by(@markers.size, index => {
+    marker = @markers[index]
+    Suspect {
+      reason: :loop_breaks_tolerance(index),
+      excess: marker_gap(@animation, marker) - @ends().sum(frame => marker.tolerances(frame, 1)[0]),
+      length: @leverage(marker),
+    }
+  })
+
+  turns + slides + markers
+}
+
+// What's named really is too far apart, and nothing ahead of it is. If nothing at all is, it's a
+// marker that takes the planted pose's room away.
+pub fn Trial.expect_to_blame(self, reason: Problem) {
+  for suspect in @suspects() {
+    if suspect.reason == reason {
+      expect suspect.excess >= -rounding * suspect.length
+      return
+    }
+
+    expect suspect.excess <= rounding * suspect.length
+  }
+
+  :loop_limits_conflict(named) = reason else panic("{reason} isn't a reason to refuse a loop")
+  up_to_named = Trial { ..self, markers: copy @markers[..named + 1] }
+  expect not up_to_named.has_room_for_planted_pose(@constants())
 }
