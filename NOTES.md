@@ -21,6 +21,7 @@ None.
 15. A loop whose last frame repeats its first exactly, apart from travel and quaternions' signs, is always closed.
 16. Closing never takes a joint away from halfway between its shrunk ends unless a limit needs it. A rotation or an offset is elsewhere only if putting it there, with the rest of the seam as it is, would break a limit or come within rounding of one.
 17. A loop is closed whenever the planted pose that README.md describes keeps every limit, apart from rounding, and no joint is over 5 degrees. A loop that an earlier version closed is still closed.
+18. When I'm told that a joint or a marker can't meet, its own ends really are too far apart, or within rounding of that.
 
 ## Other rules that a user would notice
 - `max_angle` is what protects a joint that moves no marker, such as an unmarked head or a forearm's twist, and what limits jumps. There's no separate setting for jumps. From pi up, only the markers judge.
@@ -34,6 +35,8 @@ None.
 - A joint that ends more than 5 degrees from where it began is named ahead of any other reason that a loop can't be closed, but after markers or an angle that make no sense.
 - Closing only changes a clip's first and last frames, and leaves a constant rotation or offset constant. So travel that only trembles is still stored once.
 - A plant only holds a marker tighter if its tolerance is under the marker's own. A joint that's held at both ends, by one marker or by two, is halfway in the planted pose, even if one plant is the tighter.
+- To leave travel out of a marker's gap, each part that travels is taken back to its value at the first frame.
+- A joint whose ends are just close enough, but have no F32s to meet at, is refused for its angle or its slide's limit. That's if nothing is really too far apart.
 - An offset goes halfway as a whole. If a limit keeps it from that, its travel and its other parts may be away from their shrunk ends too.
 - Where a limit has room for only some joints to be halfway, those nearer the leaves get it first.
 - A Drift's `breach_count` only counts markers. An offset that's over its limit shows in `offset_distance`.

@@ -1,6 +1,6 @@
 // Closes a loop, by finding one pose that's in bounds at both its first frame and its last.
 
-part easing, proofs/closing
+part easing, refusing, proofs/closing
 
 import vectors { Axis, vec3 }
 import ./animation { Animation }
@@ -97,12 +97,12 @@ fn Job.add_seam(self, edit clip: Clip) fails Problem {
   claim never fails :not_a_loop(_)
 
   shrunk = Ends.of(clip)
-  if @try_seams(edit clip, shrunk) is some(reason) { fail reason }
+  if @try_seams(edit clip, shrunk) is not none { fail @refusal(clip, shrunk) }
   @ease(edit clip, shrunk)
 }
 
 // Gives the clip a few seams in turn, until one is in bounds. If none is, it returns what's wrong
-// with the last.
+// with the last, which needn't be what's wrong with the loop.
 fn Job.try_seams(self, edit clip: Clip, shrunk: Ends) -> Problem? {
   proved require @suits(clip)
 

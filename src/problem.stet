@@ -53,8 +53,7 @@ pub Problem is Shown {
       :loop_breaks_slide_limit(joint) => "closing the loop would slide joint {joint} past its limit"
       :loop_breaks_tolerance(marker) =>
         "closing the loop would move marker {marker} past its tolerance"
-      :loop_limits_conflict(marker) =>
-        "the loop's limits couldn't all be met together, and marker {marker} is one of those involved"
+      :loop_limits_conflict(marker) => "the loop's limits couldn't all be met together, and marker {marker} is one of those involved"
     }
   }
 }

@@ -154,6 +154,15 @@ test "ends meet while each can come halfway, and otherwise the limit is named" {
   expect shrink_loop(returning(0.5, 1.0), [hand(0.249)]) fails :loop_breaks_tolerance(0)
 }
 
+// No F32 is between these ends, so neither can come halfway.
+test "a joint that only rounding keeps from meeting is named, and not a marker" {
+  gap = 1.0 / 1024.0
+  hips =
+    sliding(0.6 * gap, f => (10_000.0 + if f == 100.0 { gap } else { min(f, 100.0 - f) }, 0.0, 0.0))
+  expect shrink_loop(hips, []) fails :loop_breaks_slide_limit(0)
+  expect shrink_loop(hips, [hand(1.0)]) fails :loop_breaks_slide_limit(0)
+}
+
 fn planted(marker: Marker, frame: Int, tolerance: F64) -> Marker {
   Marker { ..marker, plants: [Plant { start: frame, end: frame + 1, tolerance }] }
 }

@@ -145,9 +145,11 @@ fn Trial.is_on_or_below(self, marker: Marker, joint: Int) -> Bool {
 }
 
 fn Trial.is_held(self, joint: Int, frame: Int) -> Bool {
-  @markers.any(marker => @is_on_or_below(marker, joint) and marker.plants.any(plant => {
-    plant.start <= frame < plant.end and plant.tolerance < marker.tolerance
-  }))
+  @markers.any(
+    marker => @is_on_or_below(marker, joint) and marker.plants.any(plant => {
+      plant.start <= frame < plant.end and plant.tolerance < marker.tolerance
+    })
+  )
 }
 
 // These are the package's own, since a clip doesn't say which joints it stores once.

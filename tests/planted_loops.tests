@@ -128,6 +128,14 @@ test "or the marker whose own ends are" {
   expect shrink_loop(gapped([0.0005, 0.003]), markers) fails :loop_breaks_tolerance(1)
 }
 
+test "travel doesn't count toward a marker's gap" {
+  pair = gapped([0.0005, 0.003])
+  offsets: List<Offset> = List.filled_by(101, f => vec3(0.0, 0.0, 0.02 * F32(f)))
+  hips = Slide { joint: 0, offsets, limit: 0.001 }
+  traveling = Animation.new(pair.skeleton, pair.rotations, [hips])
+  expect shrink_loop(traveling, [foot(0), foot(1)]) fails :loop_breaks_tolerance(1)
+}
+
 test "markers that could each meet alone are said to conflict" {
   pair = gapped([0.0006, 0.0])
   markers = [foot(0, [early(0.0001)]), foot(0, [late(0.0001)])]
