@@ -6,10 +6,12 @@ import unix
 import vectors { vec3 }
 import extra/space
 
-// The ways in which an input can be large. Links are joints in one chain.
+// The ways in which an input can be large. Links are joints in one chain. Looped links are
+// closed above a plant, which keeps them from meeting halfway.
 table Dimension | small_size: Size {
   frames        | 8000
   links         | 2000
+  looped_links  | 2000
   branches      | 1000
   markers       | 2000
   plants        | 16_000
@@ -27,7 +29,7 @@ const repeats = 3
 // This is loose enough to let the markers and plants decide the savings.
 const max_angle: F64 = F64(2.0).to_radians()
 
-type Input { animation: Animation, markers: List<Marker> }
+type Input { animation: Animation, markers: List<Marker>, is_loop: Bool = false }
 
 fn main() {
   // One thread's CPU time is hardly changed by what else the machine is doing.
@@ -56,9 +58,11 @@ fn expect_linear(small: Input, large: Input, dimension: Dimension) {
 fn input_with(size: Size, dimension: Dimension) -> Input {
   match dimension {
     :frames => Input { animation: swaying([none], size), markers: [tip(0)] }
-    :links => {
-      parents = List.filled_by(size, joint => if joint > 0 { some(joint - 1) } else { none })
-      Input { animation: swaying(parents, 2), markers: [tip(size - 1)] }
+    :links => Input { animation: swaying(chain(size), 2), markers: [tip(size - 1)] }
+    :looped_links => {
+      plants = [Plant { start: 0, end: 1, tolerance: 0.001 }]
+      foot = Marker { ..tip(size - 1), tolerance: F64.infinity(), plants }
+      Input { animation: swaying(chain(size), 2), markers: [foot], is_loop: true }
     }
     :branches => {
       parents = List.filled_by(size, joint => if joint > 0 { some(0) } else { none })
@@ -70,6 +74,11 @@ fn input_with(size: Size, dimension: Dimension) -> Input {
       Input { animation: swaying([none], size), markers: [Marker { ..tip(0), plants }] }
     }
   }
+}
+
+// Returns each joint's parent.
+fn chain(size: Size) -> List<Int?> {
+  List.filled_by(size, joint => if joint > 0 { some(joint - 1) } else { none })
 }
 
 fn with_slides(input: Input) -> Input {
@@ -102,7 +111,13 @@ fn cpu_time(input: Input) -> F64 {
   var least = F64.infinity()
   for _ in 0..repeats {
     start = unix.Process.read_clock(:thread)
-    clip = Clip.from_bytes(clipshrink.shrink(input.animation, input.markers, max_angle).to_bytes())
+    shrunk = if input.is_loop {
+      clipshrink.shrink_loop(input.animation, input.markers, max_angle)
+    } else {
+      clipshrink.shrink(input.animation, input.markers, max_angle)
+    }
+
+    clip = Clip.from_bytes(shrunk.to_bytes())
     drift = clipshrink.measure(clip, input.animation, input.markers)
     if drift.breach_count > 0 { panic("a shrunk clip is in bounds") }
     least = min(least, F64(unix.Process.read_clock(:thread) - start))
