@@ -1,7 +1,8 @@
 // Loops in which a marker is planted at one end. Each has 101 frames, numbered f.
 
 import clipshrink {
-  Animation, Clip, Marker, Offset, Plant, Slide, default_max_angle, shrink, shrink_loop,
+  Animation, Clip, Joint, Marker, Offset, Plant, Skeleton, Slide, default_max_angle, shrink,
+  shrink_loop,
 }
 import math { pi, tau }
 import vectors { Vec3, vec3 }
@@ -106,6 +107,30 @@ test "a jump between the shrunk ends becomes two half steps" {
   expect step(clip, 1, 0, 1).is_near(degrees(0.098), degrees(0.0005))
 }
 
+test "travel stays as it's shrunk, though the other end's plant has no tolerance" {
+  root = gapped([0.0004])
+  offsets: List<Offset> =
+    List.filled_by(101, f => vec3(0.0, 0.0, 0.01 * F32(f) + 0.3 * (0.3 * F32(f)).sin()))
+  hips = Animation.new(root.skeleton, root.rotations, [Slide { joint: 0, offsets, limit: 0.001 }])
+  markers = [foot(0, [early(0.0)])]
+  shrunk = shrink(hips, markers).offset(100, 0)
+  expect shrunk != offsets[100] and looped(hips, markers).offset(100, 0) == shrunk
+}
+
+// An F64 position can't show that halfway would move this marker by 1.5 mm.
+test "a joint stays with its plant far from the origin" {
+  far = Skeleton.new([Joint { parent: none, offset: vec3(1e15, 0.0, 0.0) }])
+  apart = Animation.new(far, gapped([0.003]).rotations)
+  marker = Marker {
+    joint: 0,
+    offset: vec3(0.0, 0.0, 1.0),
+    tolerance: 100.0,
+    plants: [early(0.0001)],
+  }
+
+  expect looped(apart, [marker]).pose(0) == apart.pose(0)
+}
+
 test "the hips can stay with a planted foot while a wrist comes halfway" {
   walk = gapped_walk([(0, vec3(0.0008, 0.0, 0.0)), (13, vec3(0.0, 0.0, degrees(0.4)))])
   _ = looped(walk, walk_markers())
@@ -141,6 +166,7 @@ test "markers that could each meet alone are said to conflict" {
   markers = [foot(0, [early(0.0001)]), foot(0, [late(0.0001)])]
   for marker in markers { _ = looped(pair, [marker]) }
   expect shrink_loop(pair, markers) fails :loop_limits_conflict(0 | 1)
+  expect shrink_loop(pair, [foot(1)] + markers + [foot(1)]) fails :loop_limits_conflict(1 | 2)
 }
 
 // The left heel is the first marker that a halfway seam breaks, but the hips can stay with it.
