@@ -1,7 +1,7 @@
 # Notes
 
 ## Open questions
-None.
+- Where should a marker be measured "with travel left out"? Each part that travels is taken back to its value at the first frame. That only matters for travel below a joint whose ends differ. There it decides whether a refusal says that the marker can't meet or that limits conflict, but never whether the loop closes.
 
 ## Rules that must always hold
 1. At every original frame, each marker is within its own tolerance of where I animated it, with every saving on offsets and rotations in place, however far the character is from the origin.
@@ -35,7 +35,6 @@ None.
 - A joint that ends more than 5 degrees from where it began is named ahead of any other reason that a loop can't be closed, but after markers or an angle that make no sense.
 - Closing only changes a clip's first and last frames, and leaves a constant rotation or offset constant. So travel that only trembles is still stored once.
 - A plant only holds a marker tighter if its tolerance is under the marker's own. A joint that's held at both ends, by one marker or by two, is halfway in the planted pose, even if one plant is the tighter.
-- To leave travel out of a marker's gap, each part that travels is taken back to its value at the first frame.
 - A joint whose ends are just close enough, but have no F32s to meet at, is refused for its angle or its slide's limit. That's if nothing is really too far apart.
 - An offset goes halfway as a whole. If a limit keeps it from that, its travel and its other parts may be away from their shrunk ends too.
 - Where a limit has room for only some joints to be halfway, those nearer the leaves get it first.

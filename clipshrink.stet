@@ -62,8 +62,9 @@ pub fn shrink(animation: Animation, markers: [Marker], max_angle: F64 = default_
 }
 
 // Like `shrink`, for a cycle. The clip's last frame has the very rotations of its first, and its
-// offsets too, apart from travel. It also fails if a joint ends more than 5 degrees from where it
-// began, or if the ends are too far apart to meet within the limits.
+// offsets too, apart from travel. Each joint meets halfway between its shrunk ends, unless a limit
+// needs it elsewhere. It also fails if a joint ends more than 5 degrees from where it began, or if
+// it finds no way for the ends to meet within the limits.
 pub fn shrink_loop(
   animation: Animation,
   markers: [Marker],
