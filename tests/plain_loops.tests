@@ -1,6 +1,5 @@
 // The rules for a loop's seam, written out slowly from the words of README.md and NOTES.md.
 
-import arrays
 import clipshrink { Animation, Clip, Marker, Offset, Problem, Rotation }
 import vectors { vec3 }
 import ../src/chains { Chains }
@@ -15,7 +14,7 @@ const rounding = 5e-7
 pub data Trial { animation: Animation, markers: List<Marker>, max_angle: F64 }
 
 // One joint at the seam: its rotation, and its offsets at the first frame and the last.
-type Meeting { rotation: Rotation, offsets: [Offset; 2] }
+type Meeting { rotation: Rotation, offsets: List<Offset> }
 
 // A joint or a marker that a refusal could name, and how much farther apart its ends are than its
 // limits can make up for. `length` is what its rounding grows with.
@@ -60,7 +59,7 @@ fn Trial.halfway(self, joint: Int, rotations: [Rotation], offsets: [Offset]) -> 
     } else {
       widen(rotations[0]).slerp(widen(rotations[1]), 0.5).to_f32()
     },
-    offsets: arrays.map([0, 1], end => mixed(@animation, joint, middle, offsets[end])),
+    offsets: offsets.map(travel => mixed(@animation, joint, middle, travel)),
   }
 }
 
@@ -110,7 +109,7 @@ fn Trial.has_room_for(self, seam: [Meeting]) -> Bool {
 pub fn Trial.expect_no_needless_twitch(self, closed: Clip, open: Clip) {
   seam = List.filled_by(@joint_count(), joint => Meeting {
     rotation: closed.pose(0)[joint],
-    offsets: arrays.map(@ends(), frame => closed.offset(frame, joint)),
+    offsets: @ends().map(frame => closed.offset(frame, joint)),
   })
 
   for joint, own in seam {
@@ -173,7 +172,7 @@ fn Trial.has_room_for_planted_pose(self, stored: Constants) -> Bool {
 
     Meeting {
       rotation: stored.rotations[joint] else met.rotation,
-      offsets: arrays.map(@ends(), frame => {
+      offsets: @ends().map(frame => {
         stored.offsets[joint]
           else mixed(@animation, joint, met.offsets[0], @animation.offset(frame, joint))
       }),
