@@ -1,10 +1,15 @@
 // Tuning mustn't change any answer. These checksums came from the package as it was first built.
 
-import clipshrink { Animation, Clip, Marker, Skeleton, shrink }
+import clipshrink { Animation, Clip, Marker, Skeleton, shrink, shrink_loop }
 import crc
 import random
+import vectors { vec3 }
 import ../bench/library/humanoid
 import ../demo/walker { walker }
+import ./looped_rigs { planted_trial, random_motions, random_trial }
+import ./loops { degrees }
+import ./plain_loops { Trial }
+import ./planted_loops { gapped_walk, walk_markers }
 import ./rigs { Motion, two_degrees }
 
 // Covers the saved bytes, the poses at frames and between them, and the measured drift.
@@ -61,4 +66,51 @@ test "so do rigs that slide, with their offsets at frames and between them" {
   }
 
   expect crc.crc32c(0, answers) == 1_406_535_030
+}
+
+test "a looped walk with a planted foot has its pinned bytes" {
+  walk = gapped_walk([(0, vec3(0.0008, 0.0, 0.0)), (13, vec3(0.0, 0.0, degrees(0.4)))])
+  bytes = shrink_loop(walk, walk_markers()).to_bytes()
+  expect bytes.size == 6609 and crc.crc32c(0, bytes) == 3_851_823_900
+}
+
+// Returns the refusal's text, or else the saved bytes and what they give at the seam and beside it.
+fn loop_answers(trial: Trial) -> List<u8> {
+  closed = shrink_loop(trial.animation, trial.markers, trial.max_angle) catch reason {
+    return concat(["{reason}"])
+  }
+
+  var answers = closed.to_bytes()
+  clip = Clip.from_bytes(answers)
+  last = F64(clip.frame_count - 1)
+  var pose = clip.pose(0), offsets = clip.offsets(0)
+  for time in [0.0, 0.25, last - 0.25, last] {
+    clip.sample_between(time, edit pose)
+    clip.sample_offsets_between(time, edit offsets)
+    for rotation in pose { answers.put_le32s(rotation.parts, part => part.bits()) }
+    for offset in offsets {
+      answers.put_le32s([offset.x, offset.y, offset.z], part => part.bits())
+    }
+  }
+
+  answers
+}
+
+test "generated loops that repeat, or nearly do, have their pinned bytes or refusals" {
+  var rng = random.new(4), total = u32(0)
+  for _ in 0..200 {
+    gap = if rng.chance(0.2) { 0.0 } else { F64(10.0).pow(-1.0 - 6.0 * rng.float()) }
+    total = crc.crc32c(total, loop_answers(random_trial(random_motions(edit rng), gap, edit rng)))
+  }
+
+  expect total == 1_534_752_751
+}
+
+test "generated loops that are planted at their ends have their pinned bytes or refusals" {
+  var rng = random.new(5), total = u32(0)
+  for _ in 0..1000 {
+    total = crc.crc32c(total, loop_answers(planted_trial(random_motions(edit rng), edit rng)))
+  }
+
+  expect total == 2_359_497_772
 }

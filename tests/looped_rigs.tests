@@ -18,7 +18,7 @@ type Motions = List<Motion> where 1 <= it.size <= 8
 
 // Each joint ends about `gap` radians from where it began, with either sign. Each part of an offset
 // ends about `gap` of the rig's scale away, unless it's left to travel.
-fn random_trial(motions: [Motion], gap: F64, edit rng: Rng) -> Trial {
+pub fn random_trial(motions: [Motion], gap: F64, edit rng: Rng) -> Trial {
   frame_count = if rng.chance(0.3) { [2, 3, 64, 65, 66][rng.below(5)] } else { 2 + rng.below(139) }
   scale = [1.0, 1.0, 100.0, 1e-30, 1e30][rng.below(5)]
   var rig = rigs.random_rig(motions, frame_count, scale, edit rng)
@@ -54,7 +54,7 @@ fn random_trial(motions: [Motion], gap: F64, edit rng: Rng) -> Trial {
 
 // Like `random_trial`, but with limits that are about as large as the gaps, and many plants at the
 // ends. Some of its joints repeat their first rotation exactly.
-fn planted_trial(motions: [Motion], edit rng: Rng) -> Trial {
+pub fn planted_trial(motions: [Motion], edit rng: Rng) -> Trial {
   gap = F64(10.0).pow(-2.5 - 1.5 * rng.float())
   Trial { animation: gapped, markers: given, .. } = random_trial(motions, gap, edit rng)
   last = gapped.frame_count - 1
@@ -178,7 +178,7 @@ test "so is any rig that's planted at its ends, and is near its limits" (
   expect_a_loop_or_a_reason(planted_trial(motions, edit rng))
 }
 
-fn random_motions(edit rng: Rng) -> List<Motion> {
+pub fn random_motions(edit rng: Rng) -> List<Motion> {
   List.filled_by(1 + rng.below(8), _ => Motion.all[rng.below(Motion.all.size)])
 }
 

@@ -41,7 +41,7 @@ fn gapped(gaps: [F64]) -> Animation {
 }
 
 // The walker, there and back. Each gap is a joint, and how much further it has turned by the end.
-fn gapped_walk(gaps: [(Int, Vec3<F64>)]) -> Animation {
+pub fn gapped_walk(gaps: [(Int, Vec3<F64>)]) -> Animation {
   cycle = there_and_back(walker(101).animation)
   animate(cycle.skeleton, 101, (joint, f) => {
     some((_, gap)) = gaps.first_where(own => own.0 == joint) else return cycle.pose(f)[joint]
@@ -51,7 +51,7 @@ fn gapped_walk(gaps: [(Int, Vec3<F64>)]) -> Animation {
 }
 
 // The left foot is planted at the first frame, and neither is at the last.
-fn walk_markers() -> List<Marker> {
+pub fn walk_markers() -> List<Marker> {
   walker(101).markers.map(marker => {
     Marker { ..marker, plants: marker.plants.filter(plant => plant.start < 99) }
   })
