@@ -1,6 +1,7 @@
 import math { pi }
 import random
-import ../tests/rigs { Motion, animate, chain, tip, turn }
+import ../tests/random_rigs { Motion, random_rig }
+import ../tests/rigs { animate, chain, tip, turn }
 import ./marker { Plant }
 import ./search
 
@@ -31,7 +32,7 @@ test "any rig can be kept exactly, with no tolerance at all" (
 ) {
   var rng = random.new(seed)
   scale = [1.0, 1e-42, 1e37][rng.below(3)]
-  var rig = rigs.random_rig(motions, frame_count, scale, edit rng)
+  var rig = random_rig(motions, frame_count, scale, edit rng)
 
   // A slide can travel for 200 times its scale, which has to fit in an F32.
   if each(false, true) { rig = rig.with_slides(min(scale, 1e36), edit rng) }

@@ -1,12 +1,12 @@
 import random { Rng }
-import vectors { vec3 }
 import ./track { Grid, Keys, Track, Width }
+import ../tests/rigs { random_vector }
 
 type TrackTotal = Int where 1 <= it <= 80
 type FrameCount = Int where 1 <= it <= 140
 
 fn random_rotation(edit rng: Rng) -> Rotation {
-  space.Quat.from_rotation_vector(vec3(rng.normal(), rng.normal(), rng.normal())).to_f32()
+  space.Quat.from_rotation_vector(random_vector(edit rng)).to_f32()
 }
 
 // Any track that a file could have, including some that the search would never write.

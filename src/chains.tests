@@ -1,5 +1,5 @@
 import random
-import ../tests/rigs { Motion }
+import ../tests/random_rigs { Motion, random_rig }
 
 type Motions = List<Motion> where 1 <= it.size <= 30
 
@@ -14,7 +14,7 @@ fn indexes_where(count: Size, passes: fn(Int) -> Bool) -> List<Int> {
 
 test "a joint's runs have just the joints and markers that it moves" (motions: Motions, seed: Int) {
   var rng = random.new(seed)
-  rig = rigs.random_rig(motions, 0, 1.0, edit rng)
+  rig = random_rig(motions, 0, 1.0, edit rng)
   skeleton = rig.animation.skeleton
   chains = Chains.new(rig.animation, rig.markers)
   for top, run in chains.joints.below {

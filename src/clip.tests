@@ -1,41 +1,35 @@
 import vectors { vec3 }
-import ../tests/rigs
+import ../tests/rigs { chain, turn }
+import ../tests/segments { packed }
 import ./offset_track { OffsetTrack }
-import ./skeleton { Joint }
 import ./track { Track }
 
-fn three_joints() -> Skeleton {
-  Skeleton.new([none, some(0), some(1)].map(parent => Joint {
-    parent,
-    offset: vec3(0.0, 1.0, 0.0),
-  }))
-}
+fn twist(hundredths: Int) -> Rotation { turn(0.0, 0.0, F64(hundredths) / 100.0) }
 
-fn turn(hundredths: Int) -> Rotation {
-  space.Quat.from_rotation_vector(vec3(0.0, 0.0, F64(hundredths) / 100.0)).to_f32()
-}
-
-fn turns(start: Int, end: Int) -> Track {
-  :exact(List.filled_by(end - start, at => turn(start + at)))
+fn twists(start: Int, end: Int) -> Track {
+  :exact(List.filled_by(end - start, at => twist(start + at)))
 }
 
 // Joint 0 turns throughout, joint 1 is constant, and joint 2 is held until the second segment.
 fn seventy_frames() -> Clip {
-  segments: List<List<Track>> = [[turns(0, 64), :held(turn(-2))], [turns(64, 70), turns(164, 170)]]
-  assemble(three_joints(), 70, [none, turn(-1), none], segments.map(rigs.packed))
+  segments: List<List<Track>> = [
+    [twists(0, 64), :held(twist(-2))],
+    [twists(64, 70), twists(164, 170)],
+  ]
+  assemble(chain(3), 70, [none, twist(-1), none], segments.map(packed))
 }
 
 test "each joint's rotation comes from its own track in the frame's segment" {
   clip = seventy_frames()
   for frame in reverse 0..70 {
     expect clip.pose(frame)
-      == [turn(frame), turn(-1), turn(if frame < 64 { -2 } else { frame + 100 })]
+      == [twist(frame), twist(-1), twist(if frame < 64 { -2 } else { frame + 100 })]
   }
 }
 
 test "a clip in which nothing moves needs no segments" {
-  clip = assemble(three_joints(), 1_000_000, [turn(1), turn(2), turn(3)], [])
-  expect clip.pose(999_999) == [turn(1), turn(2), turn(3)]
+  clip = assemble(chain(3), 1_000_000, [twist(1), twist(2), twist(3)], [])
+  expect clip.pose(999_999) == [twist(1), twist(2), twist(3)]
   expect clip.constant_count() == 3 and seventy_frames().constant_count() == 1
 }
 
@@ -49,17 +43,12 @@ test "a time between frames blends them, across the edge of a segment too" {
 
   time = each(0.25, 63.5, 68.999)
   clip.sample_between(time, edit pose)
-  expect pose[0].to_rotation_vector().z.is_near(F32(time / 100.0), 1e-6) and pose[1] == turn(-1)
+  expect pose[0].to_rotation_vector().z.is_near(F32(time / 100.0), 1e-6) and pose[1] == twist(-1)
 }
 
 test "a blend takes the short way round when a quaternion's sign flips" {
-  flipped: Rotation = space.Quat { parts: geometry.by_part(part => -turn(20).parts[part]) }
-  clip = assemble(
-    three_joints(),
-    2,
-    [none, turn(0), turn(0)],
-    [rigs.packed([:exact([turn(10), flipped])])],
-  )
+  flipped: Rotation = space.Quat { parts: geometry.by_part(part => -twist(20).parts[part]) }
+  clip = assemble(chain(3), 2, [none, twist(0), twist(0)], [packed([:exact([twist(10), flipped])])])
   var pose = clip.pose(0)
   clip.sample_between(0.5, edit pose)
   expect pose[0].to_rotation_vector().z.is_near(0.15, 1e-6)
@@ -72,13 +61,13 @@ fn sliding_clip() -> Clip {
   offsets = List.filled_by(70, frame => reach(F32(frame)))
   tracks = offsets.chunks(64).map(own => OffsetTrack.exact(own))
   slides: List<StoredOffsets?> = [:constant(reach(9.0)), :tracks(tracks), none]
-  assemble(three_joints(), 70, [turn(1), turn(2), turn(3)], [], slides)
+  assemble(chain(3), 70, [twist(1), twist(2), twist(3)], [], slides)
 }
 
 test "each joint's offset is its stored one, or else its fixed one" {
   clip = Clip.from_bytes(sliding_clip().to_bytes())
-  expect clip.sliding_joints() == [0, 1] and clip.skeleton.joints == three_joints().joints
-  expect clip.pose(69) == [turn(1), turn(2), turn(3)]
+  expect clip.sliding_joints() == [0, 1] and clip.skeleton.joints == chain(3).joints
+  expect clip.pose(69) == [twist(1), twist(2), twist(3)]
 
   var offsets = List.filled(3, reach(-1.0))
   for frame in reverse 0..70 {
@@ -88,7 +77,7 @@ test "each joint's offset is its stored one, or else its fixed one" {
   }
 
   expect seventy_frames().sliding_joints() == []
-  expect seventy_frames().offsets(69) == three_joints().joints.map(joint => joint.offset)
+  expect seventy_frames().offsets(69) == chain(3).joints.map(joint => joint.offset)
 }
 
 test "a time between frames is on the line between their offsets, across a segment's edge too" {
@@ -101,13 +90,16 @@ test "a time between frames is on the line between their offsets, across a segme
 // Gives every joint a rotation and offsets that no frame had, and then saves and loads the clip.
 fn joined(take clip: Clip) -> Clip {
   offsets = OffsetEnds { first: reach(-3.0), last: reach(100.0) }
-  join_ends(edit clip, [turn(41), turn(42), turn(43)], List.filled(3, offsets))
+  join_ends(edit clip, [twist(41), twist(42), twist(43)], List.filled(3, offsets))
   Clip.from_bytes(clip.to_bytes())
 }
 
 test "a seam stands in for the tracks at both ends, and at no other frame" {
   (turning, sliding) = (joined(seventy_frames()), joined(sliding_clip()))
-  for frame in [0, 69] { expect turning.pose(frame) == [turn(41), turn(-1), turn(43)] }
+  for frame in [0, 69] {
+    expect turning.pose(frame) == [twist(41), twist(-1), twist(43)]
+  }
+
   expect sliding.offsets(0) == [reach(9.0), reach(-3.0), vec3(0.0, 1.0, 0.0)]
   expect sliding.offsets(69) == [reach(9.0), reach(100.0), vec3(0.0, 1.0, 0.0)]
 
@@ -127,9 +119,9 @@ test "a time beside a seam is blended with it" {
     (69.0, 0.41, 100.0),
   )
 
-  var pose = List.filled(3, turn(0)), offsets = List.filled(3, reach(-1.0))
+  var pose = List.filled(3, twist(0)), offsets = List.filled(3, reach(-1.0))
   joined(seventy_frames()).sample_between(time, edit pose)
-  expect pose[0].to_rotation_vector().z.is_near(F32(angle), 0.0003) and pose[1] == turn(-1)
+  expect pose[0].to_rotation_vector().z.is_near(F32(angle), 0.0003) and pose[1] == twist(-1)
 
   joined(sliding_clip()).sample_offsets_between(time, edit offsets)
   expect offsets == [reach(9.0), reach(F32(distance)), vec3(0.0, 1.0, 0.0)]

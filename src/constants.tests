@@ -1,28 +1,17 @@
 import vectors { vec3 }
 import ./marker { Plant }
-import ./skeleton { Joint, Skeleton }
 import ./slide { Slide }
+import ../tests/rigs { animate, chain, tip, turn, with_slides }
 
 // A chain of bones of length 1, in which each joint shakes to either side by its angle.
 fn shaking_chain(angles: [F64]) -> Animation {
-  joints = List.filled_by(angles.size, index => {
-    Joint { parent: if index > 0 { index - 1 } else { none }, offset: vec3(0.0, 1.0, 0.0) }
-  })
-
-  rotations = [-1.0, 1.0, 0.5].flat_map(side => {
-    angles.map(angle => space.Quat.from_rotation_vector(vec3(side * angle, 0.0, 0.0)).to_f32())
-  })
-
-  Animation.new(Skeleton.new(joints), rotations)
+  sides = [-1.0, 1.0, 0.5]
+  animate(chain(angles.size), 3, (joint, frame) => turn(sides[frame] * angles[joint], 0.0, 0.0))
 }
 
 fn frozen(animation: Animation, markers: [Marker], max_angle: F64 = 0.1) -> List<Bool> {
   constants = find(animation, markers, Chains.new(animation, markers), max_angle)
   constants.rotations.map(rotation => rotation is not none)
-}
-
-fn tip(joint: Int, tolerance: F64) -> Marker {
-  Marker { joint, offset: vec3(0.0, 1.0, 0.0), tolerance }
 }
 
 test "a joint that never moves is constant, even with no tolerance at all" {
@@ -50,14 +39,13 @@ test "a joint with no marker below it is only held to the angle" {
 test "a track that only flips its sign is constant" {
   rotations: List<Rotation> =
     [F32(1.0), -1.0].map(sign => space.Quat { parts: [0.6 * sign, 0.0, 0.0, 0.8 * sign] })
-  expect frozen(Animation.new(shaking_chain([0.0]).skeleton, rotations), [tip(0, 0.0)], 0.0)
-    == [true]
+  expect frozen(Animation.new(chain(1), rotations), [tip(0, 0.0)], 0.0) == [true]
 }
 
 test "a twitch in any one frame keeps a joint from being frozen" {
   var rotations = List.filled(40, space.Quat<F32>.identity())
   rotations[each(0..40)] = space.Quat { parts: [0.6, 0.0, 0.0, 0.8] }
-  expect frozen(Animation.new(shaking_chain([0.0]).skeleton, rotations), []) == [false]
+  expect frozen(Animation.new(chain(1), rotations), []) == [false]
 }
 
 // Each joint also slides to either side of a height by its distance.
@@ -67,7 +55,7 @@ fn with_shakes(animation: Animation, height: F32, distances: [F32], limit: F64) 
     Slide { joint, offsets, limit }
   })
 
-  Animation.new(animation.skeleton, animation.rotations, slides)
+  with_slides(animation, slides)
 }
 
 fn frozen_offsets(distances: [F32], limit: F64, markers: [Marker]) -> List<Offset?> {

@@ -2,7 +2,9 @@ import clipshrink
 import random
 import vectors { vec3 }
 import ../tests/plain
-import ../tests/rigs
+import ../tests/random_rigs { Motion, Rig, random_rig }
+import ../tests/rigs { turn, two_degrees, with_slides }
+import ../tests/segments { packed }
 import ./geometry { Offset, Rotation }
 import ./marker { Plant }
 import ./skeleton { Joint, Skeleton }
@@ -26,16 +28,12 @@ fn with_slip(frame: Int, slip: Rotation) -> Clip {
   var hip = List.filled(frame_count, straight)
   hip[frame] = slip
   segments: List<List<Track>> = hip.chunks(64).map(rotations => [Track.exact(copy rotations)])
-  clip.assemble(still_leg().skeleton, frame_count, [none, straight], segments.map(rigs.packed))
-}
-
-fn turn(angle: F64) -> Rotation {
-  space.Quat.from_rotation_vector(vec3(angle, 0.0, 0.0)).to_f32()
+  clip.assemble(still_leg().skeleton, frame_count, [none, straight], segments.map(packed))
 }
 
 test "a slip at the hip is measured at the toe, whichever frame it's in" {
   frame = each(0, 255, 256, frame_count - 1)
-  slipped = with_slip(frame, turn(0.01))
+  slipped = with_slip(frame, turn(0.01, 0.0, 0.0))
   drift = measure(slipped, still_leg(), [toe])
   expect drift.distances[0].is_near(0.03, 1e-6) and drift.angle.is_near(0.01, 1e-8)
 
@@ -63,8 +61,7 @@ test "a pose that isn't a number is never faithful, even with no marker to see i
   straight = space.Quat<F32>.identity()
   var segments = List<List<Track>>.filled(frame_count / 64, [:held(straight)])
   segments[0] = [:keyed(keys)]
-  broken =
-    clip.assemble(still_leg().skeleton, frame_count, [none, straight], segments.map(rigs.packed))
+  broken = clip.assemble(still_leg().skeleton, frame_count, [none, straight], segments.map(packed))
   expect broken.pose(7)[0].parts[0].is_nan()
   expect not is_faithful(broken, still_leg(), [], 4.0)
   expect measure(broken, still_leg(), [toe]).breach_count == 1
@@ -74,7 +71,7 @@ test "a pose that isn't a number is never faithful, even with no marker to see i
 fn with_drop(frame: Int, limit: F64) -> Animation {
   var offsets = List<Offset>.filled(frame_count, vec3(0.0, -2.0, 0.0))
   offsets[frame].y = -2.5
-  Animation.new(still_leg().skeleton, still_leg().rotations, [Slide { joint: 1, offsets, limit }])
+  with_slides(still_leg(), [Slide { joint: 1, offsets, limit }])
 }
 
 test "a slide is measured at the toe, whether it's in the clip or in the animation" {
@@ -121,12 +118,12 @@ fn plain_measure(clip: Clip, animation: Animation, markers: [Marker]) -> Drift {
 }
 
 // The first is to be shrunk, and the second is the truth. Either may slide, alike or differently.
-fn two_takes(rig: rigs.Rig, edit rng: random.Rng) -> (Animation, Animation) {
+fn two_takes(rig: Rig, edit rng: random.Rng) -> (Animation, Animation) {
   takes = [rig, rig.with_slides(1.0, edit rng), rig.with_slides(1.0, edit rng)]
   (takes[rng.below(2)].animation, takes[rng.below(3)].animation)
 }
 
-type Motions = List<rigs.Motion> where 1 <= it.size <= 8
+type Motions = List<Motion> where 1 <= it.size <= 8
 
 // The clip is shrunk with no markers, so that there are breaches to count.
 test "measuring frames side by side gives the plain version's very numbers" (
@@ -135,9 +132,9 @@ test "measuring frames side by side gives the plain version's very numbers" (
   seed: Int,
 ) {
   var rng = random.new(seed)
-  rig = rigs.random_rig(motions, frames, 1.0, edit rng)
+  rig = random_rig(motions, frames, 1.0, edit rng)
   for (made_from, truth) in [(rig.animation, rig.animation), two_takes(rig, edit rng)] {
-    loose = clipshrink.shrink(made_from, [], rigs.two_degrees)
+    loose = clipshrink.shrink(made_from, [], two_degrees)
     expect measure(loose, truth, rig.markers) == plain_measure(loose, truth, rig.markers)
   }
 }
@@ -149,7 +146,7 @@ test "a drift's distances and angle are those that matrices give" (
   seed: Int,
 ) {
   var rng = random.new(seed)
-  rig = rigs.random_rig(motions, frames, 1.0, edit rng)
+  rig = random_rig(motions, frames, 1.0, edit rng)
   for (made_from, truth) in [(rig.animation, rig.animation), two_takes(rig, edit rng)] {
     expect_drift_of_matrices(
       clipshrink.shrink(made_from, [], 4.0 * rng.float()),

@@ -1,9 +1,9 @@
 import random { Rng }
-import vectors { vec3 }
+import ../tests/rigs { random_vector }
 
 fn random_placement(edit rng: Rng) -> Placement {
-  turn = space.Quat.from_rotation_vector(vec3(rng.normal(), rng.normal(), rng.normal()))
-  space.Pose { turn, at: vec3(rng.normal(), rng.normal(), rng.normal()) }
+  turn = space.Quat.from_rotation_vector(random_vector(edit rng))
+  space.Pose { turn, at: random_vector(edit rng) }
 }
 
 test "a parent carries its child just as extra/space says" (seed: Int) {

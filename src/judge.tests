@@ -1,6 +1,7 @@
-import random { Rng }
+import random
 import extra/space
 import ./geometry { Point }
+import ../tests/rigs { random_vector }
 
 // One marker at one frame.
 type Sight { arm: Point, drift: Point = vec3(0.0, 0.0, 0.0), limit: F64 }
@@ -27,8 +28,6 @@ fn judge_of(rotations: [Rotation], markers: [List<Sight>], max_angle: F64 = pi) 
 fn Judge.accepts(self, parts: [F32; 4]) -> Bool {
   @accepted(0, by_part(part => [parts[part]; lanes])) != 0
 }
-
-fn random_vector(edit rng: Rng) -> Point { vec3(rng.normal(), rng.normal(), rng.normal()) }
 
 fn rotation_of(vector: Point) -> space.Quat<F64> { space.Quat.from_rotation_vector(vector) }
 

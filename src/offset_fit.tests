@@ -1,7 +1,7 @@
 import random
 import vectors { vec3 }
 import ../tests/plain
-import ../tests/rigs { Motion }
+import ../tests/random_rigs { Motion, random_offsets }
 import ./series { FrameCount }
 
 fn size_of(offsets: [Offset], room: F64) -> Int {
@@ -21,7 +21,7 @@ test "each frame is within its own room, and a part that doesn't change is exact
 ) {
   var rng = random.new(seed)
   scale = [1.0, 1.0, 1e-42, 1e36][rng.below(4)]
-  offsets = rigs.random_offsets(motion, frame_count, scale, edit rng)
+  offsets = random_offsets(motion, frame_count, scale, edit rng)
   usual = scale * F64(10.0).pow(1.0 - 10.0 * rng.float())
   rooms = offsets.map(_ => {
     if rng.chance(0.97) { usual } else { [0.0, -1.0, usual / 100.0, F64.infinity()][rng.below(4)] }

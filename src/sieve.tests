@@ -1,12 +1,9 @@
 import math { pi }
 import random { Rng }
-import ../tests/rigs
+import ../tests/rigs { random_vector }
 import ./curve { Rounded }
-import ./geometry { Point }
 import ./thin { Draft }
 import ./wide
-
-fn random_vector(edit rng: Rng) -> Point { vec3(rng.normal(), rng.normal(), rng.normal()) }
 
 // A joint that turns slowly or spins, with noise that's about as large as its limits, so that many
 // frames are close calls. Its markers have already drifted by up to nearly all that they may.

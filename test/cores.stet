@@ -5,6 +5,7 @@ import cores
 import io
 import vectors { vec3 }
 import ../bench/library/humanoid
+import ../tests/rigs { two_degrees }
 
 data Differs { frame_count: Int, core_count: Int }
 
@@ -15,9 +16,6 @@ const frame_counts = [1, 64, 65, 600]
 
 // A race needn't show on every run.
 const repeats = 3
-
-// This is loose enough to let the markers and plants decide the savings.
-const max_angle: F64 = F64(2.0).to_radians()
 
 fn main() {
   if cores.count() == 1 and Env.get("SKIP_FILE") is some(path) {
@@ -56,6 +54,6 @@ fn answers(frame_count: Size) -> List<Answer> {
 }
 
 fn answer(animation: Animation, markers: [Marker]) -> Answer {
-  clip = clipshrink.shrink(animation, markers, max_angle)
+  clip = clipshrink.shrink(animation, markers, two_degrees)
   Answer { bytes: clip.to_bytes(), drift: clipshrink.measure(clip, animation, markers) }
 }

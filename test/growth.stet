@@ -4,7 +4,7 @@ import clipshrink { Animation, Clip, Joint, Marker, Plant, Skeleton, Slide }
 import cores
 import unix
 import vectors { vec3 }
-import extra/space
+import ../tests/rigs { animate, chain, tip, turn, two_degrees, with_slides }
 
 // The ways in which an input can be large. Links are joints in one chain. Looped links are
 // closed above a plant, which keeps them from meeting halfway.
@@ -26,8 +26,7 @@ const max_growth = 48.0
 
 const repeats = 3
 
-// This is loose enough to let the markers and plants decide the savings.
-const max_angle: F64 = F64(2.0).to_radians()
+const bone: F32 = 0.1
 
 type Input { animation: Animation, markers: List<Marker>, is_loop: Bool = false }
 
@@ -38,7 +37,7 @@ fn main() {
     size = dimension.small_size
     (small, large) = (input_with(size, dimension), input_with(factor * size, dimension))
     expect_linear(small, large, dimension)
-    expect_linear(with_slides(small), with_slides(large), dimension)
+    expect_linear(all_sliding(small), all_sliding(large), dimension)
   }
 }
 
@@ -57,31 +56,41 @@ fn expect_linear(small: Input, large: Input, dimension: Dimension) {
 
 fn input_with(size: Size, dimension: Dimension) -> Input {
   match dimension {
-    :frames => Input { animation: swaying([none], size), markers: [tip(0)] }
-    :links => Input { animation: swaying(chain(size), 2), markers: [tip(size - 1)] }
+    :frames => Input { animation: swaying(chain(1, bone), size), markers: [fingertip(0)] }
+    :links => Input { animation: swaying(chain(size, bone), 2), markers: [fingertip(size - 1)] }
     :looped_links => {
       plants = [Plant { start: 0, end: 1, tolerance: 0.001 }]
-      foot = Marker { ..tip(size - 1), tolerance: F64.infinity(), plants }
-      Input { animation: swaying(chain(size), 2), markers: [foot], is_loop: true }
+      foot = Marker { ..fingertip(size - 1), tolerance: F64.infinity(), plants }
+      Input { animation: swaying(chain(size, bone), 2), markers: [foot], is_loop: true }
     }
     :branches => {
-      parents = List.filled_by(size, joint => if joint > 0 { some(0) } else { none })
-      Input { animation: swaying(parents, 2), markers: List.filled_by(size, joint => tip(joint)) }
+      Input {
+        animation: swaying(star(size), 2),
+        markers: List.filled_by(size, joint => fingertip(joint)),
+      }
     }
-    :markers => Input { animation: swaying([none], 2), markers: List.filled(size, tip(0)) }
+    :markers => Input {
+      animation: swaying(chain(1, bone), 2),
+      markers: List.filled(size, fingertip(0)),
+    }
     :plants => {
       plants = List.filled_by(size, start => Plant { start, end: start + 1, tolerance: 0.0001 })
-      Input { animation: swaying([none], size), markers: [Marker { ..tip(0), plants }] }
+      Input {
+        animation: swaying(chain(1, bone), size),
+        markers: [Marker { ..fingertip(0), plants }],
+      }
     }
   }
 }
 
-// Returns each joint's parent.
-fn chain(size: Size) -> List<Int?> {
-  List.filled_by(size, joint => if joint > 0 { some(joint - 1) } else { none })
+// A root that's the parent of every other joint.
+fn star(joint_count: Size) -> Skeleton {
+  Skeleton.new(List.filled_by(joint_count, joint => {
+    Joint { parent: if joint > 0 { 0 } else { none }, offset: vec3(0.0, bone, 0.0) }
+  }))
 }
 
-fn with_slides(input: Input) -> Input {
+fn all_sliding(input: Input) -> Input {
   animation = input.animation
   slides = List.filled_by(animation.skeleton.joints.size, joint => {
     offsets =
@@ -89,22 +98,14 @@ fn with_slides(input: Input) -> Input {
     Slide { joint, offsets, limit: 0.001 }
   })
 
-  Input { ..input, animation: Animation.new(animation.skeleton, animation.rotations, slides) }
+  Input { ..input, animation: with_slides(animation, slides) }
 }
 
-fn swaying(parents: [Int?], frame_count: Size) -> Animation {
-  joints = parents.map(parent => Joint { parent, offset: vec3(0.0, 0.1, 0.0) })
-  rotations = List.filled_by(joints.size * frame_count, at => {
-    angle = 0.3 * (0.05 * F64(at / joints.size)).sin()
-    space.Quat.from_rotation_vector(vec3(angle, 0.0, 0.0)).to_f32()
-  })
-
-  Animation.new(Skeleton.new(joints), rotations)
+fn swaying(skeleton: Skeleton, frame_count: Size) -> Animation {
+  animate(skeleton, frame_count, (_, frame) => turn(0.3 * (0.05 * F64(frame)).sin(), 0.0, 0.0))
 }
 
-fn tip(joint: Int) -> Marker {
-  Marker { joint, offset: vec3(0.0, 0.1, 0.0), tolerance: 0.001 }
-}
+fn fingertip(joint: Int) -> Marker { tip(joint, 0.001, bone) }
 
 // The least that it takes to shrink, save, load and measure.
 fn cpu_time(input: Input) -> F64 {
@@ -112,9 +113,9 @@ fn cpu_time(input: Input) -> F64 {
   for _ in 0..repeats {
     start = unix.Process.read_clock(:thread)
     shrunk = if input.is_loop {
-      clipshrink.shrink_loop(input.animation, input.markers, max_angle)
+      clipshrink.shrink_loop(input.animation, input.markers, two_degrees)
     } else {
-      clipshrink.shrink(input.animation, input.markers, max_angle)
+      clipshrink.shrink(input.animation, input.markers, two_degrees)
     }
 
     clip = Clip.from_bytes(shrunk.to_bytes())

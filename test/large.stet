@@ -1,16 +1,13 @@
 // Takes a long clip, a long loop and a deep chain through shrinking, saving and loading.
 
-import clipshrink { Animation, Clip, Joint, Marker, Rotation, Skeleton, Slide }
+import clipshrink { Animation, Clip, Marker, Rotation, Slide }
 import vectors { vec3 }
-import extra/space
 import ../demo/walker
+import ../tests/rigs { animate, chain, tip, turn, two_degrees, with_slides }
 
 data TooLarge { ratio: F64 }
 data StillOpen {}
 data OutOfBounds { breach_count: Int }
-
-// This is loose enough to let the markers decide the savings.
-const max_angle: F64 = F64(2.0).to_radians()
 
 fn main() {
   // Frame numbers here don't fit in 16 bits.
@@ -23,31 +20,20 @@ fn main() {
   })
 
   hips = Slide { joint: 0, offsets, limit: 0.001 }
-  traveling = Animation.new(walk.animation.skeleton, walk.animation.rotations, [hips])
+  traveling = with_slides(walk.animation, [hips])
   round_trip(traveling, walk.markers, min_ratio: 15.0)
   loop_trip(traveling, walk.markers)
 
   // A thousand joints share a millimeter over ten meters, so their keys need nearly all their bits.
-  markers = List.filled_by(10, at => Marker {
-    joint: 100 * at + 99,
-    offset: vec3(0.0, 0.01, 0.0),
-    tolerance: 0.001,
-  })
-
+  markers = List.filled_by(10, at => tip(100 * at + 99, 0.001, 0.01))
   round_trip(rope(1000, 256), markers, min_ratio: 2.5)
 }
 
 fn rope(joint_count: Size, frame_count: Size) -> Animation {
-  joints = List.filled_by(joint_count, index => {
-    Joint { parent: if index > 0 { index - 1 } else { none }, offset: vec3(0.0, 0.01, 0.0) }
+  animate(chain(joint_count, 0.01), frame_count, (joint, frame) => {
+    phase = 0.05 * F64(frame) + 0.02 * F64(joint)
+    turn(0.01 * phase.sin(), 0.0, 0.01 * (0.7 * phase).cos())
   })
-
-  rotations = List.filled_by(joint_count * frame_count, at => {
-    phase = 0.05 * F64(at / joint_count) + 0.02 * F64(at % joint_count)
-    space.Quat.from_rotation_vector(vec3(phase.sin(), 0.0, (0.7 * phase).cos()) * 0.01).to_f32()
-  })
-
-  Animation.new(Skeleton.new(joints), rotations)
 }
 
 // Plays the first half of the rotations there and back, while the hips go on traveling.
@@ -57,7 +43,7 @@ fn loop_trip(walk: Animation, markers: [Marker]) {
   for frame in 0..=last { rotations.extend(walk.pose(min(frame, last - frame))) }
 
   cycle = Animation.new(walk.skeleton, rotations, walk.slides.filter_map(given => given))
-  clip = Clip.from_bytes(clipshrink.shrink_loop(cycle, markers, max_angle).to_bytes())
+  clip = Clip.from_bytes(clipshrink.shrink_loop(cycle, markers, two_degrees).to_bytes())
   if clip.pose(0) != clip.pose(last) or clip.offset(0, 0).y != clip.offset(last, 0).y {
     fail StillOpen {}
   }
@@ -68,7 +54,7 @@ fn loop_trip(walk: Animation, markers: [Marker]) {
 }
 
 fn round_trip(animation: Animation, markers: [Marker], min_ratio: F64) {
-  bytes = clipshrink.shrink(animation, markers, max_angle).to_bytes()
+  bytes = clipshrink.shrink(animation, markers, two_degrees).to_bytes()
   ratio = F64(16 * animation.rotations.size) / F64(bytes.size)
   Console.print("{animation.frame_count} frames are {ratio.to_fixed(1)} times smaller")
   if ratio < min_ratio { fail TooLarge { ratio } }

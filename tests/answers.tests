@@ -7,10 +7,10 @@ import vectors { vec3 }
 import ../bench/library/humanoid
 import ../demo/walker { walker }
 import ./looped_rigs { planted_trial, random_motions, random_trial }
-import ./loops { degrees }
 import ./plain_loops { Trial }
 import ./planted_loops { gapped_walk, walk_markers }
-import ./rigs { Motion, two_degrees }
+import ./random_rigs { Motion, random_rig }
+import ./rigs { degrees, two_degrees }
 
 // Covers the saved bytes, the poses at frames and between them, and the measured drift.
 fn checksum(animation: Animation, markers: [Marker]) -> u32 {
@@ -40,7 +40,7 @@ test "so do rigs with every kind of motion" {
   var rng = random.new(1), total = u32(0)
   for _ in 0..40 {
     motions = List.filled_by(1 + rng.below(8), _ => Motion.all[rng.below(Motion.all.size)])
-    rig = rigs.random_rig(motions, 1 + rng.below(140), 1.0, edit rng)
+    rig = random_rig(motions, 1 + rng.below(140), 1.0, edit rng)
     total = crc.crc32c(total, checksum(rig.animation, rig.markers).le_bytes())
   }
 
@@ -52,7 +52,7 @@ test "so do rigs that slide, with their offsets at frames and between them" {
   var rng = random.new(2), answers = List<u8>()
   for _ in 0..20 {
     motions = List.filled_by(1 + rng.below(8), _ => Motion.all[rng.below(Motion.all.size)])
-    rig = rigs.random_rig(motions, 1 + rng.below(140), 1.0, edit rng).with_slides(1.0, edit rng)
+    rig = random_rig(motions, 1 + rng.below(140), 1.0, edit rng).with_slides(1.0, edit rng)
     answers.put_le32(checksum(rig.animation, rig.markers))
 
     clip = Clip.from_bytes(shrink(rig.animation, rig.markers).to_bytes())

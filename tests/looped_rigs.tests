@@ -1,18 +1,17 @@
 // Generated rigs, which are made to end at or near where they began, and are shrunk as loops.
 
 import clipshrink {
-  Animation, Clip, Marker, Plant, Rotation, Slide, default_max_angle, shrink, shrink_loop,
+  Animation, Clip, Marker, Plant, Rotation, default_max_angle, shrink, shrink_loop,
 }
 import math { pi }
 import random { Rng }
 import vectors { vec3 }
 import extra/space
-import ../src/clip { assemble }
-import ../src/offset_track { OffsetTrack }
-import ../src/stored_offsets { StoredOffsets }
+import ../src/clip
 import ./plain { angle_between, expect_closed, expect_faithful }
 import ./plain_loops { Trial }
-import ./rigs { Motion, Rig, turn, two_degrees }
+import ./random_rigs { Motion, random_rig }
+import ./rigs { turn, two_degrees }
 
 type Motions = List<Motion> where 1 <= it.size <= 8
 
@@ -21,7 +20,7 @@ type Motions = List<Motion> where 1 <= it.size <= 8
 pub fn random_trial(motions: [Motion], gap: F64, edit rng: Rng) -> Trial {
   frame_count = if rng.chance(0.3) { [2, 3, 64, 65, 66][rng.below(5)] } else { 2 + rng.below(139) }
   scale = [1.0, 1.0, 100.0, 1e-30, 1e30][rng.below(5)]
-  var rig = rigs.random_rig(motions, frame_count, scale, edit rng)
+  var rig = random_rig(motions, frame_count, scale, edit rng)
   if rng.chance(0.5) { rig = rig.with_slides(scale, edit rng) }
 
   var rotations = copy rig.animation.rotations

@@ -1,17 +1,15 @@
 // Whole clips that are shrunk as loops. Each is saved and loaded before it's sampled.
 
 import clipshrink {
-  Animation, Clip, Joint, Marker, Offset, Plant, Problem, Rotation, Skeleton, Slide,
-  default_max_angle, shrink, shrink_loop,
+  Animation, Clip, Joint, Marker, Plant, Problem, Rotation, Skeleton, Slide, default_max_angle,
+  shrink, shrink_loop,
 }
 import crc
 import math { pi, tau }
 import vectors { vec3 }
 import ../demo/walker { walker }
 import ./plain { angle_between, expect_closed, expect_faithful }
-import ./rigs { animate, turn }
-
-const origin: Offset = vec3(0.0, 0.0, 0.0)
+import ./rigs { animate, chain, degrees, origin, turn, with_slides }
 
 // Also expects that the clip keeps every rule, and only differs from an open one at its ends.
 pub fn looped(
@@ -31,19 +29,13 @@ pub fn looped(
   clip
 }
 
-pub fn degrees(count: F64) -> F64 { count.to_radians() }
-
 // A chain of joints at the origin. `angle` is given a joint and a frame, and turns it about y.
 pub fn turning(
   joint_count: Size,
   angle: fn(Int, F64) -> F64,
   frame_count: Size = 101,
 ) -> Animation {
-  joints = List.filled_by(joint_count, index => {
-    Joint { parent: if index > 0 { index - 1 } else { none }, offset: origin }
-  })
-
-  animate(Skeleton.new(joints), frame_count, (joint, f) => turn(0.0, angle(joint, F64(f)), 0.0))
+  animate(chain(joint_count, 0.0), frame_count, (joint, f) => turn(0.0, angle(joint, F64(f)), 0.0))
 }
 
 pub fn sway(f: F64) -> F64 { 0.5 * (tau * (f % 100.0) / 100.0 + 1.0).sin() }
@@ -62,8 +54,7 @@ fn sliding(limit: F64, offset_at: fn(F64) -> (F64, F64, F64)) -> Animation {
     vec3(x, y, z).to_f32()
   })
 
-  still = turning(1, (_, _) => 0.0)
-  Animation.new(still.skeleton, still.rotations, [Slide { joint: 0, offsets, limit }])
+  with_slides(turning(1, (_, _) => 0.0), [Slide { joint: 0, offsets, limit }])
 }
 
 fn root_at(clip: Clip, time: F64) -> Rotation {
@@ -206,7 +197,7 @@ test "a gap isn't hidden by the rounding far from the origin" {
 }
 
 test "a pivot with no tolerance doesn't keep its joint's ends from meeting" {
-  arm = Animation.new(rigs.chain(1), swaying(0.0001).rotations)
+  arm = Animation.new(chain(1), swaying(0.0001).rotations)
   _ = looped(arm, [Marker { joint: 0, offset: origin, tolerance: 0.0 }])
 }
 

@@ -16,7 +16,9 @@ import ../src/offset_track { OffsetTrack }
 import ../src/stored_offsets { StoredOffsets }
 import ../src/track { Track, segment_size }
 import ./plain_fit { Judge, Lever, spread_of }
-import ./rigs { Motion, two_degrees }
+import ./random_rigs { Motion, random_rig }
+import ./rigs { two_degrees }
+import ./segments { packed }
 
 type Job {
   animation: read Animation,
@@ -48,7 +50,7 @@ fn plain_bytes(animation: Animation, markers: [Marker], max_angle: F64) -> List<
     animation.skeleton,
     animation.frame_count,
     frozen.rotations,
-    segments.map(rigs.packed),
+    segments.map(packed),
     slides,
   ).to_bytes()
 }
@@ -178,7 +180,7 @@ test "any rig gets the plain search's very bytes" (
   scale = [1.0, 1.0, 100.0, 1e-30, 1e30][rng.below(5)]
   angles = [two_degrees, two_degrees, default_max_angle, 0.0, 1e-5, 0.001, 0.3, 2.0, pi]
   max_angle = angles[rng.below(angles.size)]
-  var rig = rigs.random_rig(motions, frame_count, scale, edit rng)
+  var rig = random_rig(motions, frame_count, scale, edit rng)
   if each(false, true) { rig = rig.with_slides(scale, edit rng) }
   expect shrink(rig.animation, rig.markers, max_angle).to_bytes()
     == plain_bytes(rig.animation, rig.markers, max_angle)

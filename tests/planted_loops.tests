@@ -7,9 +7,9 @@ import clipshrink {
 import math { pi, tau }
 import vectors { Vec3, vec3 }
 import ../demo/walker { walker }
-import ./loops { degrees, hand, looped, sway, there_and_back, turning }
+import ./loops { hand, looped, sway, there_and_back, turning }
 import ./plain { angle_between }
-import ./rigs { animate, turn, two_degrees }
+import ./rigs { animate, degrees, turn, two_degrees, with_slides }
 
 // The frames on both sides of the seam, in the order that they're played.
 const coming_round = [99, 100, 0, 1]
@@ -88,8 +88,7 @@ test "nor does a resting slide" {
   })
 
   pair = resting_pair([])
-  sliding =
-    Animation.new(pair.skeleton, pair.rotations, [Slide { joint: 1, offsets, limit: 0.001 }])
+  sliding = with_slides(pair, [Slide { joint: 1, offsets, limit: 0.001 }])
   markers = [foot(0, [early(0.0001)])]
   for clip in [looped(sliding, markers), shrink(sliding, markers)] {
     for frame in coming_round { expect clip.offset(frame, 1).x.is_near(0.000968, 0.0000005) }
@@ -111,7 +110,7 @@ test "travel stays as it's shrunk, though the other end's plant has no tolerance
   root = gapped([0.0004])
   offsets: List<Offset> =
     List.filled_by(101, f => vec3(0.0, 0.0, 0.01 * F32(f) + 0.3 * (0.3 * F32(f)).sin()))
-  hips = Animation.new(root.skeleton, root.rotations, [Slide { joint: 0, offsets, limit: 0.001 }])
+  hips = with_slides(root, [Slide { joint: 0, offsets, limit: 0.001 }])
   markers = [foot(0, [early(0.0)])]
   shrunk = shrink(hips, markers).offset(100, 0)
   expect shrunk != offsets[100] and looped(hips, markers).offset(100, 0) == shrunk
@@ -157,7 +156,7 @@ test "travel doesn't count toward a marker's gap" {
   pair = gapped([0.0005, 0.003])
   offsets: List<Offset> = List.filled_by(101, f => vec3(0.0, 0.0, 0.02 * F32(f)))
   hips = Slide { joint: 0, offsets, limit: 0.001 }
-  traveling = Animation.new(pair.skeleton, pair.rotations, [hips])
+  traveling = with_slides(pair, [hips])
   expect shrink_loop(traveling, [foot(0), foot(1)]) fails :loop_breaks_tolerance(1)
 }
 

@@ -8,7 +8,9 @@ import ../src/offset_track { OffsetTrack, Scale }
 import ../src/seam { OffsetEnds }
 import ../src/stored_offsets { StoredOffsets }
 import ../src/track { Grid, Keys, Track, Width }
-import ./rigs { Motion, animate, chain, packed, tip, turn, two_degrees }
+import ./random_rigs { Motion, random_rig }
+import ./rigs { animate, chain, tip, turn, two_degrees }
+import ./segments { packed }
 
 type Motions = List<Motion> where 1 <= it.size <= 8
 
@@ -134,7 +136,7 @@ test "a loaded clip has the same tree, frames and poses" (
   seed: Int,
 ) {
   var rng = random.new(seed)
-  var rig = rigs.random_rig(motions, frame_count, 1.0, edit rng)
+  var rig = random_rig(motions, frame_count, 1.0, edit rng)
   if each(false, true) { rig = rig.with_slides(1.0, edit rng) }
   clip = shrink(rig.animation, rig.markers, two_degrees)
   loaded = Clip.from_bytes(clip.to_bytes())

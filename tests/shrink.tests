@@ -5,7 +5,8 @@ import vectors { vec3 }
 import extra/space
 import ../src/search
 import ./plain { expect_faithful }
-import ./rigs { Motion, animate, chain, tip, turn, two_degrees }
+import ./random_rigs { Motion, random_rig }
+import ./rigs { animate, chain, tip, turn, two_degrees }
 
 type Motions = List<Motion> where 1 <= it.size <= 8
 type FrameCount = Int where 0 <= it <= 140
@@ -41,7 +42,7 @@ test "every marker of any rig stays within its tolerance" (
   seed: Int,
 ) {
   var rng = random.new(seed)
-  rig = rigs.random_rig(motions, frame_count, units.scale, edit rng)
+  rig = random_rig(motions, frame_count, units.scale, edit rng)
   clip = shrink(rig.animation, rig.markers, strictness.max_angle)
   expect_faithful(clip, rig.animation, rig.markers, strictness.max_angle)
 }
@@ -54,8 +55,7 @@ test "so does every marker and offset of a rig that slides" (
   seed: Int,
 ) {
   var rng = random.new(seed)
-  rig = rigs.random_rig(motions, frame_count, units.scale, edit rng)
-    .with_slides(units.scale, edit rng)
+  rig = random_rig(motions, frame_count, units.scale, edit rng).with_slides(units.scale, edit rng)
   clip = Clip.from_bytes(shrink(rig.animation, rig.markers, strictness.max_angle).to_bytes())
   expect_faithful(clip, rig.animation, rig.markers, strictness.max_angle)
 }
@@ -142,7 +142,7 @@ test "a clip depends on each frame's tolerance, and not on how the plants spell 
   seed: Int,
 ) {
   var rng = random.new(seed)
-  rig = rigs.random_rig(motions, frame_count, 1.0, edit rng)
+  rig = random_rig(motions, frame_count, 1.0, edit rng)
   others = rig.markers.map(marker => respelled(marker, frame_count, edit rng))
   expect shrink(rig.animation, others, two_degrees).to_bytes()
     == shrink(rig.animation, rig.markers, two_degrees).to_bytes()

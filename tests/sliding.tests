@@ -8,9 +8,8 @@ import vectors { vec3 }
 import ../demo/walker { walker }
 import ../src/search
 import ./plain { expect_faithful }
-import ./rigs { animate, turn }
-
-const origin: Offset = vec3(0.0, 0.0, 0.0)
+import ./random_rigs { Motion, random_rig }
+import ./rigs { animate, chain, origin, tip, turn, with_slides }
 
 // Also expects that the clip keeps every rule, and that it's the search's and not the fallback.
 fn shrunk(animation: Animation, markers: [Marker] = []) -> Clip {
@@ -36,19 +35,10 @@ fn slide(
   Slide { joint, offsets, limit }
 }
 
-fn with_slides(animation: Animation, slides: List<Slide>) -> Animation {
-  Animation.new(animation.skeleton, animation.rotations, slides)
-}
-
 // A chain of joints that don't turn, and ends at the one that slides.
 fn only_sliding(given: Slide) -> Animation {
-  joints = List.filled_by(given.joint + 1, index => {
-    Joint { parent: if index > 0 { index - 1 } else { none }, offset: origin }
-  })
-
-  with_slides(animate(Skeleton.new(joints), given.offsets.size, (_, _) => turn(0.0, 0.0, 0.0)), [
-    given,
-  ])
+  still = animate(chain(given.joint + 1, 0.0), given.offsets.size, (_, _) => turn(0.0, 0.0, 0.0))
+  with_slides(still, [given])
 }
 
 fn root_offset_at(clip: Clip, time: F64) -> Offset {
@@ -84,11 +74,11 @@ fn boom(slides: List<Slide>) -> Animation {
 fn extension() -> Slide { slide(1, 0.01, f => (0.1 + 0.005 * f, 0.0, 0.0)) }
 
 test "the tip of a boom that extends is held to its tolerance" {
-  tip = on_joint(1, 0.001)
-  clip = shrunk(boom([extension()]), [tip])
+  hook = on_joint(1, 0.001)
+  clip = shrunk(boom([extension()]), [hook])
   expect clip.skeleton.joints[1].offset == vec3(0.1, 0.0, 0.0) and clip.sliding_joints() == [1]
 
-  drift = clipshrink.measure(clip, boom([]), [tip])
+  drift = clipshrink.measure(clip, boom([]), [hook])
   expect drift.distances[0].is_near(2.995, 0.0011) and drift.offset_distance.is_near(2.995, 0.0011)
 }
 
@@ -200,7 +190,7 @@ test "markers hold at distances where rounding would hide their drift" {
 }
 
 test "a chain in which every joint turns and slides spends most of its tolerance, and no more" {
-  tail = animate(rigs.chain(20), 70, (joint, frame) => {
+  tail = animate(chain(20), 70, (joint, frame) => {
     turn(0.1 * (0.1 * F64(frame + 3 * joint)).sin(), 0.0, 0.05 * (0.07 * F64(frame)).cos())
   })
 
@@ -213,7 +203,7 @@ test "a chain in which every joint turns and slides spends most of its tolerance
     )
   })
 
-  (stretching, markers) = (with_slides(tail, slides), [rigs.tip(19, 0.01)])
+  (stretching, markers) = (with_slides(tail, slides), [tip(19, 0.01)])
   clip = shrunk(stretching, markers)
   expect clipshrink.measure(clip, stretching, markers).distances[0] > 0.009
   expect clip.to_bytes().size * 4 < 70 * 20 * (16 + 12)
@@ -222,17 +212,17 @@ test "a chain in which every joint turns and slides spends most of its tolerance
 test "offsets are kept at the edges of a segment" {
   frame_count = each(0, 1, 2, 63, 64, 65, 66, 128, 129)
   waving = only_sliding(slide(1, 0.01, f => (f.sin(), 0.2, 0.1 * f), frame_count))
-  expect shrunk(waving, [rigs.tip(1, 0.001)]).sliding_joints().size == Int(frame_count > 0)
+  expect shrunk(waving, [tip(1, 0.001)]).sliding_joints().size == Int(frame_count > 0)
 }
 
-type Motions = List<rigs.Motion> where 1 <= it.size <= 8
+type Motions = List<Motion> where 1 <= it.size <= 8
 
 test "any rig holds when one of its joints slides far from its parent" (
   motions: Motions,
   seed: Int,
 ) {
   var rng = random.new(seed)
-  rig = rigs.random_rig(motions, 1 + rng.below(80), 1.0, edit rng).with_slides(1.0, edit rng)
+  rig = random_rig(motions, 1 + rng.below(80), 1.0, edit rng).with_slides(1.0, edit rng)
   var slides = rig.animation.slides.filter_map(given => given)
   if slides.is_empty() { return }
 

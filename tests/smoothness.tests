@@ -1,20 +1,17 @@
 // Slow motion mustn't pop. It's the likeliest to, since a joint that hardly moves is held still.
 
-import clipshrink { Animation, Clip, Joint, Marker, Rotation, Skeleton, shrink }
+import clipshrink { Animation, Clip, Marker, Rotation, shrink }
 import math { tau }
 import random
 import vectors { vec3 }
 import ./plain { angle_between, expect_faithful, largest_jump }
-import ./rigs { animate, turn, two_degrees }
+import ./rigs { animate, chain, degrees, turn, two_degrees }
 
 // No turn about y moves this marker.
 const on_axis = Marker { joint: 0, offset: vec3(0.0, -0.25, 0.0), tolerance: 0.001 }
 
-fn degrees(angle: F64) -> F64 { angle.to_radians() }
-
 fn lone_joint(frame_count: Size, rotation: fn(Int) -> Rotation) -> Animation {
-  skeleton = Skeleton.new([Joint { parent: none, offset: vec3(0.0, 0.0, 0.0) }])
-  animate(skeleton, frame_count, (_, frame) => rotation(frame))
+  animate(chain(1, 0.0), frame_count, (_, frame) => rotation(frame))
 }
 
 fn slow_turn() -> Animation {

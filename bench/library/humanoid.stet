@@ -6,6 +6,7 @@ import math { tau }
 import random { Rng }
 import vectors { Vec3, vec3 }
 import extra/space
+import ../../tests/rigs { random_vector }
 
 const tolerance = 0.001
 const planted_tolerance = 0.0001
@@ -124,5 +125,3 @@ fn Swing.at(self, stride: F64) -> Vec3<F64> {
   wave = vec3(angle.sin() + 0.2 * (2.0 * angle).sin(), (angle + 0.7).sin(), angle.cos())
   @rest + @size.times(wave) * (1.0 + 0.2 * (0.137 * angle).sin())
 }
-
-fn random_vector(edit rng: Rng) -> Vec3<F64> { vec3(rng.normal(), rng.normal(), rng.normal()) }

@@ -1,48 +1,10 @@
-// Skeletons, motions and markers for the tests.
+// Generated skeletons, motions and markers.
 
 import clipshrink { Animation, Joint, Marker, Offset, Plant, Rotation, Skeleton, Slide }
 import random { Rng }
 import vectors { Vec3, vec3 }
 import extra/space
-import ../src/track { Track }
-
-// A `max_angle` that's loose enough to let markers and plants decide the savings.
-pub const two_degrees: F64 = F64(2.0).to_radians()
-
-pub fn turn(x: F64, y: F64, z: F64) -> Rotation {
-  space.Quat.from_rotation_vector(vec3(x, y, z)).to_f32()
-}
-
-// Bones of length 1, each on the end of the one before.
-pub fn chain(joint_count: Size) -> Skeleton {
-  Skeleton.new(List.filled_by(joint_count, index => {
-    Joint { parent: if index > 0 { index - 1 } else { none }, offset: vec3(0.0, 1.0, 0.0) }
-  }))
-}
-
-pub fn tip(joint: Int, tolerance: F64) -> Marker {
-  Marker { joint, offset: vec3(0.0, 1.0, 0.0), tolerance }
-}
-
-// `rotation` is given a joint and a frame.
-pub fn animate(
-  skeleton: Skeleton,
-  frame_count: Size,
-  rotation: fn(Int, Int) -> Rotation,
-) -> Animation {
-  joint_count = skeleton.joints.size
-  Animation.new(
-    skeleton,
-    List.filled_by(frame_count * joint_count, at => rotation(at % joint_count, at / joint_count)),
-  )
-}
-
-// Returns a segment's bytes.
-pub fn packed(tracks: [Track]) -> List<u8> {
-  var bytes = List<u8>()
-  for joint_track in tracks { joint_track.write(edit bytes) }
-  bytes
-}
+import ./rigs { animate, origin, random_vector, with_slides }
 
 pub type Motion = still | trembling | swaying | spinning | snapping | pausing | scrambled
 
@@ -53,7 +15,7 @@ pub data Rig { animation: Animation, markers: List<Marker> }
 pub fn random_rig(motions: [Motion], frame_count: Size, scale: F64, edit rng: Rng) -> Rig {
   var places = List.filled_by(motions.size, index => index)
   rng.shuffle(edit places)
-  var joints = List.filled(motions.size, Joint { parent: none, offset: vec3(0.0, 0.0, 0.0) })
+  var joints = List.filled(motions.size, Joint { parent: none, offset: origin })
   for at, place in places {
     parent: Int? = if at == 0 or rng.chance(0.05) {
       none
@@ -85,7 +47,7 @@ pub fn Rig.with_slides(self, scale: F64, edit rng: Rng) -> Rig {
   }
 
   rng.shuffle(edit slides)
-  Rig { ..self, animation: Animation.new(@animation.skeleton, @animation.rotations, slides) }
+  Rig { ..self, animation: with_slides(@animation, slides) }
 }
 
 // Some of the parts don't change.
@@ -128,10 +90,8 @@ fn random_tolerance(scale: F64, edit rng: Rng) -> F64 {
   }
 }
 
-fn random_vector(edit rng: Rng) -> Vec3<F64> { vec3(rng.normal(), rng.normal(), rng.normal()) }
-
 fn random_offset(scale: F64, edit rng: Rng) -> Offset {
-  if rng.chance(0.1) { vec3(0.0, 0.0, 0.0) } else { (random_vector(edit rng) * scale).to_f32() }
+  if rng.chance(0.1) { origin } else { (random_vector(edit rng) * scale).to_f32() }
 }
 
 // How a joint leaves its rest, by turning or by sliding.
