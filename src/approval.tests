@@ -1,12 +1,9 @@
 import math { pi }
 import random
-import ../tests/random_rigs { Motion, random_rig }
+import ../tests/random_rigs { FrameCount, ManyMotions, random_rig }
 import ../tests/rigs { animate, chain, tip, turn }
 import ./marker { Plant }
 import ./search
-
-type Motions = List<Motion> where 1 <= it.size <= 20
-type FrameCount = Int where 0 <= it <= 140
 
 fn expect_exact(kept: Clip, animation: Animation) {
   for frame in 0..animation.frame_count {
@@ -26,7 +23,7 @@ test "a proposal is kept, unless it's out of bounds at even one frame" {
 }
 
 test "any rig can be kept exactly, with no tolerance at all" (
-  motions: Motions,
+  motions: ManyMotions,
   frame_count: FrameCount,
   seed: Int,
 ) {

@@ -1,7 +1,5 @@
 import random
-import ../tests/random_rigs { Motion, random_rig }
-
-type Motions = List<Motion> where 1 <= it.size <= 30
+import ../tests/random_rigs { ManyMotions, random_rig }
 
 fn is_below(skeleton: Skeleton, joint: Int, top: Int) -> Bool {
   joint == top
@@ -12,7 +10,10 @@ fn indexes_where(count: Size, passes: fn(Int) -> Bool) -> List<Int> {
   List.filled_by(count, index => index).filter(index => passes(index))
 }
 
-test "a joint's runs have just the joints and markers that it moves" (motions: Motions, seed: Int) {
+test "a joint's runs have just the joints and markers that it moves" (
+  motions: ManyMotions,
+  seed: Int,
+) {
   var rng = random.new(seed)
   rig = random_rig(motions, 0, 1.0, edit rng)
   skeleton = rig.animation.skeleton

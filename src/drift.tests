@@ -2,7 +2,7 @@ import clipshrink
 import random
 import vectors { vec3 }
 import ../tests/plain
-import ../tests/random_rigs { Motion, Rig, random_rig }
+import ../tests/random_rigs { Motions, Rig, random_rig }
 import ../tests/rigs { turn, two_degrees, with_slides }
 import ../tests/segments { packed }
 import ./geometry { Offset, Rotation }
@@ -122,8 +122,6 @@ fn two_takes(rig: Rig, edit rng: random.Rng) -> (Animation, Animation) {
   takes = [rig, rig.with_slides(1.0, edit rng), rig.with_slides(1.0, edit rng)]
   (takes[rng.below(2)].animation, takes[rng.below(3)].animation)
 }
-
-type Motions = List<Motion> where 1 <= it.size <= 8
 
 // The clip is shrunk with no markers, so that there are breaches to count.
 test "measuring frames side by side gives the plain version's very numbers" (

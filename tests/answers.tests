@@ -6,10 +6,10 @@ import random
 import vectors { vec3 }
 import ../bench/library/humanoid
 import ../demo/walker { walker }
-import ./looped_rigs { planted_trial, random_motions, random_trial }
+import ./looped_rigs { planted_trial, random_trial }
 import ./plain_loops { Trial }
 import ./planted_loops { gapped_walk, walk_markers }
-import ./random_rigs { Motion, random_rig }
+import ./random_rigs { random_motions, random_rig }
 import ./rigs { degrees, two_degrees }
 
 // Covers the saved bytes, the poses at frames and between them, and the measured drift.
@@ -39,7 +39,7 @@ test "whole characters get the answers that they always did" {
 test "so do rigs with every kind of motion" {
   var rng = random.new(1), total = u32(0)
   for _ in 0..40 {
-    motions = List.filled_by(1 + rng.below(8), _ => Motion.all[rng.below(Motion.all.size)])
+    motions = random_motions(edit rng)
     rig = random_rig(motions, 1 + rng.below(140), 1.0, edit rng)
     total = crc.crc32c(total, checksum(rig.animation, rig.markers).le_bytes())
   }
@@ -51,7 +51,7 @@ test "so do rigs with every kind of motion" {
 test "so do rigs that slide, with their offsets at frames and between them" {
   var rng = random.new(2), answers = List<u8>()
   for _ in 0..20 {
-    motions = List.filled_by(1 + rng.below(8), _ => Motion.all[rng.below(Motion.all.size)])
+    motions = random_motions(edit rng)
     rig = random_rig(motions, 1 + rng.below(140), 1.0, edit rng).with_slides(1.0, edit rng)
     answers.put_le32(checksum(rig.animation, rig.markers))
 

@@ -10,10 +10,8 @@ import extra/space
 import ../src/clip
 import ./plain { angle_between, expect_closed, expect_faithful }
 import ./plain_loops { Trial }
-import ./random_rigs { Motion, random_rig }
+import ./random_rigs { Motion, Motions, random_motions, random_rig }
 import ./rigs { turn, two_degrees }
-
-type Motions = List<Motion> where 1 <= it.size <= 8
 
 // Each joint ends about `gap` radians from where it began, with either sign. Each part of an offset
 // ends about `gap` of the rig's scale away, unless it's left to travel.
@@ -175,10 +173,6 @@ test "so is any rig that's planted at its ends, and is near its limits" (
 ) {
   var rng = random.new(seed)
   expect_a_loop_or_a_reason(planted_trial(motions, edit rng))
-}
-
-pub fn random_motions(edit rng: Rng) -> List<Motion> {
-  List.filled_by(1 + rng.below(8), _ => Motion.all[rng.below(Motion.all.size)])
 }
 
 // There's an x for each of these rigs that was closed when loops were first added.

@@ -16,7 +16,7 @@ import ../src/offset_track { OffsetTrack }
 import ../src/stored_offsets { StoredOffsets }
 import ../src/track { Track, segment_size }
 import ./plain_fit { Judge, Lever, spread_of }
-import ./random_rigs { Motion, random_rig }
+import ./random_rigs { FrameCount, Motions, random_rig }
 import ./rigs { two_degrees }
 import ./segments { packed }
 
@@ -167,9 +167,6 @@ fn Job.fitted(self, joint: Int, rotations: [Rotation], aims: [List<Aim>], ranks:
     max_sine: plain_fit.max_sine(@max_angle),
   })
 }
-
-type Motions = List<Motion> where 1 <= it.size <= 8
-type FrameCount = Int where 0 <= it <= 140
 
 test "any rig gets the plain search's very bytes" (
   motions: Motions,

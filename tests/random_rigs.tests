@@ -8,7 +8,18 @@ import ./rigs { animate, origin, random_vector, with_slides }
 
 pub type Motion = still | trembling | swaying | spinning | snapping | pausing | scrambled
 
+// A motion for each joint of a rig. Quick tests can afford more of them.
+pub type Motions = List<Motion> where 1 <= it.size <= 8
+pub type ManyMotions = List<Motion> where 1 <= it.size <= 30
+
+// That's up to three segments.
+pub type FrameCount = Int where 0 <= it <= 140
+
 pub data Rig { animation: Animation, markers: List<Marker> }
+
+pub fn random_motions(edit rng: Rng) -> List<Motion> {
+  List.filled_by(1 + rng.below(8), _ => Motion.all[rng.below(Motion.all.size)])
+}
 
 // A tree with a joint for each motion, listed in any order. Its bones are about `scale` long, and
 // its tolerances run from far below an F32's precision to more than a bone's length.

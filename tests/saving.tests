@@ -8,11 +8,9 @@ import ../src/offset_track { OffsetTrack, Scale }
 import ../src/seam { OffsetEnds }
 import ../src/stored_offsets { StoredOffsets }
 import ../src/track { Grid, Keys, Track, Width }
-import ./random_rigs { Motion, random_rig }
+import ./random_rigs { Motions, random_rig }
 import ./rigs { animate, chain, tip, turn, two_degrees }
 import ./segments { packed }
-
-type Motions = List<Motion> where 1 <= it.size <= 8
 
 // It has a constant joint, and tracks that are keyed, held and exact.
 fn sample_bytes() -> List<u8> {

@@ -5,11 +5,8 @@ import vectors { vec3 }
 import extra/space
 import ../src/search
 import ./plain { expect_faithful }
-import ./random_rigs { Motion, random_rig }
+import ./random_rigs { FrameCount, Motions, random_rig }
 import ./rigs { animate, chain, tip, turn, two_degrees }
-
-type Motions = List<Motion> where 1 <= it.size <= 8
-type FrameCount = Int where 0 <= it <= 140
 
 table Units   | scale: F64 {
   meters      | 1.0

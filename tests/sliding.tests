@@ -8,7 +8,7 @@ import vectors { vec3 }
 import ../demo/walker { walker }
 import ../src/search
 import ./plain { expect_faithful }
-import ./random_rigs { Motion, random_rig }
+import ./random_rigs { Motions, random_rig }
 import ./rigs { animate, chain, origin, tip, turn, with_slides }
 
 // Also expects that the clip keeps every rule, and that it's the search's and not the fallback.
@@ -214,8 +214,6 @@ test "offsets are kept at the edges of a segment" {
   waving = only_sliding(slide(1, 0.01, f => (f.sin(), 0.2, 0.1 * f), frame_count))
   expect shrunk(waving, [tip(1, 0.001)]).sliding_joints().size == Int(frame_count > 0)
 }
-
-type Motions = List<Motion> where 1 <= it.size <= 8
 
 test "any rig holds when one of its joints slides far from its parent" (
   motions: Motions,
