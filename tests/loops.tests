@@ -8,26 +8,9 @@ import crc
 import math { pi, tau }
 import vectors { vec3 }
 import ../demo/walker { walker }
-import ./plain { angle_between, expect_closed, expect_faithful }
+import ./plain { angle_between }
 import ./rigs { animate, chain, degrees, origin, turn, with_slides }
-
-// Also expects that the clip keeps every rule, and only differs from an open one at its ends.
-pub fn looped(
-  animation: Animation,
-  markers: [Marker] = [],
-  max_angle: F64 = default_max_angle,
-) -> Clip {
-  clip = Clip.from_bytes(shrink_loop(animation, markers, max_angle).to_bytes())
-  expect_faithful(clip, animation, markers, max_angle)
-  expect_closed(clip, animation)
-
-  open = shrink(animation, markers, max_angle)
-  for frame in 1..clip.frame_count - 1 {
-    expect clip.pose(frame) == open.pose(frame) and clip.offsets(frame) == open.offsets(frame)
-  }
-
-  clip
-}
+import ./checked { looped }
 
 // A chain of joints at the origin. `angle` is given a joint and a frame, and turns it about y.
 pub fn turning(

@@ -7,9 +7,10 @@ import clipshrink {
 import math { pi, tau }
 import vectors { Vec3, vec3 }
 import ../demo/walker { walker }
-import ./loops { hand, looped, sway, there_and_back, turning }
+import ./loops { hand, sway, there_and_back, turning }
 import ./plain { angle_between }
 import ./rigs { animate, degrees, turn, two_degrees, with_slides }
+import ./checked { looped }
 
 // The frames on both sides of the seam, in the order that they're played.
 const coming_round = [99, 100, 0, 1]

@@ -1,12 +1,11 @@
-import clipshrink { Animation, Clip, Joint, Marker, Plant, Skeleton, default_max_angle }
+import clipshrink { Animation, Joint, Marker, Plant, Skeleton, default_max_angle, shrink }
 import math { pi }
 import random
 import vectors { vec3 }
 import extra/space
-import ../src/search
-import ./plain { expect_faithful }
 import ./random_rigs { FrameCount, Motions, random_rig }
 import ./rigs { animate, chain, tip, turn, two_degrees }
+import ./checked { shrunk }
 
 table Units   | scale: F64 {
   meters      | 1.0
@@ -24,13 +23,6 @@ table Strictness | max_angle: F64 {
   off            | pi
 }
 
-// A clip that saves nothing keeps every rule, so this also expects that the search's was approved.
-fn shrink(animation: Animation, markers: [Marker], max_angle: F64 = default_max_angle) -> Clip {
-  clip = clipshrink.shrink(animation, markers, max_angle)
-  expect clip.to_bytes() == search.shrunk_clip(animation, markers, max_angle).to_bytes()
-  clip
-}
-
 test "every marker of any rig stays within its tolerance" (
   motions: Motions,
   frame_count: FrameCount,
@@ -40,8 +32,7 @@ test "every marker of any rig stays within its tolerance" (
 ) {
   var rng = random.new(seed)
   rig = random_rig(motions, frame_count, units.scale, edit rng)
-  clip = shrink(rig.animation, rig.markers, strictness.max_angle)
-  expect_faithful(clip, rig.animation, rig.markers, strictness.max_angle)
+  _ = shrunk(rig.animation, rig.markers, strictness.max_angle)
 }
 
 test "so does every marker and offset of a rig that slides" (
@@ -53,20 +44,19 @@ test "so does every marker and offset of a rig that slides" (
 ) {
   var rng = random.new(seed)
   rig = random_rig(motions, frame_count, units.scale, edit rng).with_slides(units.scale, edit rng)
-  clip = Clip.from_bytes(shrink(rig.animation, rig.markers, strictness.max_angle).to_bytes())
-  expect_faithful(clip, rig.animation, rig.markers, strictness.max_angle)
+  _ = shrunk(rig.animation, rig.markers, strictness.max_angle)
 }
 
 test "the frame count is kept at the edges of a segment" {
   frame_count = each(0, 1, 2, 63, 64, 65, 66, 128, 129)
   waving =
     animate(chain(2), frame_count, (joint, frame) => turn(F64(frame + joint).sin(), 0.2, 0.0))
-  expect_faithful(shrink(waving, [tip(1, 0.01)], two_degrees), waving, [tip(1, 0.01)], two_degrees)
+  _ = shrunk(waving, [tip(1, 0.01)], two_degrees)
 }
 
 test "a tolerance of 0 gives back the very same rotations" {
   waving = animate(chain(3), 70, (joint, frame) => turn(F64(frame * joint).sin(), 0.2, 0.0))
-  clip = shrink(waving, [tip(2, 0.0)], two_degrees)
+  clip = shrunk(waving, [tip(2, 0.0)], two_degrees)
   for frame in 0..70 { expect clip.pose(frame) == waving.pose(frame) }
 }
 
@@ -75,7 +65,7 @@ test "arguments that make no sense are refused" {
   expect shrink(still, [tip(2, 0.1)]) fails :unknown_marker_joint(0)
   expect shrink(still, [], each(-0.1, F64.nan())) fails :bad_max_angle
 
-  clip = shrink(still, [])
+  clip = shrunk(still, [])
   other = animate(chain(each(2, 3)), each(2, 3), (_, _) => turn(0.0, 0.0, 0.0))
   if other.frame_count == 3 and other.skeleton.joints.size == 2 {
     expect clipshrink.measure(clip, other, [tip(1, 0.1)]).distances == [0.0]
@@ -96,17 +86,16 @@ fn fork() -> Animation {
 
 test "a saving on a parent is rejected for the sake of any one descendant" {
   (near, far) = (tip(1, 0.01), tip(3, 0.001))
-  for_near = shrink(fork(), [near], two_degrees)
+  for_near = shrunk(fork(), [near], two_degrees)
   expect clipshrink.measure(for_near, fork(), [far]).distances[0] > 0.01
 
   markers = each([near, far], [far, near])
-  expect_faithful(shrink(fork(), markers, two_degrees), fork(), markers, two_degrees)
+  _ = shrunk(fork(), markers, two_degrees)
 }
 
 test "a plant is obeyed, and only costs precision near its own frames" {
   foot = Marker { ..tip(3, 0.01), plants: [Plant { start: 50, end: 80, tolerance: 0.0001 }] }
-  clip = shrink(fork(), [foot], two_degrees)
-  expect_faithful(clip, fork(), [foot], two_degrees)
+  clip = shrunk(fork(), [foot], two_degrees)
 
   later = Marker { ..tip(3, 1.0), plants: [Plant { start: 80, end: 128, tolerance: 0.005 }] }
   expect clipshrink.measure(clip, fork(), [later]).breach_count > 0
@@ -115,7 +104,7 @@ test "a plant is obeyed, and only costs precision near its own frames" {
 test "a plant that covers no frames doesn't keep a tremble from being frozen" {
   trembling = animate(chain(2), 200, (_, frame) => turn(1e-5 * F64(frame).sin(), 0.0, 0.0))
   foot = Marker { ..tip(1, 0.01), plants: [Plant { start: 5, end: 5, tolerance: 0.0 }] }
-  expect shrink(trembling, [foot], two_degrees).constant_count() == 2
+  expect shrunk(trembling, [foot], two_degrees).constant_count() == 2
 }
 
 // Gives each frame the same tolerance as before, by a plant of its own, and adds some that change
@@ -141,8 +130,8 @@ test "a clip depends on each frame's tolerance, and not on how the plants spell 
   var rng = random.new(seed)
   rig = random_rig(motions, frame_count, 1.0, edit rng)
   others = rig.markers.map(marker => respelled(marker, frame_count, edit rng))
-  expect shrink(rig.animation, others, two_degrees).to_bytes()
-    == shrink(rig.animation, rig.markers, two_degrees).to_bytes()
+  expect shrunk(rig.animation, others, two_degrees).to_bytes()
+    == shrunk(rig.animation, rig.markers, two_degrees).to_bytes()
 }
 
 test "a long chain spends most of its tolerance, and no more" {
@@ -151,15 +140,14 @@ test "a long chain spends most of its tolerance, and no more" {
     turn(0.1 * phase.sin(), 0.05 * (0.6 * phase).cos(), 0.1 * (1.3 * phase).sin())
   })
 
-  clip = shrink(tail, [tip(39, 0.01)], two_degrees)
-  expect_faithful(clip, tail, [tip(39, 0.01)], two_degrees)
+  clip = shrunk(tail, [tip(39, 0.01)], two_degrees)
   expect clipshrink.measure(clip, tail, [tip(39, 0.01)]).distances[0] > 0.009
 }
 
 test "a joint that no marker sees keeps its motion, unless the angle is turned off" {
-  expect_faithful(shrink(fork(), []), fork(), [])
+  _ = shrunk(fork(), [])
 
-  frozen = shrink(fork(), [], pi)
+  frozen = shrunk(fork(), [], pi)
   expect frozen.pose(30) == frozen.pose(95)
 }
 
@@ -176,7 +164,7 @@ test "bones of wildly different lengths stay in bounds" {
     (joint, frame) => turn((0.1 * F64(frame + joint)).sin(), 0.2, 0.0),
   )
   markers = [tip(1, each(5e-324, 1e-3, 1e300))]
-  expect_faithful(shrink(waving, markers, two_degrees), waving, markers, two_degrees)
+  _ = shrunk(waving, markers, two_degrees)
 }
 
 test "a joint that makes half turns from frame to frame stays in bounds" {
@@ -188,7 +176,7 @@ test "a joint that makes half turns from frame to frame stays in bounds" {
 
   markers = [tip(0, each(0.001, 1.5, F64.infinity()))]
   max_angle = each(0.01, 3.14, pi)
-  expect_faithful(shrink(flipping, markers, max_angle), flipping, markers, max_angle)
+  _ = shrunk(flipping, markers, max_angle)
 }
 
 // The short bone's length is lost in rounding when it's added to the long one's.
@@ -196,7 +184,7 @@ test "a tremble at the end of a vast bone isn't taken to move nothing" {
   far = Skeleton.new([Joint { parent: none, offset: vec3(1e30, 0.0, 0.0) }])
   trembling = animate(far, 20, (_, frame) => turn(0.01 * F64(frame).sin(), 0.0, 0.0))
   markers = [tip(0, 0.001)]
-  expect_faithful(shrink(trembling, markers, two_degrees), trembling, markers, two_degrees)
+  _ = shrunk(trembling, markers, two_degrees)
 }
 
 test "a refusal says what's wrong, and where" {

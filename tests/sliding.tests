@@ -6,20 +6,10 @@ import math { tau }
 import random
 import vectors { vec3 }
 import ../demo/walker { walker }
-import ../src/search
-import ./plain { expect_faithful }
+import ./plain
 import ./random_rigs { Motions, random_rig }
 import ./rigs { animate, chain, origin, tip, turn, with_slides }
-
-// Also expects that the clip keeps every rule, and that it's the search's and not the fallback.
-fn shrunk(animation: Animation, markers: [Marker] = []) -> Clip {
-  bytes = clipshrink.shrink(animation, markers).to_bytes()
-  expect bytes == search.shrunk_clip(animation, markers, clipshrink.default_max_angle).to_bytes()
-
-  clip = Clip.from_bytes(bytes)
-  expect_faithful(clip, animation, markers)
-  clip
-}
+import ./checked { shrunk }
 
 fn slide(
   joint: Int,
