@@ -1,6 +1,6 @@
 import vectors { vec3 }
 import extra/space
-import ../tests/rigs { chain }
+import ../tests/helpers/rigs { chain }
 
 fn quat(x: F32, y: F32, z: F32, w: F32) -> Rotation { space.Quat { parts: [x, y, z, w] } }
 

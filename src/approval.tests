@@ -1,7 +1,7 @@
 import math { pi }
 import random
-import ../tests/random_rigs { FrameCount, ManyMotions, random_rig }
-import ../tests/rigs { animate, chain, tip, turn }
+import ../tests/helpers/random_rigs { FrameCount, ManyMotions, random_rig }
+import ../tests/helpers/rigs { animate, chain, tip, turn }
 import ./marker { Plant }
 import ./search
 

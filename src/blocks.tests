@@ -1,6 +1,6 @@
 import random { Rng }
+import ../tests/helpers/rigs { random_vector }
 import ./track { Grid, Keys, Track, Width }
-import ../tests/rigs { random_vector }
 
 type TrackTotal = Int where 1 <= it <= 80
 type FrameCount = Int where 1 <= it <= 140

@@ -1,5 +1,5 @@
 import random
-import ../tests/random_rigs { ManyMotions, random_rig }
+import ../tests/helpers/random_rigs { ManyMotions, random_rig }
 
 fn is_below(skeleton: Skeleton, joint: Int, top: Int) -> Bool {
   joint == top

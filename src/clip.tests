@@ -1,6 +1,6 @@
 import vectors { vec3 }
-import ../tests/rigs { chain, turn }
-import ../tests/segments { packed }
+import ../tests/helpers/rigs { chain, turn }
+import ../tests/helpers/segments { packed }
 import ./offset_track { OffsetTrack }
 import ./track { Track }
 

@@ -1,7 +1,7 @@
 import vectors { vec3 }
+import ../tests/helpers/rigs { animate, chain, tip, turn, with_slides }
 import ./marker { Plant }
 import ./slide { Slide }
-import ../tests/rigs { animate, chain, tip, turn, with_slides }
 
 // A chain of bones of length 1, in which each joint shakes to either side by its angle.
 fn shaking_chain(angles: [F64]) -> Animation {

@@ -1,10 +1,10 @@
 import clipshrink
 import random
 import vectors { vec3 }
+import ../tests/helpers/random_rigs { Motions, Rig, random_rig }
+import ../tests/helpers/rigs { turn, two_degrees, with_slides }
+import ../tests/helpers/segments { packed }
 import ../tests/plain
-import ../tests/random_rigs { Motions, Rig, random_rig }
-import ../tests/rigs { turn, two_degrees, with_slides }
-import ../tests/segments { packed }
 import ./geometry { Offset, Rotation }
 import ./marker { Plant }
 import ./skeleton { Joint, Skeleton }

@@ -1,5 +1,5 @@
 import random { Rng }
-import ../tests/rigs { random_vector }
+import ../tests/helpers/rigs { random_vector }
 
 fn random_placement(edit rng: Rng) -> Placement {
   turn = space.Quat.from_rotation_vector(random_vector(edit rng))

@@ -1,7 +1,7 @@
 import random
 import extra/space
+import ../tests/helpers/rigs { random_vector }
 import ./geometry { Point }
-import ../tests/rigs { random_vector }
 
 // One marker at one frame.
 type Sight { arm: Point, drift: Point = vec3(0.0, 0.0, 0.0), limit: F64 }

@@ -1,7 +1,7 @@
 import random
 import vectors { vec3 }
+import ../tests/helpers/random_rigs { Motion, random_offsets }
 import ../tests/plain
-import ../tests/random_rigs { Motion, random_offsets }
 import ./series { FrameCount }
 
 fn size_of(offsets: [Offset], room: F64) -> Int {

@@ -1,6 +1,6 @@
 import math { pi }
 import random { Rng }
-import ../tests/rigs { random_vector }
+import ../tests/helpers/rigs { random_vector }
 import ./curve { Rounded }
 import ./thin { Draft }
 import ./wide

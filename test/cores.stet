@@ -5,7 +5,7 @@ import cores
 import io
 import vectors { vec3 }
 import ../bench/library/humanoid
-import ../tests/rigs { two_degrees }
+import ../tests/helpers/rigs { two_degrees }
 
 data Differs { frame_count: Int, core_count: Int }
 

@@ -4,7 +4,7 @@ import clipshrink { Animation, Clip, Joint, Marker, Plant, Skeleton, Slide }
 import cores
 import unix
 import vectors { vec3 }
-import ../tests/rigs { animate, chain, tip, turn, two_degrees, with_slides }
+import ../tests/helpers/rigs { animate, chain, tip, turn, two_degrees, with_slides }
 
 // The ways in which an input can be large. Links are joints in one chain. Looped links are
 // closed above a plant, which keeps them from meeting halfway.

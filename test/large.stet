@@ -3,7 +3,7 @@
 import clipshrink { Animation, Clip, Marker, Rotation, Slide }
 import vectors { vec3 }
 import ../demo/walker
-import ../tests/rigs { animate, chain, tip, turn, two_degrees, with_slides }
+import ../tests/helpers/rigs { animate, chain, tip, turn, two_degrees, with_slides }
 
 data TooLarge { ratio: F64 }
 data StillOpen {}

@@ -3,14 +3,13 @@
 import clipshrink { Animation, Clip, Marker, Skeleton, shrink, shrink_loop }
 import crc
 import random
-import vectors { vec3 }
 import ../bench/library/humanoid
 import ../demo/walker { walker }
-import ./looped_rigs { planted_trial, random_trial }
+import ./helpers/loop_rigs { walk_markers, walk_with_two_gaps }
+import ./helpers/random_loops { planted_trial, random_trial }
+import ./helpers/random_rigs { random_motions, random_rig }
+import ./helpers/rigs { two_degrees }
 import ./plain_loops { Trial }
-import ./planted_loops { gapped_walk, walk_markers }
-import ./random_rigs { random_motions, random_rig }
-import ./rigs { degrees, two_degrees }
 
 // Covers the saved bytes, the poses at frames and between them, and the measured drift.
 fn checksum(animation: Animation, markers: [Marker]) -> u32 {
@@ -69,8 +68,7 @@ test "so do rigs that slide, with their offsets at frames and between them" {
 }
 
 test "a looped walk with a planted foot has its pinned bytes" {
-  walk = gapped_walk([(0, vec3(0.0008, 0.0, 0.0)), (13, vec3(0.0, 0.0, degrees(0.4)))])
-  bytes = shrink_loop(walk, walk_markers()).to_bytes()
+  bytes = shrink_loop(walk_with_two_gaps(), walk_markers()).to_bytes()
   expect bytes.size == 6609 and crc.crc32c(0, bytes) == 3_851_823_900
 }
 

@@ -1,44 +1,17 @@
 // Whole clips that are shrunk as loops. Each is saved and loaded before it's sampled.
 
 import clipshrink {
-  Animation, Clip, Joint, Marker, Plant, Problem, Rotation, Skeleton, Slide, default_max_angle,
-  shrink, shrink_loop,
+  Animation, Clip, Joint, Marker, Plant, Problem, Rotation, Skeleton, default_max_angle, shrink,
+  shrink_loop,
 }
 import crc
 import math { pi, tau }
 import vectors { vec3 }
 import ../demo/walker { walker }
+import ./helpers/checked { looped }
+import ./helpers/loop_rigs { hand, sliding_root, sway, swaying, there_and_back, turning }
+import ./helpers/rigs { animate, chain, degrees, origin, turn }
 import ./plain { angle_between }
-import ./rigs { animate, chain, degrees, origin, turn, with_slides }
-import ./checked { looped }
-
-// A chain of joints at the origin. `angle` is given a joint and a frame, and turns it about y.
-pub fn turning(
-  joint_count: Size,
-  angle: fn(Int, F64) -> F64,
-  frame_count: Size = 101,
-) -> Animation {
-  animate(chain(joint_count, 0.0), frame_count, (joint, f) => turn(0.0, angle(joint, F64(f)), 0.0))
-}
-
-pub fn sway(f: F64) -> F64 { 0.5 * (tau * (f % 100.0) / 100.0 + 1.0).sin() }
-
-// A root that sways, and ends this far from where it began.
-fn swaying(gap: F64) -> Animation { turning(1, (_, f) => sway(f) + gap * f / 100.0) }
-
-pub fn hand(tolerance: F64 = 0.005) -> Marker {
-  Marker { joint: 0, offset: vec3(1.0, 0.0, 0.0), tolerance }
-}
-
-// A root that doesn't turn.
-fn sliding(limit: F64, offset_at: fn(F64) -> (F64, F64, F64)) -> Animation {
-  offsets = List.filled_by(101, frame => {
-    (x, y, z) = offset_at(F64(frame))
-    vec3(x, y, z).to_f32()
-  })
-
-  with_slides(turning(1, (_, _) => 0.0), [Slide { joint: 0, offsets, limit }])
-}
 
 fn root_at(clip: Clip, time: F64) -> Rotation {
   var pose = clip.pose(0)
@@ -62,11 +35,6 @@ test "a whole turn is closed, though its quaternion ends as its negative" {
 
 test "ends that differ a little are closed" { _ = looped(swaying(0.0001), [hand()]) }
 
-pub fn there_and_back(animation: Animation) -> Animation {
-  last = animation.frame_count - 1
-  animate(animation.skeleton, last + 1, (joint, f) => animation.pose(min(f, last - f))[joint])
-}
-
 test "the walker goes there and back, for a few more bytes" {
   walk = walker(101)
   cycle = there_and_back(walk.animation)
@@ -76,7 +44,7 @@ test "the walker goes there and back, for a few more bytes" {
 }
 
 test "hips bob in a loop while they move forward" {
-  hips = sliding(0.001, f => {
+  hips = sliding_root(0.001, f => {
     (0.03 * (tau * f / 100.0).sin(), 0.95 + 0.02 * (tau * f / 50.0 + 1.0).sin(), 0.02 * f)
   })
 
@@ -113,7 +81,7 @@ test "the lowest joint that's over 5 degrees is named, ahead of any other reason
 
 // A root whose x rises to 1000 and comes back to this.
 fn returning(end: F64, limit: F64) -> Animation {
-  sliding(limit, f => (if f == 100.0 { end } else { 20.0 * min(f, 100.0 - f) }, 0.0, 0.0))
+  sliding_root(limit, f => (if f == 100.0 { end } else { 20.0 * min(f, 100.0 - f) }, 0.0, 0.0))
 }
 
 test "ends meet while each can come halfway, and otherwise the limit is named" {
@@ -131,8 +99,10 @@ test "ends meet while each can come halfway, and otherwise the limit is named" {
 // No F32 is between these ends, so neither can come halfway.
 test "a joint that only rounding keeps from meeting is named, and not a marker" {
   gap = 1.0 / 1024.0
-  hips =
-    sliding(0.6 * gap, f => (10_000.0 + if f == 100.0 { gap } else { min(f, 100.0 - f) }, 0.0, 0.0))
+  hips = sliding_root(
+    0.6 * gap,
+    f => (10_000.0 + if f == 100.0 { gap } else { min(f, 100.0 - f) }, 0.0, 0.0),
+  )
   expect shrink_loop(hips, []) fails :loop_breaks_slide_limit(0)
   expect shrink_loop(hips, [hand(1.0)]) fails :loop_breaks_slide_limit(0)
 }

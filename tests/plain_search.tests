@@ -15,10 +15,10 @@ import ../src/offset_fit
 import ../src/offset_track { OffsetTrack }
 import ../src/stored_offsets { StoredOffsets }
 import ../src/track { Track, segment_size }
+import ./helpers/random_rigs { FrameCount, Motions, random_rig }
+import ./helpers/rigs { two_degrees }
+import ./helpers/segments { packed }
 import ./plain_fit { Judge, Lever, spread_of }
-import ./random_rigs { FrameCount, Motions, random_rig }
-import ./rigs { two_degrees }
-import ./segments { packed }
 
 type Job {
   animation: read Animation,

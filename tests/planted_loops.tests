@@ -5,12 +5,13 @@ import clipshrink {
   shrink_loop,
 }
 import math { pi, tau }
-import vectors { Vec3, vec3 }
-import ../demo/walker { walker }
-import ./loops { hand, sway, there_and_back, turning }
+import vectors { vec3 }
+import ./helpers/checked { looped }
+import ./helpers/loop_rigs {
+  gapped, gapped_walk, hand, sway, turning, walk_markers, walk_with_two_gaps,
+}
+import ./helpers/rigs { animate, degrees, turn, two_degrees, with_slides }
 import ./plain { angle_between }
-import ./rigs { animate, degrees, turn, two_degrees, with_slides }
-import ./checked { looped }
 
 // The frames on both sides of the seam, in the order that they're played.
 const coming_round = [99, 100, 0, 1]
@@ -34,28 +35,6 @@ fn swing(starts: [F64], f: F64) -> F64 { 0.4 * (pi * progress(starts, f)).sin() 
 // A root that repeats exactly, and a child that only turns in its swings.
 fn resting_pair(starts: [F64]) -> Animation {
   turning(2, (joint, f) => if joint == 0 { sway(f) } else { swing(starts, f) })
-}
-
-// A chain whose joints each end their own gap from where they began.
-fn gapped(gaps: [F64]) -> Animation {
-  turning(gaps.size, (joint, f) => 0.5 * (tau * f / 100.0).sin() + gaps[joint] * f / 100.0)
-}
-
-// The walker, there and back. Each gap is a joint, and how much further it has turned by the end.
-pub fn gapped_walk(gaps: [(Int, Vec3<F64>)]) -> Animation {
-  cycle = there_and_back(walker(101).animation)
-  animate(cycle.skeleton, 101, (joint, f) => {
-    some((_, gap)) = gaps.first_where(own => own.0 == joint) else return cycle.pose(f)[joint]
-    further = gap * (F64(f) / 100.0)
-    cycle.pose(f)[joint].times(turn(further.x, further.y, further.z))
-  })
-}
-
-// The left foot is planted at the first frame, and neither is at the last.
-pub fn walk_markers() -> List<Marker> {
-  walker(101).markers.map(marker => {
-    Marker { ..marker, plants: marker.plants.filter(plant => plant.start < 99) }
-  })
 }
 
 fn step(clip: Clip, joint: Int, from: Int, to: Int) -> F64 {
@@ -132,8 +111,7 @@ test "a joint stays with its plant far from the origin" {
 }
 
 test "the hips can stay with a planted foot while a wrist comes halfway" {
-  walk = gapped_walk([(0, vec3(0.0008, 0.0, 0.0)), (13, vec3(0.0, 0.0, degrees(0.4)))])
-  _ = looped(walk, walk_markers())
+  _ = looped(walk_with_two_gaps(), walk_markers())
 }
 
 test "a root can stay with its plant while its child comes halfway" {

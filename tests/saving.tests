@@ -8,9 +8,9 @@ import ../src/offset_track { OffsetTrack, Scale }
 import ../src/seam { OffsetEnds }
 import ../src/stored_offsets { StoredOffsets }
 import ../src/track { Grid, Keys, Track, Width }
-import ./random_rigs { Motions, random_rig }
-import ./rigs { animate, chain, tip, turn, two_degrees }
-import ./segments { packed }
+import ./helpers/random_rigs { Motions, random_rig }
+import ./helpers/rigs { animate, chain, tip, turn, two_degrees }
+import ./helpers/segments { packed }
 
 // It has a constant joint, and tracks that are keyed, held and exact.
 fn sample_bytes() -> List<u8> {

@@ -3,9 +3,9 @@ import math { pi }
 import random
 import vectors { vec3 }
 import extra/space
-import ./random_rigs { FrameCount, Motions, random_rig }
-import ./rigs { animate, chain, tip, turn, two_degrees }
-import ./checked { shrunk }
+import ./helpers/checked { shrunk }
+import ./helpers/random_rigs { FrameCount, Motions, random_rig }
+import ./helpers/rigs { animate, chain, tip, turn, two_degrees }
 
 table Units   | scale: F64 {
   meters      | 1.0

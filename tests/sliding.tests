@@ -1,43 +1,22 @@
 // Whole clips whose joints slide. Each is saved and loaded before it's sampled.
 
-import clipshrink { Animation, Clip, Joint, JointAtFrame, Marker, Offset, Problem, Skeleton, Slide }
+import clipshrink { Animation, Clip, JointAtFrame, Offset, Problem, Slide }
 import crc
 import math { tau }
 import random
 import vectors { vec3 }
 import ../demo/walker { walker }
+import ./helpers/checked { shrunk }
+import ./helpers/random_rigs { Motions, random_rig }
+import ./helpers/rigs { animate, chain, origin, tip, turn, with_slides }
+import ./helpers/slide_rigs { boom, extension, on_joint, only_sliding, slide }
 import ./plain
-import ./random_rigs { Motions, random_rig }
-import ./rigs { animate, chain, origin, tip, turn, with_slides }
-import ./checked { shrunk }
-
-fn slide(
-  joint: Int,
-  limit: F64,
-  offset_at: fn(F64) -> (F64, F64, F64),
-  frame_count: Size = 600,
-) -> Slide {
-  offsets = List.filled_by(frame_count, frame => {
-    (x, y, z) = offset_at(F64(frame))
-    vec3(x, y, z).to_f32()
-  })
-
-  Slide { joint, offsets, limit }
-}
-
-// A chain of joints that don't turn, and ends at the one that slides.
-fn only_sliding(given: Slide) -> Animation {
-  still = animate(chain(given.joint + 1, 0.0), given.offsets.size, (_, _) => turn(0.0, 0.0, 0.0))
-  with_slides(still, [given])
-}
 
 fn root_offset_at(clip: Clip, time: F64) -> Offset {
   var offsets = clip.offsets(0)
   clip.sample_offsets_between(time, edit offsets)
   offsets[0]
 }
-
-fn on_joint(joint: Int, tolerance: F64) -> Marker { Marker { joint, offset: origin, tolerance } }
 
 test "a root that travels stays on its line, in a ninth of the space" {
   clip = shrunk(only_sliding(slide(0, 0.001, f => (0.0, 0.0, 0.02 * f))))
@@ -47,21 +26,6 @@ test "a root that travels stays on its line, in a ninth of the space" {
   between = root_offset_at(clip, 100.25)
   expect between.z.is_near(2.005, 0.0011) and between.xy() == origin.xy()
 }
-
-fn boom(slides: List<Slide>) -> Animation {
-  joints = [
-    Joint { parent: none, offset: origin },
-    Joint { parent: 0, offset: vec3(0.1, 0.0, 0.0) },
-  ]
-  with_slides(
-    animate(Skeleton.new(joints), 600, (joint, frame) => {
-      turn(0.0, if joint == 0 { 0.5 * (F64(frame) / 10.0).sin() } else { 0.0 }, 0.0)
-    }),
-    slides,
-  )
-}
-
-fn extension() -> Slide { slide(1, 0.01, f => (0.1 + 0.005 * f, 0.0, 0.0)) }
 
 test "the tip of a boom that extends is held to its tolerance" {
   hook = on_joint(1, 0.001)

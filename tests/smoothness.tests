@@ -4,8 +4,8 @@ import clipshrink { Animation, Clip, Marker, Rotation, shrink }
 import math { tau }
 import random
 import vectors { vec3 }
+import ./helpers/rigs { animate, chain, degrees, turn, two_degrees }
 import ./plain { angle_between, expect_faithful, largest_jump }
-import ./rigs { animate, chain, degrees, turn, two_degrees }
 
 // No turn about y moves this marker.
 const on_axis = Marker { joint: 0, offset: vec3(0.0, -0.25, 0.0), tolerance: 0.001 }

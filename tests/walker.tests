@@ -1,7 +1,7 @@
 import clipshrink { Marker, shrink }
 import ../demo/walker { walker }
+import ./helpers/rigs { two_degrees }
 import ./plain { expect_faithful }
-import ./rigs { two_degrees }
 
 // A search that saved nothing would keep every rule, so this also holds it to a size.
 test "a whole character stays in bounds, in under a sixteenth of the space" {

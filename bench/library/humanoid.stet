@@ -6,7 +6,7 @@ import math { tau }
 import random { Rng }
 import vectors { Vec3, vec3 }
 import extra/space
-import ../../tests/rigs { random_vector }
+import ../../tests/helpers/rigs { random_vector }
 
 const tolerance = 0.001
 const planted_tolerance = 0.0001

@@ -2,8 +2,8 @@
 // clip is saved and loaded before it's sampled.
 
 import clipshrink { Animation, Clip, Marker, default_max_angle, shrink, shrink_loop }
-import ../src/search
-import ./plain { expect_closed, expect_faithful }
+import ../../src/search
+import ../plain { expect_closed, expect_faithful }
 
 // Expects that the clip keeps every rule. So would the fallback that saves nothing, so this also
 // expects that it's the search's own clip.
