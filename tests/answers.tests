@@ -1,11 +1,15 @@
-// Tuning mustn't change any answer. These checksums came from the package as it was first built.
+// Pinned answers: the very bytes, poses and refusals that some fixed inputs get. Tuning and tidying
+// mustn't change any of them, and a saved file has to go on loading with the same poses.
 
 import clipshrink { Animation, Clip, Marker, Skeleton, shrink, shrink_loop }
 import crc
+import math { pi }
 import random
 import ../bench/library/humanoid
 import ../demo/walker { walker }
-import ./helpers/loop_rigs { walk_markers, walk_with_two_gaps }
+import ./helpers/loop_rigs {
+  hand, swaying, there_and_back, turning, walk_markers, walk_with_two_gaps,
+}
 import ./helpers/random_loops { planted_trial, random_trial }
 import ./helpers/random_rigs { random_motions, random_rig }
 import ./helpers/rigs { two_degrees }
@@ -26,7 +30,7 @@ fn checksum(animation: Animation, markers: [Marker]) -> u32 {
   crc.crc32c(0, answers)
 }
 
-test "whole characters get the answers that they always did" {
+test "whole characters have their pinned bytes, poses and drift" {
   walk = walker(150)
   expect checksum(walk.animation, walk.markers) == 1_800_479_704
 
@@ -35,7 +39,13 @@ test "whole characters get the answers that they always did" {
   expect checksum(animation, capture.markers) == 1_147_336_118
 }
 
-test "so do rigs with every kind of motion" {
+test "the demo's walker has its pinned bytes at the default angle" {
+  walk = walker(600)
+  bytes = shrink(walk.animation, walk.markers).to_bytes()
+  expect bytes.size == 29_238 and crc.crc32c(0, bytes) == 2_325_965_375
+}
+
+test "rigs with every kind of motion have their pinned bytes, poses and drift" {
   var rng = random.new(1), total = u32(0)
   for _ in 0..40 {
     motions = random_motions(edit rng)
@@ -46,8 +56,7 @@ test "so do rigs with every kind of motion" {
   expect total == 1_839_888_414
 }
 
-// This one came from the package as it was before there were loops.
-test "so do rigs that slide, with their offsets at frames and between them" {
+test "rigs that slide have their pinned bytes, poses, offsets and drift" {
   var rng = random.new(2), answers = List<u8>()
   for _ in 0..20 {
     motions = random_motions(edit rng)
@@ -65,6 +74,20 @@ test "so do rigs that slide, with their offsets at frames and between them" {
   }
 
   expect crc.crc32c(0, answers) == 1_406_535_030
+}
+
+test "cycles that aren't shrunk as loops have their pinned sizes" {
+  expect shrink(swaying(0.0), [hand()]).to_bytes().size == 84
+
+  walk = walker(101)
+  markers = walk.markers.map(marker => Marker { ..marker, plants: [] })
+  expect shrink(there_and_back(walk.animation), markers).to_bytes().size == 5225
+}
+
+test "a steady turn that no limit minds has its pinned bytes" {
+  drifting = turning(2, (joint, f) => if joint == 1 { 0.005 * f } else { 0.0 })
+  bytes = shrink(drifting, [], pi).to_bytes()
+  expect bytes.size == 71 and crc.crc32c(0, bytes) == 1_337_782_857
 }
 
 test "a looped walk with a planted foot has its pinned bytes" {
@@ -111,4 +134,22 @@ test "generated loops that are planted at their ends have their pinned bytes or 
   }
 
   expect total == 2_359_497_772
+}
+
+// There's an x for each of these rigs that has to close. The others may.
+test "the generated loops that are pinned as closing are closed" {
+  marks = [
+    "..xxxx..xxxxxx.x.x.x.xx...xx....xxx..xxxx.x.xx...xxxx.x..xxxxx.x......x..x...xxxx.x.xxxx.x",
+    "x...xx....x...xxxxxxxxxx.xxxxxxxx..x.x.....x.x.xx....xx...x.xxx.xxx.x.xx.xx....x.xxxxx...x",
+    "x.x.x..xx..x.xx..x.xx.x..xx.xx.x....xxxx.....x.x..x.....x.x..x.x.x.xxxx..x.xxxx.....xxx..x",
+    "xxxxxxxx.xxx.xx.....xxxxxxx...xxx..x..x.xx.x...x.xx..xxx.x...xxx.x.....xx....xx.xxx.x...x.",
+  ].join("")
+
+  var rng = random.new(3)
+  for mark in marks.bytes {
+    trial = planted_trial(random_motions(edit rng), edit rng)
+    if mark == 'x' {
+      expect shrink_loop(trial.animation, trial.markers, trial.max_angle) succeeds
+    }
+  }
 }

@@ -5,7 +5,7 @@ import random
 import vectors { vec3 }
 import ../src/clip
 import ./helpers/random_loops { planted_trial, random_trial }
-import ./helpers/random_rigs { Motions, random_motions }
+import ./helpers/random_rigs { Motions }
 import ./plain { angle_between, expect_closed, expect_faithful }
 import ./plain_loops { Trial }
 
@@ -88,22 +88,4 @@ test "so is any rig that's planted at its ends, and is near its limits" (
 ) {
   var rng = random.new(seed)
   expect_a_loop_or_a_reason(planted_trial(motions, edit rng))
-}
-
-// There's an x for each of these rigs that was closed when loops were first added.
-test "a loop that has been closed before is still closed" {
-  was_closed = [
-    "..xxxx..xxxxxx.x.x.x.xx...xx....xxx..xxxx.x.xx...xxxx.x..xxxxx.x......x..x...xxxx.x.xxxx.x",
-    "x...xx....x...xxxxxxxxxx.xxxxxxxx..x.x.....x.x.xx....xx...x.xxx.xxx.x.xx.xx....x.xxxxx...x",
-    "x.x.x..xx..x.xx..x.xx.x..xx.xx.x....xxxx.....x.x..x.....x.x..x.x.x.xxxx..x.xxxx.....xxx..x",
-    "xxxxxxxx.xxx.xx.....xxxxxxx...xxx..x..x.xx.x...x.xx..xxx.x...xxx.x.....xx....xx.xxx.x...x.",
-  ].join("")
-
-  var rng = random.new(3)
-  for mark in was_closed.bytes {
-    trial = planted_trial(random_motions(edit rng), edit rng)
-    if mark == 'x' {
-      expect shrink_loop(trial.animation, trial.markers, trial.max_angle) succeeds
-    }
-  }
 }

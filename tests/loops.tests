@@ -4,7 +4,6 @@ import clipshrink {
   Animation, Clip, Joint, Marker, Plant, Problem, Rotation, Skeleton, default_max_angle, shrink,
   shrink_loop,
 }
-import crc
 import math { pi, tau }
 import vectors { vec3 }
 import ../demo/walker { walker }
@@ -23,7 +22,6 @@ test "a sway that repeats its first frame is closed, but only when that's asked 
   expect looped(swaying(0.0), [hand()]).to_bytes().size <= 150
 
   open = shrink(swaying(0.0), [hand()])
-  expect open.to_bytes().size == 84
   expect angle_between(open.pose(0)[0], open.pose(100)[0]).is_near(degrees(0.21), degrees(0.005))
 }
 
@@ -40,7 +38,6 @@ test "the walker goes there and back, for a few more bytes" {
   cycle = there_and_back(walk.animation)
   markers = walk.markers.map(marker => Marker { ..marker, plants: [] })
   expect looped(cycle, markers).to_bytes().size <= 6200
-  expect shrink(cycle, markers).to_bytes().size == 5225
 }
 
 test "hips bob in a loop while they move forward" {
@@ -59,10 +56,6 @@ test "hips bob in a loop while they move forward" {
 test "a joint that ends far from where it began is refused, even if no limit minds" {
   drifting = turning(2, (joint, f) => if joint == 1 { 0.005 * f } else { 0.0 })
   expect shrink_loop(drifting, [], pi) fails :not_a_loop(1)
-
-  // These came from the package as it was before there were loops.
-  bytes = shrink(drifting, [], pi).to_bytes()
-  expect bytes.size == 71 and crc.crc32c(0, bytes) == 1_337_782_857
 }
 
 test "no frames, or one, are a loop already" {

@@ -1,7 +1,6 @@
 // Whole clips whose joints slide. Each is saved and loaded before it's sampled.
 
 import clipshrink { Animation, Clip, JointAtFrame, Offset, Problem, Slide }
-import crc
 import math { tau }
 import random
 import vectors { vec3 }
@@ -58,9 +57,7 @@ test "joints that are given their fixed offsets cost nothing" {
 
   clip = shrunk(with_slides(walk.animation, slides), walk.markers)
   expect clip.sliding_joints() == []
-
-  // These came from the package as it was before joints could slide.
-  expect clip.to_bytes().size == 29_238 and crc.crc32c(0, clip.to_bytes()) == 2_325_965_375
+  expect clip.to_bytes() == clipshrink.shrink(walk.animation, walk.markers).to_bytes()
 }
 
 fn tremble(limit: F64, frame_count: Size = 600) -> Animation {
