@@ -65,8 +65,10 @@ test "a slide that makes no sense is refused by its joint, even if it never leav
   expect three_frames([rising(-1, still)]) fails :unknown_sliding_joint(-1)
   expect three_frames([1, 0, 1].map(joint => rising(joint, still))) fails :repeated_sliding_joint(1)
   expect three_frames([rising(1, List.filled(each(0, 2, 4), 1.0))]) fails :wrong_offset_count(1)
-  expect three_frames([rising(1, still, each(-1e-300, F64.nan()))]) fails :bad_slide_limit(1)
+  expect three_frames([rising(1, still, each(-1e-300, -1.0, F64.nan()))]) fails :bad_slide_limit(1)
 
-  lost = rising(1, [1.0, 1.0, each(F32.nan(), -F32.infinity())])
-  expect three_frames([lost]) fails :bad_slide_offset(JointAtFrame { joint: 1, frame: 2 })
+  var lost = rising(1, still)
+  frame = each(1, 2)
+  lost.offsets[frame].y = each(F32.nan(), -F32.infinity())
+  expect three_frames([lost]) fails :bad_slide_offset(JointAtFrame { joint: 1, frame })
 }

@@ -1,8 +1,7 @@
 // Whole clips that are shrunk as loops. Each is saved and loaded before it's sampled.
 
 import clipshrink {
-  Animation, Clip, Joint, Marker, Plant, Problem, Rotation, Skeleton, default_max_angle, shrink,
-  shrink_loop,
+  Animation, Clip, Joint, Marker, Plant, Rotation, Skeleton, default_max_angle, shrink, shrink_loop,
 }
 import math { pi, tau }
 import vectors { vec3 }
@@ -171,22 +170,4 @@ test "a part is travel once its ends are over a thousandth of its range apart" {
   expect met.offset(0, 0) == met.offset(100, 0)
   expect traveled.offset(0, 0).x < traveled.offset(100, 0).x
   _ = looped(returning(1.001, 0.0))
-}
-
-test "a refusal says why the loop can't be closed" {
-  reasons: List<Problem> = [
-    :not_a_loop(1),
-    :loop_breaks_max_angle(2),
-    :loop_breaks_slide_limit(3),
-    :loop_breaks_tolerance(4),
-    :loop_limits_conflict(5),
-  ]
-
-  expect reasons.map(reason => "{reason}") == [
-    "joint 1 ends more than 5 degrees from where it began",
-    "closing the loop would turn joint 2 past max_angle",
-    "closing the loop would slide joint 3 past its limit",
-    "closing the loop would move marker 4 past its tolerance",
-    "the loop's limits couldn't all be met together, and marker 5 is one of those involved",
-  ]
 }

@@ -11,6 +11,7 @@ import ../src/track { Grid, Keys, Track, Width }
 import ./helpers/random_rigs { Motions, random_rig }
 import ./helpers/rigs { animate, chain, tip, turn, two_degrees }
 import ./helpers/segments { packed }
+import ./helpers/slide_rigs { boom, extension, on_joint }
 
 // It has a constant joint, and tracks that are keyed, held and exact.
 fn sample_bytes() -> List<u8> {
@@ -152,9 +153,7 @@ test "a loaded clip has the same tree, frames and poses" (
   }
 }
 
-test "a clip that's cut short or has any bit flipped is refused" {
-  bytes = bytes_of_each_version()
-  expect Clip.from_bytes(bytes).frame_count == 67
+fn expect_damage_is_refused(bytes: [u8]) {
   for size in 0..bytes.size {
     expect Clip.from_bytes(bytes[..size]) fails :not_a_clip | :bad_checksum
   }
@@ -168,6 +167,16 @@ test "a clip that's cut short or has any bit flipped is refused" {
       else => expect Clip.from_bytes(damaged) fails :bad_checksum
     }
   }
+}
+
+test "a clip that's cut short or has any bit flipped is refused" {
+  bytes = bytes_of_each_version()
+  expect Clip.from_bytes(bytes).frame_count == 67
+  expect_damage_is_refused(bytes)
+}
+
+test "a boom's clip is refused if it's cut short or has any bit flipped" {
+  expect_damage_is_refused(shrink(boom([extension()]), [on_joint(1, 0.001)]).to_bytes())
 }
 
 test "a right checksum doesn't excuse missing or extra bytes" {

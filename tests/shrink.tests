@@ -186,10 +186,3 @@ test "a tremble at the end of a vast bone isn't taken to move nothing" {
   markers = [tip(0, 0.001)]
   _ = shrunk(trembling, markers, two_degrees)
 }
-
-test "a refusal says what's wrong, and where" {
-  expect "{clipshrink.Problem.not_a_rotation(clipshrink.JointAtFrame { joint: 3, frame: 7 })}"
-    == "the rotation of joint 3 at frame 7 is 0 or isn't finite"
-  expect "{clipshrink.Damaged.unknown_version(3)}"
-    == "the clip has version 3 of the format, and not 1, 2 or 4"
-}

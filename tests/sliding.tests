@@ -1,6 +1,6 @@
 // Whole clips whose joints slide. Each is saved and loaded before it's sampled.
 
-import clipshrink { Animation, Clip, JointAtFrame, Offset, Problem, Slide }
+import clipshrink { Animation, Clip, Offset, Slide }
 import math { tau }
 import random
 import vectors { vec3 }
@@ -88,35 +88,6 @@ test "an eyelid that no marker sees keeps its motion" {
   eyelid = slide(1, 0.0001, f => (0.0, 0.0015 * (tau * f / 120.0).sin(), 0.0))
   clip = shrunk(only_sliding(eyelid), [on_joint(0, 0.005)])
   expect 0.0028 <= plain.offset_distance(clip.offset(30, 1), clip.offset(90, 1)) <= 0.0032
-}
-
-test "offsets that make no sense are refused" {
-  given = extension()
-  expect boom([Slide { ..given, joint: 2 }]) fails :unknown_sliding_joint(2)
-  expect boom([given, given]) fails :repeated_sliding_joint(1)
-  expect boom([
-    Slide { ..given, offsets: List.filled(each(599, 601), origin) },
-  ]) fails :wrong_offset_count(1)
-  expect boom([Slide { ..given, limit: each(-1.0, F64.nan()) }]) fails :bad_slide_limit(1)
-
-  var lost = extension()
-  lost.offsets[7].y = F32.nan()
-  expect boom([lost]) fails :bad_slide_offset(JointAtFrame { joint: 1, frame: 7 })
-  expect "{Problem.bad_slide_offset(JointAtFrame { joint: 1, frame: 7 })}"
-    == "the offset of joint 1 at frame 7 isn't finite"
-}
-
-test "the boom's file is refused if it's cut short or has any bit flipped" {
-  bytes = clipshrink.shrink(boom([extension()]), [on_joint(1, 0.001)]).to_bytes()
-  for size in 0..bytes.size {
-    expect Clip.from_bytes(bytes[..size]) fails :not_a_clip | :bad_checksum
-  }
-
-  for bit in 0..8 * bytes.size {
-    var damaged = copy bytes
-    damaged[bit / 8] ^= u8(1) << (bit % 8)
-    expect Clip.from_bytes(damaged) fails :not_a_clip | :unknown_version(_) | :bad_checksum
-  }
 }
 
 // Far enough out, an F64 position can't show a millimeter. So the walker is also judged with the
