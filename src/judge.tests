@@ -32,7 +32,7 @@ fn Judge.accepts(self, parts: [F32; 4]) -> Bool {
 fn rotation_of(vector: Point) -> space.Quat<F64> { space.Quat.from_rotation_vector(vector) }
 
 // Each limit is put just outside and then just inside the true drift, where rounding would show.
-test "it agrees with turning the arm in F64s, and only errs on the safe side" (seed: Int) {
+test "the judge agrees with turning the arm in F64s, and only errs on the safe side" (seed: Int) {
   var rng = random.new(seed)
   for _ in 0..50 {
     truth = rotation_of(random_vector(edit rng)).to_f32()

@@ -24,7 +24,7 @@ fn small_track() -> OffsetTrack {
   OffsetTrack.new(offsets, Grid { scales }, 0b10011)
 }
 
-test "the format, worked by hand" {
+test "an offset track's format, worked by hand" {
   (one, minus_two) = ([u8(0), 0, 0x80, 0x3f], [u8(0), 0, 0, 0xc0])
   header = concat([[0], one, [2], minus_two, one, [32], [0b10011, 0, 0, 0, 0, 0, 0, 0]])
 

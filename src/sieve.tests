@@ -57,12 +57,12 @@ fn changed_answers(fraction: F32, edit rng: Rng) -> Int {
 }
 
 // The allowance was worked out by hand, so this holds it to a margin.
-test "half of the allowance for rounding would be enough" (seed: Int) {
+test "half of the sieve's allowance for rounding would be enough" (seed: Int) {
   var rng = random.new(seed)
   for _ in 0..10 { expect changed_answers(0.5, edit rng) == 0 }
 }
 
-test "those calls are close enough to show an allowance that's too small" {
+test "the generated calls are close enough to show an allowance that's too small" {
   var rng = random.new(1)
   expect List.filled_by(500, _ => changed_answers(0.005, edit rng)).sum() > 0
 }

@@ -82,7 +82,7 @@ test "any rig that nearly repeats is closed within its limits, or has reason to 
   expect_a_loop_or_a_reason(trial)
 }
 
-test "so is any rig that's planted at its ends, and is near its limits" (
+test "any rig that's planted at its ends, near its limits, is closed or has reason to be refused" (
   motions: Motions,
   seed: Int,
 ) {

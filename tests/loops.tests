@@ -32,7 +32,7 @@ test "a whole turn is closed, though its quaternion ends as its negative" {
 
 test "ends that differ a little are closed" { _ = looped(swaying(0.0001), [hand()]) }
 
-test "the walker goes there and back, for a few more bytes" {
+test "the walker's walk there and back is closed, for a few more bytes" {
   walk = walker(101)
   cycle = there_and_back(walk.animation)
   markers = walk.markers.map(marker => Marker { ..marker, plants: [] })
@@ -158,7 +158,7 @@ test "a seam adds no twitch to a joint that's at rest on both sides of it" {
   expect clip.pose(190) == clip.pose(191) and clip.pose(0) == clip.pose(1)
 }
 
-test "a joint that only trembles is still constant" {
+test "a joint that only trembles is constant in a loop" {
   trembling = turning(2, (joint, f) => if joint == 0 { sway(f) } else { 0.0001 * f.sin() })
   clip = looped(trembling, [Marker { ..planted(hand(), 100, 0.0005), joint: 1 }])
   expect clip.constant_count() == 1

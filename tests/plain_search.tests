@@ -183,7 +183,7 @@ test "any rig gets the plain search's very bytes" (
     == plain_bytes(rig.animation, rig.markers, max_angle)
 }
 
-test "so does a captured humanoid" {
+test "a captured humanoid gets the plain search's very bytes" {
   capture = humanoid.capture(100, each(1, 2))
   animation = Animation.new(Skeleton.new(capture.joints), capture.rotations)
   max_angle = each(default_max_angle, two_degrees, pi)
@@ -192,7 +192,7 @@ test "so does a captured humanoid" {
 }
 
 // The noise is about as large as the limit. Where both are tiny, rounding decides many verdicts.
-test "so does a joint whose frames are nearly all close calls" {
+test "a joint whose frames are nearly all close calls gets the plain search's very bytes" {
   (limit, is_angle) = (each(5e-6, 2e-5, 0.3), each(true, false))
   (markers, max_angle) =
     ([rigs.tip(0, if is_angle { 9.0 } else { limit })], if is_angle { limit } else { pi })

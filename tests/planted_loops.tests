@@ -52,7 +52,7 @@ test "a resting joint doesn't flick for a plant above it" {
   expect_still(looped(resting_pair([20.0, 70.0]), [foot(0, [early(0.0001)])], max_angle), 1)
 }
 
-test "nor does the walker's head, for its planted foot" {
+test "the walker's resting head doesn't flick for its planted foot" {
   head = 5
   walk = gapped_walk([(0, vec3(0.0005, 0.0, 0.0))])
   glancing = animate(walk.skeleton, 101, (joint, f) => {
@@ -62,7 +62,7 @@ test "nor does the walker's head, for its planted foot" {
   expect_still(looped(glancing, walk_markers()), head)
 }
 
-test "nor does a resting slide" {
+test "a resting slide doesn't flick for a plant above it" {
   offsets: List<Offset> = List.filled_by(101, f => {
     vec3(0.03 * (tau * progress([20.0, 70.0], F64(f))).sin(), 0.0, 0.0).to_f32()
   })
@@ -75,7 +75,7 @@ test "nor does a resting slide" {
   }
 }
 
-test "nor does a joint whose pivot has no tolerance" {
+test "a resting joint whose pivot has no tolerance doesn't flick for a plant above it" {
   pivot = Marker { joint: 1, offset: vec3(0.0, 0.0, 0.0), tolerance: 0.0 }
   expect_still(looped(resting_pair([20.0, 70.0]), [foot(0, [early(0.0001)]), pivot]), 1)
 }
@@ -123,7 +123,7 @@ test "a refusal names the joint whose own ends are too far apart" {
   expect shrink_loop(gapped([degrees(0.4), degrees(2.0)]), [marker]) fails :loop_breaks_max_angle(1)
 }
 
-test "or the marker whose own ends are" {
+test "a refusal names the marker whose own ends are too far apart" {
   walk = gapped_walk([(0, vec3(0.0005, 0.0, 0.0)), (35, vec3(degrees(0.3), 0.0, 0.0))])
   expect shrink_loop(walk, walk_markers()) fails :loop_breaks_tolerance(10)
 

@@ -79,7 +79,7 @@ fn with_checksum(bytes: [u8]) -> List<u8> { concat([bytes, crc.crc32(0, bytes).l
 
 fn without_checksum(bytes: [u8]) -> List<u8> { copy bytes[..bytes.size - 4] }
 
-test "the format, worked by hand" {
+test "a clip's format, worked by hand" {
   still = animate(chain(1), 300, (_, _) => turn(0.0, 0.0, 0.0))
   (zero, one) = ([u8(0), 0, 0, 0], [u8(0), 0, 0x80, 0x3f])
   expected = concat(["CLIP", [1, 0xac, 0x02, 1], [0], zero, one, zero, [1], zero, zero, zero, one])
@@ -267,7 +267,9 @@ test "a clip with one forged bit is refused, or can be sampled at every frame" {
   }
 }
 
-test "so is a clip with several forged bytes" (edits: List<(u16, u8)>) {
+test "a clip with several forged bytes is refused, or can be sampled at every frame" (
+  edits: List<(u16, u8)>,
+) {
   var forged = without_checksum(bytes_of_each_version())
   for (at, byte) in edits.first_items(4) { forged[Int(at) % forged.size] = byte }
   sample_all_if_accepted(forged)

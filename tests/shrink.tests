@@ -35,7 +35,7 @@ test "every marker of any rig stays within its tolerance" (
   _ = shrunk(rig.animation, rig.markers, strictness.max_angle)
 }
 
-test "so does every marker and offset of a rig that slides" (
+test "every marker and offset of any rig that slides stays within its limit" (
   motions: Motions,
   frame_count: FrameCount,
   units: Units,

@@ -49,7 +49,7 @@ test "a gentle nod doesn't vanish" {
   expect degrees(2.5) <= turned_between(clip, 30, 90) <= degrees(3.5)
 }
 
-test "a tremble is still found constant" {
+test "a tremble is found constant at the default angle" {
   trembling = lone_joint(600, frame => turn(0.0, degrees([0.02, -0.02][frame % 2]), 0.0))
   clip = shrink(trembling, [])
   expect clip.constant_count() == 1 and clip.to_bytes().size == 42
