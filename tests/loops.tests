@@ -1,14 +1,16 @@
 // Whole clips that are shrunk as loops. Each is saved and loaded before it's sampled.
 
 import clipshrink {
-  Animation, Clip, Joint, Marker, Plant, Rotation, Skeleton, default_max_angle, shrink, shrink_loop,
+  Animation, Clip, Joint, Marker, Plant, Rotation, Skeleton, Slide, default_max_angle, shrink,
+  shrink_loop,
 }
 import math { pi, tau }
 import vectors { vec3 }
 import ../demo/walker { walker }
 import ./helpers/checked { looped }
-import ./helpers/loop_rigs { hand, sliding_root, sway, swaying, there_and_back, turning }
-import ./helpers/rigs { animate, chain, degrees, origin, turn }
+import ./helpers/loop_rigs { gapped, hand, sliding_root, sway, swaying, there_and_back, turning }
+import ./helpers/rigs { animate, chain, degrees, origin, turn, with_slides }
+import ./helpers/slide_rigs { on_joint, only_sliding, slide }
 import ./plain { angle_between }
 
 fn root_at(clip: Clip, time: F64) -> Rotation {
@@ -22,6 +24,17 @@ test "a sway that repeats its first frame is closed, but only when that's asked 
 
   open = shrink(swaying(0.0), [hand()])
   expect angle_between(open.pose(0)[0], open.pose(100)[0]).is_near(degrees(0.21), degrees(0.005))
+}
+
+test "a loop of two frames has one rotation throughout, and its exact travel" {
+  turned = turning(1, (_, f) => 0.3 + 0.006 * f, 2)
+  clip = looped(with_slides(turned, [slide(0, 0.0, f => (f, 0.0, 0.0), 2)]), [hand(0.004)])
+  var offsets = clip.offsets(0)
+  for time in [0.0, 0.25, 1.0] {
+    expect angle_between(root_at(clip, time), turn(0.0, 0.303, 0.0)) <= 1e-6
+    clip.sample_offsets_between(time, edit offsets)
+    expect offsets[0].x == F32(time)
+  }
 }
 
 test "a whole turn is closed, though its quaternion ends as its negative" {
@@ -71,10 +84,12 @@ test "the lowest joint that's over 5 degrees is named, ahead of any other reason
   _ = looped(swaying(degrees(4.99)), [], each(degrees(2.5), pi))
 }
 
-// A root whose x rises to 1000 and comes back to this.
-fn returning(end: F64, limit: F64) -> Animation {
-  sliding_root(limit, f => (if f == 100.0 { end } else { 20.0 * min(f, 100.0 - f) }, 0.0, 0.0))
+// A root's x rises to 1000 and comes back to this.
+fn out_and_back(end: F64, limit: F64) -> Slide {
+  slide(0, limit, f => (if f == 100.0 { end } else { 20.0 * min(f, 100.0 - f) }, 0.0, 0.0), 101)
 }
+
+fn returning(end: F64, limit: F64) -> Animation { only_sliding(out_and_back(end, limit)) }
 
 test "ends meet while each can come halfway, and otherwise the limit is named" {
   _ = looped(swaying(degrees(0.499)))
@@ -86,6 +101,24 @@ test "ends meet while each can come halfway, and otherwise the limit is named" {
   _ = looped(returning(0.5, 0.251))
   expect shrink_loop(returning(0.5, 0.249), []) fails :loop_breaks_slide_limit(0)
   expect shrink_loop(returning(0.5, 1.0), [hand(0.249)]) fails :loop_breaks_tolerance(0)
+}
+
+test "a refusal names an angle ahead of a slide, and a slide ahead of a marker" {
+  markers = [hand(0.001)]
+  (bent, straight) = (gapped([0.0, degrees(1.0)]), gapped([0.0, 0.0]))
+  (tight, loose) = (out_and_back(0.5, 0.2), out_and_back(0.5, 0.3))
+  expect shrink_loop(with_slides(bent, [tight]), markers) fails :loop_breaks_max_angle(1)
+  expect shrink_loop(with_slides(straight, [tight]), markers) fails :loop_breaks_slide_limit(0)
+  expect shrink_loop(with_slides(straight, [loose]), markers) fails :loop_breaks_tolerance(0)
+}
+
+// The root's gap moves the marker by 0.0015 at an x of 1, and by three times that at 3.
+test "a marker's gap is measured with travel taken back to its value at the first frame" {
+  (pair, markers) = (gapped([0.0015, 0.0]), [on_joint(1, 0.001)])
+  outward = slide(1, 0.001, f => (1.0 + 0.02 * f, 0.0, 0.0), 101)
+  inward = slide(1, 0.001, f => (3.0 - 0.02 * f, 0.0, 0.0), 101)
+  expect shrink_loop(with_slides(pair, [outward]), markers) fails :loop_limits_conflict(0)
+  expect shrink_loop(with_slides(pair, [inward]), markers) fails :loop_breaks_tolerance(0)
 }
 
 // No F32 is between these ends, so neither can come halfway.

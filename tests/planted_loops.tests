@@ -10,7 +10,7 @@ import ./helpers/checked { looped }
 import ./helpers/loop_rigs {
   gapped, gapped_walk, hand, sway, turning, walk_markers, walk_with_two_gaps,
 }
-import ./helpers/rigs { animate, degrees, turn, two_degrees, with_slides }
+import ./helpers/rigs { animate, degrees, origin, turn, two_degrees, with_slides }
 import ./plain { angle_between }
 
 // The frames on both sides of the seam, in the order that they're played.
@@ -116,6 +116,16 @@ test "the hips can stay with a planted foot while a wrist comes halfway" {
 
 test "a root can stay with its plant while its child comes halfway" {
   _ = looped(gapped([0.0004, 0.0008]), [foot(0, [each(early(0.00001), late(0.00001))]), foot(1)])
+}
+
+test "a plant under one root leaves another root's seam as it would be without it" {
+  roots = Skeleton.new(List.filled(2, Joint { parent: none, offset: origin }))
+  pair = Animation.new(roots, gapped([0.0004, 0.0004]).rotations)
+  planted = looped(pair, [foot(0, [early(0.0)]), foot(1)])
+  free = looped(pair, [foot(0), foot(1)])
+  for frame in [0, 100] {
+    expect planted.pose(frame) == [turn(0.0, 0.0, 0.0), free.pose(frame)[1]]
+  }
 }
 
 test "a refusal names the joint whose own ends are too far apart" {

@@ -83,3 +83,11 @@ test "at 2 degrees, a slow turn is held for each segment, and a gentle nod is dr
   nodded = shrink(gentle_nod(), [], two_degrees)
   expect nodded.constant_count() == 1 and nodded.to_bytes().size == 42
 }
+
+test "a quarter of the way through a fast turn, the blend is a little behind" {
+  (step, expected) = each((90.0, 21.598), (30.0, 7.468))
+  clip = shrink(lone_joint(2, frame => turn(0.0, degrees(step * F64(frame)), 0.0)), [], 0.0)
+  var pose = clip.pose(0)
+  clip.sample_between(0.25, edit pose)
+  expect angle_between(pose[0], turn(0.0, degrees(expected), 0.0)) <= degrees(0.0005)
+}
