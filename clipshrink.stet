@@ -3,14 +3,14 @@
 pub module
 
 import ./src/animation
-import ./src/approval
-import ./src/clip
-import ./src/closing
-import ./src/drift
+import ./src/check/approval
+import ./src/check/drift
+import ./src/clip/clip
 import ./src/geometry
+import ./src/loops/closing
 import ./src/marker
 import ./src/problem
-import ./src/search
+import ./src/search/search
 import ./src/skeleton
 import ./src/slide
 

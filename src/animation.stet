@@ -1,8 +1,8 @@
 // An animation as it was made, with every joint's rotation and offset at every frame.
 
 import ./geometry { Offset, Rotation }
+import ./lanes/rows { lanes }
 import ./problem { JointAtFrame, Problem }
-import ./rows { lanes }
 import ./skeleton { Skeleton }
 import ./slide { Slide }
 

@@ -2,8 +2,8 @@
 
 import ./animation { Animation }
 import ./geometry { Offset, Placement, Point }
+import ./lanes/wide { Placements, Points }
 import ./problem { Problem }
-import ./wide { Placements, Points }
 
 // A point that moves with a joint, such as a fingertip or a toe. `offset` is in that joint's space,
 // and `tolerance` is a distance in the skeleton's units.

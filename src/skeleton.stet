@@ -2,8 +2,8 @@
 
 import extra/space
 import ./geometry { Offset, Placement, Rotation }
+import ./lanes/wide { Placements, Points, Turns, placement_in, point_in, turn_in }
 import ./problem { Problem }
-import ./wide { Placements, Points, Turns, placement_in, point_in, turn_in }
 
 // `parent` is the position of another joint in the same list, or none for a root. `offset` is where
 // the joint sits in its parent's space.

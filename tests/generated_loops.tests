@@ -3,7 +3,7 @@
 import clipshrink { Clip, shrink, shrink_loop }
 import random
 import vectors { vec3 }
-import ../src/clip
+import ../src/clip/clip
 import ./helpers/random_loops { planted_trial, random_trial }
 import ./helpers/random_rigs { Motions }
 import ./plain { angle_between, expect_closed, expect_faithful }

@@ -3,9 +3,9 @@
 
 import math { pi }
 import vectors { vec3 }
+import ../src/clip/track { Grid, Keys, Precision, Track, Width, base_unit, max_precision }
 import ../src/geometry { Offset, Point, Rotation, by_part }
-import ../src/spread { Spread }
-import ../src/track { Grid, Keys, Precision, Track, Width, base_unit, max_precision }
+import ../src/search/spread { Spread }
 
 pub type Lever { arm: Offset, drift: Offset }
 

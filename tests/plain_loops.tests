@@ -3,8 +3,8 @@
 import clipshrink { Animation, Clip, Marker, Offset, Problem, Rotation }
 import vectors { vec3 }
 import ../src/chains { Chains }
-import ../src/constants { Constants }
 import ../src/geometry { widen }
+import ../src/search/constants { Constants }
 import ./plain { angle_between }
 
 // What rounding to F32s may add to an angle, or to a distance for each unit of length.

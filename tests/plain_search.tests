@@ -8,13 +8,13 @@ import random
 import extra/space
 import ../bench/library/humanoid
 import ../src/chains { Chains }
-import ../src/clip
-import ../src/constants { Constants }
+import ../src/clip/clip
+import ../src/clip/offset_track { OffsetTrack }
+import ../src/clip/stored_offsets { StoredOffsets }
+import ../src/clip/track { Track, segment_size }
 import ../src/geometry
-import ../src/offset_fit
-import ../src/offset_track { OffsetTrack }
-import ../src/stored_offsets { StoredOffsets }
-import ../src/track { Track, segment_size }
+import ../src/search/constants { Constants }
+import ../src/search/offset_fit
 import ./helpers/random_rigs { FrameCount, Motions, random_rig }
 import ./helpers/rigs { two_degrees }
 import ./helpers/segments { packed }

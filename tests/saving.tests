@@ -3,11 +3,11 @@ import crc
 import leb128
 import random
 import vectors { vec3 }
-import ../src/clip { assemble, join_ends }
-import ../src/offset_track { OffsetTrack, Scale }
-import ../src/seam { OffsetEnds }
-import ../src/stored_offsets { StoredOffsets }
-import ../src/track { Grid, Keys, Track, Width }
+import ../src/clip/clip { assemble, join_ends }
+import ../src/clip/offset_track { OffsetTrack, Scale }
+import ../src/clip/seam { OffsetEnds }
+import ../src/clip/stored_offsets { StoredOffsets }
+import ../src/clip/track { Grid, Keys, Track, Width }
 import ./helpers/random_rigs { Motions, random_rig }
 import ./helpers/rigs { animate, chain, tip, turn, two_degrees }
 import ./helpers/segments { packed }

@@ -2,7 +2,7 @@
 // clip is saved and loaded before it's sampled.
 
 import clipshrink { Animation, Clip, Marker, default_max_angle, shrink, shrink_loop }
-import ../../src/search
+import ../../src/search/search
 import ../plain { expect_closed, expect_faithful }
 
 // Expects that the clip keeps every rule. So would the fallback that saves nothing, so this also

@@ -1,6 +1,6 @@
 // For tests that put a clip together from tracks of their own.
 
-import ../../src/track { Track }
+import ../../src/clip/track { Track }
 
 // Returns a segment's bytes.
 pub fn packed(tracks: [Track]) -> List<u8> {

@@ -1,345 +1,0 @@
-// Closes a loop, by finding one pose that's in bounds at both its first frame and its last.
-
-part easing, refusing, proofs/closing
-
-import vectors { Axis, vec3 }
-import ./animation { Animation }
-import ./chains { Chains }
-import ./clip { Clip, join_ends }
-import ./drift
-import ./geometry { Offset, Placement, Point, Rotation }
-import ./marker { Marker }
-import ./problem { Problem }
-import ./seam { OffsetEnds }
-
-// A joint that ends farther than this from where it began isn't in a cycle, whatever the limits.
-const max_gap: F64 = F64(5.0).to_radians()
-
-// A part of an offset is travel if its range is less than this many times the gap between its ends.
-const gaps_per_range = 1000.0
-
-type Job {
-  animation: read Animation,
-  markers: [Marker],
-  max_angle: F64,
-  // For each joint, whether its x, y and z meet.
-  meeting: List<[Bool; 3]>,
-  chains: Chains,
-}
-
-// Every joint's rotation and offset at one frame.
-type Stance { pose: List<Rotation>, offsets: List<Offset> }
-
-// A loop's first frame and its last.
-type Ends { first: Stance, last: Stance }
-
-// How far each joint's rotation, each joint's offset and each marker is off at one frame.
-type Errors { angles: List<F64>, offsets: List<F64>, markers: List<F64> }
-
-// Whether a joint is just where it should be, and faces just that way, so that no drift can hide.
-type Exactness { of_position: Bool = true, of_facing: Bool = true }
-
-// The fractions of the way from a loop's first frame to its last at which its ends could meet. It's
-// only an estimate, and `low` is above `high` if there seem to be none.
-type Window { low: F64 = 0.0, high: F64 = 1.0 }
-
-// Changes only the first and last frames of a clip that was shrunk from the animation.
-pub fn close(edit clip: Clip, animation: Animation, markers: [Marker], max_angle: F64)
-    fails Problem {
-  proved require drift.can_measure(clip, animation, markers)
-
-  claim has_shape_of(clip, old clip)
-  claim if succeeds {
-    is_closed(clip, animation) and drift.is_faithful(clip, animation, markers, max_angle)
-  }
-
-  claim if animation.frame_count < 2 { succeeds }
-  claim every joint in 0..animation.skeleton.joints.size {
-    if ends_far_off(animation, joint) { fails :not_a_loop(named) and named <= joint }
-  }
-
-  claim if fails :not_a_loop(named) { ends_far_off(animation, named) }
-
-  if animation.frame_count >= 2 {
-    check_gaps(animation)
-    Job.new(animation, markers, max_angle).add_seam(edit clip)
-  }
-
-  // As in approval.stet, no rule rests on the search.
-  if not drift.is_faithful(clip, animation, markers, max_angle) {
-    panic("a seam that's in bounds at both ends can't drift")
-  }
-}
-
-// Refuses the lowest joint that ends too far from where it began.
-fn check_gaps(animation: Animation) fails Problem {
-  (first, last) = (animation.pose(0), animation.pose(animation.frame_count - 1))
-  for joint in 0..first.size {
-    if angle_between(first[joint], last[joint]) > max_gap { fail :not_a_loop(joint) }
-  }
-}
-
-fn Job.new(animation: Animation, markers: [Marker], max_angle: F64) -> Job {
-  claim identical(result.animation, animation) and result.knows_what_meets()
-
-  meeting = List.filled_by(animation.slides.size, joint => meeting_parts(animation, joint))
-  Job { animation, markers, max_angle, meeting, chains: Chains.new(animation, markers) }
-}
-
-// How much drift the rounding of a marker's position could hide. Half of the search's margin is
-// still ample, and with it, what constants cost always fits.
-fn Job.margin(self, marker: Int) -> F64 { @chains.rounding[marker] / 2.0 }
-
-fn Job.add_seam(self, edit clip: Clip) fails Problem {
-  proved require @suits(clip)
-
-  claim has_shape_of(clip, old clip) and is_closed(clip, @animation)
-  claim never fails :not_a_loop(_)
-
-  shrunk = Ends.of(clip)
-  if @try_seams(edit clip, shrunk) is not none { fail @refusal(clip, shrunk) }
-  @ease(edit clip, shrunk)
-}
-
-// Gives the clip a few seams in turn, until one is in bounds. If none is, it returns what's wrong
-// with the last, which needn't be what's wrong with the loop.
-fn Job.try_seams(self, edit clip: Clip, shrunk: Ends) -> Problem? {
-  proved require @suits(clip)
-
-  claim has_shape_of(clip, old clip) and is_closed(clip, @animation)
-  claim result is not some(:not_a_loop(_))
-
-  // The clip's own ends are off in the same way as the frames beside them, so they're smoothest.
-  @join(edit clip, shrunk, _ => 0.5)
-  if @breach(clip) is none { return none }
-
-  // One fraction for all joints lets gaps cancel out, as a leg's do above a planted foot.
-  animated = Ends.animated(@animation)
-  windows = @windows(edit clip, animated)
-  var shared = Window {}
-  for window in windows { shared = shared.overlap(window) }
-  @join(edit clip, animated, _ => shared.fraction())
-  if @breach(clip) is none { return none }
-
-  // But one foot may be planted at the first frame, and the other at the last.
-  @join(edit clip, animated, joint => windows[joint].fraction())
-  if @breach(clip) is none { return none }
-
-  // Windows take a marker's gap to be shared evenly by the joints above it, and it needn't be.
-  (at_first, at_last) = (@held_joints(0), @held_joints(clip.frame_count - 1))
-  @join(edit clip, animated, joint => planted_fraction(at_first[joint], at_last[joint]))
-  @breach(clip)
-}
-
-// For each joint, whether a plant holds a marker on or below it tighter at this frame.
-fn Job.held_joints(self, frame: Size) -> List<Bool> {
-  is_held = @markers.map(point => tolerance_at(point, frame) < point.tolerance)
-  List.filled_by(@meeting.size, joint => @chains.markers_below(joint).any(index => is_held[index]))
-}
-
-table planted_fraction(is_held_at_first: Bool, is_held_at_last: Bool) -> F64 {
-  true  | false => 0.0
-  false | true  => 1.0
-  _     | _     => 0.5
-}
-
-fn Ends.of(clip: Clip) -> Ends {
-  Ends { first: shrunk_stance(clip, 0), last: shrunk_stance(clip, clip.frame_count - 1) }
-}
-
-fn Ends.animated(animation: Animation) -> Ends {
-  Ends { first: true_stance(animation, 0), last: true_stance(animation, animation.frame_count - 1) }
-}
-
-fn true_stance(animation: Animation, frame: Int) -> Stance {
-  Stance { pose: copy animation.pose(frame), offsets: animation.offsets(frame) }
-}
-
-fn shrunk_stance(clip: Clip, frame: Int) -> Stance {
-  Stance { pose: clip.pose(frame), offsets: clip.offsets(frame) }
-}
-
-fn angle_between(a: Rotation, b: Rotation) -> F64 {
-  geometry.angle_of_chord(geometry.chord_squared(a, b).sqrt())
-}
-
-fn meeting_parts(animation: Animation, joint: Int) -> [Bool; 3] {
-  some(slide) = animation.slides[joint] else return [true; 3]
-  [meets(slide.offsets, 0), meets(slide.offsets, 1), meets(slide.offsets, 2)]
-}
-
-fn meets(offsets: [Offset], axis: Axis) -> Bool {
-  claim result != is_travel(offsets, axis)
-
-  parts = offsets.map(offset => F64(offset.component(axis)))
-  low = parts.min() else panic("a loop has frames")
-  high = parts.max() else panic("a loop has frames")
-  gaps_per_range * (parts[parts.size - 1] - parts[0]).abs() <= high - low
-}
-
-// Returns a window for each joint, which suits its own limits and those of the markers below it.
-// They're measured by giving the clip each end's stance in turn, and looking at its other end.
-fn Job.windows(self, edit clip: Clip, animated: Ends) -> List<Window> {
-  proved require @suits(clip)
-
-  claim has_shape_of(clip, old clip)
-
-  last_frame = clip.frame_count - 1
-  @join(edit clip, animated, _ => 1.0)
-  at_first = @errors(clip, 0)
-  @join(edit clip, animated, _ => 0.0)
-  at_last = @errors(clip, last_frame)
-
-  var windows = List.filled(@meeting.size, Window {})
-  for index, point in @markers {
-    windows[point.joint].narrow(
-      reach(at_first.markers[index], tolerance_at(point, 0)),
-      reach(at_last.markers[index], tolerance_at(point, last_frame)),
-    )
-  }
-
-  skeleton = @animation.skeleton
-  for joint in reverse skeleton.order {
-    if skeleton.joints[joint].parent is some(parent) {
-      windows[parent] = windows[parent].overlap(windows[joint])
-    }
-  }
-
-  for joint, edit window in windows {
-    limit = @animation.limit(joint)
-    window.narrow(
-      reach(at_first.angles[joint], @max_angle),
-      reach(at_last.angles[joint], @max_angle),
-    )
-    window.narrow(reach(at_first.offsets[joint], limit), reach(at_last.offsets[joint], limit))
-  }
-
-  windows
-}
-
-// How much of the way one end can go toward the other, if all of the way gives this error.
-fn reach(error: F64, limit: F64) -> F64 {
-  if error <= limit { 1.0 } else { limit / error }
-}
-
-fn Window.narrow(edit self, first_reach: F64, last_reach: F64) {
-  self = @overlap(Window { low: 1.0 - last_reach, high: first_reach })
-}
-
-fn Window.overlap(self, other: Window) -> Window {
-  Window { low: max(@low, other.low), high: min(@high, other.high) }
-}
-
-// An end's own stance is preferred, since it was measured and needs no rounding.
-fn Window.fraction(self) -> F64 {
-  if @low == 0.0 { 0.0 } else if @high == 1.0 { 1.0 } else { (@low + @high) / 2.0 }
-}
-
-fn tolerance_at(point: Marker, frame: Size) -> F64 { point.tolerances(frame, 1)[0] }
-
-// Has each joint's ends meet at some fraction of the way from one stance to the other.
-fn Job.join(self, edit clip: Clip, ends: Ends, fraction_of: fn(Int) -> F64) {
-  proved require @suits(clip)
-
-  claim has_shape_of(clip, old clip) and is_closed(clip, @animation)
-
-  pose = List.filled_by(@meeting.size, joint => {
-    rotation_between(ends.first.pose[joint], ends.last.pose[joint], fraction_of(joint))
-  })
-
-  offsets = List.filled_by(@meeting.size, joint => {
-    (from, to) = (ends.first.offsets[joint], ends.last.offsets[joint])
-    met = geometry.offset_between(from, to, fraction_of(joint))
-    OffsetEnds {
-      first: with_parts(from, met, @meeting[joint]),
-      last: with_parts(to, met, @meeting[joint]),
-    }
-  })
-
-  join_ends(edit clip, pose, offsets)
-}
-
-// Scaling a blend would round it, and a tolerance of 0 needs a rotation's very numbers.
-fn rotation_between(from: Rotation, to: Rotation, fraction: F64) -> Rotation {
-  if fraction == 0.0 or geometry.aligned(to, from) == from { return from }
-  if fraction == 1.0 { to } else { geometry.between(from, to, F32(fraction)) }
-}
-
-fn with_parts(offset: Offset, other: Offset, are_taken: [Bool; 3]) -> Offset {
-  vec3(
-    if are_taken[0] { other.x } else { offset.x },
-    if are_taken[1] { other.y } else { offset.y },
-    if are_taken[2] { other.z } else { offset.z },
-  )
-}
-
-// Returns none if both ends are in bounds.
-fn Job.breach(self, clip: Clip) -> Problem? {
-  @breach_at(clip, 0) else @breach_at(clip, clip.frame_count - 1)
-}
-
-fn Job.breach_at(self, clip: Clip, frame: Size) -> Problem? {
-  claim result is not some(:not_a_loop(_))
-
-  errors = @errors(clip, frame)
-  for joint, angle in errors.angles {
-    if not (angle <= @max_angle) { return :loop_breaks_max_angle(joint) }
-  }
-
-  for joint, distance in errors.offsets {
-    if not (distance <= @animation.limit(joint)) { return :loop_breaks_slide_limit(joint) }
-  }
-
-  for index, distance in errors.markers {
-    if not (distance <= tolerance_at(@markers[index], frame)) {
-      return :loop_breaks_tolerance(index)
-    }
-  }
-
-  none
-}
-
-fn Job.errors(self, clip: Clip, frame: Size) -> Errors {
-  skeleton = @animation.skeleton
-  joint_count = skeleton.joints.size
-  (shrunk, truth) = (shrunk_stance(clip, frame), true_stance(@animation, frame))
-  angles =
-    List.filled_by(joint_count, joint => angle_between(shrunk.pose[joint], truth.pose[joint]))
-  offsets = List.filled_by(joint_count, joint => {
-    geometry.offset_distance(shrunk.offsets[joint], truth.offsets[joint])
-  })
-
-  var exactness = List.filled(joint_count, Exactness {})
-  for joint in skeleton.order {
-    above = if skeleton.joints[joint].parent is some(parent) {
-      exactness[parent]
-    } else {
-      Exactness {}
-    }
-
-    exactness[joint] = Exactness {
-      of_position: above.holds_at(truth.offsets[joint]) and offsets[joint] == 0.0,
-      of_facing: above.of_facing and angles[joint] == 0.0,
-    }
-  }
-
-  (placed, truly_placed) = (@placements(shrunk), @placements(truth))
-  markers = List.filled_by(@markers.size, index => {
-    point = @markers[index]
-    distance = (point.position(placed) - point.position(truly_placed)).length()
-    if exactness[point.joint].holds_at(point.offset) { distance } else { distance + @margin(index) }
-  })
-
-  Errors { angles, offsets, markers }
-}
-
-fn Job.placements(self, stance: Stance) -> List<Placement> {
-  var placed = List.filled(stance.pose.size, Placement.identity())
-  @animation.skeleton.place_with_offsets(stance.pose, stance.offsets, edit placed)
-  placed
-}
-
-// Whether a point in the joint's space is exact too.
-fn Exactness.holds_at(self, offset: Offset) -> Bool {
-  @of_position and (@of_facing or offset == Offset.zero())
-}
