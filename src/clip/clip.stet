@@ -6,7 +6,7 @@
 // those, so that they cost nothing to a game that only samples rotations. A loop takes its first
 // and last frames from a seam.
 
-part looping, saving, sliding, proofs/saving
+part sampling_offsets, sampling_seam, saving, proofs/saving
 
 import crc
 import cursor { Cursor }
@@ -16,7 +16,7 @@ import extra/space
 import ../geometry { Offset, Rotation }
 import ../skeleton { Joint, Skeleton }
 import ./blocks { Blocks }
-import ./seam { OffsetEnds, Seam }
+import ./stored_seam { OffsetEnds, Seam }
 import ./stored_offsets { StoredOffsets }
 import ./track
 
@@ -41,10 +41,10 @@ pub type Clip {
   claim @tracks.frame_count == @frame_count and @tracks.track_count == @moving_joints.size
   claim share_joints(@constants, @moving_joints, @skeleton.joints.size)
   claim @slides.size <= @skeleton.joints.size and every stored in @slides {
-    if stored is some(own) { own.fit(@frame_count) }
+    if stored is some(own) { own.is_valid_for(@frame_count) }
   }
   claim if @seam is some(own) {
-    @frame_count >= 2 and own.fits(@moving_joints.size, @slides.size)
+    @frame_count >= 2 and own.is_valid_for(@moving_joints.size, @slides.size)
   }
 
 // Each joint either is constant or moves, and both lists are in the joints' order.
@@ -107,7 +107,7 @@ pub fn assemble(
 }
 
 // Returns none unless the bytes are exactly the tracks that the clip needs, and the slides and
-// the seam fit it.
+// the seam are valid for it.
 fn from_parts(
   take skeleton: Skeleton,
   frame_count: Size,
@@ -126,7 +126,7 @@ fn from_parts(
 
   slides.truncate((slides.find_last_where(stored => stored is not none) else -1) + 1)
   if slides.size > rotations.size { return none }
-  if slides.any(stored => stored is some(own) and not own.fit(frame_count)) { return none }
+  if slides.any(stored => stored is some(own) and not own.is_valid_for(frame_count)) { return none }
 
   var constants = List<Constant>(), moving_joints = List<Int>()
   moving_count = rotations.count(rotation => rotation is none)
@@ -142,12 +142,40 @@ fn from_parts(
     }
   }
 
-  if joined is some(own) and not (frame_count >= 2 and own.fits(moving_joints.size, slides.size)) {
+  if joined is some(own)
+      and not (frame_count >= 2 and own.is_valid_for(moving_joints.size, slides.size)) {
     return none
   }
 
   tracks = try Blocks.of(bytes, frame_count, moving_joints.size)
   Clip { skeleton, frame_count, constants, moving_joints, tracks, slides, seam: joined }
+}
+
+// Gives the first frame and the last this one pose, and these offsets. Each list has a place for
+// every joint, but a rotation or an offset that's constant stays as it is.
+pub fn join_ends(edit clip: Clip, pose: [Rotation], offsets: [OffsetEnds]) {
+  require clip.frame_count >= 2, pose.size == clip.skeleton.joints.size, offsets.size == pose.size
+
+  spec last = (old clip).frame_count - 1
+  claim identical(clip.skeleton, (old clip).skeleton) and clip.frame_count == (old clip).frame_count
+  claim identical(clip.pose_at(0), clip.pose_at(last))
+  claim every joint, given in offsets {
+    kept = OffsetEnds { first: clip.offset(0, joint), last: clip.offset(last, joint) }
+    identical(kept, given) or identical(kept.first, kept.last)
+  }
+
+  joined = Seam {
+    rotations: clip.moving_joints.map(joint => pose[joint]),
+    offsets: List.filled_by(clip.slides.size, joint => {
+      if clip.slides[joint] is some(:tracks(_)) { some(offsets[joint]) } else { none }
+    }),
+  }
+
+  if not joined.is_valid_for(clip.moving_joints.size, clip.slides.size) {
+    panic("a seam's offsets are finite")
+  }
+
+  clip.seam = joined
 }
 
 // Writes each joint's rotation at one frame into `pose`, which has a place for each joint. It takes

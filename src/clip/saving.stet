@@ -8,7 +8,7 @@
 //               0 if it moves, or else 1 and its one rotation, as four F32s
 //   version 2   a count of the joints that slide, and then for each of them, in order,
 //               a count that's the joint, and its offsets (stored_offsets.stet)
-//   version 4   the same, where the count may be 0, and then the seam (seam.stet)
+//   version 4   the same, where the count may be 0, and then the seam (stored_seam.stet)
 //   segments    for every 64 frames or what's left, a track for each joint that moves (track.stet)
 //   4 bytes     the CRC-32 of everything before it
 

@@ -14,7 +14,7 @@ pub type StoredOffsets = constant(Offset) | tracks(List<OffsetTrack>)
 type Malformed {}
 
 // Whether there's a finite offset for each of so many frames.
-pub fn StoredOffsets.fit(self, frame_count: Size) -> Bool {
+pub fn StoredOffsets.is_valid_for(self, frame_count: Size) -> Bool {
   match self {
     :constant(offset) => offset.is_finite()
     :tracks(tracks) => tracks.size == frame_count.ceil_div(segment_size)

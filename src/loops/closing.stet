@@ -7,7 +7,7 @@ import ../animation { Animation }
 import ../chains { Chains }
 import ../check/drift
 import ../clip/clip { Clip, join_ends }
-import ../clip/seam { OffsetEnds }
+import ../clip/stored_seam { OffsetEnds }
 import ../geometry { Offset, Placement, Point, Rotation }
 import ../marker { Marker }
 import ../problem { Problem }

@@ -22,7 +22,7 @@ import ../lanes/wide { Placements, Points, Turns, lanes, point_in, points_by_lan
 import ../marker { Marker }
 import ../schedule { Schedule }
 import ./constants { Constants }
-import ./fit { Fitter }
+import ./rotation_fit { Fitter }
 import ./judge { Judge }
 import ./offset_fit
 import ./series { FrameCount, Series }
@@ -323,7 +323,7 @@ simd fn Segment.fitted(
       (arms, points_by_lane(k => point_in(arms, k) - point_in(carried, k)), limits)
     })
 
-    if not has_room { return fit.exact_track(judge) }
+    if not has_room { return rotation_fit.exact_track(judge) }
   }
 
   fitter.smallest_track(judge, @spreads[joint])

@@ -29,7 +29,7 @@ type Malformed {}
 
 // Whether there's a rotation for each of so many moving joints, and finite offsets or none for
 // each of so many others.
-pub fn Seam.fits(self, moving_count: Size, slide_count: Size) -> Bool {
+pub fn Seam.is_valid_for(self, moving_count: Size, slide_count: Size) -> Bool {
   @rotations.size == moving_count
     and @offsets.size == slide_count
     and @offsets.all(ends => ends?.is_finite() else true)

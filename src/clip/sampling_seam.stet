@@ -1,33 +1,6 @@
-// How a loop gets its seam, and how it's sampled there.
+// How a loop is sampled at its seam, and beside it.
 
 part of clip
-
-// Gives the first frame and the last this one pose, and these offsets. Each list has a place for
-// every joint, but a rotation or an offset that's constant stays as it is.
-pub fn join_ends(edit clip: Clip, pose: [Rotation], offsets: [OffsetEnds]) {
-  require clip.frame_count >= 2, pose.size == clip.skeleton.joints.size, offsets.size == pose.size
-
-  spec last = (old clip).frame_count - 1
-  claim identical(clip.skeleton, (old clip).skeleton) and clip.frame_count == (old clip).frame_count
-  claim identical(clip.pose_at(0), clip.pose_at(last))
-  claim every joint, given in offsets {
-    kept = OffsetEnds { first: clip.offset(0, joint), last: clip.offset(last, joint) }
-    identical(kept, given) or identical(kept.first, kept.last)
-  }
-
-  joined = Seam {
-    rotations: clip.moving_joints.map(joint => pose[joint]),
-    offsets: List.filled_by(clip.slides.size, joint => {
-      if clip.slides[joint] is some(:tracks(_)) { some(offsets[joint]) } else { none }
-    }),
-  }
-
-  if not joined.fits(clip.moving_joints.size, clip.slides.size) {
-    panic("a seam's offsets are finite")
-  }
-
-  clip.seam = joined
-}
 
 // Returns none unless this is a loop's first frame or its last.
 inline fn Clip.seam_at(self, frame: Int) -> read Seam? {
