@@ -175,11 +175,7 @@ pub fn Skeleton.place(self, pose: [Rotation], edit placements: [Placement]) {
   claim never panics
   claim every index, placed in placements { identical(placed, @placement(pose, index)) }
 
-  for at, index in @order {
-    invariant every done in @order[..at] { identical(placements[done], @placement(pose, done)) }
-
-    placements[index] = @joints[index].placed(pose[index], @joints[index].offset, placements)
-  }
+  @place_joints(pose, none, edit placements)
 }
 
 // Like `place`, with each joint's offset taken from `offsets`.
@@ -196,24 +192,39 @@ pub fn Skeleton.place_with_offsets(
     identical(placed, @placement_with_offsets(pose, offsets, index))
   }
 
+  @place_joints(pose, offsets, edit placements)
+}
+
+// If no offsets are given, the fixed ones are read from the joints, so that no list is made.
+inline fn Skeleton.place_joints(
+  self,
+  pose: [Rotation],
+  given: [Offset]?,
+  edit placements: [Placement],
+) {
+  spec offsets = given else @fixed_offsets()
+  proved require pose.size == @joints.size
+    and offsets.size == @joints.size
+    and placements.size == @joints.size
+
+  claim every index, placed in placements {
+    identical(placed, @placement_with_offsets(pose, offsets, index))
+  }
+
   for at, index in @order {
     invariant every done in @order[..at] {
       identical(placements[done], @placement_with_offsets(pose, offsets, done))
     }
 
-    placements[index] = @joints[index].placed(pose[index], offsets[index], placements)
+    joint = @joints[index]
+    offset = if given is some(own) { own[index] } else { joint.offset }
+    local = space.Pose { turn: geometry.widen(pose[index]), at: offset.to_f64() }
+    placements[index] = if joint.parent is some(parent) {
+      geometry.carried_by(placements[parent], local)
+    } else {
+      local
+    }
   }
-}
-
-// The joint's parent has to have been placed.
-inline fn Joint.placed(
-  self,
-  rotation: Rotation,
-  offset: Offset,
-  placements: [Placement],
-) -> Placement {
-  local = space.Pose { turn: geometry.widen(rotation), at: offset.to_f64() }
-  if @parent is some(parent) { geometry.carried_by(placements[parent], local) } else { local }
 }
 
 // One step of `place_with_offsets`, with a pose in each lane. The joint's parent has to have been
