@@ -120,6 +120,8 @@ pub inline fn unit_chord_squared(a: space.Quat<F64>, b: space.Quat<F64>) -> F64 
 // Returns the angle between two rotations, from 0 to pi, given their chord.
 pub fn angle_of_chord(chord: F64) -> F64 { min(4.0 * min(chord / 2.0, 1.0).asin(), pi) }
 
+pub fn angle_between(a: Rotation, b: Rotation) -> F64 { angle_of_chord(chord_squared(a, b).sqrt()) }
+
 inline fn length_squared(parts: [F64; 4]) -> F64 {
   parts[0] * parts[0] + parts[1] * parts[1] + parts[2] * parts[2] + parts[3] * parts[3]
 }

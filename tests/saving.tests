@@ -5,8 +5,8 @@ import random
 import vectors { vec3 }
 import ../src/clip/clip { assemble, join_ends }
 import ../src/clip/offset_track { OffsetTrack, Scale }
-import ../src/clip/stored_seam { OffsetEnds }
 import ../src/clip/stored_offsets { StoredOffsets }
+import ../src/clip/stored_seam { OffsetEnds }
 import ../src/clip/track { Grid, Keys, Track, Width }
 import ./helpers/random_rigs { Motions, random_rig }
 import ./helpers/rigs { animate, chain, tip, turn, two_degrees }

@@ -16,8 +16,8 @@ import extra/space
 import ../geometry { Offset, Rotation }
 import ../skeleton { Joint, Skeleton }
 import ./blocks { Blocks }
-import ./stored_seam { OffsetEnds, Seam }
 import ./stored_offsets { StoredOffsets }
+import ./stored_seam { OffsetEnds, Seam }
 import ./track
 
 // A time is an F64, which can't tell later frames apart. No animation has room for so many.

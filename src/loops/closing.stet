@@ -2,36 +2,27 @@
 
 part easing, refusing, proofs/closing
 
-import vectors { Axis, vec3 }
 import ../animation { Animation }
 import ../chains { Chains }
 import ../check/drift
 import ../clip/clip { Clip, join_ends }
 import ../clip/stored_seam { OffsetEnds }
-import ../geometry { Offset, Placement, Point, Rotation }
+import ../geometry { Offset, Placement, Point, Rotation, angle_between }
 import ../marker { Marker }
 import ../problem { Problem }
+import ./stance { Ends, Local, Stance }
+import ./travel { Travel }
 
 // A joint that ends farther than this from where it began isn't in a cycle, whatever the limits.
 const max_gap: F64 = F64(5.0).to_radians()
-
-// A part of an offset is travel if its range is less than this many times the gap between its ends.
-const gaps_per_range = 1000.0
 
 type Job {
   animation: read Animation,
   markers: [Marker],
   max_angle: F64,
-  // For each joint, whether its x, y and z meet.
-  meeting: List<[Bool; 3]>,
+  travel: Travel,
   chains: Chains,
 }
-
-// Every joint's rotation and offset at one frame.
-type Stance { pose: List<Rotation>, offsets: List<Offset> }
-
-// A loop's first frame and its last.
-type Ends { first: Stance, last: Stance }
 
 // How far each joint's rotation, each joint's offset and each marker is off at one frame.
 type Errors { angles: List<F64>, offsets: List<F64>, markers: List<F64> }
@@ -80,10 +71,15 @@ fn check_gaps(animation: Animation) fails Problem {
 }
 
 fn Job.new(animation: Animation, markers: [Marker], max_angle: F64) -> Job {
-  claim identical(result.animation, animation) and result.knows_what_meets()
+  claim identical(result.animation, animation) and result.travel.is_of(animation)
 
-  meeting = List.filled_by(animation.slides.size, joint => meeting_parts(animation, joint))
-  Job { animation, markers, max_angle, meeting, chains: Chains.new(animation, markers) }
+  Job {
+    animation,
+    markers,
+    max_angle,
+    travel: Travel.of(animation),
+    chains: Chains.new(animation, markers),
+  }
 }
 
 // How much drift the rounding of a marker's position could hide. Half of the search's margin is
@@ -96,7 +92,7 @@ fn Job.add_seam(self, edit clip: Clip) fails Problem {
   claim has_shape_of(clip, old clip) and is_closed(clip, @animation)
   claim never fails :not_a_loop(_)
 
-  shrunk = Ends.of(clip)
+  shrunk = Ends.shrunk(clip)
   if @try_seams(edit clip, shrunk) is not none { fail @refusal(clip, shrunk) }
   @ease(edit clip, shrunk)
 }
@@ -134,47 +130,16 @@ fn Job.try_seams(self, edit clip: Clip, shrunk: Ends) -> Problem? {
 // For each joint, whether a plant holds a marker on or below it tighter at this frame.
 fn Job.held_joints(self, frame: Size) -> List<Bool> {
   is_held = @markers.map(point => tolerance_at(point, frame) < point.tolerance)
-  List.filled_by(@meeting.size, joint => @chains.markers_below(joint).any(index => is_held[index]))
+  List.filled_by(
+    @animation.slides.size,
+    joint => @chains.markers_below(joint).any(index => is_held[index]),
+  )
 }
 
 table planted_fraction(is_held_at_first: Bool, is_held_at_last: Bool) -> F64 {
   true  | false => 0.0
   false | true  => 1.0
   _     | _     => 0.5
-}
-
-fn Ends.of(clip: Clip) -> Ends {
-  Ends { first: shrunk_stance(clip, 0), last: shrunk_stance(clip, clip.frame_count - 1) }
-}
-
-fn Ends.animated(animation: Animation) -> Ends {
-  Ends { first: true_stance(animation, 0), last: true_stance(animation, animation.frame_count - 1) }
-}
-
-fn true_stance(animation: Animation, frame: Int) -> Stance {
-  Stance { pose: copy animation.pose(frame), offsets: animation.offsets(frame) }
-}
-
-fn shrunk_stance(clip: Clip, frame: Int) -> Stance {
-  Stance { pose: clip.pose(frame), offsets: clip.offsets(frame) }
-}
-
-fn angle_between(a: Rotation, b: Rotation) -> F64 {
-  geometry.angle_of_chord(geometry.chord_squared(a, b).sqrt())
-}
-
-fn meeting_parts(animation: Animation, joint: Int) -> [Bool; 3] {
-  some(slide) = animation.slides[joint] else return [true; 3]
-  [meets(slide.offsets, 0), meets(slide.offsets, 1), meets(slide.offsets, 2)]
-}
-
-fn meets(offsets: [Offset], axis: Axis) -> Bool {
-  claim result != is_travel(offsets, axis)
-
-  parts = offsets.map(offset => F64(offset.component(axis)))
-  low = parts.min() else panic("a loop has frames")
-  high = parts.max() else panic("a loop has frames")
-  gaps_per_range * (parts[parts.size - 1] - parts[0]).abs() <= high - low
 }
 
 // Returns a window for each joint, which suits its own limits and those of the markers below it.
@@ -190,7 +155,7 @@ fn Job.windows(self, edit clip: Clip, animated: Ends) -> List<Window> {
   @join(edit clip, animated, _ => 0.0)
   at_last = @errors(clip, last_frame)
 
-  var windows = List.filled(@meeting.size, Window {})
+  var windows = List.filled(@animation.slides.size, Window {})
   for index, point in @markers {
     windows[point.joint].narrow(
       reach(at_first.markers[index], tolerance_at(point, 0)),
@@ -243,17 +208,14 @@ fn Job.join(self, edit clip: Clip, ends: Ends, fraction_of: fn(Int) -> F64) {
 
   claim has_shape_of(clip, old clip) and is_closed(clip, @animation)
 
-  pose = List.filled_by(@meeting.size, joint => {
+  pose = List.filled_by(@animation.slides.size, joint => {
     rotation_between(ends.first.pose[joint], ends.last.pose[joint], fraction_of(joint))
   })
 
-  offsets = List.filled_by(@meeting.size, joint => {
+  offsets = List.filled_by(@animation.slides.size, joint => {
     (from, to) = (ends.first.offsets[joint], ends.last.offsets[joint])
     met = geometry.offset_between(from, to, fraction_of(joint))
-    OffsetEnds {
-      first: with_parts(from, met, @meeting[joint]),
-      last: with_parts(to, met, @meeting[joint]),
-    }
+    OffsetEnds { first: @travel.mixed(joint, met, from), last: @travel.mixed(joint, met, to) }
   })
 
   join_ends(edit clip, pose, offsets)
@@ -263,14 +225,6 @@ fn Job.join(self, edit clip: Clip, ends: Ends, fraction_of: fn(Int) -> F64) {
 fn rotation_between(from: Rotation, to: Rotation, fraction: F64) -> Rotation {
   if fraction == 0.0 or geometry.aligned(to, from) == from { return from }
   if fraction == 1.0 { to } else { geometry.between(from, to, F32(fraction)) }
-}
-
-fn with_parts(offset: Offset, other: Offset, are_taken: [Bool; 3]) -> Offset {
-  vec3(
-    if are_taken[0] { other.x } else { offset.x },
-    if are_taken[1] { other.y } else { offset.y },
-    if are_taken[2] { other.z } else { offset.z },
-  )
 }
 
 // Returns none if both ends are in bounds.
@@ -302,7 +256,7 @@ fn Job.breach_at(self, clip: Clip, frame: Size) -> Problem? {
 fn Job.errors(self, clip: Clip, frame: Size) -> Errors {
   skeleton = @animation.skeleton
   joint_count = skeleton.joints.size
-  (shrunk, truth) = (shrunk_stance(clip, frame), true_stance(@animation, frame))
+  (shrunk, truth) = (Stance.shrunk(clip, frame), Stance.animated(@animation, frame))
   angles =
     List.filled_by(joint_count, joint => angle_between(shrunk.pose[joint], truth.pose[joint]))
   offsets = List.filled_by(joint_count, joint => {
@@ -323,7 +277,8 @@ fn Job.errors(self, clip: Clip, frame: Size) -> Errors {
     }
   }
 
-  (placed, truly_placed) = (@placements(shrunk), @placements(truth))
+  (placed, truly_placed) =
+    (shrunk.placements(@animation.skeleton), truth.placements(@animation.skeleton))
   markers = List.filled_by(@markers.size, index => {
     point = @markers[index]
     distance = (point.position(placed) - point.position(truly_placed)).length()
@@ -331,12 +286,6 @@ fn Job.errors(self, clip: Clip, frame: Size) -> Errors {
   })
 
   Errors { angles, offsets, markers }
-}
-
-fn Job.placements(self, stance: Stance) -> List<Placement> {
-  var placed = List.filled(stance.pose.size, Placement.identity())
-  @animation.skeleton.place_with_offsets(stance.pose, stance.offsets, edit placed)
-  placed
 }
 
 // Whether a point in the joint's space is exact too.

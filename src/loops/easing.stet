@@ -6,9 +6,6 @@
 
 part of closing
 
-// A joint's rotation and offset, in its parent's space.
-type Local { rotation: Rotation, offset: Offset }
-
 // What a joint may take from its halfway pose. The two may only be in bounds together.
 table Move | turns: Bool | slides: Bool {
   both     | true        | true
@@ -37,9 +34,9 @@ fn Job.ease(self, edit clip: Clip, shrunk: Ends) {
 
   claim has_shape_of(clip, old clip) and is_closed(clip, @animation)
 
-  var eased = Ends.of(clip)
+  var eased = Ends.shrunk(clip)
   @join(edit clip, shrunk, _ => 0.5)
-  halfway = Ends.of(clip)
+  halfway = Ends.shrunk(clip)
 
   // One joint's move can make room for another's. None ever moves back, so this comes to an end.
   while eased != halfway {
@@ -60,7 +57,7 @@ fn Job.eased_once(self, from: Ends, halfway: Ends) -> Ends {
   for joint in reverse @animation.skeleton.order {
     for move in Move.all {
       if ends.all(end => @allows(end, joint, end.after(move, joint))) {
-        for edit end in ends { end.put(joint, end.after(move, joint)) }
+        for edit end in ends { end.stance.put(joint, end.after(move, joint)) }
       }
     }
 
@@ -71,8 +68,8 @@ fn Job.eased_once(self, from: Ends, halfway: Ends) -> Ends {
 }
 
 fn Job.end_at(self, frame: Size, take stance: Stance, take halfway: Stance) -> End {
-  truth = true_stance(@animation, frame)
-  truly_placed = @placements(truth)
+  truth = Stance.animated(@animation, frame)
+  truly_placed = truth.placements(@animation.skeleton)
   tips = List.filled_by(@markers.size, index => {
     point = @markers[index]
     Tip {
@@ -83,7 +80,7 @@ fn Job.end_at(self, frame: Size, take stance: Stance, take halfway: Stance) -> E
     }
   })
 
-  placed = @placements(stance)
+  placed = stance.placements(@animation.skeleton)
   End { stance, halfway, truth, placed, tips }
 }
 
@@ -118,11 +115,6 @@ fn End.after(self, move: Move, joint: Int) -> Local {
   }
 }
 
-fn End.put(edit self, joint: Int, local: Local) {
-  @stance.pose[joint] = local.rotation
-  @stance.offsets[joint] = local.offset
-}
-
 // Takes the markers below a joint from its space to its parent's.
 fn End.carry_up(edit self, joint: Int, below: [Int]) {
   local = @stance.local(joint)
@@ -132,12 +124,4 @@ fn End.carry_up(edit self, joint: Int, below: [Int]) {
     tip.at = placement.transform_point(tip.at)
     if local.offset != Offset.zero() { tip.is_on_pivot = false }
   }
-}
-
-fn Stance.local(self, joint: Int) -> Local {
-  Local { rotation: @pose[joint], offset: @offsets[joint] }
-}
-
-fn Local.placement(self) -> Placement {
-  Placement { turn: geometry.widen(@rotation), at: @offset.to_f64() }
 }

@@ -43,7 +43,7 @@ fn Job.too_far_apart(self) -> Problem? {
 // Takes each part that travels back to where it began.
 fn Job.without_travel(self, take ends: Ends) -> Ends {
   for joint, edit offset in ends.last.offsets {
-    offset = with_parts(ends.first.offsets[joint], offset, @meeting[joint])
+    offset = @travel.mixed(joint, offset, ends.first.offsets[joint])
   }
 
   ends
@@ -52,7 +52,8 @@ fn Job.without_travel(self, take ends: Ends) -> Ends {
 // How far apart each marker's ends are. It adds up how each bone has changed, because positions
 // that are far from the origin would round a small gap away.
 fn Job.marker_gaps(self, ends: Ends) -> List<F64> {
-  (first, last) = (@placements(ends.first), @placements(ends.last))
+  (first, last) =
+    (ends.first.placements(@animation.skeleton), ends.last.placements(@animation.skeleton))
   skeleton = @animation.skeleton
   var shifts = List.filled(skeleton.joints.size, Point.zero())
   for joint in skeleton.order {

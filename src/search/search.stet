@@ -22,9 +22,9 @@ import ../lanes/wide { Placements, Points, Turns, lanes, point_in, points_by_lan
 import ../marker { Marker }
 import ../schedule { Schedule }
 import ./constants { Constants }
-import ./rotation_fit { Fitter }
 import ./judge { Judge }
 import ./offset_fit
+import ./rotation_fit { Fitter }
 import ./series { FrameCount, Series }
 import ./spread { Spread }
 

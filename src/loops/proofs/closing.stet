@@ -9,20 +9,12 @@ pub spec fn is_closed(clip: Clip, animation: Animation) -> Bool {
     and if last >= 0 {
       identical(clip.pose_at(0), clip.pose_at(last)) and every joint, given in animation.slides {
         every axis in 0..3 {
-          (given is some(slide) and is_travel(slide.offsets, axis))
+          (given is some(slide) and travel.is_travel(slide.offsets, axis))
             or clip.offset(0, joint).component(axis).bits()
               == clip.offset(last, joint).component(axis).bits()
         }
       }
     }
-}
-
-// Whether a part ends more than a thousandth of its range from where it began.
-spec fn is_travel(offsets: [Offset], axis: Axis) -> Bool {
-  parts = offsets.map(offset => F64(offset.component(axis)))
-  some(low) = parts.min() else return false
-  some(high) = parts.max() else return false
-  not (1000.0 * (parts[parts.size - 1] - parts[0]).abs() <= high - low)
 }
 
 // Whether a joint ends more than 5 degrees from where it began.
@@ -38,14 +30,6 @@ spec fn has_shape_of(clip: Clip, other: Clip) -> Bool {
   identical(clip.skeleton, other.skeleton) and clip.frame_count == other.frame_count
 }
 
-spec fn Job.knows_what_meets(self) -> Bool {
-  @meeting.size == @animation.slides.size and every joint, given in @animation.slides {
-    every axis in 0..3 {
-      @meeting[joint][axis] or (given is some(slide) and is_travel(slide.offsets, axis))
-    }
-  }
-}
-
 spec fn Job.suits(self, clip: Clip) -> Bool {
-  drift.are_alike(clip, @animation) and @knows_what_meets()
+  drift.are_alike(clip, @animation) and @travel.is_of(@animation)
 }
