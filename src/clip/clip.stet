@@ -25,6 +25,9 @@ const max_frame_count = 1 << 53
 
 type Constant { joint: Int, rotation: Rotation }
 
+// Whether a joint's rotation and its offset have tracks. What has none is the same at every frame.
+pub data Tracked { rotation: Bool = false, offset: Bool = false }
+
 pub type Clip {
   pub readonly skeleton: Skeleton,
   pub readonly frame_count: Size,
@@ -149,6 +152,14 @@ fn from_parts(
 
   tracks = try Blocks.of(bytes, frame_count, moving_joints.size)
   Clip { skeleton, frame_count, constants, moving_joints, tracks, slides, seam: joined }
+}
+
+// Says what `join_ends` would change. It isn't a method, since those are public.
+pub fn tracked_by_joint(clip: Clip) -> List<Tracked> {
+  var tracked = List.filled(clip.skeleton.joints.size, Tracked {})
+  for joint in clip.moving_joints { tracked[joint].rotation = true }
+  for joint, stored in clip.slides { tracked[joint].offset = stored is some(:tracks(_)) }
+  tracked
 }
 
 // Gives the first frame and the last this one pose, and these offsets. Each list has a place for

@@ -7,22 +7,17 @@ import ../chains { Chains }
 import ../check/drift
 import ../clip/clip { Clip, join_ends }
 import ../clip/stored_seam { OffsetEnds }
-import ../geometry { Offset, Placement, Point, Rotation, angle_between }
+import ../geometry { Offset, Placement, Point, angle_between }
 import ../marker { Marker }
 import ../problem { Problem }
+import ./cycle { Cycle }
 import ./stance { Ends, Local, Stance }
 import ./travel { Travel }
 
 // A joint that ends farther than this from where it began isn't in a cycle, whatever the limits.
 const max_gap: F64 = F64(5.0).to_radians()
 
-type Job {
-  animation: read Animation,
-  markers: [Marker],
-  max_angle: F64,
-  travel: Travel,
-  chains: Chains,
-}
+type Job { animation: read Animation, markers: [Marker], max_angle: F64, chains: Chains }
 
 // How far each joint's rotation, each joint's offset and each marker is off at one frame.
 type Errors { angles: List<F64>, offsets: List<F64>, markers: List<F64> }
@@ -53,7 +48,9 @@ pub fn close(edit clip: Clip, animation: Animation, markers: [Marker], max_angle
 
   if animation.frame_count >= 2 {
     check_gaps(animation)
-    Job.new(animation, markers, max_angle).add_seam(edit clip)
+    cycle = Cycle.new(clip, animation)
+    seam = Job.new(animation, markers, max_angle).best_seam(cycle)
+    store(seam, cycle.travel, edit clip, animation)
   }
 
   // As in approval.stet, no rule rests on the search.
@@ -70,61 +67,55 @@ fn check_gaps(animation: Animation) fails Problem {
   }
 }
 
-fn Job.new(animation: Animation, markers: [Marker], max_angle: F64) -> Job {
-  claim identical(result.animation, animation) and result.travel.is_of(animation)
+// The last end is only asked for its travel, so the ends match whatever seam was found.
+fn store(seam: Ends, travel: Travel, edit clip: Clip, animation: Animation) {
+  proved require drift.are_alike(clip, animation) and travel.is_of(animation)
 
-  Job {
-    animation,
-    markers,
-    max_angle,
-    travel: Travel.of(animation),
-    chains: Chains.new(animation, markers),
-  }
+  claim has_shape_of(clip, old clip) and is_closed(clip, animation)
+
+  offsets = List.filled_by(animation.slides.size, joint => {
+    first = seam.first.offsets[joint]
+    OffsetEnds { first, last: travel.mixed(joint, first, seam.last.offsets[joint]) }
+  })
+
+  join_ends(edit clip, seam.first.pose, offsets)
+}
+
+fn Job.new(animation: Animation, markers: [Marker], max_angle: F64) -> Job {
+  Job { animation, markers, max_angle, chains: Chains.new(animation, markers) }
 }
 
 // How much drift the rounding of a marker's position could hide. Half of the search's margin is
 // still ample, and with it, what constants cost always fits.
 fn Job.margin(self, marker: Int) -> F64 { @chains.rounding[marker] / 2.0 }
 
-fn Job.add_seam(self, edit clip: Clip) fails Problem {
-  proved require @suits(clip)
-
-  claim has_shape_of(clip, old clip) and is_closed(clip, @animation)
+fn Job.best_seam(self, cycle: Cycle) -> Ends fails Problem {
   claim never fails :not_a_loop(_)
 
-  shrunk = Ends.shrunk(clip)
-  if @try_seams(edit clip, shrunk) is not none { fail @refusal(clip, shrunk) }
-  @ease(edit clip, shrunk)
+  found = @try_seams(cycle) else fail @refusal(cycle)
+  @eased(found, cycle.halfway())
 }
 
-// Gives the clip a few seams in turn, until one is in bounds. If none is, it returns what's wrong
-// with the last, which needn't be what's wrong with the loop.
-fn Job.try_seams(self, edit clip: Clip, shrunk: Ends) -> Problem? {
-  proved require @suits(clip)
-
-  claim has_shape_of(clip, old clip) and is_closed(clip, @animation)
-  claim result is not some(:not_a_loop(_))
-
-  // The clip's own ends are off in the same way as the frames beside them, so they're smoothest.
-  @join(edit clip, shrunk, _ => 0.5)
-  if @breach(clip) is none { return none }
+// Returns the first of a few seams that's in bounds.
+fn Job.try_seams(self, cycle: Cycle) -> Ends? {
+  halfway = cycle.halfway()
+  if @breach(halfway) is none { return halfway }
 
   // One fraction for all joints lets gaps cancel out, as a leg's do above a planted foot.
-  animated = Ends.animated(@animation)
-  windows = @windows(edit clip, animated)
+  windows = @windows(cycle)
   var shared = Window {}
   for window in windows { shared = shared.overlap(window) }
-  @join(edit clip, animated, _ => shared.fraction())
-  if @breach(clip) is none { return none }
+  together = cycle.animated_seam(_ => shared.fraction())
+  if @breach(together) is none { return together }
 
   // But one foot may be planted at the first frame, and the other at the last.
-  @join(edit clip, animated, joint => windows[joint].fraction())
-  if @breach(clip) is none { return none }
+  apart = cycle.animated_seam(joint => windows[joint].fraction())
+  if @breach(apart) is none { return apart }
 
   // Windows take a marker's gap to be shared evenly by the joints above it, and it needn't be.
-  (at_first, at_last) = (@held_joints(0), @held_joints(clip.frame_count - 1))
-  @join(edit clip, animated, joint => planted_fraction(at_first[joint], at_last[joint]))
-  @breach(clip)
+  (at_first, at_last) = (@held_joints(0), @held_joints(@animation.frame_count - 1))
+  planted = cycle.animated_seam(joint => planted_fraction(at_first[joint], at_last[joint]))
+  if @breach(planted) is none { planted } else { none }
 }
 
 // For each joint, whether a plant holds a marker on or below it tighter at this frame.
@@ -143,17 +134,11 @@ table planted_fraction(is_held_at_first: Bool, is_held_at_last: Bool) -> F64 {
 }
 
 // Returns a window for each joint, which suits its own limits and those of the markers below it.
-// They're measured by giving the clip each end's stance in turn, and looking at its other end.
-fn Job.windows(self, edit clip: Clip, animated: Ends) -> List<Window> {
-  proved require @suits(clip)
-
-  claim has_shape_of(clip, old clip)
-
-  last_frame = clip.frame_count - 1
-  @join(edit clip, animated, _ => 1.0)
-  at_first = @errors(clip, 0)
-  @join(edit clip, animated, _ => 0.0)
-  at_last = @errors(clip, last_frame)
+// They're measured by how far off each end would be with the other's stance.
+fn Job.windows(self, cycle: Cycle) -> List<Window> {
+  last_frame = @animation.frame_count - 1
+  at_first = @errors(cycle.animated_seam(_ => 1.0).first, 0)
+  at_last = @errors(cycle.animated_seam(_ => 0.0).last, last_frame)
 
   var windows = List.filled(@animation.slides.size, Window {})
   for index, point in @markers {
@@ -202,40 +187,15 @@ fn Window.fraction(self) -> F64 {
 
 fn tolerance_at(point: Marker, frame: Size) -> F64 { point.tolerances(frame, 1)[0] }
 
-// Has each joint's ends meet at some fraction of the way from one stance to the other.
-fn Job.join(self, edit clip: Clip, ends: Ends, fraction_of: fn(Int) -> F64) {
-  proved require @suits(clip)
-
-  claim has_shape_of(clip, old clip) and is_closed(clip, @animation)
-
-  pose = List.filled_by(@animation.slides.size, joint => {
-    rotation_between(ends.first.pose[joint], ends.last.pose[joint], fraction_of(joint))
-  })
-
-  offsets = List.filled_by(@animation.slides.size, joint => {
-    (from, to) = (ends.first.offsets[joint], ends.last.offsets[joint])
-    met = geometry.offset_between(from, to, fraction_of(joint))
-    OffsetEnds { first: @travel.mixed(joint, met, from), last: @travel.mixed(joint, met, to) }
-  })
-
-  join_ends(edit clip, pose, offsets)
-}
-
-// Scaling a blend would round it, and a tolerance of 0 needs a rotation's very numbers.
-fn rotation_between(from: Rotation, to: Rotation, fraction: F64) -> Rotation {
-  if fraction == 0.0 or geometry.aligned(to, from) == from { return from }
-  if fraction == 1.0 { to } else { geometry.between(from, to, F32(fraction)) }
-}
-
 // Returns none if both ends are in bounds.
-fn Job.breach(self, clip: Clip) -> Problem? {
-  @breach_at(clip, 0) else @breach_at(clip, clip.frame_count - 1)
+fn Job.breach(self, seam: Ends) -> Problem? {
+  @breach_at(seam.first, 0) else @breach_at(seam.last, @animation.frame_count - 1)
 }
 
-fn Job.breach_at(self, clip: Clip, frame: Size) -> Problem? {
+fn Job.breach_at(self, shrunk: Stance, frame: Size) -> Problem? {
   claim result is not some(:not_a_loop(_))
 
-  errors = @errors(clip, frame)
+  errors = @errors(shrunk, frame)
   for joint, angle in errors.angles {
     if not (angle <= @max_angle) { return :loop_breaks_max_angle(joint) }
   }
@@ -253,10 +213,10 @@ fn Job.breach_at(self, clip: Clip, frame: Size) -> Problem? {
   none
 }
 
-fn Job.errors(self, clip: Clip, frame: Size) -> Errors {
+fn Job.errors(self, shrunk: Stance, frame: Size) -> Errors {
   skeleton = @animation.skeleton
   joint_count = skeleton.joints.size
-  (shrunk, truth) = (Stance.shrunk(clip, frame), Stance.animated(@animation, frame))
+  truth = Stance.animated(@animation, frame)
   angles =
     List.filled_by(joint_count, joint => angle_between(shrunk.pose[joint], truth.pose[joint]))
   offsets = List.filled_by(joint_count, joint => {

@@ -27,25 +27,16 @@ type End {
   tips: List<Tip>,
 }
 
-// Afterward, each rotation and offset is halfway between the shrunk ends, unless it would break a
-// limit there.
-fn Job.ease(self, edit clip: Clip, shrunk: Ends) {
-  proved require @suits(clip)
-
-  claim has_shape_of(clip, old clip) and is_closed(clip, @animation)
-
-  var eased = Ends.shrunk(clip)
-  @join(edit clip, shrunk, _ => 0.5)
-  halfway = Ends.shrunk(clip)
-
+// Each rotation and offset of the result is as `halfway` has it, unless that would break a limit.
+fn Job.eased(self, take seam: Ends, halfway: Ends) -> Ends {
   // One joint's move can make room for another's. None ever moves back, so this comes to an end.
-  while eased != halfway {
-    next = @eased_once(eased, halfway)
-    if next == eased { break }
-    eased = next
+  while seam != halfway {
+    next = @eased_once(seam, halfway)
+    if next == seam { break }
+    seam = next
   }
 
-  @join(edit clip, eased, _ => 0.0)
+  seam
 }
 
 fn Job.eased_once(self, from: Ends, halfway: Ends) -> Ends {

@@ -5,19 +5,16 @@ part of closing
 
 // Only for a loop that none of the seams closes. It may still close with a marker's ends too far
 // apart, as shrunk travel can make up for a gap, so these aren't tested beforehand.
-fn Job.refusal(self, clip: Clip, shrunk: Ends) -> Problem {
-  proved require @suits(clip)
-
+fn Job.refusal(self, cycle: Cycle) -> Problem {
   claim result is not :not_a_loop(_)
 
-  @too_far_apart() else @conflict(clip, shrunk)
+  @too_far_apart(cycle.without_travel()) else @conflict(cycle)
 }
 
 // Finds the first joint or marker whose own limits can't bring its ends together.
-fn Job.too_far_apart(self) -> Problem? {
+fn Job.too_far_apart(self, ends: Ends) -> Problem? {
   claim result is not some(:not_a_loop(_))
 
-  ends = @without_travel(Ends.animated(@animation))
   for joint, rotation in ends.first.pose {
     if angle_between(rotation, ends.last.pose[joint]) > 2.0 * @max_angle {
       return :loop_breaks_max_angle(joint)
@@ -38,15 +35,6 @@ fn Job.too_far_apart(self) -> Problem? {
   }
 
   none
-}
-
-// Takes each part that travels back to where it began.
-fn Job.without_travel(self, take ends: Ends) -> Ends {
-  for joint, edit offset in ends.last.offsets {
-    offset = @travel.mixed(joint, offset, ends.first.offsets[joint])
-  }
-
-  ends
 }
 
 // How far apart each marker's ends are. It adds up how each bone has changed, because positions
@@ -72,23 +60,21 @@ fn Job.marker_gaps(self, ends: Ends) -> List<F64> {
 }
 
 // Finds a marker such that a seam suits all those before it, but none suits it as well.
-fn Job.conflict(self, clip: Clip, shrunk: Ends) -> Problem {
-  proved require @suits(clip)
-
+fn Job.conflict(self, cycle: Cycle) -> Problem {
   claim result is not :not_a_loop(_)
-
-  var scratch = copy clip
 
   // With no markers, the last seam is halfway. A joint only fails there if its ends are within
   // rounding of too far apart.
-  if Job.new(@animation, [], @max_angle).try_seams(edit scratch, shrunk) is some(reason) {
+  unmarked = Job.new(@animation, [], @max_angle)
+  if unmarked.breach(cycle.animated_seam(_ => 0.5)) is some(reason)
+      and unmarked.try_seams(cycle) is none {
     return reason
   }
 
   var closing_count = 0, failing_count = @markers.size
   while failing_count - closing_count > 1 {
     count = (closing_count + failing_count) / 2
-    if Job.new(@animation, @markers[..count], @max_angle).try_seams(edit scratch, shrunk) is none {
+    if Job.new(@animation, @markers[..count], @max_angle).try_seams(cycle) is not none {
       closing_count = count
     } else {
       failing_count = count

@@ -22,7 +22,7 @@ pub fn Stance.animated(animation: Animation, frame: Int) -> Stance {
   Stance { pose: copy animation.pose(frame), offsets: animation.offsets(frame) }
 }
 
-pub fn Stance.shrunk(clip: Clip, frame: Int) -> Stance {
+fn Stance.shrunk(clip: Clip, frame: Int) -> Stance {
   Stance { pose: clip.pose(frame), offsets: clip.offsets(frame) }
 }
 

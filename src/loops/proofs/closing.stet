@@ -29,7 +29,3 @@ pub spec fn ends_far_off(animation: Animation, joint: Int) -> Bool {
 spec fn has_shape_of(clip: Clip, other: Clip) -> Bool {
   identical(clip.skeleton, other.skeleton) and clip.frame_count == other.frame_count
 }
-
-spec fn Job.suits(self, clip: Clip) -> Bool {
-  drift.are_alike(clip, @animation) and @travel.is_of(@animation)
-}
