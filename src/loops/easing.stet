@@ -4,7 +4,9 @@
 // A pass goes from the leaves to the roots, and carries each marker up its chain as it goes. So
 // trying a joint only takes a step for each marker below it.
 
-part of closing
+import ../geometry { Offset, Placement }
+import ./bounds { Bounds, Goal, Tip }
+import ./stance { Ends, Local, Stance }
 
 // What a joint may take from its halfway pose. The two may only be in bounds together.
 table Move | turns: Bool | slides: Bool {
@@ -13,25 +15,22 @@ table Move | turns: Bool | slides: Bool {
   slide    | false       | true
 }
 
-// A marker on its way up its chain. `at` is in the space of the next joint to be tried, and
-// `is_on_pivot` says that there's no bone between them, so that turning it can't even round `at`.
-type Tip { at: Point, is_on_pivot: Bool, true_position: Point, room: F64 }
-
 // The first frame or the last, during one pass.
 type End {
+  goal: read Goal,
+  halfway: read Stance,
   stance: Stance,
-  halfway: Stance,
-  truth: Stance,
   // As the pass began. That's still right for every joint that it hasn't reached.
   placed: List<Placement>,
+  // Each is in the space of the next joint above it that's to be tried.
   tips: List<Tip>,
 }
 
 // Each rotation and offset of the result is as `halfway` has it, unless that would break a limit.
-fn Job.eased(self, take seam: Ends, halfway: Ends) -> Ends {
+pub fn eased(take seam: Ends, halfway: Ends, bounds: Bounds) -> Ends {
   // One joint's move can make room for another's. None ever moves back, so this comes to an end.
   while seam != halfway {
-    next = @eased_once(seam, halfway)
+    next = eased_once(seam, halfway, bounds)
     if next == seam { break }
     seam = next
   }
@@ -39,63 +38,37 @@ fn Job.eased(self, take seam: Ends, halfway: Ends) -> Ends {
   seam
 }
 
-fn Job.eased_once(self, from: Ends, halfway: Ends) -> Ends {
+fn eased_once(seam: Ends, halfway: Ends, bounds: Bounds) -> Ends {
   var ends = [
-    @end_at(0, from.first, halfway.first),
-    @end_at(@animation.frame_count - 1, from.last, halfway.last),
+    End.new(bounds.first, halfway.first, seam.first, bounds),
+    End.new(bounds.last, halfway.last, seam.last, bounds),
   ]
 
-  for joint in reverse @animation.skeleton.order {
+  for joint in reverse bounds.animation.skeleton.order {
     for move in Move.all {
-      if ends.all(end => @allows(end, joint, end.after(move, joint))) {
+      if ends.all(end => end.allows(move, joint, bounds)) {
         for edit end in ends { end.stance.put(joint, end.after(move, joint)) }
       }
     }
 
-    for edit end in ends { end.carry_up(joint, @chains.markers_below(joint)) }
+    for edit end in ends { end.carry_up(joint, bounds.chains.markers_below(joint)) }
   }
 
   Ends { first: ends[0].stance, last: ends[1].stance }
 }
 
-fn Job.end_at(self, frame: Size, take stance: Stance, take halfway: Stance) -> End {
-  truth = Stance.animated(@animation, frame)
-  truly_placed = truth.placements(@animation.skeleton)
-  tips = List.filled_by(@markers.size, index => {
-    point = @markers[index]
-    Tip {
-      at: point.offset.to_f64(),
-      is_on_pivot: point.offset == Offset.zero(),
-      true_position: point.position(truly_placed),
-      room: tolerance_at(point, frame) - @margin(index),
-    }
+fn End.new(goal: Goal, halfway: Stance, take stance: Stance, bounds: Bounds) -> End {
+  placed = stance.placements(bounds.animation.skeleton)
+  tips = bounds.markers.map(point => {
+    Tip { at: point.offset.to_f64(), is_on_pivot: point.offset == Offset.zero() }
   })
 
-  placed = stance.placements(@animation.skeleton)
-  End { stance, halfway, truth, placed, tips }
+  End { goal, halfway, stance, placed, tips }
 }
 
-// Whether one end stays in bounds if a joint changes to this.
-fn Job.allows(self, end: End, joint: Int, next: Local) -> Bool {
-  (now, truth) = (end.stance.local(joint), end.truth.local(joint))
-  if next == now { return true }
-  if not (angle_between(next.rotation, truth.rotation) <= @max_angle) { return false }
-  if not (geometry.offset_distance(next.offset, truth.offset) <= @animation.limit(joint)) {
-    return false
-  }
-
-  placed = if @animation.skeleton.joints[joint].parent is some(parent) {
-    geometry.carried_by(end.placed[parent], next.placement())
-  } else {
-    next.placement()
-  }
-
-  // A marker that doesn't move needs no room, and one with a tolerance of 0 has none.
-  @chains.markers_below(joint).all(index => {
-    tip = end.tips[index]
-    (tip.is_on_pivot and next.offset == now.offset)
-      or (placed.transform_point(tip.at) - tip.true_position).length() <= tip.room
-  })
+fn End.allows(self, move: Move, joint: Int, bounds: Bounds) -> Bool {
+  parent = bounds.animation.skeleton.joints[joint].parent.map(index => @placed[index])
+  bounds.allows_move(@goal, joint, @stance.local(joint), @after(move, joint), parent, @tips)
 }
 
 fn End.after(self, move: Move, joint: Int) -> Local {

@@ -5,31 +5,33 @@ part of closing
 
 // Only for a loop that none of the seams closes. It may still close with a marker's ends too far
 // apart, as shrunk travel can make up for a gap, so these aren't tested beforehand.
-fn Job.refusal(self, cycle: Cycle) -> Problem {
+fn refusal(cycle: Cycle, bounds: Bounds) -> Problem {
   claim result is not :not_a_loop(_)
 
-  @too_far_apart(cycle.without_travel()) else @conflict(cycle)
+  too_far_apart(cycle.without_travel(), bounds)
+    else stuck_joint(cycle, bounds)
+    else :loop_limits_conflict(conflicting_marker(cycle, bounds))
 }
 
 // Finds the first joint or marker whose own limits can't bring its ends together.
-fn Job.too_far_apart(self, ends: Ends) -> Problem? {
+fn too_far_apart(ends: Ends, bounds: Bounds) -> Problem? {
   claim result is not some(:not_a_loop(_))
 
   for joint, rotation in ends.first.pose {
-    if angle_between(rotation, ends.last.pose[joint]) > 2.0 * @max_angle {
+    if angle_between(rotation, ends.last.pose[joint]) > 2.0 * bounds.max_angle {
       return :loop_breaks_max_angle(joint)
     }
   }
 
   for joint, offset in ends.first.offsets {
-    if geometry.offset_distance(offset, ends.last.offsets[joint]) > 2.0 * @animation.limit(joint) {
+    if geometry.offset_distance(offset, ends.last.offsets[joint])
+        > 2.0 * bounds.animation.limit(joint) {
       return :loop_breaks_slide_limit(joint)
     }
   }
 
-  for index, gap in @marker_gaps(ends) {
-    point = @markers[index]
-    if gap > tolerance_at(point, 0) + tolerance_at(point, @animation.frame_count - 1) {
+  for index, gap in marker_gaps(ends, bounds) {
+    if gap > bounds.first.targets[index].tolerance + bounds.last.targets[index].tolerance {
       return :loop_breaks_tolerance(index)
     }
   }
@@ -39,10 +41,12 @@ fn Job.too_far_apart(self, ends: Ends) -> Problem? {
 
 // How far apart each marker's ends are. It adds up how each bone has changed, because positions
 // that are far from the origin would round a small gap away.
-fn Job.marker_gaps(self, ends: Ends) -> List<F64> {
-  (first, last) =
-    (ends.first.placements(@animation.skeleton), ends.last.placements(@animation.skeleton))
-  skeleton = @animation.skeleton
+fn marker_gaps(ends: Ends, bounds: Bounds) -> List<F64> {
+  (first, last) = (
+    ends.first.placements(bounds.animation.skeleton),
+    ends.last.placements(bounds.animation.skeleton),
+  )
+  skeleton = bounds.animation.skeleton
   var shifts = List.filled(skeleton.joints.size, Point.zero())
   for joint in skeleton.order {
     (from, to) = (ends.first.offsets[joint].to_f64(), ends.last.offsets[joint].to_f64())
@@ -53,33 +57,50 @@ fn Job.marker_gaps(self, ends: Ends) -> List<F64> {
     }
   }
 
-  @markers.map(point => {
+  bounds.markers.map(point => {
     (joint, lever) = (point.joint, point.offset.to_f64())
     (shifts[joint] + (last[joint].turn.rotate(lever) - first[joint].turn.rotate(lever))).length()
   })
 }
 
-// Finds a marker such that a seam suits all those before it, but none suits it as well.
-fn Job.conflict(self, cycle: Cycle) -> Problem {
-  claim result is not :not_a_loop(_)
+// A joint whose ends are only just close enough may have no F32s to meet at. Then the loop can't be
+// closed even without its markers, and none of them is to blame.
+fn stuck_joint(cycle: Cycle, bounds: Bounds) -> Problem? {
+  claim result is not some(:not_a_loop(_))
 
-  // With no markers, the last seam is halfway. A joint only fails there if its ends are within
-  // rounding of too far apart.
-  unmarked = Job.new(@animation, [], @max_angle)
-  if unmarked.breach(cycle.animated_seam(_ => 0.5)) is some(reason)
-      and unmarked.try_seams(cycle) is none {
-    return reason
+  middle = cycle.animated_seam(_ => 0.5)
+  reason = try (joint_over_limit(bounds.first, middle.first, bounds)
+    else joint_over_limit(bounds.last, middle.last, bounds))
+  if closes_with(0, cycle, bounds) { none } else { reason }
+}
+
+fn joint_over_limit(goal: Goal, stance: Stance, bounds: Bounds) -> Problem? {
+  claim result is not some(:not_a_loop(_))
+
+  for joint, rotation in stance.pose {
+    if not bounds.allows_turn(goal, joint, rotation) { return :loop_breaks_max_angle(joint) }
   }
 
-  var closing_count = 0, failing_count = @markers.size
+  for joint, offset in stance.offsets {
+    if not bounds.allows_slide(goal, joint, offset) { return :loop_breaks_slide_limit(joint) }
+  }
+
+  none
+}
+
+// Finds a marker such that a seam suits all those before it, but none suits it as well.
+fn conflicting_marker(cycle: Cycle, bounds: Bounds) -> Int {
+  var closing_count = 0, failing_count = bounds.markers.size
   while failing_count - closing_count > 1 {
     count = (closing_count + failing_count) / 2
-    if Job.new(@animation, @markers[..count], @max_angle).try_seams(cycle) is not none {
-      closing_count = count
-    } else {
-      failing_count = count
-    }
+    if closes_with(count, cycle, bounds) { closing_count = count } else { failing_count = count }
   }
 
-  :loop_limits_conflict(closing_count)
+  closing_count
+}
+
+// Whether the loop would close with only its first few markers.
+fn closes_with(marker_count: Int, cycle: Cycle, bounds: Bounds) -> Bool {
+  fewer = Bounds.new(bounds.animation, bounds.markers[..marker_count], bounds.max_angle)
+  try_seams(cycle, fewer) is not none
 }
