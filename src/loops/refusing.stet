@@ -1,11 +1,16 @@
 // Says why a loop couldn't be closed. The reason comes from the animation's own ends, since a seam
 // that failed may break a limit just because of where it was tried.
 
-part of closing
+import ../geometry { Point, angle_between }
+import ../problem { Problem }
+import ./bounds { Bounds, Goal }
+import ./candidates
+import ./cycle { Cycle }
+import ./stance { Ends, Stance }
 
-// Only for a loop that none of the seams closes. It may still close with a marker's ends too far
-// apart, as shrunk travel can make up for a gap, so these aren't tested beforehand.
-fn refusal(cycle: Cycle, bounds: Bounds) -> Problem {
+// Only for a loop that none of the candidates closes. It may still close with a marker's ends too
+// far apart, as shrunk travel can make up for a gap, so these aren't tested beforehand.
+pub fn reason(cycle: Cycle, bounds: Bounds) -> Problem {
   claim result is not :not_a_loop(_)
 
   too_far_apart(cycle.without_travel(), bounds)
@@ -24,10 +29,8 @@ fn too_far_apart(ends: Ends, bounds: Bounds) -> Problem? {
   }
 
   for joint, offset in ends.first.offsets {
-    if geometry.offset_distance(offset, ends.last.offsets[joint])
-        > 2.0 * bounds.animation.limit(joint) {
-      return :loop_breaks_slide_limit(joint)
-    }
+    gap = geometry.offset_distance(offset, ends.last.offsets[joint])
+    if gap > 2.0 * bounds.animation.limit(joint) { return :loop_breaks_slide_limit(joint) }
   }
 
   for index, gap in marker_gaps(ends, bounds) {
@@ -42,11 +45,8 @@ fn too_far_apart(ends: Ends, bounds: Bounds) -> Problem? {
 // How far apart each marker's ends are. It adds up how each bone has changed, because positions
 // that are far from the origin would round a small gap away.
 fn marker_gaps(ends: Ends, bounds: Bounds) -> List<F64> {
-  (first, last) = (
-    ends.first.placements(bounds.animation.skeleton),
-    ends.last.placements(bounds.animation.skeleton),
-  )
   skeleton = bounds.animation.skeleton
+  (first, last) = (ends.first.placements(skeleton), ends.last.placements(skeleton))
   var shifts = List.filled(skeleton.joints.size, Point.zero())
   for joint in skeleton.order {
     (from, to) = (ends.first.offsets[joint].to_f64(), ends.last.offsets[joint].to_f64())
@@ -69,9 +69,9 @@ fn stuck_joint(cycle: Cycle, bounds: Bounds) -> Problem? {
   claim result is not some(:not_a_loop(_))
 
   middle = cycle.animated_seam(_ => 0.5)
-  reason = try (joint_over_limit(bounds.first, middle.first, bounds)
-    else joint_over_limit(bounds.last, middle.last, bounds))
-  if closes_with(0, cycle, bounds) { none } else { reason }
+  found = joint_over_limit(bounds.first, middle.first, bounds)
+    else joint_over_limit(bounds.last, middle.last, bounds)
+  if found is none or closes_with(0, cycle, bounds) { none } else { found }
 }
 
 fn joint_over_limit(goal: Goal, stance: Stance, bounds: Bounds) -> Problem? {
@@ -102,5 +102,5 @@ fn conflicting_marker(cycle: Cycle, bounds: Bounds) -> Int {
 // Whether the loop would close with only its first few markers.
 fn closes_with(marker_count: Int, cycle: Cycle, bounds: Bounds) -> Bool {
   fewer = Bounds.new(bounds.animation, bounds.markers[..marker_count], bounds.max_angle)
-  try_seams(cycle, fewer) is not none
+  candidates.first_in_bounds(cycle, fewer) is not none
 }
