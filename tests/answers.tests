@@ -1,10 +1,11 @@
 // Pinned answers: the very bytes, poses and refusals that some fixed inputs get. Tuning and tidying
 // mustn't change any of them, and a saved file has to go on loading with the same poses.
 
-import clipshrink { Animation, Clip, Marker, Skeleton, shrink, shrink_loop }
+import clipshrink { Animation, Clip, Joint, Marker, Plant, Skeleton, shrink, shrink_loop }
 import crc
 import math { pi }
 import random
+import vectors { vec3 }
 import ../bench/library/humanoid
 import ../demo/walker { walker }
 import ./helpers/loop_rigs {
@@ -12,7 +13,7 @@ import ./helpers/loop_rigs {
 }
 import ./helpers/random_loops { planted_trial, random_trial }
 import ./helpers/random_rigs { random_motions, random_rig }
-import ./helpers/rigs { two_degrees }
+import ./helpers/rigs { animate, tip, turn, two_degrees }
 import ./plain_loops { Trial }
 
 // Covers the saved bytes, the poses at frames and between them, and the measured drift.
@@ -134,6 +135,23 @@ test "generated loops that are planted at their ends have their pinned bytes or 
   }
 
   expect total == 2_359_497_772
+}
+
+// Only the last bit of how the margin for rounding is applied decides between these two seams.
+test "a loop has its pinned bytes on each side of the tolerance that lets a joint ease" {
+  joints = [
+    Joint { parent: none, offset: vec3(49_209_340_000.0, 0.0, 0.0) },
+    Joint { parent: 0, offset: vec3(0.0, 0.0, 1.0) },
+  ]
+
+  far = animate(Skeleton.new(joints), 3, (joint, f) => {
+    turn([0.0, 0.3, 0.0008115705274757137][f], 0.1 * F64(joint), 0.0)
+  })
+
+  foot = Marker { ..tip(0, 1.0), plants: [Plant { start: 0, end: 1, tolerance: 0.0 }] }
+  (tolerance, expected) =
+    each((0.002092079252309152, 105_309_582), (0.0020920792523091524, 769_184_293))
+  expect crc.crc32c(0, shrink_loop(far, [tip(1, tolerance), foot], 0.01).to_bytes()) == expected
 }
 
 // There's an x for each of these rigs that has to close. The others may.
