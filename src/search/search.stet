@@ -46,9 +46,17 @@ type Segment {
   // Constant joints count as true here, since what they cost is out of the allowances.
   rotations: List<Series>,
   spreads: List<Spread>,
-  // How many rotations and offsets move in this segment, from the root down to this joint.
-  ranks: List<Int>,
+  offsets: List<Offsets>,
+  ranks: List<Ranks>,
 }
+
+// A joint's true offsets in one segment. They're fixed if it doesn't slide, and constant if the
+// clip stores just one. That one counts as true, as a constant rotation does.
+type Offsets = fixed(Offset) | constant(Offset) | moving([Offset])
+
+// How many rotations and offsets move in one segment, from the root down to a joint's offsets, and
+// then down to its turns. Offsets that are still in this segment take no share, and have no rank.
+type Ranks { of_offsets: Int? = none, of_turns: Int = 0 }
 
 // One joint's tracks in one segment. It has none for what's constant.
 type Tracks { rotations: Track?, offsets: OffsetTrack? }
@@ -65,7 +73,7 @@ const row_count = segment_size / lanes
 
 // A marker's true position at each frame, in the space of the last joint above it that was settled.
 type Aim {
-  // The rank of the marker's joint.
+  // The rank of the turns of the marker's joint.
   rank: Int = 0,
   // As the true joint sees it. That's also where the shrunk joint carries the marker.
   from_true: [Points; row_count] = [[[0.0; lanes]; 3]; row_count],
@@ -145,8 +153,7 @@ fn Segment.settled(self, joints: [Int], edit aims: [Aim], forks_left: Size) -> L
 
     run = chains.markers.below[joint]
     edit below = aims[run.start - first_aim..run.end() - first_aim]
-    offsets = @fitted_offsets(joint, below)
-    if @job.animation.slides[joint] is not none { @slide_aims(joint, offsets, edit below) }
+    offsets = @settled_offsets(joint, edit below)
 
     is_constant = @job.constants.rotations[joint] is not none
     rotations: Track? = if is_constant {
@@ -176,26 +183,39 @@ simd fn Segment.of(job: Job, start: Size, frame_count: FrameCount) -> Segment {
   }
 
   spreads = rotations.map(by_frame => Spread.of(by_frame, frame_count))
-  var ranks = List.filled(joint_count, 0)
+  offsets = List.filled_by(joint_count, joint => job.offsets(joint, start, frame_count))
+  var ranks = List.filled(joint_count, Ranks {})
   for joint in skeleton.order {
-    above = if skeleton.joints[joint].parent is some(parent) { ranks[parent] } else { 0 }
-    ranks[joint] = above + Int(not spreads[joint].is_still())
-    if job.moving_offsets(joint, start, frame_count) is some(offsets) {
-      ranks[joint] += Int(not are_still(offsets))
-    }
+    above = if skeleton.joints[joint].parent is some(parent) { ranks[parent].of_turns } else { 0 }
+    of_offsets: Int? = if offsets[joint].are_still() { none } else { above + 1 }
+    of_turns = (of_offsets else above) + Int(not spreads[joint].is_still())
+    ranks[joint] = Ranks { of_offsets, of_turns }
   }
 
-  Segment { job, start, frame_count, rotations, spreads, ranks }
+  Segment { job, start, frame_count, rotations, spreads, offsets, ranks }
 }
 
-// Returns none if the joint doesn't slide, or has one offset for the whole clip.
-inline fn Job.moving_offsets(self, joint: Int, start: Size, frame_count: FrameCount) -> [Offset]? {
-  slide = try @animation.slides[joint]
-  if @constants.offsets[joint] is not none { return none }
-  slide.offsets[start..start + frame_count]
+inline fn Job.offsets(self, joint: Int, start: Size, frame_count: FrameCount) -> Offsets {
+  some(slide) =
+    @animation.slides[joint] else return :fixed(@animation.skeleton.joints[joint].offset)
+  if @constants.offsets[joint] is some(offset) { return :constant(offset) }
+  :moving(slide.offsets[start..start + frame_count])
 }
 
-fn are_still(offsets: [Offset]) -> Bool { offsets.all(offset => offset == offsets[0]) }
+inline fn Offsets.are_still(self) -> Bool {
+  match self {
+    :fixed(_) | :constant(_) => true
+    :moving(offsets) => offsets.all(offset => offset == offsets[0])
+  }
+}
+
+// What's still to be taken out of a joint's aims when its turns are settled.
+inline fn Offsets.left_for_turns(self) -> Point {
+  match self {
+    :fixed(offset) => offset.to_f64()
+    :constant(_) | :moving(_) => Point.zero()
+  }
+}
 
 // How many rows of F64s it takes to cover the frames' rows of F32s.
 inline fn Segment.rows_used(self) -> Int { @frame_count.round_up(rows.lanes) / lanes }
@@ -225,7 +245,7 @@ simd fn Segment.first_aims(self) -> List<Aim> {
 
   for at, index in listed {
     edit aim = aims[at]
-    aim.rank = @ranks[@job.markers[index].joint]
+    aim.rank = @ranks[@job.markers[index].joint].of_turns
     var tolerances = @job.schedules[index].tolerances(@start, @frame_count)
     tolerances.grow_to(segment_size, tolerances[@frame_count - 1])
     (frozen_drift, rounding) = (@job.constants.drifts[index], @job.chains.rounding[index])
@@ -239,14 +259,25 @@ simd fn Segment.first_aims(self) -> List<Aim> {
   aims
 }
 
-// Returns none if the joint needs no track for its offsets.
-fn Segment.fitted_offsets(self, joint: Int, aims: [Aim]) -> OffsetTrack? {
-  offsets = try @job.moving_offsets(joint, @start, @frame_count)
+// Returns a track if the joint's offsets need one. A fixed offset is left in the aims, since it
+// costs less to take it out along with the turns.
+fn Segment.settled_offsets(self, joint: Int, edit aims: [Aim]) -> OffsetTrack? {
+  fitted: OffsetTrack? = match @offsets[joint] {
+    :fixed(_) => return none
+    :constant(_) => none
+    :moving(offsets) => offset_fit.smallest_track(offsets, @rooms(joint, aims))
+  }
+
+  @slide_aims(joint, fitted, edit aims)
+  fitted
+}
+
+// How far a joint's offset may be off at each frame.
+fn Segment.rooms(self, joint: Int, aims: [Aim]) -> List<F64> {
   var rooms = List.filled(@frame_count, @job.animation.limit(joint))
-  if are_still(offsets) { return offset_fit.smallest_track(offsets, rooms) }
+  rank = @ranks[joint].of_offsets else return rooms
 
   // A frame's room is enough even if the error points the same way as the drift so far.
-  rank = @ranks[joint] - Int(not @spreads[joint].is_still())
   for aim in aims {
     share = aim.share(rank)
     for frame, edit room in rooms {
@@ -256,7 +287,7 @@ fn Segment.fitted_offsets(self, joint: Int, aims: [Aim]) -> OffsetTrack? {
     }
   }
 
-  offset_fit.smallest_track(offsets, rooms)
+  rooms
 }
 
 // Takes a sliding joint's offsets out of its aims, now that they're settled. A constant offset has
@@ -278,24 +309,16 @@ simd fn Segment.slide_aims(self, joint: Int, offsets: OffsetTrack?, edit aims: [
   }
 }
 
-// A constant offset counts as true, as a constant rotation does.
 inline fn Segment.offsets_in(self, joint: Int, row: Int) -> Points {
-  if @job.moving_offsets(joint, @start, @frame_count) is some(offsets) {
-    return points_by_lane(k => offsets[@frame_in(row, k)].to_f64())
+  match @offsets[joint] {
+    :fixed(offset) | :constant(offset) => wide.repeated(offset)
+    :moving(offsets) => points_by_lane(k => offsets[@frame_in(row, k)].to_f64())
   }
-
-  wide.repeated(@job.constants.offsets[joint] else @job.animation.skeleton.joints[joint].offset)
 }
 
 // Spare lanes repeat the last frame.
 inline fn Segment.frame_in(self, row: Int, k: wide.Lane) -> Int {
   min(row * lanes + k, @frame_count - 1)
-}
-
-// What's still to be taken out of a joint's aims when its turns are settled.
-inline fn Segment.offset_left(self, joint: Int) -> Point {
-  if @job.animation.slides[joint] is not none { return Point.zero() }
-  @job.animation.skeleton.joints[joint].offset.to_f64()
 }
 
 // Drifts from different joints seldom point the same way, so they add up as a square root.
@@ -311,9 +334,9 @@ simd fn Segment.fitted(
   if @spreads[joint].is_still() { return :held(series.rotation(@rotations[joint], 0)) }
 
   judge.start_joint(@rotations[joint])
-  offset = @offset_left(joint)
+  offset = @offsets[joint].left_for_turns()
   for aim in aims {
-    share = aim.share(@ranks[joint])
+    share = aim.share(@ranks[joint].of_turns)
     has_room = judge.add_marker(first => {
       row = first / lanes
       arms = seen_from(offset, aim.from_true[row])
@@ -333,7 +356,7 @@ simd fn Segment.fitted(
 // constant joint has no track.
 simd fn Segment.carry_aims(self, joint: Int, joint_track: Track?, edit aims: [Aim]) {
   // An aim is only needed while there's a joint that moves between here and its marker.
-  rank = @ranks[joint]
+  rank = @ranks[joint].of_turns
   if aims.all(aim => aim.rank == rank) { return }
 
   var shrunk = @rotations[joint]
@@ -344,7 +367,7 @@ simd fn Segment.carry_aims(self, joint: Int, joint_track: Track?, edit aims: [Ai
     shrunk_turns[row] = turns_in(shrunk, row)
   }
 
-  offset = @offset_left(joint)
+  offset = @offsets[joint].left_for_turns()
   for edit aim in aims {
     if aim.rank == rank { continue }
     for row in 0..@rows_used() {
