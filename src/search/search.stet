@@ -120,7 +120,7 @@ fn Job.packed(self, start: Size, frame_count: FrameCount) -> Packed {
   segment = Segment.of(self, start, frame_count)
   var aims = segment.first_aims(), packed = Packed { rotations: [], offsets: [] }
   forks = if @animation.frame_count <= short_clip_size { max_forks } else { 0 }
-  tracks = segment.settled(@chains.joints.items, edit aims, forks)
+  tracks = segment.settled_branches(@chains.joints.items, edit aims, forks)
   for joint, run in @chains.joints.below {
     if tracks[run.start].rotations is some(own) { own.write(edit packed.rotations) }
     if tracks[run.start].offsets is some(own) { packed.offsets.push((joint, own)) }
@@ -131,42 +131,67 @@ fn Job.packed(self, start: Size, frame_count: FrameCount) -> Packed {
 
 // Settles some whole branches of the skeleton, given their joints and their markers' aims as
 // `Chains` lists them. Returns each of those joints' tracks.
-fn Segment.settled(self, joints: [Int], edit aims: [Aim], forks_left: Size) -> List<Tracks> {
+fn Segment.settled_branches(
+  self,
+  joints: [Int],
+  edit aims: [Aim],
+  forks_left: Size,
+) -> List<Tracks> {
   chains = @job.chains
   var judge = Judge.new(@frame_count, @job.max_angle)
   var fitter = Fitter.new()
   var tracks = List<Tracks>()
   first_aim = chains.markers.below[joints[0]].start
   for at, joint in joints {
-    if forks_left > 0 and chains.joints.below[joint].size < joints.size - at {
-      branches = chains.branches(joints[at..])
-      var bounds = branches.map(branch => chains.markers.below[branch[0]].start - first_aim)
-      bounds.push(aims.size)
-      settled = parallel.map_parts(edit aims, bounds, (index, edit own_aims) => {
-        // allow(may-not-terminate): each call has fewer forks left, so it goes at most 3 deep.
-        @settled(branches[index], edit own_aims, forks_left - 1)
-      })
-
-      for branch_tracks in take settled { tracks.append(branch_tracks) }
+    run = chains.markers.below[joint]
+    edit rest = aims[run.start - first_aim..]
+    is_fork = chains.joints.below[joint].size < joints.size - at
+    if is_fork and forks_left > 0 {
+      tracks.append(@settled_in_parallel(joints[at..], edit rest, forks_left - 1))
       break
     }
 
-    run = chains.markers.below[joint]
-    edit below = aims[run.start - first_aim..run.end() - first_aim]
-    offsets = @settled_offsets(joint, edit below)
-
-    is_constant = @job.constants.rotations[joint] is not none
-    rotations: Track? = if is_constant {
-      none
-    } else {
-      @fitted(joint, below, edit judge, edit fitter)
-    }
-
-    @carry_aims(joint, rotations, edit below)
-    tracks.push(Tracks { rotations, offsets })
+    tracks.push(@settled_joint(joint, edit rest[..run.size], edit judge, edit fitter))
   }
 
   tracks
+}
+
+// Like `settled_branches`, but shares the branches out among the cores.
+fn Segment.settled_in_parallel(
+  self,
+  joints: [Int],
+  edit aims: [Aim],
+  forks_left: Size,
+) -> List<Tracks> {
+  chains = @job.chains
+  branches = chains.branches(joints)
+  first_aim = chains.markers.below[joints[0]].start
+  var bounds = branches.map(branch => chains.markers.below[branch[0]].start - first_aim)
+  bounds.push(aims.size)
+  settled = parallel.map_parts(edit aims, bounds, (index, edit own_aims) => {
+    // allow(may-not-terminate): each call has fewer forks left, so it goes at most 3 deep.
+    @settled_branches(branches[index], edit own_aims, forks_left)
+  })
+
+  var tracks = List<Tracks>()
+  for branch_tracks in take settled { tracks.append(branch_tracks) }
+  tracks
+}
+
+// Fits one joint's tracks, and takes the aims of the markers below it into its own space.
+fn Segment.settled_joint(
+  self,
+  joint: Int,
+  edit aims: [Aim],
+  edit judge: Judge,
+  edit fitter: Fitter,
+) -> Tracks {
+  offsets = @settled_offsets(joint, edit aims)
+  is_constant = @job.constants.rotations[joint] is not none
+  rotations: Track? = if is_constant { none } else { @fitted(joint, aims, edit judge, edit fitter) }
+  @carry_aims(joint, rotations, edit aims)
+  Tracks { rotations, offsets }
 }
 
 simd fn Segment.of(job: Job, start: Size, frame_count: FrameCount) -> Segment {
