@@ -11,11 +11,11 @@ part sampling_offsets, sampling_seam, saving, proofs/saving
 import crc
 import cursor { Cursor }
 import leb128
-import vectors
 import extra/space
 import ../geometry { Offset, Rotation }
 import ../skeleton { Joint, Skeleton }
 import ./blocks { Blocks }
+import ./encoding { Malformed, read_offset, write_offset }
 import ./stored_offsets { StoredOffsets }
 import ./stored_seam { OffsetEnds, Seam }
 import ./track

@@ -13,6 +13,7 @@ import cursor { Cursor }
 import vectors { vec3 }
 import cursor/low_bits
 import ../geometry { Offset }
+import ./encoding { Malformed }
 import ./track { Frame }
 
 pub const exact_width = 32
@@ -28,8 +29,6 @@ pub data Grid { scales: [Scale; 3] }
 pub type OffsetTrack { grid: Grid, key_frames: u64, codes: List<u8> }
   claim @key_frames & 1 == 1
   claim every index in 0..@key_frames.count_ones() { @grid.key(@codes, index).is_finite() }
-
-type Malformed {}
 
 type KeyIndex = Int where 0 <= it <= track.segment_size
 

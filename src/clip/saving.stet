@@ -87,9 +87,7 @@ fn write_joint(joint: Joint, edit out: List<u8>) {
   claim out == old out + saved_joint(joint)
 
   leb128.put(edit out, if joint.parent is some(parent) { u64(parent + 1) } else { 0 })
-  out.put_le32(joint.offset.x.bits())
-  out.put_le32(joint.offset.y.bits())
-  out.put_le32(joint.offset.z.bits())
+  write_offset(joint.offset, edit out)
 }
 
 fn write_constant(constant: Rotation?, edit out: List<u8>) {
@@ -204,8 +202,8 @@ fn read_clip(bytes: [u8], version: u8) -> Clip {
   }
 
   clip = from_parts(Skeleton.new(joints), frame_count, constants, input.rest, slides, joined)
-    else fail Damaged.malformed
-  if clip.version() != version or not clip.tracks.has_only_rotations() { fail Damaged.malformed }
+    else fail Malformed {}
+  if clip.version() != version or not clip.tracks.has_only_rotations() { fail Malformed {} }
   clip
 }
 
@@ -217,14 +215,8 @@ fn read_joint(edit input: Cursor) -> Joint {
   }
 
   parent_code = input.varint_size()
-  x = F32.from_bits(input.le32())
-  y = F32.from_bits(input.le32())
-  z = F32.from_bits(input.le32())
-
-  Joint {
-    parent: if parent_code > 0 { parent_code - 1 } else { none },
-    offset: vectors.vec3(x, y, z),
-  }
+  offset = read_offset(edit input)
+  Joint { parent: if parent_code > 0 { parent_code - 1 } else { none }, offset }
 }
 
 fn read_constant(edit input: Cursor) -> Rotation? {
@@ -236,10 +228,8 @@ fn read_constant(edit input: Cursor) -> Rotation? {
 
   match input.u8() {
     0 => none
-    1 => some(
-      track.checked_rotation(input.bytes(track.rotation_size), 0) else fail Damaged.malformed
-    )
-    else => fail Damaged.malformed
+    1 => some(track.checked_rotation(input.bytes(track.rotation_size), 0) else fail Malformed {})
+    else => fail Malformed {}
   }
 }
 
@@ -248,7 +238,7 @@ fn read_slides(edit input: Cursor, joint_count: Size, frame_count: Size) -> List
   var slides = List<StoredOffsets?>()
   for _ in 0..count {
     joint = input.varint_size()
-    if not (slides.size <= joint < joint_count) { fail Damaged.malformed }
+    if not (slides.size <= joint < joint_count) { fail Malformed {} }
     slides.grow_to(joint, none)
     slides.push(StoredOffsets.read(edit input, frame_count))
   }

@@ -4,14 +4,12 @@
 //   tracks    0, and then a track for every 64 frames or what's left (offset_track.stet)
 
 import cursor { Cursor }
-import vectors { vec3 }
 import ../geometry { Offset }
+import ./encoding { Malformed, read_offset, write_offset }
 import ./offset_track { OffsetTrack }
 import ./track { segment_size }
 
 pub type StoredOffsets = constant(Offset) | tracks(List<OffsetTrack>)
-
-type Malformed {}
 
 // Whether there's a finite offset for each of so many frames.
 pub fn StoredOffsets.is_valid_for(self, frame_count: Size) -> Bool {
@@ -35,7 +33,7 @@ pub fn StoredOffsets.write(self, edit out: List<u8>) {
   match self {
     :constant(offset) => {
       out.push(1)
-      for part in [offset.x, offset.y, offset.z] { out.put_le32(part.bits()) }
+      write_offset(offset, edit out)
     }
     :tracks(tracks) => {
       out.push(0)
@@ -57,12 +55,7 @@ pub fn StoredOffsets.read(edit input: Cursor, frame_count: Size) -> StoredOffset
 
       :tracks(tracks)
     }
-    1 => {
-      x = F32.from_bits(input.le32())
-      y = F32.from_bits(input.le32())
-      z = F32.from_bits(input.le32())
-      :constant(vec3(x, y, z))
-    }
+    1 => :constant(read_offset(edit input))
     else => fail Malformed {}
   }
 }

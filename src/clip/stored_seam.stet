@@ -11,6 +11,7 @@
 import cursor { Cursor }
 import vectors { vec3 }
 import ../geometry { Offset, Rotation }
+import ./encoding { Malformed, read_offset, write_offset }
 import ./stored_offsets { StoredOffsets }
 import ./track
 
@@ -24,8 +25,6 @@ pub data Seam {
   // At each joint's position, or none if its offsets have no tracks.
   offsets: List<OffsetEnds?>,
 }
-
-type Malformed {}
 
 // Whether there's a rotation for each of so many moving joints, and finite offsets or none for
 // each of so many others.
@@ -48,11 +47,11 @@ pub fn Seam.write(self, edit out: List<u8>) {
 }
 
 fn OffsetEnds.write(self, edit out: List<u8>) {
+  write_offset(@first, edit out)
+
   var open_parts = u8(0)
   for axis in 0..3 {
-    first = @first.component(axis).bits()
-    out.put_le32(first)
-    open_parts |= u8(@last.component(axis).bits() != first) << axis
+    open_parts |= u8(@last.component(axis).bits() != @first.component(axis).bits()) << axis
   }
 
   out.push(open_parts)
@@ -78,12 +77,11 @@ pub fn Seam.read(edit input: Cursor, moving_count: Size, slides: [StoredOffsets?
 }
 
 fn OffsetEnds.read(edit input: Cursor) -> OffsetEnds {
-  var parts = [F32(0); 3]
-  for edit part in parts { part = F32.from_bits(input.le32()) }
-  first = vec3(parts[0], parts[1], parts[2])
-
+  first = read_offset(edit input)
   open_parts = input.u8()
   if open_parts >> 3 != 0 { fail Malformed {} }
+
+  var parts = [first.x, first.y, first.z]
   for axis, edit part in parts {
     if (open_parts >> axis) & 1 == 1 { part = F32.from_bits(input.le32()) }
   }

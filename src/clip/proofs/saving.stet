@@ -2,7 +2,8 @@
 
 part of clip
 
-// What a file has between its version and its segments.
+// What every file has just after its version: the two counts, and the joints. Any slides and seam
+// follow it, and then the segments. Nothing is proved about how those read back.
 spec fn Clip.saved_head(self) -> [u8] {
   leb128.encoding(@frame_count) + leb128.encoding(@skeleton.joints.size) + @saved_joints_from(0)
 }
