@@ -15,7 +15,7 @@
 
 ## Other rules that a user would notice
 ### What you give it
-- A skeleton may have several roots. An animation may have no frames.
+- A skeleton may list its joints in any order, and may have several roots. A root's offset is in the character's space. An animation may have no frames.
 - Joints don't scale.
 - A quaternion that doesn't have a length of 1 is scaled to it, and the result, as F32s, counts as the true rotation.
 - Any tolerance from 0 to infinity is accepted. One that's too tight for keys keeps the joints above that marker exact, for the whole of each 64-frame segment that it touches.
@@ -27,10 +27,15 @@
 - Offsets are compared as numbers, so 0 and -0 are the same offset, and one may come back as the other.
 - A sampled quaternion may have the opposite sign to the one that was given, which is the same rotation.
 - Between frames, quaternions are blended in a straight line and then scaled, so a fast turn isn't quite even. A quarter of the way along, a step of 30 degrees is 0.03 degrees behind, and one of 90 is 0.9 behind.
+- `constant_count` only counts rotations.
+- Each marker costs time at every joint above it, and each plant at every frame that it covers.
 - Drift is measured in F64s. A game that places its joints in F32s adds its own rounding.
 
 ### Loops
 - Markers or an angle that make no sense are refused ahead of any reason that a loop can't be closed.
+- A loop is also closed if either end's pose is within half of every limit at the other end, and no joint is over 5 degrees.
+- Where the limits have room, travel stays as it's shrunk. A time beside the first frame or the last is blended with the seam.
+- Closing costs 16 bytes for each joint that moves, 13 to 25 more if its offset does, and at most a byte for the clip. It usually takes a few passes over the joints, and naming a marker in a conflict takes a few for each doubling of the markers.
 - Closing leaves a constant rotation or offset constant. So travel that only trembles is still stored once.
 - A plant only holds a marker tighter if its tolerance is under the marker's own. A joint that's held at both ends, by one marker or by two, is halfway in the planted pose, even if one plant is the tighter.
 - A joint whose ends are just close enough, but have no F32s to meet at, is refused for its angle or its slide's limit. That's if nothing is really too far apart.
